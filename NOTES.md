@@ -1,0 +1,43 @@
+# Notes
+
+## Open questions
+The brief is silent on these. Each says what the app does until the owner decides otherwise.
+
+- **Should a lot that's full tonight still be suggested?** It is, if its nights say so, with a warning on the suggestion. The brief goes by the nights, and otherwise one false report would hide a lot from everyone.
+- **Should old nights stop counting?** They never do, since the brief says "the nights reported". Tonight counts too, for the hours that have been reported. A lot that doubles in size will look worse than it is for a while.
+- **Is one night enough?** Yes: one of one is most of them. A suggestion that rests on fewer than three nights says so.
+- **What if reports of the same rank disagree?** The majority wins, and a tie counts as full, since a wrong "space" costs a driver more than a wrong "full".
+- **May the starting lot be suggested?** No, since the driver can see it. If no lot ahead is promising, the app says to think about staying.
+
+## Rules that must always hold
+Who may do what:
+- Nobody sees or changes anything without signing in. Anyone can join, as a driver.
+- A **driver** can plan a stop, see how every lot fills, report on any open lot, and see and withdraw their own reports.
+- An **attendant** is someone whom an operator has posted at a lot. Their reports are an attendant's at that lot, and a driver's anywhere else.
+- Only an **operator** can change the highway, its lots and the minutes between them, post attendants, or remove someone else's report. Operators also invite and disable drivers.
+- An **admin** is an operator who also gives out roles.
+- Nobody can find out where a driver has been, apart from that driver and the operators.
+
+Reports:
+- Nobody reports in someone else's name, and nobody alters a report once it's made.
+- Nobody reports on a time that hasn't come yet.
+- Nobody has more than one say about a lot in one hour of one night.
+- An attendant's report outranks any number of drivers' for the same lot and hour.
+- Each night counts once per hour, however many people reported.
+- What's drawn and suggested comes from just the reports that stand: one that's withdrawn or removed stops counting.
+
+Suggestions:
+- A driver is never sent to a lot that's beyond their remaining minutes, behind them, or closed.
+- A suggested lot had space on more than half of the nights reported for the hour when the driver would arrive. A lot that has no reports for that hour is never suggested.
+- The suggestion is the farthest such lot, and the fallback is the last such lot before it.
+
+## Other rules
+- A night runs from noon to noon, so 1 AM on Saturday belongs to Friday night. An hour is an hour on the clock: 8:00 to 8:59.
+- Each lot has a time zone, and every time is shown and entered as the clock reads at that lot. Changing a lot's zone doesn't move its reports.
+- Drivers can go either way along the highway, and the minutes between two lots are the same in both directions.
+- A lot that takes exactly the remaining minutes to reach is within them. A suggestion that leaves under 15 minutes to spare says so.
+- A departure time means the one from six hours ago up to 18 hours ahead, so a plan still holds once the driver has left.
+- A report can be up to 30 days old. A second one by the same person, for the same lot and hour, replaces their first.
+- A report keeps the rank that it was made with, even if its author is later posted or taken off. It also stands if their account is disabled.
+- A closed lot keeps its history, and takes no reports.
+- Removing a lot removes its reports and its attendants' posts. The minutes between the other lots stay as they were.
