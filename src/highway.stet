@@ -1,0 +1,16 @@
+// The highway as everyone sees it: its lots, in the order that they're passed.
+import server/backend { User }
+import ./state { Lot, State }
+
+pub data ListedLot { key id: Text, name: Text, note: Text, is_closed: Bool, marker: Int }
+
+// Returns each lot after its id.
+pub fn lots_in_order(db: State) -> List<(Text, Lot)> { db.lots.all_by(it => it.marker).to_list() }
+
+pub fn listed(id: Str, lot: Lot) -> ListedLot {
+  ListedLot { id, name: lot.name, note: lot.note, is_closed: lot.is_closed, marker: lot.marker }
+}
+
+export query lots(_user: User, db: State) -> List<ListedLot> {
+  lots_in_order(db).map(((id, lot)) => listed(id, lot))
+}

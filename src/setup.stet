@@ -1,0 +1,101 @@
+// What an operator does to the highway: listing its lots, and the driving minutes between them.
+import calls
+import unicode
+import server/backend { Staff, Tx }
+import ./access
+import ./highway
+import ./state { Lot, Note, PlaceName, State }
+import ./zones
+
+// `zone` is none until one has been picked.
+pub data LotDetails { name: PlaceName, note: Note = "", zone: Text?, is_closed: Bool = false }
+
+pub data ManagedLot { key id: Text, details: LotDetails, zone_label: Text, marker: Int }
+
+// A place for a new lot, by the lots on each side of it. At an end of the highway, one is none.
+pub data Gap { previous_id: Text?, next_id: Text? }
+
+const longest_drive = 24 * 60
+
+export query lots(_: Staff, db: State) -> List<ManagedLot> {
+  highway.lots_in_order(db).map(((id, lot)) => ManagedLot {
+    id,
+    details: details_of(lot),
+    zone_label: zones.label(lot.zone),
+    marker: lot.marker,
+  })
+}
+
+// Returns the new lot's id. It needs the minutes to each neighbor that it has.
+export mutation add_lot(
+  _: Staff,
+  edit db: State,
+  edit tx: Tx,
+  gap: Gap,
+  details: LotDetails,
+  minutes_from_previous: Int?,
+  minutes_to_next: Int?,
+) -> Text {
+  check_gap(db, gap)
+  var marker = 0
+  if gap.previous_id is some(previous_id) {
+    marker = access.lot(db, previous_id).marker
+      + checked_minutes(minutes_from_previous, "minutes_from_previous")
+  }
+
+  if gap.next_id is some(next_id) {
+    move_onward(edit db, next_id, marker + checked_minutes(minutes_to_next, "minutes_to_next"))
+  }
+
+  id = tx.new_id()
+  db.lots.insert(id, checked_lot(db, id, details, marker))
+  id
+}
+
+fn details_of(lot: Lot) -> LotDetails {
+  LotDetails { name: lot.name, note: lot.note, zone: lot.zone, is_closed: lot.is_closed }
+}
+
+fn checked_lot(db: State, id: Str, details: LotDetails, marker: Int) -> Lot {
+  zone = details.zone else ""
+  if not zones.exists(zone) {
+    fail calls.invalid("Choose the lot's time zone.", field: "zone")
+  }
+
+  // Drivers pick a lot by its name.
+  name_key = unicode.name_key(details.name)
+  for other_id, other in db.lots.all().to_map() {
+    if other_id != id and unicode.name_key(other.name) == name_key {
+      fail calls.invalid("Another lot has that name. Add its town or its exit.", field: "name")
+    }
+  }
+
+  Lot { name: details.name, note: details.note, zone, is_closed: details.is_closed, marker }
+}
+
+fn checked_minutes(minutes: Int?, field: Str) -> Int {
+  if minutes is some(given) and 1 <= given <= longest_drive { return given }
+  fail calls.invalid("Enter from 1 to {longest_drive.with_commas()} minutes.", field: field)
+}
+
+// Minutes only make sense between the lots that the operator saw as neighbors.
+fn check_gap(db: State, gap: Gap) {
+  var previous_id: Text? = none
+  for id in db.lots.all_by(it => it.marker).keys() {
+    if gap == (Gap { previous_id, next_id: id }) { return }
+    previous_id = id
+  }
+
+  if gap != (Gap { previous_id, next_id: none }) {
+    fail calls.invalid("Someone has just changed the lots here. Close this and look again.")
+  }
+}
+
+// Moves a lot to `marker`, and every lot beyond it by as much, so the drives among them don't
+// change.
+fn move_onward(edit db: State, first_id: Str, marker: Int) {
+  old_marker = access.lot(db, first_id).marker
+  for id in db.lots.all_by(it => it.marker).from(old_marker).keys() {
+    _ = db.lots.update(id, lot => { lot.marker += marker - old_marker })
+  }
+}

@@ -1,0 +1,87 @@
+import test_tabs { BrowserTab, css }
+import server/scenarios { TestClient }
+import ./account { signed_in }
+import ./main { play }
+
+with scenarios
+
+// The admin, and the ids of the lots that `four_lots` lists.
+pub data Road { admin: TestClient, ash: Text, birch: Text, cedar: Text, dune: Text }
+
+// Ash, 40 minutes, Birch, 50 minutes, Cedar, 60 minutes, Dune. Their clocks all show UTC.
+pub fn four_lots() -> Road {
+  admin = signed_in("admin")
+  ash = append_lot(admin, "Ash", 1)
+  birch = append_lot(admin, "Birch", 40)
+  cedar = append_lot(admin, "Cedar", 50)
+  Road { admin, ash, birch, cedar, dune: append_lot(admin, "Dune", 60) }
+}
+
+pub fn append_lot(operator: TestClient, name: PlaceName, minutes: Int, zone: Str = "UTC") -> Text {
+  gap = Gap { previous_id: operator.send(Server.highway.lots()).last()?.id, next_id: none }
+  operator.send(Server.setup.add_lot(gap, LotDetails { name, zone }, minutes, none))
+}
+
+// The lots and the drives between them, from the top of the screen down.
+fn route_on(tab: BrowserTab) -> Text { tab.texts(css(".route h2, .route .minutes")).join(", ") }
+
+test "an operator lists the first lots of an empty highway" with test_tabs {
+  play(() => {
+    tab = signed_in("admin").open_tab("/setup")
+    tab.click("Add a lot")
+    tab.type("Name", "Ash")
+    tab.click("Add")
+    expect tab.is_visible("Choose the lot's time zone.")
+    tab.type("Time zone", "centr")
+    tab.click("Central (America/Chicago)")
+    tab.click("Add")
+
+    tab.click("Add a lot")
+    expect tab.value("Time zone") == "Central (America/Chicago)"
+    tab.type("Name", "Birch")
+    tab.type("Driving minutes from Ash", "0")
+    tab.click("Add")
+    expect tab.is_visible("Enter from 1 to 1,440 minutes.")
+    tab.type("Driving minutes from Ash", "75")
+    tab.click("Add")
+    expect route_on(tab) == "Ash, 1 h 15 min, Birch"
+  })
+}
+
+test "a lot goes between two others or before the first, and the other drives stay" with test_tabs {
+  play(() => {
+    tab = four_lots().admin.open_tab("/setup")
+    tab.click("Add a lot before Cedar")
+    tab.type("Name", "Box")
+    tab.type("Driving minutes from Birch", "50")
+    tab.type("Driving minutes to Cedar", "7")
+    tab.click("Add")
+    tab.click("Add a lot before Ash")
+    tab.type("Name", "Acorn")
+    tab.type("Driving minutes to Ash", "40")
+    tab.click("Add")
+    expect route_on(tab)
+      == "Acorn, 40 min, Ash, 40 min, Birch, 50 min, Box, 7 min, Cedar, 1 h, Dune"
+  })
+}
+
+test "two lots can't share a name" {
+  play(() => {
+    expect append_lot(four_lots().admin, "birch ", 5) fails e
+      and e.message.contains("Another lot has that name")
+  })
+}
+
+test "a lot isn't added where another operator has just added one" with test_tabs {
+  play(() => {
+    road = four_lots()
+    tab = road.admin.open_tab("/setup")
+    tab.click("Add a lot")
+    tab.type("Name", "Fir")
+    tab.type("Driving minutes from Dune", "20")
+    _ = append_lot(road.admin, "Elm", 30)
+    tab.click("Add")
+    expect tab.is_visible("Someone has just changed the lots here. Close this and look again.")
+    expect road.admin.send(Server.highway.lots()).size == 5
+  })
+}

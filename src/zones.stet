@@ -1,0 +1,36 @@
+// Time zones. A highway may cross several, so each lot has its own.
+import text_search
+import tzdata
+import server/backend { Staff }
+
+pub data ZoneChoice { name: Text, label: Text }
+
+// The zones that North American drivers know by another name. They're offered first.
+const familiar_zones: [(Str, Str)] = [
+  ("America/New_York", "Eastern"),
+  ("America/Chicago", "Central"),
+  ("America/Denver", "Mountain"),
+  ("America/Phoenix", "Arizona"),
+  ("America/Los_Angeles", "Pacific"),
+]
+
+const most_choices = 8
+
+pub fn exists(name: Str) -> Bool { tzdata.load(name) is not none }
+
+pub fn label(name: Str) -> Text {
+  spaced = name.replace("_", " ")
+  match familiar_zones.first_where(familiar => familiar.0 == name) {
+    some((_, nickname)) => "{nickname} ({spaced})"
+    none => spaced
+  }
+}
+
+export query matching(_: Staff, search: Text) -> List<ZoneChoice> {
+  familiar = familiar_zones.map(zone => Text(zone.0))
+  names = familiar + tzdata.names().filter(name => not familiar.has(name))
+  var choices = names.map(name => ZoneChoice { name, label: label(name) })
+  choices.retain(choice => text_search.contains(choice.label, search))
+  choices.truncate(most_choices)
+  choices
+}
