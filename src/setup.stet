@@ -1,10 +1,10 @@
 // What an operator does to the highway: listing its lots, and the driving minutes between them.
-import calls
+import calls { Edit, Seen }
 import unicode
 import server/backend { Staff, Tx }
 import ./access
-import ./highway
-import ./state { Lot, Note, PlaceName, State }
+import ./highway { HighwayDetails }
+import ./state { Highway, Lot, Note, PlaceName, State }
 import ./zones
 
 // `zone` is none until one has been picked.
@@ -15,6 +15,9 @@ pub data ManagedLot { key id: Text, details: LotDetails, zone_label: Text, marke
 // A place for a new lot, by the lots on each side of it. At an end of the highway, one is none.
 pub data Gap { previous_id: Text?, next_id: Text? }
 
+// A lot as an operator saw it when they chose to remove it.
+pub data NamedLot { key id: Text, name: Text }
+
 const longest_drive = 24 * 60
 
 export query lots(_: Staff, db: State) -> List<ManagedLot> {
@@ -24,6 +27,16 @@ export query lots(_: Staff, db: State) -> List<ManagedLot> {
     zone_label: zones.label(lot.zone),
     marker: lot.marker,
   })
+}
+
+export mutation edit_highway(
+  _: Staff,
+  edit db: State,
+  change: Edit<HighwayDetails>,
+) -> HighwayDetails {
+  HighwayDetails { name, heading } = change.over(highway.details_of(db))
+  db.highway = Highway { name, heading }
+  highway.details_of(db)
 }
 
 // Returns the new lot's id. It needs the minutes to each neighbor that it has.
@@ -50,6 +63,41 @@ export mutation add_lot(
   id = tx.new_id()
   db.lots.insert(id, checked_lot(db, id, details, marker))
   id
+}
+
+export mutation edit_lot(
+  _: Staff,
+  edit db: State,
+  id: Text,
+  change: Edit<LotDetails>,
+) -> LotDetails {
+  saved = access.lot(db, id)
+  edited = checked_lot(db, id, change.over(details_of(saved)), saved.marker)
+  db.lots.put(id, edited)
+  details_of(edited)
+}
+
+// Sets the driving minutes between two neighbors.
+export mutation edit_drive(
+  _: Staff,
+  edit db: State,
+  previous_id: Text,
+  next_id: Text,
+  minutes: Edit<Int>,
+) -> Int {
+  check_gap(db, Gap { previous_id, next_id })
+  (previous, next) = (access.lot(db, previous_id), access.lot(db, next_id))
+  new_minutes = checked_minutes(minutes.over(next.marker - previous.marker), "minutes")
+  move_onward(edit db, next_id, previous.marker + new_minutes)
+  new_minutes
+}
+
+// The other lots keep their markers, so the drives on each side of this one become a single drive.
+export mutation remove_lot(_: Staff, edit db: State, seen: Seen<NamedLot>) {
+  id = seen.value.id
+  saved = db.lots.get(id) else return
+  seen.check_unchanged(NamedLot { id, name: saved.name })
+  db.lots.remove(id)
 }
 
 fn details_of(lot: Lot) -> LotDetails {

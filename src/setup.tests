@@ -85,3 +85,71 @@ test "a lot isn't added where another operator has just added one" with test_tab
     expect road.admin.send(Server.highway.lots()).size == 5
   })
 }
+
+test "changing one drive leaves the others as they were" with test_tabs {
+  play(() => {
+    tab = four_lots().admin.open_tab("/setup")
+    tab.click("Change the drive to Birch")
+    tab.type("Driving minutes", "-5")
+    tab.click("Save")
+    expect tab.has_text(css("dialog"), "Enter from 1 to 1,440 minutes.")
+    tab.type("Driving minutes", "90")
+    tab.click("Save")
+    expect route_on(tab) == "Ash, 1 h 30 min, Birch, 50 min, Cedar, 1 h, Dune"
+  })
+}
+
+test "removing a lot joins the drives on each side of it" with test_tabs {
+  play(() => {
+    tab = four_lots().admin.open_tab("/setup")
+    tab.click("Remove Cedar")
+    tab.click("Remove")
+    expect route_on(tab) == "Ash, 40 min, Birch, 1 h 50 min, Dune"
+  })
+}
+
+test "an operator names the highway, and renames and closes a lot" with test_tabs {
+  play(() => {
+    tab = four_lots().admin.open_tab("/setup")
+    tab.click("Edit the highway")
+    tab.type("Name", "I-35")
+    tab.type("From the first lot to the last is", "Southbound")
+    tab.click("Save")
+    expect tab.is_visible("I-35")
+    expect tab.is_visible("Southbound, in the order that a driver passes the lots")
+
+    tab.click("Edit Birch")
+    tab.type("Name", "Beech")
+    tab.click("Closed for now, so never suggest it")
+    tab.click("Save")
+    expect route_on(tab) == "Ash, 40 min, Beech, 50 min, Cedar, 1 h, Dune"
+    expect tab.texts(css(".lot .badge")) == ["Closed"]
+  })
+}
+
+test "a screen that's out of date can't undo another operator's work" {
+  play(() => {
+    Road { admin, ash, birch, cedar, .. } = four_lots()
+    as_it_was = LotDetails { name: "Birch", zone: "UTC" }
+    _ = admin.send(Server.setup.edit_drive(ash, birch, Edit.of(40, 45)))
+    _ = admin.send(Server.setup.edit_lot(birch, Edit.of(as_it_was, LotDetails {
+      ..as_it_was,
+      name: "Beech",
+    })))
+
+    expect admin.send(Server.setup.edit_drive(ash, birch, Edit.of(40, 30))) fails e
+      and e.code == "changed_elsewhere"
+    expect admin.send(Server.setup.edit_lot(birch, Edit.of(as_it_was, LotDetails {
+      ..as_it_was,
+      note: "Exit 9",
+    }))) fails e and e.code == "changed_elsewhere"
+
+    expect admin.send(Server.setup.remove_lot(Seen.of(NamedLot {
+      id: birch,
+      name: "Birch",
+    }))) fails e and e.code == "changed_elsewhere"
+
+    expect admin.send(Server.setup.edit_drive(ash, cedar, Edit.of(95, 10))) fails e
+      and e.message.contains("just changed the lots")
+  })
+}

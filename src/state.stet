@@ -3,6 +3,7 @@
 import server/members
 import server/saved_state
 import server/store
+import ../share/headings { Heading }
 import ./roles { Role }
 import ./zones
 
@@ -14,6 +15,9 @@ pub type PlaceName = Text
   where not it.is_blank() and it.char_count() <= 60, "Enter a name of up to 60 characters."
 
 pub type Note = Text where it.char_count() <= 120, "Keep this to 120 characters."
+
+// `heading` is the way that the lots are listed, and that their markers rise.
+pub data Highway { name: PlaceName = "The highway", heading: Heading = :east }
 
 pub data Lot {
   name: PlaceName,
@@ -35,6 +39,7 @@ pub LotIndexes is store.Indexes<Text, Lot> {
 pub type State {
   // By user id. Show these to others, and not email addresses.
   pub names: store.Table<Text, UserName> = store.Table(),
+  pub highway: Highway = Highway {},
   pub lots: store.Table<Text, Lot, store.InMemory, LotIndexes> = store.Table(),  // by id
 }
 
@@ -60,13 +65,14 @@ pub State is saved_state.Stored {
   // This runs after every change, whichever mutation, job or sign-up made it. If a rule is broken,
   // nothing is saved.
   fn rules(before: State, after: State, edit tx: saved_state.Tx) {
-    State { names, lots } = after
+    State { names, highway, lots } = after
     is_operator = tx.role >= Role.operator.rank()
 
     only_own_name = names.all_changes(before.names, (user_id, _, _) => user_id == tx.user_id)
     tx.guard_rule("only an operator sets someone else's name", is_operator or only_own_name)
 
-    is_same_highway = lots.all_changes(before.lots, (_, _, _) => false)
+    is_same_highway =
+      highway == before.highway and lots.all_changes(before.lots, (_, _, _) => false)
     kept_highway =
       tx.keeps_rule("only an operator changes the highway", is_operator or is_same_highway)
     proved require kept_highway

@@ -29,6 +29,7 @@ test "only an operator changes the highway" {
   expect broken_by("bo", :operator, db => db.lots.put("elm", lot_at(5))) is none
   expect broken_by("bo", :driver, db => db.lots.put(each("ash", "elm"), lot_at(5))) == rule
   expect broken_by("bo", :driver, db => db.lots.remove("ash")) == rule
+  expect broken_by("bo", :driver, db => { db.highway.heading = :west }) == rule
 }
 
 test "a lot has a place of its own, and a time zone" {

@@ -1,23 +1,29 @@
 // Where an operator lists the highway's lots, and the driving minutes between them.
+import calls
 import icons { Icon }
+import widgets/dialog
 import ../../share/wording
-import ../../src/setup { ManagedLot }
+import ../../src/highway
+import ../../src/setup { ManagedLot, NamedLot }
 import ./layout { Shell }
-import ./lot_forms { NewLotDialog }
+import ./lot_forms { DriveDialog, HighwayDialog, LotDialog, NewLotDialog }
 
 // The lots on each side of a place on the highway, as they were when the operator chose it.
 data Neighbors { previous: ManagedLot?, next: ManagedLot? }
 
 view SetupScreen() at "/setup" in Shell {
+  live highway = await Server.highway.details()
   live lots = await Server.setup.lots()
   var adding: Neighbors? = none
+  var is_editing = false
 
   <title>"Highway"</title>
   <header>
     <hgroup>
-      <h1>"Highway"</h1>
-      <p>"List the lots in the order that a driver passes them."</p>
+      <h1>{@highway.name}</h1>
+      <p>"{@highway.heading.label}, in the order that a driver passes the lots"</p>
     </hgroup>
+    <button on.click={@is_editing = true}>"Edit the highway"</button>
     <button class="primary" on.click={@adding = Neighbors { previous: @lots.last(), next: none }}>
       <Icon name={icons.plus}/>
       "Add a lot"
@@ -35,6 +41,9 @@ view SetupScreen() at "/setup" in Shell {
       </li>
     }
   </ol>
+  if @is_editing {
+    <HighwayDialog highway={@highway} on.close={@is_editing = false}/>
+  }
   if @adding is some(place) {
     <NewLotDialog previous={place.previous} next={place.next} on.close={@adding = none}/>
   }
@@ -42,9 +51,21 @@ view SetupScreen() at "/setup" in Shell {
 
 // The stretch of road that leads to a lot.
 view Leg(previous: ManagedLot?, next: ManagedLot, on.add) {
+  var is_editing = false
+
   <div class="leg row">
     if previous is some(from) {
-      <span class="minutes">{wording.drive_time(next.marker - from.marker)}</span>
+      <button
+        class="small minutes"
+        aria-label="Change the drive to {next.details.name}"
+        on.click={@is_editing = true}
+      >
+        {wording.drive_time(next.marker - from.marker)}
+        <Icon name={icons.pencil}/>
+      </button>
+      if @is_editing {
+        <DriveDialog previous={from} next={next} on.close={@is_editing = false}/>
+      }
     }
     <button
       class="ghost small"
@@ -59,6 +80,19 @@ view Leg(previous: ManagedLot?, next: ManagedLot, on.add) {
 
 view LotCard(lot: ManagedLot) {
   live details = lot.details
+  live decision = calls.deciding_on(NamedLot { id: lot.id, name: lot.details.name })
+  var is_editing = false
+
+  fn remove() {
+    is_sure = await dialog.confirm(
+      "Remove {@details.name}?",
+      detail: "All of its reports go with it, for good. To keep them, edit it and mark it as closed.",
+      accept: "Remove",
+      is_destructive: true,
+    )
+
+    if is_sure { await Server.setup.remove_lot(@decision.seen) }
+  }
 
   <div class="card lot">
     <div class="about">
@@ -67,5 +101,14 @@ view LotCard(lot: ManagedLot) {
       if not @details.note.is_blank() { <p>{@details.note}</p> }
       <p class="muted">{lot.zone_label}</p>
     </div>
+    <div class="row">
+      <button class="ghost icon" aria-label="Edit {@details.name}" on.click={@is_editing = true}>
+        <Icon name={icons.pencil}/>
+      </button>
+      <button class="ghost icon" aria-label="Remove {@details.name}" on.click={await remove()}>
+        <Icon name={icons.trash_2}/>
+      </button>
+    </div>
   </div>
+  if @is_editing { <LotDialog lot={lot} on.close={@is_editing = false}/> }
 }
