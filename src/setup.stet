@@ -3,6 +3,7 @@ import calls { Edit, Seen }
 import unicode
 import server/backend { Staff, Tx }
 import ./access
+import ./attendants { Attendant }
 import ./highway { HighwayDetails }
 import ./state { Highway, Lot, Note, PlaceName, State }
 import ./zones
@@ -10,7 +11,13 @@ import ./zones
 // `zone` is none until one has been picked.
 pub data LotDetails { name: PlaceName, note: Note = "", zone: Text?, is_closed: Bool = false }
 
-pub data ManagedLot { key id: Text, details: LotDetails, zone_label: Text, marker: Int }
+pub data ManagedLot {
+  key id: Text,
+  details: LotDetails,
+  zone_label: Text,
+  marker: Int,
+  attendants: List<Attendant>,
+}
 
 // A place for a new lot, by the lots on each side of it. At an end of the highway, one is none.
 pub data Gap { previous_id: Text?, next_id: Text? }
@@ -26,6 +33,7 @@ export query lots(_: Staff, db: State) -> List<ManagedLot> {
     details: details_of(lot),
     zone_label: zones.label(lot.zone),
     marker: lot.marker,
+    attendants: attendants.at_lot(db, id),
   })
 }
 
@@ -97,6 +105,7 @@ export mutation remove_lot(_: Staff, edit db: State, seen: Seen<NamedLot>) {
   id = seen.value.id
   saved = db.lots.get(id) else return
   seen.check_unchanged(NamedLot { id, name: saved.name })
+  attendants.forget_lot(edit db, id)
   db.lots.remove(id)
 }
 

@@ -36,11 +36,20 @@ pub LotIndexes is store.Indexes<Text, Lot> {
   fn add_keys(edit self, _id: Text, lot: Lot) { @marker.add(lot.marker) }
 }
 
+pub data PostIndexes { lot: store.Index<Text> }
+
+pub PostIndexes is store.Indexes<(Text, Text), Moment> {
+  fn add_keys(edit self, post: (Text, Text), _since: Moment) { @lot.add(post.1) }
+}
+
 pub type State {
   // By user id. Show these to others, and not email addresses.
   pub names: store.Table<Text, UserName> = store.Table(),
   pub highway: Highway = Highway {},
   pub lots: store.Table<Text, Lot, store.InMemory, LotIndexes> = store.Table(),  // by id
+
+  // When each attendant was posted at a lot, by their id and the lot's.
+  pub posts: store.Table<(Text, Text), Moment, store.InMemory, PostIndexes> = store.Table(),
 }
 
 pub State is store.Tables
@@ -65,7 +74,7 @@ pub State is saved_state.Stored {
   // This runs after every change, whichever mutation, job or sign-up made it. If a rule is broken,
   // nothing is saved.
   fn rules(before: State, after: State, edit tx: saved_state.Tx) {
-    State { names, highway, lots } = after
+    State { names, highway, lots, posts } = after
     is_operator = tx.role >= Role.operator.rank()
 
     only_own_name = names.all_changes(before.names, (user_id, _, _) => user_id == tx.user_id)
@@ -76,11 +85,15 @@ pub State is saved_state.Stored {
     kept_highway =
       tx.keeps_rule("only an operator changes the highway", is_operator or is_same_highway)
     proved require kept_highway
+
+    are_same_posts = posts.all_changes(before.posts, (_, _, _) => false)
+    kept_posts = tx.keeps_rule("only an operator posts attendants", is_operator or are_same_posts)
+    proved require kept_posts
   }
 
   // These are true of all the rows, and a release tests them on the rows that it starts with.
   fn invariants(before: State, after: State, edit checks: saved_state.Checks) {
-    State { lots, .. } = after
+    State { lots, posts, .. } = after
 
     stand_apart = lots.all_new_values(
       before.lots,
@@ -91,5 +104,15 @@ pub State is saved_state.Stored {
 
     have_zones = lots.all_new_values(before.lots, lot => lot.zone, zone => zones.exists(zone))
     checks.guard_rule("a lot's time zone exists", have_zones)
+
+    posts_have_lots = posts.all_changes(
+      before.posts,
+      (key, _, post) => post is none or lots.has(key.1),
+    )
+      and lots.all_changes(before.lots, (id, _, lot) => {
+        lot is not none or posts.count_by(it => it.lot, id) == 0
+      })
+
+    checks.guard_rule("an attendant's lot exists", posts_have_lots)
   }
 }

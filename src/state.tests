@@ -38,3 +38,11 @@ test "a lot has a place of its own, and a time zone" {
   expect broken_by("bo", :operator, db => db.lots.put("ash", Lot { ..lot_at(0), zone: "Mars" }))
     == "a lot's time zone exists"
 }
+
+test "only an operator posts attendants, and only at a lot that exists" {
+  expect broken_by("bo", :operator, db => db.posts.put(("ann", "ash"), now)) is none
+  expect broken_by("ann", :driver, db => db.posts.put(("ann", "ash"), now))
+    == "only an operator posts attendants"
+  expect broken_by("bo", :operator, db => db.posts.put(("ann", "elm"), now))
+    == "an attendant's lot exists"
+}

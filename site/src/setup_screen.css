@@ -18,3 +18,4 @@
 .about { flex: 1 1 15rem; min-width: 0; overflow-wrap: anywhere }
 .about h2 { display: inline; margin-inline-end: 0.5rem; font-size: 1.1rem }
 .about p { font-size: 0.9rem }
+.attendants { flex: 1 1 11rem; max-width: 24rem }

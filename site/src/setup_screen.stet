@@ -4,7 +4,9 @@ import icons { Icon }
 import widgets/dialog
 import ../../share/wording
 import ../../src/highway
+import ../../src/people { Person }
 import ../../src/setup { ManagedLot, NamedLot }
+import ./attendant_picker { AttendantPicker }
 import ./layout { Shell }
 import ./lot_forms { DriveDialog, HighwayDialog, LotDialog, NewLotDialog }
 
@@ -14,6 +16,7 @@ data Neighbors { previous: ManagedLot?, next: ManagedLot? }
 view SetupScreen() at "/setup" in Shell {
   live highway = await Server.highway.details()
   live lots = await Server.setup.lots()
+  live people = await Server.people.list()
   var adding: Neighbors? = none
   var is_editing = false
 
@@ -37,7 +40,7 @@ view SetupScreen() at "/setup" in Shell {
       previous = @lots.get(i - 1)
       <li>
         <Leg previous={previous} next={lot} on.add={@adding = Neighbors { previous, next: lot }}/>
-        <LotCard lot={lot}/>
+        <LotCard lot={lot} people={@people}/>
       </li>
     }
   </ol>
@@ -78,7 +81,7 @@ view Leg(previous: ManagedLot?, next: ManagedLot, on.add) {
   </div>
 }
 
-view LotCard(lot: ManagedLot) {
+view LotCard(lot: ManagedLot, people: [Person]) {
   live details = lot.details
   live decision = calls.deciding_on(NamedLot { id: lot.id, name: lot.details.name })
   var is_editing = false
@@ -101,6 +104,7 @@ view LotCard(lot: ManagedLot) {
       if not @details.note.is_blank() { <p>{@details.note}</p> }
       <p class="muted">{lot.zone_label}</p>
     </div>
+    <div class="attendants"><AttendantPicker lot={lot} people={people}/></div>
     <div class="row">
       <button class="ghost icon" aria-label="Edit {@details.name}" on.click={@is_editing = true}>
         <Icon name={icons.pencil}/>

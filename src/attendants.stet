@@ -1,0 +1,34 @@
+// Who attends each lot. An operator posts them, and their word then outranks a driver's there.
+import calls
+import server/backend { Staff, Tx }
+import ./access
+import ./account
+import ./state { State }
+
+pub data Attendant { key id: Text, name: Text }
+
+pub fn at_lot(db: State, lot_id: Str) -> List<Attendant> {
+  posts = db.posts.all_with_key(it => it.lot, lot_id).keys()
+  posts.map(((id, _)) => Attendant { id, name: account.name_of(db, id) })
+}
+
+export mutation post(_: Staff, edit db: State, edit tx: Tx, lot_id: Text, user_id: Text) {
+  _ = access.lot(db, lot_id)
+  if not db.names.has(user_id) {
+    fail calls.not_found("That person no longer has an account.")
+  }
+
+  if not db.posts.has((user_id, lot_id)) { db.posts.insert((user_id, lot_id), tx.now) }
+}
+
+export mutation take_off(_: Staff, edit db: State, lot_id: Text, user_id: Text) {
+  db.posts.remove((user_id, lot_id))
+}
+
+pub fn forget_lot(edit db: State, lot_id: Str) {
+  for post in db.posts.all_with_key(it => it.lot, lot_id).keys() { db.posts.remove(post) }
+}
+
+pub fn forget_person(edit db: State, user_id: Str) {
+  for post in db.posts.all().under(user_id).keys() { db.posts.remove(post) }
+}
