@@ -1,0 +1,18 @@
+fn slot(date: Str, clock: Str) -> Text {
+  found = slot_at(Date.parse(date) else never, TimeOfDay.parse(clock) else never)
+  "{found.night} {hour_label(found.hour)}"
+}
+
+test "the hours after midnight belong to the night before" {
+  expect slot("2027-02-28", "12:00") == "2027-02-28 12 PM"
+  expect slot("2027-02-28", "23:59") == "2027-02-28 11 PM"
+  expect slot("2027-03-01", "00:00") == "2027-02-28 12 AM"
+  expect slot("2027-01-01", "11:59") == "2026-12-31 11 AM"
+}
+
+test "noon and midnight are both twelve" {
+  labels =
+    ["00:05", "09:30", "12:00", "21:07"].map(it => clock_label(TimeOfDay.parse(it) else never))
+  expect labels == ["12:05 AM", "9:30 AM", "12:00 PM", "9:07 PM"]
+  expect [0, 11, 12, 13].map(hour => short_hour_label(hour)) == ["12p", "11p", "12a", "1a"]
+}
