@@ -19,7 +19,7 @@ Who may do what:
 - Nobody can find out where a driver has been, apart from that driver and the operators.
 
 Reports:
-- Nobody reports in someone else's name, and nobody alters a report once it's made.
+- Nobody reports in someone else's name, or alters someone else's report.
 - Nobody reports on a time that hasn't come yet.
 - Nobody has more than one say about a lot in one hour of one night.
 - An attendant's report outranks any number of drivers' for the same lot and hour.

@@ -25,9 +25,8 @@ pub fn short_hour_label(hour: Hour) -> Text {
 }
 
 // Such as "9:05 PM".
-pub fn clock_label(clock: TimeOfDay) -> Text {
-  hour = (clock.hour + 12) % 24
-  "{on_the_dial(hour)}:{clock.minute.zero_pad(2)} {half_of_day(hour)}"
+pub fn clock_label(hour: Hour, minute: Int) -> Text {
+  "{on_the_dial(hour)}:{minute.zero_pad(2)} {half_of_day(hour)}"
 }
 
 fn on_the_dial(hour: Hour) -> Int { (hour + 11) % 12 + 1 }

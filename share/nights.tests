@@ -11,8 +11,7 @@ test "the hours after midnight belong to the night before" {
 }
 
 test "noon and midnight are both twelve" {
-  labels =
-    ["00:05", "09:30", "12:00", "21:07"].map(it => clock_label(TimeOfDay.parse(it) else never))
+  labels = [clock_label(12, 5), clock_label(21, 30), clock_label(0, 0), clock_label(9, 7)]
   expect labels == ["12:05 AM", "9:30 AM", "12:00 PM", "9:07 PM"]
   expect [0, 11, 12, 13].map(hour => short_hour_label(hour)) == ["12p", "11p", "12a", "1a"]
 }

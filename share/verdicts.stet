@@ -57,6 +57,14 @@ pub fn Votes.of_kind(self, source: Source, sighting: Sighting) -> Size {
 
 // Counts one more report of a kind, or with -1, one fewer.
 pub fn Votes.add(edit self, source: Source, sighting: Sighting, change: Int) {
+  claim every other_source: Source {
+    every other_sighting: Sighting {
+      @of_kind(other_source, other_sighting)
+        == (old self).of_kind(other_source, other_sighting)
+          + if (other_source, other_sighting) == (source, sighting) { change } else { 0 }
+    }
+  }
+
   edit count = if source is :attendant { @attendants } else { @drivers }
   if sighting is :space { count.space += change } else { count.full += change }
 }

@@ -4,12 +4,15 @@ import server/two_worlds
 import ./account { joined, signed_in }
 import ./main { play }
 import ./people { invited }
+import ./reports { report }
+import ./setup { four_lots }
+import ./highway
 
 // This fails if a user can see or change what's another's, or use what's only for staff. It finds
 // each export by itself, and what's meant for everyone is listed here.
 test "each route keeps users apart" with scenarios {
   set_time_limit(5m)
-  access_test.run(play, set_up_users, [
+  access_test.run(play_with_lots, set_up_users, [
     :shared("/_calls/account/join"),
     :shared("/_calls/reset/*"),
     :shared("/_calls/highway/*"),
@@ -37,6 +40,13 @@ const only_for_admins = """
   /_calls/people/set_disabled
   """
 
+fn play_with_lots(scene: fn()) {
+  play(() => {
+    _ = four_lots()
+    scene()
+  })
+}
+
 // This is called for each of two users, on one server. If the test can't make an export work, it
 // prints a line to add here, and a release waits for that.
 fn set_up_users(name: Str) -> Customer {
@@ -44,6 +54,9 @@ fn set_up_users(name: Str) -> Customer {
   expect signed_out.post("/_calls/sign_out", "").status() == 204
   ((clerk, _), (leaver, leaver_id)) =
     (invited("clerk-{name}", :operator), invited("left-{name}", :operator))
+  lot_id = admin.send(Server.highway.lots())[1].id
+  report(user, lot_id, :full, "02-27 21:10")
+  report(leaver, lot_id, :full, "02-27 21:10")
   Customer {
     people: [user],
     staff: [copy admin, copy clerk],  // They may see every user's data.

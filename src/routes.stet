@@ -6,6 +6,7 @@ import ./account_mail
 import ./attendants
 import ./highway
 import ./people
+import ./reports
 import ./reset
 import ./setup
 import ./state { database }
@@ -24,6 +25,7 @@ pub fn add(edit router: backend.Router) {
   attendants.add_routes(edit router)
   highway.add_routes(edit router)
   people.add_routes(edit router)
+  reports.add_routes(edit router)
   reset.add_routes(edit router)
   setup.add_routes(edit router)
   zones.add_routes(edit router)

@@ -5,6 +5,7 @@ import server/backend { Staff, Tx }
 import ./access
 import ./attendants { Attendant }
 import ./highway { HighwayDetails }
+import ./ledger
 import ./state { Highway, Lot, Note, PlaceName, State }
 import ./zones
 
@@ -101,10 +102,14 @@ export mutation edit_drive(
 }
 
 // The other lots keep their markers, so the drives on each side of this one become a single drive.
-export mutation remove_lot(_: Staff, edit db: State, seen: Seen<NamedLot>) {
+export mutation remove_lot(operator: Staff, edit db: State, seen: Seen<NamedLot>) {
   id = seen.value.id
   saved = db.lots.get(id) else return
   seen.check_unchanged(NamedLot { id, name: saved.name })
+  for report_id in db.reports.all_with_key(it => it.lot, id).keys() {
+    ledger.erase(edit db, report_id, access.any_report(db, operator, report_id))
+  }
+
   attendants.forget_lot(edit db, id)
   db.lots.remove(id)
 }

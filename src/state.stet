@@ -1,9 +1,13 @@
 // What the server saves, and the rules that it follows. Rows are held in memory, and each change is
 // synced to a log on disk before the reply is sent.
+import time { Date }
 import server/members
+import server/private_rows { Private }
 import server/saved_state
 import server/store
 import ../share/headings { Heading }
+import ../share/nights { Slot }
+import ../share/verdicts { Sighting, Source, Votes }
 import ./roles { Role }
 import ./zones
 
@@ -42,6 +46,40 @@ pub PostIndexes is store.Indexes<(Text, Text), Moment> {
   fn add_keys(edit self, post: (Text, Text), _since: Moment) { @lot.add(post.1) }
 }
 
+// `slot` and `minute` are `seen_at` as the clock read at the lot.
+pub data Report {
+  lot_id: Text,
+  seen_at: Moment,
+  slot: Slot,
+  minute: time.MinuteOrSecond,
+  sighting: Sighting,
+  source: Source,
+}
+
+// A lot's id, a night, and an hour of that night.
+pub type HourKey = (Text, Date, Int)
+
+pub fn Report.hour_key(self) -> HourKey { (@lot_id, @slot.night, @slot.hour) }
+
+// What no two reports may share.
+pub fn Report.say_key(self, author_id: Str) -> (Text, Text, Date, Int) {
+  (author_id, @lot_id, @slot.night, @slot.hour)
+}
+
+pub data ReportIndexes {
+  author: store.Index<Text>,
+  lot: store.Index<Text>,
+  say: store.Index<(Text, Text, Date, Int)>,
+}
+
+pub ReportIndexes is store.Indexes<Text, Private<Report>> {
+  fn add_keys(edit self, _id: Text, stored: Private<Report>) {
+    @author.add(stored.owner)
+    @lot.add(stored.read_for_index(@lot).lot_id)
+    @say.add_unique(stored.read_for_index(@say).say_key(stored.owner))
+  }
+}
+
 pub type State {
   // By user id. Show these to others, and not email addresses.
   pub names: store.Table<Text, UserName> = store.Table(),
@@ -50,6 +88,12 @@ pub type State {
 
   // When each attendant was posted at a lot, by their id and the lot's.
   pub posts: store.Table<(Text, Text), Moment, store.InMemory, PostIndexes> = store.Table(),
+
+  // By id, which sorts them as they arrived. Each is private to its author.
+  pub reports: store.Table<Text, Private<Report>, store.InMemory, ReportIndexes> = store.Table(),
+
+  // The same reports, counted and without names. A night has one row for each hour at each lot.
+  pub votes: store.Table<HourKey, Votes> = store.Table(),
 }
 
 pub State is store.Tables
@@ -74,7 +118,7 @@ pub State is saved_state.Stored {
   // This runs after every change, whichever mutation, job or sign-up made it. If a rule is broken,
   // nothing is saved.
   fn rules(before: State, after: State, edit tx: saved_state.Tx) {
-    State { names, highway, lots, posts } = after
+    State { names, highway, lots, posts, reports, votes: _ } = after
     is_operator = tx.role >= Role.operator.rank()
 
     only_own_name = names.all_changes(before.names, (user_id, _, _) => user_id == tx.user_id)
@@ -89,11 +133,43 @@ pub State is saved_state.Stored {
     are_same_posts = posts.all_changes(before.posts, (_, _, _) => false)
     kept_posts = tx.keeps_rule("only an operator posts attendants", is_operator or are_same_posts)
     proved require kept_posts
+
+    in_own_name = reports.all_changes(before.reports, (_, old_report, new_report) => {
+      added = new_report else return true
+      added.owner == tx.user_id and (old_report?.owner else tx.user_id) == tx.user_id
+    })
+
+    kept_names = tx.keeps_rule("nobody makes or alters a report in another's name", in_own_name)
+    proved require kept_names
+
+    removes_own = reports.all_old_rows(before.reports, stored => stored.owner == tx.user_id)
+    kept_removals =
+      tx.keeps_rule("only its author or an operator removes a report", is_operator or removes_own)
+    proved require kept_removals
+
+    have_true_ranks = all_new_reports(before, after, (author_id, report) => {
+      (report.source is :attendant) == posts.has((author_id, report.lot_id))
+    })
+
+    kept_ranks = tx.keeps_rule("only a lot's attendants report as attendants", have_true_ranks)
+    proved require kept_ranks
+
+    are_past = all_new_reports(before, after, (_, report) => report.seen_at <= tx.now)
+    kept_past = tx.keeps_rule("nobody reports on a time that hasn't come", are_past)
+    proved require kept_past
+
+    by_lots_clock = all_new_reports(before, after, (_, report) => {
+      lot = lots.get(report.lot_id) else return false
+      local = zones.local_time(lot.zone, report.seen_at)
+      not lot.is_closed and report.slot == nights.slot_at(local.date, local.time)
+    })
+
+    tx.guard_rule("a report is made at an open lot, by that lot's clock", by_lots_clock)
   }
 
   // These are true of all the rows, and a release tests them on the rows that it starts with.
   fn invariants(before: State, after: State, edit checks: saved_state.Checks) {
-    State { lots, posts, .. } = after
+    State { lots, posts, reports, .. } = after
 
     stand_apart = lots.all_new_values(
       before.lots,
@@ -114,5 +190,45 @@ pub State is saved_state.Stored {
       })
 
     checks.guard_rule("an attendant's lot exists", posts_have_lots)
+
+    none_left_behind = lots.all_changes(before.lots, (id, _, lot) => {
+      lot is not none or reports.count_by(it => it.lot, id) == 0
+    })
+
+    checks.guard_rule("a lot's reports go with it", none_left_behind)
+
+    // This is only guarded, since the prover found no way to total what's inside private rows.
+    votes_add_up = votes_match(before, after, :attendant, :space)
+      and votes_match(before, after, :attendant, :full)
+      and votes_match(before, after, :driver, :space)
+      and votes_match(before, after, :driver, :full)
+    checks.guard_rule("an hour's votes are just the reports that stand", votes_add_up)
   }
+}
+
+// This is private, so that only the rules can read everyone's reports.
+fn opened(stored: Private<Report>) -> Report {
+  copy (stored.read(private_rows.read_as(stored.owner)) else never)
+}
+
+// `rule` is given each added report, after its author's id.
+fn all_new_reports(before: State, after: State, rule: fn(Str, Report) -> Bool) -> Bool {
+  after.reports.all_changes(before.reports, (_, _, new_report) => {
+    stored = new_report else return true
+    rule(stored.owner, opened(stored))
+  })
+}
+
+fn votes_match(before: State, after: State, source: Source, sighting: Sighting) -> Bool {
+  after.reports.totals_match(
+    before.reports,
+    key: stored => opened(stored).hour_key(),
+    amount: stored => {
+      report = opened(stored)
+      if report.source == source and report.sighting == sighting { 1 } else { 0 }
+    },
+    totals: after.votes,
+    totals_before: before.votes,
+    total: votes => votes.of_kind(source, sighting),
+  )
 }

@@ -1,5 +1,6 @@
 // These tests break each rule on purpose. The mutations never do, so nothing else would notice if a
 // rule were weakened or removed.
+import ./ledger
 
 const now = Moment.from_ms(1_804_000_000_000)  // 2027-03-02 15:06:40 UTC
 
@@ -7,10 +8,22 @@ fn lot_at(marker: Int) -> Lot {
   Lot { name: "Ash", note: "", zone: "UTC", is_closed: false, marker }
 }
 
-// Returns the rule that's broken if `user_id` makes this edit to a highway that has one lot.
+const anns_report = Report {
+  lot_id: "ash",
+  seen_at: now,
+  slot: Slot { night: time.date(now), hour: 3 },
+  minute: 6,
+  sighting: :full,
+  source: :driver,
+}
+
+// Returns the rule that's broken if `user_id` makes this edit to a highway that has one lot, where
+// Pat is the attendant and Ann has reported.
 fn broken_by(user_id: Str, role: Role, make_edit: fn(edit State)) -> Text? {
   var before = State {}
   before.lots.insert("ash", lot_at(0))
+  before.posts.insert(("pat", "ash"), now)
+  ledger.record(edit before, "1", "ann", anns_report)
   var after = copy before, tx = saved_state.fake_tx(user_id, now, role.rank())
   make_edit(edit after)
   saved_state.run_rules(before, after, edit tx)
@@ -45,4 +58,51 @@ test "only an operator posts attendants, and only at a lot that exists" {
     == "only an operator posts attendants"
   expect broken_by("bo", :operator, db => db.posts.put(("ann", "elm"), now))
     == "an attendant's lot exists"
+}
+
+// The rule that's broken if `user_id` adds this report in `author_id`'s name.
+fn broken_by_report(user_id: Str, author_id: Str, report: Report) -> Text? {
+  broken_by(user_id, :operator, db => ledger.record(edit db, "2", author_id, report))
+}
+
+test "nobody makes or alters a report in another's name" {
+  rule = "nobody makes or alters a report in another's name"
+  expect broken_by_report("bo", "bo", anns_report) is none
+  expect broken_by_report("bo", "cy", anns_report) == rule
+  altered = Private(each("ann", "bo"), Report { ..anns_report, sighting: :space })
+  expect broken_by("bo", :operator, db => db.reports.put("1", altered)) == rule
+}
+
+test "only its author or an operator removes a report" {
+  expect broken_by("ann", :driver, db => ledger.erase(edit db, "1", anns_report)) is none
+  expect broken_by("bo", :operator, db => ledger.erase(edit db, "1", anns_report)) is none
+  expect broken_by("pat", :driver, db => ledger.erase(edit db, "1", anns_report))
+    == "only its author or an operator removes a report"
+}
+
+test "only a lot's attendants report as attendants" {
+  ranked = Report { ..anns_report, source: :attendant }
+  expect broken_by_report("pat", "pat", ranked) is none
+  expect broken_by_report("bo", "bo", ranked) == "only a lot's attendants report as attendants"
+}
+
+test "a report is about the past, by the lot's clock" {
+  expect broken_by_report("bo", "bo", Report { ..anns_report, seen_at: now + 1ms })
+    == "nobody reports on a time that hasn't come"
+  expect broken_by_report("bo", "bo", Report { ..anns_report, seen_at: now - 1h })
+    == "a report is made at an open lot, by that lot's clock"
+}
+
+test "the votes, the reports and the lots stay in step" {
+  rule = "an hour's votes are just the reports that stand"
+  expect broken_by("ann", :driver, db => db.reports.remove("1")) == rule
+  (source, sighting) = (each(Source.driver, Source.attendant), each(Sighting.space, Sighting.full))
+  expect broken_by("bo", :driver, db => {
+    _ = db.votes.update(anns_report.hour_key(), votes => votes.add(source, sighting, 1))
+  }) == rule
+
+  expect broken_by("bo", :operator, db => {
+    db.posts.remove(("pat", "ash"))
+    db.lots.remove("ash")
+  }) == "a lot's reports go with it"
 }

@@ -1,6 +1,7 @@
 // Time zones. A highway may cross several, so each lot has its own.
 import text_search
 import tzdata
+import zone { LocalTime, Zone }
 import server/backend { Staff }
 
 pub data ZoneChoice { name: Text, label: Text }
@@ -18,6 +19,11 @@ const most_choices = 8
 
 pub fn exists(name: Str) -> Bool { tzdata.load(name) is not none }
 
+pub fn load(name: Str) -> Zone { tzdata.load(name) else panic("a lot's time zone exists") }
+
+// What a clock and a calendar in that zone show at `moment`.
+pub fn local_time(name: Str, moment: Moment) -> LocalTime { load(name).to_local(moment) }
+
 pub fn label(name: Str) -> Text {
   spaced = name.replace("_", " ")
   match familiar_zones.first_where(familiar => familiar.0 == name) {
@@ -27,7 +33,7 @@ pub fn label(name: Str) -> Text {
 }
 
 export query matching(_: Staff, search: Text) -> List<ZoneChoice> {
-  familiar = familiar_zones.map(zone => Text(zone.0))
+  familiar = familiar_zones.map(known => Text(known.0))
   names = familiar + tzdata.names().filter(name => not familiar.has(name))
   var choices = names.map(name => ZoneChoice { name, label: label(name) })
   choices.retain(choice => text_search.contains(choice.label, search))

@@ -37,7 +37,7 @@ view SetupScreen() at "/setup" in Shell {
   }
   <ol class="route">
     for i, lot in @lots {
-      previous = @lots.get(i - 1)
+      previous = copy @lots.get(i - 1)
       <li>
         <Leg previous={previous} next={lot} on.add={@adding = Neighbors { previous, next: lot }}/>
         <LotCard lot={lot} people={@people}/>

@@ -1,0 +1,82 @@
+// Reporting whether a lot had space, and taking a report back.
+import calls
+import time { Date, TimeOfDay }
+import zone { LocalTime }
+import server/backend { Tx, User }
+import ../share/nights { Hour }
+import ../share/verdicts { Sighting, Verdict }
+import ./access
+import ./ledger
+import ./state { Report, State }
+import ./zones
+
+const oldest_report_days = 30
+
+// A date and a time, as the clock read at the lot.
+pub data When { date: Date, time: TimeOfDay }
+
+// `verdict` is what the hour counts as now, which others' reports may have settled the other way.
+pub data Receipt { id: Text, hour: Hour, replaced_another: Bool, verdict: Verdict }
+
+// With no `when`, the report is about this moment.
+export mutation send(
+  user: User,
+  edit db: State,
+  edit tx: Tx,
+  lot_id: Text,
+  sighting: Sighting,
+  when: When?,
+) -> Receipt {
+  lot = access.lot(db, lot_id)
+  if lot.is_closed {
+    fail calls.invalid("{lot.name} is closed, so it takes no reports.")
+  }
+
+  seen_at = if when is some(earlier) { moment_of(earlier, lot.zone) } else { tx.now }
+  check_recent(seen_at, tx.now)
+
+  LocalTime { date, time: clock } = zones.local_time(lot.zone, seen_at)
+  source = access.source_at(db, user.id, lot_id)
+  report = Report {
+    lot_id,
+    seen_at,
+    slot: nights.slot_at(date, clock),
+    minute: clock.minute,
+    sighting,
+    source,
+  }
+
+  earlier = db.reports.find(it => it.say, report.say_key(user.id))
+  if earlier is some((earlier_id, _)) {
+    ledger.erase(edit db, earlier_id, access.own_report(db, user, earlier_id))
+  }
+
+  id = tx.new_id()
+  ledger.record(edit db, id, user.id, report)
+  verdict = db.votes.get(report.hour_key())?.verdict() else panic("it has just had a vote")
+  Receipt { id, hour: report.slot.hour, replaced_another: earlier is not none, verdict }
+}
+
+export mutation withdraw(user: User, edit db: State, id: Text) {
+  ledger.erase(edit db, id, access.own_report(db, user, id))
+}
+
+fn moment_of(when: When, zone_name: Str) -> Moment {
+  match zones.load(zone_name).to_moment(LocalTime { date: when.date, time: when.time }) {
+    :unique(moment) | :ambiguous(moment, _) => moment
+    :skipped(_, _) =>
+      fail calls.invalid("The clocks went forward that night, and skipped that time.")
+  }
+}
+
+fn check_recent(seen_at: Moment, now: Moment) {
+  claim succeeds == (now - 24h * 30 <= seen_at <= now)
+
+  if seen_at > now {
+    fail calls.invalid("That time hasn't come yet at this lot. Check the date.")
+  }
+
+  if seen_at < now - 24h * oldest_report_days {
+    fail calls.invalid("A report can be at most {oldest_report_days} days old.")
+  }
+}

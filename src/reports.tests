@@ -1,0 +1,118 @@
+import calls { Seen }
+import tasks
+import server/scenarios { TestClient, anonymous, kill, start, wait }
+import ../share/verdicts { Source }
+import ./account { joined }
+import ./main { play }
+import ./people { invited }
+import ./setup { LotDetails, NamedLot, Road, append_lot, four_lots }
+import ./attendants
+
+// A scene starts on Monday 2027-03-01, just after 09:00 UTC.
+with scenarios
+
+// Reads a time such as "02-27 21:10", in 2027.
+pub fn at(text: Str) -> When {
+  (day, clock) = text.cut(' ')
+  When {
+    date: Date.parse("2027-{day}") else panic("not a date"),
+    time: TimeOfDay.parse(clock else "") else panic("not a time"),
+  }
+}
+
+pub fn report(who: TestClient, lot_id: Str, sighting: Sighting, when: Str) -> ignorable Receipt {
+  who.send(Server.reports.send(lot_id, sighting, at(when)))
+}
+
+pub fn attendant(road: Road, name: Str, lot_id: Str) -> TestClient {
+  (client, id) = invited(name)
+  road.admin.send(Server.attendants.post(lot_id, id))
+  client
+}
+
+fn by(source: Source, sighting: Sighting) -> Verdict { Verdict { sighting, source } }
+
+test "an attendant outranks drivers at their own lot and in the same hour, and nowhere else" {
+  play(() => {
+    road = four_lots()
+    (pat, ann, bo) = (attendant(road, "pat", road.birch), joined("ann"), joined("bo"))
+    report(ann, road.birch, :space, "02-27 21:00")
+    expect report(pat, road.birch, :full, "02-27 21:10").verdict == by(:attendant, :full)
+    expect report(bo, road.birch, :space, "02-27 21:59").verdict == by(:attendant, :full)
+
+    expect report(bo, road.birch, :space, "02-27 22:00").verdict == by(:driver, :space)
+    expect report(bo, road.birch, :space, "02-26 21:10").verdict == by(:driver, :space)
+    expect report(pat, road.cedar, :space, "02-27 21:10").verdict == by(:driver, :space)
+  })
+}
+
+test "a second report in the same hour replaces the first, so nobody can outvote others alone" {
+  play(() => {
+    (road, ann, bo) = (four_lots(), joined("ann"), joined("bo"))
+    report(bo, road.ash, :full, "02-27 21:05")
+    expect not report(ann, road.ash, :space, "02-27 21:10").replaced_another
+    again = report(ann, road.ash, :space, "02-27 21:20")
+    expect again.replaced_another and again.verdict == by(:driver, :full)
+    expect report(bo, road.ash, :space, "02-27 21:30").verdict == by(:driver, :space)
+  })
+}
+
+test "a report keeps its rank when its attendant is taken off, until they withdraw it" {
+  play(() => {
+    (road, (pat, pat_id), ann) = (four_lots(), invited("pat"), joined("ann"))
+    road.admin.send(Server.attendants.post(road.ash, pat_id))
+    pats = report(pat, road.ash, :full, "02-27 21:05")
+    road.admin.send(Server.attendants.take_off(road.ash, pat_id))
+    expect report(pat, road.ash, :full, "02-27 22:05").verdict == by(:driver, :full)
+    expect report(ann, road.ash, :space, "02-27 21:10").verdict == by(:attendant, :full)
+
+    expect ann.send(Server.reports.withdraw(pats.id)) fails e and e.kind is :not_found
+    pat.send(Server.reports.withdraw(pats.id))
+    expect report(ann, road.ash, :space, "02-27 21:10").verdict == by(:driver, :space)
+  })
+}
+
+test "a report's time is the lot's own, and can't be in the future or over 30 days old" {
+  play(() => {
+    (road, ann) = (four_lots(), joined("ann"))
+    elm = append_lot(road.admin, "Elm", 30, "America/Chicago")
+    expect nights.hour_label(ann.send(Server.reports.send(elm, :full, none)).hour) == "3 AM"
+    report(ann, elm, :full, "03-01 03:00")
+    report(ann, elm, :full, "01-30 04:00")
+    expect report(ann, elm, :full, "03-01 04:00") fails e and e.message.contains("hasn't come yet")
+    expect report(ann, elm, :full, "01-30 02:00") fails e and e.message.contains("30 days old")
+
+    for year in [0, 9999] {
+      far_off = When { ..at("01-01 00:00"), date: Date.of(year, 1, 1) else never }
+      expect ann.send(Server.reports.send(elm, :full, far_off)) fails e and e.kind is :invalid
+    }
+  })
+}
+
+test "a time that the clocks skipped is refused, and one that they repeated is the first" {
+  expect moment_of(at("03-14 02:30"), "America/Chicago") fails e and e.message.contains("skipped")
+  expect moment_of(at("11-07 01:30"), "America/Chicago") == time.parse("2027-11-07T06:30:00Z")
+}
+
+test "a closed lot takes no reports, and nor does one that's been removed with all of its own" {
+  play(() => {
+    (road, ann) = (four_lots(), joined("ann"))
+    close_lot(road, road.ash, "Ash")
+    expect report(ann, road.ash, :full, "02-27 21:00") fails e
+      and e.message == "Ash is closed, so it takes no reports."
+
+    earlier = report(ann, road.birch, :full, "02-27 21:00")
+    road.admin.send(Server.setup.remove_lot(Seen.of(NamedLot { id: road.birch, name: "Birch" })))
+    expect report(ann, road.birch, :full, "02-27 22:00") fails e
+      and e.message == "That lot is no longer on the highway."
+    expect ann.send(Server.reports.withdraw(earlier.id)) fails e and e.kind is :not_found
+  })
+}
+
+pub fn close_lot(road: Road, id: Str, name: state.PlaceName) {
+  open = LotDetails { name, zone: "UTC" }
+  _ = road.admin.send(Server.setup.edit_lot(id, calls.Edit.of(open, LotDetails {
+    ..open,
+    is_closed: true,
+  })))
+}
