@@ -9,6 +9,7 @@
   --spacing: 4.25px;
   --sign-green: #00693f;
   --sign-blue: #14477d;
+  --sign-red: #b3261e;
 }
 
 .logo {

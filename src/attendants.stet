@@ -1,6 +1,6 @@
 // Who attends each lot. An operator posts them, and their word then outranks a driver's there.
 import calls
-import server/backend { Staff, Tx }
+import server/backend { Staff, Tx, User }
 import ./access
 import ./account
 import ./state { State }
@@ -10,6 +10,11 @@ pub data Attendant { key id: Text, name: Text }
 pub fn at_lot(db: State, lot_id: Str) -> List<Attendant> {
   posts = db.posts.all_with_key(it => it.lot, lot_id).keys()
   posts.map(((id, _)) => Attendant { id, name: account.name_of(db, id) })
+}
+
+// The ids of the lots where the user is an attendant.
+export query my_lots(user: User, db: State) -> List<Text> {
+  db.posts.all().under(user.id).keys().map(((_, lot_id)) => copy lot_id)
 }
 
 export mutation post(_: Staff, edit db: State, edit tx: Tx, lot_id: Text, user_id: Text) {

@@ -5,7 +5,14 @@ import ./state { Lot, PlaceName, State }
 
 pub data HighwayDetails { name: PlaceName, heading: Heading }
 
-pub data ListedLot { key id: Text, name: Text, note: Text, is_closed: Bool, marker: Int }
+pub data ListedLot {
+  key id: Text,
+  name: Text,
+  note: Text,
+  zone: Text,
+  is_closed: Bool,
+  marker: Int,
+}
 
 // Returns each lot after its id.
 pub fn lots_in_order(db: State) -> List<(Text, Lot)> { db.lots.all_by(it => it.marker).to_list() }
@@ -15,7 +22,14 @@ pub fn details_of(db: State) -> HighwayDetails {
 }
 
 pub fn listed(id: Str, lot: Lot) -> ListedLot {
-  ListedLot { id, name: lot.name, note: lot.note, is_closed: lot.is_closed, marker: lot.marker }
+  ListedLot {
+    id,
+    name: lot.name,
+    note: lot.note,
+    zone: lot.zone,
+    is_closed: lot.is_closed,
+    marker: lot.marker,
+  }
 }
 
 export query details(_user: User, db: State) -> HighwayDetails { details_of(db) }

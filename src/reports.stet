@@ -16,7 +16,7 @@ const oldest_report_days = 30
 pub data When { date: Date, time: TimeOfDay }
 
 // `verdict` is what the hour counts as now, which others' reports may have settled the other way.
-pub data Receipt { id: Text, hour: Hour, replaced_another: Bool, verdict: Verdict }
+pub data Receipt { id: Text, lot_name: Text, hour: Hour, replaced_another: Bool, verdict: Verdict }
 
 // With no `when`, the report is about this moment.
 export mutation send(
@@ -54,7 +54,13 @@ export mutation send(
   id = tx.new_id()
   ledger.record(edit db, id, user.id, report)
   verdict = db.votes.get(report.hour_key())?.verdict() else panic("it has just had a vote")
-  Receipt { id, hour: report.slot.hour, replaced_another: earlier is not none, verdict }
+  Receipt {
+    id,
+    lot_name: lot.name,
+    hour: report.slot.hour,
+    replaced_another: earlier is not none,
+    verdict,
+  }
 }
 
 export mutation withdraw(user: User, edit db: State, id: Text) {

@@ -1,6 +1,6 @@
 import calls { Seen }
-import tasks
-import server/scenarios { TestClient, anonymous, kill, start, wait }
+import test_tabs { css }
+import server/scenarios { TestClient }
 import ../share/verdicts { Source }
 import ./account { joined }
 import ./main { play }
@@ -115,4 +115,54 @@ pub fn close_lot(road: Road, id: Str, name: state.PlaceName) {
     ..open,
     is_closed: true,
   })))
+}
+
+// ## Through the page
+
+test "a driver picks a lot, reports it, and can undo that" with test_tabs {
+  play(() => {
+    road = four_lots()
+    tab = joined("ann").open_tab("/report")
+    expect tab.is_disabled("Lot is full")
+    tab.type("Lot", "Birch")
+    tab.click("Lot is full")
+    expect tab.is_visible("Thanks. Birch was full in the 9 AM hour.")
+    tab.click("Undo")
+    expect road.admin.send(Server.reports.send(road.birch, :space, none)).verdict.sighting is :space
+  })
+}
+
+test "an attendant starts at their own lot, and a driver hears when they're outranked"
+    with test_tabs {
+  play(() => {
+    road = four_lots()
+    booth = attendant(road, "pat", road.cedar).open_tab("/report")
+    expect booth.has_text(css("main"), "You're an attendant here")
+    booth.click("Lot is full")
+
+    cab = joined("ann").open_tab("/report?lot={road.cedar}")
+    expect not cab.has_text(css("main"), "You're an attendant here")
+    cab.click("Has space")
+    expect cab.has_text(
+      css(".toast"),
+      "Cedar had space in the 9 AM hour. An attendant said otherwise",
+    )
+  })
+}
+
+test "a driver reports an earlier time, and is told what's wrong with one" with test_tabs {
+  play(() => {
+    road = four_lots()
+    tab = joined("ann").open_tab("/report?lot={road.ash}")
+    tab.click("Earlier")
+    tab.click("Has space")
+    expect tab.is_visible("Enter the date and the time when you saw the lot.")
+    tab.type("Time at the lot", "22:15")
+    tab.click("Has space")
+    expect tab.is_visible("That time hasn't come yet at this lot. Check the date.")
+    tab.type("Date", "2027-02-28")
+    tab.click("Has space")
+    expect tab.is_visible("Thanks. Ash had space in the 10 PM hour.")
+    expect tab.count(css(".alert")) == 0
+  })
 }

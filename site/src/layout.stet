@@ -34,6 +34,9 @@ pub view Shell(children: view()) in Layout {
       <a class="brand" href="/"><Logo/>"When the Lot Fills"</a>
       <nav>
         <NavLink href="/" section="" label="Lots"><Icon name={icons.chart_column}/></NavLink>
+        <NavLink href="/report" section="report" label="Report">
+          <Icon name={icons.megaphone}/>
+        </NavLink>
         if @is_operator {
           <NavLink href="/setup" section="setup" label="Highway">
             <Icon name={icons.signpost}/>
@@ -67,6 +70,18 @@ view NavLink(section: Str, label: Str, children: view(), ...a) {
     children()
     {label}
   </a>
+}
+
+// Stands in for a screen that needs lots, until there are some.
+pub view NoLots() {
+  live is_operator = Server.account.is_operator()
+
+  <div class="empty">
+    <p>"No lots have been listed on this highway yet."</p>
+    if @is_operator == true {
+      <a class="button primary" href="/setup">"Set up the highway"</a>
+    }
+  </div>
 }
 
 pub view Logo() { <span class="logo" aria-hidden="true">"P"</span> }

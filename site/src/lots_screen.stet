@@ -1,6 +1,6 @@
 // Every lot on the highway.
 import ../../src/highway
-import ./layout { Shell }
+import ./layout { NoLots, Shell }
 
 view LotsScreen() at "/" in Shell {
   live lots = await Server.highway.lots()
@@ -8,7 +8,7 @@ view LotsScreen() at "/" in Shell {
   <title>"Lots"</title>
   <h1>"Lots"</h1>
   if @lots.is_empty() {
-    <p class="empty">"The operator hasn't listed any lots yet."</p>
+    <NoLots/>
   }
   <ol class="list">
     for lot in @lots { <li><div>{lot.name} <small>{lot.note}</small></div></li> }

@@ -1,0 +1,45 @@
+// The two buttons that send a report, and what the person is told afterward.
+import icons { Icon }
+import widgets/toasts
+import ../../share/nights
+import ../../share/verdicts { Sighting }
+import ../../src/reports { Receipt }
+
+pub view ReportButtons(is_disabled: Bool = false, on.choose: Sighting) {
+  <div class="sightings">
+    <button type="button" class="space" disabled={is_disabled} on.click={await on.choose(:space)}>
+      <Icon name={icons.circle_check}/>
+      "Has space"
+    </button>
+    <button type="button" class="full" disabled={is_disabled} on.click={await on.choose(:full)}>
+      <Icon name={icons.ban}/>
+      "Lot is full"
+    </button>
+  </div>
+}
+
+pub action thank(receipt: Receipt, sighting: Sighting) {
+  overlap if running
+
+  text = thanks_for(receipt, sighting)
+
+  // Withdrawing a replacement wouldn't bring back the first report, so it can't be called Undo.
+  if receipt.replaced_another { return toasts.show(text, kind: :success, duration: 10s) }
+  if await toasts.show_with_button(text, "Undo", kind: :success) {
+    await Server.reports.withdraw(receipt.id)
+  }
+}
+
+fn thanks_for(receipt: Receipt, sighting: Sighting) -> Text {
+  state = if sighting is :space { "had space" } else { "was full" }
+  var text = "Thanks. {receipt.lot_name} {state} in the {nights.hour_label(receipt.hour)} hour."
+  if receipt.replaced_another { text.add(" This replaces your earlier report.") }
+  if receipt.verdict.sighting != sighting {
+    text.add(match receipt.verdict.source {
+      :attendant => " An attendant said otherwise, and that's what counts for now."
+      :driver => " Other drivers said otherwise, and that's what counts for now."
+    })
+  }
+
+  text
+}

@@ -1,0 +1,85 @@
+// Where a driver or an attendant says whether a lot had space.
+import calls
+import locale
+import time { Date, TimeOfDay }
+import ../../share/verdicts { Sighting }
+import ../../src/attendants
+import ../../src/highway { ListedLot }
+import ../../src/reports { When }
+import ./layout { Field, NoLots, Shell }
+import ./report_buttons { ReportButtons }
+
+view ReportScreen(edit lot: Text = "") at "/report" in Shell {
+  live lots = await Server.highway.lots()
+  live my_posts = await Server.attendants.my_lots()
+  live open_lots = @lots.filter(it => not it.is_closed)
+
+  // An attendant starts at their own lot. A driver has to choose, so that no lot is picked by luck.
+  live chosen_id = if @lot.is_empty() { @my_posts.first() else "" } else { @lot }
+  live chosen = @open_lots.first_where(it => it.id == @chosen_id)
+
+  <title>"Report"</title>
+  <h1>"How's the lot?"</h1>
+  if @lots.is_empty() {
+    <NoLots/>
+  } else {
+    <div class="card stack report">
+      <label>
+        "Lot"
+        <select value={@chosen?.id else ""} on.change={@lot = value}>
+          if @chosen is none { <option value="">"Choose a lot"</option> }
+          for option in @open_lots { <option value={option.id}>{option.name}</option> }
+        </select>
+      </label>
+      if @chosen is some(chosen) {
+        <ReportForm key={chosen.id} lot={chosen} is_attendant={@my_posts.has(chosen.id)}/>
+      } else {
+        <ReportButtons is_disabled={true} on.choose={}/>
+      }
+    </div>
+  }
+}
+
+// This isn't a <form>, where Enter in a field would press "Has space" for someone who meant "full".
+view ReportForm(lot: ListedLot, is_attendant: Bool) {
+  var is_earlier = false
+  var date: Date? = locale.local_date(Clock.now(), lot.zone)
+  var clock: TimeOfDay? = none
+  var problem: Text? = none
+
+  fn send(sighting: Sighting) {
+    @problem = none
+    receipt = await Server.reports.send(lot.id, sighting, chosen_time()) catch error {
+      @problem = error.message
+      return
+    }
+
+    report_buttons.thank(receipt, sighting)
+  }
+
+  fn chosen_time() -> When? {
+    if not @is_earlier { return none }
+    if (@date, @clock) is (some(date), some(time)) { return When { date, time } }
+    fail calls.invalid("Enter the date and the time when you saw the lot.")
+  }
+
+  <div class="segmented" role="group" aria-label="When">
+    <button aria-pressed={not @is_earlier} on.click={@is_earlier = false}>"Right now"</button>
+    <button aria-pressed={@is_earlier} on.click={@is_earlier = true}>"Earlier"</button>
+  </div>
+  if @is_earlier {
+    <div class="when">
+      <Field label="Date" type="date" value={edit @date}/>
+      <Field label="Time at the lot" type="time" value={edit @clock}/>
+    </div>
+  }
+  <ReportButtons on.choose={await send(value)}/>
+  if @problem is some(problem) { <p class="alert danger" role="alert">{problem}</p> }
+  <p class="muted">
+    if is_attendant {
+      "You're an attendant here, so your report outranks the drivers' for its hour."
+    } else {
+      "Other drivers never see who reported."
+    }
+  </p>
+}
