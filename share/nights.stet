@@ -16,6 +16,13 @@ pub fn slot_at(date: Date, clock: TimeOfDay) -> Slot {
   Slot { night: Date.from_day_number(date.day_number() - 1), hour: clock.hour + 12 }
 }
 
+const weekdays: [Str] = ["Mon", "Tue", "Wed", "Thu", "Fri", "Sat", "Sun"]
+
+// Such as "Fri, Feb 26".
+pub fn night_label(night: Date) -> Text {
+  "{weekdays[night.weekday() - 1]}, {time.month_names[night.month - 1].first_bytes(3)} {night.day}"
+}
+
 // Such as "9 PM".
 pub fn hour_label(hour: Hour) -> Text { "{on_the_dial(hour)} {half_of_day(hour)}" }
 

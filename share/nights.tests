@@ -15,3 +15,6 @@ test "noon and midnight are both twelve" {
   expect labels == ["12:05 AM", "9:30 AM", "12:00 PM", "9:07 PM"]
   expect [0, 11, 12, 13].map(hour => short_hour_label(hour)) == ["12p", "11p", "12a", "1a"]
 }
+
+expect night_label(Date.parse("2027-02-28") else never) == "Sun, Feb 28"
+expect night_label(Date.parse("2027-03-01") else never) == "Mon, Mar 1"

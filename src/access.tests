@@ -4,7 +4,7 @@ import server/two_worlds
 import ./account { joined, signed_in }
 import ./main { play }
 import ./people { invited }
-import ./reports { report }
+import ./reports { at, attendant, report }
 import ./setup { four_lots }
 import ./highway
 
@@ -31,6 +31,24 @@ test "only operators can tell what a driver's email address is" with scenarios {
       () => admin.post_call(Server.people.invite("Ann", "ann@example.com", :driver)),
       () => admin.post_call(Server.people.invite("Ann", "amy@example.com", :driver)),
     )
+  })
+}
+
+test "no other driver or attendant can tell who made a report" with scenarios {
+  set_time_limit(5m)
+  two_worlds.run(play, worlds => {
+    road = four_lots()
+    (ann, bo, cy) = (joined("ann"), joined("bo"), joined("cy"))
+    pat = attendant(road, "pat", road.birch)
+    sending = Server.reports.send(road.birch, :full, at("02-27 21:10"))
+    _ = worlds.secretly_either(
+      owner: road.admin,
+      outsiders: [copy cy, copy pat, anonymous()],
+      () => ann.post_call(sending),
+      () => bo.post_call(sending),
+    )
+
+    for outsider in [cy, pat] { report(outsider, road.birch, :space, "02-27 21:10") }
   })
 }
 
@@ -62,6 +80,8 @@ fn set_up_users(name: Str) -> Customer {
     staff: [copy admin, copy clerk],  // They may see every user's data.
     staff_only: [
       "/_calls/attendants/post", "/_calls/attendants/take_off", "/_calls/people/*",
+      "/_calls/report_log/everyones",
+      "/_calls/report_log/remove",
       "/_calls/setup/*", "/_calls/zones/*",
     ],
     refused: [(signed_out, "/_calls/account/my_name"), (clerk, only_for_admins)],

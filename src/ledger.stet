@@ -1,7 +1,7 @@
 // Saves and removes reports. Each is kept twice: privately, under its author's name, and as an
 // anonymous vote, which is all that charts and suggestions ever read.
 import server/private_rows { Private }
-import ../share/verdicts { Votes }
+import ../share/verdicts { Verdict, Votes }
 import ./state { Report, State }
 
 pub fn record(edit db: State, id: Str, author_id: Str, report: Report) {
@@ -13,6 +13,11 @@ pub fn record(edit db: State, id: Str, author_id: Str, report: Report) {
 pub fn erase(edit db: State, id: Str, report: Report) {
   db.reports.remove(id)
   count(edit db, report, -1)
+}
+
+// What the hour of a saved report counts as, given all the reports for it.
+pub fn verdict_on(db: State, report: Report) -> Verdict {
+  db.votes.get(report.hour_key())?.verdict() else panic("a saved report has a vote")
 }
 
 fn count(edit db: State, report: Report, change: Int) {

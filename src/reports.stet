@@ -53,7 +53,7 @@ export mutation send(
 
   id = tx.new_id()
   ledger.record(edit db, id, user.id, report)
-  verdict = db.votes.get(report.hour_key())?.verdict() else panic("it has just had a vote")
+  verdict = ledger.verdict_on(db, report)
   Receipt {
     id,
     lot_name: lot.name,

@@ -6,6 +6,7 @@ import ./account_mail
 import ./attendants
 import ./highway
 import ./people
+import ./report_log
 import ./reports
 import ./reset
 import ./setup
@@ -25,6 +26,7 @@ pub fn add(edit router: backend.Router) {
   attendants.add_routes(edit router)
   highway.add_routes(edit router)
   people.add_routes(edit router)
+  report_log.add_routes(edit router)
   reports.add_routes(edit router)
   reset.add_routes(edit router)
   setup.add_routes(edit router)

@@ -41,6 +41,9 @@ pub view Shell(children: view()) in Layout {
           <NavLink href="/setup" section="setup" label="Highway">
             <Icon name={icons.signpost}/>
           </NavLink>
+          <NavLink href="/review" section="review" label="Review">
+            <Icon name={icons.list_checks}/>
+          </NavLink>
           <NavLink href="/people" section="people" label="People">
             <Icon name={icons.users}/>
           </NavLink>

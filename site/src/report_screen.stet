@@ -8,6 +8,7 @@ import ../../src/highway { ListedLot }
 import ../../src/reports { When }
 import ./layout { Field, NoLots, Shell }
 import ./report_buttons { ReportButtons }
+import ./report_tables { MyReports }
 
 view ReportScreen(edit lot: Text = "") at "/report" in Shell {
   live lots = await Server.highway.lots()
@@ -37,6 +38,10 @@ view ReportScreen(edit lot: Text = "") at "/report" in Shell {
         <ReportButtons is_disabled={true} on.choose={}/>
       }
     </div>
+    <section>
+      <h2>"Your reports"</h2>
+      <MyReports/>
+    </section>
   }
 }
 

@@ -1,0 +1,67 @@
+import test_tabs { BrowserTab, css }
+import server/scenarios { TestClient }
+import ./account { joined }
+import ./main { play }
+import ./reports { attendant, report }
+import ./setup { Road, four_lots }
+
+with scenarios
+
+// Ann is outranked at Birch and outvoted at Ash, and alone at Cedar.
+fn disputed_reports(road: Road) -> TestClient {
+  (ann, bo, pat) = (joined("ann"), joined("bo"), attendant(road, "pat", road.birch))
+  report(ann, road.birch, :space, "02-27 21:05")
+  report(pat, road.birch, :full, "02-27 21:30")
+  report(ann, road.ash, :space, "02-27 01:15")
+  report(bo, road.ash, :full, "02-27 01:45")
+  report(ann, road.cedar, :full, "02-25 18:00")
+  ann
+}
+
+fn column_on(tab: BrowserTab, position: Int) -> List<Text> {
+  tab.texts(css("tbody td:nth-child({position})"))
+}
+
+test "a driver sees just their own reports and how each stands, and withdraws one" with test_tabs {
+  play(() => {
+    tab = disputed_reports(four_lots()).open_tab("/report")
+    expect column_on(tab, 1) == ["Cedar", "Ash", "Birch"]
+    expect column_on(tab, 2) == ["Thu, Feb 25", "Fri, Feb 26", "Sat, Feb 27"]
+    expect column_on(tab, 3) == ["6:00 PM", "1:15 AM", "9:05 PM"]
+    expect column_on(tab, 4) == ["Full", "Had space outvoted", "Had space outranked"]
+    tab.click("Withdraw Ash, Fri, Feb 26, 1:15 AM")
+    expect column_on(tab, 1) == ["Cedar", "Birch"]
+  })
+}
+
+test "an operator finds one person's reports, and removes them" with test_tabs {
+  play(() => {
+    road = four_lots()
+    ann = disputed_reports(road)
+    tab = road.admin.open_tab("/review")
+    expect column_on(tab, 6) == ["ann", "bo", "ann", "pat attendant", "ann"]
+    tab.type(css("input[type=search]"), "BO")
+    test_tabs.wait(1s)
+    expect column_on(tab, 2) == ["Ash"]
+    tab.click(css("thead input[type=checkbox]"))
+    tab.click("Remove selected")
+    tab.click("Remove")
+
+    expect road.admin.send(Server.report_log.everyones(Query {})).total == 4
+    standings = ann.send(Server.report_log.mine(Query {})).rows.map(row => row.standing)
+    expect standings == [:counts, :counts, :outranked]
+  })
+}
+
+test "the operator's list is filtered by lot and paged, and is no driver's to use" {
+  play(() => {
+    road = four_lots()
+    ann = disputed_reports(road)
+    at_birch = Query { page_size: 1 }.with_filter_value("lot", road.birch).with_page(2)
+    found = road.admin.send(Server.report_log.everyones(at_birch))
+    expect found.total == 2 and found.rows.map(row => "{row.author} {row.lot}") == ["ann Birch"]
+
+    expect ann.send(Server.report_log.everyones(Query {})) fails e and e.kind is :forbidden
+    expect ann.send(Server.report_log.remove([found.rows[0].id])) fails e and e.kind is :forbidden
+  })
+}
