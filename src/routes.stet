@@ -5,6 +5,7 @@ import ./account
 import ./account_mail
 import ./attendants
 import ./highway
+import ./history
 import ./people
 import ./report_log
 import ./reports
@@ -25,6 +26,7 @@ pub fn add(edit router: backend.Router) {
   account.add_routes(edit router)
   attendants.add_routes(edit router)
   highway.add_routes(edit router)
+  history.add_routes(edit router)
   people.add_routes(edit router)
   report_log.add_routes(edit router)
   reports.add_routes(edit router)

@@ -80,6 +80,18 @@ pub ReportIndexes is store.Indexes<Text, Private<Report>> {
   }
 }
 
+// Both are by lot and hour, so counting their rows counts nights.
+pub data VoteIndexes { reported: store.Index<(Text, Int)>, had_space: store.Index<(Text, Int)> }
+
+pub VoteIndexes is store.Indexes<HourKey, Votes> {
+  fn add_keys(edit self, key: HourKey, votes: Votes) {
+    (lot_id, _, hour) = key
+    verdict = votes.verdict() else return
+    @reported.add((lot_id, hour))
+    if verdict.sighting is :space { @had_space.add((lot_id, hour)) }
+  }
+}
+
 pub type State {
   // By user id. Show these to others, and not email addresses.
   pub names: store.Table<Text, UserName> = store.Table(),
@@ -93,7 +105,7 @@ pub type State {
   pub reports: store.Table<Text, Private<Report>, store.InMemory, ReportIndexes> = store.Table(),
 
   // The same reports, counted and without names. A night has one row for each hour at each lot.
-  pub votes: store.Table<HourKey, Votes> = store.Table(),
+  pub votes: store.Table<HourKey, Votes, store.InMemory, VoteIndexes> = store.Table(),
 }
 
 pub State is store.Tables

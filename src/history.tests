@@ -1,0 +1,111 @@
+import server/scenarios { TestClient, wait }
+import ./account { joined }
+import ./ledger
+import ./main { play }
+import ./reports { attendant, report }
+import ./setup { Road, four_lots }
+import ./state { Report }
+
+with scenarios
+
+// At Birch, 8 PM had space on 2 of 3 nights, 9 PM on 1 of 3, and 1 AM on 0 of 1. Counting reports
+// in place of nights, or ignoring rank, gives other answers.
+pub fn three_nights_at_birch(road: Road) -> TestClient {
+  (ann, bo, pat) = (joined("ann"), joined("bo"), attendant(road, "pat", road.birch))
+  for driver in [copy ann, bo] {
+    report(driver, road.birch, :full, "02-25 20:30")
+    report(driver, road.birch, :space, "02-25 21:00")
+    report(driver, road.birch, :space, "02-26 21:15")
+  }
+
+  report(pat, road.birch, :full, "02-26 21:45")
+  report(pat, road.birch, :space, "02-26 20:00")
+  report(ann, road.birch, :space, "02-27 20:59")
+  report(ann, road.birch, :full, "02-27 21:00")
+  report(ann, road.birch, :full, "02-28 01:30")
+  ann
+}
+
+test "each night counts once per hour, and an attendant's word settles it" {
+  play(() => {
+    road = four_lots()
+    fills = three_nights_at_birch(road).send(Server.history.all_lots())
+    expect fills.map(fill => odds.reported_hours(fill.evening).size) == [0, 3, 0, 0]
+    expect [8, 9, 13].map(hour => fills[1].evening[hour].summary())
+      == ["Space on 2 of 3 nights", "Space on 1 of 3 nights", "Space on 0 of 1 night"]
+  })
+}
+
+test "the latest word on a lot is by the time that it's about, and lapses after a few hours" {
+  play(() => {
+    (road, ann) = (four_lots(), joined("ann"))
+    report(ann, road.ash, :full, "03-01 08:10")
+    report(ann, road.ash, :space, "03-01 07:10")
+    wait(2h)
+    expect ann.send(Server.history.one_lot(road.ash)).latest?.verdict.sighting == :full
+    wait(1h)
+    expect ann.send(Server.history.one_lot(road.ash)).latest is none
+  })
+}
+
+test "only the last 14 nights are listed, but every night is counted" {
+  play(() => {
+    (road, ann) = (four_lots(), joined("ann"))
+    for day in 10..26 { report(ann, road.ash, :space, "02-{day} 21:00") }
+    records = ann.send(Server.history.last_nights(road.ash))
+    expect records.size == 14 and records[0].night.day == 25 and records[13].night.day == 12
+    expect ann.send(Server.history.one_lot(road.ash)).evening[9].nights == 16
+  })
+}
+
+// ## Against a plain model
+
+// The ranges are narrow, so that reports often meet in one hour.
+type Few = Int where 0 <= it < 3
+
+data Said {
+  lot: Few,
+  night: Few,
+  hour: Few,
+  is_attendant: Bool,
+  has_space: Bool,
+  is_withdrawn: Bool,
+}
+
+fn plain_tally(all: [Said], lot: Int, hour: Int) -> Tally {
+  var result = Tally {}
+  for night in 0..3 {
+    here =
+      all.filter(it => not it.is_withdrawn and (it.lot, it.night, it.hour) == (lot, night, hour))
+    heard = if here.any(it => it.is_attendant) { here.filter(it => it.is_attendant) } else { here }
+    if not heard.is_empty() { result.nights += 1 }
+    if 2 * heard.count(it => it.has_space) > heard.size { result.with_space += 1 }
+  }
+
+  result
+}
+
+fn as_report(said: Said) -> Report {
+  Report {
+    lot_id: "lot {said.lot}",
+    seen_at: Moment.epoch(),
+    slot: Slot { night: Date.from_day_number(said.night), hour: said.hour },
+    minute: 0,
+    sighting: if said.has_space { :space } else { :full },
+    source: if said.is_attendant { :attendant } else { :driver },
+  }
+}
+
+test "the tallies match a plain count of the reports that stand" (all: List<Said>) {
+  var db = State {}
+  for i, said in all { ledger.record(edit db, "{i}", "person {i}", as_report(said)) }
+  for i, said in all {
+    if said.is_withdrawn { ledger.erase(edit db, "{i}", as_report(said)) }
+  }
+
+  for lot in 0..3 {
+    for hour in 0..3 {
+      expect tally(db, "lot {lot}", hour) == plain_tally(all, lot, hour)
+    }
+  }
+}
