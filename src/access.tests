@@ -83,7 +83,7 @@ fn set_up_users(name: Str) -> Customer {
       "/_calls/attendants/post", "/_calls/attendants/take_off", "/_calls/people/*",
       "/_calls/report_log/everyones",
       "/_calls/report_log/remove",
-      "/_calls/setup/*", "/_calls/zones/*",
+      "/_calls/sample/*", "/_calls/setup/*", "/_calls/zones/*",
     ],
     refused: [(signed_out, "/_calls/account/my_name"), (clerk, only_for_admins)],
     leavers: [(leaver, admin.new_call(Server.people.set_disabled(leaver_id, true)))],

@@ -35,17 +35,7 @@ export mutation send(
   seen_at = if when is some(earlier) { moment_of(earlier, lot.zone) } else { tx.now }
   check_recent(seen_at, tx.now)
 
-  LocalTime { date, time: clock } = zones.local_time(lot.zone, seen_at)
-  source = access.source_at(db, user.id, lot_id)
-  report = Report {
-    lot_id,
-    seen_at,
-    slot: nights.slot_at(date, clock),
-    minute: clock.minute,
-    sighting,
-    source,
-  }
-
+  report = new_report(db, user.id, lot_id, sighting, seen_at)
   earlier = db.reports.find(it => it.say, report.say_key(user.id))
   if earlier is some((earlier_id, _)) {
     ledger.erase(edit db, earlier_id, access.own_report(db, user, earlier_id))
@@ -65,6 +55,32 @@ export mutation send(
 
 export mutation withdraw(user: User, edit db: State, id: Text) {
   ledger.erase(edit db, id, access.own_report(db, user, id))
+}
+
+// Gives a sighting its night and hour by the lot's clock, and the rank that its author has there.
+pub fn new_report(
+  db: State,
+  author_id: Str,
+  lot_id: Str,
+  sighting: Sighting,
+  seen_at: Moment,
+) -> Report {
+  claim if succeeds {
+    result.lot_id == lot_id
+      and result.seen_at == seen_at
+      and result.sighting == sighting
+      and (result.source is :attendant) == (db.posts.row((author_id, lot_id)) is not none)
+  }
+
+  local = zones.local_time(access.lot(db, lot_id).zone, seen_at)
+  Report {
+    lot_id,
+    seen_at,
+    slot: nights.slot_at(local.date, local.time),
+    minute: local.time.minute,
+    sighting,
+    source: access.source_at(db, author_id, lot_id),
+  }
 }
 
 fn moment_of(when: When, zone_name: Str) -> Moment {

@@ -10,6 +10,7 @@ import ./people
 import ./report_log
 import ./reports
 import ./reset
+import ./sample
 import ./setup
 import ./state { database }
 import ./zones
@@ -31,6 +32,7 @@ pub fn add(edit router: backend.Router) {
   report_log.add_routes(edit router)
   reports.add_routes(edit router)
   reset.add_routes(edit router)
+  sample.add_routes(edit router)
   setup.add_routes(edit router)
   zones.add_routes(edit router)
   backend.add_sign_out(edit router, database)

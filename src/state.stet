@@ -218,6 +218,18 @@ pub State is saved_state.Stored {
   }
 }
 
+// What a loop that adds reports has to keep true, for the proofs of their times and their ranks.
+pub spec fn State.adds_only_true_reports(self, before: State, now: Moment) -> Bool {
+  every id: Text {
+    if @reports.row(id) is some(stored)
+        and not identical(@reports.row(id), before.reports.row(id)) {
+      stored.read(private_rows.read_as(stored.owner)) is some(report)
+        and report.seen_at <= now
+        and (report.source is :attendant) == (@posts.row((stored.owner, report.lot_id)) is not none)
+    }
+  }
+}
+
 // This is private, so that only the rules can read everyone's reports.
 fn opened(stored: Private<Report>) -> Report {
   copy (stored.read(private_rows.read_as(stored.owner)) else never)

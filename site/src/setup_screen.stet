@@ -5,6 +5,7 @@ import widgets/dialog
 import ../../share/wording
 import ../../src/highway
 import ../../src/people { Person }
+import ../../src/sample
 import ../../src/setup { ManagedLot, NamedLot }
 import ./attendant_picker { AttendantPicker }
 import ./layout { Shell }
@@ -33,7 +34,12 @@ view SetupScreen() at "/setup" in Shell {
     </button>
   </header>
   if @lots.is_empty() {
-    <p class="empty">"Begin with the lot at one end of the highway."</p>
+    <div class="empty">
+      <p>
+        "Begin with the lot at one end of the highway. Or try the app on nine made-up lots with two weeks of reports, and remove them when you're done."
+      </p>
+      <button on.click={await Server.sample.load()}>"Load a sample highway"</button>
+    </div>
   }
   <ol class="route">
     for i, lot in @lots {

@@ -1,0 +1,38 @@
+import test_tabs { css }
+import time
+import server/saved_state
+import server/scenarios
+import ./account { joined, signed_in }
+import ./history
+import ./main { play }
+import ./setup { four_lots }
+
+with scenarios
+
+test "an operator loads the sample, whose lots fill as the evening goes on" with test_tabs {
+  play(() => {
+    admin = signed_in("admin")
+    tab = admin.open_tab("/setup")
+    tab.click("Load a sample highway")
+    expect tab.count(css(".lot")) == 9 and not tab.is_visible("Load a sample highway")
+    evening = copy admin.send(Server.history.all_lots())[0].evening
+    expect evening[4].is_promising() and evening[11].outlook() is :poor
+  })
+}
+
+test "the sample is for an operator, and for an empty highway" {
+  play(() => {
+    expect joined("ann").send(Server.sample.load()) fails e and e.kind is :forbidden
+    expect four_lots().admin.send(Server.sample.load()) fails e
+      and e.message.contains("has lots already")
+  })
+}
+
+test "the sample loads in the weeks after the clocks change" {
+  for date in ["2027-03-20T03:30:00Z", "2027-11-10T03:30:00Z"] {
+    var db = State {}, tx = saved_state.fake_tx("op", time.parse(date) else never, 1)
+    add_sample(edit db, edit tx)
+    saved_state.run_rules(State {}, db, edit tx)
+    expect tx.broken_rule is none and db.reports.size() > 1_000
+  }
+}
