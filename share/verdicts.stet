@@ -18,6 +18,11 @@ pub data Votes { attendants: Count = Count {}, drivers: Count = Count {} }
 // What an hour counts as, and whose word that is.
 pub data Verdict { sighting: Sighting, source: Source }
 
+// Such as "Full, says an attendant".
+pub fn Verdict.summary(self) -> Text {
+  "{@sighting.label}, says {if @source is :attendant { "an attendant" } else { "a driver" }}"
+}
+
 // Returns none if nobody reported.
 pub fn Votes.verdict(self) -> Verdict? {
   spec is_attended = @attendants.space + @attendants.full > 0

@@ -10,6 +10,11 @@
   --sign-green: #00693f;
   --sign-blue: #14477d;
   --sign-red: #b3261e;
+
+  /* A background that draws a road down an element's side, with a dashed line along its middle. */
+  --road:
+    repeating-linear-gradient(#f5c518 0 8px, transparent 8px 15px) 7px 2px / 2px 100% no-repeat,
+    linear-gradient(#3d4146 0 0) 0 0 / 16px 100% no-repeat;
 }
 
 .logo {

@@ -1,4 +1,5 @@
-import server/scenarios { TestClient, wait }
+import test_tabs { BrowserTab, css }
+import server/scenarios { TestClient, becomes_true, wait }
 import ./account { joined }
 import ./ledger
 import ./main { play }
@@ -55,6 +56,49 @@ test "only the last 14 nights are listed, but every night is counted" {
     records = ann.send(Server.history.last_nights(road.ash))
     expect records.size == 14 and records[0].night.day == 25 and records[13].night.day == 12
     expect ann.send(Server.history.one_lot(road.ash)).evening[9].nights == 16
+  })
+}
+
+// ## Through the page
+
+// How high the column is filled, for the hour that has this description.
+fn height_of(tab: BrowserTab, description: Str) -> Text? {
+  tab.attribute(css("[aria-label='{description}'] .filled"), "style")
+}
+
+test "the list of lots says when each fills, and how far apart they are" with test_tabs {
+  play(() => {
+    tab = three_nights_at_birch(four_lots()).open_tab("/")
+    expect tab.texts(css(".lot h2")) == ["Ash", "Birch", "Cedar", "Dune"]
+    expect tab.texts(css(".drive")) == ["40 min", "50 min", "1 h"]
+    expect tab.texts(css(".headline"))
+      == ["No reports yet", "Often full from 9 PM", "No reports yet", "No reports yet"]
+    expect height_of(tab, "9 PM: Space on 1 of 3 nights") == "height: 66%;"
+  })
+}
+
+test "a lot's screen draws each hour's nights, and what each night counted as" with test_tabs {
+  play(() => {
+    road = four_lots()
+    tab = three_nights_at_birch(road).open_tab("/lots/{road.birch}")
+    expect tab.texts(css(".hour .label")).join(" ") == "4p 5p 6p 7p 8p 9p 10p 11p 12a 1a"
+    expect tab.texts(css(".count")).join("|") == "||||2/3|1/3||||0/1"
+    expect height_of(tab, "8 PM: Space on 2 of 3 nights") == "height: 33%;"
+    expect height_of(tab, "1 AM: Space on 0 of 1 night") == "height: 100%;"
+
+    expect tab.texts(css(".date"))[1..] == ["Sat, Feb 27", "Fri, Feb 26", "Thu, Feb 25"]
+    expect tab.count(css(".night .space")) == 3 and tab.count(css(".night .full")) == 4
+    expect tab.name_of(css(".night .full.attended")) == "Fri, Feb 26, 9 PM: Full, says an attendant"
+  })
+}
+
+test "a report from a lot's screen shows up on another driver's" with test_tabs {
+  play(() => {
+    road = four_lots()
+    (ann, bo) = (joined("ann").open_tab("/lots/{road.ash}"), joined("bo").open_tab("/"))
+    expect ann.is_visible("No reports yet")
+    ann.click("Lot is full")
+    expect becomes_true(5s, () => bo.texts(css(".latest")) == ["9 AM: Full, says a driver"])
   })
 }
 

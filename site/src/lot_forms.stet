@@ -113,7 +113,7 @@ view LotFields(edit details: Draft<LotDetails>, saved_zone: Option?) {
     value={edit @details.note}
     placeholder="Exit 284, 90 spaces, showers"
   />
-  <div>
+  <div class="zone">
     <label for="zone">"Time zone"</label>
     <SelectField
       id="zone"

@@ -1,4 +1,4 @@
-.sightings { display: grid; grid-template-columns: 1fr 1fr; gap: 0.75rem }
+.sightings { display: grid; grid-template-columns: repeat(auto-fit, minmax(8.75rem, 1fr)); gap: 0.75rem }
 
 button {
   height: auto;

@@ -1,0 +1,2 @@
+.zone { display: grid; gap: 0.4rem }
+.zone :global(input) { width: 100% }
