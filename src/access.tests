@@ -17,6 +17,7 @@ test "each route keeps users apart" with scenarios {
     :shared("/_calls/reset/*"),
     :shared("/_calls/highway/*"),
     :shared("/_calls/history/*"),
+    :shared("/_calls/trips/plan"),
   ])
 }
 

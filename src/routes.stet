@@ -13,6 +13,7 @@ import ./reset
 import ./sample
 import ./setup
 import ./state { database }
+import ./trips
 import ./zones
 
 // To keep one user from filling the server, add `calls_per_tenant` (`stet doc OVERLOAD`).
@@ -34,6 +35,7 @@ pub fn add(edit router: backend.Router) {
   reset.add_routes(edit router)
   sample.add_routes(edit router)
   setup.add_routes(edit router)
+  trips.add_routes(edit router)
   zones.add_routes(edit router)
   backend.add_sign_out(edit router, database)
   router.background(() => account_mail.send_codes(database))

@@ -1,0 +1,115 @@
+import calls { Edit }
+import server/scenarios { TestClient }
+import ./account { joined }
+import ./main { play }
+import ./reports { attendant, close_lot, report }
+import ./setup { Road, append_lot, four_lots }
+
+with scenarios
+
+// Leaving Ash at 8 PM, a driver reaches Birch at 8:40, Cedar at 9:30 and Dune at 10:30. At those
+// hours Birch had space on 1 night of 1, Cedar on 2 of 3, and Dune on 1 of 2. At 8 PM Cedar was
+// full, and Dune had space at 9 PM, so the wrong hour gives another answer.
+pub fn reported_road() -> (Road, TestClient) {
+  (road, ann) = (four_lots(), joined("ann"))
+  report(ann, road.birch, :space, "02-25 20:10")
+  report(ann, road.cedar, :full, "02-25 20:10")
+  report(ann, road.cedar, :space, "02-25 21:10")
+  report(ann, road.cedar, :space, "02-26 21:10")
+  report(ann, road.cedar, :full, "02-27 21:10")
+  report(ann, road.dune, :space, "02-25 21:10")
+  report(ann, road.dune, :space, "02-25 22:10")
+  report(ann, road.dune, :full, "02-26 22:10")
+  (road, ann)
+}
+
+fn planned(
+  who: TestClient,
+  start_id: Str,
+  leaving: Str,
+  minutes_left: Int,
+  is_reversed: Bool = false,
+) -> Plan {
+  trip = Trip { start_id, is_reversed, leaving: TimeOfDay.parse(leaving), minutes_left }
+  who.send(Server.trips.plan(trip)) else panic("no such lot")
+}
+
+// The target's name and then the fallback's.
+fn Plan.names(self) -> Text {
+  [@target_id, @fallback_id]
+    .map(id => Text(@ahead.first_where(stop => stop.fill.lot.id == id)?.fill.lot.name else "-"))
+    .join(" ")
+}
+
+fn Plan.arrivals(self) -> List<Text> {
+  @ahead.map(
+    stop => "{nights.clock_label(stop.arrival.slot.hour, stop.arrival.minute)} {stop.arrival.zone}"
+  )
+}
+
+test "each lot is judged by the hour when the driver would arrive, within their minutes" {
+  play(() => {
+    (road, ann) = reported_road()
+    expect planned(ann, road.ash, "20:00", 600).names() == "Cedar Birch"
+    expect planned(ann, road.ash, "20:00", 90).names() == "Cedar Birch"
+    expect planned(ann, road.ash, "20:00", 89).names() == "Birch -"
+    expect planned(ann, road.ash, "19:29", 600).names() == "Dune Birch"
+    expect planned(ann, road.ash, "19:30", 600).names() == "Cedar Birch"
+    expect planned(ann, road.birch, "20:00", 110).names() == "Dune -"
+    for extreme in [Int.min_value(), 0] {
+      expect planned(ann, road.ash, "20:00", extreme).names() == "- -"
+    }
+
+    expect planned(ann, road.ash, "20:00", Int.max_value()).names() == "Cedar Birch"
+  })
+}
+
+test "a driver who's going the other way gets the lots in that order" {
+  play(() => {
+    (road, ann) = reported_road()
+    going_back = planned(ann, road.dune, "18:30", 600, is_reversed: true)
+    expect going_back.arrivals() == ["7:30 PM UTC", "8:20 PM UTC", "9:00 PM UTC"]
+    expect going_back.names() == "Birch -"
+    expect planned(ann, road.dune, "18:30", 600).ahead.is_empty()
+  })
+}
+
+test "a plan follows an attendant's word, a longer drive and a closed lot" {
+  play(() => {
+    (road, ann) = reported_road()
+    report(attendant(road, "pat", road.dune), road.dune, :space, "02-26 22:50")
+    expect planned(ann, road.ash, "20:00", 150).names() == "Dune Cedar"
+    _ = road.admin.send(Server.setup.edit_drive(road.ash, road.birch, Edit.of(40, 41)))
+    expect planned(ann, road.ash, "20:00", 150).names() == "Cedar Birch"
+    close_lot(road, road.cedar, "Cedar")
+    expect planned(ann, road.ash, "20:00", 150).names() == "Birch -"
+  })
+}
+
+test "an arrival goes by the clock of the lot that's reached, past midnight too" {
+  play(() => {
+    (road, ann) = (four_lots(), joined("ann"))
+    elm = append_lot(road.admin, "Elm", 30, "America/Chicago")
+    fir = append_lot(road.admin, "Fir", 45, "America/Denver")
+    gum = append_lot(road.admin, "Gum", 60, "America/Denver")
+    report(ann, fir, :space, "02-25 23:30")
+    report(ann, gum, :space, "02-26 00:30")
+    westward = planned(ann, elm, "23:30", 200)
+    expect westward.arrivals() == ["11:15 PM MST", "12:15 AM MST"]
+    expect westward.names() == "Gum Fir"
+  })
+}
+
+fn departure(now: Str, clock: Str) -> Text {
+  chicago = zones.load("America/Chicago")
+  moment = departure_at(TimeOfDay.parse(clock) else never, chicago, time.parse(now) else never)
+  chicago.format("%m-%d %H:%M", moment)
+}
+
+test "a departure is up to six hours ago, and otherwise still to come" {
+  expect departure("2027-03-01T23:00:00-06:00", "17:00") == "03-01 17:00"
+  expect departure("2027-03-01T23:00:00-06:00", "16:59") == "03-02 16:59"
+  expect departure("2027-03-01T23:00:00-06:00", "00:30") == "03-02 00:30"
+  expect departure("2027-03-02T00:30:00-06:00", "22:00") == "03-01 22:00"
+  expect departure("2027-03-13T23:00:00-06:00", "02:30") == "03-14 03:30"
+}
