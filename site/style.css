@@ -29,14 +29,15 @@
   font-weight: 800;
 }
 
-/* A panel that's drawn as a road sign, with its white border set in from the edge. */
+/* A panel that's drawn as a road sign, with its border set in from the edge. */
 .sign {
   --sign: var(--sign-green);
+  --sign-ink: white;
   padding: 1.5rem;
   border-radius: 1rem;
   background: var(--sign);
-  box-shadow: inset 0 0 0 5px var(--sign), inset 0 0 0 8px white;
-  color: white;
+  box-shadow: inset 0 0 0 5px var(--sign), inset 0 0 0 8px var(--sign-ink);
+  color: var(--sign-ink);
   print-color-adjust: exact;
 }
 

@@ -68,7 +68,7 @@ fn height_of(tab: BrowserTab, description: Str) -> Text? {
 
 test "the list of lots says when each fills, and how far apart they are" with test_tabs {
   play(() => {
-    tab = three_nights_at_birch(four_lots()).open_tab("/")
+    tab = three_nights_at_birch(four_lots()).open_tab("/lots")
     expect tab.texts(css(".lot h2")) == ["Ash", "Birch", "Cedar", "Dune"]
     expect tab.texts(css(".drive")) == ["40 min", "50 min", "1 h"]
     expect tab.texts(css(".headline"))
@@ -95,7 +95,7 @@ test "a lot's screen draws each hour's nights, and what each night counted as" w
 test "a report from a lot's screen shows up on another driver's" with test_tabs {
   play(() => {
     road = four_lots()
-    (ann, bo) = (joined("ann").open_tab("/lots/{road.ash}"), joined("bo").open_tab("/"))
+    (ann, bo) = (joined("ann").open_tab("/lots/{road.ash}"), joined("bo").open_tab("/lots"))
     expect ann.is_visible("No reports yet")
     ann.click("Lot is full")
     expect becomes_true(5s, () => bo.texts(css(".latest")) == ["9 AM: Full, says a driver"])

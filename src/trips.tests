@@ -1,5 +1,6 @@
 import calls { Edit }
-import server/scenarios { TestClient }
+import test_tabs { BrowserTab, css }
+import server/scenarios { TestClient, becomes_true, wait }
 import ./account { joined }
 import ./main { play }
 import ./reports { attendant, close_lot, report }
@@ -112,4 +113,98 @@ test "a departure is up to six hours ago, and otherwise still to come" {
   expect departure("2027-03-01T23:00:00-06:00", "00:30") == "03-02 00:30"
   expect departure("2027-03-02T00:30:00-06:00", "22:00") == "03-01 22:00"
   expect departure("2027-03-13T23:00:00-06:00", "02:30") == "03-14 03:30"
+}
+
+// ## Through the page
+
+fn open_plan(who: TestClient, start_id: Str, leaving: Str, minutes: Int) -> BrowserTab {
+  who.open_tab("/?from={start_id}&leaving={leaving}&minutes={minutes}")
+}
+
+// The name, the arrival, the drive, the time to spare and the odds on one sign.
+fn sign(tab: BrowserTab, kind: Str) -> Text {
+  tab.texts(css(".{kind} h2, .{kind} dd, .{kind} .odds")).join(" | ")
+}
+
+test "a driver enters a trip, and sees the lot to aim for and its fallback" with test_tabs {
+  play(() => {
+    tab = reported_road().1.open_tab("/")
+    tab.type("Starting lot", "Ash")
+    expect tab.value("Leaving at") == "09:00" and tab.count(css(".sign")) == 0
+    tab.type("Leaving at", "20:00")
+    tab.type("Driving minutes left", "160")
+    expect sign(tab, "target")
+      == "Cedar | 9:30 PM | 1 h 30 min | 1 h 10 min | Space on 2 of 3 nights in the 9 PM hour"
+    expect sign(tab, "fallback")
+      == "Birch | 8:40 PM | 40 min | 2 h | Space on 1 of 1 night in the 8 PM hour"
+    expect tab.name_of(css(".target .arrival")) == "9 PM: Space on 2 of 3 nights"
+
+    tab.click("Report")
+    tab.click("Plan")
+    tab.reload()
+    expect tab.texts(css(".signs h2")) == ["Cedar", "Birch"]
+
+    tab.type("Driving time left", "85")
+    expect tab.texts(css(".signs h2")) == ["Birch"]
+    expect tab.has_text(css(".signs"), "There's no fallback.")
+  })
+}
+
+test "starting at the far end turns a driver round, and keeps the time that they typed"
+    with test_tabs {
+  play(() => {
+    (road, ann) = reported_road()
+    tab = open_plan(ann, road.ash, "18:30", 200)
+    tab.type("Starting lot", "Dune")
+    expect tab.attribute("Westbound", "aria-pressed") == "true"
+    expect tab.texts(css(".signs h2")) == ["Birch"]
+    tab.click("Eastbound")
+    expect tab.is_visible("Dune is the last lot in this direction.")
+  })
+}
+
+test "a driver is told why nothing is suggested" with test_tabs {
+  play(() => {
+    (road, ann) = reported_road()
+    tab = open_plan(ann, road.ash, "20:00", 39)
+    expect tab.is_visible("No promising lot within 39 min")
+    expect tab.is_visible("The next lot is 40 min away. If Ash has space, think about staying.")
+    tab.type("Leaving at", "14:00")
+    tab.type("Driving minutes left", "300")
+    expect tab.has_text(css(".caution"), "No lot that you can reach is known to have space")
+    expect open_plan(ann, "gone", "20:00", 200).has_text(css(".empty"), "Choose your starting lot")
+  })
+}
+
+test "a suggestion warns of what could go wrong, as soon as that's reported" with test_tabs {
+  play(() => {
+    (road, ann) = reported_road()
+    wait(11h)
+    tab = open_plan(ann, road.ash, "20:00", 105)
+    expect tab.texts(css(".target .warning")) == []
+    expect tab.texts(css(".fallback .warning")) == ["Few nights have been reported for this hour."]
+
+    tab.type("Driving minutes left", "104")
+    report(ann, road.cedar, :full, "02-27 22:10")
+    report(ann, road.cedar, :full, "03-01 19:50")
+    expect becomes_true(
+      5s,
+      () => tab.texts(css(".target .warning")) == [
+        "It was reported full tonight, in the 7 PM hour.",
+        "A short delay would use up your driving time.",
+        "It's often full from 10 PM, so don't run late.",
+      ],
+    )
+  })
+}
+
+test "a plan says when its departure has passed, and Now goes by the lot's clock" with test_tabs {
+  play(() => {
+    (road, ann) = reported_road()
+    elm = append_lot(road.admin, "Elm", 30, "America/Chicago")
+    tab = ann.open_tab("/?from={elm}&back=true&leaving=01:00&minutes=60")
+    expect tab.has_text(css(".alert"), "This plan is for leaving at 1:00 AM CST, which has passed.")
+    tab.click("Now")
+    expect tab.value("Leaving at") == "03:00" and tab.count(css(".alert")) == 0
+  })
 }

@@ -7,6 +7,7 @@ import ./account_screen
 import ./lot_screen
 import ./lots_screen
 import ./people_screen
+import ./plan_screen
 import ./report_screen
 import ./reset_screens
 import ./setup_screen

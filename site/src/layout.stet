@@ -8,6 +8,11 @@ import widgets/tooltips
 import ../../src/account
 import ./sign_in { SignInAgain }
 
+// So that a driver who leaves their plan to report on a lot finds it again.
+var last_plan: Href = "/"
+
+pub fn remember_plan(address: Href) { @last_plan = address }
+
 // Goes around every screen.
 pub view Layout(children: view()) {
   <title>"When the Lot Fills"</title>
@@ -34,7 +39,10 @@ pub view Shell(children: view()) in Layout {
     <header>
       <a class="brand" href="/"><Logo/>"When the Lot Fills"</a>
       <nav>
-        <NavLink href="/" section="" label="Lots"><Icon name={icons.chart_column}/></NavLink>
+        <NavLink href={@last_plan} section="" label="Plan"><Icon name={icons.truck}/></NavLink>
+        <NavLink href="/lots" section="lots" label="Lots">
+          <Icon name={icons.chart_column}/>
+        </NavLink>
         <NavLink href="/report" section="report" label="Report">
           <Icon name={icons.megaphone}/>
         </NavLink>

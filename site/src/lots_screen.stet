@@ -7,7 +7,7 @@ import ../../src/history { LotFill }
 import ./fill_chart { FillChart, LatestBadge, Legend }
 import ./layout { NoLots, Shell }
 
-view LotsScreen() at "/" in Shell {
+view LotsScreen() at "/lots" in Shell {
   live highway = await Server.highway.details()
   live fills = await Server.history.all_lots()
 

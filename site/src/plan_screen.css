@@ -1,0 +1,15 @@
+.plan { display: grid; gap: 1.25rem; align-items: start }
+.plan > * { min-width: 0 }
+
+@media (min-width: 56rem) {
+  .plan { grid-template-columns: 19rem 1fr }
+  .trip { position: sticky; top: 4.5rem }
+}
+
+.trip { --gap: 0.85rem }
+.trip .segmented { display: flex; width: 100% }
+.trip .segmented > button { flex: 1 }
+.trip input { width: 100% }
+
+.with-extra { display: grid; grid-template-columns: 1fr 5.75rem; align-items: end; gap: 0.5rem }
+output { padding-block: 0.3rem; font-weight: 600; text-align: end; white-space: nowrap }

@@ -1,0 +1,129 @@
+// The first screen: a driver says where they are and how long they can drive, and sees where to
+// stop.
+import locale
+import time { TimeOfDay }
+import ../../share/headings { Heading }
+import ../../share/wording
+import ../../src/highway { ListedLot }
+import ../../src/trips { Trip }
+import ./layout { NoLots, Shell }
+import ./suggestions { Suggestions }
+
+// The slider ends at the 11 hours that a US driver may drive in a shift. More can be typed.
+const slider_minutes = 11 * 60
+
+// The trip is kept in the address, so it lasts through a reload.
+view PlanScreen(
+  edit from: Text = "",
+  edit back: Bool = false,
+  edit leaving: TimeOfDay? = none,
+  edit minutes: Int? = none,
+) at "/" in Shell {
+  live highway = await Server.highway.details()
+  live lots = await Server.highway.lots()
+  live plan = await Server.trips.plan(Trip {
+    start_id: @from,
+    is_reversed: @back,
+    leaving: @leaving,
+    minutes_left: @minutes else 0,
+  })
+
+  live start = @lots.first_where(lot => lot.id == @from)
+  var is_time_typed = @leaving is not none
+
+  task remember_trip {
+    restart on @from, @back, @leaving, @minutes
+
+    (clock, left) = (@leaving.map(it => "{it}") else "", @minutes.map(it => "{it}") else "")
+    layout.remember_plan("/?from={@from}&back={@back}&leaving={clock}&minutes={left}")
+  }
+
+  // The time is filled in, and not left as "now", so that the plan stands still once they set off.
+  fn leave_now() {
+    @leaving = if @start is some(lot) { time_at(lot) } else { none }
+    @is_time_typed = false
+  }
+
+  fn start_at(id: Str) {
+    @from = id
+
+    // At either end of the highway, there's only one way to go.
+    if @lots.last()?.id == id { @back = true }
+    if @lots.first()?.id == id { @back = false }
+    if not @is_time_typed { leave_now() }
+  }
+
+  <title>"Plan your stop"</title>
+  <hgroup>
+    <h1>"Where will you park tonight?"</h1>
+    <p>{@highway.name}</p>
+  </hgroup>
+  if @lots.is_empty() {
+    <NoLots/>
+  } else {
+    <div class="plan">
+      <div class="card stack trip">
+        <label>
+          "Starting lot"
+          <select value={@start?.id else ""} on.change={start_at(value)}>
+            if @start is none { <option value="">"Choose a lot"</option> }
+            for lot in @lots { <option value={lot.id}>{lot.name}</option> }
+          </select>
+        </label>
+        <Direction heading={@highway.heading} is_reversed={edit @back}/>
+        <div class="with-extra">
+          <label>
+            "Leaving at" <input type="time" value={edit @leaving} on.input={@is_time_typed = true}/>
+          </label>
+          <button on.click={leave_now()}>"Now"</button>
+        </div>
+        <MinutesLeft minutes={edit @minutes}/>
+      </div>
+      <div class="stack">
+        if @plan is some(plan) and plan.trip.minutes_left > 0 {
+          <Suggestions plan={plan}/>
+        } else {
+          <p class="empty">
+            "Choose your starting lot and enter the driving minutes you have left. You'll see the farthest lot that usually has space when you'd get there, and a fallback before it."
+          </p>
+        }
+      </div>
+    </div>
+  }
+}
+
+fn time_at(lot: ListedLot) -> TimeOfDay? {
+  now = Clock.now()
+  local = time.time_of_day(now + try locale.utc_offset(now, lot.zone))
+  TimeOfDay.of(local.hour, local.minute, 0)
+}
+
+view Direction(heading: Heading, edit is_reversed: Bool) {
+  <div class="segmented" role="group" aria-label="Direction">
+    <button aria-pressed={not @is_reversed} on.click={@is_reversed = false}>{heading.label}</button>
+    <button aria-pressed={@is_reversed} on.click={@is_reversed = true}>
+      {heading.opposite().label}
+    </button>
+  </div>
+}
+
+view MinutesLeft(edit minutes: Int?) {
+  live shown = max(0, @minutes else 0)
+
+  <div class="with-extra">
+    <label>"Driving minutes left" <input inputmode="numeric" value={edit @minutes}/></label>
+    <output>
+      if @shown > 0 { {wording.drive_time(@shown)} }
+    </output>
+  </div>
+  <input
+    type="range"
+    aria-label="Driving time left"
+    aria-valuetext={wording.drive_time(@shown)}
+    min="0"
+    max={slider_minutes}
+    step="5"
+    value={@shown}
+    on.input={@minutes = value}
+  />
+}

@@ -1,0 +1,109 @@
+// Where a plan says to stop: the lot to aim for and its fallback, drawn as road signs.
+import icons { Icon }
+import ../../share/nights
+import ../../share/odds
+import ../../share/wording
+import ../../src/trips { Plan, Stop }
+import ./fill_chart { FillChart }
+
+const few_nights = 3
+const tight_minutes = 15
+
+pub view Suggestions(plan: Plan) {
+  live target = plan.ahead.first_where(stop => stop.fill.lot.id == plan.target_id)
+  live fallback = plan.ahead.first_where(stop => stop.fill.lot.id == plan.fallback_id)
+
+  if plan.has_left {
+    <p class="alert">
+      "This plan is for leaving at {time_of(plan.start, plan)}, which has passed. If you're still there, press Now."
+    </p>
+  }
+  if @target is some(target) {
+    <div class="signs">
+      <Suggestion role="Aim for" stop={target} plan={plan} class="target"/>
+      if @fallback is some(fallback) {
+        <Suggestion role="Fallback" stop={fallback} plan={plan} class="fallback"/>
+      } else {
+        <p class="empty">
+          "There's no fallback. No lot before {target.fill.lot.name} usually has space when you'd pass it."
+        </p>
+      }
+    </div>
+  } else {
+    <div class="sign caution" role="status">
+      <h2>"No promising lot within {wording.drive_time(plan.trip.minutes_left)}"</h2>
+      <p>{why_none(plan)}</p>
+    </div>
+  }
+}
+
+fn why_none(plan: Plan) -> Text {
+  start = plan.start.fill.lot
+  next = plan.ahead.first() else return "{start.name} is the last lot in this direction."
+  reason = if next.minutes > plan.trip.minutes_left {
+    "The next lot is {wording.drive_time(next.minutes)} away."
+  } else {
+    "No lot that you can reach is known to have space on most nights when you'd arrive."
+  }
+
+  if start.is_closed { reason } else { "{reason} If {start.name} has space, think about staying." }
+}
+
+view Suggestion(role: Str, stop: Stop, plan: Plan, ...article) {
+  live lot = stop.fill.lot
+  live hour = stop.arrival.slot.hour
+
+  <article aria-label={role} ...>
+    <div class="sign">
+      <p class="role">{role}</p>
+      <h2><a href="/lots/{@lot.id}">{@lot.name}</a></h2>
+      <p class="note">{@lot.note}</p>
+      <dl>
+        <div><dt>"Arrive"</dt><dd>{time_of(stop, plan)}</dd></div>
+        <div><dt>"Drive"</dt><dd>{wording.drive_time(stop.minutes)}</dd></div>
+        <div>
+          <dt>"To spare"</dt><dd>{wording.drive_time(plan.trip.minutes_left - stop.minutes)}</dd>
+        </div>
+      </dl>
+    </div>
+    <p class="odds">
+      "{stop.fill.evening[@hour].summary()} in the {nights.hour_label(@hour)} hour"
+    </p>
+    <FillChart evening={stop.fill.evening} hours={odds.evening_with([@hour])} arrival={@hour}/>
+    for caution in cautions(stop, plan) {
+      <p class="warning caution-line"><Icon name={icons.triangle_alert}/><span>{caution}</span></p>
+    }
+  </article>
+}
+
+// What a driver should weigh before trusting a suggestion.
+fn cautions(stop: Stop, plan: Plan) -> List<Text> {
+  var found = List<Text>()
+  hour = stop.arrival.slot.hour
+  if stop.fill.latest is some(latest)
+      and latest.slot.night == stop.arrival.slot.night
+      and latest.verdict.sighting is :full {
+    found.push("It was reported full tonight, in the {nights.hour_label(latest.slot.hour)} hour.")
+  }
+
+  if plan.trip.minutes_left - stop.minutes < tight_minutes {
+    found.push("A short delay would use up your driving time.")
+  }
+
+  if stop.fill.evening.get(hour + 1)?.outlook() is some(:even | :poor) {
+    found.push("It's often full from {nights.hour_label(hour + 1)}, so don't run late.")
+  }
+
+  if stop.fill.evening[hour].nights < few_nights {
+    found.push("Few nights have been reported for this hour.")
+  }
+
+  found
+}
+
+// A time names its zone only if the trip has more than one.
+pub fn time_of(stop: Stop, plan: Plan) -> Text {
+  clock = nights.clock_label(stop.arrival.slot.hour, stop.arrival.minute)
+  is_one_zone = plan.ahead.all(other => other.arrival.zone == plan.start.arrival.zone)
+  if is_one_zone { clock } else { "{clock} {stop.arrival.zone}" }
+}
