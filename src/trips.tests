@@ -171,6 +171,9 @@ test "a driver is told why nothing is suggested" with test_tabs {
     expect tab.is_visible("The next lot is 40 min away. If Ash has space, think about staying.")
     tab.type("Leaving at", "14:00")
     tab.type("Driving minutes left", "300")
+    expect tab.has_text(css(".caution"), "Nobody has reported yet on the hours")
+    tab.type("Leaving at", "18:30")
+    tab.type("Driving minutes left", "100")
     expect tab.has_text(css(".caution"), "No lot that you can reach is known to have space")
     expect open_plan(ann, "gone", "20:00", 200).has_text(css(".empty"), "Choose your starting lot")
   })
@@ -203,8 +206,45 @@ test "a plan says when its departure has passed, and Now goes by the lot's clock
     (road, ann) = reported_road()
     elm = append_lot(road.admin, "Elm", 30, "America/Chicago")
     tab = ann.open_tab("/?from={elm}&back=true&leaving=01:00&minutes=60")
-    expect tab.has_text(css(".alert"), "This plan is for leaving at 1:00 AM CST, which has passed.")
+    expect tab.texts(css(".road .time"))[..2] == ["1:00 AM", "7:30 AM UTC"]
+    expect tab.has_text(css(".alert"), "This plan is for leaving at 1:00 AM, which has passed.")
     tab.click("Now")
     expect tab.value("Leaving at") == "03:00" and tab.count(css(".alert")) == 0
+  })
+}
+
+test "the road ahead shows why each lot was chosen or passed over" with test_tabs {
+  play(() => {
+    (road, ann) = reported_road()
+    _ = append_lot(road.admin, "Elm", 25)
+    tab = open_plan(ann, road.ash, "20:00", 160)
+    expect tab.texts(css(".road .time")).join("|") == "8:00 PM|8:40 PM|9:30 PM|10:30 PM||10:55 PM"
+    expect tab.texts(css(".road a, .tag, .limit .place"))
+      == ["Birch", "Fallback", "Cedar", "Aim for", "Dune", "Your 2 h 40 min runs out", "Elm"]
+    expect tab.texts(css(".chances strong"))
+      == ["Usually has space", "Usually has space", "Full half the time", "15 min too far"]
+    expect tab.texts(css(".chances small")) == [
+      "Space on 1 of 1 night",
+      "Space on 2 of 3 nights",
+      "Space on 1 of 2 nights",
+      "No nights reported",
+    ]
+
+    close_lot(road, road.cedar, "Cedar")
+    tab.type("Driving minutes left", "175")
+    expect tab.texts(css(".chances strong"))
+      == ["Usually has space", "Closed", "Full half the time", "No reports"]
+  })
+}
+
+test "the road ahead only passes on tonight's news if it bears on the arrival" with test_tabs {
+  play(() => {
+    (road, ann) = reported_road()
+    wait(11h)
+    report(ann, road.birch, :space, "03-01 19:10")
+    report(ann, road.cedar, :space, "03-01 19:10")
+    report(ann, road.dune, :full, "03-01 18:10")
+    expect open_plan(ann, road.ash, "20:00", 200).texts(css(".road .latest"))
+      == ["7 PM: Had space, says a driver", "6 PM: Full, says a driver"]
   })
 }

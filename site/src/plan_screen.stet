@@ -7,6 +7,7 @@ import ../../share/wording
 import ../../src/highway { ListedLot }
 import ../../src/trips { Trip }
 import ./layout { NoLots, Shell }
+import ./road_ahead { RoadAhead }
 import ./suggestions { Suggestions }
 
 // The slider ends at the 11 hours that a US driver may drive in a shift. More can be typed.
@@ -82,6 +83,7 @@ view PlanScreen(
       <div class="stack">
         if @plan is some(plan) and plan.trip.minutes_left > 0 {
           <Suggestions plan={plan}/>
+          if not plan.ahead.is_empty() { <RoadAhead plan={plan}/> }
         } else {
           <p class="empty">
             "Choose your starting lot and enter the driving minutes you have left. You'll see the farthest lot that usually has space when you'd get there, and a fallback before it."

@@ -42,12 +42,16 @@ fn why_none(plan: Plan) -> Text {
   next = plan.ahead.first() else return "{start.name} is the last lot in this direction."
   reason = if next.minutes > plan.trip.minutes_left {
     "The next lot is {wording.drive_time(next.minutes)} away."
+  } else if plan.ahead.all(stop => stop.minutes > plan.trip.minutes_left or is_unreported(stop)) {
+    "Nobody has reported yet on the hours when you'd reach these lots."
   } else {
     "No lot that you can reach is known to have space on most nights when you'd arrive."
   }
 
   if start.is_closed { reason } else { "{reason} If {start.name} has space, think about staying." }
 }
+
+fn is_unreported(stop: Stop) -> Bool { stop.fill.evening[stop.arrival.slot.hour].nights == 0 }
 
 view Suggestion(role: Str, stop: Stop, plan: Plan, ...article) {
   live lot = stop.fill.lot
@@ -101,9 +105,8 @@ fn cautions(stop: Stop, plan: Plan) -> List<Text> {
   found
 }
 
-// A time names its zone only if the trip has more than one.
+// A time names its zone only if that isn't the one where the trip starts.
 pub fn time_of(stop: Stop, plan: Plan) -> Text {
   clock = nights.clock_label(stop.arrival.slot.hour, stop.arrival.minute)
-  is_one_zone = plan.ahead.all(other => other.arrival.zone == plan.start.arrival.zone)
-  if is_one_zone { clock } else { "{clock} {stop.arrival.zone}" }
+  if stop.arrival.zone == plan.start.arrival.zone { clock } else { "{clock} {stop.arrival.zone}" }
 }

@@ -1,0 +1,75 @@
+// Every lot ahead of a driver, so that they can see why each was suggested or passed over.
+import icons { Icon }
+import ../../share/wording
+import ../../src/history { Latest }
+import ../../src/trips { Plan, Stop }
+import ./fill_chart { LatestBadge }
+import ./suggestions { time_of }
+
+// Enough lots to show what a little more time would bring.
+const shown_beyond_reach = 2
+
+pub view RoadAhead(plan: Plan) {
+  live within = plan.ahead.filter(stop => stop.minutes <= plan.trip.minutes_left)
+  live beyond = plan.ahead.filter(stop => stop.minutes > plan.trip.minutes_left)
+
+  <h2>"The road ahead"</h2>
+  <ol class="road">
+    <li class="start">
+      <span class="time">{time_of(plan.start, plan)}</span>
+      <span class="pin"><Icon name={icons.truck}/></span>
+      <div class="place">"Leave {plan.start.fill.lot.name}"</div>
+    </li>
+    for stop in @within key stop.fill.lot.id { <StopRow stop={stop} plan={plan}/> }
+    if not @beyond.is_empty() {
+      <li class="limit">
+        <span class="time"></span>
+        <span class="pin"><Icon name={icons.clock}/></span>
+        <div class="place">"Your {wording.drive_time(plan.trip.minutes_left)} runs out"</div>
+      </li>
+    }
+    for stop in @beyond[..min(shown_beyond_reach, @beyond.size)] key stop.fill.lot.id {
+      <StopRow stop={stop} plan={plan}/>
+    }
+  </ol>
+}
+
+view StopRow(stop: Stop, plan: Plan) {
+  live lot = stop.fill.lot
+  live tally = stop.fill.evening[stop.arrival.slot.hour]
+  live minutes_over = stop.minutes - plan.trip.minutes_left
+  live is_usable = @minutes_over <= 0 and not @lot.is_closed
+
+  <li class="stop {if @is_usable { @tally.outlook().name } else { "unusable" }}">
+    <span class="time">{time_of(stop, plan)}</span>
+    <span class="pin"></span>
+    <div class="place">
+      <div>
+        <a href="/lots/{@lot.id}">{@lot.name}</a>
+        if @lot.id == plan.target_id { <span class="tag aim">"Aim for"</span> }
+        if @lot.id == plan.fallback_id { <span class="tag">"Fallback"</span> }
+        <small>"{wording.drive_time(stop.minutes)} drive"</small>
+        if @is_usable and news_for(stop) is some(latest) { <LatestBadge latest={latest}/> }
+      </div>
+      <div class="chances">
+        <strong>
+          if @minutes_over > 0 {
+            "{wording.drive_time(@minutes_over)} too far"
+          } else if @lot.is_closed {
+            "Closed"
+          } else {
+            {@tally.outlook().label}
+          }
+        </strong>
+        <small>{@tally.summary()}</small>
+      </div>
+    </div>
+  </li>
+}
+
+// A lot that's full tends to stay full, but space at five o'clock says nothing about midnight.
+fn news_for(stop: Stop) -> Latest? {
+  (latest, arrival) = (try stop.fill.latest, stop.arrival.slot)
+  still_holds = latest.verdict.sighting is :full or arrival.hour <= latest.slot.hour + 1
+  if latest.slot.night == arrival.night and still_holds { latest } else { none }
+}
