@@ -6,6 +6,7 @@ import ./main { play }
 import ./people { invited }
 import ./reports { at, attendant, report }
 import ./setup { four_lots }
+import ./trips { Trip }
 import ./highway
 
 // This fails if a user can see or change what's another's, or use what's only for staff. It finds
@@ -50,7 +51,17 @@ test "no other driver or attendant can tell who made a report" with scenarios {
       () => bo.post_call(sending),
     )
 
-    for outsider in [cy, pat] { report(outsider, road.birch, :space, "02-27 21:10") }
+    trip = Trip {
+      start_id: road.ash,
+      is_reversed: false,
+      leaving: at("02-27 20:30").time,
+      minutes_left: 60,
+    }
+
+    for outsider in [cy, pat] {
+      _ = outsider.send(Server.trips.plan(trip))
+      report(outsider, road.birch, :space, "02-27 21:10")
+    }
   })
 }
 

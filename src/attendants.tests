@@ -25,6 +25,16 @@ test "an operator posts an attendant at one lot, and takes them off again" with 
   })
 }
 
+test "an attendant is told of their own posts, and nobody else's" {
+  play(() => {
+    (road, (pat, pat_id), (kim, kim_id)) = (four_lots(), invited("pat"), invited("kim"))
+    road.admin.send(Server.attendants.post(road.birch, pat_id))
+    road.admin.send(Server.attendants.post(road.cedar, kim_id))
+    expect pat.send(Server.attendants.my_lots()) == [road.birch]
+    expect kim.send(Server.attendants.my_lots()) == [road.cedar]
+  })
+}
+
 test "a driver can't make themselves an attendant" {
   play(() => {
     (road, (pat, pat_id)) = (four_lots(), invited("pat"))

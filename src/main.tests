@@ -1,6 +1,20 @@
 // Scenes run the real main on a simulated network, disk and clock.
-import server/scenarios
-import ./account { joined, signed_in }  // so that stet eval has them
+import calls { Seen }
+import tasks
+import test_tabs { css }
+import time
+import extra/data_table { Query }
+import server/scenarios { anonymous, becomes_true, kill, start, wait }
+import ../share/verdicts { Sighting }
+import ./account { joined, signed_in }
+import ./highway
+import ./history
+import ./people { invited }
+import ./report_log
+import ./reports { at, attendant, close_lot, report }
+import ./setup { Gap, LotDetails, NamedLot, Road, four_lots }
+import ./state { PlaceName }
+import ./trips { Trip, reported_road }
 
 // Starts the server and runs a scene. Put any settings that the server needs here, as in "LIMIT=5".
 pub fn play(scene: fn()) {
@@ -14,3 +28,158 @@ pub fn play(scene: fn()) {
 
   scenarios.run(main, settings: settings, scene)
 }
+
+// ## What happens between people
+// These scenes cross several features, so they're here and not with any one of them.
+
+test "drivers and an attendant who report at once make one night, on the attendant's word"
+    with scenarios {
+  play(() => {
+    simulate(only: [], () => {
+      road = four_lots()
+      people = [joined("ann"), joined("bo"), attendant(road, "pat", road.ash), joined("cy")]
+      replies = tasks.map_index(people.size, i => {
+        sighting = if i == 2 { Sighting.full } else { :space }
+        people[i].post_call(Server.reports.send(road.ash, sighting, at("02-27 21:10")))
+      })
+
+      expect replies.all(reply => reply.status() == 200)
+      expect nine_pm_at(road, road.ash) == "Space on 0 of 1 night" and report_count(road) == 4
+    })
+  })
+}
+
+test "a driver who reports from three devices at once has one say" with scenarios {
+  play(() => {
+    simulate(only: [], () => {
+      (road, ann) = (four_lots(), joined("ann"))
+      sending = Server.reports.send(road.ash, :space, at("02-27 21:10"))
+      expect tasks.map_index(3, _ => ann.post_call(sending)).all(reply => reply.status() == 200)
+      expect report_count(road) == 1
+    })
+  })
+}
+
+test "of two operators who add a lot in one place at once, just one does" with scenarios {
+  play(() => {
+    simulate(only: [], () => {
+      road = four_lots()
+      operators = [copy road.admin, invited("op", :operator).0]
+      names: [PlaceName] = ["Elm", "Fir"]
+      replies = tasks.map_index(2, i => {
+        (gap, details) = (
+          Gap { previous_id: road.dune, next_id: none },
+          LotDetails { name: names[i], zone: "UTC" },
+        )
+        operators[i].post_call(Server.setup.add_lot(gap, details, 30, none))
+      })
+
+      expect replies.count(reply => reply.status() == 200) == 1
+      expect road.admin.send(Server.highway.lots()).map(lot => lot.marker) == [0, 40, 90, 150, 180]
+    })
+  })
+}
+
+test "a report that races its lot's removal leaves nothing behind" with scenarios {
+  play(() => {
+    simulate(only: [], () => {
+      (road, ann) = (four_lots(), joined("ann"))
+      removing = Server.setup.remove_lot(Seen.of(NamedLot { id: road.ash, name: "Ash" }))
+      replies = tasks.map_index(2, i => {
+        if i == 0 {
+          return ann.post_call(Server.reports.send(road.ash, :full, none))
+        }
+
+        road.admin.post_call(removing)
+      })
+
+      expect replies[0].status() is 200 | 404 and replies[1].status() == 200
+      expect report_count(road) == 0
+    })
+  })
+}
+
+test "a report is made once, whatever the network does" with scenarios, test_tabs {
+  play(() => {
+    road = four_lots()
+    tab = joined("ann").open_tab("/lots/{road.ash}")
+
+    // The hour is about to turn, so a second copy wouldn't just replace the first.
+    wait((time.parse("2027-03-01T09:59:59Z") else never) - Clock.now())
+    tab.set_network(each(:lost_request(1), :lost_reply(1), :repeat(5s)))
+    tab.click("Lot is full")
+    wait(45s)
+    expect report_count(road) == 1
+  })
+}
+
+test "a driver with no signal is told that their report wasn't sent" with scenarios, test_tabs {
+  play(() => {
+    road = four_lots()
+    tab = joined("ann").open_tab("/report?lot={road.ash}")
+    tab.set_network(:offline)
+    tab.click("Lot is full")
+    wait(1m)
+    expect tab.has_text(css(".report .alert"), "The server can't be reached")
+    expect report_count(road) == 0
+  })
+}
+
+test "a screen that's out of date can't report on a lot that has closed" with scenarios, test_tabs {
+  play(() => {
+    road = four_lots()
+    tab = joined("ann").open_tab("/lots/{road.ash}")
+    tab.set_network(:late_request(2s))
+    tab.click("Has space")
+    close_lot(road, road.ash, "Ash")
+    expect becomes_true(10s, () => tab.is_visible("Ash is closed, so it takes no reports."))
+    expect report_count(road) == 0
+  })
+}
+
+test "reports, ranks and plans outlast a restart" with scenarios, test_tabs {
+  play(() => {
+    (road, ann) = reported_road()
+    pat = attendant(road, "pat", road.dune)
+    kill()
+    start([])
+    expect nine_pm_at(road, road.cedar) == "Space on 2 of 3 nights"
+    expect report(ann, road.dune, :full, "02-26 22:30").replaced_another
+    report(pat, road.dune, :space, "02-26 22:50")
+    tab = ann.open_tab("/?from={road.ash}&leaving=20:00&minutes=150")
+    expect tab.texts(css(".signs h2")) == ["Dune", "Cedar"]
+  })
+}
+
+test "a stranger can't see or report anything, and a driver can't open an operator's screens"
+    with scenarios, test_tabs {
+  play(() => {
+    (road, stranger) = (four_lots(), anonymous())
+    trip = Trip { start_id: road.ash, is_reversed: false, leaving: none, minutes_left: 60 }
+    expect stranger.send(Server.trips.plan(trip)) fails e and e.kind is :signed_out
+    expect stranger.send(Server.history.all_lots()) fails e and e.kind is :signed_out
+    expect report(stranger, road.ash, :full, "02-27 21:10") fails e and e.kind is :signed_out
+
+    tab = joined("ann").open_tab("/")
+    expect tab.texts(css("header nav a")) == ["Plan", "Lots", "Report"]
+    for address in ["/setup", "/review", "/people"] {
+      tab.visit(address)
+      expect tab.texts(css("h1")) == ["You don't have permission to do that."]
+    }
+  })
+}
+
+test "before there are any lots, each screen says so" with scenarios, test_tabs {
+  play(() => {
+    address = each("/", "/lots", "/report")
+    expect signed_in("admin").open_tab(address).is_visible("Set up the highway")
+    expect joined("ann").open_tab(address).texts(css(".empty"))
+      == ["No lots have been listed on this highway yet."]
+  })
+}
+
+fn nine_pm_at(road: Road, lot_id: Str) -> Text {
+  road.admin.send(Server.history.one_lot(lot_id)).evening[9].summary()
+}
+
+fn report_count(road: Road) -> Int { road.admin.send(Server.report_log.everyones(Query {})).total }
