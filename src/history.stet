@@ -6,7 +6,7 @@ import ../share/odds { Tally }
 import ../share/verdicts { Verdict }
 import ./access
 import ./highway { ListedLot }
-import ./state { Lot, State }
+import ./state { HourKey, Lot, State }
 import ./zones
 
 // What was last said about a lot, in the past few hours.
@@ -55,6 +55,20 @@ pub fn fill_of(db: State, id: Str, lot: Lot, now: Moment) -> LotFill {
 
 // A night has one row for an hour, so it's counted once however many people reported.
 pub fn tally(db: State, lot_id: Str, hour: Hour) -> Tally {
+  spec reported = db.votes.rows_with(it => it.reported, (lot_id, hour))
+  spec had_space = db.votes.rows_with(it => it.had_space, (lot_id, hour))
+
+  // The store counts no further than this, which is far more rows than it can hold.
+  claim result.nights == min(reported.size(), 1 << 50)
+  claim result.with_space == min(had_space.size(), 1 << 50)
+
+  // What's counted is just this lot's nights at this hour, each by its verdict.
+  claim every key: HourKey {
+    verdict = if key.0 == lot_id and key.2 == hour { db.votes.row(key)?.verdict() } else { none }
+    reported.has(key) == (verdict is not none)
+      and had_space.has(key) == (verdict?.sighting == :space)
+  }
+
   Tally {
     nights: db.votes.count_by(it => it.reported, (lot_id, hour)),
     with_space: db.votes.count_by(it => it.had_space, (lot_id, hour)),

@@ -3,7 +3,7 @@ import time { TimeOfDay }
 import zone { LocalTime, Zone }
 import server/backend { Now, User }
 import ../share/nights { Slot }
-import ./highway
+import ../share/odds { Tally }
 import ./history { LotFill }
 import ./planner { Choice, Prospect }
 import ./state { Lot, State }
@@ -33,6 +33,18 @@ const longest_under_way = 6h
 
 // Returns none if the starting lot isn't on the highway, as in a link that has grown old.
 export query plan(_user: User, db: State, now: Now, trip: Trip) -> Plan? {
+  // By the lots as they're saved, nobody is sent backward, too far, or to one that's closed.
+  claim if succeeds and result?.target_id is some(id) { can_reach(db, trip, id) }
+  claim if succeeds and result?.fallback_id is some(id) { can_reach(db, trip, id) }
+
+  // And each had space on most of the nights that are saved for the arrival hour that it shows.
+  claim if succeeds and result is some(found) {
+    every id in [found.target_id, found.fallback_id] {
+      id is none
+        or any stop in found.ahead { id == stop.fill.lot.id and tally_at(db, stop).is_promising() }
+    }
+  }
+
   start = try db.lots.get(trip.start_id)
   departure = if trip.leaving is some(clock) {
     departure_at(clock, zones.load(start.zone), now)
@@ -40,13 +52,7 @@ export query plan(_user: User, db: State, now: Now, trip: Trip) -> Plan? {
     now
   }
 
-  var ahead = List<Stop>()
-  for (id, lot) in highway.lots_in_order(db) {
-    minutes = minutes_to(lot, start, trip)
-    if minutes > 0 { ahead.push(stop_at(db, id, lot, minutes, departure, now)) }
-  }
-
-  ahead.sort_by(stop => stop.minutes)
+  ahead = stops_ahead(db, trip, start, departure, now)
   Choice { target, fallback } = planner.choose(ahead.map(prospect_of), trip.minutes_left)
   Plan {
     trip,
@@ -58,8 +64,42 @@ export query plan(_user: User, db: State, now: Now, trip: Trip) -> Plan? {
   }
 }
 
-fn minutes_to(lot: Lot, start: Lot, trip: Trip) -> Int {
-  if trip.is_reversed { start.marker - lot.marker } else { lot.marker - start.marker }
+spec fn can_reach(db: State, trip: Trip, id: Text) -> Bool {
+  (some(start), some(lot)) = (db.lots.row(trip.start_id), db.lots.row(id)) else return false
+  not lot.is_closed
+    and if trip.is_reversed {
+      start.marker - trip.minutes_left <= lot.marker < start.marker
+    } else {
+      start.marker < lot.marker <= start.marker + trip.minutes_left
+    }
+}
+
+spec fn tally_at(db: State, stop: Stop) -> Tally {
+  history.tally(db, stop.fill.lot.id, stop.arrival.slot.hour)
+}
+
+// Whether a stop has its saved lot's distance and tally, and says truly if that's closed.
+spec fn is_as_saved(stop: Stop, db: State, trip: Trip, start: Lot) -> Bool {
+  db.lots.row(stop.fill.lot.id) is some(lot)
+    and stop.fill.evening.get(stop.arrival.slot.hour) == tally_at(db, stop)
+    and stop.fill.lot.is_closed == lot.is_closed
+    and stop.minutes
+      == (if trip.is_reversed { start.marker - lot.marker } else { lot.marker - start.marker })
+}
+
+fn stops_ahead(db: State, trip: Trip, start: Lot, departure: Moment, now: Moment) -> List<Stop> {
+  claim every stop in result { is_as_saved(stop, db, trip, start) }
+
+  var ahead = List<Stop>()
+  for (id, lot) in db.lots.all().to_list() {
+    invariant every stop in ahead { is_as_saved(stop, db, trip, start) }
+
+    minutes = if trip.is_reversed { start.marker - lot.marker } else { lot.marker - start.marker }
+    if minutes > 0 { ahead.push(stop_at(db, id, lot, minutes, departure, now)) }
+  }
+
+  ahead.sort_by(stop => stop.minutes)
+  ahead
 }
 
 fn stop_at(db: State, id: Str, lot: Lot, minutes: Int, departure: Moment, now: Moment) -> Stop {
