@@ -50,3 +50,6 @@
 .sign-in-again > .row { order: -1 }
 .sign-in-again::backdrop { background: var(--background) }
 fieldset[name=code] { display: contents }
+
+/* On a phone, the nav is along the bottom. */
+@media (max-width: 48rem) { .toasts { --toasts-inset: auto 1rem 4.5rem auto } }

@@ -6,8 +6,8 @@
 }
 
 .chart { display: flex; gap: 3px }
-.hour { display: grid; flex: 1; gap: 2px; min-width: 0 }
-.label, .count { color: var(--muted-foreground); font-size: 0.72rem; text-align: center }
+.hour { display: grid; grid-template-columns: minmax(0, 1fr); flex: 1; gap: 2px; min-width: 0 }
+.label, .count { display: flex; justify-content: center; color: var(--muted-foreground); font-size: 0.72rem }
 .count { min-height: 1.5em; color: var(--foreground); font-variant-numeric: tabular-nums }
 
 .column { position: relative; height: 3.25rem; overflow: hidden; border-radius: 4px; background: var(--space) }
@@ -29,12 +29,13 @@
 /* With many hours on a phone, there's only room for every other label, and for no counts. */
 @media (max-width: 40rem) {
   .count { font-size: 0.6rem }
+  .nights .night { gap: 1px }
   .chart:has(.hour:nth-child(13)) .count { display: none }
   .chart:has(.hour:nth-child(13)) .hour:nth-child(even) .label,
-  .night:has(.label:nth-child(14)) .label:nth-child(odd) { visibility: hidden }
+  .night .label:nth-child(odd) { visibility: hidden }
 }
 
-.nights { display: grid; gap: 3px }
+.nights { display: grid; grid-template-columns: minmax(0, 1fr); gap: 3px }
 .night { display: flex; align-items: center; gap: 3px }
 .night > * { flex: 1; min-width: 0 }
 .night > .label { border: 1px solid transparent }

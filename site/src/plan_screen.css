@@ -13,3 +13,7 @@
 
 .with-extra { display: grid; grid-template-columns: 1fr 5.75rem; align-items: end; gap: 0.5rem }
 output { padding-block: 0.3rem; font-weight: 600; text-align: end; white-space: nowrap }
+
+.prompt { align-content: center; min-height: 21.5rem; border-radius: var(--radius); background: var(--muted) }
+.prompt > :global(svg) { width: 3rem; height: 3rem; color: var(--primary-text) }
+.prompt p { max-width: 26rem }

@@ -1,5 +1,6 @@
 // The first screen: a driver says where they are and how long they can drive, and sees where to
 // stop.
+import icons { Icon }
 import locale
 import time { TimeOfDay }
 import ../../share/headings { Heading }
@@ -76,7 +77,7 @@ view PlanScreen(
           <label>
             "Leaving at" <input type="time" value={edit @leaving} on.input={@is_time_typed = true}/>
           </label>
-          <button on.click={leave_now()}>"Now"</button>
+          <button disabled={@start is none} on.click={leave_now()}>"Now"</button>
         </div>
         <MinutesLeft minutes={edit @minutes}/>
       </div>
@@ -85,13 +86,24 @@ view PlanScreen(
           <Suggestions plan={plan}/>
           if not plan.ahead.is_empty() { <RoadAhead plan={plan}/> }
         } else {
-          <p class="empty">
-            "Choose your starting lot and enter the driving minutes you have left. You'll see the farthest lot that usually has space when you'd get there, and a fallback before it."
-          </p>
+          <Prompt has_start={@start is not none}/>
         }
       </div>
     </div>
   }
+}
+
+view Prompt(has_start: Bool) {
+  <div class="empty prompt">
+    <Icon name={icons.signpost}/>
+    <h2>
+      if has_start { "Now enter your driving minutes" } else { "Choose your starting lot" }
+    </h2>
+    <p>
+      "You'll see the farthest lot that usually has space when you'd get there, and a fallback before it."
+    </p>
+    <a href="/lots">"See how each lot fills"</a>
+  </div>
 }
 
 fn time_at(lot: ListedLot) -> TimeOfDay? {
