@@ -50,7 +50,13 @@ pub fn headline(evening: [Tally]) -> Text {
   if reported_hours(evening).is_empty() { return "No reports yet" }
   crunch = longest_crunch(evening) else return "Usually has space at every hour reported"
   start = "Often full from {nights.hour_label(crunch.from)}"
-  if crunch.until is some(hour) { "{start} until {nights.hour_label(hour)}" } else { start }
+
+  // After hours that nobody reported, there's no telling when the space came back.
+  if crunch.until is some(hour) and evening[hour - 1].nights > 0 {
+    return "{start} until {nights.hour_label(hour)}"
+  }
+
+  start
 }
 
 // Reported hours in a row that aren't promising. `until` is the promising one that ends them.

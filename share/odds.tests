@@ -17,7 +17,8 @@ test "the headline is about the longest stretch when the lot is often full" {
   expect headline_of("....") == "No reports yet"
   expect headline_of("..yy") == "Usually has space at every hour reported"
   expect headline_of("......yyyn.n") == "Often full from 9 PM"
-  expect headline_of("ny....yyyn.n..y") == "Often full from 9 PM until 2 AM"
+  expect headline_of("ny....yyyn.n.ny") == "Often full from 9 PM until 2 AM"
+  expect headline_of("ny....yyyn.n..y") == "Often full from 9 PM"
   expect headline_of(".......nyn") == "Often full from 7 PM until 8 PM"
 }
 
