@@ -1,6 +1,6 @@
 import calls { Seen }
 import test_tabs { css }
-import server/scenarios { TestClient }
+import server/scenarios { TestClient, wait }
 import ../share/verdicts { Source }
 import ./account { joined }
 import ./main { play }
@@ -164,5 +164,16 @@ test "a driver reports an earlier time, and is told what's wrong with one" with 
     tab.click("Has space")
     expect tab.is_visible("Thanks. Ash had space in the 10 PM hour.")
     expect tab.count(css(".alert")) == 0
+  })
+}
+
+test "a screen that has been open past midnight offers the new day's date" with test_tabs {
+  play(() => {
+    road = four_lots()
+    wait(14h + 50m)
+    booth = attendant(road, "pat", road.ash).open_tab("/report")
+    wait(20m)
+    booth.click("Earlier")
+    expect booth.value("Date") == "2027-03-02"
   })
 }

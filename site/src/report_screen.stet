@@ -48,7 +48,7 @@ view ReportScreen(edit lot: Text = "") at "/report" in Shell {
 // This isn't a <form>, where Enter in a field would press "Has space" for someone who meant "full".
 view ReportForm(lot: ListedLot, is_attendant: Bool) {
   var is_earlier = false
-  var date: Date? = locale.local_date(Clock.now(), lot.zone)
+  var date: Date? = none
   var clock: TimeOfDay? = none
   var problem: Text? = none
 
@@ -62,6 +62,12 @@ view ReportForm(lot: ListedLot, is_attendant: Bool) {
     report_buttons.thank(receipt, sighting)
   }
 
+  // The date is read now, since an attendant's screen may have been open since before midnight.
+  fn ask_when() {
+    @date = locale.local_date(Clock.now(), lot.zone)
+    @is_earlier = true
+  }
+
   fn chosen_time() -> When? {
     if not @is_earlier { return none }
     if (@date, @clock) is (some(date), some(time)) { return When { date, time } }
@@ -70,7 +76,7 @@ view ReportForm(lot: ListedLot, is_attendant: Bool) {
 
   <div class="segmented" role="group" aria-label="When">
     <button aria-pressed={not @is_earlier} on.click={@is_earlier = false}>"Right now"</button>
-    <button aria-pressed={@is_earlier} on.click={@is_earlier = true}>"Earlier"</button>
+    <button aria-pressed={@is_earlier} on.click={ask_when()}>"Earlier"</button>
   </div>
   if @is_earlier {
     <div class="when">
