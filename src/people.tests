@@ -1,4 +1,4 @@
-import test_tabs { open_tab }
+import test_tabs { css, wait }
 import server/scenarios { TestClient, anonymous, checkpoint }
 import ./account { mailed_code, signed_in }
 import ./main { play }
@@ -56,5 +56,16 @@ test "an admin can disable another, even the first, but not themselves" with sce
     ann.send(Server.people.set_disabled(id_of(ann, "admin"), true))
     expect first.send(Server.people.list()) fails e and e.kind is :signed_out
     expect ann.send(Server.people.set_disabled(ann_id, true)) fails e and e.kind is :forbidden
+  })
+}
+
+test "an operator finds one driver among everyone" with scenarios, test_tabs {
+  play(() => {
+    _ = (invited("ann"), invited("bo"))
+    office = signed_in("admin").open_tab("/people")
+    office.type(css("input[type=search]"), "bo@")
+    wait(1s)
+    expect office.texts(css("tbody td"))[..3] == ["bo", "bo@example.com", "driver"]
+    expect office.count(css("tbody tr")) == 1
   })
 }

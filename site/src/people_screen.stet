@@ -1,19 +1,44 @@
 // The operators' list of accounts. For anyone else the query is refused, and they get the error
 // page.
+import extra/data_table { DataTable, column }
 import ../../src/account
 import ../../src/people { Person }
 import ../../src/roles { Role }
 import ./layout { Field, Shell }
 
+const columns = [
+  column("name", "Name"),
+  column("email", "Email"),
+  column("role", "Role", filter: true),
+  data_table.actions_column("Change", width: 400),
+]
+
 view PeopleScreen() at "/people" in Shell {
   live everyone = await Server.people.list()
   live is_admin = await Server.account.is_admin()
+  live table = data_table.table(@everyone, person => person.id, columns)
 
   <title>"People"</title>
-  <h1>"People"</h1>
-  <ul class="list">
-    for person in @everyone { <PersonRow person={person} is_admin={@is_admin}/> }
-  </ul>
+  <hgroup>
+    <h1>"People"</h1>
+    <p>
+      "Everyone joins as a driver. To make someone an attendant, add them to a lot under "
+      <a href="/setup">"Highway"</a> "."
+    </p>
+  </hgroup>
+  <DataTable table={@table} label="People">
+    view cell(person, field) {
+      match field {
+        "actions" => <PersonButtons person={person} is_admin={@is_admin}/>
+        "role" => {
+          {person.role.name}
+          if person.is_invited { ", invited" }
+          if person.is_disabled { ", disabled" }
+        }
+        else => "{@table.cell_text(person, field)}"
+      }
+    }
+  </DataTable>
   <h2>"Invite someone"</h2>
   <form
     class="card short-form"
@@ -39,18 +64,12 @@ view PeopleScreen() at "/people" in Shell {
   </form>
 }
 
-view PersonRow(person: Person, is_admin: Bool) {
-  <li tabindex="-1">
-    <div>
-      "{person.name} ({person.email})"
-      <small>
-        {person.role.name}
-        if person.is_invited { ", invited" }
-      </small>
-    </div>
+view PersonButtons(person: Person, is_admin: Bool) {
+  <div class="row">
     if person.may_change {
       for role in Role.all.filter(it => is_admin and it != person.role) key role {
         <button
+          class="small"
           aria-label="Make {person.email} {role.name}"
           on.click={await Server.people.set_role(person.id, role)}
         >
@@ -59,6 +78,7 @@ view PersonRow(person: Person, is_admin: Bool) {
       }
       verb = if person.is_disabled { "Enable" } else { "Disable" }
       <button
+        class="small"
         aria-label="{verb} {person.email}"
         on.click={await Server.people.set_disabled(person.id, not person.is_disabled)}
       >
@@ -66,6 +86,7 @@ view PersonRow(person: Person, is_admin: Bool) {
       </button>
       if person.is_invited {
         <button
+          class="small"
           aria-label="Delete {person.email}"
           on.click={await Server.people.withdraw(person.id)}
         >
@@ -73,5 +94,5 @@ view PersonRow(person: Person, is_admin: Bool) {
         </button>
       }
     }
-  </li>
+  </div>
 }
