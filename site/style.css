@@ -19,6 +19,7 @@
 
 .logo {
   display: inline-grid;
+  flex: none;
   place-items: center;
   width: 1.6em;
   height: 1.6em;
@@ -53,3 +54,8 @@ fieldset[name=code] { display: contents }
 
 /* On a phone, the nav is along the bottom. */
 @media (max-width: 48rem) { .toasts { --toasts-inset: auto 1rem 4.5rem auto } }
+
+/* On a tablet, an operator's six links leave no room for the app's name, or for their icons. */
+@media (48rem <= width < 66rem) {
+  .crowded, header:has(.crowded) nav svg { display: none }
+}

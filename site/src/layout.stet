@@ -37,7 +37,9 @@ pub view Shell(children: view()) in Layout {
 
   <div class="shell">
     <header>
-      <a class="brand" href="/"><Logo/>"When the Lot Fills"</a>
+      <a class="brand" href="/" aria-label="When the Lot Fills">
+        <Logo/><span class.crowded={@is_operator}>"When the Lot Fills"</span>
+      </a>
       <nav>
         <NavLink href={@last_plan} section="" label="Plan"><Icon name={icons.truck}/></NavLink>
         <NavLink href="/lots" section="lots" label="Lots">
