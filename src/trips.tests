@@ -248,3 +248,17 @@ test "the road ahead only passes on tonight's news if it bears on the arrival" w
       == ["7 PM: Had space, says a driver", "6 PM: Full, says a driver"]
   })
 }
+
+test "with no signal, an old plan isn't passed off as the answer for fewer minutes" with test_tabs {
+  play(() => {
+    (road, ann) = reported_road()
+    tab = open_plan(ann, road.ash, "20:00", 160)
+    expect tab.count(css(".answer[aria-busy=true]")) == 0
+    tab.set_network(:offline)
+    tab.type("Driving minutes left", "60")
+    expect tab.texts(css(".answer[aria-busy=true] .updating")) == ["Working out this trip…"]
+    tab.set_network(:ok)
+    expect becomes_true(10s, () => tab.texts(css(".signs h2")) == ["Birch"])
+    expect tab.count(css(".answer[aria-busy=true]")) == 0
+  })
+}

@@ -17,3 +17,9 @@ output { padding-block: 0.3rem; font-weight: 600; text-align: end; white-space: 
 .prompt { align-content: center; min-height: 21.5rem; border-radius: var(--radius); background: var(--muted) }
 .prompt > :global(svg) { width: 3rem; height: 3rem; color: var(--primary-text) }
 .prompt p { max-width: 26rem }
+
+/* A plan for another trip is hidden, but only after a moment, so that a quick reply doesn't flicker. */
+.answer { position: relative }
+.answer[aria-busy=true] > :global(:not(.updating)) { visibility: hidden; transition: visibility 0s 0.3s }
+.updating { position: absolute; inset: 3rem 0 auto; max-width: none; text-align: center; animation: appear 0.15s 0.3s both }
+@keyframes appear { from { opacity: 0 } }

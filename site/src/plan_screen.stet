@@ -30,6 +30,15 @@ view PlanScreen(
     minutes_left: @minutes else 0,
   })
 
+  // On a weak signal, the last plan stays after the driver has entered another trip.
+  live is_behind = @plan is some(plan)
+    and plan.trip != (Trip {
+      start_id: @from,
+      is_reversed: @back,
+      leaving: @leaving,
+      minutes_left: @minutes else 0,
+    })
+
   live start = @lots.first_where(lot => lot.id == @from)
   var is_time_typed = @leaving is not none
 
@@ -81,7 +90,10 @@ view PlanScreen(
         </div>
         <MinutesLeft minutes={edit @minutes}/>
       </div>
-      <div class="stack">
+      <div class="stack answer" aria-busy={@is_behind}>
+        if @is_behind {
+          <p class="updating" role="status">"Working out this trip…"</p>
+        }
         if @plan is some(plan) and plan.trip.minutes_left > 0 {
           <Suggestions plan={plan}/>
           if not plan.ahead.is_empty() { <RoadAhead plan={plan}/> }
