@@ -153,3 +153,12 @@ test "a screen that's out of date can't undo another operator's work" {
       and e.message.contains("just changed the lots")
   })
 }
+
+test "the familiar time zones are offered at once, and any other by a search" {
+  play(() => {
+    admin = signed_in("admin")
+    expect admin.send(Server.zones.matching("")).size == 5
+    expect admin.send(Server.zones.matching("buenos aires"))[0].name
+      == "America/Argentina/Buenos_Aires"
+  })
+}

@@ -6,7 +6,7 @@ import server/backend { Staff }
 
 pub data ZoneChoice { name: Text, label: Text }
 
-// The zones that North American drivers know by another name. They're offered first.
+// The zones that North American drivers know by another name. They're offered before any search.
 const familiar_zones: [(Str, Str)] = [
   ("America/New_York", "Eastern"),
   ("America/Chicago", "Central"),
@@ -34,7 +34,8 @@ pub fn label(name: Str) -> Text {
 
 export query matching(_: Staff, search: Text) -> List<ZoneChoice> {
   familiar = familiar_zones.map(known => Text(known.0))
-  names = familiar + tzdata.names().filter(name => not familiar.has(name))
+  var names = copy familiar
+  if not search.is_blank() { names.append(tzdata.names().filter(name => not familiar.has(name))) }
   var choices = names.map(name => ZoneChoice { name, label: label(name) })
   choices.retain(choice => text_search.contains(choice.label, search))
   choices.truncate(most_choices)
