@@ -99,6 +99,9 @@ test "a report from a lot's screen shows up on another driver's" with test_tabs 
     expect ann.is_visible("No reports yet")
     ann.click("Lot is full")
     expect becomes_true(5s, () => bo.texts(css(".latest")) == ["9 AM: Full, says a driver"])
+    ann.click("Has space")
+    expect ann.has_text(css(".toasts"), "This replaces your earlier report.")
+    expect becomes_true(5s, () => bo.texts(css(".latest")) == ["9 AM: Had space, says a driver"])
   })
 }
 

@@ -262,3 +262,14 @@ test "with no signal, an old plan isn't passed off as the answer for fewer minut
     expect tab.count(css(".answer[aria-busy=true]")) == 0
   })
 }
+
+test "a lot that's still full in the morning isn't called full for the night to come"
+    with test_tabs {
+  play(() => {
+    (road, ann) = reported_road()
+    report(ann, road.cedar, :full, "03-01 08:10")
+    tab = open_plan(ann, road.ash, "20:00", 120)
+    expect tab.texts(css(".target h2")) == ["Cedar"]
+    expect tab.count(css(".target .warning, .road .latest")) == 0
+  })
+}
