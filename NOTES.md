@@ -3,7 +3,7 @@
 ## Open questions
 The brief is silent on these. Each says what the app does until the owner decides otherwise.
 
-- **Should a lot that's full tonight still be suggested?** It is, if its nights say so, with a warning on the suggestion. The brief goes by the nights, and otherwise one false report would hide a lot from everyone.
+- **Should a lot that's full tonight still be suggested?** It is, if its nights say so, with a warning if the last word on it, from the past three hours or so, is that it's full. The brief goes by the nights, and otherwise one false report would hide a lot from everyone.
 - **Should old nights stop counting?** They never do, since the brief says "the nights reported". Tonight counts too, for the hours that have been reported. A lot that doubles in size will look worse than it is for a while.
 - **Is one night enough?** Yes: one of one is most of them. A suggestion that rests on fewer than three nights says so.
 - **What if reports of the same rank disagree?** The majority wins, and a tie counts as full, since a wrong "space" costs a driver more than a wrong "full".
@@ -36,8 +36,10 @@ Suggestions:
 - Each lot has a time zone, and every time is shown and entered as the clock reads at that lot. Changing a lot's zone doesn't move its reports.
 - Drivers can go either way along the highway, and the minutes between two lots are the same in both directions.
 - A lot that takes exactly the remaining minutes to reach is within them. A suggestion that leaves under 15 minutes to spare says so.
-- A departure time means the one from six hours ago up to 18 hours ahead, so a plan still holds once the driver has left.
+- A departure time means the one from six hours ago up to 18 hours ahead, so a plan still holds once the driver has left. A plan whose departure has passed says so.
 - A report can be up to 30 days old. A second one by the same person, for the same lot and hour, replaces their first.
 - A report keeps the rank that it was made with, even if its author is later posted or taken off. It also stands if their account is disabled.
 - A closed lot keeps its history, and takes no reports.
+- No two lots have the same name, and a drive between neighbors is entered as 1 to 1,440 minutes.
+- The sample only loads on an empty highway. Its reports are in the name of the operator who loads it, who becomes the attendant at five of its lots.
 - Removing a lot removes its reports and its attendants' posts. The minutes between the other lots stay as they were.
