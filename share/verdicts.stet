@@ -5,10 +5,7 @@ pub table Sighting | label: Str {
   full             | "Full"
 }
 
-pub table Source | label: Str {
-  driver         | "Driver"
-  attendant      | "Attendant"
-}
+pub type Source = driver | attendant
 
 // How many people said each thing.
 pub data Count { space: Size = 0, full: Size = 0 }

@@ -105,6 +105,8 @@ fn add_sample(edit db: State, edit tx: Tx) {
     // When the clocks go back, one hour comes twice.
     if db.reports.find(it => it.say, report.say_key(tx.user_id)) is none {
       id = tx.new_id()
+
+      // The proof of the invariant needs each report taken by itself.
       spec earlier = db
       ledger.record(edit db, id, tx.user_id, report)
       prove db.adds_only_true_reports(earlier, tx.now)

@@ -35,7 +35,10 @@ pub fn label(name: Str) -> Text {
 export query matching(_: Staff, search: Text) -> List<ZoneChoice> {
   familiar = familiar_zones.map(known => Text(known.0))
   var names = copy familiar
-  if not search.is_blank() { names.append(tzdata.names().filter(name => not familiar.has(name))) }
+  if not search.is_blank() {
+    names.append(tzdata.names().filter(name => not familiar.has(name)))
+  }
+
   var choices = names.map(name => ZoneChoice { name, label: label(name) })
   choices.retain(choice => text_search.contains(choice.label, search))
   choices.truncate(most_choices)
