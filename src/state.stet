@@ -177,6 +177,11 @@ pub State is saved_state.Stored {
     })
 
     tx.guard_rule("a report is made at an open lot, by that lot's clock", by_lots_clock)
+
+    // No mutation puts the votes out of step with the reports.
+    if not tx.skips_proof {
+      proved require if before.has_true_votes() { after.has_true_votes() }
+    }
   }
 
   // These are true of all the rows, and a release tests them on the rows that it starts with.
@@ -209,14 +214,53 @@ pub State is saved_state.Stored {
 
     checks.guard_rule("a lot's reports go with it", none_left_behind)
 
-    // This is only guarded, since the prover found no way to total what's inside private rows.
     votes_add_up = votes_match(before, after, :attendant, :space)
       and votes_match(before, after, :attendant, :full)
       and votes_match(before, after, :driver, :space)
       and votes_match(before, after, :driver, :full)
     checks.guard_rule("an hour's votes are just the reports that stand", votes_add_up)
+
+    // Nor does a release start on rows whose votes are out of step, whatever saved them.
+    proved require if before.has_true_votes() and checks.have_passed() { after.has_true_votes() }
   }
 }
+
+// ## What the proofs say of the saved rows
+
+// All that's counted of a report.
+pub data Vote { lot_id: Text, night: Date, hour: Int, source: Source, sighting: Sighting }
+
+pub spec fn Report.vote(self) -> Vote {
+  Vote {
+    lot_id: @lot_id,
+    night: @slot.night,
+    hour: @slot.hour,
+    source: @source,
+    sighting: @sighting,
+  }
+}
+
+pub spec fn inside(stored: Private<Report>) -> Report? {
+  stored.read(private_rows.read_as(stored.owner))
+}
+
+// How many of the reports that stand say just that.
+pub spec fn State.reports_for(self, vote: Vote) -> Int {
+  @reports.sum(stored => if inside(stored)?.vote() == vote { 1 } else { 0 })
+}
+
+pub spec fn State.votes_for(self, vote: Vote) -> Int {
+  @votes.row((vote.lot_id, vote.night, vote.hour))?.of_kind(vote.source, vote.sighting) else 0
+}
+
+spec fn State.miscount(self, vote: Vote) -> Int { @votes_for(vote) - @reports_for(vote) }
+
+// Whether each hour's votes are just the reports that stand.
+pub spec fn State.has_true_votes(self) -> Bool {
+  every vote: Vote { @miscount(vote) == 0 }
+}
+
+pub proof fn a_new_state_has_true_votes() { claim State {}.has_true_votes() }
 
 // What a loop that adds reports has to keep true, for the proofs of their times and their ranks.
 pub spec fn State.adds_only_true_reports(self, before: State, now: Moment) -> Bool {
@@ -243,16 +287,30 @@ fn all_new_reports(before: State, after: State, rule: fn(Str, Report) -> Bool) -
   })
 }
 
+// A proof can't follow a closure here if that may panic or calls `opened`. So each opens its report
+// itself, and has an answer for one that won't open, though all of them do.
 fn votes_match(before: State, after: State, source: Source, sighting: Sighting) -> Bool {
+  claim if after.reports.has_same_origin(before.reports)
+      and after.votes.has_same_origin(before.votes)
+      and result {
+    every vote: Vote {
+      if vote.source == source and vote.sighting == sighting {
+        after.miscount(vote) == before.miscount(vote)
+      }
+    }
+  }
+
   after.reports.totals_match(
     before.reports,
-    key: stored => opened(stored).hour_key(),
+    key: stored => stored.read(private_rows.read_as(stored.owner))?.hour_key() else no_hour,
     amount: stored => {
-      report = opened(stored)
-      if report.source == source and report.sighting == sighting { 1 } else { 0 }
+      report = stored.read(private_rows.read_as(stored.owner))
+      if report?.source == source and report?.sighting == sighting { 1 } else { 0 }
     },
     totals: after.votes,
     totals_before: before.votes,
     total: votes => votes.of_kind(source, sighting),
   )
 }
+
+const no_hour: HourKey = ("", Date.from_day_number(0), 0)
