@@ -69,6 +69,23 @@ pub fn tally(db: State, lot_id: Str, hour: Hour) -> Tally {
       and had_space.has(key) == (verdict?.sighting == :space)
   }
 
+  // Which is to say, by the reports that stand for it.
+  claim if db.has_true_votes() {
+    every night: Date {
+      word = db.word_on((lot_id, night, hour))
+      reported.has((lot_id, night, hour)) == (word is not none)
+        and had_space.has((lot_id, night, hour)) == (word?.sighting == :space)
+    }
+  }
+
+  prove if db.has_true_votes() {
+    every key: HourKey { db.votes.row(key)?.verdict() == db.word_on(key) }
+  } by {
+    prove every key: HourKey { db.votes.row(key)?.verdict() == db.word_on(key) } by {
+      db.votes_speak_for_reports(key)
+    }
+  }
+
   Tally {
     nights: db.votes.count_by(it => it.reported, (lot_id, hour)),
     with_space: db.votes.count_by(it => it.had_space, (lot_id, hour)),

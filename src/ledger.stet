@@ -40,6 +40,14 @@ spec fn changes_one_report(db: State, before: State, id: Text) -> Bool {
 
 // What the hour of a saved report counts as, given all the reports for it.
 pub fn verdict_on(db: State, report: Report) -> Verdict {
+  claim if db.has_true_votes() {
+    db.word_on((report.lot_id, report.slot.night, report.slot.hour)) == result
+  }
+
+  proof {
+    if db.has_true_votes() { db.votes_speak_for_reports(report.hour_key()) }
+  }
+
   db.votes.get(report.hour_key())?.verdict() else panic("a saved report has a vote")
 }
 

@@ -7,7 +7,7 @@ import server/saved_state
 import server/store
 import ../share/headings { Heading }
 import ../share/nights { Slot }
-import ../share/verdicts { Sighting, Source, Votes }
+import ../share/verdicts { Sighting, Source, Verdict, Votes }
 import ./roles { Role }
 import ./zones
 
@@ -261,6 +261,32 @@ pub spec fn State.has_true_votes(self) -> Bool {
 }
 
 pub proof fn a_new_state_has_true_votes() { claim State {}.has_true_votes() }
+
+// The brief's rule for one hour of one night, in terms of the reports and not of the votes. It's
+// none if nobody reported.
+pub spec fn State.word_on(self, key: HourKey) -> Verdict? {
+  @majority_of(:attendant, key) else try @majority_of(:driver, key)
+}
+
+spec fn State.majority_of(self, source: Source, key: HourKey) -> Verdict? {
+  (lot_id, night, hour) = key
+  space = @reports_for(Vote { lot_id, night, hour, source, sighting: :space })
+  full = @reports_for(Vote { lot_id, night, hour, source, sighting: :full })
+  if space + full == 0 { return none }
+  Verdict { source, sighting: if space > full { :space } else { :full } }
+}
+
+// So whatever is read from the votes is what the reports say.
+pub proof fn State.votes_speak_for_reports(self, key: HourKey) {
+  require @has_true_votes()
+  claim @votes.row(key)?.verdict() == @word_on(key)
+
+  (lot_id, night, hour) = key
+  prove @miscount(Vote { lot_id, night, hour, source: :attendant, sighting: :space }) == 0
+  prove @miscount(Vote { lot_id, night, hour, source: :attendant, sighting: :full }) == 0
+  prove @miscount(Vote { lot_id, night, hour, source: :driver, sighting: :space }) == 0
+  prove @miscount(Vote { lot_id, night, hour, source: :driver, sighting: :full }) == 0
+}
 
 // What a loop that adds reports has to keep true, for the proofs of their times and their ranks.
 pub spec fn State.adds_only_true_reports(self, before: State, now: Moment) -> Bool {
