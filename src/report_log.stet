@@ -54,6 +54,15 @@ export query everyones(operator: Staff, db: State, query: Query) -> ServerPage<L
 // A report never changes under its id, so the id alone says what the operator saw. One that has
 // gone already is skipped.
 export mutation remove(operator: Staff, edit db: State, ids: List<Text>) {
+  claim succeeds
+  claim every id: Text {
+    if ids.has(id) {
+      db.reports.row(id) is none
+    } else {
+      identical(db.reports.row(id), (old db).reports.row(id))
+    }
+  }
+
   for id in ids {
     if db.reports.has(id) {
       ledger.erase(edit db, id, access.any_report(db, operator, id))

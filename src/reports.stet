@@ -27,6 +27,39 @@ export mutation send(
   sighting: Sighting,
   when: When?,
 ) -> Receipt {
+  // What's saved is what was sent, in the sender's name, and about the last 30 days.
+  claim if succeeds {
+    db.reports.row(result.id) is some(stored)
+      and stored.owner == user.id
+      and state.inside(stored) is some(saved)
+      and saved.lot_id == lot_id
+      and saved.sighting == sighting
+      and tx.now - 24h * 30 <= saved.seen_at <= tx.now
+      and is_about(saved, when, tx.now)
+  }
+
+  // It takes the place of their own earlier say on that lot and hour, and of no other report.
+  claim if succeeds and db.report(result.id) is some(saved) {
+    every id: Text {
+      if id == result.id {
+        not stands_beside(old db, id, user.id, saved)
+      } else {
+        keeps_or_replaces(db, old db, id, user.id, saved)
+      }
+    }
+  }
+
+  // An open lot refuses no report about this moment, or about one in those days.
+  claim if (old db).lots.row(lot_id) is some(open) and not open.is_closed {
+    match when {
+      none => succeeds
+      some(earlier) => if moment_of(earlier, open.zone) returns moment
+          and tx.now - 24h * 30 <= moment <= tx.now {
+        succeeds
+      }
+    }
+  }
+
   lot = access.lot(db, lot_id)
   if lot.is_closed {
     fail calls.invalid("{lot.name} is closed, so it takes no reports.")
@@ -36,24 +69,59 @@ export mutation send(
   check_recent(seen_at, tx.now)
 
   report = new_report(db, user.id, lot_id, sighting, seen_at)
-  earlier = db.reports.find(it => it.say, report.say_key(user.id))
-  if earlier is some((earlier_id, _)) {
-    ledger.erase(edit db, earlier_id, access.own_report(db, user, earlier_id))
-  }
-
+  replaced_another = erase_earlier_say(edit db, user, report)
   id = tx.new_id()
   ledger.record(edit db, id, user.id, report)
   verdict = ledger.verdict_on(db, report)
-  Receipt {
-    id,
-    lot_name: lot.name,
-    hour: report.slot.hour,
-    replaced_another: earlier is not none,
-    verdict,
+  Receipt { id, lot_name: lot.name, hour: report.slot.hour, replaced_another, verdict }
+}
+
+// Returns whether the user had a say on that lot and hour.
+fn erase_earlier_say(edit db: State, user: User, report: Report) -> Bool {
+  claim succeeds
+  claim every id: Text { keeps_or_replaces(db, old db, id, user.id, report) }
+
+  (id, _) = db.reports.find(it => it.say, report.say_key(user.id)) else return false
+  ledger.erase(edit db, id, access.own_report(db, user, id))
+  true
+}
+
+// Whether there's a report under `id` that's by someone else, or about another lot or hour.
+spec fn stands_beside(db: State, id: Text, author_id: Text, report: Report) -> Bool {
+  stored = db.reports.row(id) else return false
+  earlier = state.inside(stored) else return false
+  stored.owner != author_id or earlier.lot_id != report.lot_id or earlier.slot != report.slot
+}
+
+// Whether the row under `id` is as it was if it stands beside `report`, and is gone if it doesn't.
+spec fn keeps_or_replaces(
+  db: State,
+  before: State,
+  id: Text,
+  author_id: Text,
+  report: Report,
+) -> Bool {
+  if stands_beside(before, id, author_id, report) {
+    identical(db.reports.row(id), before.reports.row(id))
+  } else {
+    db.reports.row(id) is none
+  }
+}
+
+spec fn is_about(report: Report, when: When?, now: Moment) -> Bool {
+  earlier = when else return report.seen_at == now
+  if zones.is_in_calendar(earlier.date) {
+    report.slot == nights.slot_at(earlier.date, earlier.time)
+      and report.minute == earlier.time.minute
   }
 }
 
 export mutation withdraw(user: User, edit db: State, id: Text) {
+  claim succeeds == ((old db).reports.row(id)?.owner == user.id)
+  claim if succeeds {
+    db.reports.row(id) is none and db.reports.differs_only_at((old db).reports, id)
+  }
+
   ledger.erase(edit db, id, access.own_report(db, user, id))
 }
 
@@ -72,6 +140,11 @@ pub fn new_report(
       and (result.source is :attendant) == (db.posts.row((author_id, lot_id)) is not none)
   }
 
+  claim if succeeds and db.lots.row(lot_id) is some(lot) {
+    local = zones.local_time(lot.zone, seen_at)
+    result.slot == nights.slot_at(local.date, local.time) and result.minute == local.time.minute
+  }
+
   local = zones.local_time(access.lot(db, lot_id).zone, seen_at)
   Report {
     lot_id,
@@ -84,6 +157,10 @@ pub fn new_report(
 }
 
 fn moment_of(when: When, zone_name: Str) -> Moment {
+  claim if succeeds and zones.is_in_calendar(when.date) {
+    zones.local_time(zone_name, result) == (LocalTime { date: when.date, time: when.time })
+  }
+
   match zones.load(zone_name).to_moment(LocalTime { date: when.date, time: when.time }) {
     :unique(moment) | :ambiguous(moment, _) => moment
     :skipped(_, _) =>

@@ -244,6 +244,8 @@ pub spec fn inside(stored: Private<Report>) -> Report? {
   stored.read(private_rows.read_as(stored.owner))
 }
 
+pub spec fn State.report(self, id: Text) -> Report? { inside(try @reports.row(id)) }
+
 // How many of the reports that stand say just that.
 pub spec fn State.reports_for(self, vote: Vote) -> Int {
   @reports.sum(stored => if inside(stored)?.vote() == vote { 1 } else { 0 })

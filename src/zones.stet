@@ -1,5 +1,6 @@
 // Time zones. A highway may cross several, so each lot has its own.
 import text_search
+import time
 import tzdata
 import zone { LocalTime, Zone }
 import server/backend { Staff }
@@ -23,6 +24,9 @@ pub fn load(name: Str) -> Zone { tzdata.load(name) else panic("a lot's time zone
 
 // What a clock and a calendar in that zone show at `moment`.
 pub fn local_time(name: Str, moment: Moment) -> LocalTime { load(name).to_local(moment) }
+
+// Stet's time zones promise nothing about the calendar's first and last years.
+pub spec fn is_in_calendar(date: time.Date) -> Bool { 0 < date.year < 9999 }
 
 pub fn label(name: Str) -> Text {
   spaced = name.replace("_", " ")
