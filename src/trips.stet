@@ -1,9 +1,9 @@
 // Planning a night's drive: when a driver would reach each lot, and where they should stop.
 import time { TimeOfDay }
+import tzdata
 import zone { LocalTime, Zone }
 import server/backend { Now, User }
-import ../share/nights { Slot }
-import ../share/odds { Tally }
+import ../share/nights { Hour, Slot }
 import ./history { LotFill }
 import ./planner { Choice, Prospect }
 import ./state { Lot, State }
@@ -33,15 +33,52 @@ const longest_under_way = 6h
 
 // Returns none if the starting lot isn't on the highway, as in a link that has grown old.
 export query plan(_user: User, db: State, now: Now, trip: Trip) -> Plan? {
+  claim succeeds and (result is none) == (db.lots.row(trip.start_id) is none)
+
+  // The target is the farthest of all the saved lots that may be suggested.
+  claim if succeeds and result is some(found) and route_of(db, trip, now) is some(route) {
+    route.is_farthest(db, found.target_id, trip.minutes_left)
+  }
+
+  // The fallback is the last such lot before it.
+  claim if succeeds and result?.target_id is none { result?.fallback_id is none }
+  claim if succeeds and result?.target_id is some(id) and route_of(db, trip, now) is some(route) {
+    db.lots.row(id) is some(lot)
+      and route.is_farthest(db, result?.fallback_id, route.minutes_to(lot) - 1)
+  }
+
   // By the lots as they're saved, nobody is sent backward, too far, or to one that's closed.
   claim if succeeds and result?.target_id is some(id) { can_reach(db, trip, id) }
   claim if succeeds and result?.fallback_id is some(id) { can_reach(db, trip, id) }
 
-  // And each had space on most of the nights that are saved for the arrival hour that it shows.
-  claim if succeeds and result is some(found) {
-    every id in [found.target_id, found.fallback_id] {
-      id is none
-        or any stop in found.ahead { id == stop.fill.lot.id and tally_at(db, stop).is_promising() }
+  // The driver is shown every lot ahead, with the drive, the arrival and the nights it's judged by.
+  claim if succeeds and result is some(found) and route_of(db, trip, now) is some(route) {
+    route.lists_lots_ahead(db, found.ahead)
+  }
+
+  route = try route_of(db, trip, now)
+  ahead = stops_ahead(db, route, now)
+  Choice { target, fallback } = planner.choose(ahead.map(prospect_of), trip.minutes_left)
+  prove if target is some(first) { route.is_farthest(db, fallback?.lot_id, first.minutes - 1) }
+  Plan {
+    trip,
+    start: stop_at(db, trip.start_id, route.start, 0, route.departure, now),
+    has_left: route.departure < now - 10m,
+    ahead,
+    target_id: target?.lot_id,
+    fallback_id: fallback?.lot_id,
+  }
+}
+
+// Where a trip begins, which way it goes, and when.
+data Route { start: Lot, is_reversed: Bool, departure: Moment }
+
+fn route_of(db: State, trip: Trip, now: Moment) -> Route? {
+  claim result?.start == db.lots.row(trip.start_id)
+  claim if result is some(route) {
+    route.is_reversed == trip.is_reversed and match trip.leaving {
+      none => route.departure == now
+      some(clock) => route.departure == departure_at(clock, zones.load(route.start.zone), now)
     }
   }
 
@@ -52,50 +89,27 @@ export query plan(_user: User, db: State, now: Now, trip: Trip) -> Plan? {
     now
   }
 
-  ahead = stops_ahead(db, trip, start, departure, now)
-  Choice { target, fallback } = planner.choose(ahead.map(prospect_of), trip.minutes_left)
-  Plan {
-    trip,
-    start: stop_at(db, trip.start_id, start, 0, departure, now),
-    has_left: departure < now - 10m,
-    ahead,
-    target_id: target?.lot_id,
-    fallback_id: fallback?.lot_id,
-  }
+  Route { start, is_reversed: trip.is_reversed, departure }
 }
 
-spec fn can_reach(db: State, trip: Trip, id: Text) -> Bool {
-  (some(start), some(lot)) = (db.lots.row(trip.start_id), db.lots.row(id)) else return false
-  not lot.is_closed
-    and if trip.is_reversed {
-      start.marker - trip.minutes_left <= lot.marker < start.marker
-    } else {
-      start.marker < lot.marker <= start.marker + trip.minutes_left
-    }
-}
-
-spec fn tally_at(db: State, stop: Stop) -> Tally {
-  history.tally(db, stop.fill.lot.id, stop.arrival.slot.hour)
-}
-
-// Whether a stop has its saved lot's distance and tally, and says truly if that's closed.
-spec fn is_as_saved(stop: Stop, db: State, trip: Trip, start: Lot) -> Bool {
-  db.lots.row(stop.fill.lot.id) is some(lot)
-    and stop.fill.evening.get(stop.arrival.slot.hour) == tally_at(db, stop)
-    and stop.fill.lot.is_closed == lot.is_closed
-    and stop.minutes
-      == (if trip.is_reversed { start.marker - lot.marker } else { lot.marker - start.marker })
-}
-
-fn stops_ahead(db: State, trip: Trip, start: Lot, departure: Moment, now: Moment) -> List<Stop> {
-  claim every stop in result { is_as_saved(stop, db, trip, start) }
+fn stops_ahead(db: State, route: Route, now: Moment) -> List<Stop> {
+  claim route.lists_lots_ahead(db, result)
 
   var ahead = List<Stop>()
-  for (id, lot) in db.lots.all().to_list() {
-    invariant every stop in ahead { is_as_saved(stop, db, trip, start) }
+  lots = db.lots.all().to_list()
+  for done, (id, lot) in lots {
+    invariant every stop in ahead { route.shows_truly(db, stop) }
+    invariant every (seen_id, seen) in lots[..done] {
+      if route.minutes_to(seen) > 0 {
+        any stop in ahead { stop.fill.lot.id == seen_id }
+      }
+    }
 
-    minutes = if trip.is_reversed { start.marker - lot.marker } else { lot.marker - start.marker }
-    if minutes > 0 { ahead.push(stop_at(db, id, lot, minutes, departure, now)) }
+    start = route.start
+    minutes = if route.is_reversed { start.marker - lot.marker } else { lot.marker - start.marker }
+    if minutes > 0 {
+      ahead.push(stop_at(db, id, lot, minutes, route.departure, now))
+    }
   }
 
   ahead.sort_by(stop => stop.minutes)
@@ -103,6 +117,15 @@ fn stops_ahead(db: State, trip: Trip, start: Lot, departure: Moment, now: Moment
 }
 
 fn stop_at(db: State, id: Str, lot: Lot, minutes: Int, departure: Moment, now: Moment) -> Stop {
+  claim result.minutes == minutes
+    and result.fill.lot.id == id
+    and result.fill.lot.is_closed == lot.is_closed
+  claim clock_at(lot, departure, minutes) is some(clock)
+    and result.arrival.slot.hour == hour_of(clock)
+    and result.arrival.minute == clock.minute
+  claim result.fill.evening.get(result.arrival.slot.hour)
+    == history.tally(db, id, result.arrival.slot.hour)
+
   (lot_zone, arrives) = (zones.load(lot.zone), departure + 1m * minutes)
   local = lot_zone.to_local(arrives)
   arrival = LotTime {
@@ -136,4 +159,68 @@ fn moment_on(date: time.Date, clock: TimeOfDay, lot_zone: Zone) -> Moment {
   match lot_zone.to_moment(LocalTime { date, time: clock }) {
     :unique(moment) | :ambiguous(moment, _) | :skipped(_, moment) => moment
   }
+}
+
+// ## What the claims mean
+// These are written apart from the code above, so that a slip in it doesn't change them too.
+
+spec fn Route.minutes_to(self, lot: Lot) -> Int {
+  if @is_reversed { @start.marker - lot.marker } else { lot.marker - @start.marker }
+}
+
+// What a lot's own clock shows, that many minutes after the departure.
+spec fn clock_at(lot: Lot, departure: Moment, minutes: Int) -> TimeOfDay? {
+  (try tzdata.load(lot.zone)).to_local(departure + 1m * (try Int.of(minutes))).time
+}
+
+spec fn hour_of(clock: TimeOfDay) -> Hour { (clock.hour + 12) % 24 }
+
+// The brief's rule for one lot.
+spec fn Route.may_suggest(self, db: State, id: Text, minutes_left: Int) -> Bool {
+  lot = db.lots.row(id) else return false
+  clock = clock_at(lot, @departure, @minutes_to(lot)) else return false
+  tally = history.tally(db, id, hour_of(clock))
+  0 < @minutes_to(lot) <= minutes_left and not lot.is_closed and 2 * tally.with_space > tally.nights
+}
+
+// Whether `chosen` may be suggested and no lot beyond it may, or is none since no lot may.
+spec fn Route.is_farthest(self, db: State, chosen: Text?, minutes_left: Int) -> Bool {
+  chosen_id = chosen else return every id: Text { not @may_suggest(db, id, minutes_left) }
+  chosen_lot = db.lots.row(chosen_id) else return false
+  @may_suggest(db, chosen_id, minutes_left) and every id: Text {
+    if @may_suggest(db, id, minutes_left) and db.lots.row(id) is some(lot) {
+      @minutes_to(lot) <= @minutes_to(chosen_lot)
+    }
+  }
+}
+
+spec fn Route.lists_lots_ahead(self, db: State, stops: [Stop]) -> Bool {
+  (every stop in stops { @shows_truly(db, stop) })
+    and (every i in 1..stops.size { stops[i - 1].minutes <= stops[i].minutes })
+    and every id: Text {
+      if db.lots.row(id) is some(lot) and @minutes_to(lot) > 0 {
+        any stop in stops { stop.fill.lot.id == id }
+      }
+    }
+}
+
+spec fn Route.shows_truly(self, db: State, stop: Stop) -> Bool {
+  lot = db.lots.row(stop.fill.lot.id) else return false
+  clock = clock_at(lot, @departure, @minutes_to(lot)) else return false
+  0 < stop.minutes
+    and stop.minutes == @minutes_to(lot)
+    and stop.fill.lot.is_closed == lot.is_closed
+    and stop.arrival.slot.hour == hour_of(clock)
+    and stop.arrival.minute == clock.minute
+    and stop.fill.evening.get(hour_of(clock)) == history.tally(db, stop.fill.lot.id, hour_of(clock))
+}
+
+spec fn can_reach(db: State, trip: Trip, id: Text) -> Bool {
+  (some(start), some(lot)) = (db.lots.row(trip.start_id), db.lots.row(id)) else return false
+  not lot.is_closed
+    and if trip.is_reversed {
+      start.marker - trip.minutes_left <= lot.marker < start.marker
+    } else {
+      start.marker < lot.marker <= start.marker + trip.minutes_left
+    }
 }
