@@ -146,23 +146,44 @@ fn prospect_of(stop: Stop) -> Prospect {
   }
 }
 
-// The first time that the clock shows `clock`, counting from a few hours ago.
+// When the clock next shows `clock`, counting from a few hours ago.
 fn departure_at(clock: TimeOfDay, lot_zone: Zone, now: Moment) -> Moment {
+  // It's the time that the driver entered, unless the clocks skip that.
+  spec first_day = lot_zone.to_local(now - 6h).date
+  claim if first_day.plus_days(1) is some(next_day)
+      and comes_on(first_day, clock, lot_zone)
+      and comes_on(next_day, clock, lot_zone) {
+    shown = lot_zone.to_local(result)
+    shown.time == clock
+      and (shown.date == next_day or (shown.date == first_day and result >= now - 6h))
+  }
+
   earliest = now - longest_under_way
   date = lot_zone.to_local(earliest).date
-  same_day = moment_on(date, clock, lot_zone)
+  same_day = moment_on(date, clock, lot_zone, now)
   if same_day >= earliest { return same_day }
-  moment_on(date.plus_days(1) else panic("the calendar has run out"), clock, lot_zone)
+  moment_on(date.plus_days(1) else panic("the calendar has run out"), clock, lot_zone, now)
 }
 
-fn moment_on(date: time.Date, clock: TimeOfDay, lot_zone: Zone) -> Moment {
+// When the clocks go back, a time comes twice, and the driver means the one that's nearer to now.
+fn moment_on(date: time.Date, clock: TimeOfDay, lot_zone: Zone, now: Moment) -> Moment {
+  claim if comes_on(date, clock, lot_zone) {
+    lot_zone.to_local(result) == (LocalTime { date, time: clock })
+  }
+
   match lot_zone.to_moment(LocalTime { date, time: clock }) {
-    :unique(moment) | :ambiguous(moment, _) | :skipped(_, moment) => moment
+    :unique(moment) | :skipped(_, moment) => moment
+    :ambiguous(first, second) => if now - first <= second - now { first } else { second }
   }
 }
 
 // ## What the claims mean
 // These are written apart from the code above, so that a slip in it doesn't change them too.
+
+spec fn comes_on(date: time.Date, clock: TimeOfDay, lot_zone: Zone) -> Bool {
+  zones.is_in_calendar(date)
+    and any moment: Moment { lot_zone.shows(moment, LocalTime { date, time: clock }) }
+}
 
 spec fn Route.minutes_to(self, lot: Lot) -> Int {
   if @is_reversed { @start.marker - lot.marker } else { lot.marker - @start.marker }

@@ -101,10 +101,10 @@ test "an arrival goes by the clock of the lot that's reached, past midnight too"
   })
 }
 
-fn departure(now: Str, clock: Str) -> Text {
+fn departure(now: Str, clock: Str, pattern: Str = "%m-%d %H:%M") -> Text {
   chicago = zones.load("America/Chicago")
   moment = departure_at(TimeOfDay.parse(clock) else never, chicago, time.parse(now) else never)
-  chicago.format("%m-%d %H:%M", moment)
+  chicago.format(pattern, moment)
 }
 
 test "a departure is up to six hours ago, and otherwise still to come" {
@@ -113,6 +113,43 @@ test "a departure is up to six hours ago, and otherwise still to come" {
   expect departure("2027-03-01T23:00:00-06:00", "00:30") == "03-02 00:30"
   expect departure("2027-03-02T00:30:00-06:00", "22:00") == "03-01 22:00"
   expect departure("2027-03-13T23:00:00-06:00", "02:30") == "03-14 03:30"
+}
+
+// On 7 November, Chicago's clocks show 1:00 to 1:59 at -05:00, and then again at -06:00.
+test "a time that comes twice, when the clocks go back, is the nearer of the two" {
+  expect departure("2027-11-06T22:00:00-05:00", "01:30", pattern: "%d %H:%M %Z") == "07 01:30 CDT"
+  expect departure("2027-11-07T01:45:00-05:00", "01:30", pattern: "%d %H:%M %Z") == "07 01:30 CDT"
+  expect departure("2027-11-07T01:10:00-06:00", "01:30", pattern: "%d %H:%M %Z") == "07 01:30 CST"
+  expect departure("2027-11-07T01:30:20-06:00", "01:30", pattern: "%d %H:%M %Z") == "07 01:30 CST"
+  expect departure("2027-11-07T07:00:00-06:00", "01:30", pattern: "%d %H:%M %Z") == "07 01:30 CST"
+  expect departure("2027-11-07T07:31:00-06:00", "01:30", pattern: "%d %H:%M %Z") == "08 01:30 CST"
+}
+
+const zones_that_change = ["America/Chicago", "America/Santiago", "Australia/Lord_Howe"]
+
+// The Now button sends the time on the lot's clock. Santiago's clocks change at midnight, and Lord
+// Howe's by half an hour.
+test "a departure that's about now is taken for that moment, around any change of the clocks" {
+  lot_zone = zones.load(zones_that_change[each(0..zones_that_change.size)])
+  var change = time.parse("2027-01-01T00:00:00Z") else never
+  for _ in 0..2 {
+    change = lot_zone.next_change(change) else never
+    for step in -150..150 {
+      now = change + 10m * step
+      for moment in [now - 9m, now, now + 14m] {
+        expect departure_at(lot_zone.to_local(moment).time, lot_zone, now) == moment
+      }
+    }
+  }
+}
+
+test "with no change of the clocks, each time of day is the one in its 24 hours" (
+  hour: time.Hour,
+  minutes_on: Int,
+) {
+  (tokyo, now) = (zones.load("Asia/Tokyo"), Moment.from_ms(1_804_000_020_000) + 1h * hour)
+  moment = now - 6h + 1m * minutes_on.floor_mod(24 * 60)
+  expect departure_at(tokyo.to_local(moment).time, tokyo, now) == moment
 }
 
 // ## Through the page
