@@ -31,7 +31,26 @@ export mutation take_off(_: Staff, edit db: State, lot_id: Text, user_id: Text) 
 }
 
 pub fn forget_lot(edit db: State, lot_id: Str) {
-  for post in db.posts.all_with_key(it => it.lot, lot_id).keys() { db.posts.remove(post) }
+  claim identical(db, State { ..old db, posts: db.posts })
+    and db.posts.has_same_origin((old db).posts)
+  claim every post: (Text, Text) {
+    db.posts.row(post) == if post.1 == lot_id { none } else { (old db).posts.row(post) }
+  }
+
+  claim db.posts.rows_with(it => it.lot, lot_id).is_empty()
+
+  posts = db.posts.all_with_key(it => it.lot, lot_id).keys()
+  prove every post: (Text, Text) {
+    posts.has(post) == (post.1 == lot_id and db.posts.row(post) is not none)
+  }
+
+  for done, post in posts {
+    invariant every other: (Text, Text) {
+      db.posts.row(other) == if posts[..done].has(other) { none } else { (old db).posts.row(other) }
+    }
+
+    db.posts.remove(post)
+  }
 }
 
 pub fn forget_person(edit db: State, user_id: Str) {

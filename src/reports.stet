@@ -7,7 +7,7 @@ import ../share/nights { Hour }
 import ../share/verdicts { Sighting, Verdict }
 import ./access
 import ./ledger
-import ./state { Report, State }
+import ./state { Lot, Report, State }
 import ./zones
 
 const oldest_report_days = 30
@@ -60,11 +60,7 @@ export mutation send(
     }
   }
 
-  lot = access.lot(db, lot_id)
-  if lot.is_closed {
-    fail calls.invalid("{lot.name} is closed, so it takes no reports.")
-  }
-
+  lot = open_lot(db, lot_id)
   seen_at = if when is some(earlier) { moment_of(earlier, lot.zone) } else { tx.now }
   check_recent(seen_at, tx.now)
 
@@ -140,12 +136,13 @@ pub fn new_report(
       and (result.source is :attendant) == (db.posts.row((author_id, lot_id)) is not none)
   }
 
+  claim succeeds == (db.lots.row(lot_id)?.is_closed == false)
   claim if succeeds and db.lots.row(lot_id) is some(lot) {
     local = zones.local_time(lot.zone, seen_at)
     result.slot == nights.slot_at(local.date, local.time) and result.minute == local.time.minute
   }
 
-  local = zones.local_time(access.lot(db, lot_id).zone, seen_at)
+  local = zones.local_time(open_lot(db, lot_id).zone, seen_at)
   Report {
     lot_id,
     seen_at,
@@ -154,6 +151,15 @@ pub fn new_report(
     sighting,
     source: access.source_at(db, author_id, lot_id),
   }
+}
+
+fn open_lot(db: State, id: Str) -> Lot {
+  lot = access.lot(db, id)
+  if lot.is_closed {
+    fail calls.invalid("{lot.name} is closed, so it takes no reports.")
+  }
+
+  lot
 }
 
 fn moment_of(when: When, zone_name: Str) -> Moment {

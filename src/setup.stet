@@ -106,12 +106,37 @@ export mutation remove_lot(operator: Staff, edit db: State, seen: Seen<NamedLot>
   id = seen.value.id
   saved = db.lots.get(id) else return
   seen.check_unchanged(NamedLot { id, name: saved.name })
-  for report_id in db.reports.all_with_key(it => it.lot, id).keys() {
-    ledger.erase(edit db, report_id, access.any_report(db, operator, report_id))
-  }
-
+  erase_reports(edit db, operator, id)
   attendants.forget_lot(edit db, id)
   db.lots.remove(id)
+}
+
+fn erase_reports(edit db: State, operator: Staff, lot_id: Str) {
+  claim if succeeds {
+    every id: Text {
+      if (old db).report(id)?.lot_id == lot_id {
+        db.reports.row(id) is none
+      } else {
+        identical(db.reports.row(id), (old db).reports.row(id))
+      }
+    }
+  }
+
+  claim if succeeds { db.reports.rows_with(it => it.lot, lot_id).is_empty() }
+
+  ids = db.reports.all_with_key(it => it.lot, lot_id).keys()
+  prove every id: Text { ids.has(id) == (db.report(id)?.lot_id == lot_id) }
+  for done, id in ids {
+    invariant every other: Text {
+      if ids[..done].has(other) {
+        db.reports.row(other) is none
+      } else {
+        identical(db.reports.row(other), (old db).reports.row(other))
+      }
+    }
+
+    ledger.erase(edit db, id, access.any_report(db, operator, id))
+  }
 }
 
 fn details_of(lot: Lot) -> LotDetails {

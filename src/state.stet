@@ -134,7 +134,9 @@ pub State is saved_state.Stored {
     is_operator = tx.role >= Role.operator.rank()
 
     only_own_name = names.all_changes(before.names, (user_id, _, _) => user_id == tx.user_id)
-    tx.guard_rule("only an operator sets someone else's name", is_operator or only_own_name)
+    kept_own_name =
+      tx.keeps_rule("only an operator sets someone else's name", is_operator or only_own_name)
+    proved require kept_own_name
 
     is_same_highway =
       highway == before.highway and lots.all_changes(before.lots, (_, _, _) => false)
@@ -172,11 +174,12 @@ pub State is saved_state.Stored {
 
     by_lots_clock = all_new_reports(before, after, (_, report) => {
       lot = lots.get(report.lot_id) else return false
-      local = zones.local_time(lot.zone, report.seen_at)
-      not lot.is_closed and report.slot == nights.slot_at(local.date, local.time)
+      not lot.is_closed and report.slot == zones.slot_at(lot.zone, report.seen_at)
     })
 
-    tx.guard_rule("a report is made at an open lot, by that lot's clock", by_lots_clock)
+    kept_clocks =
+      tx.keeps_rule("a report is made at an open lot, by that lot's clock", by_lots_clock)
+    proved require kept_clocks
 
     // No mutation puts the votes out of step with the reports.
     if not tx.skips_proof {
@@ -206,13 +209,15 @@ pub State is saved_state.Stored {
         lot is not none or posts.count_by(it => it.lot, id) == 0
       })
 
-    checks.guard_rule("an attendant's lot exists", posts_have_lots)
+    kept_post_lots = checks.keeps_rule("an attendant's lot exists", posts_have_lots)
+    proved require kept_post_lots
 
     none_left_behind = lots.all_changes(before.lots, (id, _, lot) => {
       lot is not none or reports.count_by(it => it.lot, id) == 0
     })
 
-    checks.guard_rule("a lot's reports go with it", none_left_behind)
+    kept_report_lots = checks.keeps_rule("a lot's reports go with it", none_left_behind)
+    proved require kept_report_lots
 
     votes_add_up = votes_match(before, after, :attendant, :space)
       and votes_match(before, after, :attendant, :full)
@@ -290,7 +295,7 @@ pub proof fn State.votes_speak_for_reports(self, key: HourKey) {
   prove @miscount(Vote { lot_id, night, hour, source: :driver, sighting: :full }) == 0
 }
 
-// What a loop that adds reports has to keep true, for the proofs of their times and their ranks.
+// What a loop that adds reports has to keep true, for the proofs of the rules about them.
 pub spec fn State.adds_only_true_reports(self, before: State, now: Moment) -> Bool {
   every id: Text {
     if @reports.row(id) is some(stored)
@@ -298,6 +303,9 @@ pub spec fn State.adds_only_true_reports(self, before: State, now: Moment) -> Bo
       stored.read(private_rows.read_as(stored.owner)) is some(report)
         and report.seen_at <= now
         and (report.source is :attendant) == (@posts.row((stored.owner, report.lot_id)) is not none)
+        and @lots.row(report.lot_id) is some(lot)
+        and not lot.is_closed
+        and report.slot == zones.slot_at(lot.zone, report.seen_at)
     }
   }
 }

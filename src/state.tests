@@ -58,6 +58,12 @@ test "only an operator posts attendants, and only at a lot that exists" {
     == "only an operator posts attendants"
   expect broken_by("bo", :operator, db => db.posts.put(("ann", "elm"), now))
     == "an attendant's lot exists"
+  expect broken_by("pat", :driver, db => db.posts.remove(("pat", "ash")))
+    == "only an operator posts attendants"
+  expect broken_by("bo", :operator, db => {
+    ledger.erase(edit db, "1", anns_report)
+    db.lots.remove("ash")
+  }) == "an attendant's lot exists"
 }
 
 // The rule that's broken if `user_id` adds this report in `author_id`'s name.
@@ -84,6 +90,8 @@ test "only a lot's attendants report as attendants" {
   ranked = Report { ..anns_report, source: :attendant }
   expect broken_by_report("pat", "pat", ranked) is none
   expect broken_by_report("bo", "bo", ranked) == "only a lot's attendants report as attendants"
+  expect broken_by_report("pat", "pat", anns_report)
+    == "only a lot's attendants report as attendants"
 }
 
 test "a report is about the past, by the lot's clock" {
@@ -93,12 +101,46 @@ test "a report is about the past, by the lot's clock" {
     == "a report is made at an open lot, by that lot's clock"
 }
 
+test "a report's lot exists, and is open" {
+  rule = "a report is made at an open lot, by that lot's clock"
+  expect broken_by_report("bo", "bo", Report { ..anns_report, lot_id: "elm" }) == rule
+  expect broken_by("bo", :operator, db => {
+    db.lots.put("ash", Lot { ..lot_at(0), is_closed: true })
+    ledger.record(edit db, "2", "bo", anns_report)
+  }) == rule
+}
+
+// Whether the store would refuse this report, once Ann has made hers.
+fn clashes(author_id: Str, report: Report) -> Bool {
+  var db = State {}
+  ledger.record(edit db, "1", "ann", anns_report)
+  db.reports.has_conflict("2", Private(author_id, report))
+}
+
+test "nobody has two says on one lot and hour" {
+  expect clashes("ann", Report { ..anns_report, minute: 1, sighting: :space, source: :attendant })
+  expect not clashes("bo", anns_report)
+  expect not clashes("ann", Report { ..anns_report, lot_id: "elm" })
+  for slot in [
+    Slot { night: time.date(now), hour: 4 },
+    Slot { night: time.date(now - 24h), hour: 3 },
+  ] {
+    expect not clashes("ann", Report { ..anns_report, slot })
+  }
+}
+
 test "the votes, the reports and the lots stay in step" {
   rule = "an hour's votes are just the reports that stand"
   expect broken_by("ann", :driver, db => db.reports.remove("1")) == rule
   (source, sighting) = (each(Source.driver, Source.attendant), each(Sighting.space, Sighting.full))
   expect broken_by("bo", :driver, db => {
     _ = db.votes.update(anns_report.hour_key(), votes => votes.add(source, sighting, 1))
+  }) == rule
+
+  // The number of votes is right here, but one is for the wrong hour.
+  expect broken_by("bo", :driver, db => {
+    db.votes.put(("ash", time.date(now), 4), db.votes.get(anns_report.hour_key()) else never)
+    db.votes.remove(anns_report.hour_key())
   }) == rule
 
   expect broken_by("bo", :operator, db => {

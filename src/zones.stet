@@ -4,6 +4,7 @@ import time
 import tzdata
 import zone { LocalTime, Zone }
 import server/backend { Staff }
+import ../share/nights { Slot }
 
 pub data ZoneChoice { name: Text, label: Text }
 
@@ -23,7 +24,17 @@ pub fn exists(name: Str) -> Bool { tzdata.load(name) is not none }
 pub fn load(name: Str) -> Zone { tzdata.load(name) else panic("a lot's time zone exists") }
 
 // What a clock and a calendar in that zone show at `moment`.
-pub fn local_time(name: Str, moment: Moment) -> LocalTime { load(name).to_local(moment) }
+pub fn local_time(name: Str, moment: Moment) -> LocalTime {
+  // A rule and the code that it judges both call this, so neither would notice a mistake in it.
+  claim tzdata.load(name)?.to_local(moment) == result
+
+  load(name).to_local(moment)
+}
+
+pub fn slot_at(name: Str, moment: Moment) -> Slot {
+  local = local_time(name, moment)
+  nights.slot_at(local.date, local.time)
+}
 
 // Stet's time zones promise nothing about the calendar's first and last years.
 pub spec fn is_in_calendar(date: time.Date) -> Bool { 0 < date.year < 9999 }
