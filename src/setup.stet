@@ -58,6 +58,14 @@ export mutation add_lot(
   minutes_from_previous: Int?,
   minutes_to_next: Int?,
 ) -> Text {
+  // The drives to its neighbors are the ones that were entered, and no other drive has changed.
+  claim if succeeds and gap.previous_id is some(id) and is_wide(old db, gap) {
+    drive_between(db, id, result) == minutes_from_previous
+  }
+
+  claim if succeeds and gap.next_id is some(id) { drive_between(db, result, id) == minutes_to_next }
+  claim if succeeds { keeps_other_drives(db, old db, gap) }
+
   check_gap(db, gap)
   var marker = 0
   if gap.previous_id is some(previous_id) {
@@ -80,6 +88,11 @@ export mutation edit_lot(
   id: Text,
   change: Edit<LotDetails>,
 ) -> LotDetails {
+  // No lot moves.
+  claim every other: Text {
+    db.lots.row(other)?.marker == (old db).lots.row(other)?.marker
+  }
+
   saved = access.lot(db, id)
   edited = checked_lot(db, id, change.over(details_of(saved)), saved.marker)
   db.lots.put(id, edited)
@@ -94,6 +107,15 @@ export mutation edit_drive(
   next_id: Text,
   minutes: Edit<Int>,
 ) -> Int {
+  // That drive is now the one that was entered, and no other has changed.
+  spec gap = Gap { previous_id, next_id }
+  claim if succeeds and is_wide(old db, gap) { drive_between(db, previous_id, next_id) == result }
+  claim if succeeds and drive_between(old db, previous_id, next_id) is some(was) {
+    minutes.over(Int.of(was) else 0) == result
+  }
+
+  claim if succeeds { 1 <= result <= 1440 and keeps_other_drives(db, old db, gap) }
+
   check_gap(db, Gap { previous_id, next_id })
   (previous, next) = (access.lot(db, previous_id), access.lot(db, next_id))
   new_minutes = checked_minutes(minutes.over(next.marker - previous.marker), "minutes")
@@ -103,6 +125,18 @@ export mutation edit_drive(
 
 // The other lots keep their markers, so the drives on each side of this one become a single drive.
 export mutation remove_lot(operator: Staff, edit db: State, seen: Seen<NamedLot>) {
+  claim if succeeds {
+    db.lots.row(seen.value.id) is none and db.lots.differs_only_at((old db).lots, seen.value.id)
+  }
+
+  claim if succeeds {
+    every id: Text {
+      if (old db).report(id)?.lot_id != seen.value.id {
+        identical(db.reports.row(id), (old db).reports.row(id))
+      }
+    }
+  }
+
   id = seen.value.id
   saved = db.lots.get(id) else return
   seen.check_unchanged(NamedLot { id, name: saved.name })
@@ -167,6 +201,10 @@ fn checked_minutes(minutes: Int?, field: Str) -> Int {
 
 // Minutes only make sense between the lots that the operator saw as neighbors.
 fn check_gap(db: State, gap: Gap) {
+  claim if succeeds and gap.previous_id is some(previous) and gap.next_id is some(next) {
+    drive_between(db, previous, next) is some(minutes) and minutes >= 0
+  }
+
   var previous_id: Text? = none
   for id in db.lots.all_by(it => it.marker).keys() {
     if gap == (Gap { previous_id, next_id: id }) { return }
@@ -181,8 +219,58 @@ fn check_gap(db: State, gap: Gap) {
 // Moves a lot to `marker`, and every lot beyond it by as much, so the drives among them don't
 // change.
 fn move_onward(edit db: State, first_id: Str, marker: Int) {
-  old_marker = access.lot(db, first_id).marker
-  for id in db.lots.all_by(it => it.marker).from(old_marker).keys() {
-    _ = db.lots.update(id, lot => { lot.marker += marker - old_marker })
+  claim if succeeds and (old db).lots.row(first_id) is some(first) {
+    every id: Text {
+      if (old db).lots.row(id) is some(was) {
+        shift = if was.marker < first.marker { 0 } else { marker - first.marker }
+        db.lots.row(id) is some(lot) and lot.marker == was.marker + shift
+      } else {
+        db.lots.row(id) is none
+      }
+    }
   }
+
+  old_marker = access.lot(db, first_id).marker
+  onward = db.lots.all_by(it => it.marker).from(old_marker).to_list()
+  for done, (id, lot) in onward {
+    invariant every other: Text {
+      if (old db).lots.row(other) is some(was) {
+        shift = if onward[..done].any(row => row.0 == other) { marker - old_marker } else { 0 }
+        db.lots.row(other) is some(moved) and moved.marker == was.marker + shift
+      } else {
+        db.lots.row(other) is none
+      }
+    }
+
+    db.lots.put(id, Lot { ..lot, marker: lot.marker + (marker - old_marker) })
+  }
+}
+
+// ## What the claims mean
+
+spec fn drive_between(db: State, from_id: Text, to_id: Text) -> Int? {
+  (try db.lots.row(to_id)).marker - (try db.lots.row(from_id)).marker
+}
+
+// This is true of any two neighbors, since `State.invariants` keeps lots apart.
+spec fn is_wide(db: State, gap: Gap) -> Bool {
+  if gap.previous_id is some(previous) and gap.next_id is some(next) {
+    drive_between(db, previous, next) != 0
+  }
+}
+
+// Whether the drive between any two lots is as it was, unless it crosses the gap.
+spec fn keeps_other_drives(db: State, before: State, gap: Gap) -> Bool {
+  every one: Text {
+    every other: Text {
+      if drive_between(before, one, other) is some(minutes)
+          and is_past(before, one, gap) == is_past(before, other, gap) {
+        drive_between(db, one, other) == minutes
+      }
+    }
+  }
+}
+
+spec fn is_past(db: State, id: Text, gap: Gap) -> Bool {
+  gap.next_id is some(next) and drive_between(db, next, id) is some(minutes) and minutes >= 0
 }
