@@ -1,13 +1,17 @@
+import calls { Edit }
 import server/access_test { Customer }
-import server/scenarios { anonymous }
+import server/scenarios { TestClient, anonymous }
 import server/two_worlds
 import ./account { joined, signed_in }
 import ./main { play }
-import ./people { invited }
+import ./people { id_of, invited }
 import ./reports { at, attendant, report }
-import ./setup { four_lots }
+import ./setup { Gap, LotDetails, Road, append_lot, four_lots }
+import ./state { PlaceName }
 import ./trips { Trip }
+import ./attendants
 import ./highway
+import ./sample
 
 // This fails if a user can see or change what's another's, or use what's only for staff. It finds
 // each export by itself, and what's meant for everyone is listed here.
@@ -27,13 +31,20 @@ test "each route keeps users apart" with scenarios {
 test "only operators can tell what a driver's email address is" with scenarios {
   set_time_limit(5m)
   two_worlds.run(play, worlds => {
-    (admin, (bo, _)) = (signed_in("admin"), invited("bo"))
+    (road, (bo, _)) = (four_lots(), invited("bo"))
     _ = worlds.secretly_either(
-      owner: admin,
-      outsiders: [bo, anonymous()],
-      () => admin.post_call(Server.people.invite("Ann", "ann@example.com", :driver)),
-      () => admin.post_call(Server.people.invite("Ann", "amy@example.com", :driver)),
+      owner: road.admin,
+      outsiders: [copy bo, anonymous()],
+      () => road.admin.post_call(Server.people.invite("Ann", "ann@example.com", :driver)),
+      () => road.admin.post_call(Server.people.invite("Ann", "amy@example.com", :driver)),
     )
+
+    report(bo, road.birch, :space, "02-27 21:10")
+    _ = bo.send(Server.trips.plan(trip_from(road.ash)))
+    expect anonymous().post_call(Server.trips.plan(trip_from(road.ash))).status() == 401
+    expect anonymous().post_call(Server.reports.send(road.birch, :space, none)).status() == 401
+    try_operators_work(road, bo, 403)
+    try_operators_work(road, anonymous(), 401)
   })
 }
 
@@ -51,18 +62,33 @@ test "no other driver or attendant can tell who made a report" with scenarios {
       () => bo.post_call(sending),
     )
 
-    trip = Trip {
-      start_id: road.ash,
-      is_reversed: false,
-      leaving: at("02-27 20:30").time,
-      minutes_left: 60,
+    for outsider in [cy, pat] {
+      _ = outsider.send(Server.trips.plan(trip_from(road.ash)))
+      report(outsider, road.birch, :space, "02-27 21:10")
+      try_operators_work(road, outsider, 403)
     }
 
-    for outsider in [cy, pat] {
-      _ = outsider.send(Server.trips.plan(trip))
-      report(outsider, road.birch, :space, "02-27 21:10")
-    }
+    try_operators_work(road, anonymous(), 401)
   })
+}
+
+// From Ash, this reaches Birch at 9:10 PM.
+fn trip_from(start_id: Str) -> Trip {
+  Trip { start_id, is_reversed: false, leaving: at("02-27 20:30").time, minutes_left: 60 }
+}
+
+// two_worlds can't make up these calls, and compares their refusals only if the scene sends them.
+fn try_operators_work(road: Road, outsider: TestClient, status: Int) {
+  at_the_end = Gap { previous_id: road.dune, next_id: none }
+  replies = [
+    outsider.post_call(
+      Server.setup.add_lot(at_the_end, LotDetails { name: "Elm", zone: "UTC" }, 30, none)
+    ),
+    outsider.post_call(Server.setup.edit_drive(road.ash, road.birch, Edit.of(40, 45))),
+    outsider.post_call(Server.sample.load()),
+  ]
+
+  expect replies.all(reply => reply.status() == status)
 }
 
 // List what a lower role may use after `except`, so that a route that's added later is refused too.
@@ -73,7 +99,11 @@ const only_for_admins = """
 
 fn play_with_lots(scene: fn()) {
   play(() => {
-    _ = four_lots()
+    road = four_lots()
+    for name in access_test.names {
+      _ = append_lot(road.admin, PlaceName.of("{name}'s lot") else never, 30)
+    }
+
     scene()
   })
 }
@@ -85,7 +115,11 @@ fn set_up_users(name: Str) -> Customer {
   expect signed_out.post("/_calls/sign_out", "").status() == 204
   ((clerk, _), (leaver, leaver_id)) =
     (invited("clerk-{name}", :operator), invited("left-{name}", :operator))
-  lot_id = admin.send(Server.highway.lots())[1].id
+  lots = admin.send(Server.highway.lots())
+  (lot_id, own_lot) = (lots[1].id, lots.first_where(lot => lot.name.contains(name)) else never)
+  admin.send(Server.attendants.post(own_lot.id, id_of(admin, name)))
+  admin.send(Server.people.invite("Guest", "guest-{name}@example.com", :driver))
+  admin.send(Server.people.withdraw(id_of(admin, "guest-{name}")))
   report(user, lot_id, :full, "02-27 21:10")
   report(leaver, lot_id, :full, "02-27 21:10")
   Customer {
