@@ -4,7 +4,7 @@ import tasks
 import test_tabs { css }
 import time
 import extra/data_table { Query }
-import server/scenarios { anonymous, becomes_true, kill, start, wait }
+import server/scenarios { Reply, anonymous, becomes_true, kill, start, wait }
 import ../share/verdicts { Sighting }
 import ./account { joined, signed_in }
 import ./highway
@@ -32,70 +32,111 @@ pub fn play(scene: fn()) {
 // ## What happens between people
 // These scenes cross several features, so they're here and not with any one of them.
 
-test "drivers and an attendant who report at once make one night, on the attendant's word"
+// How many milliseconds each caller waits. Taking these as a parameter has a race run for many
+// inputs, each in orders of its own, where a scene by itself gets only about a dozen.
+type Lag = Int where 0 <= it <= 8
+type Lags = [Lag; 4]
+
+fn race(lags: Lags, callers: Int, call: concurrent fn(Int) -> Reply) -> List<Reply> {
+  simulate(only: [], () => tasks.map_index(callers, i => {
+    wait(1ms * lags[i])
+    call(i)
+  }))
+}
+
+test "drivers and an attendant who report at once make one night, on the attendant's word" (
+  lags: Lags,
+) with scenarios {
+  play(() => {
+    road = four_lots()
+    people = [joined("ann"), joined("bo"), attendant(road, "pat", road.ash), joined("cy")]
+    replies = race(lags, people.size, i => {
+      sighting = if i == 2 { Sighting.full } else { :space }
+      people[i].post_call(Server.reports.send(road.ash, sighting, at("02-27 21:10")))
+    })
+
+    expect replies.all(reply => reply.status() == 200)
+    expect nine_pm_at(road, road.ash) == "Space on 0 of 1 night" and report_count(road) == 4
+  })
+}
+
+test "a driver who reports from three devices at once has one say" (lags: Lags) with scenarios {
+  play(() => {
+    (road, ann) = (four_lots(), joined("ann"))
+    sending = Server.reports.send(road.ash, :space, at("02-27 21:10"))
+    expect race(lags, 3, _ => ann.post_call(sending)).all(reply => reply.status() == 200)
+    expect report_count(road) == 1
+
+    // One say against one is a tie.
+    report(road.admin, road.ash, :full, "02-27 21:20")
+    expect nine_pm_at(road, road.ash) == "Space on 0 of 1 night"
+  })
+}
+
+test "of two operators who add a lot in one place at once, just one does" (lags: Lags)
     with scenarios {
   play(() => {
-    simulate(only: [], () => {
-      road = four_lots()
-      people = [joined("ann"), joined("bo"), attendant(road, "pat", road.ash), joined("cy")]
-      replies = tasks.map_index(people.size, i => {
-        sighting = if i == 2 { Sighting.full } else { :space }
-        people[i].post_call(Server.reports.send(road.ash, sighting, at("02-27 21:10")))
-      })
-
-      expect replies.all(reply => reply.status() == 200)
-      expect nine_pm_at(road, road.ash) == "Space on 0 of 1 night" and report_count(road) == 4
+    road = four_lots()
+    operators = [copy road.admin, invited("op", :operator).0]
+    names: [PlaceName] = ["Elm", "Fir"]
+    gap = Gap { previous_id: road.dune, next_id: none }
+    replies = race(lags, 2, i => {
+      details = LotDetails { name: names[i], zone: "UTC" }
+      operators[i].post_call(Server.setup.add_lot(gap, details, 30, none))
     })
+
+    expect replies.count(reply => reply.status() == 200) == 1
+    expect road.admin.send(Server.highway.lots()).map(lot => lot.marker) == [0, 40, 90, 150, 180]
   })
 }
 
-test "a driver who reports from three devices at once has one say" with scenarios {
+test "a report that races its lot's removal leaves nothing behind" (lags: Lags) with scenarios {
   play(() => {
-    simulate(only: [], () => {
-      (road, ann) = (four_lots(), joined("ann"))
-      sending = Server.reports.send(road.ash, :space, at("02-27 21:10"))
-      expect tasks.map_index(3, _ => ann.post_call(sending)).all(reply => reply.status() == 200)
-      expect report_count(road) == 1
+    (road, ann) = (four_lots(), joined("ann"))
+    removing = Server.setup.remove_lot(Seen.of(NamedLot { id: road.ash, name: "Ash" }))
+    replies = race(lags, 2, i => {
+      if i == 0 {
+        return ann.post_call(Server.reports.send(road.ash, :full, none))
+      }
+
+      road.admin.post_call(removing)
     })
+
+    expect replies[0].status() is 200 | 404 and replies[1].status() == 200
+    expect report_count(road) == 0
   })
 }
 
-test "of two operators who add a lot in one place at once, just one does" with scenarios {
+test "a report that's withdrawn, removed and replaced at once loses just its own vote" (lags: Lags)
+    with scenarios {
   play(() => {
-    simulate(only: [], () => {
-      road = four_lots()
-      operators = [copy road.admin, invited("op", :operator).0]
-      names: [PlaceName] = ["Elm", "Fir"]
-      replies = tasks.map_index(2, i => {
-        (gap, details) = (
-          Gap { previous_id: road.dune, next_id: none },
-          LotDetails { name: names[i], zone: "UTC" },
-        )
-        operators[i].post_call(Server.setup.add_lot(gap, details, 30, none))
-      })
-
-      expect replies.count(reply => reply.status() == 200) == 1
-      expect road.admin.send(Server.highway.lots()).map(lot => lot.marker) == [0, 40, 90, 150, 180]
+    (road, ann) = (four_lots(), joined("ann"))
+    report(road.admin, road.ash, :full, "02-27 21:00")
+    id = report(ann, road.ash, :full, "02-27 21:10").id
+    replies = race(lags, 3, i => match i {
+      0 => ann.post_call(Server.reports.withdraw(id))
+      1 => road.admin.post_call(Server.report_log.remove([id]))
+      else => ann.post_call(Server.reports.send(road.ash, :space, at("02-27 21:20")))
     })
+
+    expect replies[0].status() is 200 | 404 and replies[1..].all(reply => reply.status() == 200)
+    expect nine_pm_at(road, road.ash) == "Space on 0 of 1 night" and report_count(road) == 2
+    report(joined("bo"), road.ash, :space, "02-27 21:30")
+    expect nine_pm_at(road, road.ash) == "Space on 1 of 1 night"
   })
 }
 
-test "a report that races its lot's removal leaves nothing behind" with scenarios {
+test "whatever fails as a report is replaced, one of the two stands, and the chart follows it"
+    with scenarios {
   play(() => {
-    simulate(only: [], () => {
-      (road, ann) = (four_lots(), joined("ann"))
-      removing = Server.setup.remove_lot(Seen.of(NamedLot { id: road.ash, name: "Ash" }))
-      replies = tasks.map_index(2, i => {
-        if i == 0 {
-          return ann.post_call(Server.reports.send(road.ash, :full, none))
-        }
+    (road, ann) = (four_lots(), joined("ann"))
+    report(ann, road.ash, :full, "02-27 21:10")
+    reply = simulate(() => ann.post_call(Server.reports.send(road.ash, :space, at("02-27 21:20"))))
 
-        road.admin.post_call(removing)
-      })
-
-      expect replies[0].status() is 200 | 404 and replies[1].status() == 200
-      expect report_count(road) == 0
-    })
+    standing = ann.send(Server.report_log.mine(Query {})).rows.map(row => row.sighting)
+    if reply.end is :status(200) { expect standing == [:space] }
+    expect (standing, nine_pm_at(road, road.ash)) is ([:space], "Space on 1 of 1 night")
+      | ([:full], "Space on 0 of 1 night")
   })
 }
 
