@@ -1,10 +1,11 @@
 import calls { Edit }
 import test_tabs { BrowserTab, css }
-import server/scenarios { TestClient, becomes_true, wait }
-import ./account { joined }
+import server/scenarios { TestClient, becomes_true, move_clock, wait }
+import ./account { joined, signed_in }
 import ./main { play }
 import ./reports { attendant, close_lot, report }
 import ./setup { Road, append_lot, four_lots }
+import ./state { PlaceName }
 
 with scenarios
 
@@ -65,6 +66,27 @@ test "each lot is judged by the hour when the driver would arrive, within their 
   })
 }
 
+// Forty lots follow Dune, 15 minutes apart. Lot 34 is 11 hours from Ash, and Lot 40 is 12.5.
+test "a whole shift's drive is planned to its last minute, however many lots that passes" {
+  play(() => {
+    (road, ann) = (four_lots(), joined("ann"))
+    ids = List.filled_by(
+      40,
+      i => append_lot(road.admin, PlaceName.of("Lot {i + 1}") else never, 15),
+    )
+    report(ann, ids[29], :space, "02-26 00:10")
+    report(ann, ids[32], :space, "02-26 01:10")
+    report(ann, ids[33], :space, "02-26 01:10")
+    report(ann, ids[39], :space, "02-26 02:10")
+    expect planned(ann, road.ash, "14:00", 659).names() == "Lot 30 -"
+    expect planned(ann, road.ash, "14:00", 660).names() == "Lot 34 Lot 30"
+
+    longest = planned(ann, road.ash, "14:00", 750)
+    expect longest.names() == "Lot 40 Lot 34"
+    expect longest.ahead.size == 43 and longest.arrivals().last() == "2:30 AM UTC"
+  })
+}
+
 test "a driver who's going the other way gets the lots in that order" {
   play(() => {
     (road, ann) = reported_road()
@@ -113,6 +135,19 @@ test "a departure is up to six hours ago, and otherwise still to come" {
   expect departure("2027-03-01T23:00:00-06:00", "00:30") == "03-02 00:30"
   expect departure("2027-03-02T00:30:00-06:00", "22:00") == "03-01 22:00"
   expect departure("2027-03-13T23:00:00-06:00", "02:30") == "03-14 03:30"
+}
+
+test "a drive through a change of the clocks ends at the hour that they then show" {
+  play(() => {
+    (road, ann) = (four_lots(), joined("ann"))
+    elm = append_lot(road.admin, "Elm", 30, "America/Chicago")
+    fir = append_lot(road.admin, "Fir", 120, "America/Chicago")
+    _ = append_lot(road.admin, "Gum", 60, "America/Phoenix")
+    report(ann, fir, :space, "02-26 03:10")
+    move_clock((time.parse("2027-03-13T23:00:00-06:00") else never) - Clock.now())
+    overnight = planned(signed_in("ann"), elm, "00:30", 600)
+    expect overnight.arrivals() == ["3:30 AM CDT", "2:30 AM MST"] and overnight.names() == "Fir -"
+  })
 }
 
 // On 7 November, Chicago's clocks show 1:00 to 1:59 at -05:00, and then again at -06:00.

@@ -1,0 +1,238 @@
+// Plays random steps on the real server and on a plain model of the rules in SPEC.md and NOTES.md,
+// and compares what a driver is then shown. The model has no markers, votes or indexes.
+import calls { Edit, Seen }
+import random { Rng }
+import time { TimeOfDay }
+import server/scenarios { TestClient, kill, start }
+import ../share/odds { Tally }
+import ../share/verdicts { Sighting }
+import ./account { signed_in }
+import ./attendants
+import ./history
+import ./main { play }
+import ./people { invited }
+import ./report_log
+import ./reports { When }
+import ./setup { Gap, LotDetails, NamedLot }
+import ./state { PlaceName }
+import ./trips { Trip }
+
+// Neither zone's clocks change in the days that a scene covers.
+table Region | zone: Str         | hours_behind: Int {
+  central    | "America/Chicago" | 6
+  mountain   | "America/Denver"  | 7
+}
+
+// `drive` is the minutes from the lot before, and means nothing for the first.
+data ModelLot { id: Text, name: PlaceName, region: Region, drive: Int, is_closed: Bool = false }
+
+fn ModelLot.details(self) -> LotDetails {
+  LotDetails { name: @name, zone: @region.zone, is_closed: @is_closed }
+}
+
+// `night` is a day of February, and `hour` is on the 24-hour clock.
+data Said {
+  id: Text,
+  author: Int,
+  lot_id: Text,
+  night: Int,
+  hour: Int,
+  has_space: Bool,
+  outranks: Bool,
+}
+
+const nights = [25, 26, 27]
+const hours = [22, 23, 0]
+
+type Model { lots: List<ModelLot> = [], posts: List<(Int, Text)> = [], said: List<Said> = [] }
+
+fn Model.tally(self, lot_id: Str, hour: Int) -> Tally {
+  var tally = Tally {}
+  for night in nights {
+    all = @said.filter(it => it.lot_id == lot_id and it.night == night and it.hour == hour)
+    heard = if all.any(it => it.outranks) { all.filter(it => it.outranks) } else { all }
+    if not heard.is_empty() { tally.nights += 1 }
+    if 2 * heard.count(it => it.has_space) > heard.size { tally.with_space += 1 }
+  }
+
+  tally
+}
+
+// The minutes to each lot ahead, and the ids of those that may be suggested. `leaving` is in
+// minutes after midnight.
+fn Model.drive(
+  self,
+  from: Int,
+  step: Int,
+  leaving: Int,
+  minutes_left: Int,
+) -> (List<Int>, List<Text>) {
+  var drives = List<Int>(), promising = List<Text>(), here = from, minutes = 0
+  while @lots.get(here + step) is some(lot) {
+    minutes += @lots[max(here, here + step)].drive
+    here += step
+    drives.push(minutes)
+    clock = leaving + minutes + 60 * (@lots[from].region.hours_behind - lot.region.hours_behind)
+    tally = @tally(lot.id, clock / 60 % 24)
+    if minutes <= minutes_left and not lot.is_closed and 2 * tally.with_space > tally.nights {
+      promising.push(lot.id)
+    }
+  }
+
+  (drives, promising)
+}
+
+// `people` has each one's client and id.
+type World {
+  model: Model,
+  rng: Rng,
+  operator: TestClient,
+  people: List<(TestClient, Text)>,
+  lots_made: Int = 0,
+}
+
+fn World.add_lot(edit self) {
+  place = @rng.below(@model.lots.size + 1)
+  (before, after) = (@rng.between(1, 50), @rng.between(1, 50))
+  @lots_made += 1
+  name = PlaceName.of("Lot {@lots_made}") else never
+  var lot = ModelLot { id: "", name, region: Region.all[@rng.below(2)], drive: before }
+  gap = Gap { previous_id: @model.lots.get(place - 1)?.id, next_id: @model.lots.get(place)?.id }
+  lot.id = @operator.send(Server.setup.add_lot(gap, lot.details(), before, after))
+  if place < @model.lots.size { @model.lots[place].drive = after }
+  @model.lots.insert(place, lot)
+}
+
+fn World.edit_drive(edit self, place: Int) {
+  previous = @model.lots.get(place - 1) else return
+  (lot, minutes) = (@model.lots[place], @rng.between(1, 90))
+  _ = @operator.send(Server.setup.edit_drive(previous.id, lot.id, Edit.of(lot.drive, minutes)))
+  @model.lots[place].drive = minutes
+}
+
+// Closes or reopens a lot, and may change its zone.
+fn World.edit_lot(edit self, place: Int) {
+  was = @model.lots[place]
+  lot = ModelLot { ..was, region: Region.all[@rng.below(2)], is_closed: @rng.chance(0.3) }
+  _ = @operator.send(Server.setup.edit_lot(lot.id, Edit.of(was.details(), lot.details())))
+  @model.lots[place] = lot
+}
+
+fn World.remove_lot(edit self, place: Int) {
+  lot = @model.lots.remove(place)
+  @operator.send(Server.setup.remove_lot(Seen.of(NamedLot { id: lot.id, name: lot.name })))
+  if place < @model.lots.size { @model.lots[place].drive += lot.drive }
+  @model.said.retain(it => it.lot_id != lot.id)
+}
+
+fn World.post_or_take_off(edit self, person: Int, lot_id: Text) {
+  if @model.posts.find((person, lot_id)) is some(i) {
+    @operator.send(Server.attendants.take_off(lot_id, @people[person].1))
+    _ = @model.posts.remove(i)
+  } else {
+    @operator.send(Server.attendants.post(lot_id, @people[person].1))
+    @model.posts.push((person, lot_id))
+  }
+}
+
+fn World.report(edit self, author: Int, place: Int) {
+  lot = @model.lots[place]
+  (night, hour, has_space) = (nights[@rng.below(3)], hours[@rng.below(3)], @rng.chance(0.65))
+  when = When {
+    date: time.Date.of(2027, 2, if hour < 12 { night + 1 } else { night }) else never,
+    time: TimeOfDay.of(hour, @rng.below(60), 0) else never,
+  }
+
+  sighting = if has_space { Sighting.space } else { :full }
+  reply = @people[author].0.post_call(Server.reports.send(lot.id, sighting, when))
+  expect reply.status() == if lot.is_closed { 400 } else { 200 }
+  if lot.is_closed { return }
+  outranks = @model.posts.has((author, lot.id))
+  @model.said.retain(
+    it => (it.author, it.lot_id, it.night, it.hour) != (author, lot.id, night, hour)
+  )
+  @model.said.push(Said {
+    id: reply.text_at("id"),
+    author,
+    lot_id: lot.id,
+    night,
+    hour,
+    has_space,
+    outranks,
+  })
+}
+
+// `person` tries to withdraw a report, which the operator removes if it's someone else's.
+fn World.take_back(edit self, person: Int) {
+  if @model.said.is_empty() { return }
+  said = @model.said.remove(@rng.below(@model.said.size))
+  status = @people[person].0.post_call(Server.reports.withdraw(said.id)).status()
+  expect status == if said.author == person { 200 } else { 404 }
+  if said.author != person { @operator.send(Server.report_log.remove([said.id])) }
+}
+
+fn World.take_a_step(edit self) {
+  if @model.lots.size < 4 { return @add_lot() }
+  (person, place) = (@rng.below(@people.size), @rng.below(@model.lots.size))
+  match @rng.below(60) {
+    0 => @add_lot()
+    1 => @remove_lot(place)
+    2 | 3 => @edit_lot(place)
+    4 | 5 => @edit_drive(place)
+    6..=11 => @post_or_take_off(person, copy @model.lots[place].id)
+    12..=16 => @take_back(person)
+    17 => {
+      kill()
+      start([])
+    }
+    else => @report(person, place)
+  }
+}
+
+fn World.compare_charts(self) {
+  fills = @people[0].0.send(Server.history.all_lots())
+  expect fills.map(fill => fill.lot.id) == @model.lots.map(lot => lot.id)
+  for fill in fills {
+    expect fill.evening == List.filled_by(24, hour => @model.tally(fill.lot.id, (hour + 12) % 24))
+  }
+}
+
+fn World.compare_plans(edit self) {
+  for from in 0..@model.lots.size {
+    for step in [1, -1] {
+      (leaving, minutes_left) = (@rng.between(21 * 60, 24 * 60 - 1), @rng.between(0, 200))
+      trip = Trip {
+        start_id: @model.lots[from].id,
+        is_reversed: step < 0,
+        leaving: TimeOfDay.of(leaving / 60, leaving % 60, 0),
+        minutes_left,
+      }
+
+      plan = @people[0].0.send(Server.trips.plan(trip)) else panic("the lot exists")
+      (drives, promising) = @model.drive(from, step, leaving, minutes_left)
+      expect plan.ahead.map(stop => stop.minutes) == drives
+      expect plan.target_id == promising.last()
+      expect plan.fallback_id == promising.get(promising.size - 2)
+    }
+  }
+}
+
+test "the charts and the plans match a plain model, whatever people have done" (seed: u64)
+    with scenarios {
+  set_time_limit(2m)
+  play(() => {
+    people = [invited("ann"), invited("bo"), invited("cy")]
+    var world = World {
+      model: Model {},
+      rng: random.new(seed),
+      operator: signed_in("admin"),
+      people,
+    }
+
+    for _ in 0..3 {
+      for _ in 0..30 { world.take_a_step() }
+      world.compare_charts()
+      world.compare_plans()
+    }
+  })
+}
