@@ -92,6 +92,10 @@ fn try_operators_work(road: Road, outsider: TestClient, status: Int) {
 }
 
 // List what a lower role may use after `except`, so that a route that's added later is refused too.
+const only_for_members = """
+  /_calls/* except /_calls/account/join /_calls/account/sign_in /_calls/reset/*
+  """
+
 const only_for_admins = """
   /_calls/people/* except /_calls/people/list /_calls/people/invite /_calls/people/withdraw
   /_calls/people/set_disabled
@@ -122,6 +126,7 @@ fn set_up_users(name: Str) -> Customer {
   admin.send(Server.people.withdraw(id_of(admin, "guest-{name}")))
   report(user, lot_id, :full, "02-27 21:10")
   report(leaver, lot_id, :full, "02-27 21:10")
+  _ = user.send(Server.trips.plan(trip_from(lots[0].id)))
   Customer {
     people: [user],
     staff: [copy admin, copy clerk],  // They may see every user's data.
@@ -131,7 +136,7 @@ fn set_up_users(name: Str) -> Customer {
       "/_calls/report_log/remove",
       "/_calls/sample/*", "/_calls/setup/*", "/_calls/zones/*",
     ],
-    refused: [(signed_out, "/_calls/account/my_name"), (clerk, only_for_admins)],
+    refused: [(signed_out, only_for_members), (clerk, only_for_admins)],
     leavers: [(leaver, admin.new_call(Server.people.set_disabled(leaver_id, true)))],
   }
 }

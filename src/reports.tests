@@ -72,6 +72,18 @@ test "a report keeps its rank when its attendant is taken off, until they withdr
   })
 }
 
+test "a report stands as it was made if its author is later posted, or disabled" {
+  play(() => {
+    (road, (pat, pat_id), ann) = (four_lots(), invited("pat"), joined("ann"))
+    report(pat, road.ash, :full, "02-27 21:05")
+    road.admin.send(Server.attendants.post(road.ash, pat_id))
+    report(pat, road.ash, :full, "02-27 22:05")
+    road.admin.send(Server.people.set_disabled(pat_id, true))
+    expect report(ann, road.ash, :space, "02-27 21:10").verdict == by(:driver, :full)
+    expect report(ann, road.ash, :space, "02-27 22:10").verdict == by(:attendant, :full)
+  })
+}
+
 test "a report's time is the lot's own, and can't be in the future or over 30 days old" {
   play(() => {
     (road, ann) = (four_lots(), joined("ann"))

@@ -67,8 +67,30 @@ test "a lot goes between two others or before the first, and the other drives st
 
 test "two lots can't share a name" {
   play(() => {
-    expect append_lot(four_lots().admin, "birch ", 5) fails e
+    road = four_lots()
+    expect append_lot(road.admin, "birch ", 5) fails e
       and e.message.contains("Another lot has that name")
+
+    renaming =
+      Edit.of(LotDetails { name: "Ash", zone: "UTC" }, LotDetails { name: "DUNE", zone: "UTC" })
+    expect road.admin.send(Server.setup.edit_lot(road.ash, renaming)) fails e
+      and e.message.contains("Another lot has that name")
+  })
+}
+
+test "a new lot is from 1 to 1,440 minutes from each of its neighbors" {
+  play(() => {
+    road = four_lots()
+    (gap, elm) =
+      (Gap { previous_id: road.ash, next_id: road.birch }, LotDetails { name: "Elm", zone: "UTC" })
+    for bad in [none, some(0), some(1441), some(Int.max_value())] {
+      expect road.admin.send(Server.setup.add_lot(gap, elm, bad, 5)) fails e and e.kind is :invalid
+      expect road.admin.send(Server.setup.add_lot(gap, elm, 5, bad)) fails e and e.kind is :invalid
+    }
+
+    _ = road.admin.send(Server.setup.add_lot(gap, elm, 1440, 1))
+    expect road.admin.send(Server.highway.lots()).map(lot => lot.marker)
+      == [0, 1440, 1441, 1491, 1551]
   })
 }
 
