@@ -14,6 +14,11 @@ pub fn at_lot(db: State, lot_id: Str) -> List<Attendant> {
 
 // The ids of the lots where the user is an attendant.
 export query my_lots(user: User, db: State) -> List<Text> {
+  // The access test would miss another's posts here, since every lot's id is public.
+  claim succeeds and every lot_id: Text {
+    result.has(lot_id) == (db.posts.row((user.id, lot_id)) is not none)
+  }
+
   db.posts.all().under(user.id).keys().map(((_, lot_id)) => copy lot_id)
 }
 
