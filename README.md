@@ -15,23 +15,30 @@ Open http://127.0.0.1:8081 and sign in as that admin. Under Highway, list your l
 To read the code, begin with share/verdicts.stet (whose word settles an hour), src/planner.stet (where to stop) and src/state.stet (what's saved, and its rules). The screens are in site/src/. After a change to the saved types, run `stet accept`.
 
 ## How sure each rule is
-**Proved,** taking Stet's store on trust:
-- A suggested lot or fallback is open, ahead of the driver and within their minutes, by the lots as they're saved.
-- It had space on more than half of the nights that are saved for the arrival hour that it shows, and each night is counted once. Working out that hour, across time zones, is only tested.
-- Of the lots that the planner is given, it picks the farthest such lot and the last one before that, whenever there are any. That it's given every lot ahead is only tested.
-- Given an hour's votes, the attendants' settle it, whatever the drivers say. Among equals the majority wins, and a tie is full.
-- No mutation lets anyone but an operator change the highway, post attendants or remove someone else's report. None saves a report in another's name, for a time that hasn't come, or with the wrong rank for its lot.
+**Proved,** for calls that don't panic, taking Stet's store, sign-in and time zone data on trust:
+- Of all the saved lots, a plan suggests the farthest that's open, ahead of the driver, within their minutes, and had space on more than half of the nights reported for the arrival hour. Its fallback is the last such lot before that. It has each of them whenever there is one, and lists every lot ahead.
+- That arrival hour is what the lot's own clock shows at the departure plus the drive. The departure is the time of day that was entered, by the starting lot's clock, unless the clocks skip it. Which day that is, and which of two when the clocks go back, is only tested.
+- Those nights are counted from the reports that stand, each night once per hour. Attendants' reports settle an hour, whatever the drivers say. Among equals the majority wins, and a tie is full. The counting goes through anonymous votes, which no mutation can put out of step with the reports. Rows that another release saved are checked for that at a start, and it's proved that the check misses nothing.
+- A report is saved as it was sent, in its sender's name, at an open lot, with their rank there, and under the hour that the lot's clock showed. It's about the last 30 days, and an open lot refuses none that is, unless the clocks skipped its time. It replaces its sender's earlier one for that lot and hour, and no other.
+- Withdrawing works for just the report's author. Withdrawing or removing takes away just the reports that were named, and removing a lot takes just its own reports, and leaves no attendant posted there.
+- No mutation lets anyone but an operator change the highway, post attendants, set someone else's name or remove their report. None makes or alters a report in another's name, or saves one for a time that hasn't come, at a closed lot, under the wrong hour or with the wrong rank. These are checked on every change too.
+- Adding a lot or editing a drive saves the minutes that were entered, given that no two lots are in the same place. No edit changes a drive that doesn't cross the edited place. That those two lots really are neighbors is only tested.
+- The list of lots, their charts and their nights give the same reply, or the same refusal, whoever made the reports. That covers the queries listed in src/privacy.stet, and not a plan, a driver's own list or any mutation. An attendant is told of just their own posts.
+
+The proofs stop at what an export returns, and say nothing of the page.
 
 **Checked on every change,** which is refused if it fails:
-- An hour's votes are just the reports that stand, and nobody has two reports for one lot and hour.
-- A report is made at an open lot, and filed under the hour that its clock showed.
-- No two lots are in the same place, and a removed lot leaves no reports or attendants behind.
+- No two lots are in the same place, and each has a time zone that exists.
+- Nobody has two reports for one lot and hour. That's only proved of sending one.
 
 **Only tested:**
-- Other drivers and attendants can't tell who made a report. Reports are private rows, and the compiler checks that only two functions in src/access.stet and the rules can open one. A test compares every reply when one driver or another reported.
-- Editing the highway keeps the other drives as they were.
+- Other drivers and attendants can't tell who made a report from a plan, their own list, or a mutation's reply. Reports are private rows, and the compiler checks that only two functions in src/access.stet and the rules can open one. Their authors and indexes aren't hidden by that, so a test compares every reply when one driver or another reported. Nothing compares how long a reply takes.
+- Someone who is signed out is refused everything but joining, signing in and resetting a password. Only operators can list people, their addresses and everyone's reports, and only admins give roles.
+- No two lots share a name, and a new lot is 1 to 1,440 minutes from its neighbors.
+- The night-by-night grid, the latest word on a lot, and the lists of reports.
 - Everything on the page, including each figure, chart and warning.
-- People acting at once, lost replies, old screens and restarts.
+- People acting at once, crashes, lost replies, old screens and restarts. Each race runs for about 200 timings and orders.
+- All of it together: src/model.tests plays random edits, reports and restarts on the server and on a plain model, and compares the charts and the plans.
 
 Nothing can tell whether a report is true. An operator can find and remove a person's reports under Review, and disable them. Measured once by hand, with 80 lots and 52,000 reports, the server took 75 MB and made a plan in 12 ms.
 
