@@ -85,6 +85,9 @@ data Sighted { lot_id: Text, seen_at: Moment, sighting: Sighting }
 
 // The reports are in the operator's own name, since nobody may report in another's.
 fn add_sample(edit db: State, edit tx: Tx) {
+  claim if succeeds { db.adds_only_true_reports(old db, tx.user_id, tx.now) }
+  claim if succeeds and (old db).has_true_votes() { db.has_true_votes() }
+
   db.highway = Highway { name: "Sample: I-80 in Nebraska", heading: :west }
   var rng = random.new(80), made_up = List<Sighted>()
   for i, sample in sample_lots {
@@ -97,7 +100,7 @@ fn add_sample(edit db: State, edit tx: Tx) {
 
   made_up.sort_by(sighted => sighted.seen_at)
   for sighted in made_up {
-    invariant db.adds_only_true_reports(old db, tx.now)
+    invariant db.adds_only_true_reports(old db, tx.user_id, tx.now)
 
     if sighted.seen_at > tx.now { break }
     report = reports.new_report(db, tx.user_id, sighted.lot_id, sighted.sighting, sighted.seen_at)
@@ -109,7 +112,7 @@ fn add_sample(edit db: State, edit tx: Tx) {
       // The proof of the invariant needs each report taken by itself.
       spec earlier = db
       ledger.record(edit db, id, tx.user_id, report)
-      prove db.adds_only_true_reports(earlier, tx.now)
+      prove db.adds_only_true_reports(earlier, tx.user_id, tx.now)
     }
   }
 }

@@ -296,11 +296,18 @@ pub proof fn State.votes_speak_for_reports(self, key: HourKey) {
 }
 
 // What a loop that adds reports has to keep true, for the proofs of the rules about them.
-pub spec fn State.adds_only_true_reports(self, before: State, now: Moment) -> Bool {
+pub spec fn State.adds_only_true_reports(
+  self,
+  before: State,
+  author_id: Text,
+  now: Moment,
+) -> Bool {
   every id: Text {
-    if @reports.row(id) is some(stored)
-        and not identical(@reports.row(id), before.reports.row(id)) {
-      stored.read(private_rows.read_as(stored.owner)) is some(report)
+    if not identical(@reports.row(id), before.reports.row(id)) {
+      before.reports.row(id) is none
+        and @reports.row(id) is some(stored)
+        and stored.owner == author_id
+        and inside(stored) is some(report)
         and report.seen_at <= now
         and (report.source is :attendant) == (@posts.row((stored.owner, report.lot_id)) is not none)
         and @lots.row(report.lot_id) is some(lot)
