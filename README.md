@@ -17,12 +17,12 @@ To read the code, begin with share/verdicts.stet (whose word settles an hour), s
 ## How sure each rule is
 **Proved,** for calls that don't panic, taking Stet's store, sign-in and time zone data on trust:
 - Of all the saved lots, a plan suggests the farthest that's open, ahead of the driver, within their minutes, and had space on more than half of the nights reported for the arrival hour. Its fallback is the last such lot before that. It has each of them whenever there is one, and lists every lot ahead.
-- That arrival hour is what the lot's own clock shows at the departure plus the drive. The departure is the time of day that was entered, by the starting lot's clock, unless the clocks skip it. Which day that is, and which of two when the clocks go back, is only tested.
+- That arrival hour is what the lot's own clock shows at the departure plus the drive. The departure is the time of day that was entered, by the starting lot's clock. Which day that is, and what happens around a change of the clocks, is only tested.
 - Those nights are counted from the reports that stand, each night once per hour. Attendants' reports settle an hour, whatever the drivers say. Among equals the majority wins, and a tie is full. The counting goes through anonymous votes, which no mutation can put out of step with the reports. Rows that another release saved are checked for that at a start, and it's proved that the check misses nothing.
 - A report is saved as it was sent, in its sender's name, at an open lot, with their rank there, and under the hour that the lot's clock showed. It's about the last 30 days, and an open lot refuses none that is, unless the clocks skipped its time. It replaces its sender's earlier one for that lot and hour, and no other.
 - Withdrawing works for just the report's author. Withdrawing or removing takes away just the reports that were named, and removing a lot takes just its own reports, and leaves no attendant posted there.
 - No mutation lets anyone but an operator change the highway, post attendants, set someone else's name or remove their report. None makes or alters a report in another's name, or saves one for a time that hasn't come, at a closed lot, under the wrong hour or with the wrong rank. These are checked on every change too.
-- Adding a lot or editing a drive saves the minutes that were entered, given that no two lots are in the same place. No edit changes a drive that doesn't cross the edited place. That those two lots really are neighbors is only tested.
+- Adding a lot or editing a drive saves the minutes that were entered, given that no two lots are in the same place. Neither changes a drive that doesn't cross that gap, and editing or removing a lot moves no other. That the gap is between two neighbors is only tested.
 - The list of lots, their charts and their nights give the same reply, or the same refusal, whoever made the reports. That covers the queries listed in src/privacy.stet, and not a plan, a driver's own list or any mutation. An attendant is told of just their own posts.
 
 The proofs stop at what an export returns, and say nothing of the page.
