@@ -345,3 +345,21 @@ test "a lot that's still full in the morning isn't called full for the night to 
     expect tab.count(css(".target .warning, .road .latest")) == 0
   })
 }
+
+// Elm is ten hours from Ash.
+test "seven hours into a drive, the plan still warns that its lot is full tonight" with test_tabs {
+  play(() => {
+    (road, ann) = (four_lots(), joined("ann"))
+    elm = append_lot(road.admin, "Elm", 450)
+    for day in 25..28 { report(ann, elm, :space, "02-{day} 23:10") }
+    wait(4h)
+    tab = ann.open_tab("/")
+    tab.type("Starting lot", "Ash")
+    tab.type("Driving minutes left", "660")
+    move_clock(7h)
+    report(ann, elm, :full, "03-01 19:50")
+    wait(5s)
+    expect tab.texts(css(".target .warning")) == ["It was reported full tonight, in the 7 PM hour."]
+    expect tab.has_text(css(".alert"), "This plan is for leaving at 1:00 PM, which has passed.")
+  })
+}
