@@ -363,3 +363,51 @@ test "seven hours into a drive, the plan still warns that its lot is full tonigh
     expect tab.has_text(css(".alert"), "This plan is for leaving at 1:00 PM, which has passed.")
   })
 }
+
+type MinuteOfDay = Int where 0 <= it < 24 * 60
+
+// The minutes are spread out, since generated numbers are mostly small.
+fn spread(drawn: MinuteOfDay) -> Duration { 1m * (drawn * 617 % (24 * 60)) }
+
+fn night_in_utc(moment: Moment) -> time.Date { time.date(moment - 12h) }
+
+test "a plan stays about the departure that was entered, however much later it's looked at" (
+  entered: MinuteOfDay,
+  leaving: MinuteOfDay,
+  drive: MinuteOfDay,
+  later: [MinuteOfDay; 3],
+) with test_tabs {
+  set_time_limit(2m)
+  play(() => {
+    (road, ann) = (four_lots(), joined("ann"))
+    minutes = spread(drive).ms() / 60_000 + 1
+    elm = append_lot(road.admin, "Elm", minutes)
+    now = (time.parse("2027-03-01T10:00:00Z") else never) + spread(entered)
+    departure = now - 6h + 1m + spread(leaving)
+    arrival = departure + 1m * minutes
+    move_clock(now - Clock.now())
+    for days_ago in 3..6 {
+      seen = arrival - 24h * days_ago
+      when = reports.When { date: time.date(seen), time: time.time_of_day(seen) }
+      _ = ann.send(Server.reports.send(elm, :space, when))
+    }
+
+    tab = ann.open_tab("/")
+    tab.type("Starting lot", "Dune")
+    tab.type("Leaving at", "{time.time_of_day(departure)}".first_bytes(5))
+    tab.type("Driving minutes left", "{minutes}")
+    for pause in later {
+      move_clock(spread(pause))
+      news = ann.send(Server.reports.send(elm, :full, none))
+      tab.reload()
+      expect tab.texts(css(".target h2")) == ["Elm"]
+      expect (tab.count(css(".alert")) == 1) == (Clock.now() > departure + 10m)
+
+      // Only a driver who will arrive on a later night can do without that news.
+      is_wanted = night_in_utc(arrival) <= night_in_utc(Clock.now())
+      expect tab.has_text(css(".target"), "It was reported full tonight") == is_wanted
+      expect (tab.count(css(".road .latest")) == 1) == is_wanted
+      ann.send(Server.reports.withdraw(news.id))
+    }
+  })
+}
