@@ -9,9 +9,16 @@ import ./planner { Choice, Prospect }
 import ./state { Lot, State }
 import ./zones
 
-// `leaving` is by the starting lot's clock, and none means now. A trip that `is_reversed` passes
-// the lots from the last to the first.
-pub data Trip { start_id: Text, is_reversed: Bool, leaving: TimeOfDay?, minutes_left: Int }
+// `leaving` is by the starting lot's clock, and none means now. Its day is settled by when it was
+// entered, so that the plan doesn't move on to the next day during a long drive. A trip that
+// `is_reversed` passes the lots from the last to the first.
+pub data Trip {
+  start_id: Text,
+  is_reversed: Bool,
+  leaving: TimeOfDay?,
+  entered_at: Moment? = none,
+  minutes_left: Int,
+}
 
 // A time as the clock reads at one lot. `zone` is short, such as "CST".
 pub data LotTime { slot: Slot, minute: Int, zone: Text }
@@ -30,6 +37,9 @@ pub data Plan {
 
 // How long ago a departure may be, before its time of day is taken to mean the next one.
 const longest_under_way = 6h
+
+// An older trip is taken to be this old. It has passed either way, and stays within the calendar.
+const oldest_trip = 24h * 7
 
 // Returns none if the starting lot isn't on the highway, as in a link that has grown old.
 export query plan(_user: User, db: State, now: Now, trip: Trip) -> Plan? {
@@ -78,18 +88,29 @@ fn route_of(db: State, trip: Trip, now: Moment) -> Route? {
   claim if result is some(route) {
     route.is_reversed == trip.is_reversed and match trip.leaving {
       none => route.departure == now
-      some(clock) => route.departure == departure_at(clock, zones.load(route.start.zone), now)
+      some(clock) =>
+        route.departure == departure_at(clock, zones.load(route.start.zone), entry_time(trip, now))
     }
   }
 
   start = try db.lots.get(trip.start_id)
   departure = if trip.leaving is some(clock) {
-    departure_at(clock, zones.load(start.zone), now)
+    departure_at(clock, zones.load(start.zone), entry_time(trip, now))
   } else {
     now
   }
 
   Route { start, is_reversed: trip.is_reversed, departure }
+}
+
+// The browser says when a trip was entered, and its clock may be wrong.
+fn entry_time(trip: Trip, now: Moment) -> Moment {
+  claim now - 24h * 7 <= result <= now
+  claim if trip.entered_at is some(entered) and now - 24h * 7 <= entered <= now {
+    result == entered
+  }
+
+  min(now, max(now - oldest_trip, trip.entered_at else now))
 }
 
 fn stops_ahead(db: State, route: Route, now: Moment) -> List<Stop> {
@@ -146,7 +167,7 @@ fn prospect_of(stop: Stop) -> Prospect {
   }
 }
 
-// When the clock next shows `clock`, counting from a few hours ago.
+// When the clock next shows `clock`, counting from a few hours before `now`, when it was entered.
 fn departure_at(clock: TimeOfDay, lot_zone: Zone, now: Moment) -> Moment {
   // It's the time that the driver entered, unless the clocks skip that.
   spec first_day = lot_zone.to_local(now - 6h).date

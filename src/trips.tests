@@ -187,6 +187,19 @@ test "with no change of the clocks, each time of day is the one in its 24 hours"
   expect departure_at(tokyo.to_local(moment).time, tokyo, now) == moment
 }
 
+test "a trip from a browser whose clock is far out is still planned" {
+  play(() => {
+    (road, ann) = reported_road()
+    leaving = TimeOfDay.parse("20:00")
+    for (entered, has_left) in [("0000-01-01T00:00:00Z", true), ("9999-12-31T23:59:59Z", false)] {
+      entered_at = time.parse(entered) else never
+      trip = Trip { start_id: road.ash, is_reversed: false, leaving, entered_at, minutes_left: 90 }
+      plan = ann.send(Server.trips.plan(trip)) else never
+      expect plan.names() == "Cedar Birch" and plan.has_left == has_left
+    }
+  })
+}
+
 // ## Through the page
 
 fn open_plan(who: TestClient, start_id: Str, leaving: Str, minutes: Int) -> BrowserTab {

@@ -19,6 +19,7 @@ view PlanScreen(
   edit from: Text = "",
   edit back: Bool = false,
   edit leaving: TimeOfDay? = none,
+  edit entered: Moment? = none,
   edit minutes: Int? = none,
 ) at "/" in Shell {
   live highway = await Server.highway.details()
@@ -27,6 +28,7 @@ view PlanScreen(
     start_id: @from,
     is_reversed: @back,
     leaving: @leaving,
+    entered_at: @entered,
     minutes_left: @minutes else 0,
   })
 
@@ -36,6 +38,7 @@ view PlanScreen(
       start_id: @from,
       is_reversed: @back,
       leaving: @leaving,
+      entered_at: @entered,
       minutes_left: @minutes else 0,
     })
 
@@ -43,16 +46,23 @@ view PlanScreen(
   var is_time_typed = @leaving is not none
 
   task remember_trip {
-    restart on @from, @back, @leaving, @minutes
+    restart on @from, @back, @leaving, @entered, @minutes
 
     (clock, left) = (@leaving.map(it => "{it}") else "", @minutes.map(it => "{it}") else "")
-    layout.remember_plan("/?from={@from}&back={@back}&leaving={clock}&minutes={left}")
+    moment = @entered.map(it => "{it}") else ""
+    layout.remember_plan("/?from={@from}&back={@back}&leaving={clock}&entered={moment}&minutes={left}")
   }
 
   // The time is filled in, and not left as "now", so that the plan stands still once they set off.
   fn leave_now() {
     @leaving = if @start is some(lot) { time_at(lot) } else { none }
+    @entered = Clock.now()
     @is_time_typed = false
+  }
+
+  fn note_typing() {
+    @entered = Clock.now()
+    @is_time_typed = true
   }
 
   fn start_at(id: Str) {
@@ -84,7 +94,7 @@ view PlanScreen(
         <Direction heading={@highway.heading} is_reversed={edit @back}/>
         <div class="with-extra">
           <label>
-            "Leaving at" <input type="time" value={edit @leaving} on.input={@is_time_typed = true}/>
+            "Leaving at" <input type="time" value={edit @leaving} on.input={note_typing()}/>
           </label>
           <button disabled={@start is none} on.click={leave_now()}>"Now"</button>
         </div>

@@ -4,7 +4,7 @@ import ../../share/wording
 import ../../src/history { Latest }
 import ../../src/trips { Plan, Stop }
 import ./fill_chart { LatestBadge }
-import ./suggestions { time_of }
+import ./suggestions { time_of, tonights_news }
 
 // Enough lots to show what a little more time would bring.
 const shown_beyond_reach = 2
@@ -69,7 +69,7 @@ view StopRow(stop: Stop, plan: Plan) {
 
 // A lot that's full tends to stay full, but space at five o'clock says nothing about midnight.
 fn news_for(stop: Stop) -> Latest? {
-  (latest, arrival) = (try stop.fill.latest, stop.arrival.slot)
+  (latest, arrival) = (try tonights_news(stop), stop.arrival.slot)
   still_holds = latest.verdict.sighting is :full or arrival.hour <= latest.slot.hour + 1
-  if latest.slot.night == arrival.night and still_holds { latest } else { none }
+  if still_holds { latest } else { none }
 }

@@ -3,6 +3,7 @@ import icons { Icon }
 import ../../share/nights
 import ../../share/odds
 import ../../share/wording
+import ../../src/history { Latest }
 import ../../src/trips { Plan, Stop }
 import ./fill_chart { FillChart }
 
@@ -84,9 +85,7 @@ view Suggestion(role: Str, stop: Stop, plan: Plan, ...article) {
 fn cautions(stop: Stop, plan: Plan) -> List<Text> {
   var found = List<Text>()
   hour = stop.arrival.slot.hour
-  if stop.fill.latest is some(latest)
-      and latest.slot.night == stop.arrival.slot.night
-      and latest.verdict.sighting is :full {
+  if tonights_news(stop) is some(latest) and latest.verdict.sighting is :full {
     found.push("It was reported full tonight, in the {nights.hour_label(latest.slot.hour)} hour.")
   }
 
@@ -103,6 +102,12 @@ fn cautions(stop: Stop, plan: Plan) -> List<Text> {
   }
 
   found
+}
+
+// The latest word on a lot, unless the driver won't be there until a later night.
+pub fn tonights_news(stop: Stop) -> Latest? {
+  latest = try stop.fill.latest
+  if stop.arrival.slot.night <= latest.slot.night { latest } else { none }
 }
 
 // A time names its zone only if that isn't the one where the trip starts.
