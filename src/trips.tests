@@ -424,3 +424,16 @@ test "a plan stays about the departure that was entered, however much later it's
     }
   })
 }
+
+test "a driver who reports on a lot and then plans from it leaves now, and not when they first did"
+    with test_tabs {
+  play(() => {
+    tab = reported_road().1.open_tab("/")
+    tab.type("Starting lot", "Ash")
+    move_clock(2h)
+    tab.click("Report")
+    tab.click("Plan")
+    tab.type("Starting lot", "Cedar")
+    expect tab.value("Leaving at") == "11:00"
+  })
+}
