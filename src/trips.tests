@@ -437,3 +437,47 @@ test "a driver who reports on a lot and then plans from it leaves now, and not w
     expect tab.value("Leaving at") == "11:00"
   })
 }
+
+type PlanStep = start_at_ash | start_at_cedar | type_time | press_now | turn_round | type_minutes
+
+fn take_step(tab: BrowserTab, step: PlanStep) {
+  match step {
+    :start_at_ash => tab.type("Starting lot", "Ash")
+    :start_at_cedar => tab.type("Starting lot", "Cedar")
+    :type_time => tab.type("Leaving at", "20:00")
+    :press_now => tab.click("Now")
+    :turn_round => tab.click("Westbound")
+    :type_minutes => tab.type("Driving minutes left", "100")
+  }
+}
+
+fn trip_on(tab: BrowserTab) -> List<Text> {
+  [tab.value("Starting lot"), tab.value("Leaving at")] + tab.texts(css(".answer"))
+}
+
+test "a plan goes the same way, whether or not the driver leaves its screen between steps" (
+  steps: [PlanStep; 5],
+  reloads: [Bool; 5],
+) with test_tabs {
+  set_time_limit(2m)
+  play(() => {
+    (road, ann) = reported_road()
+    address = "/?from={road.birch}&minutes=200"
+    (staying, leaving) = (ann.open_tab(address), joined("bo").open_tab(address))
+    for i, step in steps {
+      // This is the top of an hour, so that both take the step in one minute.
+      move_clock((time.parse("2027-03-01T10:00:00Z") else never) + 2h * i - Clock.now())
+      if reloads[i] {
+        leaving.reload()
+      } else {
+        leaving.click("Lots")
+        leaving.click("Plan")
+      }
+
+      take_step(staying, step)
+      take_step(leaving, step)
+      wait(5s)
+      expect trip_on(leaving) == trip_on(staying)
+    }
+  })
+}
