@@ -14,12 +14,14 @@ import ./suggestions { Suggestions }
 // The slider ends at the 11 hours that a US driver may drive in a shift. More can be typed.
 const slider_minutes = 11 * 60
 
-// The trip is kept in the address, so it lasts through a reload.
+// The trip is kept in the address, so it lasts through a reload. `auto` says that the page filled in
+// the time, and the driver didn't type it.
 view PlanScreen(
   edit from: Text = "",
   edit back: Bool = false,
   edit leaving: TimeOfDay? = none,
   edit entered: Moment? = none,
+  edit auto: Bool = false,
   edit minutes: Int? = none,
 ) at "/" in Shell {
   live highway = await Server.highway.details()
@@ -43,26 +45,25 @@ view PlanScreen(
     })
 
   live start = @lots.first_where(lot => lot.id == @from)
-  var is_time_typed = @leaving is not none
 
   task remember_trip {
-    restart on @from, @back, @leaving, @entered, @minutes
+    restart on @from, @back, @leaving, @entered, @auto, @minutes
 
     (clock, left) = (@leaving.map(it => "{it}") else "", @minutes.map(it => "{it}") else "")
     moment = @entered.map(it => "{it}") else ""
-    layout.remember_plan("/?from={@from}&back={@back}&leaving={clock}&entered={moment}&minutes={left}")
+    layout.remember_plan("/?from={@from}&back={@back}&leaving={clock}&entered={moment}&auto={@auto}&minutes={left}")
   }
 
   // The time is filled in, and not left as "now", so that the plan stands still once they set off.
   fn leave_now() {
     @leaving = if @start is some(lot) { time_at(lot) } else { none }
     @entered = Clock.now()
-    @is_time_typed = false
+    @auto = true
   }
 
   fn note_typing() {
     @entered = Clock.now()
-    @is_time_typed = true
+    @auto = false
   }
 
   fn start_at(id: Str) {
@@ -71,7 +72,7 @@ view PlanScreen(
     // At either end of the highway, there's only one way to go.
     if @lots.last()?.id == id { @back = true }
     if @lots.first()?.id == id { @back = false }
-    if not @is_time_typed { leave_now() }
+    if @auto or @leaving is none { leave_now() }
   }
 
   <title>"Plan your stop"</title>
