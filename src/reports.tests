@@ -189,3 +189,16 @@ test "a screen that has been open past midnight offers the new day's date" with 
     expect booth.value("Date") == "2027-03-02"
   })
 }
+
+test "pressing Earlier again keeps the date that was typed" with test_tabs {
+  play(() => {
+    road = four_lots()
+    tab = joined("ann").open_tab("/report?lot={road.ash}")
+    tab.click("Earlier")
+    tab.type("Date", "2027-02-27")
+    tab.type("Time at the lot", "01:15")
+    tab.click("Earlier")
+    tab.click("Lot is full")
+    expect tab.texts(css("tbody td"))[1..3] == ["Fri, Feb 26", "1:15 AM"]
+  })
+}
