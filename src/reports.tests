@@ -1,12 +1,14 @@
 import calls { Seen }
 import test_tabs { css }
-import server/scenarios { TestClient, wait }
+import extra/data_table { Query }
+import server/scenarios { TestClient, move_clock, wait }
 import ../share/verdicts { Source }
 import ./account { joined }
 import ./main { play }
 import ./people { invited }
 import ./setup { LotDetails, NamedLot, Road, append_lot, four_lots }
 import ./attendants
+import ./report_log
 
 // A scene starts on Monday 2027-03-01, just after 09:00 UTC.
 with scenarios
@@ -200,5 +202,44 @@ test "pressing Earlier again keeps the date that was typed" with test_tabs {
     tab.click("Earlier")
     tab.click("Lot is full")
     expect tab.texts(css("tbody td"))[1..3] == ["Fri, Feb 26", "1:15 AM"]
+  })
+}
+
+type FormStep = press_earlier | press_right_now | type_date | type_time | let_a_day_pass
+
+test "an earlier report is about the date and time that showed when the driver last typed" (
+  steps: [FormStep; 6],
+) with test_tabs {
+  set_time_limit(2m)
+  play(() => {
+    (road, ann) = (four_lots(), joined("ann"))
+    tab = ann.open_tab("/report?lot={road.ash}")
+    tab.click("Earlier")
+    var meant: (Text, Text) = ("", ""), has_switched = false
+    for i, step in steps {
+      match step {
+        :press_earlier => tab.click("Earlier")
+        :press_right_now => {
+          tab.click("Right now")
+          has_switched = true
+        }
+        :let_a_day_pass => move_clock(24h)
+        :type_date | :type_time => {
+          if not tab.is_visible(css(".when")) { continue }
+          if step is :type_date { tab.type("Date", "2027-02-2{i}") }
+          if step is :type_time { tab.type("Time at the lot", "0{i}:15") }
+          (meant, has_switched) = ((tab.value("Date"), tab.value("Time at the lot")), false)
+        }
+      }
+    }
+
+    tab.click("Earlier")
+    tab.click("Lot is full")
+    saved = ann.send(Server.report_log.mine(Query {})).rows.map(
+      row => ("{row.night.plus_days(1) else never}", "{(row.hour - 12).zero_pad(2)}:{row.minute}")
+    )
+
+    // The form may ask again if they've switched away since, or never typed a time.
+    expect saved == [meant] or (saved.is_empty() and (has_switched or meant.1.is_empty()))
   })
 }
