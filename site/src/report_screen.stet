@@ -63,8 +63,11 @@ view ReportForm(lot: ListedLot, is_attendant: Bool) {
   }
 
   // The date is read now, since an attendant's screen may have been open since before midnight.
+  // The time starts blank, so that one that was typed for another date can't be sent with this one.
   fn ask_when() {
+    if @is_earlier { return }
     @date = locale.local_date(Clock.now(), lot.zone)
+    @clock = none
     @is_earlier = true
   }
 
