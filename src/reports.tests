@@ -243,3 +243,14 @@ test "an earlier report is about the date and time that showed when the driver l
     expect saved == [meant] or (saved.is_empty() and (has_switched or meant.1.is_empty()))
   })
 }
+
+test "a second post doesn't move an attendant's open screen to the other lot" with test_tabs {
+  play(() => {
+    (road, (pat, pat_id)) = (four_lots(), invited("pat"))
+    road.admin.send(Server.attendants.post(road.cedar, pat_id))
+    booth = pat.open_tab("/report")
+    road.admin.send(Server.attendants.post(road.ash, pat_id))
+    wait(5s)
+    expect booth.value("Lot") != road.ash
+  })
+}
