@@ -8,6 +8,7 @@ import ./main { play }
 import ./people { invited }
 import ./setup { LotDetails, NamedLot, Road, append_lot, four_lots }
 import ./attendants
+import ./highway
 import ./report_log
 
 // A scene starts on Monday 2027-03-01, just after 09:00 UTC.
@@ -252,5 +253,42 @@ test "a second post doesn't move an attendant's open screen to the other lot" wi
     road.admin.send(Server.attendants.post(road.ash, pat_id))
     wait(5s)
     expect booth.value("Lot") != road.ash
+  })
+}
+
+type FewLots = Int where 0 <= it < 3
+
+// A step posts Pat at a lot or takes them off it, or else Pat picks it.
+data PostStep { lot: FewLots, is_picked: Bool }
+
+test "a report goes to the lot that was picked, or else to its sender's only post" (
+  steps: [PostStep; 5],
+) with test_tabs {
+  set_time_limit(2m)
+  play(() => {
+    (road, (pat, pat_id)) = (four_lots(), invited("pat"))
+    lots = road.admin.send(Server.highway.lots())
+    booth = pat.open_tab("/report")
+    var posts = Set<Text>(), picked: Text? = none
+    for step in steps {
+      lot = lots[step.lot]
+      if step.is_picked {
+        if booth.value("Lot") == lot.id { continue }
+        booth.type("Lot", lot.name)
+        picked = lot.id
+      } else if posts.has(lot.id) {
+        road.admin.send(Server.attendants.take_off(lot.id, pat_id))
+        _ = posts.swap_remove(lot.id)
+      } else {
+        road.admin.send(Server.attendants.post(lot.id, pat_id))
+        posts.add(lot.id)
+      }
+
+      wait(2s)
+      only_post = lots.first_where(it => posts.size == 1 and posts.has(it.id))?.id
+      expected = picked else only_post else ""
+      expect booth.value("Lot") == expected
+      expect booth.is_disabled("Lot is full") == expected.is_empty()
+    }
   })
 }
