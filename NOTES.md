@@ -38,6 +38,7 @@ Suggestions:
 - A lot that takes exactly the remaining minutes to reach is within them. A suggestion that leaves under 15 minutes to spare says so.
 - A departure time means the one from six hours before it's entered up to 18 hours after. The plan then stays about that departure, however long the drive, and says so once it has passed. When the clocks go back, a time that comes twice means the nearer one, and when they go forward, a skipped 2:30 means 3:30.
 - Choosing a starting lot sets the departure to now, unless the driver typed a time.
+- The Report screen starts at an attendant's lot only if they're posted at just one.
 - A report can be up to 30 days old. A second one by the same person, for the same lot and hour, replaces their first.
 - A report keeps the rank that it was made with, even if its author is later posted or taken off. It also stands if their account is disabled.
 - A closed lot keeps its history, and takes no reports.

@@ -15,8 +15,8 @@ view ReportScreen(edit lot: Text = "") at "/report" in Shell {
   live my_posts = await Server.attendants.my_lots()
   live open_lots = @lots.filter(it => not it.is_closed)
 
-  // An attendant starts at their own lot. A driver has to choose, so that no lot is picked by luck.
-  live chosen_id = if @lot.is_empty() { @my_posts.first() else "" } else { @lot }
+  // The attendant of one lot starts there. Others have to choose, so that no lot is picked by luck.
+  live chosen_id = if @lot.is_empty() and @my_posts is [only] { only } else { @lot }
   live chosen = @open_lots.first_where(it => it.id == @chosen_id)
 
   <title>"Report"</title>
