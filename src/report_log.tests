@@ -1,9 +1,11 @@
 import test_tabs { BrowserTab, css }
-import server/scenarios { TestClient }
-import ./account { joined }
+import server/scenarios { TestClient, anonymous, checkpoint }
+import ./account { UserName, joined, mailed_code, signed_in }
 import ./main { play }
 import ./reports { attendant, report }
 import ./setup { Road, four_lots }
+import ./people
+import ./reset
 
 with scenarios
 
@@ -63,5 +65,24 @@ test "the operator's list is filtered by lot and paged, and is no driver's to us
 
     expect ann.send(Server.report_log.everyones(Query {})) fails e and e.kind is :forbidden
     expect ann.send(Server.report_log.remove([found.rows[0].id])) fails e and e.kind is :forbidden
+  })
+}
+
+// Returns a driver who has that name, and whose address is `user`@example.com.
+fn driver_named(admin: TestClient, name: UserName, user: Str) -> TestClient {
+  since = checkpoint()
+  admin.send(Server.people.invite(name, "{user}@example.com", :driver))
+  anonymous().send(Server.reset.set_password(mailed_code(user, since), "a-password"))
+  signed_in(user)
+}
+
+test "an operator can tell a false reporter from an honest one of the same name" with test_tabs {
+  play(() => {
+    road = four_lots()
+    report(driver_named(road.admin, "Pat", "honest"), road.ash, :full, "02-26 21:10")
+    report(driver_named(road.admin, "Pat", "liar"), road.ash, :space, "02-27 21:10")
+    tab = road.admin.open_tab("/review")
+    expect column_on(tab, 6)[0].contains("liar@example.com")
+    expect column_on(tab, 6)[1].contains("honest@example.com")
   })
 }
