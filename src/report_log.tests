@@ -4,6 +4,7 @@ import ./account { UserName, joined, mailed_code, signed_in }
 import ./main { play }
 import ./reports { attendant, report }
 import ./setup { Road, four_lots }
+import ./attendants
 import ./people
 import ./reset
 
@@ -84,5 +85,33 @@ test "an operator can tell a false reporter from an honest one of the same name"
     tab = road.admin.open_tab("/review")
     expect column_on(tab, 6)[0].contains("liar@example.com")
     expect column_on(tab, 6)[1].contains("honest@example.com")
+  })
+}
+
+// Each of these is like another name, or like someone's address.
+const confusing_names: [UserName] = ["Pat", "pat", "Pat B", "pat@example.com", "xpat@example.com"]
+type NameChoice = Int where 0 <= it < 5
+
+test "whatever people call themselves, an operator can single out each one's reports and post" (
+  choices: [NameChoice; 3],
+) with test_tabs {
+  set_time_limit(2m)
+  play(() => {
+    (road, users) = (four_lots(), ["pat", "xpat", "at"])
+    for i, user in users {
+      driver = driver_named(road.admin, confusing_names[choices[i]], user)
+      report(driver, road.ash, :full, "02-27 21:0{i}")
+      road.admin.send(Server.attendants.post(road.birch, people.id_of(road.admin, user)))
+    }
+
+    tab = road.admin.open_tab("/setup")
+    chips = tab.texts(css(".chip"))
+    for i, user in users {
+      address: Text = "{user}@example.com"
+      tab.visit("/review?search={address}")
+      expect column_on(tab, 4) == ["9:0{i} PM"]
+      expect column_on(tab, 6)[0].ends_with(" {address}")
+      expect chips.count(chip => chip.contains("({address})")) == 1
+    }
   })
 }
