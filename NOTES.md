@@ -41,6 +41,7 @@ Suggestions:
 - The Report screen starts at an attendant's lot only if they're posted at just one.
 - A report can be up to 30 days old. A second one by the same person, for the same lot and hour, replaces their first.
 - A report keeps the rank that it was made with, even if its author is later posted or taken off. It also stands if their account is disabled.
+- People choose their own names, so operators see each one's address too. Under Review, a whole address finds just that person's reports.
 - A closed lot keeps its history, and takes no reports.
 - No two lots have the same name, and a drive between neighbors is entered as 1 to 1,440 minutes.
 - The sample only loads on an empty highway. Its reports are in the name of the operator who loads it, who becomes the attendant at five of its lots.

@@ -10,7 +10,7 @@ import ../share/verdicts { Sighting, Source }
 import ./access
 import ./account
 import ./ledger
-import ./state { Report, State }
+import ./state { database, Report, State }
 
 // How a report stands against the others for its hour.
 pub type Standing = counts | outranked | outvoted
@@ -23,6 +23,7 @@ pub data LoggedReport {
   minute: Int,
   sighting: Sighting,
   author: Text,
+  address: Text = "",  // the author's, in an operator's list
   source: Source,
   standing: Standing,
 }
@@ -35,8 +36,9 @@ export query mine(user: User, db: State, query: Query) -> ServerPage<LoggedRepor
   page_of(db, ids, query, id => access.own_report(db, user, id))
 }
 
-// The search is for an author's name.
-export query everyones(operator: Staff, db: State, query: Query) -> ServerPage<LoggedReport> {
+// The search is for part of an author's name, or the whole of their address.
+export query everyones(operator: Staff, query: Query) -> ServerPage<LoggedReport> {
+  db = database.state()  // A query that's given the state can't look up accounts.
   var ids = db.reports.all().reversed().keys()
   lot_ids = query.filter_values("lot")
   if not lot_ids.is_empty() {
@@ -44,11 +46,18 @@ export query everyones(operator: Staff, db: State, query: Query) -> ServerPage<L
   }
 
   if not query.search.is_blank() {
-    authors = people_named(db, query.search.trim())
+    authors = people_found_by(db, query.search.trim())
     ids.retain(id => authors.has(author_id(db, id)))
   }
 
-  page_of(db, ids, query, id => access.any_report(db, operator, id))
+  var page = page_of(db, ids, query, id => access.any_report(db, operator, id))
+  for edit row in page.rows {
+    author =
+      database.members().get(author_id(db, row.id)) else panic("an author keeps their account")
+    row.address = author.name
+  }
+
+  page
 }
 
 // A report never changes under its id, so the id alone says what the operator saw. One that has
@@ -70,7 +79,9 @@ export mutation remove(operator: Staff, edit db: State, ids: List<Text>) {
   }
 }
 
-fn people_named(db: State, search: Str) -> Set<Text> {
+// An address finds just its owner, even if someone else has taken it as their name.
+fn people_found_by(db: State, search: Str) -> Set<Text> {
+  if database.members().by_name(search) is some(member) { return Set.of([member.id]) }
   Set.of(db.names.all().keys().filter(id => text_search.contains(account.name_of(db, id), search)))
 }
 

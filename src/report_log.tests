@@ -42,7 +42,13 @@ test "an operator finds one person's reports, and removes them" with test_tabs {
     road = four_lots()
     ann = disputed_reports(road)
     tab = road.admin.open_tab("/review")
-    expect column_on(tab, 6) == ["ann", "bo", "ann", "pat attendant", "ann"]
+    expect column_on(tab, 6) == [
+      "ann ann@example.com",
+      "bo bo@example.com",
+      "ann ann@example.com",
+      "pat attendant pat@example.com",
+      "ann ann@example.com",
+    ]
     tab.type(css("input[type=search]"), "BO")
     test_tabs.wait(1s)
     expect column_on(tab, 2) == ["Ash"]

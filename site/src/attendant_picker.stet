@@ -10,12 +10,10 @@ const most_choices = 8
 pub view AttendantPicker(lot: ManagedLot, people: [Person]) {
   var search = ""
   live chosen =
-    lot.attendants.map(attendant => Option { value: attendant.id, label: attendant.name })
-
-  // Two people can have one name, so each is offered with their address.
+    people.filter(person => lot.attendants.any(it => it.id == person.id)).map(option_for)
   live options = people
     .filter(person => not person.is_disabled)
-    .map(person => Option { value: person.id, label: "{person.name} ({person.email})" })
+    .map(option_for)
     .filter(option => text_search.contains(option.label, @search))
 
   // This sends only what differs from the screen, so it can't undo another operator's choice.
@@ -34,4 +32,9 @@ pub view AttendantPicker(lot: ManagedLot, people: [Person]) {
     on.search={@search = value}
     on.change={save(value)}
   />
+}
+
+// Two people can have one name, so each is shown with their address.
+fn option_for(person: Person) -> Option {
+  Option { value: person.id, label: "{person.name} ({person.email})" }
 }

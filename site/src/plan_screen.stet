@@ -14,8 +14,8 @@ import ./suggestions { Suggestions }
 // The slider ends at the 11 hours that a US driver may drive in a shift. More can be typed.
 const slider_minutes = 11 * 60
 
-// The trip is kept in the address, so it lasts through a reload. `auto` says that the page filled in
-// the time, and the driver didn't type it.
+// The trip is kept in the address, so it lasts through a reload. `auto` says that the page filled
+// in the time, and the driver didn't type it.
 view PlanScreen(
   edit from: Text = "",
   edit back: Bool = false,
@@ -51,7 +51,9 @@ view PlanScreen(
 
     (clock, left) = (@leaving.map(it => "{it}") else "", @minutes.map(it => "{it}") else "")
     moment = @entered.map(it => "{it}") else ""
-    layout.remember_plan("/?from={@from}&back={@back}&leaving={clock}&entered={moment}&auto={@auto}&minutes={left}")
+    layout.remember_plan(
+      "/?from={@from}&back={@back}&leaving={clock}&entered={moment}&auto={@auto}&minutes={left}"
+    )
   }
 
   // The time is filled in, and not left as "now", so that the plan stands still once they set off.

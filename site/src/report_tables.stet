@@ -110,7 +110,7 @@ view ReviewScreen(
   <hgroup>
     <h1>"Review reports"</h1>
     <p>
-      "The latest to arrive are first. Search by a person's name, and remove any that are false."
+      "The latest to arrive are first. Search by a person's name or email address, and remove any that are false."
     </p>
   </hgroup>
   <DataTable table={@table} label="Reports" empty="Nobody has reported yet.">
@@ -141,6 +141,7 @@ view Cell(report: LoggedReport, field: Str) {
     else => {
       {report.author}
       if report.source is :attendant { <small class="muted">" attendant"</small> }
+      <small class="muted">" {report.address}"</small>
     }
   }
 }
