@@ -22,11 +22,22 @@ const hours_of_news = 3
 const nights_shown = 14
 
 export query all_lots(_user: User, db: State, now: Now) -> List<LotFill> {
+  claim succeeds and every fill in result { is_true_chart(db, fill) }
+
   highway.lots_in_order(db).map(((id, lot)) => fill_of(db, id, lot, now))
 }
 
 export query one_lot(_user: User, db: State, now: Now, id: Text) -> LotFill {
+  claim succeeds == (db.lots.row(id) is not none)
+  claim if succeeds { result.lot.id == id and is_true_chart(db, result) }
+
   fill_of(db, id, access.lot(db, id), now)
+}
+
+// Whether it has a saved lot's name, and that lot's own nights for each hour.
+spec fn is_true_chart(db: State, fill: LotFill) -> Bool {
+  db.lots.row(fill.lot.id)?.name == fill.lot.name
+    and every hour: Hour { fill.evening.get(hour) == tally(db, fill.lot.id, hour) }
 }
 
 // The last nights that a lot has reports for, newest first.

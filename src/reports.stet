@@ -167,6 +167,13 @@ fn moment_of(when: When, zone_name: Str) -> Moment {
     zones.local_time(zone_name, result) == (LocalTime { date: when.date, time: when.time })
   }
 
+  // The only times that are refused are those that the lot's clock never showed.
+  claim if zones.is_in_calendar(when.date) and fails {
+    every moment: Moment {
+      not zones.load(zone_name).shows(moment, LocalTime { date: when.date, time: when.time })
+    }
+  }
+
   match zones.load(zone_name).to_moment(LocalTime { date: when.date, time: when.time }) {
     :unique(moment) | :ambiguous(moment, _) => moment
     :skipped(_, _) =>

@@ -66,6 +66,11 @@ export query plan(_user: User, db: State, now: Now, trip: Trip) -> Plan? {
     route.lists_lots_ahead(db, found.ahead)
   }
 
+  // The plan says which trip it answers, and whether that left over ten minutes ago.
+  claim if succeeds and result is some(found) and route_of(db, trip, now) is some(route) {
+    found.trip == trip and found.has_left == (now - route.departure > 10m)
+  }
+
   route = try route_of(db, trip, now)
   ahead = stops_ahead(db, route, now)
   Choice { target, fallback } = planner.choose(ahead.map(prospect_of), trip.minutes_left)
@@ -140,6 +145,7 @@ fn stops_ahead(db: State, route: Route, now: Moment) -> List<Stop> {
 fn stop_at(db: State, id: Str, lot: Lot, minutes: Int, departure: Moment, now: Moment) -> Stop {
   claim result.minutes == minutes
     and result.fill.lot.id == id
+    and result.fill.lot.name == lot.name
     and result.fill.lot.is_closed == lot.is_closed
   claim clock_at(lot, departure, minutes) is some(clock)
     and result.arrival.slot.hour == hour_of(clock)
@@ -251,6 +257,7 @@ spec fn Route.shows_truly(self, db: State, stop: Stop) -> Bool {
   clock = clock_at(lot, @departure, @minutes_to(lot)) else return false
   0 < stop.minutes
     and stop.minutes == @minutes_to(lot)
+    and stop.fill.lot.name == lot.name
     and stop.fill.lot.is_closed == lot.is_closed
     and stop.arrival.slot.hour == hour_of(clock)
     and stop.arrival.minute == clock.minute
