@@ -3,7 +3,10 @@
 ## Open questions
 The brief is silent on these. Each says what the app does until the owner decides otherwise.
 
-- **Should a lot that's full tonight still be suggested?** It is, if its nights say so, with a warning if the last word on it, from the past three hours or so, is that it's full. The brief goes by the nights, and otherwise one false report would hide a lot from everyone.
+- **Should one driver be able to write a month of a lot's history?** They can, so decide this before a release. Anyone can join, and report on every hour of the last 30 days. If an attendant saw a lot full at 8 PM on ten nights, and a newcomer says that it had space on eleven others, it's suggested. More accounts, such as ann+2@, outvote other drivers too, and disabling them leaves their reports standing. The alternatives are a shorter limit for drivers, joining by invitation, or counting only attended nights where there are some.
+- **Should an attendant have their rank for nights before they were posted?** They do, for the last 30 days, which suits copying in a paper log. It also lets them overrule drivers about nights that they never saw.
+- **Should an earlier "space" hide a later "full" in the same hour?** It can. An attendant's 7:05 outranks a driver's 7:55, and replaces their own 7:50 if it's sent after it. Drivers then get no warning. The alternative is to warn by the minute of the latest report.
+- **Should a lot that's full tonight still be suggested?** It is, if its nights say so, with a warning if the last word on it, from the past three hours or so, is that it's full. After that the warning goes, though the lot is probably still full. The brief goes by the nights, and otherwise one false report would hide a lot from everyone.
 - **Should old nights stop counting?** They never do, since the brief says "the nights reported". Tonight counts too, for the hours that have been reported. A lot that doubles in size will look worse than it is for a while.
 - **Is one night enough?** Yes: one of one is most of them. A suggestion that rests on fewer than three nights says so.
 - **What if reports of the same rank disagree?** The majority wins, and a tie counts as full, since a wrong "space" costs a driver more than a wrong "full".
@@ -44,5 +47,5 @@ Suggestions:
 - People choose their own names, so operators see each one's address too. Under Review, a whole address finds just that person's reports.
 - A closed lot keeps its history, and takes no reports.
 - No two lots have the same name, and a drive between neighbors is entered as 1 to 1,440 minutes.
-- The sample only loads on an empty highway. Its reports are in the name of the operator who loads it, who becomes the attendant at five of its lots.
+- The sample only loads on an empty highway, and replaces the highway's name and direction. Its reports are in the name of the operator who loads it, who becomes the attendant at five of its lots.
 - Removing a lot removes its reports and its attendants' posts. The minutes between the other lots stay as they were.
