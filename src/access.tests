@@ -39,7 +39,7 @@ test "only operators can tell what a driver's email address is" with scenarios {
       () => road.admin.post_call(Server.people.invite("Ann", "amy@example.com", :driver)),
     )
 
-    report(bo, road.birch, :space, "02-27 21:10")
+    report(bo, road.birch, :space, "02-28 21:10")
     _ = bo.send(Server.trips.plan(trip_from(road.ash)))
     expect anonymous().post_call(Server.trips.plan(trip_from(road.ash))).status() == 401
     expect anonymous().post_call(Server.reports.send(road.birch, :space, none)).status() == 401
@@ -54,7 +54,7 @@ test "no other driver or attendant can tell who made a report" with scenarios {
     road = four_lots()
     (ann, bo, cy) = (joined("ann"), joined("bo"), joined("cy"))
     pat = attendant(road, "pat", road.birch)
-    sending = Server.reports.send(road.birch, :full, at("02-27 21:10"))
+    sending = Server.reports.send(road.birch, :full, at("02-28 21:10"))
     _ = worlds.secretly_either(
       owner: road.admin,
       outsiders: [copy cy, copy pat, anonymous()],
@@ -64,7 +64,7 @@ test "no other driver or attendant can tell who made a report" with scenarios {
 
     for outsider in [cy, pat] {
       _ = outsider.send(Server.trips.plan(trip_from(road.ash)))
-      report(outsider, road.birch, :space, "02-27 21:10")
+      report(outsider, road.birch, :space, "02-28 21:10")
       try_operators_work(road, outsider, 403)
     }
 
@@ -74,7 +74,7 @@ test "no other driver or attendant can tell who made a report" with scenarios {
 
 // From Ash, this reaches Birch at 9:10 PM.
 fn trip_from(start_id: Str) -> Trip {
-  Trip { start_id, is_reversed: false, leaving: at("02-27 20:30").time, minutes_left: 60 }
+  Trip { start_id, is_reversed: false, leaving: at("02-28 20:30").time, minutes_left: 60 }
 }
 
 // two_worlds can't make up these calls, and compares their refusals only if the scene sends them.
@@ -124,8 +124,8 @@ fn set_up_users(name: Str) -> Customer {
   admin.send(Server.attendants.post(own_lot.id, id_of(admin, name)))
   admin.send(Server.people.invite("Guest", "guest-{name}@example.com", :driver))
   admin.send(Server.people.withdraw(id_of(admin, "guest-{name}")))
-  report(user, lot_id, :full, "02-27 21:10")
-  report(leaver, lot_id, :full, "02-27 21:10")
+  report(user, lot_id, :full, "02-28 21:10")
+  report(leaver, lot_id, :full, "02-28 21:10")
   _ = user.send(Server.trips.plan(trip_from(lots[0].id)))
   Customer {
     people: [user],

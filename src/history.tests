@@ -3,6 +3,7 @@ import server/scenarios { TestClient, becomes_true, wait }
 import ./account { joined }
 import ./ledger
 import ./main { play }
+import ./people { invited }
 import ./reports { attendant, report }
 import ./setup { Road, four_lots }
 import ./state { Report }
@@ -10,21 +11,22 @@ import ./state { Report }
 with scenarios
 
 // At Birch, 8 PM had space on 2 of 3 nights, 9 PM on 1 of 3, and 1 AM on 0 of 1. Counting reports
-// in place of nights, or ignoring rank, gives other answers.
+// in place of nights, or ignoring rank, gives other answers. The two operators are posted nowhere,
+// so they have a driver's rank. Returns a driver to look at it.
 pub fn three_nights_at_birch(road: Road) -> TestClient {
-  (ann, bo, pat) = (joined("ann"), joined("bo"), attendant(road, "pat", road.birch))
-  for driver in [copy ann, bo] {
-    report(driver, road.birch, :full, "02-25 20:30")
-    report(driver, road.birch, :space, "02-25 21:00")
-    report(driver, road.birch, :space, "02-26 21:15")
+  (kim, pat) = (invited("kim", :operator).0, attendant(road, "pat", road.birch))
+  for operator in [copy kim, copy road.admin] {
+    report(operator, road.birch, :full, "02-25 20:30")
+    report(operator, road.birch, :space, "02-25 21:00")
+    report(operator, road.birch, :space, "02-26 21:15")
   }
 
   report(pat, road.birch, :full, "02-26 21:45")
   report(pat, road.birch, :space, "02-26 20:00")
-  report(ann, road.birch, :space, "02-27 20:59")
-  report(ann, road.birch, :full, "02-27 21:00")
-  report(ann, road.birch, :full, "02-28 01:30")
-  ann
+  report(kim, road.birch, :space, "02-27 20:59")
+  report(kim, road.birch, :full, "02-27 21:00")
+  report(kim, road.birch, :full, "02-28 01:30")
+  joined("ann")
 }
 
 test "each night counts once per hour, and an attendant's word settles it" {
@@ -52,7 +54,7 @@ test "the latest word on a lot is by the time that it's about, and lapses after 
 test "only the last 14 nights are listed, but every night is counted" {
   play(() => {
     (road, ann) = (four_lots(), joined("ann"))
-    for day in 10..26 { report(ann, road.ash, :space, "02-{day} 21:00") }
+    for day in 10..26 { report(road.admin, road.ash, :space, "02-{day} 21:00") }
     records = ann.send(Server.history.last_nights(road.ash))
     expect records.size == 14 and records[0].night.day == 25 and records[13].night.day == 12
     expect ann.send(Server.history.one_lot(road.ash)).evening[9].nights == 16

@@ -52,7 +52,7 @@ test "drivers and an attendant who report at once make one night, on the attenda
     people = [joined("ann"), joined("bo"), attendant(road, "pat", road.ash), joined("cy")]
     replies = race(lags, people.size, i => {
       sighting = if i == 2 { Sighting.full } else { :space }
-      people[i].post_call(Server.reports.send(road.ash, sighting, at("02-27 21:10")))
+      people[i].post_call(Server.reports.send(road.ash, sighting, at("02-28 21:10")))
     })
 
     expect replies.all(reply => reply.status() == 200)
@@ -63,12 +63,12 @@ test "drivers and an attendant who report at once make one night, on the attenda
 test "a driver who reports from three devices at once has one say" (lags: Lags) with scenarios {
   play(() => {
     (road, ann) = (four_lots(), joined("ann"))
-    sending = Server.reports.send(road.ash, :space, at("02-27 21:10"))
+    sending = Server.reports.send(road.ash, :space, at("02-28 21:10"))
     expect race(lags, 3, _ => ann.post_call(sending)).all(reply => reply.status() == 200)
     expect report_count(road) == 1
 
     // One say against one is a tie.
-    report(road.admin, road.ash, :full, "02-27 21:20")
+    report(road.admin, road.ash, :full, "02-28 21:20")
     expect nine_pm_at(road, road.ash) == "Space on 0 of 1 night"
   })
 }
@@ -111,17 +111,17 @@ test "a report that's withdrawn, removed and replaced at once loses just its own
     with scenarios {
   play(() => {
     (road, ann) = (four_lots(), joined("ann"))
-    report(road.admin, road.ash, :full, "02-27 21:00")
-    id = report(ann, road.ash, :full, "02-27 21:10").id
+    report(road.admin, road.ash, :full, "02-28 21:00")
+    id = report(ann, road.ash, :full, "02-28 21:10").id
     replies = race(lags, 3, i => match i {
       0 => ann.post_call(Server.reports.withdraw(id))
       1 => road.admin.post_call(Server.report_log.remove([id]))
-      else => ann.post_call(Server.reports.send(road.ash, :space, at("02-27 21:20")))
+      else => ann.post_call(Server.reports.send(road.ash, :space, at("02-28 21:20")))
     })
 
     expect replies[0].status() is 200 | 404 and replies[1..].all(reply => reply.status() == 200)
     expect nine_pm_at(road, road.ash) == "Space on 0 of 1 night" and report_count(road) == 2
-    report(joined("bo"), road.ash, :space, "02-27 21:30")
+    report(joined("bo"), road.ash, :space, "02-28 21:30")
     expect nine_pm_at(road, road.ash) == "Space on 1 of 1 night"
   })
 }
@@ -130,8 +130,8 @@ test "whatever fails as a report is replaced, one of the two stands, and the cha
     with scenarios {
   play(() => {
     (road, ann) = (four_lots(), joined("ann"))
-    report(ann, road.ash, :full, "02-27 21:10")
-    reply = simulate(() => ann.post_call(Server.reports.send(road.ash, :space, at("02-27 21:20"))))
+    report(ann, road.ash, :full, "02-28 21:10")
+    reply = simulate(() => ann.post_call(Server.reports.send(road.ash, :space, at("02-28 21:20"))))
 
     standing = ann.send(Server.report_log.mine(Query {})).rows.map(row => row.sighting)
     if reply.end is :status(200) { expect standing == [:space] }
@@ -185,7 +185,7 @@ test "reports, ranks and plans outlast a restart" with scenarios, test_tabs {
     kill()
     start([])
     expect nine_pm_at(road, road.cedar) == "Space on 2 of 3 nights"
-    expect report(ann, road.dune, :full, "02-26 22:30").replaced_another
+    expect report(road.admin, road.dune, :full, "02-26 22:30").replaced_another
     report(pat, road.dune, :space, "02-26 22:50")
     tab = ann.open_tab("/?from={road.ash}&leaving=20:00&minutes=150")
     expect tab.texts(css(".signs h2")) == ["Dune", "Cedar"]
@@ -199,7 +199,7 @@ test "a stranger can't see or report anything, and a driver can't open an operat
     trip = Trip { start_id: road.ash, is_reversed: false, leaving: none, minutes_left: 60 }
     expect stranger.send(Server.trips.plan(trip)) fails e and e.kind is :signed_out
     expect stranger.send(Server.history.all_lots()) fails e and e.kind is :signed_out
-    expect report(stranger, road.ash, :full, "02-27 21:10") fails e and e.kind is :signed_out
+    expect report(stranger, road.ash, :full, "02-28 21:10") fails e and e.kind is :signed_out
 
     tab = joined("ann").open_tab("/")
     expect tab.texts(css("header nav a")) == ["Plan", "Lots", "Report"]

@@ -3,7 +3,7 @@
 import calls { Edit, Seen }
 import random { Rng }
 import time { TimeOfDay }
-import server/scenarios { TestClient, kill, start }
+import server/scenarios { TestClient, kill, move_clock, start }
 import ../share/odds { Tally }
 import ../share/verdicts { Sighting }
 import ./account { signed_in }
@@ -30,7 +30,7 @@ fn ModelLot.details(self) -> LotDetails {
   LotDetails { name: @name, zone: @region.zone, is_closed: @is_closed }
 }
 
-// `night` is a day of February, and `hour` is on the 24-hour clock.
+// `night` is a day of March, and `hour` is on the 24-hour clock.
 data Said {
   id: Text,
   author: Int,
@@ -41,10 +41,16 @@ data Said {
   outranks: Bool,
 }
 
-const nights = [25, 26, 27]
+const nights = [1, 2, 3]
 const hours = [22, 23, 0]
 
-type Model { lots: List<ModelLot> = [], posts: List<(Int, Text)> = [], said: List<Said> = [] }
+// `tonight` is the last of the nights whose hours have gone by.
+type Model {
+  lots: List<ModelLot> = [],
+  posts: List<(Int, Text)> = [],
+  said: List<Said> = [],
+  tonight: Int = 0,
+}
 
 fn Model.tally(self, lot_id: Str, hour: Int) -> Tally {
   var tally = Tally {}
@@ -82,6 +88,9 @@ fn Model.drive(
   (drives, promising)
 }
 
+// Of the people, this one is an operator, and the rest are drivers.
+const kim = 3
+
 // `people` has each one's client and id.
 type World {
   model: Model,
@@ -89,6 +98,21 @@ type World {
   operator: TestClient,
   people: List<(TestClient, Text)>,
   lots_made: Int = 0,
+}
+
+// Moves on to some time from 2 AM to 8 AM Central in that night, when its hours are past at every
+// lot.
+fn World.reach_night(edit self, night: Int) {
+  @model.tonight = night
+  move_clock(in_march(night + 1, 8, @rng.below(6 * 60)) - Clock.now())
+}
+
+// A moment by UTC. The hours and minutes may run over.
+fn in_march(day: Int, hours_on: Int, minutes_on: Int) -> Moment {
+  (time.parse("2027-03-01T00:00:00Z") else never)
+    + 24h * (day - 1)
+    + 1h * hours_on
+    + 1m * minutes_on
 }
 
 fn World.add_lot(edit self) {
@@ -137,9 +161,10 @@ fn World.post_or_take_off(edit self, person: Int, lot_id: Text) {
 
 fn World.report(edit self, author: Int, place: Int) {
   lot = @model.lots[place]
-  (night, hour, has_space) = (nights[@rng.below(3)], hours[@rng.below(3)], @rng.chance(0.65))
+  night = if author == kim { @rng.between(1, @model.tonight) } else { @model.tonight }
+  (hour, has_space) = (hours[@rng.below(3)], @rng.chance(0.65))
   when = When {
-    date: time.Date.of(2027, 2, if hour < 12 { night + 1 } else { night }) else never,
+    date: time.Date.of(2027, 3, if hour < 12 { night + 1 } else { night }) else never,
     time: TimeOfDay.of(hour, @rng.below(60), 0) else never,
   }
 
@@ -221,7 +246,7 @@ test "the charts and the plans match a plain model, whatever people have done" (
     with scenarios {
   set_time_limit(2m)
   play(() => {
-    people = [invited("ann"), invited("bo"), invited("cy")]
+    people = [invited("ann"), invited("bo"), invited("cy"), invited("kim", :operator)]
     var world = World {
       model: Model {},
       rng: random.new(seed),
@@ -229,7 +254,8 @@ test "the charts and the plans match a plain model, whatever people have done" (
       people,
     }
 
-    for _ in 0..3 {
+    for night in nights {
+      world.reach_night(night)
       for _ in 0..30 { world.take_a_step() }
       world.compare_charts()
       world.compare_plans()

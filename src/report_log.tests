@@ -13,11 +13,11 @@ with scenarios
 // Ann is outranked at Birch and outvoted at Ash, and alone at Cedar.
 fn disputed_reports(road: Road) -> TestClient {
   (ann, bo, pat) = (joined("ann"), joined("bo"), attendant(road, "pat", road.birch))
-  report(ann, road.birch, :space, "02-27 21:05")
-  report(pat, road.birch, :full, "02-27 21:30")
-  report(ann, road.ash, :space, "02-27 01:15")
-  report(bo, road.ash, :full, "02-27 01:45")
-  report(ann, road.cedar, :full, "02-25 18:00")
+  report(ann, road.birch, :space, "02-28 21:05")
+  report(pat, road.birch, :full, "02-28 21:30")
+  report(ann, road.ash, :space, "03-01 01:15")
+  report(bo, road.ash, :full, "03-01 01:45")
+  report(ann, road.cedar, :full, "02-28 10:00")
   ann
 }
 
@@ -29,10 +29,10 @@ test "a driver sees just their own reports and how each stands, and withdraws on
   play(() => {
     tab = disputed_reports(four_lots()).open_tab("/report")
     expect column_on(tab, 1) == ["Cedar", "Ash", "Birch"]
-    expect column_on(tab, 2) == ["Thu, Feb 25", "Fri, Feb 26", "Sat, Feb 27"]
-    expect column_on(tab, 3) == ["6:00 PM", "1:15 AM", "9:05 PM"]
+    expect column_on(tab, 2) == ["Sat, Feb 27", "Sun, Feb 28", "Sun, Feb 28"]
+    expect column_on(tab, 3) == ["10:00 AM", "1:15 AM", "9:05 PM"]
     expect column_on(tab, 4) == ["Full", "Had space outvoted", "Had space outranked"]
-    tab.click("Withdraw Ash, Fri, Feb 26, 1:15 AM")
+    tab.click("Withdraw Ash, Sun, Feb 28, 1:15 AM")
     expect column_on(tab, 1) == ["Cedar", "Birch"]
   })
 }
@@ -86,8 +86,8 @@ fn driver_named(admin: TestClient, name: UserName, user: Str) -> TestClient {
 test "an operator can tell a false reporter from an honest one of the same name" with test_tabs {
   play(() => {
     road = four_lots()
-    report(driver_named(road.admin, "Pat", "honest"), road.ash, :full, "02-26 21:10")
-    report(driver_named(road.admin, "Pat", "liar"), road.ash, :space, "02-27 21:10")
+    report(driver_named(road.admin, "Pat", "honest"), road.ash, :full, "02-28 20:10")
+    report(driver_named(road.admin, "Pat", "liar"), road.ash, :space, "02-28 21:10")
     tab = road.admin.open_tab("/review")
     expect column_on(tab, 6)[0].contains("liar@example.com")
     expect column_on(tab, 6)[1].contains("honest@example.com")
@@ -106,7 +106,7 @@ test "whatever people call themselves, an operator can single out each one's rep
     (road, users) = (four_lots(), ["pat", "xpat", "at"])
     for i, user in users {
       driver = driver_named(road.admin, confusing_names[choices[i]], user)
-      report(driver, road.ash, :full, "02-27 21:0{i}")
+      report(driver, road.ash, :full, "02-28 21:0{i}")
       road.admin.send(Server.attendants.post(road.birch, people.id_of(road.admin, user)))
     }
 

@@ -14,7 +14,7 @@ import ./report_log
 // A scene starts on Monday 2027-03-01, just after 09:00 UTC.
 with scenarios
 
-// Reads a time such as "02-27 21:10", in 2027.
+// Reads a time such as "02-28 21:10", in 2027.
 pub fn at(text: Str) -> When {
   (day, clock) = text.cut(' ')
   When {
@@ -39,24 +39,24 @@ test "an attendant outranks drivers at their own lot and in the same hour, and n
   play(() => {
     road = four_lots()
     (pat, ann, bo) = (attendant(road, "pat", road.birch), joined("ann"), joined("bo"))
-    report(ann, road.birch, :space, "02-27 21:00")
-    expect report(pat, road.birch, :full, "02-27 21:10").verdict == by(:attendant, :full)
-    expect report(bo, road.birch, :space, "02-27 21:59").verdict == by(:attendant, :full)
+    report(ann, road.birch, :space, "02-28 21:00")
+    expect report(pat, road.birch, :full, "02-28 21:10").verdict == by(:attendant, :full)
+    expect report(bo, road.birch, :space, "02-28 21:59").verdict == by(:attendant, :full)
 
-    expect report(bo, road.birch, :space, "02-27 22:00").verdict == by(:driver, :space)
-    expect report(bo, road.birch, :space, "02-26 21:10").verdict == by(:driver, :space)
-    expect report(pat, road.cedar, :space, "02-27 21:10").verdict == by(:driver, :space)
+    expect report(bo, road.birch, :space, "02-28 22:00").verdict == by(:driver, :space)
+    expect report(road.admin, road.birch, :space, "02-27 21:10").verdict == by(:driver, :space)
+    expect report(pat, road.cedar, :space, "02-28 21:10").verdict == by(:driver, :space)
   })
 }
 
 test "a second report in the same hour replaces the first, so nobody can outvote others alone" {
   play(() => {
     (road, ann, bo) = (four_lots(), joined("ann"), joined("bo"))
-    report(bo, road.ash, :full, "02-27 21:05")
-    expect not report(ann, road.ash, :space, "02-27 21:10").replaced_another
-    again = report(ann, road.ash, :space, "02-27 21:20")
+    report(bo, road.ash, :full, "02-28 21:05")
+    expect not report(ann, road.ash, :space, "02-28 21:10").replaced_another
+    again = report(ann, road.ash, :space, "02-28 21:20")
     expect again.replaced_another and again.verdict == by(:driver, :full)
-    expect report(bo, road.ash, :space, "02-27 21:30").verdict == by(:driver, :space)
+    expect report(bo, road.ash, :space, "02-28 21:30").verdict == by(:driver, :space)
   })
 }
 
@@ -64,26 +64,26 @@ test "a report keeps its rank when its attendant is taken off, until they withdr
   play(() => {
     (road, (pat, pat_id), ann) = (four_lots(), invited("pat"), joined("ann"))
     road.admin.send(Server.attendants.post(road.ash, pat_id))
-    pats = report(pat, road.ash, :full, "02-27 21:05")
+    pats = report(pat, road.ash, :full, "02-28 21:05")
     road.admin.send(Server.attendants.take_off(road.ash, pat_id))
-    expect report(pat, road.ash, :full, "02-27 22:05").verdict == by(:driver, :full)
-    expect report(ann, road.ash, :space, "02-27 21:10").verdict == by(:attendant, :full)
+    expect report(pat, road.ash, :full, "02-28 22:05").verdict == by(:driver, :full)
+    expect report(ann, road.ash, :space, "02-28 21:10").verdict == by(:attendant, :full)
 
     expect ann.send(Server.reports.withdraw(pats.id)) fails e and e.kind is :not_found
     pat.send(Server.reports.withdraw(pats.id))
-    expect report(ann, road.ash, :space, "02-27 21:10").verdict == by(:driver, :space)
+    expect report(ann, road.ash, :space, "02-28 21:10").verdict == by(:driver, :space)
   })
 }
 
 test "a report stands as it was made if its author is later posted, or disabled" {
   play(() => {
     (road, (pat, pat_id), ann) = (four_lots(), invited("pat"), joined("ann"))
-    report(pat, road.ash, :full, "02-27 21:05")
+    report(pat, road.ash, :full, "02-28 21:05")
     road.admin.send(Server.attendants.post(road.ash, pat_id))
-    report(pat, road.ash, :full, "02-27 22:05")
+    report(pat, road.ash, :full, "02-28 22:05")
     road.admin.send(Server.people.set_disabled(pat_id, true))
-    expect report(ann, road.ash, :space, "02-27 21:10").verdict == by(:driver, :full)
-    expect report(ann, road.ash, :space, "02-27 22:10").verdict == by(:attendant, :full)
+    expect report(ann, road.ash, :space, "02-28 21:10").verdict == by(:driver, :full)
+    expect report(ann, road.ash, :space, "02-28 22:10").verdict == by(:attendant, :full)
   })
 }
 
@@ -93,13 +93,17 @@ test "a report's time is the lot's own, and can't be in the future or over 30 da
     elm = append_lot(road.admin, "Elm", 30, "America/Chicago")
     expect nights.hour_label(ann.send(Server.reports.send(elm, :full, none)).hour) == "3 AM"
     report(ann, elm, :full, "03-01 03:00")
-    report(ann, elm, :full, "01-30 04:00")
-    expect report(ann, elm, :full, "03-01 04:00") fails e and e.message.contains("hasn't come yet")
-    expect report(ann, elm, :full, "01-30 02:00") fails e and e.message.contains("30 days old")
+    report(road.admin, elm, :full, "01-30 04:00")
+    expect report(road.admin, elm, :full, "01-30 02:00") fails e
+      and e.message.contains("30 days old")
 
-    for year in [0, 9999] {
-      far_off = When { ..at("01-01 00:00"), date: Date.of(year, 1, 1) else never }
-      expect ann.send(Server.reports.send(elm, :full, far_off)) fails e and e.kind is :invalid
+    for who in [ann, copy road.admin] {
+      expect report(who, elm, :full, "03-01 04:00") fails e
+        and e.message.contains("hasn't come yet")
+      for year in [0, 9999] {
+        far_off = When { ..at("01-01 00:00"), date: Date.of(year, 1, 1) else never }
+        expect who.send(Server.reports.send(elm, :full, far_off)) fails e and e.kind is :invalid
+      }
     }
   })
 }
@@ -113,12 +117,12 @@ test "a closed lot takes no reports, and nor does one that's been removed with a
   play(() => {
     (road, ann) = (four_lots(), joined("ann"))
     close_lot(road, road.ash, "Ash")
-    expect report(ann, road.ash, :full, "02-27 21:00") fails e
+    expect report(ann, road.ash, :full, "02-28 21:00") fails e
       and e.message == "Ash is closed, so it takes no reports."
 
-    earlier = report(ann, road.birch, :full, "02-27 21:00")
+    earlier = report(ann, road.birch, :full, "02-28 21:00")
     road.admin.send(Server.setup.remove_lot(Seen.of(NamedLot { id: road.birch, name: "Birch" })))
-    expect report(ann, road.birch, :full, "02-27 22:00") fails e
+    expect report(ann, road.birch, :full, "02-28 22:00") fails e
       and e.message == "That lot is no longer on the highway."
     expect ann.send(Server.reports.withdraw(earlier.id)) fails e and e.kind is :not_found
   })
@@ -198,23 +202,23 @@ test "pressing Earlier again keeps the date that was typed" with test_tabs {
     road = four_lots()
     tab = joined("ann").open_tab("/report?lot={road.ash}")
     tab.click("Earlier")
-    tab.type("Date", "2027-02-27")
-    tab.type("Time at the lot", "01:15")
+    tab.type("Date", "2027-02-28")
+    tab.type("Time at the lot", "10:15")
     tab.click("Earlier")
     tab.click("Lot is full")
-    expect tab.texts(css("tbody td"))[1..3] == ["Fri, Feb 26", "1:15 AM"]
+    expect tab.texts(css("tbody td"))[1..3] == ["Sat, Feb 27", "10:15 AM"]
   })
 }
 
 type FormStep = press_earlier | press_right_now | type_date | type_time | let_a_day_pass
 
-test "an earlier report is about the date and time that showed when the driver last typed" (
+test "an earlier report is about the date and time that showed when its sender last typed" (
   steps: [FormStep; 6],
 ) with test_tabs {
   set_time_limit(2m)
   play(() => {
-    (road, ann) = (four_lots(), joined("ann"))
-    tab = ann.open_tab("/report?lot={road.ash}")
+    road = four_lots()
+    tab = road.admin.open_tab("/report?lot={road.ash}")
     tab.click("Earlier")
     var meant: (Text, Text) = ("", ""), has_switched = false
     for i, step in steps {
@@ -236,7 +240,7 @@ test "an earlier report is about the date and time that showed when the driver l
 
     tab.click("Earlier")
     tab.click("Lot is full")
-    saved = ann.send(Server.report_log.mine(Query {})).rows.map(
+    saved = road.admin.send(Server.report_log.mine(Query {})).rows.map(
       row => ("{row.night.plus_days(1) else never}", "{(row.hour - 12).zero_pad(2)}:{row.minute}")
     )
 

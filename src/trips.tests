@@ -11,17 +11,18 @@ with scenarios
 
 // Leaving Ash at 8 PM, a driver reaches Birch at 8:40, Cedar at 9:30 and Dune at 10:30. At those
 // hours Birch had space on 1 night of 1, Cedar on 2 of 3, and Dune on 1 of 2. At 8 PM Cedar was
-// full, and Dune had space at 9 PM, so the wrong hour gives another answer.
+// full, and Dune had space at 9 PM, so the wrong hour gives another answer. The admin enters those
+// nights, with a driver's rank, and Ann is a driver.
 pub fn reported_road() -> (Road, TestClient) {
   (road, ann) = (four_lots(), joined("ann"))
-  report(ann, road.birch, :space, "02-25 20:10")
-  report(ann, road.cedar, :full, "02-25 20:10")
-  report(ann, road.cedar, :space, "02-25 21:10")
-  report(ann, road.cedar, :space, "02-26 21:10")
-  report(ann, road.cedar, :full, "02-27 21:10")
-  report(ann, road.dune, :space, "02-25 21:10")
-  report(ann, road.dune, :space, "02-25 22:10")
-  report(ann, road.dune, :full, "02-26 22:10")
+  report(road.admin, road.birch, :space, "02-25 20:10")
+  report(road.admin, road.cedar, :full, "02-25 20:10")
+  report(road.admin, road.cedar, :space, "02-25 21:10")
+  report(road.admin, road.cedar, :space, "02-26 21:10")
+  report(road.admin, road.cedar, :full, "02-27 21:10")
+  report(road.admin, road.dune, :space, "02-25 21:10")
+  report(road.admin, road.dune, :space, "02-25 22:10")
+  report(road.admin, road.dune, :full, "02-26 22:10")
   (road, ann)
 }
 
@@ -74,10 +75,10 @@ test "a whole shift's drive is planned to its last minute, however many lots tha
       40,
       i => append_lot(road.admin, PlaceName.of("Lot {i + 1}") else never, 15),
     )
-    report(ann, ids[29], :space, "02-26 00:10")
-    report(ann, ids[32], :space, "02-26 01:10")
-    report(ann, ids[33], :space, "02-26 01:10")
-    report(ann, ids[39], :space, "02-26 02:10")
+    report(road.admin, ids[29], :space, "02-26 00:10")
+    report(road.admin, ids[32], :space, "02-26 01:10")
+    report(road.admin, ids[33], :space, "02-26 01:10")
+    report(road.admin, ids[39], :space, "02-26 02:10")
     expect planned(ann, road.ash, "14:00", 659).names() == "Lot 30 -"
     expect planned(ann, road.ash, "14:00", 660).names() == "Lot 34 Lot 30"
 
@@ -115,8 +116,8 @@ test "an arrival goes by the clock of the lot that's reached, past midnight too"
     elm = append_lot(road.admin, "Elm", 30, "America/Chicago")
     fir = append_lot(road.admin, "Fir", 45, "America/Denver")
     gum = append_lot(road.admin, "Gum", 60, "America/Denver")
-    report(ann, fir, :space, "02-25 23:30")
-    report(ann, gum, :space, "02-26 00:30")
+    report(road.admin, fir, :space, "02-25 23:30")
+    report(road.admin, gum, :space, "02-26 00:30")
     westward = planned(ann, elm, "23:30", 200)
     expect westward.arrivals() == ["11:15 PM MST", "12:15 AM MST"]
     expect westward.names() == "Gum Fir"
@@ -143,7 +144,7 @@ test "a drive through a change of the clocks ends at the hour that they then sho
     elm = append_lot(road.admin, "Elm", 30, "America/Chicago")
     fir = append_lot(road.admin, "Fir", 120, "America/Chicago")
     _ = append_lot(road.admin, "Gum", 60, "America/Phoenix")
-    report(ann, fir, :space, "02-26 03:10")
+    report(road.admin, fir, :space, "02-26 03:10")
     move_clock((time.parse("2027-03-13T23:00:00-06:00") else never) - Clock.now())
     overnight = planned(signed_in("ann"), elm, "00:30", 600)
     expect overnight.arrivals() == ["3:30 AM CDT", "2:30 AM MST"] and overnight.names() == "Fir -"
@@ -273,7 +274,7 @@ test "a suggestion warns of what could go wrong, as soon as that's reported" wit
     expect tab.texts(css(".fallback .warning")) == ["Few nights have been reported for this hour."]
 
     tab.type("Driving minutes left", "104")
-    report(ann, road.cedar, :full, "02-27 22:10")
+    report(road.admin, road.cedar, :full, "02-27 22:10")
     report(ann, road.cedar, :full, "03-01 19:50")
     expect becomes_true(
       5s,
@@ -364,7 +365,7 @@ test "seven hours into a drive, the plan still warns that its lot is full tonigh
   play(() => {
     (road, ann) = (four_lots(), joined("ann"))
     elm = append_lot(road.admin, "Elm", 450)
-    for day in 25..28 { report(ann, elm, :space, "02-{day} 23:10") }
+    for day in 25..28 { report(road.admin, elm, :space, "02-{day} 23:10") }
     wait(4h)
     tab = ann.open_tab("/")
     tab.type("Starting lot", "Ash")
@@ -402,7 +403,7 @@ test "a plan stays about the departure that was entered, however much later it's
     for days_ago in 3..6 {
       seen = arrival - 24h * days_ago
       when = reports.When { date: time.date(seen), time: time.time_of_day(seen) }
-      _ = ann.send(Server.reports.send(elm, :space, when))
+      _ = road.admin.send(Server.reports.send(elm, :space, when))
     }
 
     tab = ann.open_tab("/")
