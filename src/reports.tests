@@ -9,6 +9,7 @@ import ./people { invited }
 import ./setup { LotDetails, NamedLot, Road, append_lot, four_lots }
 import ./attendants
 import ./highway
+import ./history
 import ./report_log
 
 // A scene starts on Monday 2027-03-01, just after 09:00 UTC.
@@ -31,6 +32,19 @@ pub fn attendant(road: Road, name: Str, lot_id: Str) -> TestClient {
   (client, id) = invited(name)
   road.admin.send(Server.attendants.post(lot_id, id))
   client
+}
+
+// Four lots on Central time, then Pat, who attends Cedar alone, and Ann, who is a driver.
+pub fn central_road() -> (Road, TestClient, TestClient) {
+  road = four_lots("America/Chicago")
+  pat = attendant(road, "pat", road.cedar)
+  (road, pat, joined("ann"))
+}
+
+// Sets the clock to a time such as "03-01 20:00", in Central Standard Time.
+pub fn set_central_clock(text: Str) {
+  moment = time.parse("2027-{text.replace(" ", "T")}:00-06:00") else panic("not a time")
+  move_clock(moment - Clock.now())
 }
 
 fn by(source: Source, sighting: Sighting) -> Verdict { Verdict { sighting, source } }
@@ -105,6 +119,31 @@ test "a report's time is the lot's own, and can't be in the future or over 30 da
         expect who.send(Server.reports.send(elm, :full, far_off)) fails e and e.kind is :invalid
       }
     }
+  })
+}
+
+test "a driver may go back exactly 24 hours, and no further" {
+  play(() => {
+    (road, _, ann) = central_road()
+    set_central_clock("03-01 20:00")
+    report(ann, road.cedar, :full, "02-28 20:00")
+    expect report(ann, road.cedar, :full, "02-28 19:59") fails e and e.message.contains("24 hours")
+    evening = ann.send(Server.history.one_lot(road.cedar)).evening
+    expect evening[7].nights == 0 and evening[8].nights == 1
+  })
+}
+
+test "an attendant may go further back at just their own lot, and an operator at any" {
+  play(() => {
+    (road, pat, _) = central_road()
+    set_central_clock("03-01 20:00")
+    expect report(pat, road.cedar, :full, "02-10 20:10").verdict == by(:attendant, :full)
+    expect report(pat, road.ash, :full, "02-10 20:10") fails e and e.message.contains("24 hours")
+    expect report(invited("kim", :operator).0, road.ash, :full, "02-10 20:10").verdict
+      == by(:driver, :full)
+
+    report(pat, road.cedar, :full, "01-30 20:01")
+    expect report(pat, road.cedar, :full, "01-30 19:59") fails e and e.message.contains("30 days")
   })
 }
 

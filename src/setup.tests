@@ -8,13 +8,13 @@ with scenarios
 // The admin, and the ids of the lots that `four_lots` lists.
 pub data Road { admin: TestClient, ash: Text, birch: Text, cedar: Text, dune: Text }
 
-// Ash, 40 minutes, Birch, 50 minutes, Cedar, 60 minutes, Dune. Their clocks all show UTC.
-pub fn four_lots() -> Road {
+// Ash, 40 minutes, Birch, 50 minutes, Cedar, 60 minutes, Dune. They're all in one zone.
+pub fn four_lots(zone: Str = "UTC") -> Road {
   admin = signed_in("admin")
-  ash = append_lot(admin, "Ash", 1)
-  birch = append_lot(admin, "Birch", 40)
-  cedar = append_lot(admin, "Cedar", 50)
-  Road { admin, ash, birch, cedar, dune: append_lot(admin, "Dune", 60) }
+  ash = append_lot(admin, "Ash", 1, zone)
+  birch = append_lot(admin, "Birch", 40, zone)
+  cedar = append_lot(admin, "Cedar", 50, zone)
+  Road { admin, ash, birch, cedar, dune: append_lot(admin, "Dune", 60, zone) }
 }
 
 pub fn append_lot(operator: TestClient, name: PlaceName, minutes: Int, zone: Str = "UTC") -> Text {

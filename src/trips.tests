@@ -3,7 +3,7 @@ import test_tabs { BrowserTab, css }
 import server/scenarios { TestClient, becomes_true, move_clock, wait }
 import ./account { joined, signed_in }
 import ./main { play }
-import ./reports { attendant, close_lot, report }
+import ./reports { attendant, central_road, close_lot, report, set_central_clock }
 import ./setup { Road, append_lot, four_lots }
 import ./state { PlaceName }
 
@@ -262,6 +262,23 @@ test "a driver is told why nothing is suggested" with test_tabs {
     tab.type("Driving minutes left", "100")
     expect tab.has_text(css(".caution"), "No lot that you can reach is known to have space")
     expect open_plan(ann, "gone", "20:00", 200).has_text(css(".empty"), "Choose your starting lot")
+  })
+}
+
+test "a newcomer can't get a lot suggested by making up its past" with test_tabs {
+  play(() => {
+    (road, pat, ann) = central_road()
+    set_central_clock("03-01 18:00")
+    for day in 10..=19 { report(pat, road.cedar, :full, "02-{day} 20:10") }
+    for day in [1, 2, 3, 4, 5, 6, 7, 8, 9, 20, 21] {
+      expect report(ann, road.cedar, :space, "02-{day.zero_pad(2)} 20:10") fails e
+        and e.message.contains("24 hours")
+    }
+
+    tab = open_plan(ann, road.ash, "19:00", 200)
+    expect tab.is_visible("No promising lot within 3 h 20 min")
+    expect tab.texts(css(".road a"))[1] == "Cedar"
+    expect tab.texts(css(".chances small"))[1] == "Space on 0 of 10 nights"
   })
 }
 
