@@ -161,7 +161,7 @@ fn World.post_or_take_off(edit self, person: Int, lot_id: Text) {
 
 fn World.report(edit self, author: Int, place: Int) {
   lot = @model.lots[place]
-  night = if author == kim { @rng.between(1, @model.tonight) } else { @model.tonight }
+  night = if @rng.chance(0.5) { @rng.between(1, @model.tonight) } else { @model.tonight }
   (hour, has_space) = (hours[@rng.below(3)], @rng.chance(0.65))
   when = When {
     date: time.Date.of(2027, 3, if hour < 12 { night + 1 } else { night }) else never,
@@ -170,9 +170,12 @@ fn World.report(edit self, author: Int, place: Int) {
 
   sighting = if has_space { Sighting.space } else { :full }
   reply = @people[author].0.post_call(Server.reports.send(lot.id, sighting, when))
-  expect reply.status() == if lot.is_closed { 400 } else { 200 }
-  if lot.is_closed { return }
   outranks = @model.posts.has((author, lot.id))
+  seen_at = in_march(when.date.day, hour + lot.region.hours_behind, when.time.minute)
+  is_too_old = Clock.now() - seen_at > 24h and not outranks and author != kim
+  is_refused = lot.is_closed or is_too_old
+  expect reply.status() == if is_refused { 400 } else { 200 }
+  if is_refused { return }
   @model.said.retain(
     it => (it.author, it.lot_id, it.night, it.hour) != (author, lot.id, night, hour)
   )
@@ -256,7 +259,7 @@ test "the charts and the plans match a plain model, whatever people have done" (
 
     for night in nights {
       world.reach_night(night)
-      for _ in 0..30 { world.take_a_step() }
+      for _ in 0..36 { world.take_a_step() }
       world.compare_charts()
       world.compare_plans()
     }

@@ -7,6 +7,7 @@ import ../share/nights { Hour }
 import ../share/verdicts { Sighting, Verdict }
 import ./access
 import ./ledger
+import ./roles { Role }
 import ./state { Lot, Report, State }
 import ./zones
 
@@ -27,14 +28,19 @@ export mutation send(
   sighting: Sighting,
   when: When?,
 ) -> Receipt {
-  // What's saved is what was sent, in the sender's name, and about the last 30 days.
+  // The lot's attendants and the operators may go back 30 days, and anyone else 24 hours.
+  spec is_trusted =
+    (old db).posts.row((user.id, lot_id)) is not none or user.role >= Role.operator.rank()
+  spec earliest = (old tx).now - if is_trusted { 24h * 30 } else { 24h }
+
+  // What's saved is what was sent, in the sender's name, and no older than that.
   claim if succeeds {
     db.reports.row(result.id) is some(stored)
       and stored.owner == user.id
       and state.inside(stored) is some(saved)
       and saved.lot_id == lot_id
       and saved.sighting == sighting
-      and tx.now - 24h * 30 <= saved.seen_at <= tx.now
+      and earliest <= saved.seen_at <= tx.now
       and is_about(saved, when, tx.now)
   }
 
@@ -49,12 +55,12 @@ export mutation send(
     }
   }
 
-  // An open lot refuses no report about this moment, or about one in those days.
+  // An open lot refuses no report about this moment, or about one within their limit.
   claim if (old db).lots.row(lot_id) is some(open) and not open.is_closed {
     match when {
       none => succeeds
       some(earlier) => if moment_of(earlier, open.zone) returns moment
-          and tx.now - 24h * 30 <= moment <= tx.now {
+          and earliest <= moment <= tx.now {
         succeeds
       }
     }

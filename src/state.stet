@@ -172,6 +172,16 @@ pub State is saved_state.Stored {
     kept_past = tx.keeps_rule("nobody reports on a time that hasn't come", are_past)
     proved require kept_past
 
+    are_recent = all_new_reports(before, after, (author_id, report) => {
+      report.seen_at >= tx.now - 24h or posts.has((author_id, report.lot_id))
+    })
+
+    kept_history = tx.keeps_rule(
+      "only a lot's attendants and the operators report over 24 hours back",
+      is_operator or are_recent,
+    )
+    proved require kept_history
+
     by_lots_clock = all_new_reports(before, after, (_, report) => {
       lot = lots.get(report.lot_id) else return false
       not lot.is_closed and report.slot == zones.slot_at(lot.zone, report.seen_at)

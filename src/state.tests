@@ -101,6 +101,21 @@ test "a report is about the past, by the lot's clock" {
     == "a report is made at an open lot, by that lot's clock"
 }
 
+// The rule that's broken if someone reports on Ash as it was that long ago.
+fn broken_by_old_report(user_id: Str, role: Role, source: Source, age: Duration) -> Text? {
+  seen_at = now - age
+  report = Report { ..anns_report, seen_at, slot: zones.slot_at("UTC", seen_at), source }
+  broken_by(user_id, role, db => ledger.record(edit db, "2", user_id, report))
+}
+
+test "only a lot's attendants and the operators report over 24 hours back" {
+  expect broken_by_old_report("bo", :driver, :driver, 24h) is none
+  expect broken_by_old_report("bo", :driver, :driver, 24h + 1ms)
+    == "only a lot's attendants and the operators report over 24 hours back"
+  expect broken_by_old_report("pat", :driver, :attendant, 24h * 30) is none
+  expect broken_by_old_report("bo", :operator, :driver, 24h * 30) is none
+}
+
 test "a report's lot exists, and is open" {
   rule = "a report is made at an open lot, by that lot's clock"
   expect broken_by_report("bo", "bo", Report { ..anns_report, lot_id: "elm" }) == rule
