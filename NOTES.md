@@ -3,7 +3,6 @@
 ## Open questions
 The brief is silent on these. Each says what the app does until the owner decides otherwise.
 
-- **Should one driver be able to write a month of a lot's history?** They can, so decide this before a release. Anyone can join, and report on every hour of the last 30 days. If an attendant saw a lot full at 8 PM on ten nights, and a newcomer says that it had space on eleven others, it's suggested. More accounts, such as ann+2@, outvote other drivers too, and disabling them leaves their reports standing. The alternatives are a shorter limit for drivers, joining by invitation, or counting only attended nights where there are some.
 - **Should an attendant have their rank for nights before they were posted?** They do, for the last 30 days, which suits copying in a paper log. It also lets them overrule drivers about nights that they never saw.
 - **Should an earlier "space" hide a later "full" in the same hour?** It can. An attendant's 7:05 outranks a driver's 7:55, and replaces their own 7:50 if it's sent after it. Drivers then get no warning. The alternative is to warn by the minute of the latest report.
 - **Should a lot that's full tonight still be suggested?** It is, if its nights say so, with a warning if the last word on it, from the past three hours or so, is that it's full. After that the warning goes, though the lot is probably still full. The brief goes by the nights, and otherwise one false report would hide a lot from everyone.
@@ -24,6 +23,7 @@ Who may do what:
 Reports:
 - Nobody reports in someone else's name, or alters someone else's report.
 - Nobody reports on a time that hasn't come yet.
+- Nobody but a lot's attendants and the operators can report on it more than 24 hours back.
 - Nobody has more than one say about a lot in one hour of one night.
 - An attendant's report outranks any number of drivers' for the same lot and hour.
 - Each night counts once per hour, however many people reported.
@@ -42,7 +42,8 @@ Suggestions:
 - A departure time means the one from six hours before it's entered up to 18 hours after. The plan then stays about that departure, however long the drive, and says so once it has passed. When the clocks go back, a time that comes twice means the nearer one, and when they go forward, a skipped 2:30 means 3:30.
 - Choosing a starting lot sets the departure to now, unless the driver typed a time.
 - The Report screen starts at an attendant's lot only if they're posted at just one.
-- A report can be up to 30 days old. A second one by the same person, for the same lot and hour, replaces their first.
+- A lot's attendants and the operators may report on it up to 30 days back, and anyone else up to 24 hours, inclusive. An older report is refused with a message that gives the limit, which the Report screen also gives under Earlier. A report that's saved stands, however old it was.
+- A second report by the same person, for the same lot and hour, replaces their first.
 - A report keeps the rank that it was made with, even if its author is later posted or taken off. It also stands if their account is disabled.
 - People choose their own names, so operators see each one's address too. Under Review, a whole address finds just that person's reports.
 - A closed lot keeps its history, and takes no reports.

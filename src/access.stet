@@ -3,7 +3,9 @@
 import calls
 import server/backend { Staff, User }
 import server/private_rows
+import ../share/lookback { Lookback }
 import ../share/verdicts { Source }
+import ./roles { Role }
 import ./state { Lot, Report, State }
 
 pub fn lot(db: State, id: Str) -> Lot {
@@ -13,6 +15,10 @@ pub fn lot(db: State, id: Str) -> Lot {
 // The rank that someone's report has at a lot.
 pub fn source_at(db: State, user_id: Str, lot_id: Str) -> Source {
   if db.posts.has((user_id, lot_id)) { :attendant } else { :driver }
+}
+
+pub fn lookback_at(db: State, user: User, lot_id: Str) -> Lookback {
+  lookback.allowed(db.posts.has((user.id, lot_id)), user.role >= Role.operator.rank())
 }
 
 // ## Reports

@@ -3,6 +3,7 @@ import calls
 import time { Date, TimeOfDay }
 import zone { LocalTime }
 import server/backend { Tx, User }
+import ../share/lookback { Lookback }
 import ../share/nights { Hour }
 import ../share/verdicts { Sighting, Verdict }
 import ./access
@@ -10,8 +11,6 @@ import ./ledger
 import ./roles { Role }
 import ./state { Lot, Report, State }
 import ./zones
-
-const oldest_report_days = 30
 
 // A date and a time, as the clock read at the lot.
 pub data When { date: Date, time: TimeOfDay }
@@ -68,7 +67,7 @@ export mutation send(
 
   lot = open_lot(db, lot_id)
   seen_at = if when is some(earlier) { moment_of(earlier, lot.zone) } else { tx.now }
-  check_recent(seen_at, tx.now)
+  check_recent(seen_at, tx.now, access.lookback_at(db, user, lot_id))
 
   report = new_report(db, user.id, lot_id, sighting, seen_at)
   replaced_another = erase_earlier_say(edit db, user, report)
@@ -187,14 +186,14 @@ fn moment_of(when: When, zone_name: Str) -> Moment {
   }
 }
 
-fn check_recent(seen_at: Moment, now: Moment) {
-  claim succeeds == (now - 24h * 30 <= seen_at <= now)
+fn check_recent(seen_at: Moment, now: Moment, limit: Lookback) {
+  claim succeeds == (now - limit.span <= seen_at <= now)
 
   if seen_at > now {
     fail calls.invalid("That time hasn't come yet at this lot. Check the date.")
   }
 
-  if seen_at < now - 24h * oldest_report_days {
-    fail calls.invalid("A report can be at most {oldest_report_days} days old.")
+  if seen_at < now - limit.span {
+    fail calls.invalid("Your report on this lot can be at most {limit.label} old.")
   }
 }

@@ -1,7 +1,7 @@
 import calls { Seen }
 import test_tabs { css }
 import extra/data_table { Query }
-import server/scenarios { TestClient, move_clock, wait }
+import server/scenarios { TestClient, kill, move_clock, start, wait }
 import ../share/verdicts { Source }
 import ./account { joined }
 import ./main { play }
@@ -147,6 +147,21 @@ test "an attendant may go further back at just their own lot, and an operator at
   })
 }
 
+test "a driver's report stands as it grows old, and they can still withdraw it" {
+  play(() => {
+    (road, _, ann) = central_road()
+    id = report(ann, road.cedar, :full, "02-28 20:10").id
+    set_central_clock("03-04 20:00")
+    kill()
+    start([])
+    expect report(ann, road.cedar, :space, "02-28 20:20") fails e and e.message.contains("24 hours")
+    expect ann.send(Server.history.one_lot(road.cedar)).evening[8].summary()
+      == "Space on 0 of 1 night"
+    ann.send(Server.reports.withdraw(id))
+    expect ann.send(Server.history.one_lot(road.cedar)).evening[8].nights == 0
+  })
+}
+
 test "a time that the clocks skipped is refused, and one that they repeated is the first" {
   expect moment_of(at("03-14 02:30"), "America/Chicago") fails e and e.message.contains("skipped")
   expect moment_of(at("11-07 01:30"), "America/Chicago") == time.parse("2027-11-07T06:30:00Z")
@@ -222,6 +237,27 @@ test "a driver reports an earlier time, and is told what's wrong with one" with 
     tab.click("Has space")
     expect tab.is_visible("Thanks. Ash had space in the 10 PM hour.")
     expect tab.count(css(".alert")) == 0
+  })
+}
+
+test "under Earlier, each person is told how far back they may go at that lot" with test_tabs {
+  play(() => {
+    (road, pat, ann) = central_road()
+    for (who, lot_id, limit) in [
+      (ann, road.cedar, "24 hours"),
+      (pat, road.cedar, "30 days"),
+      (pat, road.ash, "24 hours"),
+      (road.admin, road.ash, "30 days"),
+    ] {
+      tab = who.open_tab("/report?lot={lot_id}")
+      expect tab.count(css(".lookback")) == 0
+      tab.click("Earlier")
+      expect tab.texts(css(".lookback")) == ["You can go back up to {limit} at this lot."]
+      tab.type("Date", "2027-01-01")
+      tab.type("Time at the lot", "20:00")
+      tab.click("Has space")
+      expect tab.texts(css(".alert")) == ["Your report on this lot can be at most {limit} old."]
+    }
   })
 }
 

@@ -15,8 +15,10 @@ test "an operator loads the sample, whose lots fill as the evening goes on" with
     tab = admin.open_tab("/setup")
     tab.click("Load a sample highway")
     expect tab.count(css(".lot")) == 9 and not tab.is_visible("Load a sample highway")
-    evening = copy admin.send(Server.history.all_lots())[0].evening
+    first = copy admin.send(Server.history.all_lots())[0]
+    evening = first.evening
     expect evening[4].is_promising() and evening[11].outlook() is :poor
+    expect admin.send(Server.history.last_nights(first.lot.id)).size == 14
   })
 }
 

@@ -2,7 +2,9 @@
 import calls
 import locale
 import time { Date, TimeOfDay }
+import ../../share/lookback
 import ../../share/verdicts { Sighting }
+import ../../src/account
 import ../../src/attendants
 import ../../src/highway { ListedLot }
 import ../../src/reports { When }
@@ -13,6 +15,7 @@ import ./report_tables { MyReports }
 view ReportScreen(edit lot: Text = "") at "/report" in Shell {
   live lots = await Server.highway.lots()
   live my_posts = await Server.attendants.my_lots()
+  live is_operator = await Server.account.is_operator()
   live open_lots = @lots.filter(it => not it.is_closed)
 
   // The attendant of one lot starts there. Others have to choose, so that no lot is picked by luck.
@@ -33,7 +36,12 @@ view ReportScreen(edit lot: Text = "") at "/report" in Shell {
         </select>
       </label>
       if @chosen is some(chosen) {
-        <ReportForm key={chosen.id} lot={chosen} is_attendant={@my_posts.has(chosen.id)}/>
+        <ReportForm
+          key={chosen.id}
+          lot={chosen}
+          is_attendant={@my_posts.has(chosen.id)}
+          is_operator={@is_operator}
+        />
       } else {
         <ReportButtons is_disabled={true} on.choose={}/>
       }
@@ -46,7 +54,7 @@ view ReportScreen(edit lot: Text = "") at "/report" in Shell {
 }
 
 // This isn't a <form>, where Enter in a field would press "Has space" for someone who meant "full".
-view ReportForm(lot: ListedLot, is_attendant: Bool) {
+view ReportForm(lot: ListedLot, is_attendant: Bool, is_operator: Bool) {
   var is_earlier = false
   var date: Date? = none
   var clock: TimeOfDay? = none
@@ -86,6 +94,9 @@ view ReportForm(lot: ListedLot, is_attendant: Bool) {
       <Field label="Date" type="date" value={edit @date}/>
       <Field label="Time at the lot" type="time" value={edit @clock}/>
     </div>
+    <p class="muted lookback">
+      "You can go back up to {lookback.allowed(is_attendant, is_operator).label} at this lot."
+    </p>
   }
   <ReportButtons on.choose={await send(value)}/>
   if @problem is some(problem) { <p class="alert danger" role="alert">{problem}</p> }
