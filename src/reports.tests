@@ -74,6 +74,22 @@ test "a second report in the same hour replaces the first, so nobody can outvote
   })
 }
 
+test "a report doesn't replace one that its sender saw in a later minute, until that's withdrawn" {
+  play(() => {
+    (road, pat, ann) = central_road()
+    set_central_clock("03-01 19:56")
+    report(pat, road.cedar, :full, "03-01 19:50")
+    expect report(pat, road.cedar, :space, "03-01 19:05") fails e
+      and e.message == "You have a later report for that hour, at 7:50 PM. Withdraw it first."
+    expect ann.send(Server.history.one_lot(road.cedar)).latest?.verdict == by(:attendant, :full)
+
+    again = report(pat, road.cedar, :space, "03-01 19:50")
+    expect again.replaced_another and again.verdict == by(:attendant, :space)
+    pat.send(Server.reports.withdraw(again.id))
+    expect report(pat, road.cedar, :space, "03-01 19:05").verdict == by(:attendant, :space)
+  })
+}
+
 test "a report keeps its rank when its attendant is taken off, until they withdraw it" {
   play(() => {
     (road, (pat, pat_id), ann) = (four_lots(), invited("pat"), joined("ann"))
