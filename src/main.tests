@@ -73,6 +73,20 @@ test "a driver who reports from three devices at once has one say" (lags: Lags) 
   })
 }
 
+test "of a driver's sightings that race, the one from the latest minute stands" (lags: Lags)
+    with scenarios {
+  play(() => {
+    (road, ann) = (four_lots(), joined("ann"))
+    replies = race(lags, 3, i => {
+      sighting = if i == 2 { Sighting.full } else { :space }
+      ann.post_call(Server.reports.send(road.ash, sighting, at("02-28 21:1{i}")))
+    })
+
+    expect replies[..2].all(reply => reply.status() is 200 | 400) and replies[2].status() == 200
+    expect nine_pm_at(road, road.ash) == "Space on 0 of 1 night" and report_count(road) == 1
+  })
+}
+
 test "of two operators who add a lot in one place at once, just one does" (lags: Lags)
     with scenarios {
   play(() => {

@@ -37,6 +37,7 @@ data Said {
   lot_id: Text,
   night: Int,
   hour: Int,
+  seen_at: Moment,
   has_space: Bool,
   outranks: Bool,
 }
@@ -173,18 +174,20 @@ fn World.report(edit self, author: Int, place: Int) {
   outranks = @model.posts.has((author, lot.id))
   seen_at = in_march(when.date.day, hour + lot.region.hours_behind, when.time.minute)
   is_too_old = Clock.now() - seen_at > 24h and not outranks and author != kim
-  is_refused = lot.is_closed or is_too_old
+  own = @model.said.find_where(
+    it => (it.author, it.lot_id, it.night, it.hour) == (author, lot.id, night, hour)
+  )
+  is_refused = lot.is_closed or is_too_old or (own is some(i) and @model.said[i].seen_at > seen_at)
   expect reply.status() == if is_refused { 400 } else { 200 }
   if is_refused { return }
-  @model.said.retain(
-    it => (it.author, it.lot_id, it.night, it.hour) != (author, lot.id, night, hour)
-  )
+  if own is some(i) { _ = @model.said.remove(i) }
   @model.said.push(Said {
     id: reply.text_at("id"),
     author,
     lot_id: lot.id,
     night,
     hour,
+    seen_at,
     has_space,
     outranks,
   })

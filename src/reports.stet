@@ -54,13 +54,14 @@ export mutation send(
     }
   }
 
-  // An open lot refuses no report about this moment, or about one within their limit.
+  // An open lot takes a report about this moment, or about one within their limit, just when they
+  // have none for that hour from a later minute.
   claim if (old db).lots.row(lot_id) is some(open) and not open.is_closed {
     match when {
-      none => succeeds
+      none => fails == has_later_say(old db, user.id, lot_id, open.zone, tx.now)
       some(earlier) => if moment_of(earlier, open.zone) returns moment
           and earliest <= moment <= tx.now {
-        succeeds
+        fails == has_later_say(old db, user.id, lot_id, open.zone, moment)
       }
     }
   }
@@ -106,6 +107,22 @@ spec fn keeps_or_replaces(
     identical(db.reports.row(id), before.reports.row(id))
   } else {
     db.reports.row(id) is none
+  }
+}
+
+spec fn has_later_say(
+  db: State,
+  author_id: Text,
+  lot_id: Text,
+  zone_name: Text,
+  seen_at: Moment,
+) -> Bool {
+  any id: Text {
+    db.reports.row(id)?.owner == author_id
+      and db.report(id) is some(said)
+      and said.lot_id == lot_id
+      and said.slot == zones.slot_at(zone_name, seen_at)
+      and said.seen_at.micros().floor_div(60_000_000) > seen_at.micros().floor_div(60_000_000)
   }
 }
 

@@ -182,6 +182,15 @@ pub State is saved_state.Stored {
     )
     proved require kept_history
 
+    are_no_older = all_new_reports(before, after, (author_id, report) => {
+      (_, replaced) = before.reports.find(it => it.say, report.say_key(author_id)) else return true
+      opened(replaced).seen_at.round_down(1m) <= report.seen_at
+    })
+
+    kept_newest =
+      tx.keeps_rule("no report is replaced by one that was seen in an earlier minute", are_no_older)
+    proved require kept_newest
+
     by_lots_clock = all_new_reports(before, after, (_, report) => {
       lot = lots.get(report.lot_id) else return false
       not lot.is_closed and report.slot == zones.slot_at(lot.zone, report.seen_at)

@@ -116,6 +116,20 @@ test "only a lot's attendants and the operators report over 24 hours back" {
   expect broken_by_old_report("bo", :operator, :driver, 24h * 30) is none
 }
 
+// Ann's report was seen 40 seconds into its minute.
+fn broken_by_replacing(seen_at: Moment) -> Text? {
+  broken_by("ann", :driver, db => {
+    ledger.erase(edit db, "1", anns_report)
+    ledger.record(edit db, each("1", "2"), "ann", Report { ..anns_report, seen_at })
+  })
+}
+
+test "no report is replaced by one that was seen in an earlier minute" {
+  expect broken_by_replacing(now - 40s) is none
+  expect broken_by_replacing(now - 40s - 1ms)
+    == "no report is replaced by one that was seen in an earlier minute"
+}
+
 test "a report's lot exists, and is open" {
   rule = "a report is made at an open lot, by that lot's clock"
   expect broken_by_report("bo", "bo", Report { ..anns_report, lot_id: "elm" }) == rule
