@@ -4,7 +4,7 @@
 The brief is silent on these. Each says what the app does until the owner decides otherwise.
 
 - **Should an attendant have their rank for nights before they were posted?** They do, for the last 30 days, which suits copying in a paper log. It also lets them overrule drivers about nights that they never saw.
-- **Should an earlier "space" hide a later "full" in the same hour?** It can. An attendant's 7:05 outranks a driver's 7:55, and replaces their own 7:50 if it's sent after it. Drivers then get no warning. The alternative is to warn by the minute of the latest report.
+- **Should an earlier "space" hide a later "full" in the same hour?** It can. An attendant's 7:05 outranks a driver's 7:55. Drivers then get no warning. The alternative is to warn by the minute of the latest report.
 - **Should a lot that's full tonight still be suggested?** It is, if its nights say so, with a warning if the last word on it, from the past three hours or so, is that it's full. After that the warning goes, though the lot is probably still full. The brief goes by the nights, and otherwise one false report would hide a lot from everyone.
 - **Should old nights stop counting?** They never do, since the brief says "the nights reported". Tonight counts too, for the hours that have been reported. A lot that doubles in size will look worse than it is for a while.
 - **Is one night enough?** Yes: one of one is most of them. A suggestion that rests on fewer than three nights says so.
@@ -25,6 +25,7 @@ Reports:
 - Nobody reports on a time that hasn't come yet.
 - Nobody but a lot's attendants and the operators can report on it more than 24 hours back.
 - Nobody has more than one say about a lot in one hour of one night.
+- Nobody's report is replaced by one that they saw in an earlier minute.
 - An attendant's report outranks any number of drivers' for the same lot and hour.
 - Each night counts once per hour, however many people reported.
 - What's drawn and suggested comes from just the reports that stand: one that's withdrawn or removed stops counting.
@@ -43,7 +44,7 @@ Suggestions:
 - Choosing a starting lot sets the departure to now, unless the driver typed a time.
 - The Report screen starts at an attendant's lot only if they're posted at just one.
 - A lot's attendants and the operators may report on it up to 30 days back, and anyone else up to 24 hours, inclusive. An older report is refused with a message that gives the limit, which the Report screen also gives under Earlier. A report that's saved stands, however old it was.
-- A second report by the same person, for the same lot and hour, replaces their first.
+- A second report by the same person, for the same lot and hour, replaces their first if it was seen in the same minute or later. Otherwise it's refused, with a message that gives the first one's time and says to withdraw it. When the clocks go back, that goes by which was really seen later, and a typed time that came twice means the first.
 - A report keeps the rank that it was made with, even if its author is later posted or taken off. It also stands if their account is disabled.
 - People choose their own names, so operators see each one's address too. Under Review, a whole address finds just that person's reports.
 - A closed lot keeps its history, and takes no reports.

@@ -4,7 +4,7 @@ import time { Date, TimeOfDay }
 import zone { LocalTime }
 import server/backend { Tx, User }
 import ../share/lookback { Lookback }
-import ../share/nights { Hour }
+import ../share/nights { Hour, Slot }
 import ../share/verdicts { Sighting, Verdict }
 import ./access
 import ./ledger
@@ -58,10 +58,11 @@ export mutation send(
   // have none for that hour from a later minute.
   claim if (old db).lots.row(lot_id) is some(open) and not open.is_closed {
     match when {
-      none => fails == has_later_say(old db, user.id, lot_id, open.zone, tx.now)
+      none =>
+        fails == has_later_say(old db, user.id, lot_id, zones.slot_at(open.zone, tx.now), tx.now)
       some(earlier) => if moment_of(earlier, open.zone) returns moment
           and earliest <= moment <= tx.now {
-        fails == has_later_say(old db, user.id, lot_id, open.zone, moment)
+        fails == has_later_say(old db, user.id, lot_id, zones.slot_at(open.zone, moment), moment)
       }
     }
   }
@@ -78,13 +79,23 @@ export mutation send(
   Receipt { id, lot_name: lot.name, hour: report.slot.hour, replaced_another, verdict }
 }
 
-// Returns whether the user had a say on that lot and hour.
+// Returns whether the user had a say on that lot and hour. Fails if that's from a later minute.
 fn erase_earlier_say(edit db: State, user: User, report: Report) -> Bool {
-  claim succeeds
-  claim every id: Text { keeps_or_replaces(db, old db, id, user.id, report) }
+  claim fails == has_later_say(old db, user.id, report.lot_id, report.slot, report.seen_at)
+  claim if succeeds {
+    every id: Text { keeps_or_replaces(db, old db, id, user.id, report) }
+  }
 
   (id, _) = db.reports.find(it => it.say, report.say_key(user.id)) else return false
-  ledger.erase(edit db, id, access.own_report(db, user, id))
+  said = access.own_report(db, user, id)
+
+  // A time that's typed has no seconds. The minutes on the clock won't do, since it may go back.
+  if said.seen_at.round_down(1m) > report.seen_at {
+    clock = nights.clock_label(said.slot.hour, said.minute)
+    fail calls.invalid("You have a later report for that hour, at {clock}. Withdraw it first.")
+  }
+
+  ledger.erase(edit db, id, said)
   true
 }
 
@@ -114,14 +125,14 @@ spec fn has_later_say(
   db: State,
   author_id: Text,
   lot_id: Text,
-  zone_name: Text,
+  slot: Slot,
   seen_at: Moment,
 ) -> Bool {
   any id: Text {
     db.reports.row(id)?.owner == author_id
       and db.report(id) is some(said)
       and said.lot_id == lot_id
-      and said.slot == zones.slot_at(zone_name, seen_at)
+      and said.slot == slot
       and said.seen_at.micros().floor_div(60_000_000) > seen_at.micros().floor_div(60_000_000)
   }
 }

@@ -3,7 +3,7 @@ import test_tabs { css }
 import extra/data_table { Query }
 import server/scenarios { TestClient, kill, move_clock, start, wait }
 import ../share/verdicts { Source }
-import ./account { joined }
+import ./account { joined, signed_in }
 import ./main { play }
 import ./people { invited }
 import ./setup { LotDetails, NamedLot, Road, append_lot, four_lots }
@@ -87,6 +87,29 @@ test "a report doesn't replace one that its sender saw in a later minute, until 
     expect again.replaced_another and again.verdict == by(:attendant, :space)
     pat.send(Server.reports.withdraw(again.id))
     expect report(pat, road.cedar, :space, "03-01 19:05").verdict == by(:attendant, :space)
+  })
+}
+
+test "a time that's typed replaces a report from later in the same minute" {
+  play(() => {
+    (road, _, ann) = central_road()
+    set_central_clock("03-01 19:50")
+    wait(40s)
+    _ = ann.send(Server.reports.send(road.cedar, :full, none))
+    expect report(ann, road.cedar, :space, "03-01 19:49") fails e and e.message.contains("7:50 PM")
+    expect report(ann, road.cedar, :space, "03-01 19:50").replaced_another
+  })
+}
+
+// On 7 November, Chicago's clocks show 1:00 to 1:59 twice, and the second time is standard time.
+test "when the clocks go back, the later report is the one that was really seen later" {
+  play(() => {
+    (road, _, _) = central_road()
+    set_central_clock("11-07 01:10")
+    ann = signed_in("ann")
+    report(ann, road.cedar, :space, "11-07 01:50")
+    expect ann.send(Server.reports.send(road.cedar, :full, none)).replaced_another
+    expect report(ann, road.cedar, :space, "11-07 01:50") fails e and e.message.contains("1:10 AM")
   })
 }
 

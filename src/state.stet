@@ -182,9 +182,11 @@ pub State is saved_state.Stored {
     )
     proved require kept_history
 
-    are_no_older = all_new_reports(before, after, (author_id, report) => {
-      (_, replaced) = before.reports.find(it => it.say, report.say_key(author_id)) else return true
-      opened(replaced).seen_at.round_down(1m) <= report.seen_at
+    are_no_older = reports.all_old_rows(before.reports, stored => {
+      replaced = opened(stored)
+      (id, standing) = reports.find(it => it.say, replaced.say_key(stored.owner)) else return true
+      if before.reports.get(id) == standing { return true }  // It was there already.
+      replaced.seen_at.round_down(1m) <= opened(standing).seen_at
     })
 
     kept_newest =
