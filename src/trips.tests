@@ -377,6 +377,58 @@ test "a lot that's still full in the morning isn't called full for the night to 
   })
 }
 
+// Cedar had space at 12:10 AM on four nights, and Pat has seen it full at 7:10 PM tonight.
+fn full_since_seven() -> (Road, TestClient) {
+  (road, pat, ann) = central_road()
+  set_central_clock("03-01 20:30")
+  for day in 24..28 { report(pat, road.cedar, :space, "02-{day} 00:10") }
+  report(pat, road.cedar, :full, "03-01 19:10")
+  (road, ann)
+}
+
+// The latest word on Cedar as its own screen shows it, which the list of lots has to agree with.
+fn word_on_cedar(road: Road, who: TestClient) -> List<Text> {
+  tab = who.open_tab("/lots/{road.cedar}")
+  shown = tab.texts(css(".latest"))
+  tab.click("Lots")
+  expect tab.texts(css(".lot .latest")) == shown
+  tab.close()
+  shown
+}
+
+test "a lot that was last reported full stays so until 6 AM" with test_tabs {
+  play(() => {
+    (road, ann) = full_since_seven()
+    set_central_clock("03-01 23:05")
+    tab = open_plan(ann, road.ash, "23:05", 200)
+    expect tab.texts(css(".target h2")) == ["Cedar"]
+    expect tab.texts(css(".target .warning")) == ["It was reported full tonight, in the 7 PM hour."]
+    expect tab.texts(css(".road .latest")) == ["7 PM: Full, says an attendant"]
+
+    set_central_clock("03-02 05:59")
+    expect word_on_cedar(road, ann) == ["7 PM: Full, says an attendant"]
+    set_central_clock("03-02 06:00")
+    expect word_on_cedar(road, ann) == []
+  })
+}
+
+test "space that's reported later ends that, even once it has lapsed, unless it's withdrawn"
+    with test_tabs {
+  play(() => {
+    (road, ann) = full_since_seven()
+    id = report(ann, road.cedar, :space, "03-01 20:20").id
+    set_central_clock("03-01 23:05")
+    tab = open_plan(ann, road.ash, "23:05", 200)
+    expect tab.texts(css(".target h2")) == ["Cedar"]
+    expect tab.count(css(".target .warning, .road .latest")) == 0
+
+    set_central_clock("03-02 00:30")
+    expect word_on_cedar(road, ann) == []
+    ann.send(Server.reports.withdraw(id))
+    expect word_on_cedar(road, ann) == ["7 PM: Full, says an attendant"]
+  })
+}
+
 // Elm is ten hours from Ash.
 test "seven hours into a drive, the plan still warns that its lot is full tonight" with test_tabs {
   play(() => {
