@@ -1,5 +1,6 @@
 // How each lot fills through the evening. All of it comes from the anonymous votes.
 import time { Date }
+import tzdata
 import server/backend { Now, User }
 import ../share/nights { Hour, Slot }
 import ../share/odds { Tally }
@@ -23,6 +24,7 @@ const nights_shown = 14
 
 export query all_lots(_user: User, db: State, now: Now) -> List<LotFill> {
   claim succeeds and every fill in result { is_true_chart(db, fill) }
+  claim succeeds and every fill in result { has_latest_word(db, fill, now) }
 
   highway.lots_in_order(db).map(((id, lot)) => fill_of(db, id, lot, now))
 }
@@ -30,6 +32,7 @@ export query all_lots(_user: User, db: State, now: Now) -> List<LotFill> {
 export query one_lot(_user: User, db: State, now: Now, id: Text) -> LotFill {
   claim succeeds == (db.lots.row(id) is not none)
   claim if succeeds { result.lot.id == id and is_true_chart(db, result) }
+  claim if succeeds { has_latest_word(db, result, now) }
 
   fill_of(db, id, access.lot(db, id), now)
 }
@@ -104,6 +107,8 @@ pub fn tally(db: State, lot_id: Str, hour: Hour) -> Tally {
 }
 
 fn latest(db: State, id: Str, lot: Lot, now: Moment) -> Latest? {
+  claim is_latest_word(db, id, lot, now, result)
+
   zone = zones.load(lot.zone)
   for hours_ago in 0..=hours_of_news {
     local = zone.to_local(now - 1h * hours_ago)
@@ -114,4 +119,44 @@ fn latest(db: State, id: Str, lot: Lot, now: Moment) -> Latest? {
   }
 
   none
+}
+
+// ## What the latest word is
+// These are written apart from the code above, so that a slip in it doesn't change them too.
+
+pub spec fn has_latest_word(db: State, fill: LotFill, now: Moment) -> Bool {
+  db.lots.row(fill.lot.id) is some(lot) and is_latest_word(db, fill.lot.id, lot, now, fill.latest)
+}
+
+spec fn is_latest_word(db: State, id: Text, lot: Lot, now: Moment, word: Latest?) -> Bool {
+  local = tzdata.load(lot.zone)?.to_local(now) else return false
+  tonight = nights.slot_at(local.date, local.time).night
+
+  // Until 6 AM, it's the night's last report if that's full, however old it is.
+  if not (6 <= local.time.hour < 12) and any hour: Hour { ends_full(db, id, tonight, hour) } {
+    return word is some(found)
+      and found.slot.night == tonight
+      and ends_full(db, id, tonight, found.slot.hour)
+      and db.votes.row((id, tonight, found.slot.hour))?.verdict() == found.verdict
+  }
+
+  // Otherwise it's the newest from this hour and the three before it.
+  if word_at(db, id, lot, now) is some(found) { return word == found }
+  if word_at(db, id, lot, now - 1h) is some(found) { return word == found }
+  if word_at(db, id, lot, now - 2h) is some(found) { return word == found }
+  word == word_at(db, id, lot, now - 3h)
+}
+
+// Whether that hour counts as full, and is the last that was reported that night.
+spec fn ends_full(db: State, id: Text, night: Date, hour: Int) -> Bool {
+  db.votes.row((id, night, hour))?.verdict()?.sighting == :full and every later: Hour {
+    if later > hour { db.votes.row((id, night, later))?.verdict() is none }
+  }
+}
+
+// What's known of the hour that the lot's own clock showed at `moment`.
+spec fn word_at(db: State, id: Text, lot: Lot, moment: Moment) -> Latest? {
+  local = (try tzdata.load(lot.zone)).to_local(moment)
+  slot = nights.slot_at(local.date, local.time)
+  Latest { slot, verdict: try db.votes.row((id, slot.night, slot.hour))?.verdict() }
 }

@@ -53,16 +53,25 @@ type Model {
   tonight: Int = 0,
 }
 
-fn Model.tally(self, lot_id: Str, hour: Int) -> Tally {
-  var tally = Tally {}
-  for night in nights {
-    all = @said.filter(it => it.lot_id == lot_id and it.night == night and it.hour == hour)
-    heard = if all.any(it => it.outranks) { all.filter(it => it.outranks) } else { all }
-    if not heard.is_empty() { tally.nights += 1 }
-    if 2 * heard.count(it => it.has_space) > heard.size { tally.with_space += 1 }
-  }
+// Returns none if nobody reported.
+fn Model.had_space(self, lot_id: Str, night: Int, hour: Int) -> Bool? {
+  all = @said.filter(it => it.lot_id == lot_id and it.night == night and it.hour == hour)
+  heard = if all.any(it => it.outranks) { all.filter(it => it.outranks) } else { all }
+  if heard.is_empty() { none } else { 2 * heard.count(it => it.has_space) > heard.size }
+}
 
-  tally
+fn Model.tally(self, lot_id: Str, hour: Int) -> Tally {
+  reported = nights.filter_map(night => @had_space(lot_id, night, hour))
+  Tally { nights: reported.size, with_space: reported.count(had_space => had_space) }
+}
+
+// The night and the hour of a lot's latest word, and whether it had space. It's past midnight.
+fn Model.latest(self, lot: ModelLot, now: Moment) -> (Int, Int, Bool)? {
+  hour = try hours.last_where(it => @had_space(lot.id, @tonight, it) is not none)
+  had_space = try @had_space(lot.id, @tonight, hour)
+  hour_now = time.time_of_day(now).hour - lot.region.hours_behind
+  is_fresh = (hour_now - hour + 24) % 24 <= 3
+  if is_fresh or (not had_space and hour_now < 6) { (@tonight, hour, had_space) } else { none }
 }
 
 // The minutes to each lot ahead, and the ids of those that may be suggested. `leaving` is in
@@ -101,11 +110,10 @@ type World {
   lots_made: Int = 0,
 }
 
-// Moves on to some time from 2 AM to 8 AM Central in that night, when its hours are past at every
-// lot.
+// Moves on to 2 AM Central in that night, when its hours are past at every lot.
 fn World.reach_night(edit self, night: Int) {
   @model.tonight = night
-  move_clock(in_march(night + 1, 8, @rng.below(6 * 60)) - Clock.now())
+  move_clock(in_march(night + 1, 8, 0) - Clock.now())
 }
 
 // A moment by UTC. The hours and minutes may run over.
@@ -228,6 +236,20 @@ fn World.compare_charts(self) {
   }
 }
 
+// Looks at each hour from 2 AM to 7 AM Central.
+fn World.compare_latest_words(edit self) {
+  for hours_on in 8..14 {
+    move_clock(in_march(@model.tonight + 1, hours_on, @rng.below(59)) - Clock.now())
+    shown = @people[0].0.send(Server.history.all_lots()).map(
+      fill => fill.latest.map(
+        it => (Int(it.slot.night.day), (it.slot.hour + 12) % 24, it.verdict.sighting is :space)
+      )
+    )
+
+    expect shown == @model.lots.map(lot => @model.latest(lot, Clock.now()))
+  }
+}
+
 fn World.compare_plans(edit self) {
   for from in 0..@model.lots.size {
     for step in [1, -1] {
@@ -248,8 +270,9 @@ fn World.compare_plans(edit self) {
   }
 }
 
-test "the charts and the plans match a plain model, whatever people have done" (seed: u64)
-    with scenarios {
+test "the charts, the plans and the latest words match a plain model, whatever people have done" (
+  seed: u64,
+) with scenarios {
   set_time_limit(2m)
   play(() => {
     people = [invited("ann"), invited("bo"), invited("cy"), invited("kim", :operator)]
@@ -265,6 +288,7 @@ test "the charts and the plans match a plain model, whatever people have done" (
       for _ in 0..36 { world.take_a_step() }
       world.compare_charts()
       world.compare_plans()
+      world.compare_latest_words()
     }
   })
 }

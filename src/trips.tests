@@ -388,6 +388,8 @@ fn full_since_seven() -> (Road, TestClient) {
 
 // The latest word on Cedar as its own screen shows it, which the list of lots has to agree with.
 fn word_on_cedar(road: Road, who: TestClient) -> List<Text> {
+  // Open screens share their queries' results, which may be from before the clock was set.
+  wait(2s)
   tab = who.open_tab("/lots/{road.cedar}")
   shown = tab.texts(css(".latest"))
   tab.click("Lots")
@@ -408,6 +410,7 @@ test "a lot that was last reported full stays so until 6 AM" with test_tabs {
     set_central_clock("03-02 05:59")
     expect word_on_cedar(road, ann) == ["7 PM: Full, says an attendant"]
     set_central_clock("03-02 06:00")
+    expect ann.send(Server.history.one_lot(road.cedar)).latest is none
     expect word_on_cedar(road, ann) == []
   })
 }
