@@ -5,7 +5,7 @@ The brief is silent on these. Each says what the app does until the owner decide
 
 - **Should an attendant have their rank for nights before they were posted?** They do, for the last 30 days, which suits copying in a paper log. It also lets them overrule drivers about nights that they never saw.
 - **Should an earlier "space" hide a later "full" in the same hour?** It can. An attendant's 7:05 outranks a driver's 7:55. Drivers then get no warning. The alternative is to warn by the minute of the latest report.
-- **Should a lot that's full tonight still be suggested?** It is, if its nights say so, with a warning if the last word on it, from the past three hours or so, is that it's full. After that the warning goes, though the lot is probably still full. The brief goes by the nights, and otherwise one false report would hide a lot from everyone.
+- **Should a lot that's full tonight still be suggested?** It is, if its nights say so, with a warning if its latest word is that it's full. The brief goes by the nights, and otherwise one false report would hide a lot from everyone.
 - **Should old nights stop counting?** They never do, since the brief says "the nights reported". Tonight counts too, for the hours that have been reported. A lot that doubles in size will look worse than it is for a while.
 - **Is one night enough?** Yes: one of one is most of them. A suggestion that rests on fewer than three nights says so.
 - **What if reports of the same rank disagree?** The majority wins, and a tie counts as full, since a wrong "space" costs a driver more than a wrong "full".
@@ -45,6 +45,7 @@ Suggestions:
 - The Report screen starts at an attendant's lot only if they're posted at just one.
 - A lot's attendants and the operators may report on it up to 30 days back, and anyone else up to 24 hours, inclusive. An older report is refused with a message that gives the limit, which the Report screen also gives under Earlier. A report that's saved stands, however old it was.
 - A second report by the same person, for the same lot and hour, replaces their first if it was seen in the same minute or later. Otherwise it's refused, with a message that gives the first one's time and says to withdraw it. When the clocks go back, that goes by which was really seen later, and a typed time that came twice means the first.
+- A lot's latest word is its newest reported hour, out of this one and the three before it. But if the last hour reported in the current night counts as full, that stays the latest word until at least 6 AM by the lot's clock. Once a "Had space" lapses, an earlier full doesn't come back.
 - A report keeps the rank that it was made with, even if its author is later posted or taken off. It also stands if their account is disabled.
 - People choose their own names, so operators see each one's address too. Under Review, a whole address finds just that person's reports.
 - A closed lot keeps its history, and takes no reports.

@@ -10,7 +10,7 @@ import ./highway { ListedLot }
 import ./state { HourKey, Lot, State }
 import ./zones
 
-// What was last said about a lot, in the past few hours.
+// What was last said about a lot, if that's still news.
 pub data Latest { slot: Slot, verdict: Verdict }
 
 // `evening` has a tally for each hour.
@@ -20,6 +20,7 @@ pub data LotFill { lot: ListedLot, evening: List<Tally>, latest: Latest? }
 pub data NightRecord { key night: Date, verdicts: List<Verdict?> }
 
 const hours_of_news = 3
+const full_until: Hour = 18  // 6 AM
 const nights_shown = 14
 
 export query all_lots(_user: User, db: State, now: Now) -> List<LotFill> {
@@ -109,12 +110,40 @@ pub fn tally(db: State, lot_id: Str, hour: Hour) -> Tally {
 fn latest(db: State, id: Str, lot: Lot, now: Moment) -> Latest? {
   claim is_latest_word(db, id, lot, now, result)
 
+  // A lot that has filled stays full until the trucks leave in the morning.
+  this_hour = zones.slot_at(lot.zone, now)
+  if this_hour.hour < full_until
+      and last_word(db, id, this_hour.night) is some(last)
+      and last.verdict.sighting is :full {
+    return last
+  }
+
   zone = zones.load(lot.zone)
   for hours_ago in 0..=hours_of_news {
     local = zone.to_local(now - 1h * hours_ago)
     slot = nights.slot_at(local.date, local.time)
     if db.votes.get((id, slot.night, slot.hour))?.verdict() is some(verdict) {
       return Latest { slot, verdict }
+    }
+  }
+
+  none
+}
+
+// The last hour that was reported on one night.
+fn last_word(db: State, id: Str, night: Date) -> Latest? {
+  claim if result is some(last) {
+    last.slot.night == night
+      and db.votes.row((id, night, last.slot.hour))?.verdict() == last.verdict
+  }
+
+  claim every later: Hour {
+    if later > (result?.slot.hour else -1) { db.votes.row((id, night, later))?.verdict() is none }
+  }
+
+  for hour in reverse 0..24 {
+    if db.votes.get((id, night, hour))?.verdict() is some(verdict) {
+      return Latest { slot: Slot { night, hour }, verdict }
     }
   }
 

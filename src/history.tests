@@ -4,7 +4,7 @@ import ./account { joined }
 import ./ledger
 import ./main { play }
 import ./people { invited }
-import ./reports { attendant, report }
+import ./reports { attendant, central_road, report, set_central_clock }
 import ./setup { Road, four_lots }
 import ./state { Report }
 
@@ -48,6 +48,23 @@ test "the latest word on a lot is by the time that it's about, and lapses after 
     expect ann.send(Server.history.one_lot(road.ash)).latest?.verdict.sighting == :full
     wait(1h)
     expect ann.send(Server.history.one_lot(road.ash)).latest is none
+  })
+}
+
+test "a full lot's word lasts from noon to 6 AM, or for its few hours if that's longer" {
+  play(() => {
+    (road, pat, _) = central_road()
+    (seen, last_shown, gone) = each(
+      ("03-01 12:00", "03-02 05:59", "03-02 06:00"),
+      ("03-02 04:10", "03-02 07:59", "03-02 08:00"),
+      ("03-02 11:10", "03-02 14:59", "03-02 15:00"),
+    )
+
+    set_central_clock(last_shown)
+    report(pat, road.cedar, :full, seen)
+    expect pat.send(Server.history.one_lot(road.cedar)).latest?.verdict.sighting == :full
+    set_central_clock(gone)
+    expect pat.send(Server.history.one_lot(road.cedar)).latest is none
   })
 }
 
