@@ -311,6 +311,16 @@ test "a screen that has been open past midnight offers the new day's date" with 
   })
 }
 
+test "Earlier offers the date at the lot, which isn't always the one in UTC" with test_tabs {
+  play(() => {
+    (road, pat, _) = central_road()
+    set_central_clock("03-01 20:00")
+    booth = pat.open_tab("/report?lot={road.cedar}")
+    booth.click("Earlier")
+    expect booth.value("Date") == "2027-03-01"
+  })
+}
+
 test "pressing Earlier again keeps the date that was typed" with test_tabs {
   play(() => {
     road = four_lots()

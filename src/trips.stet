@@ -61,9 +61,12 @@ export query plan(_user: User, db: State, now: Now, trip: Trip) -> Plan? {
   claim if succeeds and result?.target_id is some(id) { can_reach(db, trip, id) }
   claim if succeeds and result?.fallback_id is some(id) { can_reach(db, trip, id) }
 
-  // The driver is shown every lot ahead, with the drive, the arrival and the nights it's judged by.
+  // The driver is shown every lot ahead, with the drive, the arrival, the nights it's judged by and
+  // its latest word. So is the starting lot.
   claim if succeeds and result is some(found) and route_of(db, trip, now) is some(route) {
-    route.lists_lots_ahead(db, found.ahead)
+    route.lists_lots_ahead(db, found.ahead, now)
+      and found.start.fill.lot.id == trip.start_id
+      and route.shows_truly(db, found.start, now)
   }
 
   // The plan says which trip it answers, and whether that left over ten minutes ago.
@@ -119,12 +122,12 @@ fn entry_time(trip: Trip, now: Moment) -> Moment {
 }
 
 fn stops_ahead(db: State, route: Route, now: Moment) -> List<Stop> {
-  claim route.lists_lots_ahead(db, result)
+  claim route.lists_lots_ahead(db, result, now)
 
   var ahead = List<Stop>()
   lots = db.lots.all().to_list()
   for done, (id, lot) in lots {
-    invariant every stop in ahead { route.shows_truly(db, stop) }
+    invariant every stop in ahead { stop.minutes > 0 and route.shows_truly(db, stop, now) }
     invariant every (seen_id, seen) in lots[..done] {
       if route.minutes_to(seen) > 0 {
         any stop in ahead { stop.fill.lot.id == seen_id }
@@ -147,9 +150,8 @@ fn stop_at(db: State, id: Str, lot: Lot, minutes: Int, departure: Moment, now: M
     and result.fill.lot.id == id
     and result.fill.lot.name == lot.name
     and result.fill.lot.is_closed == lot.is_closed
-  claim clock_at(lot, departure, minutes) is some(clock)
-    and result.arrival.slot.hour == hour_of(clock)
-    and result.arrival.minute == clock.minute
+  claim is_arrival_at(lot, departure, minutes, result.arrival)
+  claim if db.lots.row(id) == lot { history.has_latest_word(db, result.fill, now) }
   claim result.fill.evening.get(result.arrival.slot.hour)
     == history.tally(db, id, result.arrival.slot.hour)
 
@@ -221,6 +223,18 @@ spec fn clock_at(lot: Lot, departure: Moment, minutes: Int) -> TimeOfDay? {
   (try tzdata.load(lot.zone)).to_local(departure + 1m * (try Int.of(minutes))).time
 }
 
+// Whether that's the night, the time and the zone's name by the lot's own clock and calendar.
+spec fn is_arrival_at(lot: Lot, departure: Moment, minutes: Int, arrival: LotTime) -> Bool {
+  lot_zone = tzdata.load(lot.zone) else return false
+  drive = Int.of(minutes) else return false
+  arrives = departure + 1m * drive
+  LocalTime { date, time: clock } = lot_zone.to_local(arrives)
+  arrival.slot.night.day_number() == date.day_number() - (if clock.hour < 12 { 1 } else { 0 })
+    and arrival.slot.hour == hour_of(clock)
+    and arrival.minute == clock.minute
+    and arrival.zone == lot_zone.offset_at(arrives).name
+}
+
 spec fn hour_of(clock: TimeOfDay) -> Hour { (clock.hour + 12) % 24 }
 
 // The brief's rule for one lot.
@@ -242,8 +256,8 @@ spec fn Route.is_farthest(self, db: State, chosen: Text?, minutes_left: Int) -> 
   }
 }
 
-spec fn Route.lists_lots_ahead(self, db: State, stops: [Stop]) -> Bool {
-  (every stop in stops { @shows_truly(db, stop) })
+spec fn Route.lists_lots_ahead(self, db: State, stops: [Stop], now: Moment) -> Bool {
+  (every stop in stops { stop.minutes > 0 and @shows_truly(db, stop, now) })
     and (every i in 1..stops.size { stops[i - 1].minutes <= stops[i].minutes })
     and every id: Text {
       if db.lots.row(id) is some(lot) and @minutes_to(lot) > 0 {
@@ -252,15 +266,14 @@ spec fn Route.lists_lots_ahead(self, db: State, stops: [Stop]) -> Bool {
     }
 }
 
-spec fn Route.shows_truly(self, db: State, stop: Stop) -> Bool {
+spec fn Route.shows_truly(self, db: State, stop: Stop, now: Moment) -> Bool {
   lot = db.lots.row(stop.fill.lot.id) else return false
   clock = clock_at(lot, @departure, @minutes_to(lot)) else return false
-  0 < stop.minutes
-    and stop.minutes == @minutes_to(lot)
+  stop.minutes == @minutes_to(lot)
     and stop.fill.lot.name == lot.name
     and stop.fill.lot.is_closed == lot.is_closed
-    and stop.arrival.slot.hour == hour_of(clock)
-    and stop.arrival.minute == clock.minute
+    and is_arrival_at(lot, @departure, @minutes_to(lot), stop.arrival)
+    and history.has_latest_word(db, stop.fill, now)
     and stop.fill.evening.get(hour_of(clock)) == history.tally(db, stop.fill.lot.id, hour_of(clock))
 }
 

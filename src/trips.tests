@@ -432,6 +432,28 @@ test "space that's reported later ends that, even once it has lapsed, unless it'
   })
 }
 
+// At 8 PM Central it's already March 2 in UTC.
+test "the latest word and the night of an arrival both go by the lot's own clock" with test_tabs {
+  play(() => {
+    ((road, pat, ann), bo) = (central_road(), joined("bo"))
+    set_central_clock("03-01 20:00")
+    for day in 24..=27 { report(pat, road.cedar, :space, "02-{day} 21:10") }
+    report(ann, road.cedar, :full, "03-01 19:50")
+    expect nights.night_label(planned(bo, road.ash, "20:00", 200).ahead[1].arrival.slot.night)
+      == "Mon, Mar 1"
+
+    tab = open_plan(bo, road.ash, "20:00", 200)
+    expect sign(tab, "target").starts_with("Cedar | 9:30 PM |")
+    expect tab.texts(css(".target .warning")) == ["It was reported full tonight, in the 7 PM hour."]
+
+    // A full lasts all night, so it would show by UTC's clock too. Space wouldn't.
+    report(ann, road.birch, :space, "03-01 19:10")
+    tab.reload()
+    expect tab.texts(css(".road .latest"))
+      == ["7 PM: Had space, says a driver", "7 PM: Full, says a driver"]
+  })
+}
+
 // Elm is ten hours from Ash.
 test "seven hours into a drive, the plan still warns that its lot is full tonight" with test_tabs {
   play(() => {
