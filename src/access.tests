@@ -1,16 +1,19 @@
 import calls { Edit }
+import extra/data_table { Query }
 import server/access_test { Customer }
 import server/scenarios { TestClient, anonymous }
 import server/two_worlds
+import ../share/verdicts { Sighting }
 import ./account { joined, signed_in }
 import ./main { play }
 import ./people { id_of, invited }
-import ./reports { at, attendant, report }
+import ./reports { When, at, attendant, central_road, report, set_central_clock }
 import ./setup { Gap, LotDetails, Road, append_lot, four_lots }
 import ./state { PlaceName }
 import ./trips { Trip }
 import ./attendants
 import ./highway
+import ./report_log
 import ./sample
 
 // This fails if a user can see or change what's another's, or use what's only for staff. It finds
@@ -65,6 +68,47 @@ test "no other driver or attendant can tell who made a report" with scenarios {
     for outsider in [cy, pat] {
       _ = outsider.send(Server.trips.plan(trip_from(road.ash)))
       report(outsider, road.birch, :space, "02-28 21:10")
+      try_operators_work(road, outsider, 403)
+    }
+
+    try_operators_work(road, anonymous(), 401)
+  })
+}
+
+// The report is Cedar's latest word, either as it's made or as a full that has lasted for hours.
+test "nor can they tell who gave a lot its latest word" with scenarios {
+  set_time_limit(5m)
+  (sighting, when) = each<(Sighting, When?)>(
+    (Sighting.full, none),
+    (Sighting.space, none),
+    (Sighting.full, some(at("03-01 15:50"))),
+  )
+  two_worlds.run(play, worlds => {
+    ((road, pat, ann), bo, cy) = (central_road(), joined("bo"), joined("cy"))
+    set_central_clock("03-01 20:30")
+    for lot_id in [road.birch, road.cedar] {
+      for clock in ["21:10", "22:10"] { report(road.admin, lot_id, :space, "02-27 {clock}") }
+    }
+
+    sending = Server.reports.send(road.cedar, sighting, when)
+    _ = worlds.secretly_either(
+      owner: road.admin,
+      outsiders: [copy bo, copy pat, anonymous()],
+      () => ann.post_call(sending),
+      () => cy.post_call(sending),
+    )
+
+    for outsider in [bo, pat] {
+      plan = outsider.send(Server.trips.plan(Trip { ..trip_from(road.ash), minutes_left: 200 }))
+      expect plan?.target_id == road.cedar and plan?.ahead[1].fill.latest is not none
+      _ = outsider.send(Server.trips.plan(trip_from(road.cedar)))
+
+      // They report on the same hour, are refused an earlier minute, and take their report back.
+      own = outsider.send(Server.reports.send(road.cedar, :space, when))
+      earlier = at(if when is none { "03-01 20:00" } else { "03-01 15:00" })
+      expect outsider.post_call(Server.reports.send(road.cedar, :full, earlier)).status() == 400
+      _ = outsider.send(Server.report_log.mine(Query {}))
+      outsider.send(Server.reports.withdraw(own.id))
       try_operators_work(road, outsider, 403)
     }
 

@@ -61,11 +61,10 @@ export query last_nights(_user: User, db: State, id: Text) -> List<NightRecord> 
 }
 
 pub fn fill_of(db: State, id: Str, lot: Lot, now: Moment) -> LotFill {
-  LotFill {
-    lot: highway.listed(id, lot),
-    evening: List.filled_by(24, hour => tally(db, id, hour)),
-    latest: latest(db, id, lot, now),
-  }
+  // A closure would take in all of `db`, and src/privacy.stet couldn't tell that no report is read.
+  var evening = List<Tally>()
+  for hour in 0..24 { evening.push(tally(db, id, hour)) }
+  LotFill { lot: highway.listed(id, lot), evening, latest: latest(db, id, lot, now) }
 }
 
 // A night has one row for an hour, so it's counted once however many people reported.

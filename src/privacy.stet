@@ -6,16 +6,17 @@ import ./attendants
 import ./highway
 import ./history
 import ./state { State }
+import ./trips { Trip }
 
-// The queries that a driver can call and that read the store. Add a case for each new one. Two are
-// left to src/access.tests: report_log.mine has to read the reports, and the prover didn't find
-// that two runs of trips.plan agree.
+// The queries that a driver can call and that read the store. Add a case for each new one. Only
+// report_log.mine is left to src/access.tests, since it has to read the reports.
 pub type Question =
   | details
   | lots
   | all_lots
   | one_lot(id: Text)
   | last_nights(id: Text)
+  | plan(trip: Trip)
   | my_lots
   | my_name
 
@@ -36,6 +37,7 @@ pub fn no_reply_depends_on_the_reports(
     :all_lots => agree(before, db, it => history.all_lots(user, it, now))
     :one_lot(id) => agree(before, db, it => history.one_lot(user, it, now, id))
     :last_nights(id) => agree(before, db, it => history.last_nights(user, it, id))
+    :plan(trip) => agree(before, db, it => trips.plan(user, it, now, trip))
     :my_lots => agree(before, db, it => attendants.my_lots(user, it))
     :my_name => agree(before, db, it => account.my_name(user, it))
   }

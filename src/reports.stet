@@ -54,6 +54,17 @@ export mutation send(
     }
   }
 
+  // The reply has nothing from anyone else's report but what the hour counts as.
+  claim if succeeds and db.report(result.id) is some(saved) and db.lots.row(lot_id) is some(its_lot) {
+    db.votes.row(saved.hour_key())?.verdict() is some(counts_as) and result == (Receipt {
+      id: result.id,
+      lot_name: its_lot.name,
+      hour: saved.slot.hour,
+      replaced_another: not (old db).reports.rows_with(it => it.say, saved.say_key(user.id)).is_empty(),
+      verdict: counts_as,
+    })
+  }
+
   // An open lot takes a report about this moment, or about one within their limit, just when they
   // have none for that hour from a later minute.
   claim if (old db).lots.row(lot_id) is some(open) and not open.is_closed {
@@ -82,6 +93,7 @@ export mutation send(
 // Returns whether the user had a say on that lot and hour. Fails if that's from a later minute.
 fn erase_earlier_say(edit db: State, user: User, report: Report) -> Bool {
   claim fails == has_later_say(old db, user.id, report.lot_id, report.slot, report.seen_at)
+  claim if succeeds { result != (old db).reports.rows_with(it => it.say, report.say_key(user.id)).is_empty() }
   claim if succeeds {
     every id: Text { keeps_or_replaces(db, old db, id, user.id, report) }
   }
