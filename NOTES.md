@@ -1,15 +1,7 @@
 # Notes
 
 ## Open questions
-The brief is silent on these. Each says what the app does until the owner decides otherwise.
-
-- **Should an attendant have their rank for nights before they were posted?** They do, for the last 30 days, which suits copying in a paper log. It also lets them overrule drivers about nights that they never saw.
-- **Should an earlier "space" hide a later "full" in the same hour?** It can. An attendant's 7:05 outranks a driver's 7:55. Drivers then get no warning. The alternative is to warn by the minute of the latest report.
-- **Should a lot that's full tonight still be suggested?** It is, if its nights say so, with a warning if its latest word is that it's full. The brief goes by the nights, and otherwise one false report would hide a lot from everyone.
-- **Should old nights stop counting?** They never do, since the brief says "the nights reported". Tonight counts too, for the hours that have been reported. A lot that doubles in size will look worse than it is for a while.
-- **Is one night enough?** Yes: one of one is most of them. A suggestion that rests on fewer than three nights says so.
-- **What if reports of the same rank disagree?** The majority wins, and a tie counts as full, since a wrong "space" costs a driver more than a wrong "full".
-- **May the starting lot be suggested?** No, since the driver can see it. If no lot ahead is promising, the app says to think about staying.
+There are none.
 
 ## Rules that must always hold
 Who may do what:
@@ -46,7 +38,14 @@ Suggestions:
 - A lot's attendants and the operators may report on it up to 30 days back, and anyone else up to 24 hours, inclusive. An older report is refused with a message that gives the limit, which the Report screen also gives under Earlier. A report that's saved stands, however old it was.
 - A second report by the same person, for the same lot and hour, replaces their first if it was seen in the same minute or later. Otherwise it's refused, with a message that gives the first one's time and says to withdraw it. When the clocks go back, that goes by which was really seen later, and a typed time that came twice means the first.
 - A lot's latest word is its newest reported hour, out of this one and the three before it. But if the last hour reported in the current night counts as full, that stays the latest word until at least 6 AM by the lot's clock. Once a "Had space" lapses, an earlier full doesn't come back.
-- A report keeps the rank that it was made with, even if its author is later posted or taken off. It also stands if their account is disabled.
+- An attendant has their rank for the 30 days before they were posted, too. An operator has a driver's rank wherever they aren't posted.
+- A report keeps the rank that it was made with, even if its author is later posted or taken off. A disabled person's reports stand until an operator removes them.
+- Within one hour, an attendant outranks a driver whatever the minutes, for the warning too: an attendant's 7:05 "space" hides a driver's 7:55 "full".
+- Among reports of the same rank the majority wins, and a tie counts as full.
+- Old nights never stop counting, and tonight counts for the hours that have been reported.
+- One night is enough for a suggestion. One that rests on fewer than three nights says so.
+- A lot that's full tonight is still suggested if its nights say so, with a warning while that's its latest word.
+- The starting lot is never suggested. If no lot ahead is promising, the app says to think about staying.
 - People choose their own names, so operators see each one's address too. Under Review, a whole address finds just that person's reports.
 - A closed lot keeps its history, and takes no reports.
 - No two lots have the same name, and a drive between neighbors is entered as 1 to 1,440 minutes.

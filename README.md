@@ -17,13 +17,14 @@ To read the code, begin with share/verdicts.stet (whose word settles an hour), s
 ## How sure each rule is
 **Proved,** for calls that don't panic, taking Stet's store, sign-in and time zone data on trust:
 - Of all the saved lots, a plan suggests the farthest that's open, ahead of the driver, within their minutes, and had space on more than half of the nights reported for the arrival hour. Its fallback is the last such lot before that. It has each of them whenever there is one, lists every lot ahead under its own name, and says whether the departure is over ten minutes past.
-- That arrival hour is what the lot's own clock shows at the departure plus the drive. The departure is the time of day that was entered, by the starting lot's clock. Which day that is, and what happens around a change of the clocks, is only tested.
+- Each arrival's night, hour and minute are what the lot's own clock shows at the departure plus the drive. The departure is the time of day that was entered, by the starting lot's clock. Which day that is, and what happens around a change of the clocks, is only tested.
 - Those nights, and the ones in a lot's chart, are counted from that lot's reports that stand, each night once per hour. Attendants' reports settle an hour, whatever the drivers say. Among equals the majority wins, and a tie is full. The counting goes through anonymous votes, which no mutation can put out of step with the reports. Rows that another release saved are checked for that at a start, and it's proved that the check misses nothing.
-- A report is saved as it was sent, in its sender's name, at an open lot, with their rank there, and under the hour that the lot's clock showed. It's about the last 30 days, and an open lot refuses none that is, unless the clocks skipped its time. It replaces its sender's earlier one for that lot and hour, and no other.
+- A lot's latest word, in its chart and in a plan, goes by that lot's clock. Until 6 AM it's the night's last reported hour, if that counts as full. Otherwise it's the newest reported hour out of this one and the three before it, or there's none.
+- A report is saved as it was sent, in its sender's name, at an open lot, with their rank there, and under the hour that the lot's clock showed. It's about the last 30 days if it's from one of that lot's attendants or an operator, and otherwise the last 24 hours. An open lot refuses none that is, unless the clocks skipped its time, or its sender has one for that lot and hour from a later minute. It replaces its sender's own for that lot and hour, and no other.
 - Withdrawing works for just the report's author. Withdrawing or removing takes away just the reports that were named, and removing a lot takes just its own reports, and leaves no attendant posted there.
-- No mutation lets anyone but an operator change the highway, post attendants, set someone else's name or remove their report. None makes or alters a report in another's name, or saves one for a time that hasn't come, at a closed lot, under the wrong hour or with the wrong rank. These are checked on every change too.
+- No mutation lets anyone but an operator change the highway, post attendants, set someone else's name or remove their report. None makes or alters a report in another's name, or saves one for a time that hasn't come, at a closed lot, under the wrong hour or with the wrong rank. None lets anyone but a lot's attendants and the operators report on it over 24 hours back, or replaces someone's report with one that they saw in an earlier minute. These are checked on every change too.
 - Adding a lot or editing a drive saves the minutes that were entered, given that no two lots are in the same place. Neither changes a drive that doesn't cross that gap, and editing or removing a lot moves no other. That the gap is between two neighbors, and that a valid change isn't refused, are only tested.
-- The list of lots, their charts and their nights give the same reply, or the same refusal, whoever made the reports. That covers the queries listed in src/privacy.stet, and not a plan, a driver's own list or any mutation. An attendant is told of just their own posts.
+- Plans, the list of lots, their charts and their nights give the same reply, or the same refusal, whoever made the reports. That covers the queries listed in src/privacy.stet, and not a driver's own list. The receipt for a report has nothing from anyone else's but what the hour counts as. An attendant is told of just their own posts.
 
 The proofs stop at what an export returns, and say nothing of the page.
 
@@ -32,14 +33,14 @@ The proofs stop at what an export returns, and say nothing of the page.
 - Nobody has two reports for one lot and hour. That's only proved of sending one.
 
 **Only tested:**
-- Other drivers and attendants can't tell who made a report from a plan, their own list, or a mutation's reply. Reports are private rows, and the compiler checks that only two functions in src/access.stet and the rules can open one. Their authors and indexes aren't hidden by that, so a test compares every reply when one driver or another reported. Nothing compares how long a reply takes.
+- Other drivers and attendants can't tell who made a report from their own list, or from a mutation's refusal. Reports are private rows, and the compiler checks that only two functions in src/access.stet and the rules can open one. Their authors and indexes aren't hidden by that, so a test compares every reply when one driver or another reported. Nothing compares how long a reply takes.
 - Someone who is signed out is refused everything but joining, signing in and resetting a password. Only operators can list people, their addresses and everyone's reports, and only admins give roles.
 - A lot's name, zone and closing are saved as they were entered. No two lots share a name, and a new lot is 1 to 1,440 minutes from its neighbors.
 - A driver's role ranks below an operator's, which the proofs about operators rely on.
-- The night-by-night grid, the latest word on a lot, and the lists of reports.
+- The night-by-night grid, the lists of reports, and the wording of each refusal.
 - Everything on the page, including each figure, chart and warning, and that a plan stays about the same departure through a long drive.
 - People acting at once, crashes, lost replies, old screens and restarts. Each race runs for about 200 timings and orders.
-- All of it together: src/model.tests plays random edits, reports and restarts on the server and on a plain model, and compares the charts and the plans.
+- All of it together: src/model.tests plays random edits, reports and restarts on the server and on a plain model, and compares the charts, the plans and the latest words.
 
 Nothing can tell whether a report is true. An operator can find a person's reports under Review, by name or address, remove them a page at a time, and disable that person.
 
