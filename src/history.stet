@@ -109,15 +109,17 @@ pub fn tally(db: State, lot_id: Str, hour: Hour) -> Tally {
 fn latest(db: State, id: Str, lot: Lot, now: Moment) -> Latest? {
   claim is_latest_word(db, id, lot, now, result)
 
+  zone = zones.load(lot.zone)
+  clock = zone.to_local(now)
+  this_hour = nights.slot_at(clock.date, clock.time)
+
   // A lot that has filled stays full until the trucks leave in the morning.
-  this_hour = zones.slot_at(lot.zone, now)
   if this_hour.hour < full_until
       and last_word(db, id, this_hour.night) is some(last)
       and last.verdict.sighting is :full {
     return last
   }
 
-  zone = zones.load(lot.zone)
   for hours_ago in 0..=hours_of_news {
     local = zone.to_local(now - 1h * hours_ago)
     slot = nights.slot_at(local.date, local.time)

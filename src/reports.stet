@@ -55,14 +55,19 @@ export mutation send(
   }
 
   // The reply has nothing from anyone else's report but what the hour counts as.
-  claim if succeeds and db.report(result.id) is some(saved) and db.lots.row(lot_id) is some(its_lot) {
-    db.votes.row(saved.hour_key())?.verdict() is some(counts_as) and result == (Receipt {
-      id: result.id,
-      lot_name: its_lot.name,
-      hour: saved.slot.hour,
-      replaced_another: not (old db).reports.rows_with(it => it.say, saved.say_key(user.id)).is_empty(),
-      verdict: counts_as,
-    })
+  claim if succeeds
+      and db.report(result.id) is some(saved)
+      and db.lots.row(lot_id) is some(its_lot) {
+    db.votes.row(saved.hour_key())?.verdict() is some(counts_as)
+      and result == (Receipt {
+        id: result.id,
+        lot_name: its_lot.name,
+        hour: saved.slot.hour,
+        replaced_another: not (old db).reports
+          .rows_with(it => it.say, saved.say_key(user.id))
+          .is_empty(),
+        verdict: counts_as,
+      })
   }
 
   // An open lot takes a report about this moment, or about one within their limit, just when they
@@ -93,7 +98,10 @@ export mutation send(
 // Returns whether the user had a say on that lot and hour. Fails if that's from a later minute.
 fn erase_earlier_say(edit db: State, user: User, report: Report) -> Bool {
   claim fails == has_later_say(old db, user.id, report.lot_id, report.slot, report.seen_at)
-  claim if succeeds { result != (old db).reports.rows_with(it => it.say, report.say_key(user.id)).is_empty() }
+  claim if succeeds {
+    result != (old db).reports.rows_with(it => it.say, report.say_key(user.id)).is_empty()
+  }
+
   claim if succeeds {
     every id: Text { keeps_or_replaces(db, old db, id, user.id, report) }
   }
