@@ -1,7 +1,7 @@
 # Notes
 
 ## Open questions
-There are none.
+- **Should anyone be able to join, with any number of accounts?** They can. Extra accounts, such as ann+2@, outvote other drivers about the last 24 hours, wherever no attendant reported. One report is also enough to get a lot suggested at an hour that had none, or to mark it full until 6 AM unless a later hour is reported. The alternative is joining by invitation, in share/joining.stet.
 
 ## Rules that must always hold
 Who may do what:
