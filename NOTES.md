@@ -1,11 +1,11 @@
 # Notes
 
 ## Open questions
-- **Should anyone be able to join, with any number of accounts?** They can. Extra accounts, such as ann+2@, outvote other drivers about the last 24 hours, wherever no attendant reported. One report is also enough to get a lot suggested at an hour that had none, or to mark it full until 6 AM unless a later hour is reported. The alternative is joining by invitation, in share/joining.stet.
+- **Should a driver who arrives in the 11 AM hour be warned that the lot is often full from noon?** They aren't, since the warning not to run late only looks at the next hour of the same night. Noon begins another night, which may be of the other kind.
 
 ## Rules that must always hold
 Who may do what:
-- Nobody sees or changes anything without signing in. Anyone can join, as a driver.
+- Nobody sees or changes anything without signing in. Anyone can join, as a driver, with any number of accounts.
 - A **driver** can plan a stop, see how every lot fills, report on any open lot, and see and withdraw their own reports.
 - An **attendant** is someone whom an operator has posted at a lot. Their reports are an attendant's at that lot, and a driver's anywhere else.
 - Only an **operator** can change the highway, its lots and the minutes between them, post attendants, or remove someone else's report. Operators also invite and disable drivers.
@@ -20,19 +20,25 @@ Reports:
 - Nobody's report is replaced by one that they saw in an earlier minute.
 - An attendant's report outranks any number of drivers' for the same lot and hour.
 - Each night counts once per hour, however many people reported.
+- At every lot and hour, each night that counts is of exactly one kind, so the figures for weeknights and weekend nights add up to those for all nights.
 - What's drawn and suggested comes from just the reports that stand: one that's withdrawn or removed stops counting.
 
 Suggestions:
 - A driver is never sent to a lot that's beyond their remaining minutes, behind them, or closed.
-- A suggested lot had space on more than half of the nights reported for the hour when the driver would arrive. A lot that has no reports for that hour is never suggested.
+- A suggested lot had space on more than half of the nights reported for the hour when the driver would arrive, and on more than half of the like nights among them if there are any. A lot that has no reports for that hour is never suggested.
 - The suggestion is the farthest such lot, and the fallback is the last such lot before it.
+- A lot is judged by the very arrival that the driver is shown, with the break included.
 
 ## Other rules
 - A night runs from noon to noon, so 1 AM on Saturday belongs to Friday night. An hour is an hour on the clock: 8:00 to 8:59.
+- Monday to Thursday nights are **weeknights**, and Friday to Sunday nights are **weekend nights**. A lot's **like nights** are those of the same kind as the night when the driver would reach it, by its own clock.
 - Each lot has a time zone, and every time is shown and entered as the clock reads at that lot. Changing a lot's zone doesn't move its reports.
 - Drivers can go either way along the highway, and the minutes between two lots are the same in both directions.
 - A lot that takes exactly the remaining minutes to reach is within them. A suggestion that leaves under 15 minutes to spare says so.
 - A departure time means the one from six hours before it's entered up to 18 hours after. The plan then stays about that departure, however long the drive, and says so once it has passed. When the clocks go back, a time that comes twice means the nearer one, and when they go forward, a skipped 2:30 means 3:30.
+- A driver may add one break, of 1 to 600 minutes, after 1 to 1,440 minutes of driving. While either is missing or out of range, the screen says what to enter and suggests nothing, and the server refuses such a break.
+- Every lot beyond that much driving is reached later by the break's length, and one at exactly that drive is reached before it. A break uses no driving minutes. The road ahead shows it in its place, if it begins before the driving minutes run out.
+- A break's fields are hidden until they're asked for. It lasts as the rest of the trip does, through a reload or a visit to another screen, until it's taken off. A link that doesn't mention a break has none.
 - Choosing a starting lot sets the departure to now, unless the driver typed a time.
 - The Report screen starts at an attendant's lot only if they're posted at just one.
 - A lot's attendants and the operators may report on it up to 30 days back, and anyone else up to 24 hours, inclusive. An older report is refused with a message that gives the limit, which the Report screen also gives under Earlier. A report that's saved stands, however old it was.
@@ -42,12 +48,17 @@ Suggestions:
 - A report keeps the rank that it was made with, even if its author is later posted or taken off. A disabled person's reports stand until an operator removes them.
 - Within one hour, an attendant outranks a driver whatever the minutes, for the warning too: an attendant's 7:05 "space" hides a driver's 7:55 "full".
 - Among reports of the same rank the majority wins, and a tie counts as full.
+- Each account has its own say, so someone with several can outvote other drivers about the last 24 hours, wherever no attendant reported.
 - Old nights never stop counting, and tonight counts for the hours that have been reported.
-- One night is enough for a suggestion. One that rests on fewer than three nights says so.
+- One night is enough for a suggestion. One that rests on one or two like nights, or on none, says so.
+- Both suggestions, and each lot on the road ahead, give the like nights beside the figure for all nights, if there are any. A lot that fails only on like nights names their kind, as in "Usually full on weeknights", and isn't green.
+- A suggestion's chart draws like nights, or all nights if the arrival hour has no like ones, and says which.
+- A suggestion warns not to run late if that night's next hour was full on half or more of all its nights, or of its like nights.
+- The list of lots and each lot's screen offer All nights, Weeknights and Weekends, and each starts on All nights. The charts and their headlines follow the choice. The hours that are drawn, the latest word and the night-by-night grid don't.
 - A lot that's full tonight is still suggested if its nights say so, with a warning while that's its latest word.
 - The starting lot is never suggested. If no lot ahead is promising, the app says to think about staying.
 - People choose their own names, so operators see each one's address too. Under Review, a whole address finds just that person's reports.
 - A closed lot keeps its history, and takes no reports.
 - No two lots have the same name, and a drive between neighbors is entered as 1 to 1,440 minutes.
-- The sample only loads on an empty highway, and replaces the highway's name and direction. Its reports are in the name of the operator who loads it, who becomes the attendant at five of its lots.
+- The sample only loads on an empty highway, and replaces the highway's name and direction. Its reports are in the name of the operator who loads it, who becomes the attendant at five of its lots. Its lots fill later at weekends.
 - Removing a lot removes its reports and its attendants' posts. The minutes between the other lots stay as they were.
