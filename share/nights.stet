@@ -16,6 +16,20 @@ pub fn slot_at(date: Date, clock: TimeOfDay) -> Slot {
   Slot { night: Date.from_day_number(date.day_number() - 1), hour: clock.hour + 12 }
 }
 
+// `noun` is for a sentence, and `label` is for a button.
+pub table NightKind | noun: Str       | label: Str {
+  weeknight         | "weeknight"     | "Weeknights"
+  weekend           | "weekend night" | "Weekends"
+}
+
+// Monday to Thursday nights are weeknights.
+pub fn kind_of(night: Date) -> NightKind {
+  // Day 4 was Monday, January 5, 1970.
+  claim (result is :weeknight) == ((night.day_number() - 4).floor_mod(7) < 4)
+
+  if night.weekday() <= 4 { :weeknight } else { :weekend }
+}
+
 const weekdays: [Str] = ["Mon", "Tue", "Wed", "Thu", "Fri", "Sat", "Sun"]
 
 // Such as "Fri, Feb 26".

@@ -1,5 +1,5 @@
 // What a lot's nights say about the chance of finding space there.
-import ./nights { Hour }
+import ./nights { Hour, NightKind }
 
 // The nights that were reported for one lot at one hour, and how many of them had space.
 pub data Tally { nights: Size = 0, with_space: Size = 0 }
@@ -27,6 +27,28 @@ pub fn Tally.outlook(self) -> Outlook {
 pub fn Tally.summary(self) -> Text {
   if @nights == 0 { return "No nights reported" }
   "Space on {@with_space} of {@nights.with_noun("night", "nights")}"
+}
+
+// One lot's nights at one hour, by their kind.
+pub data Tallies { weeknights: Tally = Tally {}, weekends: Tally = Tally {} }
+
+pub fn Tallies.of_kind(self, kind: NightKind) -> Tally {
+  if kind is :weeknight { @weeknights } else { @weekends }
+}
+
+pub fn Tallies.all_nights(self) -> Tally {
+  claim result.nights == @of_kind(:weeknight).nights + @of_kind(:weekend).nights
+  claim result.with_space == @of_kind(:weeknight).with_space + @of_kind(:weekend).with_space
+
+  Tally {
+    nights: @weeknights.nights + @weekends.nights,
+    with_space: @weeknights.with_space + @weekends.with_space,
+  }
+}
+
+// Each hour's tally for one kind of night, or with none, for all nights.
+pub fn on_nights(evening: [Tallies], kind: NightKind?) -> List<Tally> {
+  evening.map(it => if kind is some(chosen) { it.of_kind(chosen) } else { it.all_nights() })
 }
 
 // The hours from 4 PM to 1 AM, widened to take in each of `wanted`.

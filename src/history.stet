@@ -2,8 +2,8 @@
 import time { Date }
 import tzdata
 import server/backend { Now, User }
-import ../share/nights { Hour, Slot }
-import ../share/odds { Tally }
+import ../share/nights { Hour, NightKind, Slot }
+import ../share/odds { Tallies, Tally }
 import ../share/verdicts { Verdict }
 import ./access
 import ./highway { ListedLot }
@@ -13,8 +13,8 @@ import ./zones
 // What was last said about a lot, if that's still news.
 pub data Latest { slot: Slot, verdict: Verdict }
 
-// `evening` has a tally for each hour.
-pub data LotFill { lot: ListedLot, evening: List<Tally>, latest: Latest? }
+// `evening` has the tallies for each hour.
+pub data LotFill { lot: ListedLot, evening: List<Tallies>, latest: Latest? }
 
 // `verdicts` has an item for each hour.
 pub data NightRecord { key night: Date, verdicts: List<Verdict?> }
@@ -41,7 +41,7 @@ export query one_lot(_user: User, db: State, now: Now, id: Text) -> LotFill {
 // Whether it has a saved lot's name, and that lot's own nights for each hour.
 spec fn is_true_chart(db: State, fill: LotFill) -> Bool {
   db.lots.row(fill.lot.id)?.name == fill.lot.name
-    and every hour: Hour { fill.evening.get(hour) == tally(db, fill.lot.id, hour) }
+    and every hour: Hour { fill.evening.get(hour) == tallies(db, fill.lot.id, hour) }
 }
 
 // The last nights that a lot has reports for, newest first.
@@ -62,23 +62,33 @@ export query last_nights(_user: User, db: State, id: Text) -> List<NightRecord> 
 
 pub fn fill_of(db: State, id: Str, lot: Lot, now: Moment) -> LotFill {
   // A closure would take in all of `db`, and src/privacy.stet couldn't tell that no report is read.
-  var evening = List<Tally>()
-  for hour in 0..24 { evening.push(tally(db, id, hour)) }
+  var evening = List<Tallies>()
+  for hour in 0..24 { evening.push(tallies(db, id, hour)) }
   LotFill { lot: highway.listed(id, lot), evening, latest: latest(db, id, lot, now) }
 }
 
+pub fn tallies(db: State, lot_id: Str, hour: Hour) -> Tallies {
+  claim every kind: NightKind { result.of_kind(kind) == tally(db, lot_id, hour, kind) }
+
+  Tallies {
+    weeknights: tally(db, lot_id, hour, :weeknight),
+    weekends: tally(db, lot_id, hour, :weekend),
+  }
+}
+
 // A night has one row for an hour, so it's counted once however many people reported.
-pub fn tally(db: State, lot_id: Str, hour: Hour) -> Tally {
-  spec reported = db.votes.rows_with(it => it.reported, (lot_id, hour))
-  spec had_space = db.votes.rows_with(it => it.had_space, (lot_id, hour))
+fn tally(db: State, lot_id: Str, hour: Hour, kind: NightKind) -> Tally {
+  spec reported = db.votes.rows_with(it => it.reported, (lot_id, hour, Int(kind)))
+  spec had_space = db.votes.rows_with(it => it.had_space, (lot_id, hour, Int(kind)))
 
   // The store counts no further than this, which is far more rows than it can hold.
   claim result.nights == min(reported.size(), 1 << 50)
   claim result.with_space == min(had_space.size(), 1 << 50)
 
-  // What's counted is just this lot's nights at this hour, each by its verdict.
+  // What's counted is just this lot's nights of this kind at this hour, each by its verdict.
   claim every key: HourKey {
-    verdict = if key.0 == lot_id and key.2 == hour { db.votes.row(key)?.verdict() } else { none }
+    is_counted = key.0 == lot_id and nights.kind_of(key.1) == kind and key.2 == hour
+    verdict = if is_counted { db.votes.row(key)?.verdict() } else { none }
     reported.has(key) == (verdict is not none)
       and had_space.has(key) == (verdict?.sighting == :space)
   }
@@ -86,7 +96,7 @@ pub fn tally(db: State, lot_id: Str, hour: Hour) -> Tally {
   // Which is to say, by the reports that stand for it.
   claim if db.has_true_votes() {
     every night: Date {
-      word = db.word_on((lot_id, night, hour))
+      word = if nights.kind_of(night) == kind { db.word_on((lot_id, night, hour)) } else { none }
       reported.has((lot_id, night, hour)) == (word is not none)
         and had_space.has((lot_id, night, hour)) == (word?.sighting == :space)
     }
@@ -101,8 +111,8 @@ pub fn tally(db: State, lot_id: Str, hour: Hour) -> Tally {
   }
 
   Tally {
-    nights: db.votes.count_by(it => it.reported, (lot_id, hour)),
-    with_space: db.votes.count_by(it => it.had_space, (lot_id, hour)),
+    nights: db.votes.count_by(it => it.reported, (lot_id, hour, Int(kind))),
+    with_space: db.votes.count_by(it => it.had_space, (lot_id, hour, Int(kind))),
   }
 }
 

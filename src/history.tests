@@ -33,8 +33,9 @@ test "each night counts once per hour, and an attendant's word settles it" {
   play(() => {
     road = four_lots()
     fills = three_nights_at_birch(road).send(Server.history.all_lots())
-    expect fills.map(fill => odds.reported_hours(fill.evening).size) == [0, 3, 0, 0]
-    expect [8, 9, 13].map(hour => fills[1].evening[hour].summary())
+    expect fills.map(fill => odds.reported_hours(odds.on_nights(fill.evening, none)).size)
+      == [0, 3, 0, 0]
+    expect [8, 9, 13].map(hour => fills[1].evening[hour].all_nights().summary())
       == ["Space on 2 of 3 nights", "Space on 1 of 3 nights", "Space on 0 of 1 night"]
   })
 }
@@ -74,7 +75,7 @@ test "only the last 14 nights are listed, but every night is counted" {
     for day in 10..26 { report(road.admin, road.ash, :space, "02-{day} 21:00") }
     records = ann.send(Server.history.last_nights(road.ash))
     expect records.size == 14 and records[0].night.day == 25 and records[13].night.day == 12
-    expect ann.send(Server.history.one_lot(road.ash)).evening[9].nights == 16
+    expect ann.send(Server.history.one_lot(road.ash)).evening[9].all_nights().nights == 16
   })
 }
 
@@ -129,18 +130,21 @@ test "a report from a lot's screen shows up on another driver's" with test_tabs 
 // The ranges are narrow, so that reports often meet in one hour.
 type Few = Int where 0 <= it < 3
 
+// Days since Thursday, January 1, 1970, up to the Monday after it.
+type Night = Int where 0 <= it < 5
+
 data Said {
   lot: Few,
-  night: Few,
+  night: Night,
   hour: Few,
   is_attendant: Bool,
   has_space: Bool,
   is_withdrawn: Bool,
 }
 
-fn plain_tally(all: [Said], lot: Int, hour: Int) -> Tally {
+fn plain_tally(all: [Said], lot: Int, hour: Int, among: [Int]) -> Tally {
   var result = Tally {}
-  for night in 0..3 {
+  for night in among {
     here =
       all.filter(it => not it.is_withdrawn and (it.lot, it.night, it.hour) == (lot, night, hour))
     heard = if here.any(it => it.is_attendant) { here.filter(it => it.is_attendant) } else { here }
@@ -171,7 +175,10 @@ test "the tallies match a plain count of the reports that stand" (all: List<Said
 
   for lot in 0..3 {
     for hour in 0..3 {
-      expect tally(db, "lot {lot}", hour) == plain_tally(all, lot, hour)
+      counted = tallies(db, "lot {lot}", hour)
+      expect counted.all_nights() == plain_tally(all, lot, hour, [0, 1, 2, 3, 4])
+      expect counted.weeknights == plain_tally(all, lot, hour, [0, 4])
+      expect counted.weekends == plain_tally(all, lot, hour, [1, 2, 3])
     }
   }
 }

@@ -234,7 +234,7 @@ test "before there are any lots, each screen says so" with scenarios, test_tabs 
 }
 
 fn nine_pm_at(road: Road, lot_id: Str) -> Text {
-  road.admin.send(Server.history.one_lot(lot_id)).evening[9].summary()
+  road.admin.send(Server.history.one_lot(lot_id)).evening[9].all_nights().summary()
 }
 
 fn report_count(road: Road) -> Int { road.admin.send(Server.report_log.everyones(Query {})).total }

@@ -42,7 +42,10 @@ data Said {
   outranks: Bool,
 }
 
-const nights = [1, 2, 3]
+// From Wednesday to Saturday.
+const nights = [3, 4, 5, 6]
+const weeknights = [3, 4]
+const weekend_nights = [5, 6]
 const hours = [22, 23, 0]
 
 // `tonight` is the last of the nights whose hours have gone by.
@@ -60,8 +63,8 @@ fn Model.had_space(self, lot_id: Str, night: Int, hour: Int) -> Bool? {
   if heard.is_empty() { none } else { 2 * heard.count(it => it.has_space) > heard.size }
 }
 
-fn Model.tally(self, lot_id: Str, hour: Int) -> Tally {
-  reported = nights.filter_map(night => @had_space(lot_id, night, hour))
+fn Model.tally(self, lot_id: Str, hour: Int, among: [Int]) -> Tally {
+  reported = among.filter_map(night => @had_space(lot_id, night, hour))
   Tally { nights: reported.size, with_space: reported.count(had_space => had_space) }
 }
 
@@ -89,7 +92,7 @@ fn Model.drive(
     here += step
     drives.push(minutes)
     clock = leaving + minutes + 60 * (@lots[from].region.hours_behind - lot.region.hours_behind)
-    tally = @tally(lot.id, clock / 60 % 24)
+    tally = @tally(lot.id, clock / 60 % 24, nights)
     if minutes <= minutes_left and not lot.is_closed and 2 * tally.with_space > tally.nights {
       promising.push(lot.id)
     }
@@ -170,7 +173,7 @@ fn World.post_or_take_off(edit self, person: Int, lot_id: Text) {
 
 fn World.report(edit self, author: Int, place: Int) {
   lot = @model.lots[place]
-  night = if @rng.chance(0.5) { @rng.between(1, @model.tonight) } else { @model.tonight }
+  night = if @rng.chance(0.5) { @rng.between(nights[0], @model.tonight) } else { @model.tonight }
   (hour, has_space) = (hours[@rng.below(3)], @rng.chance(0.65))
   when = When {
     date: time.Date.of(2027, 3, if hour < 12 { night + 1 } else { night }) else never,
@@ -232,7 +235,13 @@ fn World.compare_charts(self) {
   fills = @people[0].0.send(Server.history.all_lots())
   expect fills.map(fill => fill.lot.id) == @model.lots.map(lot => lot.id)
   for fill in fills {
-    expect fill.evening == List.filled_by(24, hour => @model.tally(fill.lot.id, (hour + 12) % 24))
+    expect fill.evening.size == 24
+    for since_noon, counted in fill.evening {
+      hour = (since_noon + 12) % 24
+      expect counted.all_nights() == @model.tally(fill.lot.id, hour, nights)
+      expect counted.weeknights == @model.tally(fill.lot.id, hour, weeknights)
+      expect counted.weekends == @model.tally(fill.lot.id, hour, weekend_nights)
+    }
   }
 }
 

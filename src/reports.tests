@@ -168,7 +168,7 @@ test "a driver may go back exactly 24 hours, and no further" {
     report(ann, road.cedar, :full, "02-28 20:00")
     expect report(ann, road.cedar, :full, "02-28 19:59") fails e and e.message.contains("24 hours")
     evening = ann.send(Server.history.one_lot(road.cedar)).evening
-    expect evening[7].nights == 0 and evening[8].nights == 1
+    expect evening[7].all_nights().nights == 0 and evening[8].all_nights().nights == 1
   })
 }
 
@@ -194,10 +194,10 @@ test "a driver's report stands as it grows old, and they can still withdraw it" 
     kill()
     start([])
     expect report(ann, road.cedar, :space, "02-28 20:20") fails e and e.message.contains("24 hours")
-    expect ann.send(Server.history.one_lot(road.cedar)).evening[8].summary()
+    expect ann.send(Server.history.one_lot(road.cedar)).evening[8].all_nights().summary()
       == "Space on 0 of 1 night"
     ann.send(Server.reports.withdraw(id))
-    expect ann.send(Server.history.one_lot(road.cedar)).evening[8].nights == 0
+    expect ann.send(Server.history.one_lot(road.cedar)).evening[8].all_nights().nights == 0
   })
 }
 

@@ -17,7 +17,7 @@ test "an operator loads the sample, whose lots fill as the evening goes on" with
     expect tab.count(css(".lot")) == 9 and not tab.is_visible("Load a sample highway")
     first = copy admin.send(Server.history.all_lots())[0]
     evening = first.evening
-    expect evening[4].is_promising() and evening[11].outlook() is :poor
+    expect evening[4].all_nights().is_promising() and evening[11].all_nights().outlook() is :poor
     expect admin.send(Server.history.last_nights(first.lot.id)).size == 14
   })
 }

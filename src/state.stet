@@ -80,15 +80,19 @@ pub ReportIndexes is store.Indexes<Text, Private<Report>> {
   }
 }
 
-// Both are by lot and hour, so counting their rows counts nights.
-pub data VoteIndexes { reported: store.Index<(Text, Int)>, had_space: store.Index<(Text, Int)> }
+// Both are by lot, hour and kind of night, so counting their rows counts nights.
+pub data VoteIndexes {
+  reported: store.Index<(Text, Int, Int)>,
+  had_space: store.Index<(Text, Int, Int)>,
+}
 
 pub VoteIndexes is store.Indexes<HourKey, Votes> {
   fn add_keys(edit self, key: HourKey, votes: Votes) {
-    (lot_id, _, hour) = key
+    (lot_id, night, hour) = key
+    kind = Int(nights.kind_of(night))
     verdict = votes.verdict() else return
-    @reported.add((lot_id, hour))
-    if verdict.sighting is :space { @had_space.add((lot_id, hour)) }
+    @reported.add((lot_id, hour, kind))
+    if verdict.sighting is :space { @had_space.add((lot_id, hour, kind)) }
   }
 }
 

@@ -153,7 +153,7 @@ fn stop_at(db: State, id: Str, lot: Lot, minutes: Int, departure: Moment, now: M
   claim is_arrival_at(lot, departure, minutes, result.arrival)
   claim if db.lots.row(id) == lot { history.has_latest_word(db, result.fill, now) }
   claim result.fill.evening.get(result.arrival.slot.hour)
-    == history.tally(db, id, result.arrival.slot.hour)
+    == history.tallies(db, id, result.arrival.slot.hour)
 
   (lot_zone, arrives) = (zones.load(lot.zone), departure + 1m * minutes)
   local = lot_zone.to_local(arrives)
@@ -171,7 +171,7 @@ fn prospect_of(stop: Stop) -> Prospect {
     lot_id: stop.fill.lot.id,
     minutes: stop.minutes,
     is_closed: stop.fill.lot.is_closed,
-    tally: stop.fill.evening[stop.arrival.slot.hour],
+    tally: stop.fill.evening[stop.arrival.slot.hour].all_nights(),
   }
 }
 
@@ -241,7 +241,7 @@ spec fn hour_of(clock: TimeOfDay) -> Hour { (clock.hour + 12) % 24 }
 spec fn Route.may_suggest(self, db: State, id: Text, minutes_left: Int) -> Bool {
   lot = db.lots.row(id) else return false
   clock = clock_at(lot, @departure, @minutes_to(lot)) else return false
-  tally = history.tally(db, id, hour_of(clock))
+  tally = history.tallies(db, id, hour_of(clock)).all_nights()
   0 < @minutes_to(lot) <= minutes_left and not lot.is_closed and 2 * tally.with_space > tally.nights
 }
 
@@ -274,7 +274,8 @@ spec fn Route.shows_truly(self, db: State, stop: Stop, now: Moment) -> Bool {
     and stop.fill.lot.is_closed == lot.is_closed
     and is_arrival_at(lot, @departure, @minutes_to(lot), stop.arrival)
     and history.has_latest_word(db, stop.fill, now)
-    and stop.fill.evening.get(hour_of(clock)) == history.tally(db, stop.fill.lot.id, hour_of(clock))
+    and stop.fill.evening.get(hour_of(clock))
+      == history.tallies(db, stop.fill.lot.id, hour_of(clock))
 }
 
 spec fn can_reach(db: State, trip: Trip, id: Text) -> Bool {

@@ -11,7 +11,8 @@ view LotScreen(id: Text) at "/lots/{id}" in Shell {
   live fill = await Server.history.one_lot(id)
   live records = await Server.history.last_nights(id)
   live lot = @fill.lot
-  live hours = odds.evening_with(odds.reported_hours(@fill.evening))
+  live evening = odds.on_nights(@fill.evening, none)
+  live hours = odds.evening_with(odds.reported_hours(@evening))
 
   fn send(sighting: Sighting) {
     receipt = await Server.reports.send(id, sighting, none)
@@ -31,10 +32,10 @@ view LotScreen(id: Text) at "/lots/{id}" in Shell {
   }
   <div class="card stack">
     <hgroup>
-      <h2>{odds.headline(@fill.evening)}</h2>
+      <h2>{odds.headline(@evening)}</h2>
       <p>"Each figure is the nights that had space, out of those reported for that hour."</p>
     </hgroup>
-    <FillChart evening={@fill.evening} hours={@hours} is_large={true}/>
+    <FillChart evening={@evening} hours={@hours} is_large={true}/>
     <Legend space="Nights with space" full="Nights full"/>
   </div>
   <div class="columns" style.align-items="start">

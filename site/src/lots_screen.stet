@@ -12,7 +12,9 @@ view LotsScreen() at "/lots" in Shell {
   live fills = await Server.history.all_lots()
 
   // The charts share their hours, so that they can be compared down the page.
-  live hours = odds.evening_with(@fills.flat_map(fill => odds.reported_hours(fill.evening)))
+  live hours = odds.evening_with(
+    @fills.flat_map(fill => odds.reported_hours(odds.on_nights(fill.evening, none)))
+  )
 
   <title>"Lots"</title>
   <header>
@@ -37,16 +39,17 @@ view LotsScreen() at "/lots" in Shell {
 
 view LotCard(fill: LotFill, hours: [Hour]) {
   live lot = fill.lot
+  live evening = odds.on_nights(fill.evening, none)
 
   <div class="card lot">
     <div class="about">
       <h2><a href="/lots/{@lot.id}">{@lot.name}</a></h2>
       <p class="headline">
-        if @lot.is_closed { "Closed for now" } else { {odds.headline(fill.evening)} }
+        if @lot.is_closed { "Closed for now" } else { {odds.headline(@evening)} }
       </p>
       <p class="muted">{@lot.note}</p>
       if fill.latest is some(latest) { <LatestBadge latest={latest}/> }
     </div>
-    <FillChart evening={fill.evening} hours={hours}/>
+    <FillChart evening={@evening} hours={hours}/>
   </div>
 }

@@ -36,7 +36,7 @@ pub view RoadAhead(plan: Plan) {
 
 view StopRow(stop: Stop, plan: Plan) {
   live lot = stop.fill.lot
-  live tally = stop.fill.evening[stop.arrival.slot.hour]
+  live tally = stop.fill.evening[stop.arrival.slot.hour].all_nights()
   live minutes_over = stop.minutes - plan.trip.minutes_left
   live is_usable = @minutes_over <= 0 and not @lot.is_closed
 

@@ -52,7 +52,9 @@ fn why_none(plan: Plan) -> Text {
   if start.is_closed { reason } else { "{reason} If {start.name} has space, think about staying." }
 }
 
-fn is_unreported(stop: Stop) -> Bool { stop.fill.evening[stop.arrival.slot.hour].nights == 0 }
+fn is_unreported(stop: Stop) -> Bool {
+  stop.fill.evening[stop.arrival.slot.hour].all_nights().nights == 0
+}
 
 view Suggestion(role: Str, stop: Stop, plan: Plan, ...article) {
   live lot = stop.fill.lot
@@ -72,9 +74,13 @@ view Suggestion(role: Str, stop: Stop, plan: Plan, ...article) {
       </dl>
     </div>
     <p class="odds">
-      "{stop.fill.evening[@hour].summary()} in the {nights.hour_label(@hour)} hour"
+      "{stop.fill.evening[@hour].all_nights().summary()} in the {nights.hour_label(@hour)} hour"
     </p>
-    <FillChart evening={stop.fill.evening} hours={odds.evening_with([@hour])} arrival={@hour}/>
+    <FillChart
+      evening={odds.on_nights(stop.fill.evening, none)}
+      hours={odds.evening_with([@hour])}
+      arrival={@hour}
+    />
     for caution in cautions(stop, plan) {
       <p class="warning caution-line"><Icon name={icons.triangle_alert}/><span>{caution}</span></p>
     }
@@ -93,11 +99,11 @@ fn cautions(stop: Stop, plan: Plan) -> List<Text> {
     found.push("A short delay would use up your driving time.")
   }
 
-  if stop.fill.evening.get(hour + 1)?.outlook() is some(:even | :poor) {
+  if stop.fill.evening.get(hour + 1)?.all_nights().outlook() is some(:even | :poor) {
     found.push("It's often full from {nights.hour_label(hour + 1)}, so don't run late.")
   }
 
-  if stop.fill.evening[hour].nights < few_nights {
+  if stop.fill.evening[hour].all_nights().nights < few_nights {
     found.push("Few nights have been reported for this hour.")
   }
 
