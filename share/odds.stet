@@ -23,10 +23,11 @@ pub fn Tally.outlook(self) -> Outlook {
   if @nights == 0 { :unknown } else if 2 * @with_space == @nights { :even } else { :poor }
 }
 
-// Such as "Space on 9 of 12 nights".
-pub fn Tally.summary(self) -> Text {
-  if @nights == 0 { return "No nights reported" }
-  "Space on {@with_space} of {@nights.with_noun("night", "nights")}"
+// Such as "Space on 9 of 12 nights", or for a tally of one kind, "Space on 1 of 4 weeknights".
+pub fn Tally.summary(self, kind: NightKind? = none) -> Text {
+  noun = kind?.noun else "night"
+  if @nights == 0 { return "No {noun}s reported" }
+  "Space on {@with_space} of {@nights.with_noun(noun, "{noun}s")}"
 }
 
 // One lot's nights at one hour, by their kind.

@@ -1,15 +1,24 @@
 // The drawings of how a lot fills.
-import ../../share/nights { Hour }
-import ../../share/odds { Tally }
+import ../../share/nights { Hour, NightKind }
+import ../../share/odds { Tallies, Tally }
 import ../../src/history { Latest, NightRecord }
 
 // A column for each of `hours`, which fills from the bottom with the share of nights that the lot
-// was full. A lot is promising while that stays under the line across the middle.
-pub view FillChart(evening: [Tally], hours: [Hour], arrival: Hour? = none, is_large: Bool = false) {
+// was full. A lot is promising while that stays under the line across the middle. It draws one
+// kind of night, or with none, all nights.
+pub view FillChart(
+  evening: [Tallies],
+  kind: NightKind?,
+  hours: [Hour],
+  arrival: Hour? = none,
+  is_large: Bool = false,
+) {
+  live drawn = odds.on_nights(evening, kind)
+
   <div class="chart" class.large={is_large} class.has-arrival={arrival is not none}>
     for hour in hours {
-      tally = evening[hour]
-      description = "{nights.hour_label(hour)}: {tally.summary()}"
+      tally = @drawn[hour]
+      description = "{nights.hour_label(hour)}: {tally.summary(kind: kind)}"
       <div
         class="hour"
         class.arrival={arrival == hour}
@@ -33,6 +42,16 @@ pub view FillChart(evening: [Tally], hours: [Hour], arrival: Hour? = none, is_la
 
 fn percent_full(tally: Tally) -> Int {
   if tally.nights == 0 { 0 } else { 100 * (tally.nights - tally.with_space) / tally.nights }
+}
+
+// Which nights the charts draw. None is all of them.
+pub view NightChoice(edit kind: NightKind?) {
+  <div class="segmented" role="group" aria-label="Nights to show">
+    <button aria-pressed={@kind is none} on.click={@kind = none}>"All nights"</button>
+    for choice in NightKind.all {
+      <button aria-pressed={@kind == choice} on.click={@kind = choice}>{choice.label}</button>
+    }
+  </div>
 }
 
 // A row for each night, with a square for what each hour counted as.

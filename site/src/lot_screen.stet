@@ -1,18 +1,18 @@
 // One lot: how it fills through the evening, and the nights behind that.
+import ../../share/nights { NightKind }
 import ../../share/odds
 import ../../share/verdicts { Sighting }
 import ../../src/history
 import ../../src/reports
-import ./fill_chart { FillChart, LatestBadge, Legend, NightGrid }
+import ./fill_chart { FillChart, LatestBadge, Legend, NightChoice, NightGrid }
 import ./layout { Shell }
 import ./report_buttons { ReportButtons }
 
-view LotScreen(id: Text) at "/lots/{id}" in Shell {
+view LotScreen(id: Text, edit kind: NightKind? = none) at "/lots/{id}" in Shell {
   live fill = await Server.history.one_lot(id)
   live records = await Server.history.last_nights(id)
   live lot = @fill.lot
-  live evening = odds.on_nights(@fill.evening, none)
-  live hours = odds.evening_with(odds.reported_hours(@evening))
+  live hours = odds.evening_with(odds.reported_hours(odds.on_nights(@fill.evening, none)))
 
   fn send(sighting: Sighting) {
     receipt = await Server.reports.send(id, sighting, none)
@@ -30,12 +30,13 @@ view LotScreen(id: Text) at "/lots/{id}" in Shell {
   if @lot.is_closed {
     <p class="alert warning">"This lot is closed for now, and won't be suggested."</p>
   }
+  <NightChoice kind={edit @kind}/>
   <div class="card stack">
     <hgroup>
-      <h2>{odds.headline(@evening)}</h2>
+      <h2>{odds.headline(odds.on_nights(@fill.evening, @kind))}</h2>
       <p>"Each figure is the nights that had space, out of those reported for that hour."</p>
     </hgroup>
-    <FillChart evening={@evening} hours={@hours} is_large={true}/>
+    <FillChart evening={@fill.evening} kind={@kind} hours={@hours} is_large={true}/>
     <Legend space="Nights with space" full="Nights full"/>
   </div>
   <div class="columns" style.align-items="start">

@@ -77,7 +77,8 @@ view Suggestion(role: Str, stop: Stop, plan: Plan, ...article) {
       "{stop.fill.evening[@hour].all_nights().summary()} in the {nights.hour_label(@hour)} hour"
     </p>
     <FillChart
-      evening={odds.on_nights(stop.fill.evening, none)}
+      evening={stop.fill.evening}
+      kind={none}
       hours={odds.evening_with([@hour])}
       arrival={@hour}
     />
