@@ -47,6 +47,21 @@ pub fn Tallies.all_nights(self) -> Tally {
   }
 }
 
+// Whether the lot had space on most nights, but not on most of those of this kind.
+pub fn Tallies.fails_only_on(self, kind: NightKind) -> Bool {
+  @all_nights().is_promising() and @of_kind(kind).outlook() is :even | :poor
+}
+
+// The outlook for a driver who arrives on that kind of night.
+pub fn Tallies.outlook(self, kind: NightKind) -> Outlook {
+  spec all = @all_nights()
+  spec like = @of_kind(kind)
+  claim (result is :promising)
+    == (2 * all.with_space > all.nights and (like.nights == 0 or 2 * like.with_space > like.nights))
+
+  if @fails_only_on(kind) { @of_kind(kind).outlook() } else { @all_nights().outlook() }
+}
+
 // Each hour's tally for one kind of night, or with none, for all nights.
 pub fn on_nights(evening: [Tallies], kind: NightKind?) -> List<Tally> {
   evening.map(it => if kind is some(chosen) { it.of_kind(chosen) } else { it.all_nights() })

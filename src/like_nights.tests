@@ -1,6 +1,7 @@
 // Weeknights and weekend nights, through the page. In 2027, February 22 and March 1 are Mondays.
 import test_tabs { BrowserTab, css }
 import server/scenarios { TestClient }
+import ../share/verdicts { Sighting }
 import ./account { joined, signed_in }
 import ./attendants
 import ./main { play }
@@ -22,6 +23,36 @@ pub fn three_lots(cedar_zone: Str = "America/Chicago") -> ShortRoad {
   for lot_id in [ash, birch, cedar] { admin.send(Server.attendants.post(lot_id, pat_id)) }
   ShortRoad { pat, ann: joined("ann"), ash, birch, cedar }
 }
+
+pub const monday = "03-01 18:00"
+const friday = "03-05 18:00"
+
+// Pat reports the same on each of those days. Returns the reports' ids.
+pub fn ShortRoad.in_february(
+  self,
+  lot_id: Str,
+  sighting: Sighting,
+  clock: Str,
+  days: [Int],
+) -> ignorable List<Text> {
+  days.map(day => report(@pat, lot_id, sighting, "02-{day} {clock}").id)
+}
+
+// Ann plans a trip from Ash. `now` is by Central time.
+pub fn ShortRoad.plan(self, now: Str, leaving: Str = "19:00", minutes: Int = 150) -> BrowserTab {
+  set_central_clock(now)
+  @ann.open_tab("/?from={@ash}&leaving={leaving}&entered={Clock.now()}&minutes={minutes}")
+}
+
+// The target's name and then the fallback's.
+pub fn suggested(tab: BrowserTab) -> List<Text> { tab.texts(css(".signs h2")) }
+
+// What the road ahead says of Cedar.
+pub fn cedars_chances(tab: BrowserTab) -> Text {
+  tab.texts(css(".stop:last-child .chances > *")).join(" | ")
+}
+
+// ## The lots' screens
 
 // At 1 AM, Cedar was full on Thursday night, and had space on Friday and Sunday nights.
 fn small_hours_at_cedar() -> ShortRoad {
@@ -79,5 +110,78 @@ test "the grid keeps an hour that was only reported on the other kind of night" 
     tab.click("Weeknights")
     expect tab.is_visible("No reports yet")
     expect tab.name_of(css(".night .full")) == "Sat, Feb 27, 2 PM: Full, says an attendant"
+  })
+}
+
+// ## Plans
+
+// Cedar is quiet at weekends. Also returns its three reports of being full, from Tuesday to
+// Thursday.
+fn busy_midweek() -> (ShortRoad, List<Text>) {
+  road = three_lots()
+  road.in_february(road.birch, :space, "20:10", [22, 23, 24])
+  road.in_february(road.cedar, :space, "21:10", [19, 20, 21, 22, 26, 27, 28])
+  fulls = road.in_february(road.cedar, :full, "21:10", [23, 24, 25])
+  (road, fulls)
+}
+
+test "quiet weekends send a driver to a lot on Friday, but not on Monday" with test_tabs {
+  play(() => {
+    (road, _) = busy_midweek()
+    on_monday = road.plan(monday)
+    expect suggested(on_monday) == ["Birch"]
+    expect cedars_chances(on_monday)
+      == "Usually full on weeknights | Space on 7 of 10 nights | Space on 1 of 4 weeknights"
+    expect on_monday.texts(css(".stop.promising a")) == ["Birch"]
+
+    on_friday = road.plan(friday)
+    expect suggested(on_friday) == ["Cedar", "Birch"]
+    expect cedars_chances(on_friday)
+      == "Usually has space | Space on 7 of 10 nights | Space on 6 of 6 weekend nights"
+    expect on_friday.texts(css(".stop.promising a")) == ["Birch", "Cedar"]
+  })
+}
+
+test "like nights go by an attendant's word, and by just the reports that stand" with test_tabs {
+  play(() => {
+    (road, fulls) = busy_midweek()
+    report(invited("kim", :operator).0, road.cedar, :space, "02-25 21:20")
+    tab = road.plan(monday)
+    expect cedars_chances(tab)
+      == "Usually full on weeknights | Space on 7 of 10 nights | Space on 1 of 4 weeknights"
+
+    for id in fulls[..2] { road.pat.send(Server.reports.withdraw(id)) }
+    tab.reload()
+    expect cedars_chances(tab)
+      == "Full half the time on weeknights | Space on 7 of 8 nights | Space on 1 of 2 weeknights"
+    expect suggested(tab) == ["Birch"] and tab.texts(css(".stop.even a")) == ["Cedar"]
+
+    road.pat.send(Server.reports.withdraw(fulls[2]))
+    tab.reload()
+    expect suggested(tab) == ["Cedar", "Birch"]
+    expect cedars_chances(tab)
+      == "Usually has space | Space on 8 of 8 nights | Space on 2 of 2 weeknights"
+  })
+}
+
+test "good like nights don't make up for a lot that's usually full" with test_tabs {
+  play(() => {
+    road = three_lots()
+    road.in_february(road.cedar, :full, "21:10", [22, 23, 24, 25])
+    road.in_february(road.cedar, :space, "21:10", [26, 27, 28])
+    tab = road.plan(friday)
+    expect suggested(tab) == []
+    expect cedars_chances(tab)
+      == "Usually full | Space on 3 of 7 nights | Space on 3 of 3 weekend nights"
+  })
+}
+
+test "an arrival after midnight has the kind of the evening before" with test_tabs {
+  play(() => {
+    road = small_hours_at_cedar()
+    on_thursday = road.plan("03-04 23:00", leaving: "23:00")
+    expect suggested(on_thursday) == []
+    expect on_thursday.has_text(css(".caution"), "on most nights, and on most weeknights too,")
+    expect suggested(road.plan("03-07 23:00", leaving: "23:00")) == ["Cedar"]
   })
 }

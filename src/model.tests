@@ -78,11 +78,12 @@ fn Model.latest(self, lot: ModelLot, now: Moment) -> (Int, Int, Bool)? {
 }
 
 // The minutes to each lot ahead, and the ids of those that may be suggested. `leaving` is in
-// minutes after midnight.
+// minutes after midnight, on the evening of `night`.
 fn Model.drive(
   self,
   from: Int,
   step: Int,
+  night: Int,
   leaving: Int,
   minutes_left: Int,
 ) -> (List<Int>, List<Text>) {
@@ -93,9 +94,14 @@ fn Model.drive(
     drives.push(minutes)
     clock = leaving + minutes + 60 * (@lots[from].region.hours_behind - lot.region.hours_behind)
     tally = @tally(lot.id, clock / 60 % 24, nights)
-    if minutes <= minutes_left and not lot.is_closed and 2 * tally.with_space > tally.nights {
-      promising.push(lot.id)
-    }
+    like = @tally(
+      lot.id,
+      clock / 60 % 24,
+      if weeknights.has(night) { weeknights } else { weekend_nights },
+    )
+    had_space = 2 * tally.with_space > tally.nights
+      and (like.nights == 0 or 2 * like.with_space > like.nights)
+    if minutes <= minutes_left and not lot.is_closed and had_space { promising.push(lot.id) }
   }
 
   (drives, promising)
@@ -259,7 +265,8 @@ fn World.compare_latest_words(edit self) {
   }
 }
 
-fn World.compare_plans(edit self) {
+// The trips were entered at 6 PM Central on that night.
+fn World.compare_plans(edit self, night: Int) {
   for from in 0..@model.lots.size {
     for step in [1, -1] {
       (leaving, minutes_left) = (@rng.between(21 * 60, 24 * 60 - 1), @rng.between(0, 200))
@@ -267,11 +274,12 @@ fn World.compare_plans(edit self) {
         start_id: @model.lots[from].id,
         is_reversed: step < 0,
         leaving: TimeOfDay.of(leaving / 60, leaving % 60, 0),
+        entered_at: in_march(night, 24, 0),
         minutes_left,
       }
 
       plan = @people[0].0.send(Server.trips.plan(trip)) else panic("the lot exists")
-      (drives, promising) = @model.drive(from, step, leaving, minutes_left)
+      (drives, promising) = @model.drive(from, step, night, leaving, minutes_left)
       expect plan.ahead.map(stop => stop.minutes) == drives
       expect plan.target_id == promising.last()
       expect plan.fallback_id == promising.get(promising.size - 2)
@@ -296,7 +304,7 @@ test "the charts, the plans and the latest words match a plain model, whatever p
       world.reach_night(night)
       for _ in 0..36 { world.take_a_step() }
       world.compare_charts()
-      world.compare_plans()
+      for evening in nights[0]..=night { world.compare_plans(evening) }
       world.compare_latest_words()
     }
   })

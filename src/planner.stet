@@ -1,17 +1,26 @@
 // Choosing where to stop. This knows nothing of the store or the clock.
-import ../share/odds { Tally }
+import ../share/nights { NightKind }
+import ../share/odds { Tallies }
 
 // A lot as a driver would find it. `minutes` is the drive there, which is negative for a lot that's
-// behind them, and `tally` is for the hour when they'd arrive.
-pub data Prospect { lot_id: Text, minutes: Int, is_closed: Bool, tally: Tally }
+// behind them. `tallies` is for the hour when they'd arrive, and `kind` is that night's.
+pub data Prospect { lot_id: Text, minutes: Int, is_closed: Bool, tallies: Tallies, kind: NightKind }
 
 pub data Choice { target: Prospect?, fallback: Prospect? }
 
-// The brief's rule, written apart from the code that follows it.
+// The rule in NOTES.md, written apart from the code that follows it.
 pub spec fn may_suggest(prospect: Prospect, minutes_left: Int) -> Bool {
+  (all, like) = (prospect.tallies.all_nights(), prospect.tallies.of_kind(prospect.kind))
   0 < prospect.minutes <= minutes_left
     and not prospect.is_closed
-    and 2 * prospect.tally.with_space > prospect.tally.nights
+    and 2 * all.with_space > all.nights
+    and (like.nights == 0 or 2 * like.with_space > like.nights)
+}
+
+// Whether no night had space at that hour, or it was full on every night like the driver's.
+spec fn is_hopeless(prospect: Prospect) -> Bool {
+  like = prospect.tallies.of_kind(prospect.kind)
+  prospect.tallies.all_nights().with_space == 0 or (like.nights > 0 and like.with_space == 0)
 }
 
 // The lots may come in any order.
@@ -43,9 +52,9 @@ pub fn choose(prospects: [Prospect], minutes_left: Int) -> Choice {
     }
   }
 
-  // Nobody is sent to a lot where no night had space at that hour, or told to drive with no time
-  // left.
-  claim result.target?.tally.with_space != 0 and result.fallback?.tally.with_space != 0
+  // Nobody is sent to a hopeless lot, or told to drive with no time left.
+  claim if result.target is some(target) { not is_hopeless(target) }
+  claim if result.fallback is some(fallback) { not is_hopeless(fallback) }
   claim if minutes_left <= 0 { result.target is none and result.fallback is none }
 
   target = farthest_within(prospects, minutes_left)
@@ -55,7 +64,8 @@ pub fn choose(prospects: [Prospect], minutes_left: Int) -> Choice {
 
 fn farthest_within(prospects: [Prospect], minutes: Int) -> Prospect? {
   prospects
-    .filter(it => 0 < it.minutes <= minutes and not it.is_closed and it.tally.is_promising())
+    .filter(it => 0 < it.minutes <= minutes and not it.is_closed)
+    .filter(it => it.tallies.outlook(it.kind) is :promising)
     .max_by(it => it.minutes)
 }
 

@@ -1,5 +1,8 @@
+import ../share/odds { Tally }
+
 fn lot(name: Str, minutes: Int, with_space: Size, nights: Size) -> Prospect {
-  Prospect { lot_id: name, minutes, is_closed: false, tally: Tally { nights, with_space } }
+  tallies = Tallies { weeknights: Tally { nights, with_space } }
+  Prospect { lot_id: name, minutes, is_closed: false, tallies, kind: :weeknight }
 }
 
 // They're out of order on purpose.
@@ -30,6 +33,20 @@ test "lots that are closed, unreported or full half the time are passed over" {
 test "neither the starting lot nor one behind it is suggested" {
   expect chosen(road, 89) == "near -"
   expect chosen(road, each(29, 0, -30, Int.min_value())) == "- -"
+}
+
+// Each pair is the nights with space, out of those reported.
+fn is_chosen_on_a_weeknight(weeknights: (Size, Size), weekends: (Size, Size)) -> Bool {
+  var only = lot("only", 30, weeknights.0, weeknights.1)
+  only.tallies.weekends = Tally { with_space: weekends.0, nights: weekends.1 }
+  choose([only], 30).target is not none
+}
+
+test "a lot needs space on most of all its nights, and on most of its like nights if it has any" {
+  expect is_chosen_on_a_weeknight((3, 4), (0, 1)) and is_chosen_on_a_weeknight((0, 0), (2, 3))
+  expect not is_chosen_on_a_weeknight((2, 4), (6, 6))
+  expect not is_chosen_on_a_weeknight((3, 3), (0, 3))
+  expect not is_chosen_on_a_weeknight((0, 0), (1, 2))
 }
 
 expect chosen([], 600) == "- -"

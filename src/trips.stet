@@ -3,7 +3,8 @@ import time { TimeOfDay }
 import tzdata
 import zone { LocalTime, Zone }
 import server/backend { Now, User }
-import ../share/nights { Hour, Slot }
+import ../share/nights { Hour, NightKind, Slot }
+import ../share/odds { Tallies }
 import ./history { LotFill }
 import ./planner { Choice, Prospect }
 import ./state { Lot, State }
@@ -171,7 +172,8 @@ fn prospect_of(stop: Stop) -> Prospect {
     lot_id: stop.fill.lot.id,
     minutes: stop.minutes,
     is_closed: stop.fill.lot.is_closed,
-    tally: stop.fill.evening[stop.arrival.slot.hour].all_nights(),
+    tallies: stop.fill.evening[stop.arrival.slot.hour],
+    kind: nights.kind_of(stop.arrival.slot.night),
   }
 }
 
@@ -218,9 +220,9 @@ spec fn Route.minutes_to(self, lot: Lot) -> Int {
   if @is_reversed { @start.marker - lot.marker } else { lot.marker - @start.marker }
 }
 
-// What a lot's own clock shows, that many minutes after the departure.
-spec fn clock_at(lot: Lot, departure: Moment, minutes: Int) -> TimeOfDay? {
-  (try tzdata.load(lot.zone)).to_local(departure + 1m * (try Int.of(minutes))).time
+// What a lot's own clock and calendar show, that many minutes after the departure.
+spec fn clock_at(lot: Lot, departure: Moment, minutes: Int) -> LocalTime? {
+  (try tzdata.load(lot.zone)).to_local(departure + 1m * (try Int.of(minutes)))
 }
 
 // Whether that's the night, the time and the zone's name by the lot's own clock and calendar.
@@ -237,12 +239,25 @@ spec fn is_arrival_at(lot: Lot, departure: Moment, minutes: Int, arrival: LotTim
 
 spec fn hour_of(clock: TimeOfDay) -> Hour { (clock.hour + 12) % 24 }
 
-// The brief's rule for one lot.
+// The weeknights run from noon on Monday until noon on Friday.
+spec fn kind_at(local: LocalTime) -> NightKind {
+  hours_into_week = 24 * (local.date.weekday() - 1) + local.time.hour
+  if 12 <= hours_into_week < 4 * 24 + 12 { :weeknight } else { :weekend }
+}
+
+// The rule in NOTES.md, for one lot.
 spec fn Route.may_suggest(self, db: State, id: Text, minutes_left: Int) -> Bool {
   lot = db.lots.row(id) else return false
-  clock = clock_at(lot, @departure, @minutes_to(lot)) else return false
-  tally = history.tallies(db, id, hour_of(clock)).all_nights()
-  0 < @minutes_to(lot) <= minutes_left and not lot.is_closed and 2 * tally.with_space > tally.nights
+  local = clock_at(lot, @departure, @minutes_to(lot)) else return false
+  tallies = history.tallies(db, id, hour_of(local.time))
+  0 < @minutes_to(lot) <= minutes_left
+    and not lot.is_closed
+    and mostly_had_space(tallies, kind_at(local))
+}
+
+spec fn mostly_had_space(tallies: Tallies, kind: NightKind) -> Bool {
+  (all, like) = (tallies.all_nights(), tallies.of_kind(kind))
+  2 * all.with_space > all.nights and (like.nights == 0 or 2 * like.with_space > like.nights)
 }
 
 // Whether `chosen` may be suggested and no lot beyond it may, or is none since no lot may.
@@ -268,7 +283,7 @@ spec fn Route.lists_lots_ahead(self, db: State, stops: [Stop], now: Moment) -> B
 
 spec fn Route.shows_truly(self, db: State, stop: Stop, now: Moment) -> Bool {
   lot = db.lots.row(stop.fill.lot.id) else return false
-  clock = clock_at(lot, @departure, @minutes_to(lot)) else return false
+  clock = clock_at(lot, @departure, @minutes_to(lot))?.time else return false
   stop.minutes == @minutes_to(lot)
     and stop.fill.lot.name == lot.name
     and stop.fill.lot.is_closed == lot.is_closed

@@ -278,7 +278,7 @@ test "a newcomer can't get a lot suggested by making up its past" with test_tabs
     tab = open_plan(ann, road.ash, "19:00", 200)
     expect tab.is_visible("No promising lot within 3 h 20 min")
     expect tab.texts(css(".road a"))[1] == "Cedar"
-    expect tab.texts(css(".chances small"))[1] == "Space on 0 of 10 nights"
+    expect tab.texts(css(".chances .all"))[1] == "Space on 0 of 10 nights"
   })
 }
 
@@ -326,7 +326,7 @@ test "the road ahead shows why each lot was chosen or passed over" with test_tab
       == ["Birch", "Fallback", "Cedar", "Aim for", "Dune", "Your 2 h 40 min runs out", "Elm"]
     expect tab.texts(css(".chances strong"))
       == ["Usually has space", "Usually has space", "Full half the time", "15 min too far"]
-    expect tab.texts(css(".chances small")) == [
+    expect tab.texts(css(".chances .all")) == [
       "Space on 1 of 1 night",
       "Space on 2 of 3 nights",
       "Space on 1 of 2 nights",

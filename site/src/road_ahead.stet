@@ -1,5 +1,6 @@
 // Every lot ahead of a driver, so that they can see why each was suggested or passed over.
 import icons { Icon }
+import ../../share/nights
 import ../../share/wording
 import ../../src/history { Latest }
 import ../../src/trips { Plan, Stop }
@@ -36,11 +37,14 @@ pub view RoadAhead(plan: Plan) {
 
 view StopRow(stop: Stop, plan: Plan) {
   live lot = stop.fill.lot
-  live tally = stop.fill.evening[stop.arrival.slot.hour].all_nights()
+  live tallies = stop.fill.evening[stop.arrival.slot.hour]
+  live kind = nights.kind_of(stop.arrival.slot.night)
+  live like = @tallies.of_kind(@kind)
+  live outlook = @tallies.outlook(@kind)
   live minutes_over = stop.minutes - plan.trip.minutes_left
   live is_usable = @minutes_over <= 0 and not @lot.is_closed
 
-  <li class="stop {if @is_usable { @tally.outlook().name } else { "unusable" }}">
+  <li class="stop {if @is_usable { @outlook.name } else { "unusable" }}">
     <span class="time">{time_of(stop, plan)}</span>
     <span class="pin"></span>
     <div class="place">
@@ -57,11 +61,14 @@ view StopRow(stop: Stop, plan: Plan) {
             "{wording.drive_time(@minutes_over)} too far"
           } else if @lot.is_closed {
             "Closed"
+          } else if @tallies.fails_only_on(@kind) {
+            "{@outlook.label} on {@kind.noun}s"
           } else {
-            {@tally.outlook().label}
+            {@outlook.label}
           }
         </strong>
-        <small>{@tally.summary()}</small>
+        <small class="all">{@tallies.all_nights().summary()}</small>
+        if @like.nights > 0 { <small>{@like.summary(kind: @kind)}</small> }
       </div>
     </div>
   </li>

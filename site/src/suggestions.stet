@@ -1,6 +1,6 @@
 // Where a plan says to stop: the lot to aim for and its fallback, drawn as road signs.
 import icons { Icon }
-import ../../share/nights
+import ../../share/nights { NightKind }
 import ../../share/odds
 import ../../share/wording
 import ../../src/history { Latest }
@@ -41,10 +41,13 @@ pub view Suggestions(plan: Plan) {
 fn why_none(plan: Plan) -> Text {
   start = plan.start.fill.lot
   next = plan.ahead.first() else return "{start.name} is the last lot in this direction."
+  reachable = plan.ahead.filter(stop => stop.minutes <= plan.trip.minutes_left)
   reason = if next.minutes > plan.trip.minutes_left {
     "The next lot is {wording.drive_time(next.minutes)} away."
-  } else if plan.ahead.all(stop => stop.minutes > plan.trip.minutes_left or is_unreported(stop)) {
+  } else if reachable.all(is_unreported) {
     "Nobody has reported yet on the hours when you'd reach these lots."
+  } else if reachable.filter_map(kind_ruling_out).first() is some(kind) {
+    "No lot that you can reach is known to have space on most nights, and on most {kind.noun}s too, when you'd arrive."
   } else {
     "No lot that you can reach is known to have space on most nights when you'd arrive."
   }
@@ -54,6 +57,13 @@ fn why_none(plan: Plan) -> Text {
 
 fn is_unreported(stop: Stop) -> Bool {
   stop.fill.evening[stop.arrival.slot.hour].all_nights().nights == 0
+}
+
+// The kind of night, if that's all that keeps a lot from being suggested.
+fn kind_ruling_out(stop: Stop) -> NightKind? {
+  (tallies, kind) =
+    (stop.fill.evening[stop.arrival.slot.hour], nights.kind_of(stop.arrival.slot.night))
+  if tallies.fails_only_on(kind) and not stop.fill.lot.is_closed { kind } else { none }
 }
 
 view Suggestion(role: Str, stop: Stop, plan: Plan, ...article) {
