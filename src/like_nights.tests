@@ -185,3 +185,75 @@ test "an arrival after midnight has the kind of the evening before" with test_ta
     expect suggested(road.plan("03-07 23:00", leaving: "23:00")) == ["Cedar"]
   })
 }
+
+// ## The suggestions
+
+// All that's written under one sign, which is "target" or "fallback".
+pub fn small_print(tab: BrowserTab, sign: Str) -> List<Text> {
+  tab.texts(css(".{sign} .figures p, .{sign} figcaption, .{sign} .warning"))
+}
+
+test "a suggestion gives and draws its like nights, or says that it has none" with test_tabs {
+  play(() => {
+    tab = busy_midweek().0.plan(friday)
+    expect small_print(tab, "target") == [
+      "Space on 7 of 10 nights in the 9 PM hour",
+      "Space on 6 of 6 weekend nights",
+      "Chart of weekend nights",
+    ]
+    expect tab.name_of(css(".target .arrival")) == "9 PM: Space on 6 of 6 weekend nights"
+    expect small_print(tab, "fallback") == [
+      "Space on 3 of 3 nights in the 8 PM hour",
+      "Chart of all nights",
+      "No weekend nights have been reported for this hour.",
+    ]
+    expect tab.name_of(css(".fallback .arrival")) == "8 PM: Space on 3 of 3 nights"
+  })
+}
+
+test "two like nights are few, however many others there are, and three aren't" with test_tabs {
+  play(() => {
+    (road, fulls) = busy_midweek()
+    report(invited("kim", :operator).0, road.cedar, :space, "02-25 21:20")
+    for id in fulls { road.pat.send(Server.reports.withdraw(id)) }
+    tab = road.plan(monday)
+    expect small_print(tab, "target") == [
+      "Space on 8 of 8 nights in the 9 PM hour",
+      "Space on 2 of 2 weeknights",
+      "Chart of weeknights",
+      "Few weeknights have been reported for this hour.",
+    ]
+    expect small_print(tab, "fallback") == [
+      "Space on 3 of 3 nights in the 8 PM hour",
+      "Space on 3 of 3 weeknights",
+      "Chart of weeknights",
+    ]
+  })
+}
+
+const dont_run_late = "It's often full from 10 PM, so don't run late."
+const no_weekend_nights = "No weekend nights have been reported for this hour."
+
+test "a driver is warned not to run late if the next hour fails on like nights alone"
+    with test_tabs {
+  play(() => {
+    road = three_lots()
+    road.in_february(road.cedar, :space, "21:10", [22, 23, 24])
+    road.in_february(road.cedar, :full, "22:10", [22])
+    road.in_february(road.cedar, :space, "22:10", [26, 27])
+    for (day, warning) in [(monday, dont_run_late), (friday, no_weekend_nights)] {
+      tab = road.plan(day)
+      expect suggested(tab) == ["Cedar"] and tab.texts(css(".target .warning")) == [warning]
+    }
+  })
+}
+
+test "they're still warned if it fails on all nights alone" with test_tabs {
+  play(() => {
+    road = three_lots()
+    road.in_february(road.cedar, :space, "21:10", [22, 23, 24])
+    road.in_february(road.cedar, :space, "22:10", [22])
+    road.in_february(road.cedar, :full, "22:10", [26, 27])
+    expect road.plan(monday).texts(css(".target .warning")) == [dont_run_late]
+  })
+}

@@ -223,7 +223,7 @@ test "a driver enters a trip, and sees the lot to aim for and its fallback" with
       == "Cedar | 9:30 PM | 1 h 30 min | 1 h 10 min | Space on 2 of 3 nights in the 9 PM hour"
     expect sign(tab, "fallback")
       == "Birch | 8:40 PM | 40 min | 2 h | Space on 1 of 1 night in the 8 PM hour"
-    expect tab.name_of(css(".target .arrival")) == "9 PM: Space on 2 of 3 nights"
+    expect tab.name_of(css(".target .arrival")) == "9 PM: Space on 1 of 1 weeknight"
 
     tab.click("Report")
     tab.click("Plan")
@@ -285,10 +285,12 @@ test "a newcomer can't get a lot suggested by making up its past" with test_tabs
 test "a suggestion warns of what could go wrong, as soon as that's reported" with test_tabs {
   play(() => {
     (road, ann) = reported_road()
+    for day in [23, 24] { report(road.admin, road.cedar, :space, "02-{day} 21:10") }
     wait(11h)
     tab = open_plan(ann, road.ash, "20:00", 105)
     expect tab.texts(css(".target .warning")) == []
-    expect tab.texts(css(".fallback .warning")) == ["Few nights have been reported for this hour."]
+    expect tab.texts(css(".fallback .warning"))
+      == ["Few weeknights have been reported for this hour."]
 
     tab.type("Driving minutes left", "104")
     report(road.admin, road.cedar, :full, "02-27 22:10")
@@ -370,6 +372,7 @@ test "a lot that's still full in the morning isn't called full for the night to 
     with test_tabs {
   play(() => {
     (road, ann) = reported_road()
+    for day in [23, 24] { report(road.admin, road.cedar, :space, "02-{day} 21:10") }
     report(ann, road.cedar, :full, "03-01 08:10")
     tab = open_plan(ann, road.ash, "20:00", 120)
     expect tab.texts(css(".target h2")) == ["Cedar"]
@@ -437,7 +440,7 @@ test "the latest word and the night of an arrival both go by the lot's own clock
   play(() => {
     ((road, pat, ann), bo) = (central_road(), joined("bo"))
     set_central_clock("03-01 20:00")
-    for day in 24..=27 { report(pat, road.cedar, :space, "02-{day} 21:10") }
+    for day in 23..=27 { report(pat, road.cedar, :space, "02-{day} 21:10") }
     report(ann, road.cedar, :full, "03-01 19:50")
     expect nights.night_label(planned(bo, road.ash, "20:00", 200).ahead[1].arrival.slot.night)
       == "Mon, Mar 1"
@@ -459,7 +462,7 @@ test "seven hours into a drive, the plan still warns that its lot is full tonigh
   play(() => {
     (road, ann) = (four_lots(), joined("ann"))
     elm = append_lot(road.admin, "Elm", 450)
-    for day in 25..28 { report(road.admin, elm, :space, "02-{day} 23:10") }
+    for day in 23..28 { report(road.admin, elm, :space, "02-{day} 23:10") }
     wait(4h)
     tab = ann.open_tab("/")
     tab.type("Starting lot", "Ash")

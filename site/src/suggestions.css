@@ -17,6 +17,8 @@ article > *, .sign > * { margin-block: 0 }
 dt { color: #fffc }
 dd { margin: 0; color: white; font-size: 1.05rem; font-weight: 700; white-space: nowrap }
 
-.odds { font-weight: 600 }
+.figures p { margin: 0; font-weight: 600 }
+figure { margin-inline: 0 }
+figcaption { margin-top: 0.2rem; color: var(--muted-foreground); font-size: 0.8rem }
 .caution-line { display: flex; gap: 0.5rem; font-size: 0.92rem }
 .caution-line :global(svg) { flex: none; margin-top: 0.2em }

@@ -69,6 +69,9 @@ fn kind_ruling_out(stop: Stop) -> NightKind? {
 view Suggestion(role: Str, stop: Stop, plan: Plan, ...article) {
   live lot = stop.fill.lot
   live hour = stop.arrival.slot.hour
+  live kind = nights.kind_of(stop.arrival.slot.night)
+  live like = stop.fill.evening[@hour].of_kind(@kind)
+  live drawn = if @like.nights > 0 { some(@kind) } else { none }
 
   <article aria-label={role} ...>
     <div class="sign">
@@ -83,15 +86,21 @@ view Suggestion(role: Str, stop: Stop, plan: Plan, ...article) {
         </div>
       </dl>
     </div>
-    <p class="odds">
-      "{stop.fill.evening[@hour].all_nights().summary()} in the {nights.hour_label(@hour)} hour"
-    </p>
-    <FillChart
-      evening={stop.fill.evening}
-      kind={none}
-      hours={odds.evening_with([@hour])}
-      arrival={@hour}
-    />
+    <div class="figures">
+      <p class="odds">
+        "{stop.fill.evening[@hour].all_nights().summary()} in the {nights.hour_label(@hour)} hour"
+      </p>
+      if @like.nights > 0 { <p class="like">{@like.summary(kind: @kind)}</p> }
+    </div>
+    <figure>
+      <FillChart
+        evening={stop.fill.evening}
+        kind={@drawn}
+        hours={odds.evening_with([@hour])}
+        arrival={@hour}
+      />
+      <figcaption>"Chart of {@drawn.map(it => "{it.noun}s") else "all nights"}"</figcaption>
+    </figure>
     for caution in cautions(stop, plan) {
       <p class="warning caution-line"><Icon name={icons.triangle_alert}/><span>{caution}</span></p>
     }
@@ -101,7 +110,7 @@ view Suggestion(role: Str, stop: Stop, plan: Plan, ...article) {
 // What a driver should weigh before trusting a suggestion.
 fn cautions(stop: Stop, plan: Plan) -> List<Text> {
   var found = List<Text>()
-  hour = stop.arrival.slot.hour
+  (hour, kind) = (stop.arrival.slot.hour, nights.kind_of(stop.arrival.slot.night))
   if tonights_news(stop) is some(latest) and latest.verdict.sighting is :full {
     found.push("It was reported full tonight, in the {nights.hour_label(latest.slot.hour)} hour.")
   }
@@ -110,12 +119,14 @@ fn cautions(stop: Stop, plan: Plan) -> List<Text> {
     found.push("A short delay would use up your driving time.")
   }
 
-  if stop.fill.evening.get(hour + 1)?.all_nights().outlook() is some(:even | :poor) {
+  if stop.fill.evening.get(hour + 1)?.outlook(kind) is some(:even | :poor) {
     found.push("It's often full from {nights.hour_label(hour + 1)}, so don't run late.")
   }
 
-  if stop.fill.evening[hour].all_nights().nights < few_nights {
-    found.push("Few nights have been reported for this hour.")
+  like_nights = stop.fill.evening[hour].of_kind(kind).nights
+  if like_nights < few_nights {
+    how_many = if like_nights == 0 { "No" } else { "Few" }
+    found.push("{how_many} {kind.noun}s have been reported for this hour.")
   }
 
   found
