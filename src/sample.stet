@@ -2,13 +2,14 @@
 import calls
 import random { Rng }
 import server/backend { Staff, Tx }
+import ../share/nights
 import ../share/verdicts { Sighting }
 import ./ledger
 import ./reports
 import ./state { Highway, Lot, Note, PlaceName, State }
 import ./zones
 
-// `fills_at` is the hour of the night when the lot fills on an average night.
+// `fills_at` is the hour of the night when the lot fills on an average weeknight.
 data SampleLot { name: PlaceName, note: Note, marker: Int, zone: Text = central, fills_at: Int }
 
 const central = "America/Chicago"
@@ -69,6 +70,7 @@ const sample_lots = [
 ]
 
 const sample_nights = 14
+const hours_later_at_weekends = 2
 
 export mutation load(_: Staff, edit db: State, edit tx: Tx) {
   if db.lots.size() > 0 {
@@ -123,7 +125,9 @@ fn sightings(edit rng: Rng, lot_id: Str, lot: SampleLot, now: Moment) -> List<Si
   var found = List<Sighted>()
   for nights_ago in 0..=sample_nights {
     noon = midnight - 24h * nights_ago + 12h
-    fills_at = lot.fills_at + rng.between(-1, 1) + rng.between(-1, 1)
+    is_weekend = nights.kind_of(zones.local_time(lot.zone, noon).date) is :weekend
+    usual_hour = lot.fills_at + if is_weekend { hours_later_at_weekends } else { 0 }
+    fills_at = usual_hour + rng.between(-1, 1) + rng.between(-1, 1)
     for hour in 4..=13 {
       if not rng.chance(0.85) { continue }
       seen_at = noon + 1h * hour + 1m * rng.below(60)

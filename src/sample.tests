@@ -2,6 +2,7 @@ import test_tabs { css }
 import time
 import server/saved_state
 import server/scenarios
+import ../share/odds { Tallies }
 import ./account { joined, signed_in }
 import ./history
 import ./main { play }
@@ -20,6 +21,26 @@ test "an operator loads the sample, whose lots fill as the evening goes on" with
     expect evening[4].all_nights().is_promising() and evening[11].all_nights().outlook() is :poor
     expect admin.send(Server.history.last_nights(first.lot.id)).size == 14
   })
+}
+
+test "each of the sample's lots that ever fills has space for more of the evening at weekends" {
+  now = (time.parse("2027-03-01T18:00:00Z") else never) + 24h * each(0..7)
+  var db = State {}, tx = saved_state.fake_tx("op", now, 1)
+  add_sample(edit db, edit tx)
+  for (id, lot) in db.lots.all().to_list() {
+    evening = history.fill_of(db, id, lot, now).evening
+    (weeknights, weekends) =
+      (percent_with_space(evening, :weeknight), percent_with_space(evening, :weekend))
+    expect if lot.name == "Lodgepole Flats" {
+      weeknights == 100 and weekends == 100
+    } else {
+      weekends > weeknights
+    }
+  }
+}
+
+fn percent_with_space(evening: [Tallies], kind: nights.NightKind) -> Int {
+  100 * evening.sum(it => it.of_kind(kind).with_space) / evening.sum(it => it.of_kind(kind).nights)
 }
 
 test "the sample is for an operator, and for an empty highway" {
