@@ -4,6 +4,7 @@ import calls { Edit, Seen }
 import random { Rng }
 import time { TimeOfDay }
 import server/scenarios { TestClient, kill, move_clock, start }
+import ../share/breaks { Break }
 import ../share/odds { Tally }
 import ../share/verdicts { Sighting }
 import ./account { signed_in }
@@ -77,8 +78,8 @@ fn Model.latest(self, lot: ModelLot, now: Moment) -> (Int, Int, Bool)? {
   if is_fresh or (not had_space and hour_now < 6) { (@tonight, hour, had_space) } else { none }
 }
 
-// The minutes to each lot ahead, and the ids of those that may be suggested. `leaving` is in
-// minutes after midnight, on the evening of `night`.
+// The drive to each lot ahead and the arrival there, and the ids of those that may be suggested.
+// Times of day are in minutes after midnight, and `leaving` is on the evening of `night`.
 fn Model.drive(
   self,
   from: Int,
@@ -86,18 +87,21 @@ fn Model.drive(
   night: Int,
   leaving: Int,
   minutes_left: Int,
-) -> (List<Int>, List<Text>) {
-  var drives = List<Int>(), promising = List<Text>(), here = from, minutes = 0
+  pause: Break?,
+) -> (List<(Int, Int)>, List<Text>) {
+  var drives = List<(Int, Int)>(), promising = List<Text>(), here = from, minutes = 0
   while @lots.get(here + step) is some(lot) {
     minutes += @lots[max(here, here + step)].drive
     here += step
-    drives.push(minutes)
-    clock = leaving + minutes + 60 * (@lots[from].region.hours_behind - lot.region.hours_behind)
+    var clock = leaving + minutes + 60 * (@lots[from].region.hours_behind - lot.region.hours_behind)
+    if pause is some(taken) and minutes > taken.after { clock += taken.length }
+    drives.push((minutes, clock % (24 * 60)))
+    arrival_night = night + (clock - 12 * 60) / (24 * 60)
     tally = @tally(lot.id, clock / 60 % 24, nights)
     like = @tally(
       lot.id,
       clock / 60 % 24,
-      if weeknights.has(night) { weeknights } else { weekend_nights },
+      if weeknights.has(arrival_night) { weeknights } else { weekend_nights },
     )
     had_space = 2 * tally.with_space > tally.nights
       and (like.nights == 0 or 2 * like.with_space > like.nights)
@@ -270,17 +274,21 @@ fn World.compare_plans(edit self, night: Int) {
   for from in 0..@model.lots.size {
     for step in [1, -1] {
       (leaving, minutes_left) = (@rng.between(21 * 60, 24 * 60 - 1), @rng.between(0, 200))
+      pause = Break { length: @rng.between(1, 90), after: @rng.between(1, 100) }
       trip = Trip {
         start_id: @model.lots[from].id,
         is_reversed: step < 0,
         leaving: TimeOfDay.of(leaving / 60, leaving % 60, 0),
         entered_at: in_march(night, 24, 0),
         minutes_left,
+        pause: if @rng.chance(0.5) { pause } else { none },
       }
 
       plan = @people[0].0.send(Server.trips.plan(trip)) else panic("the lot exists")
-      (drives, promising) = @model.drive(from, step, night, leaving, minutes_left)
-      expect plan.ahead.map(stop => stop.minutes) == drives
+      (drives, promising) = @model.drive(from, step, night, leaving, minutes_left, trip.pause)
+      expect plan.ahead.map(
+        it => (it.minutes, (it.arrival.slot.hour + 12) % 24 * 60 + it.arrival.minute)
+      ) == drives
       expect plan.target_id == promising.last()
       expect plan.fallback_id == promising.get(promising.size - 2)
     }

@@ -3,6 +3,7 @@ import time { TimeOfDay }
 import tzdata
 import zone { LocalTime, Zone }
 import server/backend { Now, User }
+import ../share/breaks { Break }
 import ../share/nights { Hour, NightKind, Slot }
 import ../share/odds { Tallies }
 import ./history { LotFill }
@@ -19,11 +20,13 @@ pub data Trip {
   leaving: TimeOfDay?,
   entered_at: Moment? = none,
   minutes_left: Int,
+  pause: Break? = none,
 }
 
 // A time as the clock reads at one lot. `zone` is short, such as "CST".
 pub data LotTime { slot: Slot, minute: Int, zone: Text }
 
+// `minutes` is just the driving, while `arrival` allows for a break on the way.
 pub data Stop { fill: LotFill, minutes: Int, arrival: LotTime }
 
 // `ahead` has every lot in the trip's direction, nearest first, even those that are out of reach.
@@ -62,6 +65,15 @@ export query plan(_user: User, db: State, now: Now, trip: Trip) -> Plan? {
   claim if succeeds and result?.target_id is some(id) { can_reach(db, trip, id) }
   claim if succeeds and result?.fallback_id is some(id) { can_reach(db, trip, id) }
 
+  // Nobody is sent to a lot that the plan's own figures rule out, at the arrival that it shows.
+  claim if succeeds and result is some(found) {
+    every stop in found.ahead {
+      if stop.fill.lot.id == found.target_id or stop.fill.lot.id == found.fallback_id {
+        looks_promising(stop)
+      }
+    }
+  }
+
   // The driver is shown every lot ahead, with the drive, the arrival, the nights it's judged by and
   // its latest word. So is the starting lot.
   claim if succeeds and result is some(found) and route_of(db, trip, now) is some(route) {
@@ -81,7 +93,7 @@ export query plan(_user: User, db: State, now: Now, trip: Trip) -> Plan? {
   prove if target is some(first) { route.is_farthest(db, fallback?.lot_id, first.minutes - 1) }
   Plan {
     trip,
-    start: stop_at(db, trip.start_id, route.start, 0, route.departure, now),
+    start: stop_at(db, trip.start_id, route.start, 0, route, now),
     has_left: route.departure < now - 10m,
     ahead,
     target_id: target?.lot_id,
@@ -89,13 +101,13 @@ export query plan(_user: User, db: State, now: Now, trip: Trip) -> Plan? {
   }
 }
 
-// Where a trip begins, which way it goes, and when.
-data Route { start: Lot, is_reversed: Bool, departure: Moment }
+// Where a trip begins, which way it goes, when, and with what break.
+data Route { start: Lot, is_reversed: Bool, departure: Moment, pause: Break? }
 
 fn route_of(db: State, trip: Trip, now: Moment) -> Route? {
   claim result?.start == db.lots.row(trip.start_id)
   claim if result is some(route) {
-    route.is_reversed == trip.is_reversed and match trip.leaving {
+    route.is_reversed == trip.is_reversed and route.pause == trip.pause and match trip.leaving {
       none => route.departure == now
       some(clock) =>
         route.departure == departure_at(clock, zones.load(route.start.zone), entry_time(trip, now))
@@ -109,7 +121,7 @@ fn route_of(db: State, trip: Trip, now: Moment) -> Route? {
     now
   }
 
-  Route { start, is_reversed: trip.is_reversed, departure }
+  Route { start, is_reversed: trip.is_reversed, departure, pause: trip.pause }
 }
 
 // The browser says when a trip was entered, and its clock may be wrong.
@@ -137,26 +149,25 @@ fn stops_ahead(db: State, route: Route, now: Moment) -> List<Stop> {
 
     start = route.start
     minutes = if route.is_reversed { start.marker - lot.marker } else { lot.marker - start.marker }
-    if minutes > 0 {
-      ahead.push(stop_at(db, id, lot, minutes, route.departure, now))
-    }
+    if minutes > 0 { ahead.push(stop_at(db, id, lot, minutes, route, now)) }
   }
 
   ahead.sort_by(stop => stop.minutes)
   ahead
 }
 
-fn stop_at(db: State, id: Str, lot: Lot, minutes: Int, departure: Moment, now: Moment) -> Stop {
+fn stop_at(db: State, id: Str, lot: Lot, minutes: Int, route: Route, now: Moment) -> Stop {
   claim result.minutes == minutes
     and result.fill.lot.id == id
     and result.fill.lot.name == lot.name
     and result.fill.lot.is_closed == lot.is_closed
-  claim is_arrival_at(lot, departure, minutes, result.arrival)
+  claim is_arrival_at(lot, route.departure, route.elapsed_after(minutes), result.arrival)
   claim if db.lots.row(id) == lot { history.has_latest_word(db, result.fill, now) }
   claim result.fill.evening.get(result.arrival.slot.hour)
     == history.tallies(db, id, result.arrival.slot.hour)
 
-  (lot_zone, arrives) = (zones.load(lot.zone), departure + 1m * minutes)
+  resting = if route.pause is some(pause) and pause.after < minutes { pause.length } else { 0 }
+  (lot_zone, arrives) = (zones.load(lot.zone), route.departure + 1m * (minutes + resting))
   local = lot_zone.to_local(arrives)
   arrival = LotTime {
     slot: nights.slot_at(local.date, local.time),
@@ -220,6 +231,12 @@ spec fn Route.minutes_to(self, lot: Lot) -> Int {
   if @is_reversed { @start.marker - lot.marker } else { lot.marker - @start.marker }
 }
 
+// The minutes that have gone by when that many have been driven.
+spec fn Route.elapsed_after(self, driven: Int) -> Int {
+  pause = @pause else return driven
+  if driven <= pause.after { driven } else { driven + pause.length }
+}
+
 // What a lot's own clock and calendar show, that many minutes after the departure.
 spec fn clock_at(lot: Lot, departure: Moment, minutes: Int) -> LocalTime? {
   (try tzdata.load(lot.zone)).to_local(departure + 1m * (try Int.of(minutes)))
@@ -248,11 +265,16 @@ spec fn kind_at(local: LocalTime) -> NightKind {
 // The rule in NOTES.md, for one lot.
 spec fn Route.may_suggest(self, db: State, id: Text, minutes_left: Int) -> Bool {
   lot = db.lots.row(id) else return false
-  local = clock_at(lot, @departure, @minutes_to(lot)) else return false
+  local = clock_at(lot, @departure, @elapsed_after(@minutes_to(lot))) else return false
   tallies = history.tallies(db, id, hour_of(local.time))
   0 < @minutes_to(lot) <= minutes_left
     and not lot.is_closed
     and mostly_had_space(tallies, kind_at(local))
+}
+
+spec fn looks_promising(stop: Stop) -> Bool {
+  stop.fill.evening.get(stop.arrival.slot.hour) is some(tallies)
+    and mostly_had_space(tallies, nights.kind_of(stop.arrival.slot.night))
 }
 
 spec fn mostly_had_space(tallies: Tallies, kind: NightKind) -> Bool {
@@ -283,11 +305,11 @@ spec fn Route.lists_lots_ahead(self, db: State, stops: [Stop], now: Moment) -> B
 
 spec fn Route.shows_truly(self, db: State, stop: Stop, now: Moment) -> Bool {
   lot = db.lots.row(stop.fill.lot.id) else return false
-  clock = clock_at(lot, @departure, @minutes_to(lot))?.time else return false
+  clock = clock_at(lot, @departure, @elapsed_after(@minutes_to(lot)))?.time else return false
   stop.minutes == @minutes_to(lot)
     and stop.fill.lot.name == lot.name
     and stop.fill.lot.is_closed == lot.is_closed
-    and is_arrival_at(lot, @departure, @minutes_to(lot), stop.arrival)
+    and is_arrival_at(lot, @departure, @elapsed_after(@minutes_to(lot)), stop.arrival)
     and history.has_latest_word(db, stop.fill, now)
     and stop.fill.evening.get(hour_of(clock))
       == history.tallies(db, stop.fill.lot.id, hour_of(clock))

@@ -32,8 +32,9 @@ fn planned(
   leaving: Str,
   minutes_left: Int,
   is_reversed: Bool = false,
+  pause: Break? = none,
 ) -> Plan {
-  trip = Trip { start_id, is_reversed, leaving: TimeOfDay.parse(leaving), minutes_left }
+  trip = Trip { start_id, is_reversed, leaving: TimeOfDay.parse(leaving), minutes_left, pause }
   who.send(Server.trips.plan(trip)) else panic("no such lot")
 }
 
@@ -124,6 +125,45 @@ test "an arrival goes by the clock of the lot that's reached, past midnight too"
   })
 }
 
+test "a break delays the lots beyond it, in either direction, and uses no driving minutes" {
+  play(() => {
+    (road, ann) = reported_road()
+    at_birch = planned(ann, road.ash, "19:20", 90, pause: Break { length: 45, after: 40 })
+    expect at_birch.arrivals() == ["8:00 PM UTC", "9:35 PM UTC", "10:35 PM UTC"]
+    expect at_birch.ahead.map(stop => stop.minutes) == [40, 90, 150]
+    expect at_birch.names() == "Cedar Birch"
+
+    longest = Break { length: 600, after: 109 }
+    going_back = planned(ann, road.dune, "08:30", 150, is_reversed: true, pause: longest)
+    expect going_back.arrivals() == ["9:30 AM UTC", "8:20 PM UTC", "9:00 PM UTC"]
+    expect going_back.names() == "Birch -"
+  })
+}
+
+// A Break can't hold a number that's out of range, so these are sent as JSON.
+test "the server refuses a break that's out of range, or has a part missing" {
+  play(() => {
+    (road, ann) = reported_road()
+    for (pause, status) in [
+      (`{"length":1,"after":1}`, 200),
+      (`{"length":600,"after":1440}`, 200),
+      (`{"length":0,"after":60}`, 400),
+      (`{"length":601,"after":60}`, 400),
+      (`{"length":30,"after":0}`, 400),
+      (`{"length":30,"after":1441}`, 400),
+      (`{"length":30}`, 400),
+      (`{"after":60}`, 400),
+    ] {
+      trip = `{"start_id":"`
+        + road.ash
+        + `","is_reversed":false,"minutes_left":90,"pause":`
+        + pause
+        + "}"
+      expect ann.post("/_calls/trips/plan", `{"trip":` + trip + "}").status() == status
+    }
+  })
+}
+
 fn departure(now: Str, clock: Str, pattern: Str = "%m-%d %H:%M") -> Text {
   chicago = zones.load("America/Chicago")
   moment = departure_at(TimeOfDay.parse(clock) else never, chicago, time.parse(now) else never)
@@ -148,6 +188,10 @@ test "a drive through a change of the clocks ends at the hour that they then sho
     move_clock((time.parse("2027-03-13T23:00:00-06:00") else never) - Clock.now())
     overnight = planned(signed_in("ann"), elm, "00:30", 600)
     expect overnight.arrivals() == ["3:30 AM CDT", "2:30 AM MST"] and overnight.names() == "Fir -"
+
+    // Here the clocks change during a break.
+    rested = planned(signed_in("ann"), elm, "23:50", 600, pause: Break { length: 40, after: 110 })
+    expect rested.arrivals() == overnight.arrivals() and rested.names() == "Fir -"
   })
 }
 
