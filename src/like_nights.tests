@@ -189,7 +189,7 @@ test "an arrival after midnight has the kind of the evening before" with test_ta
 // ## The suggestions
 
 // All that's written under one sign, which is "target" or "fallback".
-pub fn small_print(tab: BrowserTab, sign: Str) -> List<Text> {
+fn small_print(tab: BrowserTab, sign: Str) -> List<Text> {
   tab.texts(css(".{sign} .figures p, .{sign} figcaption, .{sign} .warning"))
 }
 

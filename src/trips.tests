@@ -2,6 +2,7 @@ import calls { Edit }
 import test_tabs { BrowserTab, css }
 import server/scenarios { TestClient, becomes_true, move_clock, wait }
 import ./account { joined, signed_in }
+import ./breaks_on_screen { type_break }
 import ./main { play }
 import ./reports { attendant, central_road, close_lot, report, set_central_clock }
 import ./setup { Road, append_lot, four_lots }
@@ -580,7 +581,15 @@ test "a driver who reports on a lot and then plans from it leaves now, and not w
   })
 }
 
-type PlanStep = start_at_ash | start_at_cedar | type_time | press_now | turn_round | type_minutes
+type PlanStep =
+  | start_at_ash
+  | start_at_cedar
+  | type_time
+  | press_now
+  | turn_round
+  | type_minutes
+  | add_or_remove_break
+  | type_break
 
 fn take_step(tab: BrowserTab, step: PlanStep) {
   match step {
@@ -590,11 +599,13 @@ fn take_step(tab: BrowserTab, step: PlanStep) {
     :press_now => tab.click("Now")
     :turn_round => tab.click("Westbound")
     :type_minutes => tab.type("Driving minutes left", "100")
+    :add_or_remove_break => tab.click(css(".trip [aria-expanded]"))
+    :type_break => type_break(tab, "30", "45")
   }
 }
 
 fn trip_on(tab: BrowserTab) -> List<Text> {
-  [tab.value("Starting lot"), tab.value("Leaving at")] + tab.texts(css(".answer"))
+  [tab.value("Starting lot"), tab.value("Leaving at")] + tab.texts(css(".trip, .answer"))
 }
 
 test "a plan goes the same way, whether or not the driver leaves its screen between steps" (

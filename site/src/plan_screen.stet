@@ -7,6 +7,7 @@ import ../../share/headings { Heading }
 import ../../share/wording
 import ../../src/highway { ListedLot }
 import ../../src/trips { Trip }
+import ./break_fields { BreakFields, entered_break }
 import ./layout { NoLots, Shell }
 import ./road_ahead { RoadAhead }
 import ./suggestions { Suggestions }
@@ -15,7 +16,8 @@ import ./suggestions { Suggestions }
 const slider_minutes = 11 * 60
 
 // The trip is kept in the address, so it lasts through a reload. `auto` says that the page filled
-// in the time, and the driver didn't type it.
+// in the time, and the driver didn't type it. `pause` says that they asked for a break, which they
+// may not have finished entering.
 view PlanScreen(
   edit from: Text = "",
   edit back: Bool = false,
@@ -23,6 +25,9 @@ view PlanScreen(
   edit entered: Moment? = none,
   edit auto: Bool = false,
   edit minutes: Int? = none,
+  edit pause: Bool = false,
+  edit length: Int? = none,
+  edit after: Int? = none,
 ) at "/" in Shell {
   live highway = await Server.highway.details()
   live lots = await Server.highway.lots()
@@ -32,27 +37,33 @@ view PlanScreen(
     leaving: @leaving,
     entered_at: @entered,
     minutes_left: @minutes else 0,
+    pause: entered_break(@pause, @length, @after),
   })
 
+  live is_break_unfinished = @pause and entered_break(@pause, @length, @after) is none
+
   // On a weak signal, the last plan stays after the driver has entered another trip.
-  live is_behind = @plan is some(plan)
+  live is_behind = not @is_break_unfinished
+    and @plan is some(plan)
     and plan.trip != (Trip {
       start_id: @from,
       is_reversed: @back,
       leaving: @leaving,
       entered_at: @entered,
       minutes_left: @minutes else 0,
+      pause: entered_break(@pause, @length, @after),
     })
 
   live start = @lots.first_where(lot => lot.id == @from)
 
   task remember_trip {
-    restart on @from, @back, @leaving, @entered, @auto, @minutes
+    restart on @from, @back, @leaving, @entered, @auto, @minutes, @pause, @length, @after
 
     (clock, left) = (@leaving.map(it => "{it}") else "", @minutes.map(it => "{it}") else "")
     moment = @entered.map(it => "{it}") else ""
+    (lasting, driven) = (@length.map(it => "{it}") else "", @after.map(it => "{it}") else "")
     layout.remember_plan(
-      "/?from={@from}&back={@back}&leaving={clock}&entered={moment}&auto={@auto}&minutes={left}"
+      "/?from={@from}&back={@back}&leaving={clock}&entered={moment}&auto={@auto}&minutes={left}&pause={@pause}&length={lasting}&after={driven}"
     )
   }
 
@@ -102,27 +113,34 @@ view PlanScreen(
           <button disabled={@start is none} on.click={leave_now()}>"Now"</button>
         </div>
         <MinutesLeft minutes={edit @minutes}/>
+        <BreakFields is_wanted={edit @pause} length={edit @length} after={edit @after}/>
       </div>
       <div class="stack answer" aria-busy={@is_behind}>
         if @is_behind {
           <p class="updating" role="status">"Working out this trip…"</p>
         }
-        if @plan is some(plan) and plan.trip.minutes_left > 0 {
+        if @plan is some(plan) and plan.trip.minutes_left > 0 and not @is_break_unfinished {
           <Suggestions plan={plan}/>
           if not plan.ahead.is_empty() { <RoadAhead plan={plan}/> }
         } else {
-          <Prompt has_start={@start is not none}/>
+          <Prompt has_start={@start is not none} is_break_unfinished={@is_break_unfinished}/>
         }
       </div>
     </div>
   }
 }
 
-view Prompt(has_start: Bool) {
+view Prompt(has_start: Bool, is_break_unfinished: Bool) {
   <div class="empty prompt">
     <Icon name={icons.signpost}/>
     <h2>
-      if has_start { "Now enter your driving minutes" } else { "Choose your starting lot" }
+      if not has_start {
+        "Choose your starting lot"
+      } else if is_break_unfinished {
+        "Finish entering your break, or remove it"
+      } else {
+        "Now enter your driving minutes"
+      }
     </h2>
     <p>
       "You'll see the farthest lot that usually has space when you'd get there, and a fallback before it."
