@@ -49,6 +49,26 @@ test "a lot beyond the break is shown and judged at the later time" with test_ta
   })
 }
 
+test "the road ahead has the break in its place, if it begins before the minutes run out"
+    with test_tabs {
+  play(() => {
+    tab = racing_to_cedar()
+    for (minutes, length, after, road) in [
+      ("120", "30", "59", "30 min break, Birch, Cedar"),
+      ("120", "30", "60", "Birch, 30 min break, Cedar"),
+      ("120", "600", "119", "Birch, 10 h break, Cedar"),
+      ("120", "30", "120", "Birch, Cedar"),
+      ("121", "30", "120", "Birch, Cedar, 30 min break"),
+      ("90", "30", "89", "Birch, 30 min break, Your 1 h 30 min runs out, Cedar"),
+      ("90", "30", "90", "Birch, Your 1 h 30 min runs out, Cedar"),
+    ] {
+      tab.type("Driving minutes left", minutes)
+      type_break(tab, length, after)
+      expect tab.texts(css(".road a, .break strong, .limit .place")).join(", ") == road
+    }
+  })
+}
+
 test "a break that runs past noon on Friday, by the lot's clock, makes it a weekend night"
     with test_tabs {
   play(() => {

@@ -23,6 +23,7 @@ li { display: grid; grid-template-columns: 4.4rem 2rem 1fr; column-gap: 0.6rem; 
 .pin :global(svg) { top: 0.35rem; left: 0; width: 2rem; height: 2rem; padding: 4px; border-width: 2px; color: var(--background) }
 
 .start, .limit { --tone: var(--foreground); font-weight: 600 }
+.break { --tone: var(--foreground) }
 .promising { --tone: var(--success) }
 .even, .limit { --tone: var(--warning) }
 .poor { --tone: var(--destructive) }

@@ -13,6 +13,7 @@ const shown_beyond_reach = 2
 pub view RoadAhead(plan: Plan) {
   live within = plan.ahead.filter(stop => stop.minutes <= plan.trip.minutes_left)
   live beyond = plan.ahead.filter(stop => stop.minutes > plan.trip.minutes_left)
+  live before_break = @within.count(stop => stop.minutes <= (plan.trip.pause?.after else plan.trip.minutes_left))
 
   <h2>"The road ahead"</h2>
   <ol class="road">
@@ -21,7 +22,20 @@ pub view RoadAhead(plan: Plan) {
       <span class="pin"><Icon name={icons.truck}/></span>
       <div class="place">"Leave {plan.start.fill.lot.name}"</div>
     </li>
-    for stop in @within key stop.fill.lot.id { <StopRow stop={stop} plan={plan}/> }
+    for stop in @within[..@before_break] key stop.fill.lot.id { <StopRow stop={stop} plan={plan}/> }
+    if plan.trip.pause is some(pause) and pause.after < plan.trip.minutes_left {
+      <li class="break">
+        <span class="time"></span>
+        <span class="pin"><Icon name={icons.coffee}/></span>
+        <div class="place">
+          <div>
+            <strong>"{wording.drive_time(pause.length)} break"</strong>
+            <small>"After {wording.drive_time(pause.after)} of driving"</small>
+          </div>
+        </div>
+      </li>
+    }
+    for stop in @within[@before_break..] key stop.fill.lot.id { <StopRow stop={stop} plan={plan}/> }
     if not @beyond.is_empty() {
       <li class="limit">
         <span class="time"></span>
