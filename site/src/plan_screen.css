@@ -6,6 +6,9 @@
   .trip { position: sticky; top: 4.5rem }
 }
 
+/* In a low window, a card that stayed put would keep a break's fields out of sight. */
+@media (max-height: 44rem) { .trip:has(:global([aria-expanded=true])) { position: static } }
+
 .trip { --gap: 0.85rem }
 .trip .segmented { display: flex; width: 100% }
 .trip .segmented > button { flex: 1 }

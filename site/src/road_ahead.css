@@ -36,7 +36,7 @@ li:not(:last-child) .place { border-bottom: 1px solid var(--border) }
 .place a { margin-inline-end: 0.5rem; color: inherit; font-weight: 600 }
 .place small { display: block; color: var(--muted-foreground) }
 .place :global(.latest) { font-size: 0.8rem }
-.chances { width: 11.5rem }
+.chances { width: 15rem }
 
 .tag { padding: 0.1rem 0.5rem; border-radius: 4px; background: var(--sign-blue); color: white; font-size: 0.8rem; font-weight: 700; white-space: nowrap }
 .aim { background: var(--sign-green) }
