@@ -30,8 +30,10 @@ pub fn Tally.summary(self, kind: NightKind? = none) -> Text {
   "Space on {@with_space} of {@nights.with_noun(noun, "{noun}s")}"
 }
 
-// One lot's nights at one hour, by their kind.
+// One lot's nights at one hour, by their kind. Their sums have to fit in a Tally too.
 pub data Tallies { weeknights: Tally = Tally {}, weekends: Tally = Tally {} }
+  where weeknights.nights + weekends.nights <= 1 << 56
+    and weeknights.with_space + weekends.with_space <= 1 << 56
 
 pub fn Tallies.of_kind(self, kind: NightKind) -> Tally {
   if kind is :weeknight { @weeknights } else { @weekends }

@@ -70,6 +70,15 @@ pub fn fill_of(db: State, id: Str, lot: Lot, now: Moment) -> LotFill {
 pub fn tallies(db: State, lot_id: Str, hour: Hour) -> Tallies {
   claim every kind: NightKind { result.of_kind(kind) == tally(db, lot_id, hour, kind) }
 
+  // Each night that counts is under just one kind, so their sum misses none and has none twice.
+  spec weeknights = db.votes.rows_with(it => it.reported, (lot_id, hour, Int(NightKind.weeknight)))
+  spec weekends = db.votes.rows_with(it => it.reported, (lot_id, hour, Int(NightKind.weekend)))
+  claim every key: HourKey {
+    if key.0 == lot_id and key.2 == hour and db.votes.row(key)?.verdict() is not none {
+      weeknights.has(key) != weekends.has(key)
+    }
+  }
+
   Tallies {
     weeknights: tally(db, lot_id, hour, :weeknight),
     weekends: tally(db, lot_id, hour, :weekend),
@@ -165,6 +174,8 @@ fn last_word(db: State, id: Str, night: Date) -> Latest? {
 // These are written apart from the code above, so that a slip in it doesn't change them too.
 
 pub spec fn has_latest_word(db: State, fill: LotFill, now: Moment) -> Bool {
+  opaque
+
   db.lots.row(fill.lot.id) is some(lot) and is_latest_word(db, fill.lot.id, lot, now, fill.latest)
 }
 

@@ -56,9 +56,11 @@ export query plan(_user: User, db: State, now: Now, trip: Trip) -> Plan? {
 
   // The fallback is the last such lot before it.
   claim if succeeds and result?.target_id is none { result?.fallback_id is none }
-  claim if succeeds and result?.target_id is some(id) and route_of(db, trip, now) is some(route) {
-    db.lots.row(id) is some(lot)
-      and route.is_farthest(db, result?.fallback_id, route.minutes_to(lot) - 1)
+  claim if succeeds and result is some(found) and route_of(db, trip, now) is some(route) {
+    if found.target_id is some(id) {
+      db.lots.row(id) is some(lot)
+        and route.is_farthest(db, found.fallback_id, route.minutes_to(lot) - 1)
+    }
   }
 
   // By the lots as they're saved, nobody is sent backward, too far, or to one that's closed.
@@ -67,11 +69,8 @@ export query plan(_user: User, db: State, now: Now, trip: Trip) -> Plan? {
 
   // Nobody is sent to a lot that the plan's own figures rule out, at the arrival that it shows.
   claim if succeeds and result is some(found) {
-    every stop in found.ahead {
-      if stop.fill.lot.id == found.target_id or stop.fill.lot.id == found.fallback_id {
-        looks_promising(stop)
-      }
-    }
+    shows_usable(found.ahead, found.target_id, trip.minutes_left)
+      and shows_usable(found.ahead, found.fallback_id, trip.minutes_left)
   }
 
   // The driver is shown every lot ahead, with the drive, the arrival, the nights it's judged by and
@@ -89,9 +88,9 @@ export query plan(_user: User, db: State, now: Now, trip: Trip) -> Plan? {
 
   route = try route_of(db, trip, now)
   ahead = stops_ahead(db, route, now)
-  Choice { target, fallback } = planner.choose(ahead.map(prospect_of), trip.minutes_left)
-  prove if target is some(first) { route.is_farthest(db, fallback?.lot_id, first.minutes - 1) }
-  Plan {
+  Choice { target, fallback } = choose_among(ahead, trip.minutes_left)
+  spec target_minutes = target?.minutes
+  found = Plan {
     trip,
     start: stop_at(db, trip.start_id, route.start, 0, route, now),
     has_left: route.departure < now - 10m,
@@ -99,6 +98,19 @@ export query plan(_user: User, db: State, now: Now, trip: Trip) -> Plan? {
     target_id: target?.lot_id,
     fallback_id: fallback?.lot_id,
   }
+
+  // The proof only goes through if the lemma is given the route just as the claims name it.
+  proof {
+    if route_of(db, trip, now) is some(same) {
+      same.judges_as_shown(db, found.ahead, now, found.target_id, trip.minutes_left)
+      if found.target_id is some(id) and db.lots.row(id) is some(lot) {
+        prove target_minutes == same.minutes_to(lot)
+        same.judges_as_shown(db, found.ahead, now, found.fallback_id, same.minutes_to(lot) - 1)
+      }
+    }
+  }
+
+  found
 }
 
 // Where a trip begins, which way it goes, when, and with what break.
@@ -165,6 +177,9 @@ fn stop_at(db: State, id: Str, lot: Lot, minutes: Int, route: Route, now: Moment
   claim if db.lots.row(id) == lot { history.has_latest_word(db, result.fill, now) }
   claim result.fill.evening.get(result.arrival.slot.hour)
     == history.tallies(db, id, result.arrival.slot.hour)
+  claim if db.lots.row(id) == lot and minutes == route.minutes_to(lot) {
+    route.shows_truly(db, result, now)
+  }
 
   resting = if route.pause is some(pause) and pause.after < minutes { pause.length } else { 0 }
   (lot_zone, arrives) = (zones.load(lot.zone), route.departure + 1m * (minutes + resting))
@@ -176,6 +191,20 @@ fn stop_at(db: State, id: Str, lot: Lot, minutes: Int, route: Route, now: Moment
   }
 
   Stop { fill: history.fill_of(db, id, lot, now), minutes, arrival }
+}
+
+fn choose_among(stops: [Stop], minutes_left: Int) -> Choice {
+  claim looks_farthest(stops, result.target?.lot_id, minutes_left)
+  claim shows_usable(stops, result.fallback?.lot_id, minutes_left)
+  claim if result.target is some(first) {
+    looks_farthest(stops, result.fallback?.lot_id, first.minutes - 1) and any stop in stops {
+      stop.fill.lot.id == first.lot_id and stop.minutes == first.minutes
+    }
+  } else {
+    result.fallback is none
+  }
+
+  planner.choose(stops.map(prospect_of), minutes_left)
 }
 
 fn prospect_of(stop: Stop) -> Prospect {
@@ -239,17 +268,22 @@ spec fn Route.elapsed_after(self, driven: Int) -> Int {
 
 // What a lot's own clock and calendar show, that many minutes after the departure.
 spec fn clock_at(lot: Lot, departure: Moment, minutes: Int) -> LocalTime? {
+  opaque
+
   (try tzdata.load(lot.zone)).to_local(departure + 1m * (try Int.of(minutes)))
 }
 
-// Whether that's the night, the time and the zone's name by the lot's own clock and calendar.
+// Whether that's the night, its kind, the time and the zone's name by the lot's own clock.
 spec fn is_arrival_at(lot: Lot, departure: Moment, minutes: Int, arrival: LotTime) -> Bool {
+  opaque
+
   lot_zone = tzdata.load(lot.zone) else return false
   drive = Int.of(minutes) else return false
   arrives = departure + 1m * drive
   LocalTime { date, time: clock } = lot_zone.to_local(arrives)
   arrival.slot.night.day_number() == date.day_number() - (if clock.hour < 12 { 1 } else { 0 })
     and arrival.slot.hour == hour_of(clock)
+    and nights.kind_of(arrival.slot.night) == kind_at(LocalTime { date, time: clock })
     and arrival.minute == clock.minute
     and arrival.zone == lot_zone.offset_at(arrives).name
 }
@@ -258,6 +292,8 @@ spec fn hour_of(clock: TimeOfDay) -> Hour { (clock.hour + 12) % 24 }
 
 // The weeknights run from noon on Monday until noon on Friday.
 spec fn kind_at(local: LocalTime) -> NightKind {
+  opaque
+
   hours_into_week = 24 * (local.date.weekday() - 1) + local.time.hour
   if 12 <= hours_into_week < 4 * 24 + 12 { :weeknight } else { :weekend }
 }
@@ -265,19 +301,22 @@ spec fn kind_at(local: LocalTime) -> NightKind {
 // The rule in NOTES.md, for one lot.
 spec fn Route.may_suggest(self, db: State, id: Text, minutes_left: Int) -> Bool {
   lot = db.lots.row(id) else return false
-  local = clock_at(lot, @departure, @elapsed_after(@minutes_to(lot))) else return false
-  tallies = history.tallies(db, id, hour_of(local.time))
   0 < @minutes_to(lot) <= minutes_left
     and not lot.is_closed
-    and mostly_had_space(tallies, kind_at(local))
+    and is_promising_at(db, id, @departure, @elapsed_after(@minutes_to(lot)))
 }
 
-spec fn looks_promising(stop: Stop) -> Bool {
-  stop.fill.evening.get(stop.arrival.slot.hour) is some(tallies)
-    and mostly_had_space(tallies, nights.kind_of(stop.arrival.slot.night))
+spec fn is_promising_at(db: State, id: Text, departure: Moment, minutes: Int) -> Bool {
+  opaque
+
+  lot = db.lots.row(id) else return false
+  local = clock_at(lot, departure, minutes) else return false
+  mostly_had_space(history.tallies(db, id, hour_of(local.time)), kind_at(local))
 }
 
 spec fn mostly_had_space(tallies: Tallies, kind: NightKind) -> Bool {
+  opaque
+
   (all, like) = (tallies.all_nights(), tallies.of_kind(kind))
   2 * all.with_space > all.nights and (like.nights == 0 or 2 * like.with_space > like.nights)
 }
@@ -313,6 +352,61 @@ spec fn Route.shows_truly(self, db: State, stop: Stop, now: Moment) -> Bool {
     and history.has_latest_word(db, stop.fill, now)
     and stop.fill.evening.get(hour_of(clock))
       == history.tallies(db, stop.fill.lot.id, hour_of(clock))
+}
+
+// The same rule, going by just what the driver is shown.
+spec fn looks_usable(stop: Stop, minutes_left: Int) -> Bool {
+  opaque
+
+  0 < stop.minutes <= minutes_left
+    and not stop.fill.lot.is_closed
+    and stop.fill.evening.get(stop.arrival.slot.hour) is some(tallies)
+    and mostly_had_space(tallies, nights.kind_of(stop.arrival.slot.night))
+}
+
+spec fn shows_usable(stops: [Stop], chosen: Text?, minutes_left: Int) -> Bool {
+  id = chosen else return true
+  any stop in stops { stop.fill.lot.id == id and looks_usable(stop, minutes_left) }
+}
+
+spec fn looks_farthest(stops: [Stop], chosen: Text?, minutes_left: Int) -> Bool {
+  chosen_id = chosen else return every stop in stops { not looks_usable(stop, minutes_left) }
+  any stop in stops {
+    stop.fill.lot.id == chosen_id and looks_usable(stop, minutes_left) and every other in stops {
+      if looks_usable(other, minutes_left) { other.minutes <= stop.minutes }
+    }
+  }
+}
+
+// Choosing among the stops that are shown is the same as choosing among the saved lots.
+proof fn Route.judges_as_shown(
+  self,
+  db: State,
+  stops: [Stop],
+  now: Moment,
+  chosen: Text?,
+  minutes_left: Int,
+) {
+  require @lists_lots_ahead(db, stops, now) and looks_farthest(stops, chosen, minutes_left)
+  claim every stop in stops {
+    looks_usable(stop, minutes_left) == @may_suggest(db, stop.fill.lot.id, minutes_left)
+  }
+
+  claim @is_farthest(db, chosen, minutes_left)
+
+  prove every stop in stops {
+    looks_usable(stop, minutes_left) == @may_suggest(db, stop.fill.lot.id, minutes_left)
+  }
+
+  prove every stop in stops {
+    db.lots.row(stop.fill.lot.id) is some(lot) and stop.minutes == @minutes_to(lot)
+  }
+
+  prove every id: Text {
+    if @may_suggest(db, id, minutes_left) {
+      any stop in stops { stop.fill.lot.id == id and looks_usable(stop, minutes_left) }
+    }
+  }
 }
 
 spec fn can_reach(db: State, trip: Trip, id: Text) -> Bool {

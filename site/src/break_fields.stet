@@ -47,7 +47,12 @@ view MinutesField(id: Literal, label: Str, edit minutes: Int?, is_valid: Bool, p
   <div>
     <label>
       {label}
-      <input inputmode="numeric" value={edit @minutes} aria-invalid={not is_valid} aria-describedby="{id}-prompt"/>
+      <input
+        inputmode="numeric"
+        value={edit @minutes}
+        aria-invalid={not is_valid}
+        aria-describedby="{id}-prompt"
+      />
     </label>
     <small id="{id}-prompt" class="danger" role="status">
       if not is_valid { {prompt} }

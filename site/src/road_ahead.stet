@@ -13,7 +13,8 @@ const shown_beyond_reach = 2
 pub view RoadAhead(plan: Plan) {
   live within = plan.ahead.filter(stop => stop.minutes <= plan.trip.minutes_left)
   live beyond = plan.ahead.filter(stop => stop.minutes > plan.trip.minutes_left)
-  live before_break = @within.count(stop => stop.minutes <= (plan.trip.pause?.after else plan.trip.minutes_left))
+  live before_break =
+    @within.count(stop => stop.minutes <= (plan.trip.pause?.after else plan.trip.minutes_left))
 
   <h2>"The road ahead"</h2>
   <ol class="road">
