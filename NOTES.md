@@ -56,7 +56,7 @@ Suggestions:
 - A suggestion warns not to run late if that night's next hour was full on half or more of all its nights, or of its like nights.
 - The list of lots and each lot's screen offer All nights, Weeknights and Weekends, and each starts on All nights. The charts and their headlines follow the choice. The hours that are drawn, the latest word and the night-by-night grid don't.
 - A lot that's full tonight is still suggested if its nights say so, with a warning while that's its latest word.
-- The starting lot is never suggested. If no lot ahead is promising, the app says to think about staying.
+- The starting lot is never suggested. If no lot ahead is promising, the app says to think about staying, and names the kind of night if that alone ruled a lot out.
 - People choose their own names, so operators see each one's address too. Under Review, a whole address finds just that person's reports.
 - A closed lot keeps its history, and takes no reports.
 - No two lots have the same name, and a drive between neighbors is entered as 1 to 1,440 minutes.

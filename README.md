@@ -1,6 +1,6 @@
 # When the Lot Fills
 
-A web app for truckers on one highway. Drivers and attendants report whether a lot had space, and the app draws how each lot fills through the evening. A driver enters a starting lot, a departure time and the driving minutes they have left, and sees the farthest lot that usually has space when they'd arrive, and the last good fallback before it.
+A web app for truckers on one highway. Drivers and attendants report whether a lot had space, and the app draws how each lot fills through the evening. A driver enters a starting lot, a departure time and the driving minutes they have left, and sees the farthest lot that usually has space when they'd arrive, and the last good fallback before it. A plan tells weeknights from weekends, and can allow for one break.
 
 SPEC.md is the brief. NOTES.md has the rules, who may do what, and the open questions.
 
@@ -16,9 +16,9 @@ To read the code, begin with share/verdicts.stet (whose word settles an hour), s
 
 ## How sure each rule is
 **Proved,** for calls that don't panic, taking Stet's store, sign-in and time zone data on trust:
-- Of all the saved lots, a plan suggests the farthest that's open, ahead of the driver, within their minutes, and had space on more than half of the nights reported for the arrival hour. Its fallback is the last such lot before that. It has each of them whenever there is one, lists every lot ahead under its own name, and says whether the departure is over ten minutes past.
-- Each arrival's night, hour and minute are what the lot's own clock shows at the departure plus the drive. The departure is the time of day that was entered, by the starting lot's clock. Which day that is, and what happens around a change of the clocks, is only tested.
-- Those nights, and the ones in a lot's chart, are counted from that lot's reports that stand, each night once per hour. Attendants' reports settle an hour, whatever the drivers say. Among equals the majority wins, and a tie is full. The counting goes through anonymous votes, which no mutation can put out of step with the reports. Rows that another release saved are checked for that at a start, and it's proved that the check misses nothing.
+- Of all the saved lots, a plan suggests the farthest that's open, ahead of the driver, within their minutes, and had space on more than half of the nights reported for the arrival hour, and of the like nights among them if there are any. Like nights are weeknights if the driver arrives from Monday noon until Friday noon by the lot's clock, and otherwise weekend nights. Its fallback is the last such lot before that. It has each of them whenever there is one, lists every lot ahead under its own name, and says whether the departure is over ten minutes past.
+- Each arrival's night, hour and minute are what the lot's own clock shows at the departure plus the drive, plus the break if the lot is beyond it. That's the arrival that the lot is judged by, and a break adds nothing to a drive. The departure is the time of day that was entered, by the starting lot's clock. Which day that is, and what happens around a change of the clocks, is only tested.
+- Those nights, and the ones in a lot's chart, are counted from that lot's reports that stand, each night once per hour and under just one kind. The figure for all nights is the sum of the two kinds'. Attendants' reports settle an hour, whatever the drivers say. Among equals the majority wins, and a tie is full. The counting goes through anonymous votes, which no mutation can put out of step with the reports. Rows that another release saved are checked for that at a start, and it's proved that the check misses nothing.
 - A lot's latest word, in its chart and in a plan, goes by that lot's clock. Until 6 AM it's the night's last reported hour, if that counts as full. Otherwise it's the newest reported hour out of this one and the three before it, or there's none.
 - A report is saved as it was sent, in its sender's name, at an open lot, with their rank there, and under the hour that the lot's clock showed. It's about the last 30 days if it's from one of that lot's attendants or an operator, and otherwise the last 24 hours. An open lot refuses none that is, unless the clocks skipped its time, or its sender has one for that lot and hour from a later minute. It replaces its sender's own for that lot and hour, and no other.
 - Withdrawing works for just the report's author. Withdrawing or removing takes away just the reports that were named, and removing a lot takes just its own reports, and leaves no attendant posted there.
@@ -37,20 +37,22 @@ The proofs stop at what an export returns, and say nothing of the page.
 - Someone who is signed out is refused everything but joining, signing in and resetting a password. Only operators can list people, their addresses and everyone's reports, and only admins give roles.
 - A lot's name, zone and closing are saved as they were entered. No two lots share a name, and a new lot is 1 to 1,440 minutes from its neighbors.
 - A driver's role ranks below an operator's, which the proofs about operators rely on.
+- The server refuses a break that's out of range or has a part missing.
+- The sample's lots fill later at weekends.
 - The night-by-night grid, the lists of reports, and the wording of each refusal.
-- Everything on the page, including each figure, chart and warning, and that a plan stays about the same departure through a long drive.
+- Everything on the page, including each figure, chart and warning, that a plan stays about the same departure through a long drive, and that a break stays with its trip. One test needs Chromium, to see that the target's name is in view on a phone.
 - People acting at once, crashes, lost replies, old screens and restarts. Each race runs for about 200 timings and orders.
 - All of it together: src/model.tests plays random edits, reports and restarts on the server and on a plain model, and compares the charts, the plans and the latest words.
 
 Nothing can tell whether a report is true. An operator can find a person's reports under Review, by name or address, remove them a page at a time, and disable that person.
 
-Measured by hand, with 60 lots and 500,000 reports, the server took 400 MB, started in 6 s and made a plan in 17 ms. Review goes through every report, which took 0.1 to 0.4 s, and an open Review screen asks again every two seconds.
+Measured by hand, with 60 lots and 40,000 reports, a plan takes 9 ms and the list of lots 8 ms. With 500,000 reports, before the kinds of night were counted apart, the server took 400 MB, started in 6 s and made a plan in 17 ms. Review goes through every report, which took 0.1 to 0.4 s, and an open Review screen asks again every two seconds.
 
 ## Stet's parts
 The page uses the starter's look, extra/data_table, icons, avatar, and the dialog, toasts, tooltips and combobox widgets. It leaves these:
 - extra/sortable, for the lots. Their order comes from the minutes between them, which a drag would leave wrong.
 - combobox, for picking a lot. A plain select keeps them in highway order, and opens no keyboard on a phone.
-- tabs and menus. The screens are links, and the two-way choices are the look's segmented buttons.
+- tabs and menus. The screens are links, and the two-way and three-way choices are the look's segmented buttons.
 - extra/data_table, for the night-by-night grid, which is a drawing. There's no part for charts.
 
 ## Putting it online
