@@ -176,6 +176,18 @@ test "good like nights don't make up for a lot that's usually full" with test_ta
   })
 }
 
+test "tonight is a like night too, once its arrival hour has been reported" with test_tabs {
+  play(() => {
+    road = three_lots()
+    road.in_february(road.cedar, :space, "21:10", [25, 26, 27])
+    tab = road.plan("03-01 21:05")
+    expect suggested(tab) == ["Cedar"]
+    report(road.ann, road.cedar, :full, "03-01 21:00")
+    tab.reload()
+    expect suggested(tab) == [] and tab.is_visible("Full half the time on weeknights")
+  })
+}
+
 test "an arrival after midnight has the kind of the evening before" with test_tabs {
   play(() => {
     road = small_hours_at_cedar()

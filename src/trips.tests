@@ -542,7 +542,9 @@ test "a plan stays about the departure that was entered, however much later it's
     departure = now - 6h + 1m + spread(leaving)
     arrival = departure + 1m * minutes
     move_clock(now - Clock.now())
-    for days_ago in 3..6 {
+
+    // A whole week, so that one report of full can't outweigh the nights of either kind.
+    for days_ago in 3..10 {
       seen = arrival - 24h * days_ago
       when = reports.When { date: time.date(seen), time: time.time_of_day(seen) }
       _ = road.admin.send(Server.reports.send(elm, :space, when))
