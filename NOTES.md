@@ -1,7 +1,8 @@
 # Notes
 
 ## Open questions
-- **Should a driver who arrives in the 11 AM hour be warned that the lot is often full from noon?** They aren't, since the warning not to run late only looks at the next hour of the same night. Noon begins another night, which may be of the other kind.
+- **What should a stretch do when its sender has a report from later in one of its hours?** Say it ends at 10:15 PM, and they reported at 10:30. The ticket has the stretch replace any report of theirs, but nobody's report may be replaced by one that they saw in an earlier minute. So the whole stretch is refused, and the message names the 10:30 report. It could instead leave that report and save the other hours.
+- **May a stretch start beyond its sender's limit of 24 hours or 30 days, if its first report would be within it?** It's refused, as that date and time are with no Until.
 
 ## Rules that must always hold
 Who may do what:
@@ -18,6 +19,8 @@ Reports:
 - Nobody but a lot's attendants and the operators can report on it more than 24 hours back.
 - Nobody has more than one say about a lot in one hour of one night.
 - Nobody's report is replaced by one that they saw in an earlier minute.
+- A stretch changes nothing but its sender's reports, at that lot, for hours that it touches.
+- A stretch that's refused, or cut short by a crash, leaves nothing half saved.
 - An attendant's report outranks any number of drivers' for the same lot and hour.
 - Each night counts once per hour, however many people reported.
 - At every lot and hour, each night that counts is of exactly one kind, so the figures for weeknights and weekend nights add up to those for all nights.
@@ -43,6 +46,11 @@ Suggestions:
 - The Report screen starts at an attendant's lot only if they're posted at just one.
 - A lot's attendants and the operators may report on it up to 30 days back, and anyone else up to 24 hours, inclusive. An older report is refused with a message that gives the limit, which the Report screen also gives under Earlier. A report that's saved stands, however old it was.
 - A second report by the same person, for the same lot and hour, replaces their first if it was seen in the same minute or later. Otherwise it's refused, with a message that gives the first one's time and says to withdraw it. When the clocks go back, that goes by which was really seen later, and a typed time that came twice means the first.
+- Under Earlier, anyone may add an **Until** time, which is blank each time Earlier is opened. The **stretch** runs from the date and time entered up to but not including Until, in whole minutes by the lot's clock. An Until that's no later in the day than the start is on the next day.
+- A stretch saves a report for each hour that it touches, in place of the sender's own for that lot and hour. Each is timed at the stretch's last minute in its hour, and is then listed, counted and withdrawn like any other.
+- A stretch is refused if it's over 16 hours on the clock, with a message that gives the limit. It's also refused if the clocks skipped its start or its Until, if it starts further back than its sender may go, if its last minute hasn't begun, or if they have a report from a later minute of one of its hours.
+- An hour that the clocks skip gets no report from a stretch. One that they repeat gets one, at the last minute that the stretch really spent in it. A start or an Until that came twice means the first.
+- The reply to a stretch gives its start and its Until, how many of the sender's reports it replaced, and how many of its hours count the other way. If it replaced none it offers Undo, which withdraws together those of its reports that still stand.
 - A lot's latest word is its newest reported hour, out of this one and the three before it. But if the last hour reported in the current night counts as full, that stays the latest word until at least 6 AM by the lot's clock. Once a "Had space" lapses, an earlier full doesn't come back.
 - An attendant has their rank for the 30 days before they were posted, too. An operator has a driver's rank wherever they aren't posted.
 - A report keeps the rank that it was made with, even if its author is later posted or taken off. A disabled person's reports stand until an operator removes them.
@@ -53,7 +61,7 @@ Suggestions:
 - One night is enough for a suggestion. One that rests on one or two like nights, or on none, says so.
 - Both suggestions, and each lot on the road ahead, give the like nights beside the figure for all nights, if there are any. A lot that fails only on like nights names their kind, as in "Usually full on weeknights", and isn't green.
 - A suggestion's chart draws like nights, or all nights if the arrival hour has no like ones, and says which.
-- A suggestion warns not to run late if that night's next hour was full on half or more of all its nights, or of its like nights.
+- A suggestion warns not to run late if that night's next hour was full on half or more of all its nights, or of its like nights. An arrival in the 11 AM hour gets no warning about noon, since that begins another night.
 - The list of lots and each lot's screen offer All nights, Weeknights and Weekends, and each starts on All nights. The charts and their headlines follow the choice. The hours that are drawn, the latest word and the night-by-night grid don't.
 - A lot that's full tonight is still suggested if its nights say so, with a warning while that's its latest word.
 - The starting lot is never suggested. If no lot ahead is promising, the app says to think about staying, and names the kind of night if that alone ruled a lot out.
