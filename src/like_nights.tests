@@ -269,3 +269,16 @@ test "they're still warned if it fails on all nights alone" with test_tabs {
     expect road.plan(monday).texts(css(".target .warning")) == [dont_run_late]
   })
 }
+
+test "an arrival in the 11 AM hour gets no warning about noon, which begins another night"
+    with test_tabs {
+  play(() => {
+    road = three_lots()
+    road.in_february(road.birch, :space, "11:10", [24])
+    road.in_february(road.birch, :full, "12:10", [24])
+    tab = road.plan("03-02 10:00", leaving: "10:30")
+    expect suggested(tab) == ["Birch"] and tab.texts(css(".target dd"))[0] == "11:30 AM"
+    expect tab.texts(css(".target .warning"))
+      == ["Few weeknights have been reported for this hour."]
+  })
+}
