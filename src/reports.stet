@@ -215,7 +215,7 @@ fn open_lot(db: State, id: Str) -> Lot {
   lot
 }
 
-fn moment_of(when: When, zone_name: Str) -> Moment {
+pub fn moment_of(when: When, zone_name: Str) -> Moment {
   claim if succeeds and zones.is_in_calendar(when.date) {
     zones.local_time(zone_name, result) == (LocalTime { date: when.date, time: when.time })
   }

@@ -1,0 +1,47 @@
+// Reporting a stretch of hours in one go. Once it's saved, its reports are like any others.
+import calls
+import time { TimeOfDay }
+import ../share/nights { Slot }
+import ./reports { When }
+import ./zones
+
+// It runs up to but not including `until`, by the lot's clock. Seconds are ignored.
+pub data Stretch { start: When, until: TimeOfDay }
+
+const most_hours = 16
+
+// The moments when a stretch begins and ends at a lot in that zone.
+fn bounds_of(stretch: Stretch, zone_name: Str) -> (Moment, Moment) {
+  (first, until) = (minute_of_day(stretch.start.time), minute_of_day(stretch.until))
+  days_on = if until > first { 0 } else { 1 }
+  if days_on * 24 * 60 + until - first > most_hours * 60 {
+    fail calls.invalid("A stretch can be at most {most_hours} hours long.")
+  }
+
+  last_day = stretch.start.date.plus_days(days_on) else fail calls.invalid("Check the date.")
+  (
+    reports.moment_of(When { date: stretch.start.date, time: clock_at(first) }, zone_name),
+    reports.moment_of(When { date: last_day, time: clock_at(until) }, zone_name),
+  )
+}
+
+fn minute_of_day(clock: TimeOfDay) -> Int { clock.hour * 60 + clock.minute }
+
+fn clock_at(minute_of_day: Int) -> TimeOfDay {
+  TimeOfDay { hour: minute_of_day / 60, minute: minute_of_day % 60, second: 0, ms: 0 }
+}
+
+// The last minute that's spent in each hour, from `start` up to `end`. This goes through the
+// minutes as they really passed, so it never meets an hour that the clocks skip, and one that they
+// repeat ends with its second turn.
+fn last_minutes(zone_name: Str, start: Moment, end: Moment) -> List<Moment> {
+  lots_zone = zones.load(zone_name)
+  var last_in = Map<Slot, Moment>(), minute = start
+  while minute < end {
+    local = lots_zone.to_local(minute)
+    last_in[nights.slot_at(local.date, local.time)] = minute
+    minute += 1m
+  }
+
+  last_in.values()
+}
