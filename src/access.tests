@@ -10,6 +10,7 @@ import ./people { id_of, invited }
 import ./reports { When, at, attendant, central_road, report, set_central_clock }
 import ./setup { Gap, LotDetails, Road, append_lot, four_lots }
 import ./state { PlaceName }
+import ./stretches { report_stretch, stretch_of }
 import ./trips { Trip }
 import ./attendants
 import ./highway
@@ -43,6 +44,7 @@ test "only operators can tell what a driver's email address is" with scenarios {
     )
 
     report(bo, road.birch, :space, "02-28 21:10")
+    report_stretch(bo, road.birch, :space, "02-28 20:20", "22:15")
     _ = bo.send(Server.trips.plan(trip_from(road.ash)))
     expect anonymous().post_call(Server.trips.plan(trip_from(road.ash))).status() == 401
     expect anonymous().post_call(Server.reports.send(road.birch, :space, none)).status() == 401
@@ -68,6 +70,7 @@ test "no other driver or attendant can tell who made a report" with scenarios {
     for outsider in [cy, pat] {
       _ = outsider.send(Server.trips.plan(trip_from(road.ash)))
       report(outsider, road.birch, :space, "02-28 21:10")
+      report_stretch(outsider, road.birch, :space, "02-28 20:20", "22:15")
       try_operators_work(road, outsider, 403)
     }
 
@@ -110,6 +113,11 @@ test "nor can they tell who gave a lot its latest word" with scenarios {
       _ = outsider.send(Server.report_log.mine(Query {}))
       outsider.send(Server.reports.withdraw(own.id))
       try_operators_work(road, outsider, 403)
+    }
+
+    // This comes last, since an attendant's stretch hides the drivers' reports.
+    for outsider in [bo, pat] {
+      report_stretch(outsider, road.cedar, :space, "03-01 15:00", "20:30")
     }
 
     try_operators_work(road, anonymous(), 401)
@@ -170,6 +178,7 @@ fn set_up_users(name: Str) -> Customer {
   admin.send(Server.people.withdraw(id_of(admin, "guest-{name}")))
   report(user, lot_id, :full, "02-28 21:10")
   report(leaver, lot_id, :full, "02-28 21:10")
+  report_stretch(user, lot_id, :full, "02-28 22:20", "00:15")
   _ = user.send(Server.trips.plan(trip_from(lots[0].id)))
   Customer {
     people: [user],

@@ -96,7 +96,7 @@ export mutation send(
 }
 
 // Returns whether the user had a say on that lot and hour. Fails if that's from a later minute.
-fn erase_earlier_say(edit db: State, user: User, report: Report) -> Bool {
+pub fn erase_earlier_say(edit db: State, user: User, report: Report) -> Bool {
   claim fails == has_later_say(old db, user.id, report.lot_id, report.slot, report.seen_at)
   claim if succeeds {
     result != (old db).reports.rows_with(it => it.say, report.say_key(user.id)).is_empty()
@@ -206,7 +206,7 @@ pub fn new_report(
   }
 }
 
-fn open_lot(db: State, id: Str) -> Lot {
+pub fn open_lot(db: State, id: Str) -> Lot {
   lot = access.lot(db, id)
   if lot.is_closed {
     fail calls.invalid("{lot.name} is closed, so it takes no reports.")
@@ -234,7 +234,7 @@ pub fn moment_of(when: When, zone_name: Str) -> Moment {
   }
 }
 
-fn check_recent(seen_at: Moment, now: Moment, limit: Lookback) {
+pub fn check_recent(seen_at: Moment, now: Moment, limit: Lookback) {
   claim succeeds == (now - limit.span <= seen_at <= now)
 
   if seen_at > now {

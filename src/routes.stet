@@ -13,6 +13,7 @@ import ./reset
 import ./sample
 import ./setup
 import ./state { database }
+import ./stretches
 import ./trips
 import ./zones
 
@@ -35,6 +36,7 @@ pub fn add(edit router: backend.Router) {
   reset.add_routes(edit router)
   sample.add_routes(edit router)
   setup.add_routes(edit router)
+  stretches.add_routes(edit router)
   trips.add_routes(edit router)
   zones.add_routes(edit router)
   backend.add_sign_out(edit router, database)

@@ -1,14 +1,68 @@
 // Reporting a stretch of hours in one go. Once it's saved, its reports are like any others.
 import calls
 import time { TimeOfDay }
+import server/backend { Tx, User }
 import ../share/nights { Slot }
+import ../share/verdicts { Sighting }
+import ./access
+import ./ledger
 import ./reports { When }
+import ./state { Report, State }
 import ./zones
 
 // It runs up to but not including `until`, by the lot's clock. Seconds are ignored.
 pub data Stretch { start: When, until: TimeOfDay }
 
+// `replaced` counts the sender's earlier reports, and `disputed` the hours that count the other
+// way.
+pub data StretchReceipt { ids: List<Text>, lot_name: Text, replaced: Int, disputed: Int }
+
 const most_hours = 16
+
+// This is one change to the store, so a refusal or a crash saves none of it.
+export mutation send(
+  user: User,
+  edit db: State,
+  edit tx: Tx,
+  lot_id: Text,
+  sighting: Sighting,
+  stretch: Stretch,
+) -> StretchReceipt {
+  lot = reports.open_lot(db, lot_id)
+  (start, end) = bounds_of(stretch, lot.zone)
+  limit = access.lookback_at(db, user, lot_id)
+  reports.check_recent(start, tx.now, limit)
+  reports.check_recent(end - 1m, tx.now, limit)
+
+  made = last_minutes(lot.zone, start, end)
+    .map(seen_at => reports.new_report(db, user.id, lot_id, sighting, seen_at))
+
+  replaced = erase_earlier_says(edit db, user, made)
+  ids = record_all(edit db, edit tx, user.id, made)
+  disputed = made.count(report => ledger.verdict_on(db, report).sighting != sighting)
+  StretchReceipt { ids, lot_name: lot.name, replaced, disputed }
+}
+
+// Returns how many there were. Fails if one is from a later minute than the report for its hour.
+fn erase_earlier_says(edit db: State, user: User, made: [Report]) -> Int {
+  var erased = 0
+  for report in made {
+    if reports.erase_earlier_say(edit db, user, report) { erased += 1 }
+  }
+
+  erased
+}
+
+fn record_all(edit db: State, edit tx: Tx, author_id: Str, made: [Report]) -> List<Text> {
+  var ids = List<Text>()
+  for report in made {
+    id = tx.new_id()
+    ledger.record(edit db, id, author_id, report)
+    ids.push(id)
+  }
+
+  ids
+}
 
 // The moments when a stretch begins and ends at a lot in that zone.
 fn bounds_of(stretch: Stretch, zone_name: Str) -> (Moment, Moment) {

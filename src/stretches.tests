@@ -1,4 +1,14 @@
-import ./reports { at }
+import extra/data_table { Query }
+import server/scenarios { TestClient }
+import ./account { signed_in }
+import ./history
+import ./like_nights { ShortRoad, three_lots }
+import ./main { play }
+import ./report_log
+import ./reports { at, close_lot, report, set_central_clock }
+import ./setup { four_lots }
+
+with scenarios
 
 const central = "America/Chicago"
 
@@ -55,4 +65,140 @@ test "an hour that the clocks repeat gets one report, and a typed time in it is 
   expect times("11-07 00:30", "02:30") == ["07 00:59 CDT", "07 01:59 CST", "07 02:29 CST"]
   expect times("11-07 01:30", "02:00") == ["07 01:59 CST"]
   expect times("11-07 00:30", "01:30") == ["07 00:59 CDT", "07 01:29 CDT"]
+}
+
+// ## Through the server
+
+// It's 7 AM Central on Monday, March 1.
+pub fn on_monday_morning(cedar_zone: Str = central) -> ShortRoad {
+  road = three_lots(cedar_zone: cedar_zone)
+  set_central_clock("03-01 07:00")
+  road
+}
+
+pub fn report_stretch(
+  who: TestClient,
+  lot_id: Str,
+  sighting: Sighting,
+  start: Str,
+  until: Str,
+) -> ignorable StretchReceipt {
+  who.send(Server.stretches.send(lot_id, sighting, stretch_of(start, until)))
+}
+
+// Someone's reports in the order that they arrived, each with its night: "Ash 02-28 8:59 PM full".
+pub fn reports_of(who: TestClient) -> List<Text> {
+  who.send(Server.report_log.mine(Query {})).rows.reversed().map(row => {
+    night = "{row.night.month.zero_pad(2)}-{row.night.day.zero_pad(2)}"
+    "{row.lot} {night} {nights.clock_label(row.hour, row.minute)} {row.sighting.name}"
+  })
+}
+
+test "a stretch across noon is of two nights by the lot's clock, and each counts under its kind" {
+  play(() => {
+    road = on_monday_morning(cedar_zone: "America/Denver")
+    report_stretch(road.pat, road.cedar, :space, "02-26 10:30", "13:00")
+    expect reports_of(road.pat)
+      == ["Cedar 02-25 10:59 AM space", "Cedar 02-25 11:59 AM space", "Cedar 02-26 12:59 PM space"]
+
+    evening = road.ann.send(Server.history.one_lot(road.cedar)).evening
+    expect [22, 23, 0].map(it => (evening[it].weeknights.nights, evening[it].weekends.nights))
+      == [(1, 0), (1, 0), (0, 1)]
+  })
+}
+
+test "a stretch leaves other people's reports, other lots, other hours and other nights alone" {
+  play(() => {
+    road = on_monday_morning()
+    report(road.ann, road.birch, :space, "02-28 21:30")
+    report(road.pat, road.ash, :space, "02-28 21:30")
+    for when in ["02-27 21:30", "02-28 20:59", "02-28 21:30", "02-28 22:00"] {
+      report(road.pat, road.birch, :space, when)
+    }
+
+    receipt = report_stretch(road.pat, road.birch, :full, "02-28 21:00", "22:00")
+    expect (receipt.replaced, receipt.disputed) == (1, 0)
+    expect reports_of(road.ann) == ["Birch 02-28 9:30 PM space"]
+    expect reports_of(road.pat) == [
+      "Ash 02-28 9:30 PM space",
+      "Birch 02-27 9:30 PM space",
+      "Birch 02-28 8:59 PM space",
+      "Birch 02-28 10:00 PM space",
+      "Birch 02-28 9:59 PM full",
+    ]
+  })
+}
+
+test "a stretch that would replace a report from a later minute is refused whole" {
+  play(() => {
+    road = on_monday_morning()
+    for clock in ["20:05", "22:15"] { report(road.pat, road.birch, :space, "02-28 {clock}") }
+    expect report_stretch(road.pat, road.birch, :full, "02-28 20:20", "22:15") fails e
+      and e.message == "You have a later report for that hour, at 10:15 PM. Withdraw it first."
+    expect reports_of(road.pat) == ["Birch 02-28 8:05 PM space", "Birch 02-28 10:15 PM space"]
+    expect report_stretch(road.pat, road.birch, :full, "02-28 20:20", "22:16").replaced == 2
+  })
+}
+
+test "a stretch through a repeated hour replaces a report from that hour's second turn" {
+  play(() => {
+    road = three_lots()
+    set_central_clock("11-07 01:10")
+    pat = signed_in("pat")
+    _ = pat.send(Server.reports.send(road.birch, :space, none))
+    set_central_clock("11-07 07:00")
+    expect report_stretch(pat, road.birch, :full, "11-07 00:30", "01:59") fails e
+      and e.message.contains("1:10 AM")
+    expect report_stretch(pat, road.birch, :full, "11-07 00:30", "02:00").replaced == 1
+    expect reports_of(pat) == ["Birch 11-06 12:59 AM full", "Birch 11-06 1:59 AM full"]
+  })
+}
+
+test "a stretch's last minute has to have begun" {
+  play(() => {
+    road = on_monday_morning()
+    for start in ["03-01 05:00", "03-01 20:00"] {
+      expect report_stretch(road.pat, road.ash, :full, start, "07:02") fails e
+        and e.message.contains("hasn't come yet")
+    }
+
+    expect reports_of(road.pat).is_empty()
+    report_stretch(road.pat, road.ash, :full, "03-01 06:30", "07:01")
+    expect reports_of(road.pat) == ["Ash 02-28 6:59 AM full", "Ash 02-28 7:00 AM full"]
+  })
+}
+
+test "a stretch starts no further back than its sender may go" {
+  play(() => {
+    (road, operator) = (three_lots(), signed_in("admin"))
+    set_central_clock("03-01 07:30")
+    for (who, day, limit) in [
+      (road.ann, "02-28", "24 hours"),
+      (road.pat, "01-30", "30 days"),
+      (operator, "01-30", "30 days"),
+    ] {
+      expect report_stretch(who, road.ash, :full, "{day} 07:29", "09:00") fails e
+        and e.message == "Your report on this lot can be at most {limit} old."
+      expect reports_of(who).is_empty()
+      expect report_stretch(who, road.ash, :full, "{day} 07:31", "09:00").ids.size == 2
+    }
+  })
+}
+
+test "a stretch is refused at either end of the calendar, and at a lot that's closed or unknown" {
+  play(() => {
+    road = four_lots()
+    usual = stretch_of("02-28 20:00", "05:00")
+    for date in [time.Date.of(0, 1, 1), time.Date.of(9999, 12, 31)] {
+      far_off = Stretch { ..usual, start: When { ..usual.start, date: date else never } }
+      expect road.admin.send(Server.stretches.send(road.ash, :full, far_off)) fails e
+        and e.kind is :invalid
+    }
+
+    close_lot(road, road.ash, "Ash")
+    expect road.admin.send(Server.stretches.send(road.ash, :full, usual)) fails e
+      and e.message == "Ash is closed, so it takes no reports."
+    expect road.admin.send(Server.stretches.send("none", :full, usual)) fails e
+      and e.kind is :not_found
+  })
 }
