@@ -21,6 +21,9 @@ pub fn lookback_at(db: State, user: User, lot_id: Str) -> Lookback {
   lookback.allowed(db.posts.has((user.id, lot_id)), user.role >= Role.operator.rank())
 }
 
+// Whether a report stands under that id in the user's name.
+pub fn has_report(db: State, user: User, id: Str) -> Bool { db.reports.get(id)?.owner == user.id }
+
 // ## Reports
 // A driver's reports show where they've been. These two functions are the only way for an export to
 // look inside one.

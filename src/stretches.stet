@@ -64,6 +64,19 @@ fn record_all(edit db: State, edit tx: Tx, author_id: Str, made: [Report]) -> Li
   ids
 }
 
+// Withdraws those of a receipt's reports that still stand, and fails if there are none.
+export mutation undo(user: User, edit db: State, ids: List<Text>) {
+  if not ids.any(id => access.has_report(db, user, id)) {
+    fail calls.not_found("Those reports have already been withdrawn or replaced.")
+  }
+
+  for id in ids {
+    if access.has_report(db, user, id) {
+      ledger.erase(edit db, id, access.own_report(db, user, id))
+    }
+  }
+}
+
 // The moments when a stretch begins and ends at a lot in that zone.
 fn bounds_of(stretch: Stretch, zone_name: Str) -> (Moment, Moment) {
   (first, until) = (minute_of_day(stretch.start.time), minute_of_day(stretch.until))

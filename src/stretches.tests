@@ -202,3 +202,22 @@ test "a stretch is refused at either end of the calendar, and at a lot that's cl
       and e.kind is :not_found
   })
 }
+
+test "undoing a stretch withdraws what's left of it, and nobody else can" {
+  play(() => {
+    road = on_monday_morning()
+    ids = report_stretch(road.pat, road.ash, :full, "02-28 20:00", "00:00").ids
+    for other in [road.ann, signed_in("admin")] {
+      expect other.send(Server.stretches.undo(ids)) fails e and e.kind is :not_found
+    }
+
+    road.pat.send(Server.reports.withdraw(ids[0]))
+    report(road.pat, road.ash, :space, "02-28 22:59")
+    anns = report(road.ann, road.ash, :space, "02-28 21:10").id
+    road.pat.send(Server.stretches.undo(ids + [anns] + ids))
+    expect reports_of(road.pat) == ["Ash 02-28 10:59 PM space"]
+    expect reports_of(road.ann) == ["Ash 02-28 9:10 PM space"]
+    expect road.pat.send(Server.stretches.undo(ids)) fails e
+      and e.message == "Those reports have already been withdrawn or replaced."
+  })
+}
