@@ -1,9 +1,11 @@
 // The two buttons that send a report, and what the person is told afterward.
 import icons { Icon }
+import time { TimeOfDay }
 import widgets/toasts
 import ../../share/nights
 import ../../share/verdicts { Sighting }
 import ../../src/reports { Receipt }
+import ../../src/stretches { Stretch, StretchReceipt }
 
 pub view ReportButtons(is_disabled: Bool = false, on.choose: Sighting) {
   <div class="sightings">
@@ -31,8 +33,7 @@ pub action thank(receipt: Receipt, sighting: Sighting) {
 }
 
 fn thanks_for(receipt: Receipt, sighting: Sighting) -> Text {
-  state = if sighting is :space { "had space" } else { "was full" }
-  var text = "Thanks. {receipt.lot_name} {state} in the {nights.hour_label(receipt.hour)} hour."
+  var text = "{thanks(receipt.lot_name, sighting)} in the {nights.hour_label(receipt.hour)} hour."
   if receipt.replaced_another { text.add(" This replaces your earlier report.") }
   if receipt.verdict.sighting != sighting {
     text.add(match receipt.verdict.source {
@@ -43,3 +44,28 @@ fn thanks_for(receipt: Receipt, sighting: Sighting) -> Text {
 
   text
 }
+
+pub action thank_for_stretch(receipt: StretchReceipt, sighting: Sighting, stretch: Stretch) {
+  overlap if running
+
+  (start, until) = (time_label(stretch.start.time), time_label(stretch.until))
+  var text = "{thanks(receipt.lot_name, sighting)} from {start} until {until}."
+  if receipt.replaced > 0 { text.add(" This replaces {receipt.replaced} of your earlier reports.") }
+  if receipt.disputed > 0 {
+    text.add(
+      " Others said otherwise for {receipt.disputed} of those hours, and that's what counts for now."
+    )
+  }
+
+  if receipt.replaced > 0 { return toasts.show(text, kind: :success, duration: 10s) }
+  if await toasts.show_with_button(text, "Undo", kind: :success) {
+    await Server.stretches.undo(receipt.ids)
+  }
+}
+
+fn thanks(lot_name: Str, sighting: Sighting) -> Text {
+  "Thanks. {lot_name} {if sighting is :space { "had space" } else { "was full" }}"
+}
+
+// An `Hour` counts from noon.
+fn time_label(clock: TimeOfDay) -> Text { nights.clock_label((clock.hour + 12) % 24, clock.minute) }

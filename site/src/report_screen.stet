@@ -8,6 +8,7 @@ import ../../src/account
 import ../../src/attendants
 import ../../src/highway { ListedLot }
 import ../../src/reports { When }
+import ../../src/stretches { Stretch }
 import ./layout { Field, NoLots, Shell }
 import ./report_buttons { ReportButtons }
 import ./report_tables { MyReports }
@@ -58,24 +59,33 @@ view ReportForm(lot: ListedLot, is_attendant: Bool, is_operator: Bool) {
   var is_earlier = false
   var date: Date? = none
   var clock: TimeOfDay? = none
+  var until: TimeOfDay? = none
   var problem: Text? = none
 
   fn send(sighting: Sighting) {
     @problem = none
-    receipt = await Server.reports.send(lot.id, sighting, chosen_time()) catch error {
-      @problem = error.message
-      return
-    }
+    await save(sighting) catch error { @problem = error.message }
+  }
 
-    report_buttons.thank(receipt, sighting)
+  fn save(sighting: Sighting) {
+    when = chosen_time()
+    if (when, @until) is (some(start), some(until)) {
+      stretch = Stretch { start, until }
+      receipt = await Server.stretches.send(lot.id, sighting, stretch)
+      report_buttons.thank_for_stretch(receipt, sighting, stretch)
+    } else {
+      receipt = await Server.reports.send(lot.id, sighting, when)
+      report_buttons.thank(receipt, sighting)
+    }
   }
 
   // The date is read now, since an attendant's screen may have been open since before midnight.
-  // The time starts blank, so that one that was typed for another date can't be sent with this one.
+  // The times start blank, so that one that was typed for another date can't be sent with this one.
   fn ask_when() {
     if @is_earlier { return }
     @date = locale.local_date(Clock.now(), lot.zone)
     @clock = none
+    @until = none
     @is_earlier = true
   }
 
@@ -91,8 +101,10 @@ view ReportForm(lot: ListedLot, is_attendant: Bool, is_operator: Bool) {
   </div>
   if @is_earlier {
     <div class="when">
-      <Field label="Date" type="date" value={edit @date}/>
+      <div class="across"><Field label="Date" type="date" value={edit @date}/></div>
       <Field label="Time at the lot" type="time" value={edit @clock}/>
+      <Field label="Until" type="time" value={edit @until}/>
+      <small class="across muted">"Until is optional, and reports every hour up to then."</small>
     </div>
     <p class="muted lookback">
       "You can go back up to {lookback.allowed(is_attendant, is_operator).label} at this lot."

@@ -1,0 +1,197 @@
+// Reporting a stretch of hours, through the page.
+import test_tabs { BrowserTab, css }
+import server/scenarios { TestClient }
+import ./like_nights { monday, suggested }
+import ./main { play }
+import ./reports { report, set_central_clock }
+import ./stretches { on_monday_morning, reports_of }
+
+with scenarios
+
+// Opens Earlier on the Report screen, and types a start such as "02-28 20:20", in 2027.
+fn earlier_at(who: TestClient, lot_id: Str, start: Str) -> BrowserTab {
+  tab = who.open_tab("/report?lot={lot_id}")
+  tab.click("Earlier")
+  type_start(tab, start)
+  tab
+}
+
+fn type_start(tab: BrowserTab, start: Str) {
+  tab.type("Date", "2027-{start[..5]}")
+  tab.type("Time at the lot", start[6..])
+}
+
+fn press_until(tab: BrowserTab, until: Str, button: Str = "Lot is full") {
+  tab.type("Until", until)
+  tab.click(button)
+}
+
+// The figure above each of those hours in a lot's chart, which is blank if nobody reported.
+fn chart(who: TestClient, lot_id: Str, hours: [Str]) -> List<Text> {
+  tab = who.open_tab("/lots/{lot_id}")
+  hours.map(hour => tab.texts(css("[aria-label^='{hour}:'] .count")).join(""))
+}
+
+test "one press reports a whole night, and Undo takes it all back" with test_tabs {
+  play(() => {
+    road = on_monday_morning()
+    tab = earlier_at(road.pat, road.birch, "02-28 20:20")
+    press_until(tab, "05:00")
+    expect tab.is_visible("Thanks. Birch was full from 8:20 PM until 5:00 AM.")
+    hours = ["8 PM", "9 PM", "10 PM", "11 PM", "12 AM", "1 AM", "2 AM", "3 AM", "4 AM"]
+    expect tab.texts(css("tbody td:nth-child(3)")).reversed()
+      == hours.map(hour => hour.replace(" ", ":59 "))
+    expect tab.texts(css("tbody td:nth-child(2)")) == List<Text>.filled(9, "Sun, Feb 28")
+    expect chart(road.ann, road.birch, hours) == List<Text>.filled(9, "0/1")
+    expect chart(road.ann, road.birch, ["7 PM", "5 AM"]) == ["", ""]
+
+    tab.click("Undo")
+    expect reports_of(road.pat).is_empty()
+    expect chart(road.ann, road.birch, hours) == List<Text>.filled(9, "")
+  })
+}
+
+test "on a phone, a stretch's fields and both buttons fit without scrolling sideways"
+    with test_tabs {
+  play(() => {
+    road = on_monday_morning()
+    tab = earlier_at(road.pat, road.birch, "02-28 20:20")
+    tab.resize(390, 844)
+    tab.type("Until", "05:00")
+    expect not tab.overflows_horizontally(css("html"))
+    card = tab.bounding_box(css(".report"))
+    for control in ["Date", "Time at the lot", "Until", "Has space", "Lot is full"] {
+      box = tab.bounding_box(control)
+      expect 0.0 <= card.x < box.x and box.x + box.width < card.x + card.width <= 390.0
+    }
+  })
+}
+
+test "a stretch that replaces reports says how many and has no Undo, and each is withdrawn alone"
+    with test_tabs {
+  play(() => {
+    road = on_monday_morning()
+    road.in_february(road.birch, :space, "19:30", [28])
+    road.in_february(road.birch, :space, "20:05", [28])
+    road.in_february(road.birch, :space, "21:10", [28])
+    tab = earlier_at(road.pat, road.birch, "02-28 20:20")
+    press_until(tab, "22:15")
+    expect tab.is_visible(
+      "Thanks. Birch was full from 8:20 PM until 10:15 PM. This replaces 2 of your earlier reports."
+    )
+    expect not tab.is_visible("Undo")
+    expect reports_of(road.pat) == [
+      "Birch 02-28 7:30 PM space",
+      "Birch 02-28 8:59 PM full",
+      "Birch 02-28 9:59 PM full",
+      "Birch 02-28 10:14 PM full",
+    ]
+
+    tab.click("Withdraw Birch, Sun, Feb 28, 9:59 PM")
+    expect tab.texts(css("tbody td:nth-child(3)")) == ["10:14 PM", "8:59 PM", "7:30 PM"]
+    expect chart(road.ann, road.birch, ["7 PM", "8 PM", "9 PM", "10 PM"])
+      == ["1/1", "0/1", "", "0/1"]
+  })
+}
+
+test "a driver hears how many of their hours count the other way, and plans go by the rest"
+    with test_tabs {
+  play(() => {
+    road = on_monday_morning()
+    report(road.pat, road.birch, :full, "02-28 21:10")
+    tab = earlier_at(road.ann, road.birch, "02-28 20:00")
+    press_until(tab, "23:00", button: "Has space")
+    expect tab.is_visible(
+      "Thanks. Birch had space from 8:00 PM until 11:00 PM. Others said otherwise for 1 of those hours, and that's what counts for now."
+    )
+    expect tab.is_visible("Undo") and reports_of(road.ann).size == 3
+    expect chart(road.ann, road.birch, ["8 PM", "9 PM", "10 PM"]) == ["1/1", "0/1", "1/1"]
+    expect suggested(road.plan(monday, leaving: "19:00")) == ["Birch"]
+    expect suggested(road.plan(monday, leaving: "20:00")).is_empty()
+  })
+}
+
+test "a reply gives the replaced reports and then the disputed hours" with test_tabs {
+  play(() => {
+    road = on_monday_morning()
+    for clock in ["12:10", "13:10"] { report(road.pat, road.birch, :full, "02-28 {clock}") }
+    report(road.ann, road.birch, :full, "02-28 14:10")
+    tab = earlier_at(road.ann, road.birch, "02-28 12:00")
+    press_until(tab, "00:00", button: "Has space")
+    expect tab.is_visible(
+      "Thanks. Birch had space from 12:00 PM until 12:00 AM. This replaces 1 of your earlier reports. Others said otherwise for 2 of those hours, and that's what counts for now."
+    )
+    expect not tab.is_visible("Undo")
+  })
+}
+
+test "a stretch of over 16 hours is refused with the limit" with test_tabs {
+  play(() => {
+    road = on_monday_morning()
+    tab = earlier_at(road.pat, road.birch, "02-27 14:00")
+    for until in ["06:01", "14:00"] {
+      press_until(tab, until)
+      expect tab.texts(css(".alert")) == ["A stretch can be at most 16 hours long."]
+      expect reports_of(road.pat).is_empty()
+    }
+
+    press_until(tab, "06:00")
+    expect reports_of(road.pat).size == 16 and tab.count(css(".alert")) == 0
+  })
+}
+
+test "Until is blank each time that Earlier is opened, and then one report is sent as ever"
+    with test_tabs {
+  play(() => {
+    road = on_monday_morning()
+    tab = earlier_at(road.pat, road.ash, "02-27 20:20")
+    press_until(tab, "20:21")
+    tab.click("Earlier")
+    expect tab.value("Until") == "20:21"
+    tab.click("Right now")
+    tab.click("Earlier")
+    expect tab.value("Until") == ""
+
+    tab.type("Lot", "Birch")
+    tab.click("Earlier")
+    type_start(tab, "02-27 20:20")
+    tab.click("Lot is full")
+    expect tab.is_visible("Thanks. Birch was full in the 8 PM hour.")
+    expect reports_of(road.pat) == ["Ash 02-27 8:20 PM full", "Birch 02-27 8:20 PM full"]
+  })
+}
+
+test "an Until that was cleared, or left behind, has no part in the next report" with test_tabs {
+  play(() => {
+    road = on_monday_morning()
+    tab = earlier_at(road.pat, road.ash, "02-27 20:20")
+    tab.type("Until", "23:00")
+    press_until(tab, "")
+    tab.type("Until", "23:00")
+    tab.click("Right now")
+    tab.click("Has space")
+    expect reports_of(road.pat) == ["Ash 02-27 8:20 PM full", "Ash 02-28 7:00 AM space"]
+
+    tab.click("Earlier")
+    tab.type("Until", "23:00")
+    tab.reload()
+    tab.click("Earlier")
+    expect tab.value("Until") == ""
+  })
+}
+
+test "on the night that the clocks go forward, a stretch passes over the skipped hour"
+    with test_tabs {
+  play(() => {
+    road = on_monday_morning()
+    set_central_clock("03-14 08:00")  // That's 9 AM, by daylight time.
+    tab = earlier_at(road.pat, road.birch, "03-13 23:00")
+    press_until(tab, "02:30")
+    expect tab.texts(css(".alert"))
+      == ["The clocks went forward that night, and skipped that time."]
+    expect reports_of(road.pat).is_empty()
+    press_until(tab, "04:00")
+    expect reports_of(road.pat)
+      == ["11:59 PM", "12:59 AM", "1:59 AM", "3:59 AM"].map(it => "Birch 03-13 {it} full")
+  })
+}
