@@ -46,7 +46,7 @@ Suggestions:
 - The Report screen starts at an attendant's lot only if they're posted at just one.
 - A lot's attendants and the operators may report on it up to 30 days back, and anyone else up to 24 hours, inclusive. An older report is refused with a message that gives the limit, which the Report screen also gives under Earlier. A report that's saved stands, however old it was.
 - A second report by the same person, for the same lot and hour, replaces their first if it was seen in the same minute or later. Otherwise it's refused, with a message that gives the first one's time and says to withdraw it. When the clocks go back, that goes by which was really seen later, and a typed time that came twice means the first.
-- Under Earlier, anyone may add an **Until** time, which is blank each time Earlier is opened. The **stretch** runs from the date and time entered up to but not including Until, in whole minutes by the lot's clock. An Until that's no later in the day than the start is on the next day.
+- Under Earlier, anyone may add an **Until** time, which is blank each time Earlier is opened. The **stretch** runs from the date and time entered up to but not including Until, in whole minutes by the lot's clock. An Until that's no later in the day than the start is on the next day. One that's half typed sends nothing, and the screen says to finish or clear it.
 - A stretch saves a report for each hour that it touches, in place of the sender's own for that lot and hour. Each is timed at the stretch's last minute in its hour, and is then listed, counted and withdrawn like any other.
 - A stretch is refused if it's over 16 hours on the clock, with a message that gives the limit. It's also refused if the clocks skipped its start or its Until, if it starts further back than its sender may go, if its last minute hasn't begun, or if they have a report from a later minute of one of its hours.
 - An hour that the clocks skip gets no report from a stretch. One that they repeat gets one, at the last minute that the stretch really spent in it. A start or an Until that came twice means the first.

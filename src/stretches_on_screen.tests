@@ -180,6 +180,23 @@ test "an Until that was cleared, or left behind, has no part in the next report"
   })
 }
 
+test "an Until that's half typed isn't taken for a blank one" with test_tabs {
+  play(() => {
+    road = on_monday_morning()
+    tab = earlier_at(road.pat, road.ash, "02-27 20:20")
+    tab.focus("Until")
+    for key in ["0", "5"] { tab.press(key) }
+    for _ in 0..2 {
+      tab.click("Lot is full")
+      expect tab.texts(css(".alert")) == ["Finish the time under Until, or clear it."]
+      expect reports_of(road.pat).is_empty()
+    }
+
+    press_until(tab, "05:00")
+    expect reports_of(road.pat).size == 9
+  })
+}
+
 test "on the night that the clocks go forward, a stretch passes over the skipped hour"
     with test_tabs {
   play(() => {

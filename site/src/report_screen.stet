@@ -69,6 +69,12 @@ view ReportForm(lot: ListedLot, is_attendant: Bool, is_operator: Bool) {
 
   fn save(sighting: Sighting) {
     when = chosen_time()
+
+    // A time that lacks a part, such as its AM, reads as none, and mustn't pass for a blank one.
+    if not Window.find("#until:invalid", "id").is_empty() {
+      fail calls.invalid("Finish the time under Until, or clear it.")
+    }
+
     if (when, @until) is (some(start), some(until)) {
       stretch = Stretch { start, until }
       receipt = await Server.stretches.send(lot.id, sighting, stretch)
@@ -103,8 +109,8 @@ view ReportForm(lot: ListedLot, is_attendant: Bool, is_operator: Bool) {
     <div class="when">
       <div class="across"><Field label="Date" type="date" value={edit @date}/></div>
       <Field label="Time at the lot" type="time" value={edit @clock}/>
-      <Field label="Until" type="time" value={edit @until}/>
-      <small class="across muted">"Until is optional, and reports every hour up to then."</small>
+      <Field id="until" label="Until" type="time" value={edit @until}/>
+      <small class="across muted">"Until is optional, and covers each hour to then."</small>
     </div>
     <p class="muted lookback">
       "You can go back up to {lookback.allowed(is_attendant, is_operator).label} at this lot."
