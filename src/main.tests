@@ -14,6 +14,7 @@ import ./report_log
 import ./reports { at, attendant, close_lot, report }
 import ./setup { Gap, LotDetails, NamedLot, Road, four_lots }
 import ./state { PlaceName }
+import ./stretches { report_stretch, reports_of, stretch_of }
 import ./trips { Trip, reported_road }
 
 // Starts the server and runs a scene. Put any settings that the server needs here, as in "LIMIT=5".
@@ -151,6 +152,59 @@ test "whatever fails as a report is replaced, one of the two stands, and the cha
     if reply.end is :status(200) { expect standing == [:space] }
     expect (standing, nine_pm_at(road, road.ash)) is ([:space], "Space on 1 of 1 night")
       | ([:full], "Space on 0 of 1 night")
+  })
+}
+
+test "of two stretches and an Undo that race, each takes effect whole" (lags: Lags) with scenarios {
+  play(() => {
+    (road, ann) = (four_lots(), joined("ann"))
+    ids = report_stretch(ann, road.ash, :full, "02-28 20:00", "22:00").ids
+    replies = race(lags, 3, i => match i {
+      0 => ann.post_call(Server.stretches.undo(ids))
+      1 => ann.post_call(Server.stretches.send(road.ash, :full, stretch_of("02-28 20:00", "22:30")))
+      else =>
+        ann.post_call(Server.stretches.send(road.ash, :space, stretch_of("02-28 21:00", "23:00")))
+    })
+
+    // The stretch until 10:30 is refused if it comes after the one until 11.
+    expect replies[0].status() is 200 | 404 and replies[2].status() == 200
+    expect replies[1].status() is 200 | 400
+    first = if replies[1].status() == 200 { ["Ash 02-28 8:59 PM full"] } else { List<Text>() }
+    expect reports_of(ann) == first + ["Ash 02-28 9:59 PM space", "Ash 02-28 10:59 PM space"]
+    expect nine_pm_at(road, road.ash) == "Space on 1 of 1 night"
+  })
+}
+
+const three_full_hours: List<Text> = [
+  "Ash 02-28 8:59 PM full",
+  "Ash 02-28 9:59 PM full",
+  "Ash 02-28 10:14 PM full",
+]
+
+test "whatever fails as a stretch is saved, all of it stands or none, and the chart follows"
+    with scenarios {
+  play(() => {
+    (road, ann) = (four_lots(), joined("ann"))
+    report(ann, road.ash, :space, "02-28 21:10")
+    sending = Server.stretches.send(road.ash, :full, stretch_of("02-28 20:20", "22:15"))
+    reply = simulate(() => ann.post_call(sending))
+
+    standing = (reports_of(ann), nine_pm_at(road, road.ash))
+    if standing != (three_full_hours, "Space on 0 of 1 night") {
+      expect reply.end is not :status(200)
+      expect standing.0 == ["Ash 02-28 9:10 PM space"] and standing.1 == "Space on 1 of 1 night"
+    }
+  })
+}
+
+test "whatever fails as a stretch is undone, all of it goes or none" with scenarios {
+  play(() => {
+    (road, ann) = (four_lots(), joined("ann"))
+    ids = report_stretch(ann, road.ash, :full, "02-28 20:20", "22:15").ids
+    reply = simulate(() => ann.post_call(Server.stretches.undo(ids)))
+
+    standing = reports_of(ann)
+    expect standing.is_empty() or (standing == three_full_hours and reply.end is not :status(200))
   })
 }
 

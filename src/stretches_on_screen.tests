@@ -1,6 +1,6 @@
 // Reporting a stretch of hours, through the page.
 import test_tabs { BrowserTab, css }
-import server/scenarios { TestClient }
+import server/scenarios { TestClient, becomes_true, wait }
 import ./like_nights { monday, suggested }
 import ./main { play }
 import ./reports { report, set_central_clock }
@@ -48,6 +48,20 @@ test "one press reports a whole night, and Undo takes it all back" with test_tab
     tab.click("Undo")
     expect reports_of(road.pat).is_empty()
     expect chart(road.ann, road.birch, hours) == List<Text>.filled(9, "")
+  })
+}
+
+test "a stretch that's sent twice by a poor network doesn't replace itself, and can be undone"
+    with test_tabs {
+  play(() => {
+    road = on_monday_morning()
+    tab = earlier_at(road.pat, road.birch, "02-28 20:20")
+    tab.set_network(each(:lost_request(1), :lost_reply(1), :repeat(5s)))
+    press_until(tab, "05:00")
+    expect becomes_true(30s, () => tab.is_visible("Undo")) and reports_of(road.pat).size == 9
+    tab.click("Undo")
+    wait(45s)
+    expect reports_of(road.pat).is_empty()
   })
 }
 
