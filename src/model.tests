@@ -16,6 +16,7 @@ import ./report_log
 import ./reports { When }
 import ./setup { Gap, LotDetails, NamedLot }
 import ./state { PlaceName }
+import ./stretches { Stretch }
 import ./trips { Trip }
 
 // Neither zone's clocks change in the days that a scene covers.
@@ -41,6 +42,10 @@ data Said {
   seen_at: Moment,
   has_space: Bool,
   outranks: Bool,
+}
+
+fn Said.is_same_say(self, other: Said) -> Bool {
+  (@author, @lot_id, @night, @hour) == (other.author, other.lot_id, other.night, other.hour)
 }
 
 // From Wednesday to Saturday.
@@ -214,6 +219,61 @@ fn World.report(edit self, author: Int, place: Int) {
   })
 }
 
+// The stretch is somewhere in `hours`, and its times are in minutes since `night`'s date began.
+fn World.report_stretch(edit self, author: Int, place: Int) {
+  (lot, client) = (@model.lots[place], @people[author].0)
+  night = if @rng.chance(0.5) { @rng.between(nights[0], @model.tonight) } else { @model.tonight }
+  first = @rng.between(22 * 60, 25 * 60 - 1)
+  (until, has_space) = (@rng.between(first + 1, 25 * 60), @rng.chance(0.65))
+  stretch = Stretch {
+    start: When {
+      date: time.Date.of(2027, 3, night + first / (24 * 60)) else never,
+      time: TimeOfDay.of(first / 60 % 24, first % 60, 0) else never,
+    },
+    until: TimeOfDay.of(until / 60 % 24, until % 60, 0) else never,
+  }
+
+  sighting = if has_space { Sighting.space } else { :full }
+  reply = client.post_call(Server.stretches.send(lot.id, sighting, stretch))
+  outranks = @model.posts.has((author, lot.id))
+  var touched = List<Said>()
+  for hour in first / 60..=(until - 1) / 60 {
+    seen_at = in_march(night, lot.region.hours_behind, min(hour * 60 + 59, until - 1))
+    touched.push(Said {
+      id: "",
+      author,
+      lot_id: lot.id,
+      night,
+      hour: hour % 24,
+      seen_at,
+      has_space,
+      outranks,
+    })
+  }
+
+  age = Clock.now() - in_march(night, lot.region.hours_behind, first)
+  is_refused = lot.is_closed
+    or (age > 24h and not outranks and author != kim)
+    or @model.said.any(own => touched.any(it => it.is_same_say(own) and own.seen_at > it.seen_at))
+  expect reply.status() == if is_refused { 400 } else { 200 }
+  if is_refused { return }
+
+  replaced = @model.said.count(own => touched.any(it => it.is_same_say(own)))
+  @model.said.retain(own => not touched.any(it => it.is_same_say(own)))
+  for i, said in touched {
+    @model.said.push(Said { ..said, id: reply.text_at("ids.{i}") })
+  }
+
+  disputed = touched.count(it => @model.had_space(lot.id, night, it.hour) != has_space)
+  expect (reply.int_at("replaced"), reply.int_at("disputed")) == (replaced, disputed)
+
+  if replaced == 0 and @rng.chance(0.2) {
+    kept = @model.said.size - touched.size
+    client.send(Server.stretches.undo(@model.said[kept..].map(it => it.id)))
+    @model.said.truncate(kept)
+  }
+}
+
 // `person` tries to withdraw a report, which the operator removes if it's someone else's.
 fn World.take_back(edit self, person: Int) {
   if @model.said.is_empty() { return }
@@ -226,7 +286,7 @@ fn World.take_back(edit self, person: Int) {
 fn World.take_a_step(edit self) {
   if @model.lots.size < 4 { return @add_lot() }
   (person, place) = (@rng.below(@people.size), @rng.below(@model.lots.size))
-  match @rng.below(60) {
+  match @rng.below(70) {
     0 => @add_lot()
     1 => @remove_lot(place)
     2 | 3 => @edit_lot(place)
@@ -237,6 +297,7 @@ fn World.take_a_step(edit self) {
       kill()
       start([])
     }
+    18..=27 => @report_stretch(person, place)
     else => @report(person, place)
   }
 }
@@ -310,7 +371,7 @@ test "the charts, the plans and the latest words match a plain model, whatever p
 
     for night in nights {
       world.reach_night(night)
-      for _ in 0..36 { world.take_a_step() }
+      for _ in 0..42 { world.take_a_step() }
       world.compare_charts()
       for evening in nights[0]..=night { world.compare_plans(evening) }
       world.compare_latest_words()
