@@ -102,6 +102,7 @@ pub fn erase_earlier_say(edit db: State, user: User, report: Report) -> Bool {
     result != (old db).reports.rows_with(it => it.say, report.say_key(user.id)).is_empty()
   }
 
+  claim if succeeds { result == has_say(old db, user.id, report) }
   claim if succeeds {
     every id: Text { keeps_or_replaces(db, old db, id, user.id, report) }
   }
@@ -120,7 +121,7 @@ pub fn erase_earlier_say(edit db: State, user: User, report: Report) -> Bool {
 }
 
 // Whether there's a report under `id` that's by someone else, or about another lot or hour.
-spec fn stands_beside(db: State, id: Text, author_id: Text, report: Report) -> Bool {
+pub spec fn stands_beside(db: State, id: Text, author_id: Text, report: Report) -> Bool {
   stored = db.reports.row(id) else return false
   earlier = state.inside(stored) else return false
   stored.owner != author_id or earlier.lot_id != report.lot_id or earlier.slot != report.slot
@@ -141,7 +142,14 @@ spec fn keeps_or_replaces(
   }
 }
 
-spec fn has_later_say(
+// Whether the author has a report for the same lot and hour as `report`.
+pub spec fn has_say(db: State, author_id: Text, report: Report) -> Bool {
+  any id: Text {
+    db.report(id) is not none and not stands_beside(db, id, author_id, report)
+  }
+}
+
+pub spec fn has_later_say(
   db: State,
   author_id: Text,
   lot_id: Text,

@@ -19,8 +19,8 @@ pub fn stretch_of(start: Str, until: Str) -> Stretch {
 
 // The time of each report that a stretch gives.
 fn times(start: Str, until: Str, zone_name: Str = central) -> List<Text> {
-  (first, end) = bounds_of(stretch_of(start, until), zone_name)
-  last_minutes(zone_name, first, end).map(it => zones.load(zone_name).format("%d %H:%M %Z", it))
+  span = span_of(stretch_of(start, until), zone_name)
+  span.last_minutes().map(it => zones.load(zone_name).format("%d %H:%M %Z", it))
 }
 
 test "each hour that a stretch touches is timed at its last minute there" {

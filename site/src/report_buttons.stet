@@ -50,7 +50,10 @@ pub action thank_for_stretch(receipt: StretchReceipt, sighting: Sighting, stretc
 
   (start, until) = (time_label(stretch.start.time), time_label(stretch.until))
   var text = "{thanks(receipt.lot_name, sighting)} from {start} until {until}."
-  if receipt.replaced > 0 { text.add(" This replaces {receipt.replaced} of your earlier reports.") }
+  if receipt.replaced > 0 {
+    text.add(" This replaces {receipt.replaced} of your earlier reports.")
+  }
+
   if receipt.disputed > 0 {
     text.add(
       " Others said otherwise for {receipt.disputed} of those hours, and that's what counts for now."
