@@ -1,6 +1,6 @@
 # When the Lot Fills
 
-A web app for truckers on one highway. Drivers and attendants report whether a lot had space, and the app draws how each lot fills through the evening. A driver enters a starting lot, a departure time and the driving minutes they have left, and sees the farthest lot that usually has space when they'd arrive, and the last good fallback before it. A plan tells weeknights from weekends, and can allow for one break.
+A web app for truckers on one highway. Drivers and attendants report whether a lot had space, at one time or for a stretch of hours, and the app draws how each lot fills through the evening. A driver enters a starting lot, a departure time and the driving minutes they have left, and sees the farthest lot that usually has space when they'd arrive, and the last good fallback before it. A plan tells weeknights from weekends, and can allow for one break.
 
 SPEC.md is the brief. NOTES.md has the rules, who may do what, and the open questions.
 
@@ -21,16 +21,17 @@ To read the code, begin with share/verdicts.stet (whose word settles an hour), s
 - Those nights, and the ones in a lot's chart, are counted from that lot's reports that stand, each night once per hour and under just one kind. The figure for all nights is the sum of the two kinds'. Attendants' reports settle an hour, whatever the drivers say. Among equals the majority wins, and a tie is full. The counting goes through anonymous votes, which no mutation can put out of step with the reports. Rows that another release saved are checked for that at a start, and it's proved that the check misses nothing.
 - A lot's latest word, in its chart and in a plan, goes by that lot's clock. Until 6 AM it's the night's last reported hour, if that counts as full. Otherwise it's the newest reported hour out of this one and the three before it, or there's none.
 - A report is saved as it was sent, in its sender's name, at an open lot, with their rank there, and under the hour that the lot's clock showed. It's about the last 30 days if it's from one of that lot's attendants or an operator, and otherwise the last 24 hours. An open lot refuses none that is, unless the clocks skipped its time, or its sender has one for that lot and hour from a later minute. It replaces its sender's own for that lot and hour, and no other.
-- Withdrawing works for just the report's author. Withdrawing or removing takes away just the reports that were named, and removing a lot takes just its own reports, and leaves no attendant posted there.
+- A stretch that's saved runs from the date and time that were entered to the next time that the lot's clock shows its Until, which is at most 16 hours on by that clock. Each hour that it touches gets one report, as it was sent, at the stretch's last minute there. Those replace its sender's own for that lot and those hours, and nothing else changes but their votes. Once its two times are accepted, an open lot refuses it just if it starts beyond its sender's limit, has a minute that hasn't begun, or would replace a report from a later minute. That valid times are accepted, and that one which came twice means the first, are only tested.
+- Withdrawing works for just the report's author, and undoing a stretch takes away just those of the named reports that are the caller's. Withdrawing or removing takes away just the reports that were named, and removing a lot takes just its own reports, and leaves no attendant posted there.
 - No mutation lets anyone but an operator change the highway, post attendants, set someone else's name or remove their report. None makes or alters a report in another's name, or saves one for a time that hasn't come, at a closed lot, under the wrong hour or with the wrong rank. None lets anyone but a lot's attendants and the operators report on it over 24 hours back, or replaces someone's report with one that they saw in an earlier minute. These are checked on every change too.
 - Adding a lot or editing a drive saves the minutes that were entered, given that no two lots are in the same place. Neither changes a drive that doesn't cross that gap, and editing or removing a lot moves no other. That the gap is between two neighbors, and that a valid change isn't refused, are only tested.
-- Plans, the list of lots, their charts and their nights give the same reply, or the same refusal, whoever made the reports. That covers the queries listed in src/privacy.stet, and not a driver's own list. The receipt for a report has nothing from anyone else's but what the hour counts as. An attendant is told of just their own posts.
+- Plans, the list of lots, their charts and their nights give the same reply, or the same refusal, whoever made the reports. That covers the queries listed in src/privacy.stet, and not a driver's own list. The receipt for a report has nothing from anyone else's but what the hour counts as. A stretch's counts the sender's reports that it replaced, and its hours that count the other way. An attendant is told of just their own posts.
 
 The proofs stop at what an export returns, and say nothing of the page.
 
 **Checked on every change,** which is refused if it fails:
 - No two lots are in the same place, and each has a time zone that exists.
-- Nobody has two reports for one lot and hour. That's only proved of sending one.
+- Nobody has two reports for one lot and hour. That's only proved of sending one or a stretch.
 
 **Only tested:**
 - Other drivers and attendants can't tell who made a report from their own list, or from a mutation's refusal. Reports are private rows, and the compiler checks that only two functions in src/access.stet and the rules can open one. Their authors and indexes aren't hidden by that, so a test compares every reply when one driver or another reported. Nothing compares how long a reply takes.
@@ -38,11 +39,12 @@ The proofs stop at what an export returns, and say nothing of the page.
 - A lot's name, zone and closing are saved as they were entered. No two lots share a name, and a new lot is 1 to 1,440 minutes from its neighbors.
 - A driver's role ranks below an operator's, which the proofs about operators rely on.
 - The server refuses a break that's out of range or has a part missing.
+- A stretch that's refused, or cut short by a crash, leaves nothing half saved. It's one change to the store, and so is its Undo.
 - The sample's lots fill later at weekends.
 - The night-by-night grid, the lists of reports, and the wording of each refusal.
-- Everything on the page, including each figure, chart and warning, that a plan stays about the same departure through a long drive, and that a break stays with its trip. One test needs Chromium, to see that the target's name is in view on a phone.
+- Everything on the page, including each figure, chart and warning, that a plan stays about the same departure through a long drive, and that a break stays with its trip. A few tests need Chromium, as to see what fits on a phone.
 - People acting at once, crashes, lost replies, old screens and restarts. Each race runs for about 200 timings and orders.
-- All of it together: src/model.tests plays random edits, reports and restarts on the server and on a plain model, and compares the charts, the plans and the latest words.
+- All of it together: src/model.tests plays random edits, reports, stretches and restarts on the server and on a plain model, and compares the charts, the plans and the latest words.
 
 Nothing can tell whether a report is true. An operator can find a person's reports under Review, by name or address, remove them a page at a time, and disable that person.
 
