@@ -48,7 +48,7 @@ The proofs stop at what an export returns, and say nothing of the page.
 
 Nothing can tell whether a report is true. An operator can find a person's reports under Review, by name or address, remove them a page at a time, and disable that person.
 
-Measured by hand, with 60 lots and 40,000 reports, a plan takes 9 ms and the list of lots 8 ms. With 500,000 reports, before the kinds of night were counted apart, the server took 400 MB, started in 6 s and made a plan in 17 ms. Review goes through every report, which took 0.1 to 0.4 s, and an open Review screen asks again every two seconds.
+Measured by hand, with 60 lots and 40,000 reports, a plan takes 9 ms and the list of lots 8 ms. With as many reports, the longest stretch, which is 17 of them, is saved in 3 ms. With 500,000 reports, before the kinds of night were counted apart, the server took 400 MB, started in 6 s and made a plan in 17 ms. Review goes through every report, which took 0.1 to 0.4 s, and an open Review screen asks again every two seconds.
 
 ## Stet's parts
 The page uses the starter's look, extra/data_table, icons, avatar, and the dialog, toasts, tooltips and combobox widgets. It leaves these:
