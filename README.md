@@ -15,19 +15,42 @@ Open http://127.0.0.1:8081 and sign in as that admin. Under Highway, list your l
 To read the code, begin with share/verdicts.stet (whose word settles an hour), src/planner.stet (where to stop) and src/state.stet (what's saved, and its rules). The screens are in site/src/. After a change to the saved types, run `stet accept`.
 
 ## How sure each rule is
-**Proved,** for calls that don't panic, taking Stet's store, sign-in and time zone data on trust:
-- Of all the saved lots, a plan suggests the farthest that's open, ahead of the driver, within their minutes, and had space on more than half of the nights reported for the arrival hour, and of the like nights among them if there are any. Like nights are weeknights if the driver arrives from Monday noon until Friday noon by the lot's clock, and otherwise weekend nights. Its fallback is the last such lot before that. It has each of them whenever there is one, lists every lot ahead under its own name, and says whether the departure is over ten minutes past.
-- Each arrival's night, hour and minute are what the lot's own clock shows at the departure plus the drive, plus the break if the lot is beyond it. That's the arrival that the lot is judged by, and a break adds nothing to a drive. The departure is the time of day that was entered, by the starting lot's clock. Which day that is, and what happens around a change of the clocks, is only tested.
-- Those nights, and the ones in a lot's chart, are counted from that lot's reports that stand, each night once per hour and under just one kind. The figure for all nights is the sum of the two kinds'. Attendants' reports settle an hour, whatever the drivers say. Among equals the majority wins, and a tie is full. The counting goes through anonymous votes, which no mutation can put out of step with the reports. Rows that another release saved are checked for that at a start, and it's proved that the check misses nothing.
-- A lot's latest word, in its chart and in a plan, goes by that lot's clock. Until 6 AM it's the night's last reported hour, if that counts as full. Otherwise it's the newest reported hour out of this one and the three before it, or there's none.
-- A report is saved as it was sent, in its sender's name, at an open lot, with their rank there, and under the hour that the lot's clock showed. It's about the last 30 days if it's from one of that lot's attendants or an operator, and otherwise the last 24 hours. An open lot refuses none that is, unless the clocks skipped its time, or its sender has one for that lot and hour from a later minute. It replaces its sender's own for that lot and hour, and no other.
-- A stretch that's saved runs from the date and time that were entered to the next time that the lot's clock shows its Until, which is at most 16 hours on by that clock. Each hour that it touches gets one report, as it was sent, at the stretch's last minute there. Those replace its sender's own for that lot and those hours, and nothing else changes but their votes. Once its two times are accepted, an open lot refuses it just if it starts beyond its sender's limit, has a minute that hasn't begun, or would replace a report from a later minute. That valid times are accepted, and that one which came twice means the first, are only tested.
-- Withdrawing works for just the report's author, and undoing a stretch takes away just those of the named reports that are the caller's. Withdrawing or removing takes away just the reports that were named, and removing a lot takes just its own reports, and leaves no attendant posted there.
-- No mutation lets anyone but an operator change the highway, post attendants, set someone else's name or remove their report. None makes or alters a report in another's name, or saves one for a time that hasn't come, at a closed lot, under the wrong hour or with the wrong rank. None lets anyone but a lot's attendants and the operators report on it over 24 hours back, or replaces someone's report with one that they saw in an earlier minute. These are checked on every change too.
-- Adding a lot or editing a drive saves the minutes that were entered, given that no two lots are in the same place. Neither changes a drive that doesn't cross that gap, and editing or removing a lot moves no other. That the gap is between two neighbors, and that a valid change isn't refused, are only tested.
-- Plans, the list of lots, their charts and their nights give the same reply, or the same refusal, whoever made the reports. That covers the queries listed in src/privacy.stet, and not a driver's own list. The receipt for a report has nothing from anyone else's but what the hour counts as. A stretch's counts the sender's reports that it replaced, and its hours that count the other way. An attendant is told of just their own posts.
+**Proved,** of the server's answers and what it saves, and not of the page. The proofs cover calls that don't panic, and take Stet's store, sign-in and time zone data on trust.
 
-The proofs stop at what an export returns, and say nothing of the page.
+Plans:
+- A lot can be suggested if it's open, ahead of the driver, within their minutes, and had space on more than half of the nights reported for the arrival hour. If some of those are like nights, it needs more than half of them too. Like nights are weeknights for an arrival from Monday noon until Friday noon by the lot's clock, and otherwise weekend nights.
+- The plan aims for the farthest such lot, and its fallback is the last one before that. It gives each whenever there is one.
+- An arrival is the departure plus the drive, plus the break if the lot is beyond it, by that lot's clock. The lot is judged by the arrival that's shown. A break uses no driving minutes.
+- The departure is the time of day that was entered, by the starting lot's clock, and the plan says if it's over ten minutes past. Which day it falls on is only tested, and so is a time that's entered around a change of the clocks.
+- A plan lists every lot ahead, with the right figures for its arrival hour. Its figures for other hours are only tested. They give a suggestion its chart and its warning not to run late.
+
+Counting:
+- A lot's figures come from just its reports that stand. Each night counts once per hour, as a weeknight or a weekend night, and the two kinds add up to all nights.
+- Attendants' reports settle an hour, whatever the drivers say. Among equals the majority wins, and a tie is full.
+- The counting goes through anonymous votes, which no change can put out of step with the reports. The server also checks the votes that another release saved, and that check misses nothing.
+- From noon until 6 AM by its own clock, a lot's latest word is the night's last reported hour, if that counts as full. Otherwise it's the newest reported hour out of this one and the three before it, if any.
+
+Reports:
+- A report is saved as it was sent, in its sender's name, with their rank at that lot, and under the hour that the lot's clock showed. It replaces their own for that lot and hour, and no other.
+- A lot's attendants and the operators can go back 30 days, and anyone else 24 hours. Within that, an open lot refuses a report only if the clocks skipped its time, or its sender has one from a later minute of that hour.
+- A stretch runs from its start to the next time that the lot's clock shows its Until, which is at most 16 hours on. Each hour that it touches gets one report, at the stretch's last minute there. Those replace its sender's own for that lot and those hours, and no others. The reply says how many it replaced, and how many hours count the other way.
+- Once its two times are accepted, an open lot refuses a stretch only if it starts too far back, has a minute that hasn't begun, or would replace a report from a later minute. That valid times are accepted is only tested.
+- People can withdraw or undo only their own reports. Withdrawing, undoing or removing takes away just the reports that were named.
+
+The highway:
+- Adding a lot or editing a drive saves the minutes that were entered, and changes no drive that doesn't cross that spot. That the spot is between two neighbors, and that a valid change is accepted, are only tested.
+- Editing or removing a lot moves no other. Removing one takes its own reports and no others, and leaves no attendant posted there.
+
+What nobody can do, which is also checked on every change:
+- Nobody but an operator can change the highway, post attendants, set someone else's name or remove their report.
+- Nobody can make or alter a report in another's name, or save one for a time that hasn't come, at a closed lot, under the wrong hour or with the wrong rank.
+- Nobody but a lot's attendants and the operators can report on it over 24 hours back.
+- No report is replaced by one that its sender saw in an earlier minute.
+
+Privacy:
+- Plans, the list of lots, their charts and their nights don't show who reported, apart from whether it was an attendant or a driver. At a lot with one attendant, that does tell who it was. src/privacy.stet lists the queries that this covers.
+- The reply to a report or a stretch has nothing from other people's reports but what its hours count as. For a single report, that includes whether it's an attendant's word.
+- An attendant is told of just their own posts.
 
 **Checked on every change,** which is refused if it fails:
 - No two lots are in the same place, and each has a time zone that exists.
@@ -36,6 +59,9 @@ The proofs stop at what an export returns, and say nothing of the page.
 **Only tested:**
 - Other drivers and attendants can't tell who made a report from their own list, or from a mutation's refusal. Reports are private rows, and the compiler checks that only two functions in src/access.stet and the rules can open one. Their authors and indexes aren't hidden by that, so a test compares every reply when one driver or another reported. Nothing compares how long a reply takes.
 - Someone who is signed out is refused everything but joining, signing in and resetting a password. Only operators can list people, their addresses and everyone's reports, and only admins give roles.
+- Posting an attendant, or taking one off, changes the right person at the right lot. The proofs about attendants go by whoever is posted.
+- The list of lots has every lot.
+- In a report or a stretch, a time that came twice when the clocks went back means the first.
 - A lot's name, zone and closing are saved as they were entered. No two lots share a name, and a new lot is 1 to 1,440 minutes from its neighbors.
 - A driver's role ranks below an operator's, which the proofs about operators rely on.
 - The server refuses a break that's out of range or has a part missing.
