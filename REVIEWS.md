@@ -25,3 +25,40 @@ These follow the rules in NOTES.md, but each could hurt someone. All were tried.
 - The page on a bad network: correcting a report while the first is in flight, leaving the screen meanwhile, outages from 20 seconds to 3 hours, a lost reply and then the same press hours later, and Undo while offline or after a restart.
 - The page otherwise: double presses, half-typed times and dates, odd numbers and links, dialogs left open while another operator edits, a selection under Review across a search, joining with an invited address, Now in twelve time zones, and a long name with markup on a phone.
 - Changes of the clocks were only read through, in the code and its tests.
+
+## 2027-01-09, at 5fb582e
+This looked where the review above didn't, with the same lots and people. The code hasn't changed since, so that review's bug and cases still stand.
+
+### Bugs
+Both were seen in Chromium, against the built server, and again in a scene.
+
+1. **A report that's been saved is said to be unsaved, for as long as Undo is offered.**
+   - Input: Ann presses Lot is full at Birch, and reads "Thanks. Birch was full in the 6 PM hour." Two seconds later she reloads the page, closes the tab or presses Sign out. A stretch does the same on a reload.
+   - Right answer: she leaves at once with no warning, since the report is saved and she's been thanked. She does if she waits 12 seconds first, or if the report replaced another and so has no Undo.
+   - What it did: the browser asks "Leave site?". The next page then says "Your last change may not have been saved before you left. Please check.", and doesn't take that back. After a closed tab, she's told so on her next visit, two hours later. Sign out shows "Signing out. Please keep this page open while your changes are sent." for eight seconds, with nothing to send. So a driver who reports and closes the page gets the same warning as for a report that may really be lost.
+2. **A reload on any other screen loses the trip and its break.**
+   - Input: Ann plans from Ash with 150 minutes, and a break of 30 minutes after 90. She presses Report, reloads the page, and presses Plan.
+   - Right answer: the same trip. NOTES.md says that a break "lasts as the rest of the trip does, through a reload or a visit to another screen, until it's taken off". It does last through either one alone.
+   - What it did: the form is blank, with "Choose your starting lot". The lot, the departure, the minutes and the break are all gone.
+
+### For the owner to decide
+Each was tried, and could hurt someone.
+1. **One driver's press can take a lot's evening out of its headline.** Pat reports Birch full from 9 PM until midnight on 12 nights, with space before and after. The headline is "Often full from 9 PM until 12 AM". Ann reports it full from 6 AM until 10 AM on one day, and it becomes "Often full from 6 AM". A headline also spans hours that nobody reported: full at 1:10 PM and 11:10 PM, and space at 12:10 AM, give "Often full from 1 PM until 12 AM".
+2. **A report about earlier is easily sent as one about now.** Under Earlier, Ann enters last night from 9 PM until 11 PM, and then corrects the lot to Cedar. The form goes back to Right now, and Lot is full marks Cedar as full tonight. A lot's "Report an earlier time" link also opens on Right now.
+3. **A slip in choosing the starting lot turns the driver round.** Ann is Eastbound, picks Cedar by mistake, and then picks Birch. The direction is now Westbound, and she's told to aim for Ash, which is behind her. NOTES.md doesn't say that a lot at either end sets the direction.
+4. **On a shared browser, the next person sees where a driver was.** Ann plans a trip and signs out. Bo presses Back and signs in, and has her starting lot and departure on his screen. It comes from the browser's history, but NOTES.md says that nobody can find that out.
+5. **One Backspace too many takes an attendant off their lot.** Under Highway, Backspace in an empty "Add an attendant" box removes Pat at once, with no question or Undo.
+6. **A lot that filled just before noon gets no warning just after.** Pat reports Birch full at 11:58 AM. A plan made at 12:02 PM aims for it at 1:02 PM, and says nothing of that.
+7. **Now goes by the phone's clock.** If that's an hour fast, every arrival is judged an hour late. If it's an hour slow, the plan says to press Now, which changes nothing.
+8. **A lot's figures can't always be read.** On a phone 390 wide, one stretch from 8:20 PM until 5:00 AM hides them all, under words that explain "each figure". At 660 wide, with 12 nights reported round the clock, they run into each other.
+9. **Two rare cases of the clock.** On the night that the clocks go forward, an arrival at 1:55 AM gets no warning about a lot that's usually full at 3 AM, five minutes later. And if Birch is reported full at 8:10 PM and then corrected to Mountain time, Pat's Has space 20 minutes later leaves its latest word as "8 PM: Full".
+
+### What else was tried, with nothing found
+- Both changes of the clocks, with plans, Now, reports and stretches before, in and after the odd hour, and a lot in Arizona.
+- Starting this build on data saved by the build before eddeda8. The kinds of night added up to the old figures at every lot and hour.
+- A full disk, and a failing one, while a report was replaced, and then a power cut. The first report stood, and the page said that the second wasn't or mightn't be saved.
+- Accounts: inviting again, an invitation that has expired or is disabled, two admins removing each other at once, a restart after the first admin is demoted or disabled, a changed password, and a press after the session has ended.
+- 10,000 people and 57 lots, with which People and Highway each opened in half a second or less.
+- Review's selection as new reports arrive and across pages, odd page numbers, withdrawing the last row of a page, and a time zone that's typed but not picked.
+- Presses before the page's script has come, the slider and Now across a reload or Back, random steps from each screen, and `stet test --browser`.
+- Not tried: `stet deploy docker`, and so out/backup, and the verifying in `stet release --verify`. They need extra tools that this toolchain doesn't have.
