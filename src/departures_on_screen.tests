@@ -1,6 +1,8 @@
 // Which departure a plan is for, through the page. In 2027, March 1 and March 8 are Mondays.
 import test_tabs { BrowserTab, css }
-import server/scenarios { becomes_true }
+import time
+import server/scenarios { becomes_true, move_clock, wait }
+import ../share/nights
 import ./like_nights { cedars_chances, suggested, three_lots }
 import ./main { play }
 import ./reports { set_central_clock }
@@ -87,5 +89,97 @@ test "tabbing through the time, changing the minutes and reloading keep the depa
     tab.type("Driving minutes left", "600")
     tab.reload()
     expect notices(tab) == has_passed("1:00 PM")
+  })
+}
+
+// The first four enter a departure.
+type Touch =
+  | type_same_time
+  | type_same_hour
+  | type_next_hour
+  | press_now
+  | tab_through
+  | use_shortcuts
+  | change_minutes
+  | reload
+  | leave_and_go_back
+
+table Gap | span: Duration {
+  hours   | 7h
+  day     | 24h
+  week    | 24h * 8
+}
+
+// Arizona is seven hours behind UTC all year.
+fn in_arizona(moment: Moment) -> Moment { moment - 7h }
+
+fn hour_at(moment: Moment) -> Int { time.time_of_day(in_arizona(moment)).hour }
+
+fn on_the_dial(hour: Int) -> Int { (hour + 11) % 12 + 1 }
+
+fn half_of_day(hour: Int) -> Str {
+  if hour < 12 { "AM" } else { "PM" }
+}
+
+// Returns the hour of the day that this entered, if any. `shown` is the one in the field.
+fn touch_plan(tab: BrowserTab, touch: Touch, shown: Int) -> Int? {
+  match touch {
+    :type_same_time | :type_next_hour => {
+      hour = if touch is :type_same_time { shown } else { (shown + 1) % 24 }
+
+      // A 1 needs its zero, or it would start a 10.
+      dial = if on_the_dial(hour) == 1 { "01" } else { "{on_the_dial(hour)}" }
+      press_keys(tab, "{dial}00{half_of_day(hour)[..1]}")
+      return hour
+    }
+    :type_same_hour => {
+      press_keys(tab, "{on_the_dial(shown)}")
+      return shown
+    }
+    :press_now => {
+      tab.click("Now")
+      return hour_at(Clock.now())
+    }
+    :tab_through => for key in ["right", "left", "tab", "shift+tab"] {
+      tab.press_in("Leaving at", key)
+    }
+    :use_shortcuts => for key in ["ctrl+a", "alt+p", "meta+a"] { tab.press_in("Leaving at", key) }
+    :change_minutes => tab.type("Driving minutes left", "{100 + hour_at(Clock.now())}")
+    :reload => tab.reload()
+    :leave_and_go_back => {
+      tab.click("Lots")
+      tab.back()
+    }
+  }
+
+  none
+}
+
+test "a plan is for the departure that was last entered, whatever the field showed before" (
+  steps: [(Gap, Touch); 3],
+) with test_tabs {
+  set_time_limit(2m)
+  play(() => {
+    road = three_lots(cedar_zone: "America/Phoenix")
+    var now = time.parse("2027-03-01T20:00:00-07:00") else never, departure = now
+    move_clock(now - Clock.now())
+    tab = road.ann.open_tab("/?minutes=60")
+    tab.type("Starting lot", "Cedar")
+    for (gap, touch) in steps {
+      now += gap.span
+      move_clock(now - Clock.now())
+      if touch_plan(tab, touch, hour_at(departure)) is some(hour) {
+        // It's from five hours back to 18 on. By now, six hours back is a moment too long ago.
+        departure = now - 5h
+        while hour_at(departure) != hour { departure += 1h }
+      }
+
+      wait(3s)
+      (hour, day) = (hour_at(departure), time.date(in_arizona(departure)))
+      var when = "{on_the_dial(hour)}:00 {half_of_day(hour)}"
+      expect tab.texts(css(".road .time"))[0] == when
+      if day != time.date(in_arizona(now)) { when.add(" on {nights.night_label(day)}") }
+      expect notices(tab) == if departure < now { has_passed(when) } else { [] }
+    }
   })
 }

@@ -138,8 +138,10 @@ fn route_of(db: State, trip: Trip, now: Moment) -> Route? {
 
 // The browser says when a trip was entered, and its clock may be wrong.
 fn entry_time(trip: Trip, now: Moment) -> Moment {
-  claim now - 24h * 7 <= result <= now
-  claim if trip.entered_at is some(entered) and now - 24h * 7 <= entered <= now {
+  claim result <= now
+
+  // However old a trip grows, its departure doesn't move.
+  claim if trip.entered_at is some(entered) and Moment.from_ms(0) <= entered <= now {
     result == entered
   }
 
