@@ -27,6 +27,7 @@ Reports:
 - What's drawn and suggested comes from just the reports that stand: one that's withdrawn or removed stops counting.
 
 Suggestions:
+- A plan is for the departure that the driver last entered.
 - A driver is never sent to a lot that's beyond their remaining minutes, behind them, or closed.
 - A suggested lot had space on more than half of the nights reported for the hour when the driver would arrive, and on more than half of the like nights among them if there are any. A lot that has no reports for that hour is never suggested.
 - The suggestion is the farthest such lot, and the fallback is the last such lot before it.
@@ -38,7 +39,8 @@ Suggestions:
 - Each lot has a time zone, and every time is shown and entered as the clock reads at that lot. Changing a lot's zone doesn't move its reports.
 - Drivers can go either way along the highway, and the minutes between two lots are the same in both directions.
 - A lot that takes exactly the remaining minutes to reach is within them. A suggestion that leaves under 15 minutes to spare says so.
-- A departure time means the one from six hours before it's entered up to 18 hours after. The plan then stays about that departure, however long the drive, and says so once it has passed. When the clocks go back, a time that comes twice means the nearer one, and when they go forward, a skipped 2:30 means 3:30.
+- A departure time means the one from six hours before it's entered up to 18 hours after. The plan then stays about that departure, however old it grows, and says so once it has passed, with its day if that wasn't today at the starting lot. When the clocks go back, a time that comes twice means the nearer one, and when they go forward, a skipped 2:30 means 3:30.
+- Typing any part of a time enters it afresh, even if the field already showed it. Tabbing through the field, changing the driving minutes or reloading doesn't.
 - A driver may add one break, of 1 to 600 minutes, after 1 to 1,440 minutes of driving. While either is missing or out of range, the screen says what to enter and suggests nothing, and the server refuses such a break.
 - Every lot beyond that much driving is reached later by the break's length, and one at exactly that drive is reached before it. A break uses no driving minutes. The road ahead shows it in its place, if it begins before the driving minutes run out.
 - A break's fields are hidden until they're asked for. It lasts as the rest of the trip does, through a reload or a visit to another screen, until it's taken off. A link that doesn't mention a break has none.

@@ -21,7 +21,7 @@ Plans:
 - A lot can be suggested if it's open, ahead of the driver, within their minutes, and had space on more than half of the nights reported for the arrival hour. If some of those are like nights, it needs more than half of them too. Like nights are weeknights for an arrival from Monday noon until Friday noon by the lot's clock, and otherwise weekend nights.
 - The plan aims for the farthest such lot, and its fallback is the last one before that. It gives each whenever there is one.
 - An arrival is the departure plus the drive, plus the break if the lot is beyond it, by that lot's clock. The lot is judged by the arrival that's shown. A break uses no driving minutes.
-- The departure is the time of day that was entered, by the starting lot's clock, and the plan says if it's over ten minutes past. Which day it falls on is only tested, and so is a time that's entered around a change of the clocks.
+- The departure is the time of day that was entered, by the starting lot's clock, and the plan says if it's over ten minutes past. The plan gives its date just when that isn't today at the starting lot. Which day an entered time falls on is only tested, and so is a time that's entered around a change of the clocks.
 - A plan lists every lot ahead, with the right figures for its arrival hour. Its figures for other hours are only tested. They give a suggestion its chart and its warning not to run late.
 
 Counting:
@@ -68,13 +68,15 @@ Privacy:
 - A stretch that's refused, or cut short by a crash, leaves nothing half saved. It's one change to the store, and so is its Undo.
 - The sample's lots fill later at weekends.
 - The night-by-night grid, the lists of reports, and the wording of each refusal.
-- Everything on the page, including each figure, chart and warning, that a plan stays about the same departure through a long drive, and that a break stays with its trip. A few tests need Chromium, as to see what fits on a phone.
+- Everything on the page, including each figure, chart and warning, that a plan is for the departure that was last entered, and that a break stays with its trip. A few tests need Chromium, as to see what fits on a phone.
 - People acting at once, crashes, lost replies, old screens and restarts. Each race runs for about 200 timings and orders.
 - All of it together: src/model.tests plays random edits, reports, stretches and restarts on the server and on a plain model, and compares the charts, the plans and the latest words.
 
-Nothing can tell whether a report is true. An operator can find a person's reports under Review, by name or address, remove them a page at a time, and disable that person.
-
 Measured by hand, with 60 lots and 40,000 reports, a plan takes 9 ms and the list of lots 8 ms. With as many reports, the longest stretch, which is 17 of them, is saved in 3 ms. With 500,000 reports, before the kinds of night were counted apart, the server took 400 MB, started in 6 s and made a plan in 17 ms. Review goes through every report, which took 0.1 to 0.4 s, and an open Review screen asks again every two seconds.
+
+## Limits
+- Nothing can tell whether a report is true. An operator can find a person's reports under Review, by name or address, remove them a page at a time, and disable that person.
+- The page notices a departure when the time changes, or when a digit, A or P is typed in it. A browser doesn't say when the time that's already there is chosen again in its picker, as on a phone, so that keeps the old departure. The plan then names that day. To enter the time afresh, press Now and then pick it.
 
 ## Stet's parts
 The page uses the starter's look, extra/data_table, icons, avatar, and the dialog, toasts, tooltips and combobox widgets. It leaves these:

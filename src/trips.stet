@@ -30,10 +30,12 @@ pub data LotTime { slot: Slot, minute: Int, zone: Text }
 pub data Stop { fill: LotFill, minutes: Int, arrival: LotTime }
 
 // `ahead` has every lot in the trip's direction, nearest first, even those that are out of reach.
+// `other_day` is the departure's date at the starting lot, unless that's today's there.
 pub data Plan {
   trip: Trip,
   start: Stop,
   has_left: Bool,
+  other_day: time.Date?,
   ahead: List<Stop>,
   target_id: Text?,
   fallback_id: Text?,
@@ -42,8 +44,8 @@ pub data Plan {
 // How long ago a departure may be, before its time of day is taken to mean the next one.
 const longest_under_way = 6h
 
-// An older trip is taken to be this old. It has passed either way, and stays within the calendar.
-const oldest_trip = 24h * 7
+// Only a wrong clock gives an earlier time. This keeps its departure within the calendar.
+const earliest_entry = Moment.from_ms(0)
 
 // Returns none if the starting lot isn't on the highway, as in a link that has grown old.
 export query plan(_user: User, db: State, now: Now, trip: Trip) -> Plan? {
@@ -86,6 +88,13 @@ export query plan(_user: User, db: State, now: Now, trip: Trip) -> Plan? {
     found.trip == trip and found.has_left == (now - route.departure > 10m)
   }
 
+  // It names the departure's day just when that isn't today, by the starting lot's calendar.
+  claim if succeeds and result is some(found) and route_of(db, trip, now) is some(route) {
+    day = zones.local_time(route.start.zone, route.departure).date
+    today = zones.local_time(route.start.zone, now).date
+    (found.other_day is none) == (day == today) and (found.other_day else today) == day
+  }
+
   route = try route_of(db, trip, now)
   ahead = stops_ahead(db, route, now)
   Choice { target, fallback } = choose_among(ahead, trip.minutes_left)
@@ -94,6 +103,7 @@ export query plan(_user: User, db: State, now: Now, trip: Trip) -> Plan? {
     trip,
     start: stop_at(db, trip.start_id, route.start, 0, route, now),
     has_left: route.departure < now - 10m,
+    other_day: date_unless_today(route.departure, route.start.zone, now),
     ahead,
     target_id: target?.lot_id,
     fallback_id: fallback?.lot_id,
@@ -145,7 +155,12 @@ fn entry_time(trip: Trip, now: Moment) -> Moment {
     result == entered
   }
 
-  min(now, max(now - oldest_trip, trip.entered_at else now))
+  min(now, max(earliest_entry, trip.entered_at else now))
+}
+
+fn date_unless_today(moment: Moment, zone_name: Str, now: Moment) -> time.Date? {
+  date = zones.local_time(zone_name, moment).date
+  if date == zones.local_time(zone_name, now).date { none } else { date }
 }
 
 fn stops_ahead(db: State, route: Route, now: Moment) -> List<Stop> {

@@ -108,7 +108,14 @@ view PlanScreen(
         <Direction heading={@highway.heading} is_reversed={edit @back}/>
         <div class="with-extra">
           <label>
-            "Leaving at" <input type="time" value={edit @leaving} on.input={note_typing()}/>
+            "Leaving at"
+            // The browser sends no input event for a key that leaves the time as it was.
+            <input
+              type="time"
+              value={edit @leaving}
+              on.input={note_typing()}
+              on.keydown={if types_a_time(event) { note_typing() }}
+            />
           </label>
           <button disabled={@start is none} on.click={leave_now()}>"Now"</button>
         </div>
@@ -153,6 +160,12 @@ fn time_at(lot: ListedLot) -> TimeOfDay? {
   now = Clock.now()
   local = time.time_of_day(now + try locale.utc_offset(now, lot.zone))
   TimeOfDay.of(local.hour, local.minute, 0)
+}
+
+// Whether that's a digit, or the A or P of AM or PM, and not part of a shortcut.
+fn types_a_time(press: KeyEvent) -> Bool {
+  not (press.ctrl or press.alt or press.meta)
+    and press.key.lower_ascii().bytes is ['0'..='9' | 'a' | 'p']
 }
 
 view Direction(heading: Heading, edit is_reversed: Bool) {

@@ -16,7 +16,7 @@ pub view Suggestions(plan: Plan) {
 
   if plan.has_left {
     <p class="alert">
-      "This plan is for leaving at {time_of(plan.start, plan)}, which has passed. If you're still there, press Now."
+      "This plan is for leaving at {departure_of(plan)}, which has passed. If you're still there, press Now."
     </p>
   }
   if @target is some(target) {
@@ -36,6 +36,11 @@ pub view Suggestions(plan: Plan) {
       <p>{why_none(plan)}</p>
     </div>
   }
+}
+
+fn departure_of(plan: Plan) -> Text {
+  clock = time_of(plan.start, plan)
+  if plan.other_day is some(day) { "{clock} on {nights.night_label(day)}" } else { clock }
 }
 
 fn why_none(plan: Plan) -> Text {
