@@ -1,13 +1,18 @@
 // Which time a report is for, through the page.
+import calls { Edit }
 import test_tabs { BrowserTab, css }
-import server/scenarios
+import time
+import server/scenarios { becomes_true, move_clock, wait }
 import ./account { signed_in }
 import ./attendants
+import ./highway { ListedLot }
 import ./history
 import ./like_nights { monday, three_lots }
 import ./main { play }
 import ./people { id_of }
 import ./reports { set_central_clock }
+import ./setup { LotDetails, Road, four_lots }
+import ./state { PlaceName }
 import ./stretches { reports_of }
 
 with scenarios
@@ -79,4 +84,97 @@ test "the times then go by the new lot's clock and limit" with test_tabs {
     expect tab.texts(css(".alert")) == ["Your report on this lot can be at most 24 hours old."]
     expect reports_of(road.pat) == ["Birch 03-01 5:30 PM full"]
   })
+}
+
+type FormStep =
+  | press_earlier
+  | press_right_now
+  | type_date
+  | type_time
+  | type_until
+  | pick_next_lot
+  | lose_lot_and_pick_next
+  | let_a_day_pass
+  | reload
+  | leave_and_go_back
+
+test "only its sender's own presses and typing change which time a report is for" (
+  steps: [FormStep; 6],
+) with test_tabs {
+  set_time_limit(2m)
+  play(() => {
+    road = four_lots()
+    lots = road.admin.send(Server.highway.lots())
+    tab = road.admin.open_tab("/report?lot={road.ash}")
+    tab.click("Earlier")
+    var entered: List<Text> = ["2027-02-20", "13:15", "13:45"], place = 0
+    enter(tab, entered.map(it => it[..]))
+    for i, step in steps {
+      unentered: List<Text> = ["{time.date(Clock.now())}", "", ""]
+      match step {
+        :press_earlier => {
+          tab.click("Earlier")
+          if entered.is_empty() { entered = unentered }
+        }
+        :press_right_now => {
+          tab.click("Right now")
+          entered = []
+        }
+        :type_date | :type_time | :type_until => if not entered.is_empty() {
+          field = if step is :type_date { 0 } else if step is :type_time { 1 } else { 2 }
+          entered[field] = ["2027-02-1{i}", "13:2{i}", "13:5{i}"][field]
+          tab.type(fields[field], entered[field])
+        }
+        :pick_next_lot | :lose_lot_and_pick_next => {
+          if step is :lose_lot_and_pick_next { close_for_a_moment(road, lots[place], tab) }
+          place = (place + 1) % lots.size
+          tab.type("Lot", lots[place].name)
+        }
+        :let_a_day_pass => move_clock(24h)
+        :reload | :leave_and_go_back => {
+          if step is :reload { tab.reload() } else { visit_lots(tab) }
+
+          // The form may ask for all three again, but can't keep just some or go to Right now.
+          if not entered.is_empty() and entries(tab) == unentered { entered = unentered }
+        }
+      }
+
+      expect entries(tab) == entered
+    }
+
+    tab.click("Lot is full")
+    expect reports_of(road.admin) == reports_for(entered, lots[place].name)
+  })
+}
+
+fn close_for_a_moment(road: Road, lot: ListedLot, tab: BrowserTab) {
+  open = LotDetails { name: PlaceName.of(lot.name) else never, zone: "UTC" }
+  closed = LotDetails { ..open, is_closed: true }
+  _ = road.admin.send(Server.setup.edit_lot(lot.id, Edit.of(open, closed)))
+  expect becomes_true(5s, () => tab.value("Lot") == "")
+  _ = road.admin.send(Server.setup.edit_lot(lot.id, Edit.of(closed, open)))
+  wait(5s)
+}
+
+fn visit_lots(tab: BrowserTab) {
+  tab.click("Lots")
+  tab.back()
+}
+
+// What the test above has to save. Its typed times are all in the 1 PM hour, and now is 9 AM.
+fn reports_for(entered: [Text], lot_name: Str) -> List<Text> {
+  now = Clock.now()
+  [date, clock, until] = entered else {
+    night = "{time.date(now - 12h)}"
+    return ["{lot_name} {night[5..]} 9:{time.time_of_day(now).minute.zero_pad(2)} AM full"]
+  }
+
+  if clock.is_empty() or date >= "{time.date(now)}" { return [] }
+  minute = if until.is_empty() {
+    clock[3..].to_int()
+  } else {
+    until[3..].to_int().map(it => it - 1)
+  }
+
+  ["{lot_name} {date[5..]} 1:{minute else never} PM full"]
 }
