@@ -15,6 +15,7 @@ Who may do what:
 
 Reports:
 - Nobody reports in someone else's name, or alters someone else's report.
+- A report is for the time that its sender entered.
 - Nobody reports on a time that hasn't come yet.
 - Nobody but a lot's attendants and the operators can report on it more than 24 hours back.
 - Nobody has more than one say about a lot in one hour of one night.
@@ -45,7 +46,8 @@ Suggestions:
 - Every lot beyond that much driving is reached later by the break's length, and one at exactly that drive is reached before it. A break uses no driving minutes. The road ahead shows it in its place, if it begins before the driving minutes run out.
 - A break's fields are hidden until they're asked for. It lasts as the rest of the trip does, through a reload or a visit to another screen, until it's taken off. A link that doesn't mention a break has none.
 - Choosing a starting lot sets the departure to now, unless the driver typed a time.
-- The Report screen starts at an attendant's lot only if they're posted at just one.
+- The Report screen starts at an attendant's lot only if they're posted at just one. It opens on Right now from the menu, and on Earlier from a lot's "Report an earlier time".
+- Changing the lot keeps Earlier, the date and both times, which then go by the new lot's clock and limit. A reload or Back stays on Earlier, with that day's date and both times blank.
 - A lot's attendants and the operators may report on it up to 30 days back, and anyone else up to 24 hours, inclusive. An older report is refused with a message that gives the limit, which the Report screen also gives under Earlier. A report that's saved stands, however old it was.
 - A second report by the same person, for the same lot and hour, replaces their first if it was seen in the same minute or later. Otherwise it's refused, with a message that gives the first one's time and says to withdraw it. When the clocks go back, that goes by which was really seen later, and a typed time that came twice means the first.
 - Under Earlier, anyone may add an **Until** time, which is blank each time Earlier is opened. The **stretch** runs from the date and time entered up to but not including Until, in whole minutes by the lot's clock. An Until that's no later in the day than the start is on the next day. One that's half typed sends nothing, and the screen says to finish or clear it.

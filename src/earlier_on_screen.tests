@@ -86,6 +86,31 @@ test "the times then go by the new lot's clock and limit" with test_tabs {
   })
 }
 
+test "an Until that's half typed still sends nothing once the lot is corrected" with test_tabs {
+  play(() => {
+    road = three_lots()
+    tab = road.pat.open_tab("/report?lot={road.birch}&earlier=true")
+    enter(tab, ["2027-02-28", "21:00"])
+    tab.focus("Until")
+    for key in ["1", "1"] { tab.press(key) }
+    tab.type("Lot", "Cedar")
+    tab.click("Lot is full")
+    expect tab.texts(css(".alert")) == ["Finish the time under Until, or clear it."]
+    expect reports_of(road.pat).is_empty()
+  })
+}
+
+test "going Back on a later day doesn't put the old times beside that day's date" with test_tabs {
+  play(() => {
+    road = three_lots()
+    tab = road.pat.open_tab("/report?lot={road.birch}&earlier=true")
+    enter(tab, ["2027-03-01", "01:00", "02:00"])
+    move_clock(24h)
+    visit_lots(tab)
+    expect entries(tab) == ["2027-03-02", "", ""]
+  })
+}
+
 type FormStep =
   | press_earlier
   | press_right_now
@@ -134,8 +159,8 @@ test "only its sender's own presses and typing change which time a report is for
         :reload | :leave_and_go_back => {
           if step is :reload { tab.reload() } else { visit_lots(tab) }
 
-          // The form may ask for all three again, but can't keep just some or go to Right now.
-          if not entered.is_empty() and entries(tab) == unentered { entered = unentered }
+          // The form asks for all three again, and doesn't keep just some or go to Right now.
+          if not entered.is_empty() { entered = unentered }
         }
       }
 

@@ -44,7 +44,7 @@ view LotScreen(id: Text, edit kind: NightKind? = none) at "/lots/{id}" in Shell 
       <div class="card stack">
         <h2>"Are you there now?"</h2>
         <ReportButtons on.choose={await send(value)}/>
-        <a href="/report?lot={id}">"Report an earlier time"</a>
+        <a href="/report?lot={id}&earlier=true">"Report an earlier time"</a>
       </div>
     }
     if not @records.is_empty() {

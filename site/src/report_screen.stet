@@ -2,7 +2,7 @@
 import calls
 import locale
 import time { Date, TimeOfDay }
-import ../../share/lookback
+import ../../share/lookback { Lookback }
 import ../../share/verdicts { Sighting }
 import ../../src/account
 import ../../src/attendants
@@ -13,7 +13,17 @@ import ./layout { Field, NoLots, Shell }
 import ./report_buttons { ReportButtons }
 import ./report_tables { MyReports }
 
-view ReportScreen(edit lot: Text = "") at "/report" in Shell {
+// What's been entered under Earlier. It goes by the clock of whichever lot is chosen.
+data Times {
+  opened_at: Moment? = none,
+  date: Date? = none,
+  clock: TimeOfDay? = none,
+  until: TimeOfDay? = none,
+}
+
+view ReportScreen(edit lot: Text = "", edit earlier: Bool = false) at "/report" in Shell {
+  var times = Times {}
+
   live lots = await Server.highway.lots()
   live my_posts = await Server.attendants.my_lots()
   live is_operator = await Server.account.is_operator()
@@ -22,6 +32,17 @@ view ReportScreen(edit lot: Text = "") at "/report" in Shell {
   // The attendant of one lot starts there. Others have to choose, so that no lot is picked by luck.
   live chosen_id = if @lot.is_empty() and @my_posts is [only] { only } else { @lot }
   live chosen = @open_lots.first_where(it => it.id == @chosen_id)
+
+  // The date is read as Earlier opens, since an attendant's screen may have been open since before
+  // midnight. The times start blank, so that one that was typed for another date can't be sent with
+  // this one.
+  task open_earlier {
+    run while @earlier
+
+    await until @chosen is not none
+    now = Clock.now()
+    @times = Times { opened_at: now, date: locale.local_date(now, @chosen?.zone else never) }
+  }
 
   <title>"Report"</title>
   <h1>"How's the lot?"</h1>
@@ -37,11 +58,17 @@ view ReportScreen(edit lot: Text = "") at "/report" in Shell {
         </select>
       </label>
       if @chosen is some(chosen) {
+        is_attendant = @my_posts.has(chosen.id)
+        <WhenFields
+          is_earlier={edit @earlier}
+          times={edit @times}
+          limit={lookback.allowed(is_attendant, @is_operator)}
+        />
         <ReportForm
           key={chosen.id}
           lot={chosen}
-          is_attendant={@my_posts.has(chosen.id)}
-          is_operator={@is_operator}
+          times={if @earlier { some(@times) } else { none }}
+          is_attendant={is_attendant}
         />
       } else {
         <ReportButtons is_disabled={true} on.choose={}/>
@@ -54,12 +81,26 @@ view ReportScreen(edit lot: Text = "") at "/report" in Shell {
   }
 }
 
-// This isn't a <form>, where Enter in a field would press "Has space" for someone who meant "full".
-view ReportForm(lot: ListedLot, is_attendant: Bool, is_operator: Bool) {
-  var is_earlier = false
-  var date: Date? = none
-  var clock: TimeOfDay? = none
-  var until: TimeOfDay? = none
+view WhenFields(edit is_earlier: Bool, edit times: Times, limit: Lookback) {
+  <div class="segmented" role="group" aria-label="When">
+    <button aria-pressed={not @is_earlier} on.click={@is_earlier = false}>"Right now"</button>
+    <button aria-pressed={@is_earlier} on.click={@is_earlier = true}>"Earlier"</button>
+  </div>
+  if @is_earlier {
+    // Without the key, Back would put the old times beside a new day's date.
+    <div class="when" key={@times.opened_at}>
+      <div class="across"><Field label="Date" type="date" value={edit @times.date}/></div>
+      <Field label="Time at the lot" type="time" value={edit @times.clock}/>
+      <Field id="until" label="Until" type="time" value={edit @times.until}/>
+      <small class="across muted">"Until is optional, and covers each hour to then."</small>
+    </div>
+    <p class="muted lookback">"You can go back up to {limit.label} at this lot."</p>
+  }
+}
+
+// With no `times`, the report is about now. This isn't a <form>, where Enter in a field would press
+// "Has space" for someone who meant "full".
+view ReportForm(lot: ListedLot, times: Times?, is_attendant: Bool) {
   var problem: Text? = none
 
   fn send(sighting: Sighting) {
@@ -75,7 +116,7 @@ view ReportForm(lot: ListedLot, is_attendant: Bool, is_operator: Bool) {
       fail calls.invalid("Finish the time under Until, or clear it.")
     }
 
-    if (when, @until) is (some(start), some(until)) {
+    if (when, times?.until) is (some(start), some(until)) {
       stretch = Stretch { start, until }
       receipt = await Server.stretches.send(lot.id, sighting, stretch)
       report_buttons.thank_for_stretch(receipt, sighting, stretch)
@@ -85,37 +126,12 @@ view ReportForm(lot: ListedLot, is_attendant: Bool, is_operator: Bool) {
     }
   }
 
-  // The date is read now, since an attendant's screen may have been open since before midnight.
-  // The times start blank, so that one that was typed for another date can't be sent with this one.
-  fn ask_when() {
-    if @is_earlier { return }
-    @date = locale.local_date(Clock.now(), lot.zone)
-    @clock = none
-    @until = none
-    @is_earlier = true
-  }
-
   fn chosen_time() -> When? {
-    if not @is_earlier { return none }
-    if (@date, @clock) is (some(date), some(time)) { return When { date, time } }
+    entered = try times
+    if (entered.date, entered.clock) is (some(date), some(time)) { return When { date, time } }
     fail calls.invalid("Enter the date and the time when you saw the lot.")
   }
 
-  <div class="segmented" role="group" aria-label="When">
-    <button aria-pressed={not @is_earlier} on.click={@is_earlier = false}>"Right now"</button>
-    <button aria-pressed={@is_earlier} on.click={ask_when()}>"Earlier"</button>
-  </div>
-  if @is_earlier {
-    <div class="when">
-      <div class="across"><Field label="Date" type="date" value={edit @date}/></div>
-      <Field label="Time at the lot" type="time" value={edit @clock}/>
-      <Field id="until" label="Until" type="time" value={edit @until}/>
-      <small class="across muted">"Until is optional, and covers each hour to then."</small>
-    </div>
-    <p class="muted lookback">
-      "You can go back up to {lookback.allowed(is_attendant, is_operator).label} at this lot."
-    </p>
-  }
   <ReportButtons on.choose={await send(value)}/>
   if @problem is some(problem) { <p class="alert danger" role="alert">{problem}</p> }
   <p class="muted">
