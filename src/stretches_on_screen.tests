@@ -139,6 +139,70 @@ test "a reply gives the replaced reports and then the disputed hours" with test_
   })
 }
 
+test "a stretch leaves its sender's later report standing, and saves its other hours"
+    with test_tabs {
+  play(() => {
+    road = on_monday_morning()
+    report(road.pat, road.birch, :full, "02-28 20:20")
+    report(road.pat, road.birch, :space, "03-01 05:10")
+    tab = earlier_at(road.pat, road.birch, "02-28 20:20")
+    press_until(tab, "05:10")
+    expect tab.is_visible(
+      "Thanks. Birch was full from 8:20 PM until 5:10 AM. This replaces 1 of your earlier reports. Your later report stands for 1 of those hours."
+    )
+    expect not tab.is_visible("Undo")
+    hours = ["8 PM", "9 PM", "10 PM", "11 PM", "12 AM", "1 AM", "2 AM", "3 AM", "4 AM"]
+    night = ["Birch 02-28 5:10 AM space"]
+      + hours.map(hour => "Birch 02-28 {hour.replace(" ", ":59 ")} full")
+    expect reports_of(road.pat) == night
+    expect road.ann.open_tab("/lots/{road.birch}").texts(css(".latest"))
+      == ["5 AM: Had space, says an attendant"]
+
+    type_start(tab, "02-28 16:00")
+    press_until(tab, "20:20", button: "Has space")
+    expect tab.is_visible(
+      "Thanks. Birch had space from 4:00 PM until 8:20 PM. Your later report stands for 1 of those hours."
+    )
+    expect reports_of(road.pat) == night + [4, 5, 6, 7].map(it => "Birch 02-28 {it}:59 PM space")
+    tab.click("Undo")
+    expect reports_of(road.pat) == night
+  })
+}
+
+// Pat outranks Ann at 9 PM, and at 10 PM too, where nothing of the stretch is saved.
+test "a later report comes between the replaced and the disputed hours, and is neither"
+    with test_tabs {
+  play(() => {
+    road = on_monday_morning()
+    for clock in ["21:10", "22:10"] { report(road.pat, road.birch, :full, "02-28 {clock}") }
+    for clock in ["20:10", "22:30"] { report(road.ann, road.birch, :full, "02-28 {clock}") }
+    tab = earlier_at(road.ann, road.birch, "02-28 20:00")
+    press_until(tab, "22:15", button: "Has space")
+    expect tab.is_visible(
+      "Thanks. Birch had space from 8:00 PM until 10:15 PM. This replaces 1 of your earlier reports. Your later report stands for 1 of those hours. Others said otherwise for 1 of those hours, and that's what counts for now."
+    )
+  })
+}
+
+test "a stretch with no hour left to save is refused, and one that reaches that minute replaces it"
+    with test_tabs {
+  play(() => {
+    road = on_monday_morning()
+    report(road.pat, road.birch, :space, "03-01 05:10")
+    tab = earlier_at(road.pat, road.birch, "03-01 05:00")
+    press_until(tab, "05:10")
+    expect tab.texts(css(".alert"))
+      == ["You have a later report for that hour, at 5:10 AM. Withdraw it first."]
+    expect reports_of(road.pat) == ["Birch 02-28 5:10 AM space"]
+
+    press_until(tab, "05:11")
+    expect tab.is_visible(
+      "Thanks. Birch was full from 5:00 AM until 5:11 AM. This replaces 1 of your earlier reports."
+    )
+    expect reports_of(road.pat) == ["Birch 02-28 5:10 AM full"]
+  })
+}
+
 test "a stretch of over 16 hours is refused with the limit" with test_tabs {
   play(() => {
     road = on_monday_morning()
