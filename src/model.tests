@@ -251,10 +251,11 @@ fn World.report_stretch(edit self, author: Int, place: Int) {
     })
   }
 
+  // The sender's later reports stand, and the stretch's other hours are saved.
+  touched.retain(it => not @model.said.any(own => it.is_same_say(own) and own.seen_at > it.seen_at))
+
   age = Clock.now() - in_march(night, lot.region.hours_behind, first)
-  is_refused = lot.is_closed
-    or (age > 24h and not outranks and author != kim)
-    or @model.said.any(own => touched.any(it => it.is_same_say(own) and own.seen_at > it.seen_at))
+  is_refused = lot.is_closed or (age > 24h and not outranks and author != kim) or touched.is_empty()
   expect reply.status() == if is_refused { 400 } else { 200 }
   if is_refused { return }
 
@@ -266,6 +267,7 @@ fn World.report_stretch(edit self, author: Int, place: Int) {
 
   disputed = touched.count(it => @model.had_space(lot.id, night, it.hour) != has_space)
   expect (reply.int_at("replaced"), reply.int_at("disputed")) == (replaced, disputed)
+  expect reply.int_at("ids.size") == touched.size
 
   if replaced == 0 and @rng.chance(0.2) {
     kept = @model.said.size - touched.size

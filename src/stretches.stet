@@ -44,16 +44,18 @@ export mutation send(
     }
   }
 
-  // It saves just what `reports_over` describes, in place of the sender's own for those hours.
+  // It saves just what `reports_over` describes, in place of the sender's own for those hours, but
+  // leaves each hour where they have a report from a later minute.
   claim if succeeds {
     reports_over(old db, user, tx.now, lot_id, sighting, stretch) returns wanted
-      and puts_in_place(db, old db, user.id, result.ids, wanted)
-      and result.replaced == wanted.count(it => reports.has_say(old db, user.id, it))
+      and puts_in_place(db, old db, user.id, result.ids, savable(old db, user.id, wanted))
+      and result.replaced
+        == savable(old db, user.id, wanted).count(it => reports.has_say(old db, user.id, it))
   }
 
-  // Those are refused just when the sender has a report from a later minute of one of their hours.
+  // So it's only refused for their later reports if those leave it no hour to save.
   claim if reports_over(old db, user, tx.now, lot_id, sighting, stretch) returns wanted {
-    fails == has_later_says(old db, user.id, wanted)
+    fails == every report in wanted { is_superseded(old db, user.id, report) }
   }
 
   // So no report is replaced by one that was seen in an earlier minute.
@@ -65,7 +67,7 @@ export mutation send(
   claim if succeeds
       and reports_over(old db, user, tx.now, lot_id, sighting, stretch) returns wanted {
     db.lots.row(lot_id)?.name == result.lot_name
-      and result.disputed == hours_counting_otherwise(db, wanted, sighting)
+      and result.disputed == hours_counting_otherwise(db, savable(old db, user.id, wanted), sighting)
   }
 
   made = reports_over(db, user, tx.now, lot_id, sighting, stretch)
@@ -377,10 +379,17 @@ spec fn adds_just(db: State, before: State, author_id: Text, ids: [Text], made: 
     }
 }
 
+// Whether the author has a report for the same lot and hour, from a later minute.
+spec fn is_superseded(db: State, author_id: Text, report: Report) -> Bool {
+  reports.has_later_say(db, author_id, report.lot_id, report.slot, report.seen_at)
+}
+
 spec fn has_later_says(db: State, author_id: Text, made: [Report]) -> Bool {
-  any report in made {
-    reports.has_later_say(db, author_id, report.lot_id, report.slot, report.seen_at)
-  }
+  any report in made { is_superseded(db, author_id, report) }
+}
+
+spec fn savable(db: State, author_id: Text, wanted: [Report]) -> [Report] {
+  wanted.filter(report => not is_superseded(db, author_id, report))
 }
 
 // Whether `made` stand under `ids`, the author's earlier says on their hours are gone, and the rest
