@@ -1,8 +1,7 @@
 # Notes
 
 ## Open questions
-- **What should a stretch do when its sender has a report from later in one of its hours?** Say it ends at 10:15 PM, and they reported at 10:30. The ticket has the stretch replace any report of theirs, but nobody's report may be replaced by one that they saw in an earlier minute. So the whole stretch is refused, and the message names the 10:30 report. It could instead leave that report and save the other hours.
-- **May a stretch start beyond its sender's limit of 24 hours or 30 days, if its first report would be within it?** It's refused, as that date and time are with no Until.
+None.
 
 ## Rules that must always hold
 Who may do what:
@@ -51,10 +50,10 @@ Suggestions:
 - A lot's attendants and the operators may report on it up to 30 days back, and anyone else up to 24 hours, inclusive. An older report is refused with a message that gives the limit, which the Report screen also gives under Earlier. A report that's saved stands, however old it was.
 - A second report by the same person, for the same lot and hour, replaces their first if it was seen in the same minute or later. Otherwise it's refused, with a message that gives the first one's time and says to withdraw it. When the clocks go back, that goes by which was really seen later, and a typed time that came twice means the first.
 - Under Earlier, anyone may add an **Until** time, which is blank each time Earlier is opened. The **stretch** runs from the date and time entered up to but not including Until, in whole minutes by the lot's clock. An Until that's no later in the day than the start is on the next day. One that's half typed sends nothing, and the screen says to finish or clear it.
-- A stretch saves a report for each hour that it touches, in place of the sender's own for that lot and hour. Each is timed at the stretch's last minute in its hour, and is then listed, counted and withdrawn like any other.
-- A stretch is refused if it's over 16 hours on the clock, with a message that gives the limit. It's also refused if the clocks skipped its start or its Until, if it starts further back than its sender may go, if its last minute hasn't begun, or if they have a report from a later minute of one of its hours.
+- A stretch saves a report for each hour that it touches, in place of the sender's own for that lot and hour. Each is timed at the stretch's last minute in its hour, and is then listed, counted and withdrawn like any other. But if the sender has a report from a later minute of an hour, that stands, and the stretch saves just its other hours.
+- A stretch is refused if it's over 16 hours on the clock, with a message that gives the limit. It's also refused if the clocks skipped its start or its Until, if its last minute hasn't begun, or if it starts further back than its sender may go, even if its first report wouldn't be. One that their later reports leave with no hour to save is refused as a single report would be.
 - An hour that the clocks skip gets no report from a stretch. One that they repeat gets one, at the last minute that the stretch really spent in it. A start or an Until that came twice means the first.
-- The reply to a stretch gives its start and its Until, how many of the sender's reports it replaced, and how many of its hours count the other way. If it replaced none it offers Undo, which withdraws together those of its reports that still stand.
+- The reply to a stretch gives its start and its Until, and then how many of the sender's reports it replaced, for how many hours their later report stands, and how many of the hours that it saved count the other way. If it replaced none it offers Undo, which withdraws together those of its reports that still stand.
 - A lot's latest word is its newest reported hour, out of this one and the three before it. But if the last hour reported in the current night counts as full, that stays the latest word until at least 6 AM by the lot's clock. Once a "Had space" lapses, an earlier full doesn't come back.
 - An attendant has their rank for the 30 days before they were posted, too. An operator has a driver's rank wherever they aren't posted.
 - A report keeps the rank that it was made with, even if its author is later posted or taken off. A disabled person's reports stand until an operator removes them.

@@ -33,8 +33,8 @@ Counting:
 Reports:
 - A report is saved as it was sent, in its sender's name, with their rank at that lot, and under the hour that the lot's clock showed. It replaces their own for that lot and hour, and no other.
 - A lot's attendants and the operators can go back 30 days, and anyone else 24 hours. Within that, an open lot refuses a report only if the clocks skipped its time, or its sender has one from a later minute of that hour.
-- A stretch runs from its start to the next time that the lot's clock shows its Until, which is at most 16 hours on. Each hour that it touches gets one report, at the stretch's last minute there. Those replace its sender's own for that lot and those hours, and no others. The reply says how many it replaced, and how many hours count the other way.
-- Once its two times are accepted, an open lot refuses a stretch only if it starts too far back, has a minute that hasn't begun, or would replace a report from a later minute. That valid times are accepted is only tested.
+- A stretch runs from its start to the next time that the lot's clock shows its Until, which is at most 16 hours on. Each hour that it touches gets one report, at the stretch's last minute there, unless its sender has one from a later minute of that hour, which stands. The new reports replace their own for that lot and those hours, and no others. The reply says how many were replaced, how many later ones stand, and how many of the saved hours count the other way.
+- Once its two times are accepted, an open lot refuses a stretch only if it starts too far back, has a minute that hasn't begun, or has no hour without a later report of its sender's. That valid times are accepted is only tested.
 - People can withdraw or undo only their own reports. Withdrawing, undoing or removing takes away just the reports that were named.
 
 The highway:

@@ -166,12 +166,17 @@ test "of two stretches and an Undo that race, each takes effect whole" (lags: La
         ann.post_call(Server.stretches.send(road.ash, :space, stretch_of("02-28 21:00", "23:00")))
     })
 
-    // The stretch until 10:30 is refused if it comes after the one until 11.
-    expect replies[0].status() is 200 | 404 and replies[2].status() == 200
-    expect replies[1].status() is 200 | 400
-    first = if replies[1].status() == 200 { ["Ash 02-28 8:59 PM full"] } else { List<Text>() }
-    expect reports_of(ann) == first + ["Ash 02-28 9:59 PM space", "Ash 02-28 10:59 PM space"]
-    expect nine_pm_at(road, road.ash) == "Space on 1 of 1 night"
+    // If the stretch until 10:30 comes after the one until 11, it leaves that one's 10:59 PM.
+    expect replies[0].status() is 200 | 404 and replies[1..].all(reply => reply.status() == 200)
+    if replies[1].int_at("kept") == 1 {
+      expect reports_of(ann)
+        == ["Ash 02-28 10:59 PM space", "Ash 02-28 8:59 PM full", "Ash 02-28 9:59 PM full"]
+      expect nine_pm_at(road, road.ash) == "Space on 0 of 1 night"
+    } else {
+      expect reports_of(ann)
+        == ["Ash 02-28 8:59 PM full", "Ash 02-28 9:59 PM space", "Ash 02-28 10:59 PM space"]
+      expect nine_pm_at(road, road.ash) == "Space on 1 of 1 night"
+    }
   })
 }
 

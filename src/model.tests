@@ -252,6 +252,7 @@ fn World.report_stretch(edit self, author: Int, place: Int) {
   }
 
   // The sender's later reports stand, and the stretch's other hours are saved.
+  hour_count = touched.size
   touched.retain(it => not @model.said.any(own => it.is_same_say(own) and own.seen_at > it.seen_at))
 
   age = Clock.now() - in_march(night, lot.region.hours_behind, first)
@@ -267,7 +268,8 @@ fn World.report_stretch(edit self, author: Int, place: Int) {
 
   disputed = touched.count(it => @model.had_space(lot.id, night, it.hour) != has_space)
   expect (reply.int_at("replaced"), reply.int_at("disputed")) == (replaced, disputed)
-  expect reply.int_at("ids.size") == touched.size
+  expect (reply.int_at("ids.size"), reply.int_at("kept"))
+    == (touched.size, hour_count - touched.size)
 
   if replaced == 0 and @rng.chance(0.2) {
     kept = @model.said.size - touched.size

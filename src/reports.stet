@@ -107,17 +107,28 @@ pub fn erase_earlier_say(edit db: State, user: User, report: Report) -> Bool {
     every id: Text { keeps_or_replaces(db, old db, id, user.id, report) }
   }
 
+  check_no_later_say(db, user, report)
   (id, _) = db.reports.find(it => it.say, report.say_key(user.id)) else return false
+  ledger.erase(edit db, id, access.own_report(db, user, id))
+  true
+}
+
+pub fn check_no_later_say(db: State, user: User, report: Report) {
+  said = later_say(db, user, report) else return
+  clock = nights.clock_label(said.slot.hour, said.minute)
+  fail calls.invalid("You have a later report for that hour, at {clock}. Withdraw it first.")
+}
+
+// The user's own report for the same lot and hour, if that's from a later minute.
+pub fn later_say(db: State, user: User, report: Report) -> Report? {
+  claim succeeds
+    and (result is none) != has_later_say(db, user.id, report.lot_id, report.slot, report.seen_at)
+
+  (id, _) = try db.reports.find(it => it.say, report.say_key(user.id))
   said = access.own_report(db, user, id)
 
   // A time that's typed has no seconds. The minutes on the clock won't do, since it may go back.
-  if said.seen_at.round_down(1m) > report.seen_at {
-    clock = nights.clock_label(said.slot.hour, said.minute)
-    fail calls.invalid("You have a later report for that hour, at {clock}. Withdraw it first.")
-  }
-
-  ledger.erase(edit db, id, said)
-  true
+  if said.seen_at.round_down(1m) > report.seen_at { said } else { none }
 }
 
 // Whether there's a report under `id` that's by someone else, or about another lot or hour.

@@ -15,8 +15,9 @@ import ./zones
 // It runs up to but not including `until`, by the lot's clock. Seconds are ignored.
 pub data Stretch { start: When, until: TimeOfDay }
 
-// `replaced` is the sender's earlier reports, and `disputed` is the hours that count the other way.
-pub data StretchReceipt { ids: List<Text>, lot_name: Text, replaced: Int, disputed: Int }
+// `replaced` is the sender's earlier reports, and `kept` is their later ones, whose hours weren't
+// saved. `disputed` is the saved hours that count the other way.
+pub data StretchReceipt { ids: List<Text>, lot_name: Text, replaced: Int, kept: Int, disputed: Int }
 
 // When a stretch really began and ended, at a lot in that zone.
 data Span { start: Moment, end: Moment, zone: Text }
@@ -51,9 +52,20 @@ export mutation send(
       and puts_in_place(db, old db, user.id, result.ids, savable(old db, user.id, wanted))
       and result.replaced
         == savable(old db, user.id, wanted).count(it => reports.has_say(old db, user.id, it))
+      and result.kept == wanted.count(it => is_superseded(old db, user.id, it))
   }
 
-  // So it's only refused for their later reports if those leave it no hour to save.
+  // Each that it saves is one that `State.rules` allows.
+  claim if succeeds {
+    every id: Text {
+      if not identical(db.reports.row(id), (old db).reports.row(id))
+          and db.report(id) is some(report) {
+        may_be_saved(old db, user, tx.now, report)
+      }
+    }
+  }
+
+  // It's only refused for their later reports if those leave it no hour to save.
   claim if reports_over(old db, user, tx.now, lot_id, sighting, stretch) returns wanted {
     fails == every report in wanted { is_superseded(old db, user.id, report) }
   }
@@ -67,17 +79,23 @@ export mutation send(
   claim if succeeds
       and reports_over(old db, user, tx.now, lot_id, sighting, stretch) returns wanted {
     db.lots.row(lot_id)?.name == result.lot_name
-      and result.disputed == hours_counting_otherwise(db, savable(old db, user.id, wanted), sighting)
+      and result.disputed
+        == hours_counting_otherwise(db, savable(old db, user.id, wanted), sighting)
   }
 
-  made = reports_over(db, user, tx.now, lot_id, sighting, stretch)
+  hourly = reports_over(db, user, tx.now, lot_id, sighting, stretch)
+  made = without_superseded(db, user, hourly)
+  prove every report in made { may_be_saved(db, user, tx.now, report) }
+  prove span_of(stretch, zone_name) returns span
+    and every report in made { report.lot_id == lot_id and span.touches(report.slot) }
+
   (ids, replaced) = save(edit db, edit tx, user, made)
   prove every id: Text { gives_way_to_no_earlier(db, old db, id) } by {
     look_up_replacement(db, old db, id)
   }
 
-  disputed = count_disputed(db, made, sighting)
-  StretchReceipt { ids, lot_name: access.lot(db, lot_id).name, replaced, disputed }
+  (kept, disputed) = (hourly.size - made.size, count_disputed(db, made, sighting))
+  StretchReceipt { ids, lot_name: access.lot(db, lot_id).name, replaced, kept, disputed }
 }
 
 // The reports that a stretch comes to. Fails if the user may not send it.
@@ -146,6 +164,22 @@ fn reports_over(
     made[i].seen_at == minute and hour_of(made[i].slot) == span.hour_at(minute)
   }
 
+  made
+}
+
+// Leaves out each hour where the user has a report from a later minute. If that's all of them, it
+// fails as the first would by itself.
+fn without_superseded(db: State, user: User, hourly: [Report]) -> List<Report> {
+  claim fails == every report in hourly { is_superseded(db, user.id, report) }
+  claim if succeeds { identical(result[..], savable(db, user.id, hourly)) }
+  claim if succeeds {
+    not has_later_says(db, user.id, result) and every report in result {
+      any given in hourly { identical(given, report) }
+    }
+  }
+
+  made = hourly.filter(report => reports.later_say(db, user, report) is none)
+  if made.is_empty() { reports.check_no_later_say(db, user, hourly[0]) }
   made
 }
 
@@ -333,15 +367,27 @@ spec fn Span.ends_an_hour_at(self, last: Moment) -> Bool {
   }
 }
 
+spec fn Span.touches(self, slot: Slot) -> Bool {
+  any minute: Moment { @has(minute) and @hour_at(minute) == hour_of(slot) }
+}
+
 // Whether `id` is unused, or has the author's report at that lot for an hour that the span touches.
 spec fn is_free_or_covered(db: State, id: Text, author_id: Text, lot_id: Text, span: Span) -> Bool {
   stored = db.reports.row(id) else return true
   stored.owner == author_id
     and state.inside(stored) is some(report)
     and report.lot_id == lot_id
-    and any minute: Moment {
-      span.has(minute) and span.hour_at(minute) == hour_of(report.slot)
-    }
+    and span.touches(report.slot)
+}
+
+spec fn may_be_saved(db: State, user: User, now: Moment, report: Report) -> Bool {
+  lot = db.lots.row(report.lot_id) else return false
+  is_attendant = db.posts.row((user.id, report.lot_id)) is not none
+  not lot.is_closed
+    and report.slot == zones.slot_at(lot.zone, report.seen_at)
+    and (report.source is :attendant) == is_attendant
+    and report.seen_at <= now
+    and (report.seen_at >= now - 24h or is_attendant or user.role >= Role.operator.rank())
 }
 
 // The votes go with the reports.

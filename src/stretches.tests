@@ -129,14 +129,17 @@ test "a stretch leaves other people's reports, other lots, other hours and other
   })
 }
 
-test "a stretch that would replace a report from a later minute is refused whole" {
+test "a stretch passes over a report from a later minute, and replaces one from the same minute" {
   play(() => {
     road = on_monday_morning()
     for clock in ["20:05", "22:15"] { report(road.pat, road.birch, :space, "02-28 {clock}") }
-    expect report_stretch(road.pat, road.birch, :full, "02-28 20:20", "22:15") fails e
-      and e.message == "You have a later report for that hour, at 10:15 PM. Withdraw it first."
-    expect reports_of(road.pat) == ["Birch 02-28 8:05 PM space", "Birch 02-28 10:15 PM space"]
-    expect report_stretch(road.pat, road.birch, :full, "02-28 20:20", "22:16").replaced == 2
+    receipt = report_stretch(road.pat, road.birch, :full, "02-28 20:20", "22:15")
+    expect (receipt.ids.size, receipt.replaced, receipt.kept, receipt.disputed) == (2, 1, 1, 0)
+    expect reports_of(road.pat)
+      == ["Birch 02-28 10:15 PM space", "Birch 02-28 8:59 PM full", "Birch 02-28 9:59 PM full"]
+
+    again = report_stretch(road.pat, road.birch, :full, "02-28 20:20", "22:16")
+    expect (again.ids.size, again.replaced, again.kept) == (3, 3, 0)
   })
 }
 
@@ -147,9 +150,11 @@ test "a stretch through a repeated hour replaces a report from that hour's secon
     pat = signed_in("pat")
     _ = pat.send(Server.reports.send(road.birch, :space, none))
     set_central_clock("11-07 07:00")
-    expect report_stretch(pat, road.birch, :full, "11-07 00:30", "01:59") fails e
+    expect report_stretch(pat, road.birch, :full, "11-07 01:00", "01:59") fails e
       and e.message.contains("1:10 AM")
-    expect report_stretch(pat, road.birch, :full, "11-07 00:30", "02:00").replaced == 1
+    expect report_stretch(pat, road.birch, :full, "11-07 00:30", "01:59").kept == 1
+    expect reports_of(pat) == ["Birch 11-06 1:10 AM space", "Birch 11-06 12:59 AM full"]
+    expect report_stretch(pat, road.birch, :full, "11-07 00:30", "02:00").replaced == 2
     expect reports_of(pat) == ["Birch 11-06 12:59 AM full", "Birch 11-06 1:59 AM full"]
   })
 }

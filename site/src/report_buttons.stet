@@ -54,6 +54,10 @@ pub action thank_for_stretch(receipt: StretchReceipt, sighting: Sighting, stretc
     text.add(" This replaces {receipt.replaced} of your earlier reports.")
   }
 
+  if receipt.kept > 0 {
+    text.add(" Your later report stands for {receipt.kept} of those hours.")
+  }
+
   if receipt.disputed > 0 {
     text.add(
       " Others said otherwise for {receipt.disputed} of those hours, and that's what counts for now."
