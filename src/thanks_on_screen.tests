@@ -1,0 +1,82 @@
+// Leaving the page after a report.
+import test_tabs { BrowserTab, css }
+import server/scenarios { becomes_true, wait }
+import ./account { sign_in_by_form, signed_in }
+import ./like_nights { ShortRoad, monday, three_lots }
+import ./main { play }
+import ./reports { set_central_clock }
+import ./stretches { reports_of }
+
+with scenarios
+
+table Way     | saved: Int {
+  right_now   | 1
+  lots_screen | 1
+  earlier     | 1
+  stretch     | 2
+}
+
+type Exit = reload | close | sign_out
+
+// Ann gets ready to report on Birch, so that only the press is left.
+fn ready_to_report(road: ShortRoad, way: Way) -> BrowserTab {
+  if way is :lots_screen { return road.ann.open_tab("/lots/{road.birch}") }
+  tab = road.ann.open_tab("/report?lot={road.birch}")
+  if way is :right_now { return tab }
+  tab.click("Earlier")
+  tab.type("Time at the lot", "15:00")
+  if way is :stretch { tab.type("Until", "17:00") }
+  tab
+}
+
+fn is_thanked(tab: BrowserTab) -> Bool { tab.count(css(".toast"), showing: "Thanks.") > 0 }
+
+fn is_warned(tab: BrowserTab) -> Bool { tab.has_text(css("body"), "may not have been saved") }
+
+// Returns the tab that Ann is then looking at.
+fn leave(road: ShortRoad, tab: BrowserTab, exit: Exit) -> BrowserTab {
+  match exit {
+    :reload => tab.reload()
+    :close => {
+      tab.close()
+      return road.ann.open_tab("/")
+    }
+    :sign_out => {
+      tab.click("Sign out")
+      expect tab.is_visible("Sign in")
+      sign_in_by_form(tab, "ann", "a-password")
+    }
+  }
+
+  tab
+}
+
+test "someone who has been thanked can leave at once, with no warning" with test_tabs {
+  play(() => {
+    road = three_lots()
+    set_central_clock(monday)
+    way = Way.all[each(0..Way.all.size)]
+    tab = ready_to_report(road, way)
+    tab.click("Lot is full")
+    wait(2s)
+    expect is_thanked(tab) and tab.is_visible("Undo")
+    next = leave(road, tab, each(Exit.reload, :close, :sign_out))
+    expect next.browser_messages() == [] and not is_warned(next)
+    expect reports_of(signed_in("ann")).size == way.saved
+  })
+}
+
+test "a report that's still on its way keeps its warning" with test_tabs {
+  play(() => {
+    road = three_lots()
+    set_central_clock(monday)
+    tab = ready_to_report(road, Way.all[each(0..Way.all.size)])
+    tab.set_network(:offline)
+    tab.click("Lot is full")
+    wait(2s)
+    tab.reload()
+    tab.set_network(:ok)
+    expect tab.browser_messages() == ["Leave site?"]
+    expect becomes_true(5s, () => is_warned(tab)) and not is_thanked(tab)
+  })
+}
