@@ -80,3 +80,58 @@ test "a report that's still on its way keeps its warning" with test_tabs {
     expect becomes_true(5s, () => is_warned(tab)) and not is_thanked(tab)
   })
 }
+
+type Signal = good | loses_request | loses_reply | delays_request
+type Sequel = nothing | press_again | undo | dismiss | visit_lots
+type Pause = Int where 0 <= it <= 12
+
+test "nobody who has been thanked is warned, whatever they do next and whenever they leave" (
+  way: Way,
+  signal: Signal,
+  sequels: [(Pause, Sequel); 2],
+  pause: Pause,
+  exit: Exit,
+) with test_tabs {
+  set_time_limit(2m)
+  play(() => {
+    road = three_lots()
+    set_central_clock(monday)
+    tab = ready_to_report(road, way)
+    tab.set_network(match signal {
+      :good => :ok
+      :loses_request => :lost_request(1)
+      :loses_reply => :lost_reply(1)
+      :delays_request => :late_request(20s)
+    })
+
+    tab.click("Lot is full")
+    expect becomes_true(30s, () => is_thanked(tab))
+    var saved = way.saved, is_replaced = false
+    for (seconds, sequel) in sequels {
+      wait(1s * seconds + 600ms)  // Any sooner would be a double press.
+      match sequel {
+        :nothing => {}
+        :press_again => if tab.is_visible("Has space") {
+          tab.click("Has space")
+          (saved, is_replaced) = (way.saved, saved > 0)
+        }
+        :undo => if tab.count("Undo") == 1 and not is_replaced {
+          tab.click("Undo")
+          saved = 0
+        }
+        :dismiss => if tab.count("Dismiss") == 1 { tab.click("Dismiss") }
+        :visit_lots => tab.click("Lots")
+      }
+    }
+
+    wait(1s * pause)
+    next = leave(road, tab, exit)
+    for _ in 0..2 {
+      expect next.browser_messages() == [] and not is_warned(next)
+      wait(15s)
+      next.reload()
+    }
+
+    expect reports_of(signed_in("ann")).size == saved
+  })
+}
