@@ -19,6 +19,7 @@ Reports:
 - Nobody but a lot's attendants and the operators can report on it more than 24 hours back.
 - Nobody has more than one say about a lot in one hour of one night.
 - Nobody's report is replaced by one that they saw in an earlier minute.
+- Nobody who has been thanked for a report is told that it may not be saved.
 - A stretch changes nothing but its sender's reports, at that lot, for hours that it touches.
 - A stretch that's refused, or cut short by a crash, leaves nothing half saved.
 - An attendant's report outranks any number of drivers' for the same lot and hour.
@@ -54,6 +55,7 @@ Suggestions:
 - A stretch is refused if it's over 16 hours on the clock, with a message that gives the limit. It's also refused if the clocks skipped its start or its Until, if its last minute hasn't begun, or if it starts further back than its sender may go, even if its first report wouldn't be. One that their later reports leave with no hour to save is refused as a single report would be.
 - An hour that the clocks skip gets no report from a stretch. One that they repeat gets one, at the last minute that the stretch really spent in it. A start or an Until that came twice means the first.
 - The reply to a stretch gives its start and its Until, and then how many of the sender's reports it replaced, for how many hours their later report stands, and how many of the hours that it saved count the other way. If it replaced none it offers Undo, which withdraws together those of its reports that still stand.
+- Once someone has been thanked, they can reload, close the tab or sign out at once, which ends the offer of Undo. Leaving while a report or an Undo is still on its way brings a warning.
 - A lot's latest word is its newest reported hour, out of this one and the three before it. But if the last hour reported in the current night counts as full, that stays the latest word until at least 6 AM by the lot's clock. Once a "Had space" lapses, an earlier full doesn't come back.
 - An attendant has their rank for the 30 days before they were posted, too. An operator has a driver's rank wherever they aren't posted.
 - A report keeps the rank that it was made with, even if its author is later posted or taken off. A disabled person's reports stand until an operator removes them.

@@ -68,7 +68,7 @@ Privacy:
 - A stretch that's refused, or cut short by a crash, leaves nothing half saved. It's one change to the store, and so is its Undo.
 - The sample's lots fill later at weekends.
 - The night-by-night grid, the lists of reports, and the wording of each refusal.
-- Everything on the page, including each figure, chart and warning, that a plan is for the departure that was last entered, that a report is sent for the time in its form, and that a break stays with its trip. A few tests need Chromium, as to see what fits on a phone.
+- Everything on the page, including each figure, chart and warning, that a plan is for the departure that was last entered, that a report is sent for the time in its form, that nobody who has been thanked is warned as they leave, and that a break stays with its trip. A few tests need Chromium, as to see what fits on a phone.
 - People acting at once, crashes, lost replies, old screens and restarts. Each race runs for about 200 timings and orders.
 - All of it together: src/model.tests plays random edits, reports, stretches and restarts on the server and on a plain model, and compares the charts, the plans and the latest words.
 

@@ -81,6 +81,46 @@ test "a report that's still on its way keeps its warning" with test_tabs {
   })
 }
 
+test "each Undo is offered for ten seconds on any screen, and takes back its own reports"
+    with test_tabs {
+  play(() => {
+    road = three_lots()
+    set_central_clock(monday)
+    tab = ready_to_report(road, :stretch)
+    tab.click("Lot is full")
+    wait(2s)
+    tab.click("Right now")
+    tab.click("Has space")
+    tab.click("Lots")
+    wait(7s)
+    expect tab.count("Undo") == 2
+    wait(2s)
+    tab.click("Undo")
+    expect reports_of(road.ann) == ["Birch 03-01 3:59 PM full", "Birch 03-01 4:59 PM full"]
+    expect not is_thanked(tab)
+  })
+}
+
+test "an Undo that's refused says why, and one that's on its way keeps its warning" with test_tabs {
+  play(() => {
+    road = three_lots()
+    set_central_clock(monday)
+    tab = ready_to_report(road, :right_now)
+    tab.click("Lot is full")
+    _ = road.ann.send(Server.reports.send(road.birch, :space, none))
+    wait(2s)
+    tab.click("Undo")
+    expect tab.has_text(css("body"), "That report has already been withdrawn or replaced.")
+
+    tab.type("Lot", "Cedar")
+    tab.click("Lot is full")
+    tab.set_network(:offline)
+    tab.click("Undo")
+    tab.reload()
+    expect tab.browser_messages() == ["Leave site?"]
+  })
+}
+
 type Signal = good | loses_request | loses_reply | delays_request
 type Sequel = nothing | press_again | undo | dismiss | visit_lots
 type Pause = Int where 0 <= it <= 12

@@ -20,16 +20,12 @@ pub view ReportButtons(is_disabled: Bool = false, on.choose: Sighting) {
   </div>
 }
 
-pub action thank(receipt: Receipt, sighting: Sighting) {
-  overlap if running
-
+pub fn thank(receipt: Receipt, sighting: Sighting) {
   text = thanks_for(receipt, sighting)
 
   // Withdrawing a replacement wouldn't bring back the first report, so it can't be called Undo.
   if receipt.replaced_another { return toasts.show(text, kind: :success, duration: 10s) }
-  if await toasts.show_with_button(text, "Undo", kind: :success) {
-    await Server.reports.withdraw(receipt.id)
-  }
+  @offers.push(Offer { saved: :report(receipt.id), text })
 }
 
 fn thanks_for(receipt: Receipt, sighting: Sighting) -> Text {
@@ -45,9 +41,7 @@ fn thanks_for(receipt: Receipt, sighting: Sighting) -> Text {
   text
 }
 
-pub action thank_for_stretch(receipt: StretchReceipt, sighting: Sighting, stretch: Stretch) {
-  overlap if running
-
+pub fn thank_for_stretch(receipt: StretchReceipt, sighting: Sighting, stretch: Stretch) {
   (start, until) = (time_label(stretch.start.time), time_label(stretch.until))
   var text = "{thanks(receipt.lot_name, sighting)} from {start} until {until}."
   if receipt.replaced > 0 {
@@ -65,9 +59,7 @@ pub action thank_for_stretch(receipt: StretchReceipt, sighting: Sighting, stretc
   }
 
   if receipt.replaced > 0 { return toasts.show(text, kind: :success, duration: 10s) }
-  if await toasts.show_with_button(text, "Undo", kind: :success) {
-    await Server.stretches.undo(receipt.ids)
-  }
+  @offers.push(Offer { saved: :stretch(receipt.ids), text })
 }
 
 fn thanks(lot_name: Str, sighting: Sighting) -> Text {
@@ -76,3 +68,35 @@ fn thanks(lot_name: Str, sighting: Sighting) -> Text {
 
 // An `Hour` counts from noon.
 fn time_label(clock: TimeOfDay) -> Text { nights.clock_label((clock.hour + 12) % 24, clock.minute) }
+
+// ## Undo
+
+type Saved = report(id: Text) | stretch(ids: List<Text>)
+
+// Thanks that are showing, with an Undo.
+data Offer { key saved: Saved, text: Text }
+
+var offers: List<Offer> = []
+
+// The layout draws this once, so that an offer outlasts the screen that it came from.
+pub view UndoOffers() {
+  for offer in @offers { <UndoOffer offer={offer}/> }
+}
+
+// This waits in a task. While an action waits with a save to follow, the page takes that save to be
+// on its way, and warns anyone who leaves.
+view UndoOffer(offer: Offer) {
+  task wait_for_undo {
+    if await toasts.show_with_button(offer.text, "Undo", kind: :success) { undo(offer.saved) }
+    @offers.retain(other => other.saved != offer.saved)
+  }
+}
+
+action undo(saved: Saved) {
+  overlap if running
+
+  match saved {
+    :report(id) => await Server.reports.withdraw(id)
+    :stretch(ids) => await Server.stretches.undo(ids)
+  }
+}
