@@ -1,10 +1,11 @@
 // How long a trip lasts in a tab, and whose it is.
-import test_tabs { BrowserTab, css }
-import server/scenarios
-import ./account { joined, sign_in_by_form }
+import test_tabs { BrowserTab, TabStorageArea, css }
+import server/scenarios { becomes_true }
+import ./account { joined, sign_in_by_form, signed_in }
 import ./breaks_on_screen { type_break }
 import ./like_nights { ShortRoad, monday, three_lots }
 import ./main { play }
+import ./people { id_of }
 import ./reports { set_central_clock }
 
 with scenarios
@@ -67,5 +68,86 @@ test "a trip lasts through reloads on other screens, until its driver signs out"
     sign_in_by_form(tab, each("bo", "ann"), "a-password")
     tab.click("Plan")
     expect is_blank(tab)
+  })
+}
+
+type Move =
+  | press_plan
+  | press_logo
+  | press_report
+  | press_lots
+  | open_account
+  | reload
+  | open_home
+  | open_wrong_address
+  | change_minutes
+  | plan_in_another_tab
+
+test "a trip lasts in its tab through any mix of reloads and screens" (moves: [Move; 6])
+    with test_tabs {
+  set_time_limit(2m)
+  play(() => {
+    road = three_lots()
+    tab = westward(road)
+    var trip = westward_trip(road)
+    set_central_clock("03-02 02:00")
+    for i, move in moves {
+      match move {
+        :press_plan | :press_logo => {
+          tab.click(if move is :press_plan { "Plan" } else { "When the Lot Fills" })
+          expect trip_on(tab) == trip
+        }
+        :press_report => tab.click("Report")
+        :press_lots => tab.click("Lots")
+        :open_account => tab.click("Your account")
+        :reload => tab.reload()
+        :open_home => tab.visit("/")
+        :open_wrong_address => {
+          tab.visit("/lots/gone")
+          tab.click("Back to the start")
+          expect trip_on(tab) == trip
+        }
+        :change_minutes => {
+          tab.click("Plan")
+          trip[2] = "20{i}"
+          tab.type("Driving minutes left", trip[2])
+        }
+        :plan_in_another_tab => road.ann.open_tab("/").type("Starting lot", "Ash")
+      }
+    }
+
+    tab.click("Plan")
+    expect trip_on(tab) == trip
+    expect tab.has_text(css(".alert"), "leaving at 7:00 PM on Mon, Mar 1, which has passed.")
+  })
+}
+
+type Ending = signs_out | signs_out_in_another_tab | is_disabled
+
+test "Plan never brings a trip up for the next person, however its driver's session ended"
+    with test_tabs {
+  play(() => {
+    (road, _) = (three_lots(), joined("bo"))
+    (tab, admin) = (westward(road), signed_in("admin"))
+    tab.click("Lots")
+    if each(false, true) { tab.reload() }
+    match each(Ending.signs_out, :signs_out_in_another_tab, :is_disabled) {
+      :signs_out => tab.click("Sign out")
+      :signs_out_in_another_tab => road.ann.open_tab("/lots").click("Sign out")
+      :is_disabled => admin.send(Server.people.set_disabled(id_of(admin, "ann"), true))
+    }
+
+    expect becomes_true(30s, () => tab.is_visible("Sign in"))
+    sign_in_by_form(tab, "bo", "a-password")
+    for _ in 0..2 {
+      tab.click("Plan")
+      expect is_blank(tab)
+      go_round(tab)
+    }
+
+    for area in [TabStorageArea.local, :session, :device, :tab, :unsent] {
+      expect not tab.stored_keys(area)
+        .any(key => tab.stored(area, key)?.contains(road.birch) == true)
+    }
   })
 }
