@@ -10,7 +10,7 @@ Who may do what:
 - An **attendant** is someone whom an operator has posted at a lot. Their reports are an attendant's at that lot, and a driver's anywhere else.
 - Only an **operator** can change the highway, its lots and the minutes between them, post attendants, or remove someone else's report. Operators also invite and disable drivers.
 - An **admin** is an operator who also gives out roles.
-- Nobody can find out where a driver has been, apart from that driver and the operators.
+- Nobody can find out where a driver has been, apart from that driver and the operators. The limit is a shared browser: a trip is in the page's address, so the browser's own history keeps it, and so does a tab that's left on it.
 
 Reports:
 - Nobody reports in someone else's name, or alters someone else's report.
@@ -44,7 +44,9 @@ Suggestions:
 - Typing any part of a time enters it afresh, even if the field already showed it. Tabbing through the field, changing the driving minutes or reloading doesn't.
 - A driver may add one break, of 1 to 600 minutes, after 1 to 1,440 minutes of driving. While either is missing or out of range, the screen says what to enter and suggests nothing, and the server refuses such a break.
 - Every lot beyond that much driving is reached later by the break's length, and one at exactly that drive is reached before it. A break uses no driving minutes. The road ahead shows it in its place, if it begins before the driving minutes run out.
-- A break's fields are hidden until they're asked for. It lasts as the rest of the trip does, through a reload or a visit to another screen, until it's taken off. A link that doesn't mention a break has none.
+- A break's fields are hidden until they're asked for. It lasts as the rest of the trip does, until it's taken off. A link that doesn't mention a break has none.
+- In one tab, the whole trip lasts through any mix of reloads and screens, and Plan, the logo and "Back to the start" all lead to it. It ends when its driver signs out, and Plan never brings it up for someone else.
+- Opening an address that has a trip makes that the tab's trip. One that has none shows a blank form, and leaves the tab's trip alone until something is entered.
 - Choosing a starting lot sets the departure to now, unless the driver typed a time.
 - The Report screen starts at an attendant's lot only if they're posted at just one. It opens on Right now from the menu, and on Earlier from a lot's "Report an earlier time".
 - Changing the lot keeps Earlier, the date and both times, which then go by the new lot's clock and limit. A reload or Back stays on Earlier, with that day's date and both times blank.

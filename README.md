@@ -68,7 +68,7 @@ Privacy:
 - A stretch that's refused, or cut short by a crash, leaves nothing half saved. It's one change to the store, and so is its Undo.
 - The sample's lots fill later at weekends.
 - The night-by-night grid, the lists of reports, and the wording of each refusal.
-- Everything on the page, including each figure, chart and warning, that a plan is for the departure that was last entered, that a report is sent for the time in its form, that nobody who has been thanked is warned as they leave, and that a break stays with its trip. A few tests need Chromium, as to see what fits on a phone.
+- Everything on the page, including each figure, chart and warning, that a plan is for the departure that was last entered, that a report is sent for the time in its form, that nobody who has been thanked is warned as they leave, and that a trip lasts in its tab until its driver signs out. A few tests need Chromium, as to see what fits on a phone.
 - People acting at once, crashes, lost replies, old screens and restarts. Each race runs for about 200 timings and orders.
 - All of it together: src/model.tests plays random edits, reports, stretches and restarts on the server and on a plain model, and compares the charts, the plans and the latest words.
 
@@ -77,6 +77,8 @@ Measured by hand, with 60 lots and 40,000 reports, a plan takes 9 ms and the lis
 ## Limits
 - Nothing can tell whether a report is true. An operator can find a person's reports under Review, by name or address, remove them a page at a time, and disable that person.
 - The page notices a departure when the time changes, or when a digit, A or P is typed in it. A browser doesn't say when the time that's already there is chosen again in its picker, as on a phone, so that keeps the old departure. The plan then names that day. To enter the time afresh, press Now and then pick it.
+- A trip is in the page's address, so the browser's own history keeps it after its driver signs out. So does a tab that's still on the plan when the session ends some other way. Whoever next signs in at that address sees the trip, and it's then that tab's plan, as any link's would be. On a shared browser, close the other tabs and clear the history.
+- If the browser lets the page store nothing, a reload on another screen loses the trip.
 
 ## Stet's parts
 The page uses the starter's look, extra/data_table, icons, avatar, and the dialog, toasts, tooltips and combobox widgets. It leaves these:

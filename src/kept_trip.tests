@@ -122,6 +122,30 @@ test "a trip lasts in its tab through any mix of reloads and screens" (moves: [M
   })
 }
 
+test "a form that's been cleared by hand stays blank" with test_tabs {
+  play(() => {
+    tab = three_lots().ann.open_tab("/")
+    tab.click("Add a break")
+    go_round(tab)
+    tab.click("Remove the break")
+    go_round(tab)
+    expect is_blank(tab)
+  })
+}
+
+test "if the browser will store nothing, a trip still lasts through other screens" with test_tabs {
+  play(() => {
+    road = three_lots()
+    tab = westward(road)
+    tab.set_storage_full(true)
+    tab.type("Driving minutes left", "1500")
+    tab.click("Lots")
+    tab.click("Plan")
+    expect tab.value("Driving minutes left") == "1500"
+    expect not tab.has_text(css("body"), "saved")
+  })
+}
+
 type Ending = signs_out | signs_out_in_another_tab | is_disabled
 
 test "Plan never brings a trip up for the next person, however its driver's session ended"

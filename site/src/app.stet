@@ -25,7 +25,7 @@ view ErrorPage(error: CallError) at else in Layout {
   } else {
     <main class="flow narrow">
       <h1>{error.message}</h1>
-      <a href="/">"Back to the start"</a>
+      <a href={layout.last_plan}>"Back to the start"</a>
     </main>
   }
 }

@@ -2,6 +2,7 @@
 import avatar { Avatar }
 import icons { Icon }
 import router
+import storage
 import widgets/dialog
 import widgets/toasts
 import widgets/tooltips
@@ -9,10 +10,13 @@ import ../../src/account
 import ./report_buttons { UndoOffers }
 import ./sign_in { SignInAgain }
 
-// So that a driver who leaves their plan to report on a lot finds it again.
-var last_plan: Href = "/"
+// So that a driver who leaves their plan to report on a lot finds it again, even after a reload.
+// The area `:session` is one account's in one tab, and signing out erases it.
+live kept_plan = storage.slot<Text>("plan", "/", area: :session, shows_notice: false)
 
-pub fn remember_plan(address: Href) { @last_plan = address }
+pub live last_plan: Href = Href.on_this_site(@kept_plan.value) else "/"
+
+pub fn remember_plan(address: Href) { @kept_plan.set("{address}") }
 
 // Goes around every screen.
 pub view Layout(children: view()) {
@@ -39,7 +43,7 @@ pub view Shell(children: view()) in Layout {
 
   <div class="shell">
     <header>
-      <a class="brand" href="/" aria-label="When the Lot Fills">
+      <a class="brand" href={@last_plan} aria-label="When the Lot Fills">
         <Logo/><span class.crowded={@is_operator}>"When the Lot Fills"</span>
       </a>
       <nav>

@@ -2,6 +2,7 @@
 // stop.
 import icons { Icon }
 import locale
+import router
 import time { TimeOfDay }
 import ../../share/headings { Heading }
 import ../../share/wording
@@ -57,7 +58,11 @@ view PlanScreen(
   live start = @lots.first_where(lot => lot.id == @from)
 
   task remember_trip {
-    restart on @from, @back, @leaving, @entered, @auto, @minutes, @pause, @length, @after
+    restart on @from, @back, @leaving, @entered, @auto, @minutes, @pause, @length, @after, router.arrival
+
+    // Opening an address that has no trip, as a bookmark does, doesn't end the one that's kept.
+    is_blank = @from.is_empty() and not @back and @leaving is none and @minutes is none and not @pause
+    if is_blank and router.arrival is not :replaced { return }
 
     (clock, left) = (@leaving.map(it => "{it}") else "", @minutes.map(it => "{it}") else "")
     moment = @entered.map(it => "{it}") else ""
