@@ -57,12 +57,13 @@ view PlanScreen(
 
   live start = @lots.first_where(lot => lot.id == @from)
 
-  task remember_trip {
-    restart on @from, @back, @leaving, @entered, @auto, @minutes, @pause, @length, @after, router.arrival
+  live is_blank =
+    @from.is_empty() and not @back and @leaving is none and @minutes is none and not @pause
 
-    // Opening an address that has no trip, as a bookmark does, doesn't end the one that's kept.
-    is_blank = @from.is_empty() and not @back and @leaving is none and @minutes is none and not @pause
-    if is_blank and router.arrival is not :replaced { return }
+  // Clearing the form ends the trip that's kept. Opening it blank, as a bookmark does, doesn't.
+  task remember_trip {
+    run while not @is_blank or router.arrival is :replaced
+    restart on @from, @back, @leaving, @entered, @auto, @minutes, @pause, @length, @after
 
     (clock, left) = (@leaving.map(it => "{it}") else "", @minutes.map(it => "{it}") else "")
     moment = @entered.map(it => "{it}") else ""
