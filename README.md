@@ -75,6 +75,7 @@ Privacy:
 Measured by hand, with 60 lots and 40,000 reports, a plan takes 9 ms and the list of lots 8 ms. With as many reports, the longest stretch, which is 17 of them, is saved in 3 ms. With 500,000 reports, before the kinds of night were counted apart, the server took 400 MB, started in 6 s and made a plan in 17 ms. Review goes through every report, which took 0.1 to 0.4 s, and an open Review screen asks again every two seconds.
 
 ## Limits
+- Each account has its own say, so someone with several can outvote other drivers about the last 24 hours, wherever no attendant reported.
 - Nothing can tell whether a report is true. An operator can find a person's reports under Review, by name or address, remove them a page at a time, and disable that person.
 - The page notices a departure when the time changes, or when a digit, A or P is typed in it. A browser doesn't say when the time that's already there is chosen again in its picker, as on a phone, so that keeps the old departure. So does choosing the same starting lot again. The plan then says that it has passed, and on which day. To enter the time afresh, press Now and then pick it.
 - A trip is in the page's address, so the browser's own history keeps it after its driver signs out. So does a tab that's still on the plan when the session ends some other way. Whoever next signs in at that address sees the trip, and it's then that tab's plan, as any link's would be. On a shared browser, close the other tabs and clear the history.
