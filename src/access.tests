@@ -5,12 +5,14 @@ import server/scenarios { TestClient, anonymous }
 import server/two_worlds
 import ../share/verdicts { Sighting }
 import ./account { joined, signed_in }
+import ./helpers/clock { at, set_central_clock }
+import ./helpers/reporting { report, report_stretch }
+import ./helpers/roads { Road, append_lot, attendant, central_road, four_lots }
 import ./main { play }
 import ./people { id_of, invited }
-import ./reports { When, at, attendant, central_road, report, set_central_clock }
-import ./setup { Gap, LotDetails, Road, append_lot, four_lots }
+import ./reports { When }
+import ./setup { Gap, LotDetails }
 import ./state { PlaceName }
-import ./stretches { report_stretch, stretch_of }
 import ./trips { Trip }
 import ./attendants
 import ./highway

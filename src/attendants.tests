@@ -1,9 +1,10 @@
 import calls { Seen }
 import test_tabs { css }
 import server/scenarios
+import ./helpers/roads { Road, four_lots }
 import ./main { play }
 import ./people { invited }
-import ./setup { NamedLot, Road, four_lots }
+import ./setup { NamedLot }
 
 with scenarios
 

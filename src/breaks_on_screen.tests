@@ -1,21 +1,15 @@
 // A trip with a break, through the page.
 import test_tabs { BrowserTab, css }
 import server/scenarios { becomes_true }
-import ./like_nights { cedars_chances, monday, suggested, three_lots }
+import ./helpers/clock { monday }
+import ./helpers/planning { after_field, cedars_chances, length_field, suggested, type_break }
+import ./helpers/roads { three_lots }
 import ./main { play }
 
 with scenarios
 
-const length_field = "Break length in minutes"
-const after_field = "Driving minutes before the break"
 const length_prompt = "Enter a break of 1 to 600 minutes."
 const after_prompt = "Enter 1 to 1,440 minutes of driving before the break."
-
-pub fn type_break(tab: BrowserTab, length: Str, after: Str) {
-  if tab.is_visible("Add a break") { tab.click("Add a break") }
-  tab.type(length_field, length)
-  tab.type(after_field, after)
-}
 
 // With no break, Ann reaches Birch at 8:30 PM and Cedar at 9:30, which fills at 10. Her link is one
 // from before there were breaks.

@@ -3,9 +3,10 @@ import test_tabs { BrowserTab, css }
 import time
 import server/scenarios { becomes_true, move_clock, wait }
 import ../share/nights
-import ./like_nights { cedars_chances, suggested, three_lots }
+import ./helpers/clock { set_central_clock }
+import ./helpers/planning { cedars_chances, suggested }
+import ./helpers/roads { three_lots }
 import ./main { play }
-import ./reports { set_central_clock }
 
 with scenarios
 

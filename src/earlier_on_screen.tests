@@ -5,15 +5,15 @@ import time
 import server/scenarios { becomes_true, move_clock, wait }
 import ./account { signed_in }
 import ./attendants
+import ./helpers/clock { monday, set_central_clock }
+import ./helpers/reporting { reports_of }
+import ./helpers/roads { Road, four_lots, three_lots }
 import ./highway { ListedLot }
 import ./history
-import ./like_nights { monday, three_lots }
 import ./main { play }
 import ./people { id_of }
-import ./reports { set_central_clock }
-import ./setup { LotDetails, Road, four_lots }
+import ./setup { LotDetails }
 import ./state { PlaceName }
-import ./stretches { reports_of }
 
 with scenarios
 

@@ -1,11 +1,12 @@
 import test_tabs { BrowserTab, css }
 import server/scenarios { TestClient, becomes_true, wait }
 import ./account { joined }
+import ./helpers/clock { set_central_clock }
+import ./helpers/reporting { report }
+import ./helpers/roads { Road, attendant, central_road, four_lots }
 import ./ledger
 import ./main { play }
 import ./people { invited }
-import ./reports { attendant, central_road, report, set_central_clock }
-import ./setup { Road, four_lots }
 import ./state { Report }
 
 with scenarios
@@ -13,7 +14,7 @@ with scenarios
 // At Birch, 8 PM had space on 2 of 3 nights, 9 PM on 1 of 3, and 1 AM on 0 of 1. Counting reports
 // in place of nights, or ignoring rank, gives other answers. The two operators are posted nowhere,
 // so they have a driver's rank. Returns a driver to look at it.
-pub fn three_nights_at_birch(road: Road) -> TestClient {
+fn three_nights_at_birch(road: Road) -> TestClient {
   (kim, pat) = (invited("kim", :operator).0, attendant(road, "pat", road.birch))
   for operator in [copy kim, copy road.admin] {
     report(operator, road.birch, :full, "02-25 20:30")

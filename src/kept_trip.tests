@@ -2,11 +2,11 @@
 import test_tabs { BrowserTab, TabStorageArea, css }
 import server/scenarios { becomes_true }
 import ./account { joined, sign_in_by_form, signed_in }
-import ./breaks_on_screen { type_break }
-import ./like_nights { ShortRoad, monday, three_lots }
+import ./helpers/clock { monday, set_central_clock }
+import ./helpers/planning { type_break }
+import ./helpers/roads { ShortRoad, three_lots }
 import ./main { play }
 import ./people { id_of }
-import ./reports { set_central_clock }
 
 with scenarios
 

@@ -1,56 +1,17 @@
 // Weeknights and weekend nights, through the page. In 2027, February 22 and March 1 are Mondays.
 import test_tabs { BrowserTab, css }
 import server/scenarios { TestClient }
-import ../share/verdicts { Sighting }
-import ./account { joined, signed_in }
-import ./attendants
+import ./helpers/clock { monday }
+import ./helpers/planning { cedars_chances, suggested }
+import ./helpers/reporting { report }
+import ./helpers/roads { ShortRoad, three_lots }
 import ./main { play }
 import ./people { invited }
-import ./reports { report, set_central_clock }
-import ./setup { append_lot }
+import ./reports
 
 with scenarios
 
-// Pat is the attendant at all three lots, and Ann is a driver.
-pub data ShortRoad { pat: TestClient, ann: TestClient, ash: Text, birch: Text, cedar: Text }
-
-// Ash, 60 minutes, Birch, 60 minutes, Cedar. Ash and Birch are on Central time.
-pub fn three_lots(cedar_zone: Str = "America/Chicago") -> ShortRoad {
-  (admin, (pat, pat_id)) = (signed_in("admin"), invited("pat"))
-  ash = append_lot(admin, "Ash", 1, "America/Chicago")
-  birch = append_lot(admin, "Birch", 60, "America/Chicago")
-  cedar = append_lot(admin, "Cedar", 60, cedar_zone)
-  for lot_id in [ash, birch, cedar] { admin.send(Server.attendants.post(lot_id, pat_id)) }
-  ShortRoad { pat, ann: joined("ann"), ash, birch, cedar }
-}
-
-pub const monday = "03-01 18:00"
 const friday = "03-05 18:00"
-
-// Pat reports the same on each of those days. Returns the reports' ids.
-pub fn ShortRoad.in_february(
-  self,
-  lot_id: Str,
-  sighting: Sighting,
-  clock: Str,
-  days: [Int],
-) -> ignorable List<Text> {
-  days.map(day => report(@pat, lot_id, sighting, "02-{day} {clock}").id)
-}
-
-// Ann plans a trip from Ash. `now` is by Central time.
-pub fn ShortRoad.plan(self, now: Str, leaving: Str = "19:00", minutes: Int = 150) -> BrowserTab {
-  set_central_clock(now)
-  @ann.open_tab("/?from={@ash}&leaving={leaving}&entered={Clock.now()}&minutes={minutes}")
-}
-
-// The target's name and then the fallback's.
-pub fn suggested(tab: BrowserTab) -> List<Text> { tab.texts(css(".signs h2")) }
-
-// What the road ahead says of Cedar.
-pub fn cedars_chances(tab: BrowserTab) -> Text {
-  tab.texts(css(".stop:last-child .chances > *")).join(" | ")
-}
 
 // ## The lots' screens
 

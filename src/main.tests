@@ -7,15 +7,18 @@ import extra/data_table { Query }
 import server/scenarios { Reply, anonymous, becomes_true, kill, start, wait }
 import ../share/verdicts { Sighting }
 import ./account { joined, signed_in }
+import ./helpers/clock { at, stretch_of }
+import ./helpers/reporting { report, report_stretch, reports_of }
+import ./helpers/roads { Road, attendant, close_lot, four_lots, reported_road }
 import ./highway
 import ./history
 import ./people { invited }
 import ./report_log
-import ./reports { at, attendant, close_lot, report }
-import ./setup { Gap, LotDetails, NamedLot, Road, four_lots }
+import ./setup { Gap, LotDetails, NamedLot }
 import ./state { PlaceName }
-import ./stretches { report_stretch, reports_of, stretch_of }
-import ./trips { Trip, reported_road }
+import ./trips { Trip }
+import ./reports
+import ./stretches
 
 // Starts the server and runs a scene. Put any settings that the server needs here, as in "LIMIT=5".
 pub fn play(scene: fn()) {

@@ -1,9 +1,9 @@
 import test_tabs { BrowserTab, css }
 import server/scenarios { TestClient, anonymous, checkpoint }
 import ./account { UserName, joined, mailed_code, signed_in }
+import ./helpers/reporting { report }
+import ./helpers/roads { Road, attendant, four_lots }
 import ./main { play }
-import ./reports { attendant, report }
-import ./setup { Road, four_lots }
 import ./attendants
 import ./people
 import ./reset

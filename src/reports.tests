@@ -4,48 +4,18 @@ import extra/data_table { Query }
 import server/scenarios { TestClient, kill, move_clock, start, wait }
 import ../share/verdicts { Source }
 import ./account { joined, signed_in }
+import ./helpers/clock { at, set_central_clock }
+import ./helpers/reporting { report }
+import ./helpers/roads { append_lot, attendant, central_road, close_lot, four_lots }
 import ./main { play }
 import ./people { invited }
-import ./setup { LotDetails, NamedLot, Road, append_lot, four_lots }
+import ./setup { LotDetails, NamedLot }
 import ./attendants
 import ./highway
 import ./history
 import ./report_log
 
-// A scene starts on Monday 2027-03-01, just after 09:00 UTC.
 with scenarios
-
-// Reads a time such as "02-28 21:10", in 2027.
-pub fn at(text: Str) -> When {
-  (day, clock) = text.cut(' ')
-  When {
-    date: Date.parse("2027-{day}") else panic("not a date"),
-    time: TimeOfDay.parse(clock else "") else panic("not a time"),
-  }
-}
-
-pub fn report(who: TestClient, lot_id: Str, sighting: Sighting, when: Str) -> ignorable Receipt {
-  who.send(Server.reports.send(lot_id, sighting, at(when)))
-}
-
-pub fn attendant(road: Road, name: Str, lot_id: Str) -> TestClient {
-  (client, id) = invited(name)
-  road.admin.send(Server.attendants.post(lot_id, id))
-  client
-}
-
-// Four lots on Central time, then Pat, who attends Cedar alone, and Ann, who is a driver.
-pub fn central_road() -> (Road, TestClient, TestClient) {
-  road = four_lots("America/Chicago")
-  pat = attendant(road, "pat", road.cedar)
-  (road, pat, joined("ann"))
-}
-
-// Sets the clock to a time such as "03-01 20:00", in Central Standard Time.
-pub fn set_central_clock(text: Str) {
-  moment = time.parse("2027-{text.replace(" ", "T")}:00-06:00") else panic("not a time")
-  move_clock(moment - Clock.now())
-}
 
 fn by(source: Source, sighting: Sighting) -> Verdict { Verdict { sighting, source } }
 
@@ -219,14 +189,6 @@ test "a closed lot takes no reports, and nor does one that's been removed with a
       and e.message == "That lot is no longer on the highway."
     expect ann.send(Server.reports.withdraw(earlier.id)) fails e and e.kind is :not_found
   })
-}
-
-pub fn close_lot(road: Road, id: Str, name: state.PlaceName) {
-  open = LotDetails { name, zone: "UTC" }
-  _ = road.admin.send(Server.setup.edit_lot(id, calls.Edit.of(open, LotDetails {
-    ..open,
-    is_closed: true,
-  })))
 }
 
 // ## Through the page

@@ -4,9 +4,9 @@ import server/saved_state
 import server/scenarios
 import ../share/odds { Tallies }
 import ./account { joined, signed_in }
+import ./helpers/roads { four_lots }
 import ./history
 import ./main { play }
-import ./setup { four_lots }
 
 with scenarios
 

@@ -1,26 +1,10 @@
 import test_tabs { BrowserTab, css }
 import server/scenarios { TestClient }
 import ./account { signed_in }
+import ./helpers/roads { Road, append_lot, four_lots }
 import ./main { play }
 
 with scenarios
-
-// The admin, and the ids of the lots that `four_lots` lists.
-pub data Road { admin: TestClient, ash: Text, birch: Text, cedar: Text, dune: Text }
-
-// Ash, 40 minutes, Birch, 50 minutes, Cedar, 60 minutes, Dune. They're all in one zone.
-pub fn four_lots(zone: Str = "UTC") -> Road {
-  admin = signed_in("admin")
-  ash = append_lot(admin, "Ash", 1, zone)
-  birch = append_lot(admin, "Birch", 40, zone)
-  cedar = append_lot(admin, "Cedar", 50, zone)
-  Road { admin, ash, birch, cedar, dune: append_lot(admin, "Dune", 60, zone) }
-}
-
-pub fn append_lot(operator: TestClient, name: PlaceName, minutes: Int, zone: Str = "UTC") -> Text {
-  gap = Gap { previous_id: operator.send(Server.highway.lots()).last()?.id, next_id: none }
-  operator.send(Server.setup.add_lot(gap, LotDetails { name, zone }, minutes, none))
-}
 
 // The lots and the drives between them, from the top of the screen down.
 fn route_on(tab: BrowserTab) -> Text { tab.texts(css(".route h2, .route .minutes")).join(", ") }

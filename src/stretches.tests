@@ -1,21 +1,14 @@
-import extra/data_table { Query }
 import server/scenarios { TestClient }
 import ./account { signed_in }
+import ./helpers/clock { set_central_clock, stretch_of }
+import ./helpers/reporting { report, report_stretch, reports_of }
+import ./helpers/roads { close_lot, four_lots, on_monday_morning, three_lots }
 import ./history
-import ./like_nights { ShortRoad, three_lots }
 import ./main { play }
-import ./report_log
-import ./reports { at, close_lot, report, set_central_clock }
-import ./setup { four_lots }
 
 with scenarios
 
 const central = "America/Chicago"
-
-// Reads a start such as "02-28 20:20", in 2027, and an Until such as "05:00".
-pub fn stretch_of(start: Str, until: Str) -> Stretch {
-  Stretch { start: at(start), until: TimeOfDay.parse(until) else panic("not a time") }
-}
 
 // The time of each report that a stretch gives.
 fn times(start: Str, until: Str, zone_name: Str = central) -> List<Text> {
@@ -68,31 +61,6 @@ test "an hour that the clocks repeat gets one report, and a typed time in it is 
 }
 
 // ## Through the server
-
-// It's 7 AM Central on Monday, March 1.
-pub fn on_monday_morning(cedar_zone: Str = central) -> ShortRoad {
-  road = three_lots(cedar_zone: cedar_zone)
-  set_central_clock("03-01 07:00")
-  road
-}
-
-pub fn report_stretch(
-  who: TestClient,
-  lot_id: Str,
-  sighting: Sighting,
-  start: Str,
-  until: Str,
-) -> ignorable StretchReceipt {
-  who.send(Server.stretches.send(lot_id, sighting, stretch_of(start, until)))
-}
-
-// Someone's reports in the order that they arrived, each with its night: "Ash 02-28 8:59 PM full".
-pub fn reports_of(who: TestClient) -> List<Text> {
-  who.send(Server.report_log.mine(Query {})).rows.reversed().map(row => {
-    night = "{row.night.month.zero_pad(2)}-{row.night.day.zero_pad(2)}"
-    "{row.lot} {night} {nights.clock_label(row.hour, row.minute)} {row.sighting.name}"
-  })
-}
 
 test "a stretch across noon is of two nights by the lot's clock, and each counts under its kind" {
   play(() => {

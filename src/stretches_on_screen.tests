@@ -1,10 +1,11 @@
 // Reporting a stretch of hours, through the page.
 import test_tabs { BrowserTab, css }
 import server/scenarios { TestClient, becomes_true, wait }
-import ./like_nights { monday, suggested }
+import ./helpers/clock { monday, set_central_clock }
+import ./helpers/planning { suggested }
+import ./helpers/reporting { report, reports_of }
+import ./helpers/roads { on_monday_morning }
 import ./main { play }
-import ./reports { report, set_central_clock }
-import ./stretches { on_monday_morning, reports_of }
 
 with scenarios
 

@@ -2,10 +2,11 @@
 import test_tabs { BrowserTab, css }
 import server/scenarios { becomes_true, wait }
 import ./account { sign_in_by_form, signed_in }
-import ./like_nights { ShortRoad, monday, three_lots }
+import ./helpers/clock { monday, set_central_clock }
+import ./helpers/reporting { reports_of }
+import ./helpers/roads { ShortRoad, three_lots }
 import ./main { play }
-import ./reports { set_central_clock }
-import ./stretches { reports_of }
+import ./reports
 
 with scenarios
 

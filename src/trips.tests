@@ -2,30 +2,18 @@ import calls { Edit }
 import test_tabs { BrowserTab, css }
 import server/scenarios { TestClient, becomes_true, move_clock, wait }
 import ./account { joined, signed_in }
-import ./breaks_on_screen { type_break }
+import ./helpers/clock { set_central_clock }
+import ./helpers/planning { type_break }
+import ./helpers/reporting { report }
+import ./helpers/roads {
+  Road, append_lot, attendant, central_road, close_lot, four_lots, reported_road,
+}
 import ./main { play }
-import ./reports { attendant, central_road, close_lot, report, set_central_clock }
-import ./setup { Road, append_lot, four_lots }
 import ./state { PlaceName }
+import ./setup
+import ./reports
 
 with scenarios
-
-// Leaving Ash at 8 PM, a driver reaches Birch at 8:40, Cedar at 9:30 and Dune at 10:30. At those
-// hours Birch had space on 1 night of 1, Cedar on 2 of 3, and Dune on 1 of 2. At 8 PM Cedar was
-// full, and Dune had space at 9 PM, so the wrong hour gives another answer. The admin enters those
-// nights, with a driver's rank, and Ann is a driver.
-pub fn reported_road() -> (Road, TestClient) {
-  (road, ann) = (four_lots(), joined("ann"))
-  report(road.admin, road.birch, :space, "02-25 20:10")
-  report(road.admin, road.cedar, :full, "02-25 20:10")
-  report(road.admin, road.cedar, :space, "02-25 21:10")
-  report(road.admin, road.cedar, :space, "02-26 21:10")
-  report(road.admin, road.cedar, :full, "02-27 21:10")
-  report(road.admin, road.dune, :space, "02-25 21:10")
-  report(road.admin, road.dune, :space, "02-25 22:10")
-  report(road.admin, road.dune, :full, "02-26 22:10")
-  (road, ann)
-}
 
 fn planned(
   who: TestClient,

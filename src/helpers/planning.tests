@@ -1,0 +1,19 @@
+// Entering a trip on the Plan screen, and reading the plan.
+import test_tabs { BrowserTab, css }
+
+pub const length_field = "Break length in minutes"
+pub const after_field = "Driving minutes before the break"
+
+pub fn type_break(tab: BrowserTab, length: Str, after: Str) {
+  if tab.is_visible("Add a break") { tab.click("Add a break") }
+  tab.type(length_field, length)
+  tab.type(after_field, after)
+}
+
+// The target's name and then the fallback's.
+pub fn suggested(tab: BrowserTab) -> List<Text> { tab.texts(css(".signs h2")) }
+
+// What the road ahead says of Cedar.
+pub fn cedars_chances(tab: BrowserTab) -> Text {
+  tab.texts(css(".stop:last-child .chances > *")).join(" | ")
+}

@@ -1,0 +1,31 @@
+// Sending reports, and reading back what was saved.
+import extra/data_table { Query }
+import server/scenarios { TestClient }
+import ../../share/nights
+import ../../share/verdicts { Sighting }
+import ../report_log
+import ../reports { Receipt }
+import ../stretches { StretchReceipt }
+import ./clock { at, stretch_of }
+
+pub fn report(who: TestClient, lot_id: Str, sighting: Sighting, when: Str) -> ignorable Receipt {
+  who.send(Server.reports.send(lot_id, sighting, at(when)))
+}
+
+pub fn report_stretch(
+  who: TestClient,
+  lot_id: Str,
+  sighting: Sighting,
+  start: Str,
+  until: Str,
+) -> ignorable StretchReceipt {
+  who.send(Server.stretches.send(lot_id, sighting, stretch_of(start, until)))
+}
+
+// Someone's reports in the order that they arrived, each with its night: "Ash 02-28 8:59 PM full".
+pub fn reports_of(who: TestClient) -> List<Text> {
+  who.send(Server.report_log.mine(Query {})).rows.reversed().map(row => {
+    night = "{row.night.month.zero_pad(2)}-{row.night.day.zero_pad(2)}"
+    "{row.lot} {night} {nights.clock_label(row.hour, row.minute)} {row.sighting.name}"
+  })
+}
