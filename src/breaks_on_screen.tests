@@ -2,7 +2,10 @@
 import test_tabs { BrowserTab, css }
 import server/scenarios { becomes_true }
 import ./helpers/clock { monday }
-import ./helpers/planning { after_field, cedars_chances, length_field, suggested, type_break }
+import ./helpers/planning {
+  after_field, cedars_chances, length_field, open_plan, suggested, type_break,
+}
+import ./helpers/reporting { in_february }
 import ./helpers/roads { three_lots }
 import ./main { play }
 
@@ -14,11 +17,11 @@ const after_prompt = "Enter 1 to 1,440 minutes of driving before the break."
 // With no break, Ann reaches Birch at 8:30 PM and Cedar at 9:30, which fills at 10. Her link is one
 // from before there were breaks.
 fn racing_to_cedar() -> BrowserTab {
-  road = three_lots()
-  road.in_february(road.birch, :space, "20:10", [22, 23, 24])
-  road.in_february(road.cedar, :space, "21:10", [22, 23, 24])
-  road.in_february(road.cedar, :full, "22:10", [22, 23, 24])
-  road.plan(monday, leaving: "19:30", minutes: 120)
+  (road, pat, ann) = three_lots()
+  in_february(pat, road.birch, :space, "20:10", [22, 23, 24])
+  in_february(pat, road.cedar, :space, "21:10", [22, 23, 24])
+  in_february(pat, road.cedar, :full, "22:10", [22, 23, 24])
+  open_plan(ann, road.ash, "19:30", 120, entered: monday)
 }
 
 // Each sign's name, arrival, drive and time to spare.
@@ -66,11 +69,11 @@ test "the road ahead has the break in its place, if it begins before the minutes
 test "a break that runs past noon on Friday, by the lot's clock, makes it a weekend night"
     with test_tabs {
   play(() => {
-    road = three_lots(cedar_zone: "America/Denver")
-    road.in_february(road.cedar, :space, "11:10", [24])
-    road.in_february(road.cedar, :space, "12:10", [22, 23])
-    road.in_february(road.cedar, :full, "12:10", [26])
-    tab = road.plan("03-05 10:00", leaving: "10:45")
+    (road, pat, ann) = three_lots(cedar_zone: "America/Denver")
+    in_february(pat, road.cedar, :space, "11:10", [24])
+    in_february(pat, road.cedar, :space, "12:10", [22, 23])
+    in_february(pat, road.cedar, :full, "12:10", [26])
+    tab = open_plan(ann, road.ash, "10:45", 150, entered: "03-05 10:00")
     expect signs(tab) == "Cedar, 11:45 AM MST, 2 h, 30 min"
     expect tab.texts(css(".target .like")) == ["Space on 1 of 1 weeknight"]
 

@@ -4,7 +4,8 @@ import time
 import server/scenarios { becomes_true, move_clock, wait }
 import ../share/nights
 import ./helpers/clock { set_central_clock }
-import ./helpers/planning { cedars_chances, suggested }
+import ./helpers/planning { cedars_chances, open_plan, suggested }
+import ./helpers/reporting { in_february }
 import ./helpers/roads { three_lots }
 import ./main { play }
 
@@ -26,12 +27,12 @@ fn notices(tab: BrowserTab) -> List<Text> { tab.texts(css(".answer .alert")) }
 
 test "a time that's typed over the same time is entered afresh" with test_tabs {
   play(() => {
-    road = three_lots()
-    road.in_february(road.cedar, :space, "22:10", [20, 21])
-    road.in_february(road.cedar, :full, "22:10", [22])
-    road.in_february(road.birch, :space, "21:10", [22])
+    (road, pat, ann) = three_lots()
+    in_february(pat, road.cedar, :space, "22:10", [20, 21])
+    in_february(pat, road.cedar, :full, "22:10", [22])
+    in_february(pat, road.birch, :space, "21:10", [22])
     set_central_clock("03-07 18:00")
-    tab = road.ann.open_tab("/")
+    tab = ann.open_tab("/")
     tab.type("Starting lot", "Ash")
     tab.type("Driving minutes left", "150")
     press_keys(tab, "800P")
@@ -53,9 +54,9 @@ test "a time that's typed over the same time is entered afresh" with test_tabs {
 test "a departure that has passed names its day, unless that's today at the starting lot"
     with test_tabs {
   play(() => {
-    road = three_lots()
-    evening = road.plan("03-07 18:00", leaving: "20:00")
-    small_hours = road.plan("03-07 18:00", leaving: "01:00")
+    (road, _, ann) = three_lots()
+    evening = open_plan(ann, road.ash, "20:00", 150, entered: "03-07 18:00")
+    small_hours = open_plan(ann, road.ash, "01:00", 150, entered: "03-07 18:00")
     for (now, tab, when) in [
       ("03-07 23:59", evening, "8:00 PM"),
       ("03-08 00:00", evening, "8:00 PM on Sun, Mar 7"),
@@ -73,9 +74,9 @@ test "a departure that has passed names its day, unless that's today at the star
 test "tabbing through the time, changing the minutes and reloading keep the departure"
     with test_tabs {
   play(() => {
-    road = three_lots()
+    (_, _, ann) = three_lots()
     set_central_clock("03-01 13:00")
-    tab = road.ann.open_tab("/")
+    tab = ann.open_tab("/")
     tab.type("Starting lot", "Ash")
     tab.type("Driving minutes left", "660")
     press_keys(tab, "0100P")
@@ -161,10 +162,10 @@ test "a plan is for the departure that was last entered, whatever the field show
 ) with test_tabs {
   set_time_limit(2m)
   play(() => {
-    road = three_lots(cedar_zone: "America/Phoenix")
+    (_, _, ann) = three_lots(cedar_zone: "America/Phoenix")
     var now = time.parse("2027-03-01T20:00:00-07:00") else never, departure = now
     move_clock(now - Clock.now())
-    tab = road.ann.open_tab("/?minutes=60")
+    tab = ann.open_tab("/?minutes=60")
     tab.type("Starting lot", "Cedar")
     for (gap, touch) in steps {
       now += gap.span

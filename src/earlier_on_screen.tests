@@ -3,7 +3,6 @@ import calls { Edit }
 import test_tabs { BrowserTab, css }
 import time
 import server/scenarios { becomes_true, move_clock, wait }
-import ./account { signed_in }
 import ./attendants
 import ./helpers/clock { monday, set_central_clock }
 import ./helpers/reporting { reports_of }
@@ -32,9 +31,9 @@ fn enter(tab: BrowserTab, values: [Str]) {
 test "a lot's link to report an earlier time opens Earlier, and the menu opens Right now"
     with test_tabs {
   play(() => {
-    road = three_lots()
+    (road, _, ann) = three_lots()
     set_central_clock(monday)
-    tab = road.ann.open_tab("/lots/{road.birch}")
+    tab = ann.open_tab("/lots/{road.birch}")
     tab.click("Report an earlier time")
     expect tab.value("Lot") == road.birch and entries(tab) == ["2027-03-01", "", ""]
 
@@ -47,28 +46,27 @@ test "a lot's link to report an earlier time opens Earlier, and the menu opens R
 
 test "correcting the lot keeps Earlier, the date and both times" with test_tabs {
   play(() => {
-    road = three_lots()
+    (road, _, ann) = three_lots()
     set_central_clock(monday)
-    tab = road.ann.open_tab("/lots/{road.birch}")
+    tab = ann.open_tab("/lots/{road.birch}")
     tab.click("Report an earlier time")
     tab.click("Earlier")
     enter(tab, ["2027-02-28", "21:00", "23:00"])
     tab.type("Lot", "Cedar")
     expect entries(tab) == ["2027-02-28", "21:00", "23:00"]
     tab.click("Lot is full")
-    expect reports_of(road.ann) == ["Cedar 02-28 9:59 PM full", "Cedar 02-28 10:59 PM full"]
-    expect road.ann.send(Server.history.one_lot(road.cedar)).latest is none
+    expect reports_of(ann) == ["Cedar 02-28 9:59 PM full", "Cedar 02-28 10:59 PM full"]
+    expect ann.send(Server.history.one_lot(road.cedar)).latest is none
   })
 }
 
 // At 6 PM in Chicago, it's 5 PM at Cedar.
 test "the times then go by the new lot's clock and limit" with test_tabs {
   play(() => {
-    road = three_lots(cedar_zone: "America/Denver")
-    admin = signed_in("admin")
-    admin.send(Server.attendants.take_off(road.ash, id_of(admin, "pat")))
+    (road, pat, _) = three_lots(cedar_zone: "America/Denver")
+    road.admin.send(Server.attendants.take_off(road.ash, id_of(road.admin, "pat")))
     set_central_clock(monday)
-    tab = road.pat.open_tab("/report?lot={road.cedar}")
+    tab = pat.open_tab("/report?lot={road.cedar}")
     tab.click("Earlier")
     enter(tab, ["2027-03-01", "17:30"])
     tab.click("Lot is full")
@@ -82,28 +80,28 @@ test "the times then go by the new lot's clock and limit" with test_tabs {
     expect tab.texts(css(".lookback")) == ["You can go back up to 24 hours at this lot."]
     tab.click("Lot is full")
     expect tab.texts(css(".alert")) == ["Your report on this lot can be at most 24 hours old."]
-    expect reports_of(road.pat) == ["Birch 03-01 5:30 PM full"]
+    expect reports_of(pat) == ["Birch 03-01 5:30 PM full"]
   })
 }
 
 test "an Until that's half typed still sends nothing once the lot is corrected" with test_tabs {
   play(() => {
-    road = three_lots()
-    tab = road.pat.open_tab("/report?lot={road.birch}&earlier=true")
+    (road, pat, _) = three_lots()
+    tab = pat.open_tab("/report?lot={road.birch}&earlier=true")
     enter(tab, ["2027-02-28", "21:00"])
     tab.focus("Until")
     for key in ["1", "1"] { tab.press(key) }
     tab.type("Lot", "Cedar")
     tab.click("Lot is full")
     expect tab.texts(css(".alert")) == ["Finish the time under Until, or clear it."]
-    expect reports_of(road.pat).is_empty()
+    expect reports_of(pat).is_empty()
   })
 }
 
 test "going Back on a later day doesn't put the old times beside that day's date" with test_tabs {
   play(() => {
-    road = three_lots()
-    tab = road.pat.open_tab("/report?lot={road.birch}&earlier=true")
+    (road, pat, _) = three_lots()
+    tab = pat.open_tab("/report?lot={road.birch}&earlier=true")
     enter(tab, ["2027-03-01", "01:00", "02:00"])
     move_clock(24h)
     visit_lots(tab)

@@ -1,19 +1,19 @@
 // How long a trip lasts in a tab, and whose it is.
 import test_tabs { BrowserTab, TabStorageArea, css }
-import server/scenarios { becomes_true }
+import server/scenarios { TestClient, becomes_true }
 import ./account { joined, sign_in_by_form, signed_in }
 import ./helpers/clock { monday, set_central_clock }
 import ./helpers/planning { type_break }
-import ./helpers/roads { ShortRoad, three_lots }
+import ./helpers/roads { Road, three_lots }
 import ./main { play }
 import ./people { id_of }
 
 with scenarios
 
 // At 6 PM on Monday, Ann enters every part of a trip.
-fn westward(road: ShortRoad) -> BrowserTab {
+fn westward(ann: TestClient) -> BrowserTab {
   set_central_clock(monday)
-  tab = road.ann.open_tab("/")
+  tab = ann.open_tab("/")
   tab.type("Starting lot", "Birch")
   tab.click("Westbound")
   tab.type("Leaving at", "19:00")
@@ -35,9 +35,7 @@ fn trip_on(tab: BrowserTab) -> List<Text> {
     + tab.texts(css(".trip [aria-pressed=true]"))
 }
 
-fn westward_trip(road: ShortRoad) -> List<Text> {
-  [road.birch, "19:00", "150", "30", "90", "Westbound"]
-}
+fn westward_trip(road: Road) -> List<Text> { [road.birch, "19:00", "150", "30", "90", "Westbound"] }
 
 fn is_blank(tab: BrowserTab) -> Bool {
   trip_on(tab) == ["", "", "", "Eastbound"] and tab.is_visible("Choose your starting lot")
@@ -54,8 +52,9 @@ fn go_round(tab: BrowserTab) {
 
 test "a trip lasts through reloads on other screens, until its driver signs out" with test_tabs {
   play(() => {
-    (road, _) = (three_lots(), joined("bo"))
-    tab = westward(road)
+    (road, _, ann) = three_lots()
+    _ = joined("bo")
+    tab = westward(ann)
     go_round(tab)
     expect trip_on(tab) == westward_trip(road) and tab.count(css(".alert")) == 0
 
@@ -87,8 +86,8 @@ test "a trip lasts in its tab through any mix of reloads and screens" (moves: [M
     with test_tabs {
   set_time_limit(2m)
   play(() => {
-    road = three_lots()
-    tab = westward(road)
+    (road, _, ann) = three_lots()
+    tab = westward(ann)
     var trip = westward_trip(road)
     set_central_clock("03-02 02:00")
     for i, move in moves {
@@ -112,7 +111,7 @@ test "a trip lasts in its tab through any mix of reloads and screens" (moves: [M
           trip[2] = "20{i}"
           tab.type("Driving minutes left", trip[2])
         }
-        :plan_in_another_tab => road.ann.open_tab("/").type("Starting lot", "Ash")
+        :plan_in_another_tab => ann.open_tab("/").type("Starting lot", "Ash")
       }
     }
 
@@ -124,7 +123,7 @@ test "a trip lasts in its tab through any mix of reloads and screens" (moves: [M
 
 test "a form that's been cleared by hand stays blank" with test_tabs {
   play(() => {
-    tab = three_lots().ann.open_tab("/")
+    tab = three_lots().2.open_tab("/")
     tab.click("Add a break")
     go_round(tab)
     tab.click("Remove the break")
@@ -135,8 +134,8 @@ test "a form that's been cleared by hand stays blank" with test_tabs {
 
 test "if the browser will store nothing, a trip still lasts through other screens" with test_tabs {
   play(() => {
-    road = three_lots()
-    tab = westward(road)
+    (_, _, ann) = three_lots()
+    tab = westward(ann)
     tab.set_storage_full(true)
     tab.type("Driving minutes left", "1500")
     tab.click("Lots")
@@ -151,14 +150,15 @@ type Ending = signs_out | signs_out_in_another_tab | is_disabled
 test "Plan never brings a trip up for the next person, however its driver's session ended"
     with test_tabs {
   play(() => {
-    (road, _) = (three_lots(), joined("bo"))
-    (tab, admin) = (westward(road), signed_in("admin"))
+    (road, _, ann) = three_lots()
+    _ = joined("bo")
+    tab = westward(ann)
     tab.click("Lots")
     if each(false, true) { tab.reload() }
     match each(Ending.signs_out, :signs_out_in_another_tab, :is_disabled) {
       :signs_out => tab.click("Sign out")
-      :signs_out_in_another_tab => road.ann.open_tab("/lots").click("Sign out")
-      :is_disabled => admin.send(Server.people.set_disabled(id_of(admin, "ann"), true))
+      :signs_out_in_another_tab => ann.open_tab("/lots").click("Sign out")
+      :is_disabled => road.admin.send(Server.people.set_disabled(id_of(road.admin, "ann"), true))
     }
 
     expect becomes_true(30s, () => tab.is_visible("Sign in"))

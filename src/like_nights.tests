@@ -2,9 +2,9 @@
 import test_tabs { BrowserTab, css }
 import server/scenarios { TestClient }
 import ./helpers/clock { monday }
-import ./helpers/planning { cedars_chances, suggested }
-import ./helpers/reporting { report }
-import ./helpers/roads { ShortRoad, three_lots }
+import ./helpers/planning { cedars_chances, open_plan, suggested }
+import ./helpers/reporting { in_february, report }
+import ./helpers/roads { Road, three_lots }
 import ./main { play }
 import ./people { invited }
 import ./reports
@@ -16,12 +16,12 @@ const friday = "03-05 18:00"
 // ## The lots' screens
 
 // At 1 AM, Cedar was full on Thursday night, and had space on Friday and Sunday nights.
-fn small_hours_at_cedar() -> ShortRoad {
-  road = three_lots()
-  report(road.pat, road.cedar, :full, "02-26 01:10")
-  report(road.pat, road.cedar, :space, "02-27 01:10")
-  report(road.pat, road.cedar, :space, "03-01 01:10")
-  road
+fn small_hours_at_cedar() -> (Road, TestClient) {
+  (road, pat, ann) = three_lots()
+  report(pat, road.cedar, :full, "02-26 01:10")
+  report(pat, road.cedar, :space, "02-27 01:10")
+  report(pat, road.cedar, :space, "03-01 01:10")
+  (road, ann)
 }
 
 fn chosen_nights(tab: BrowserTab) -> List<Text> { tab.texts(css("[aria-pressed=true]")) }
@@ -29,8 +29,8 @@ fn chosen_nights(tab: BrowserTab) -> List<Text> { tab.texts(css("[aria-pressed=t
 test "a lot's chart and headline follow the choice of nights, and its latest word and grid don't"
     with test_tabs {
   play(() => {
-    road = small_hours_at_cedar()
-    tab = road.ann.open_tab("/lots/{road.cedar}")
+    (road, ann) = small_hours_at_cedar()
+    tab = ann.open_tab("/lots/{road.cedar}")
     expect chosen_nights(tab) == ["All nights"]
     for (choice, count, headline) in [
       ("Weeknights", "0/1", "Often full from 1 AM"),
@@ -48,7 +48,7 @@ test "a lot's chart and headline follow the choice of nights, and its latest wor
 
 test "the list of lots follows the choice of nights too" with test_tabs {
   play(() => {
-    tab = small_hours_at_cedar().ann.open_tab("/lots")
+    tab = small_hours_at_cedar().1.open_tab("/lots")
     expect chosen_nights(tab) == ["All nights"]
     for (choice, figure, headline) in [
       ("Weeknights", "0 of 1 weeknight", "Often full from 1 AM"),
@@ -65,9 +65,9 @@ test "the list of lots follows the choice of nights too" with test_tabs {
 
 test "the grid keeps an hour that was only reported on the other kind of night" with test_tabs {
   play(() => {
-    road = three_lots()
-    report(road.pat, road.cedar, :full, "02-27 14:10")
-    tab = road.ann.open_tab("/lots/{road.cedar}")
+    (road, pat, ann) = three_lots()
+    report(pat, road.cedar, :full, "02-27 14:10")
+    tab = ann.open_tab("/lots/{road.cedar}")
     tab.click("Weeknights")
     expect tab.is_visible("No reports yet")
     expect tab.name_of(css(".night .full")) == "Sat, Feb 27, 2 PM: Full, says an attendant"
@@ -76,26 +76,25 @@ test "the grid keeps an hour that was only reported on the other kind of night" 
 
 // ## Plans
 
-// Cedar is quiet at weekends. Also returns its three reports of being full, from Tuesday to
+// Cedar is quiet at weekends. Returns Pat's three reports of its being full, from Tuesday to
 // Thursday.
-fn busy_midweek() -> (ShortRoad, List<Text>) {
-  road = three_lots()
-  road.in_february(road.birch, :space, "20:10", [22, 23, 24])
-  road.in_february(road.cedar, :space, "21:10", [19, 20, 21, 22, 26, 27, 28])
-  fulls = road.in_february(road.cedar, :full, "21:10", [23, 24, 25])
-  (road, fulls)
+fn busy_midweek(road: Road, pat: TestClient) -> ignorable List<Text> {
+  in_february(pat, road.birch, :space, "20:10", [22, 23, 24])
+  in_february(pat, road.cedar, :space, "21:10", [19, 20, 21, 22, 26, 27, 28])
+  in_february(pat, road.cedar, :full, "21:10", [23, 24, 25])
 }
 
 test "quiet weekends send a driver to a lot on Friday, but not on Monday" with test_tabs {
   play(() => {
-    (road, _) = busy_midweek()
-    on_monday = road.plan(monday)
+    (road, pat, ann) = three_lots()
+    busy_midweek(road, pat)
+    on_monday = open_plan(ann, road.ash, "19:00", 150, entered: monday)
     expect suggested(on_monday) == ["Birch"]
     expect cedars_chances(on_monday)
       == "Usually full on weeknights | Space on 7 of 10 nights | Space on 1 of 4 weeknights"
     expect on_monday.texts(css(".stop.promising a")) == ["Birch"]
 
-    on_friday = road.plan(friday)
+    on_friday = open_plan(ann, road.ash, "19:00", 150, entered: friday)
     expect suggested(on_friday) == ["Cedar", "Birch"]
     expect cedars_chances(on_friday)
       == "Usually has space | Space on 7 of 10 nights | Space on 6 of 6 weekend nights"
@@ -105,19 +104,20 @@ test "quiet weekends send a driver to a lot on Friday, but not on Monday" with t
 
 test "like nights go by an attendant's word, and by just the reports that stand" with test_tabs {
   play(() => {
-    (road, fulls) = busy_midweek()
+    (road, pat, ann) = three_lots()
+    fulls = busy_midweek(road, pat)
     report(invited("kim", :operator).0, road.cedar, :space, "02-25 21:20")
-    tab = road.plan(monday)
+    tab = open_plan(ann, road.ash, "19:00", 150, entered: monday)
     expect cedars_chances(tab)
       == "Usually full on weeknights | Space on 7 of 10 nights | Space on 1 of 4 weeknights"
 
-    for id in fulls[..2] { road.pat.send(Server.reports.withdraw(id)) }
+    for id in fulls[..2] { pat.send(Server.reports.withdraw(id)) }
     tab.reload()
     expect cedars_chances(tab)
       == "Full half the time on weeknights | Space on 7 of 8 nights | Space on 1 of 2 weeknights"
     expect suggested(tab) == ["Birch"] and tab.texts(css(".stop.even a")) == ["Cedar"]
 
-    road.pat.send(Server.reports.withdraw(fulls[2]))
+    pat.send(Server.reports.withdraw(fulls[2]))
     tab.reload()
     expect suggested(tab) == ["Cedar", "Birch"]
     expect cedars_chances(tab)
@@ -127,10 +127,10 @@ test "like nights go by an attendant's word, and by just the reports that stand"
 
 test "good like nights don't make up for a lot that's usually full" with test_tabs {
   play(() => {
-    road = three_lots()
-    road.in_february(road.cedar, :full, "21:10", [22, 23, 24, 25])
-    road.in_february(road.cedar, :space, "21:10", [26, 27, 28])
-    tab = road.plan(friday)
+    (road, pat, ann) = three_lots()
+    in_february(pat, road.cedar, :full, "21:10", [22, 23, 24, 25])
+    in_february(pat, road.cedar, :space, "21:10", [26, 27, 28])
+    tab = open_plan(ann, road.ash, "19:00", 150, entered: friday)
     expect suggested(tab) == []
     expect cedars_chances(tab)
       == "Usually full | Space on 3 of 7 nights | Space on 3 of 3 weekend nights"
@@ -139,11 +139,11 @@ test "good like nights don't make up for a lot that's usually full" with test_ta
 
 test "tonight is a like night too, once its arrival hour has been reported" with test_tabs {
   play(() => {
-    road = three_lots()
-    road.in_february(road.cedar, :space, "21:10", [25, 26, 27])
-    tab = road.plan("03-01 21:05")
+    (road, pat, ann) = three_lots()
+    in_february(pat, road.cedar, :space, "21:10", [25, 26, 27])
+    tab = open_plan(ann, road.ash, "19:00", 150, entered: "03-01 21:05")
     expect suggested(tab) == ["Cedar"]
-    report(road.ann, road.cedar, :full, "03-01 21:00")
+    report(ann, road.cedar, :full, "03-01 21:00")
     tab.reload()
     expect suggested(tab) == [] and tab.is_visible("Full half the time on weeknights")
   })
@@ -151,11 +151,11 @@ test "tonight is a like night too, once its arrival hour has been reported" with
 
 test "an arrival after midnight has the kind of the evening before" with test_tabs {
   play(() => {
-    road = small_hours_at_cedar()
-    on_thursday = road.plan("03-04 23:00", leaving: "23:00")
+    (road, ann) = small_hours_at_cedar()
+    on_thursday = open_plan(ann, road.ash, "23:00", 150, entered: "03-04 23:00")
     expect suggested(on_thursday) == []
     expect on_thursday.has_text(css(".caution"), "on most nights, and on most weeknights too,")
-    expect suggested(road.plan("03-07 23:00", leaving: "23:00")) == ["Cedar"]
+    expect suggested(open_plan(ann, road.ash, "23:00", 150, entered: "03-07 23:00")) == ["Cedar"]
   })
 }
 
@@ -168,7 +168,9 @@ fn small_print(tab: BrowserTab, sign: Str) -> List<Text> {
 
 test "a suggestion gives and draws its like nights, or says that it has none" with test_tabs {
   play(() => {
-    tab = busy_midweek().0.plan(friday)
+    (road, pat, ann) = three_lots()
+    busy_midweek(road, pat)
+    tab = open_plan(ann, road.ash, "19:00", 150, entered: friday)
     expect small_print(tab, "target") == [
       "Space on 7 of 10 nights in the 9 PM hour",
       "Space on 6 of 6 weekend nights",
@@ -186,10 +188,11 @@ test "a suggestion gives and draws its like nights, or says that it has none" wi
 
 test "two like nights are few, however many others there are, and three aren't" with test_tabs {
   play(() => {
-    (road, fulls) = busy_midweek()
+    (road, pat, ann) = three_lots()
+    fulls = busy_midweek(road, pat)
     report(invited("kim", :operator).0, road.cedar, :space, "02-25 21:20")
-    for id in fulls { road.pat.send(Server.reports.withdraw(id)) }
-    tab = road.plan(monday)
+    for id in fulls { pat.send(Server.reports.withdraw(id)) }
+    tab = open_plan(ann, road.ash, "19:00", 150, entered: monday)
     expect small_print(tab, "target") == [
       "Space on 8 of 8 nights in the 9 PM hour",
       "Space on 2 of 2 weeknights",
@@ -210,12 +213,12 @@ const no_weekend_nights = "No weekend nights have been reported for this hour."
 test "a driver is warned not to run late if the next hour fails on like nights alone"
     with test_tabs {
   play(() => {
-    road = three_lots()
-    road.in_february(road.cedar, :space, "21:10", [22, 23, 24])
-    road.in_february(road.cedar, :full, "22:10", [22])
-    road.in_february(road.cedar, :space, "22:10", [26, 27])
+    (road, pat, ann) = three_lots()
+    in_february(pat, road.cedar, :space, "21:10", [22, 23, 24])
+    in_february(pat, road.cedar, :full, "22:10", [22])
+    in_february(pat, road.cedar, :space, "22:10", [26, 27])
     for (day, warning) in [(monday, dont_run_late), (friday, no_weekend_nights)] {
-      tab = road.plan(day)
+      tab = open_plan(ann, road.ash, "19:00", 150, entered: day)
       expect suggested(tab) == ["Cedar"] and tab.texts(css(".target .warning")) == [warning]
     }
   })
@@ -223,21 +226,22 @@ test "a driver is warned not to run late if the next hour fails on like nights a
 
 test "they're still warned if it fails on all nights alone" with test_tabs {
   play(() => {
-    road = three_lots()
-    road.in_february(road.cedar, :space, "21:10", [22, 23, 24])
-    road.in_february(road.cedar, :space, "22:10", [22])
-    road.in_february(road.cedar, :full, "22:10", [26, 27])
-    expect road.plan(monday).texts(css(".target .warning")) == [dont_run_late]
+    (road, pat, ann) = three_lots()
+    in_february(pat, road.cedar, :space, "21:10", [22, 23, 24])
+    in_february(pat, road.cedar, :space, "22:10", [22])
+    in_february(pat, road.cedar, :full, "22:10", [26, 27])
+    expect open_plan(ann, road.ash, "19:00", 150, entered: monday).texts(css(".target .warning"))
+      == [dont_run_late]
   })
 }
 
 test "an arrival in the 11 AM hour gets no warning about noon, which begins another night"
     with test_tabs {
   play(() => {
-    road = three_lots()
-    road.in_february(road.birch, :space, "11:10", [24])
-    road.in_february(road.birch, :full, "12:10", [24])
-    tab = road.plan("03-02 10:00", leaving: "10:30")
+    (road, pat, ann) = three_lots()
+    in_february(pat, road.birch, :space, "11:10", [24])
+    in_february(pat, road.birch, :full, "12:10", [24])
+    tab = open_plan(ann, road.ash, "10:30", 150, entered: "03-02 10:00")
     expect suggested(tab) == ["Birch"] and tab.texts(css(".target dd"))[0] == "11:30 AM"
     expect tab.texts(css(".target .warning"))
       == ["Few weeknights have been reported for this hour."]

@@ -1,14 +1,12 @@
 import server/scenarios { TestClient }
 import ./account { signed_in }
-import ./helpers/clock { set_central_clock, stretch_of }
+import ./helpers/clock { central, set_central_clock, stretch_of }
 import ./helpers/reporting { report, report_stretch, reports_of }
 import ./helpers/roads { close_lot, four_lots, on_monday_morning, three_lots }
 import ./history
 import ./main { play }
 
 with scenarios
-
-const central = "America/Chicago"
 
 // The time of each report that a stretch gives.
 fn times(start: Str, until: Str, zone_name: Str = central) -> List<Text> {
@@ -64,12 +62,12 @@ test "an hour that the clocks repeat gets one report, and a typed time in it is 
 
 test "a stretch across noon is of two nights by the lot's clock, and each counts under its kind" {
   play(() => {
-    road = on_monday_morning(cedar_zone: "America/Denver")
-    report_stretch(road.pat, road.cedar, :space, "02-26 10:30", "13:00")
-    expect reports_of(road.pat)
+    (road, pat, ann) = on_monday_morning(cedar_zone: "America/Denver")
+    report_stretch(pat, road.cedar, :space, "02-26 10:30", "13:00")
+    expect reports_of(pat)
       == ["Cedar 02-25 10:59 AM space", "Cedar 02-25 11:59 AM space", "Cedar 02-26 12:59 PM space"]
 
-    evening = road.ann.send(Server.history.one_lot(road.cedar)).evening
+    evening = ann.send(Server.history.one_lot(road.cedar)).evening
     expect [22, 23, 0].map(it => (evening[it].weeknights.nights, evening[it].weekends.nights))
       == [(1, 0), (1, 0), (0, 1)]
   })
@@ -77,17 +75,17 @@ test "a stretch across noon is of two nights by the lot's clock, and each counts
 
 test "a stretch leaves other people's reports, other lots, other hours and other nights alone" {
   play(() => {
-    road = on_monday_morning()
-    report(road.ann, road.birch, :space, "02-28 21:30")
-    report(road.pat, road.ash, :space, "02-28 21:30")
+    (road, pat, ann) = on_monday_morning()
+    report(ann, road.birch, :space, "02-28 21:30")
+    report(pat, road.ash, :space, "02-28 21:30")
     for when in ["02-27 21:30", "02-28 20:59", "02-28 21:30", "02-28 22:00"] {
-      report(road.pat, road.birch, :space, when)
+      report(pat, road.birch, :space, when)
     }
 
-    receipt = report_stretch(road.pat, road.birch, :full, "02-28 21:00", "22:00")
+    receipt = report_stretch(pat, road.birch, :full, "02-28 21:00", "22:00")
     expect (receipt.replaced, receipt.disputed) == (1, 0)
-    expect reports_of(road.ann) == ["Birch 02-28 9:30 PM space"]
-    expect reports_of(road.pat) == [
+    expect reports_of(ann) == ["Birch 02-28 9:30 PM space"]
+    expect reports_of(pat) == [
       "Ash 02-28 9:30 PM space",
       "Birch 02-27 9:30 PM space",
       "Birch 02-28 8:59 PM space",
@@ -99,21 +97,21 @@ test "a stretch leaves other people's reports, other lots, other hours and other
 
 test "a stretch passes over a report from a later minute, and replaces one from the same minute" {
   play(() => {
-    road = on_monday_morning()
-    for clock in ["20:05", "22:15"] { report(road.pat, road.birch, :space, "02-28 {clock}") }
-    receipt = report_stretch(road.pat, road.birch, :full, "02-28 20:20", "22:15")
+    (road, pat, _) = on_monday_morning()
+    for clock in ["20:05", "22:15"] { report(pat, road.birch, :space, "02-28 {clock}") }
+    receipt = report_stretch(pat, road.birch, :full, "02-28 20:20", "22:15")
     expect (receipt.ids.size, receipt.replaced, receipt.kept, receipt.disputed) == (2, 1, 1, 0)
-    expect reports_of(road.pat)
+    expect reports_of(pat)
       == ["Birch 02-28 10:15 PM space", "Birch 02-28 8:59 PM full", "Birch 02-28 9:59 PM full"]
 
-    again = report_stretch(road.pat, road.birch, :full, "02-28 20:20", "22:16")
+    again = report_stretch(pat, road.birch, :full, "02-28 20:20", "22:16")
     expect (again.ids.size, again.replaced, again.kept) == (3, 3, 0)
   })
 }
 
 test "a stretch through a repeated hour replaces a report from that hour's second turn" {
   play(() => {
-    road = three_lots()
+    (road, _, _) = three_lots()
     set_central_clock("11-07 01:10")
     pat = signed_in("pat")
     _ = pat.send(Server.reports.send(road.birch, :space, none))
@@ -129,26 +127,26 @@ test "a stretch through a repeated hour replaces a report from that hour's secon
 
 test "a stretch's last minute has to have begun" {
   play(() => {
-    road = on_monday_morning()
+    (road, pat, _) = on_monday_morning()
     for start in ["03-01 05:00", "03-01 20:00"] {
-      expect report_stretch(road.pat, road.ash, :full, start, "07:02") fails e
+      expect report_stretch(pat, road.ash, :full, start, "07:02") fails e
         and e.message.contains("hasn't come yet")
     }
 
-    expect reports_of(road.pat).is_empty()
-    report_stretch(road.pat, road.ash, :full, "03-01 06:30", "07:01")
-    expect reports_of(road.pat) == ["Ash 02-28 6:59 AM full", "Ash 02-28 7:00 AM full"]
+    expect reports_of(pat).is_empty()
+    report_stretch(pat, road.ash, :full, "03-01 06:30", "07:01")
+    expect reports_of(pat) == ["Ash 02-28 6:59 AM full", "Ash 02-28 7:00 AM full"]
   })
 }
 
 test "a stretch starts no further back than its sender may go" {
   play(() => {
-    (road, operator) = (three_lots(), signed_in("admin"))
+    (road, pat, ann) = three_lots()
     set_central_clock("03-01 07:30")
     for (who, day, limit) in [
-      (road.ann, "02-28", "24 hours"),
-      (road.pat, "01-30", "30 days"),
-      (operator, "01-30", "30 days"),
+      (ann, "02-28", "24 hours"),
+      (pat, "01-30", "30 days"),
+      (road.admin, "01-30", "30 days"),
     ] {
       expect report_stretch(who, road.ash, :full, "{day} 07:29", "09:00") fails e
         and e.message == "Your report on this lot can be at most {limit} old."
@@ -178,19 +176,19 @@ test "a stretch is refused at either end of the calendar, and at a lot that's cl
 
 test "undoing a stretch withdraws what's left of it, and nobody else can" {
   play(() => {
-    road = on_monday_morning()
-    ids = report_stretch(road.pat, road.ash, :full, "02-28 20:00", "00:00").ids
-    for other in [road.ann, signed_in("admin")] {
+    (road, pat, ann) = on_monday_morning()
+    ids = report_stretch(pat, road.ash, :full, "02-28 20:00", "00:00").ids
+    for other in [ann, road.admin] {
       expect other.send(Server.stretches.undo(ids)) fails e and e.kind is :not_found
     }
 
-    road.pat.send(Server.reports.withdraw(ids[0]))
-    report(road.pat, road.ash, :space, "02-28 22:59")
-    anns = report(road.ann, road.ash, :space, "02-28 21:10").id
-    road.pat.send(Server.stretches.undo(ids + [anns] + ids))
-    expect reports_of(road.pat) == ["Ash 02-28 10:59 PM space"]
-    expect reports_of(road.ann) == ["Ash 02-28 9:10 PM space"]
-    expect road.pat.send(Server.stretches.undo(ids)) fails e
+    pat.send(Server.reports.withdraw(ids[0]))
+    report(pat, road.ash, :space, "02-28 22:59")
+    anns = report(ann, road.ash, :space, "02-28 21:10").id
+    pat.send(Server.stretches.undo(ids + [anns] + ids))
+    expect reports_of(pat) == ["Ash 02-28 10:59 PM space"]
+    expect reports_of(ann) == ["Ash 02-28 9:10 PM space"]
+    expect pat.send(Server.stretches.undo(ids)) fails e
       and e.message == "Those reports have already been withdrawn or replaced."
   })
 }

@@ -2,8 +2,8 @@
 import test_tabs { BrowserTab, css }
 import server/scenarios { TestClient, becomes_true, wait }
 import ./helpers/clock { monday, set_central_clock }
-import ./helpers/planning { suggested }
-import ./helpers/reporting { report, reports_of }
+import ./helpers/planning { open_plan, suggested }
+import ./helpers/reporting { in_february, report, reports_of }
 import ./helpers/roads { on_monday_morning }
 import ./main { play }
 
@@ -35,42 +35,42 @@ fn chart(who: TestClient, lot_id: Str, hours: [Str]) -> List<Text> {
 
 test "one press reports a whole night, and Undo takes it all back" with test_tabs {
   play(() => {
-    road = on_monday_morning()
-    tab = earlier_at(road.pat, road.birch, "02-28 20:20")
+    (road, pat, ann) = on_monday_morning()
+    tab = earlier_at(pat, road.birch, "02-28 20:20")
     press_until(tab, "05:00")
     expect tab.is_visible("Thanks. Birch was full from 8:20 PM until 5:00 AM.")
     hours = ["8 PM", "9 PM", "10 PM", "11 PM", "12 AM", "1 AM", "2 AM", "3 AM", "4 AM"]
     expect tab.texts(css("tbody td:nth-child(3)")).reversed()
       == hours.map(hour => hour.replace(" ", ":59 "))
     expect tab.texts(css("tbody td:nth-child(2)")) == List<Text>.filled(9, "Sun, Feb 28")
-    expect chart(road.ann, road.birch, hours) == List<Text>.filled(9, "0/1")
-    expect chart(road.ann, road.birch, ["7 PM", "5 AM"]) == ["", ""]
+    expect chart(ann, road.birch, hours) == List<Text>.filled(9, "0/1")
+    expect chart(ann, road.birch, ["7 PM", "5 AM"]) == ["", ""]
 
     tab.click("Undo")
-    expect reports_of(road.pat).is_empty()
-    expect chart(road.ann, road.birch, hours) == List<Text>.filled(9, "")
+    expect reports_of(pat).is_empty()
+    expect chart(ann, road.birch, hours) == List<Text>.filled(9, "")
   })
 }
 
 test "a stretch that's sent twice by a poor network doesn't replace itself, and can be undone"
     with test_tabs {
   play(() => {
-    road = on_monday_morning()
-    tab = earlier_at(road.pat, road.birch, "02-28 20:20")
+    (road, pat, _) = on_monday_morning()
+    tab = earlier_at(pat, road.birch, "02-28 20:20")
     tab.set_network(each(:lost_request(1), :lost_reply(1), :repeat(5s)))
     press_until(tab, "05:00")
-    expect becomes_true(30s, () => tab.is_visible("Undo")) and reports_of(road.pat).size == 9
+    expect becomes_true(30s, () => tab.is_visible("Undo")) and reports_of(pat).size == 9
     tab.click("Undo")
     wait(45s)
-    expect reports_of(road.pat).is_empty()
+    expect reports_of(pat).is_empty()
   })
 }
 
 test "on a phone, a stretch's fields and both buttons fit without scrolling sideways"
     with test_tabs {
   play(() => {
-    road = on_monday_morning()
-    tab = earlier_at(road.pat, road.birch, "02-28 20:20")
+    (road, pat, _) = on_monday_morning()
+    tab = earlier_at(pat, road.birch, "02-28 20:20")
     tab.resize(390, 844)
     tab.type("Until", "05:00")
     expect not tab.overflows_horizontally(css("html"))
@@ -85,17 +85,17 @@ test "on a phone, a stretch's fields and both buttons fit without scrolling side
 test "a stretch that replaces reports says how many and has no Undo, and each is withdrawn alone"
     with test_tabs {
   play(() => {
-    road = on_monday_morning()
-    road.in_february(road.birch, :space, "19:30", [28])
-    road.in_february(road.birch, :space, "20:05", [28])
-    road.in_february(road.birch, :space, "21:10", [28])
-    tab = earlier_at(road.pat, road.birch, "02-28 20:20")
+    (road, pat, ann) = on_monday_morning()
+    in_february(pat, road.birch, :space, "19:30", [28])
+    in_february(pat, road.birch, :space, "20:05", [28])
+    in_february(pat, road.birch, :space, "21:10", [28])
+    tab = earlier_at(pat, road.birch, "02-28 20:20")
     press_until(tab, "22:15")
     expect tab.is_visible(
       "Thanks. Birch was full from 8:20 PM until 10:15 PM. This replaces 2 of your earlier reports."
     )
     expect not tab.is_visible("Undo")
-    expect reports_of(road.pat) == [
+    expect reports_of(pat) == [
       "Birch 02-28 7:30 PM space",
       "Birch 02-28 8:59 PM full",
       "Birch 02-28 9:59 PM full",
@@ -104,34 +104,33 @@ test "a stretch that replaces reports says how many and has no Undo, and each is
 
     tab.click("Withdraw Birch, Sun, Feb 28, 9:59 PM")
     expect tab.texts(css("tbody td:nth-child(3)")) == ["10:14 PM", "8:59 PM", "7:30 PM"]
-    expect chart(road.ann, road.birch, ["7 PM", "8 PM", "9 PM", "10 PM"])
-      == ["1/1", "0/1", "", "0/1"]
+    expect chart(ann, road.birch, ["7 PM", "8 PM", "9 PM", "10 PM"]) == ["1/1", "0/1", "", "0/1"]
   })
 }
 
 test "a driver hears how many of their hours count the other way, and plans go by the rest"
     with test_tabs {
   play(() => {
-    road = on_monday_morning()
-    report(road.pat, road.birch, :full, "02-28 21:10")
-    tab = earlier_at(road.ann, road.birch, "02-28 20:00")
+    (road, pat, ann) = on_monday_morning()
+    report(pat, road.birch, :full, "02-28 21:10")
+    tab = earlier_at(ann, road.birch, "02-28 20:00")
     press_until(tab, "23:00", button: "Has space")
     expect tab.is_visible(
       "Thanks. Birch had space from 8:00 PM until 11:00 PM. Others said otherwise for 1 of those hours, and that's what counts for now."
     )
-    expect tab.is_visible("Undo") and reports_of(road.ann).size == 3
-    expect chart(road.ann, road.birch, ["8 PM", "9 PM", "10 PM"]) == ["1/1", "0/1", "1/1"]
-    expect suggested(road.plan(monday, leaving: "19:00")) == ["Birch"]
-    expect suggested(road.plan(monday, leaving: "20:00")).is_empty()
+    expect tab.is_visible("Undo") and reports_of(ann).size == 3
+    expect chart(ann, road.birch, ["8 PM", "9 PM", "10 PM"]) == ["1/1", "0/1", "1/1"]
+    expect suggested(open_plan(ann, road.ash, "19:00", 150, entered: monday)) == ["Birch"]
+    expect suggested(open_plan(ann, road.ash, "20:00", 150, entered: monday)).is_empty()
   })
 }
 
 test "a reply gives the replaced reports and then the disputed hours" with test_tabs {
   play(() => {
-    road = on_monday_morning()
-    for clock in ["12:10", "13:10"] { report(road.pat, road.birch, :full, "02-28 {clock}") }
-    report(road.ann, road.birch, :full, "02-28 14:10")
-    tab = earlier_at(road.ann, road.birch, "02-28 12:00")
+    (road, pat, ann) = on_monday_morning()
+    for clock in ["12:10", "13:10"] { report(pat, road.birch, :full, "02-28 {clock}") }
+    report(ann, road.birch, :full, "02-28 14:10")
+    tab = earlier_at(ann, road.birch, "02-28 12:00")
     press_until(tab, "00:00", button: "Has space")
     expect tab.is_visible(
       "Thanks. Birch had space from 12:00 PM until 12:00 AM. This replaces 1 of your earlier reports. Others said otherwise for 2 of those hours, and that's what counts for now."
@@ -143,10 +142,10 @@ test "a reply gives the replaced reports and then the disputed hours" with test_
 test "a stretch leaves its sender's later report standing, and saves its other hours"
     with test_tabs {
   play(() => {
-    road = on_monday_morning()
-    report(road.pat, road.birch, :full, "02-28 20:20")
-    report(road.pat, road.birch, :space, "03-01 05:10")
-    tab = earlier_at(road.pat, road.birch, "02-28 20:20")
+    (road, pat, ann) = on_monday_morning()
+    report(pat, road.birch, :full, "02-28 20:20")
+    report(pat, road.birch, :space, "03-01 05:10")
+    tab = earlier_at(pat, road.birch, "02-28 20:20")
     press_until(tab, "05:10")
     expect tab.is_visible(
       "Thanks. Birch was full from 8:20 PM until 5:10 AM. This replaces 1 of your earlier reports. Your later report stands for 1 of those hours."
@@ -155,8 +154,8 @@ test "a stretch leaves its sender's later report standing, and saves its other h
     hours = ["8 PM", "9 PM", "10 PM", "11 PM", "12 AM", "1 AM", "2 AM", "3 AM", "4 AM"]
     night = ["Birch 02-28 5:10 AM space"]
       + hours.map(hour => "Birch 02-28 {hour.replace(" ", ":59 ")} full")
-    expect reports_of(road.pat) == night
-    expect road.ann.open_tab("/lots/{road.birch}").texts(css(".latest"))
+    expect reports_of(pat) == night
+    expect ann.open_tab("/lots/{road.birch}").texts(css(".latest"))
       == ["5 AM: Had space, says an attendant"]
 
     type_start(tab, "02-28 16:00")
@@ -164,9 +163,9 @@ test "a stretch leaves its sender's later report standing, and saves its other h
     expect tab.is_visible(
       "Thanks. Birch had space from 4:00 PM until 8:20 PM. Your later report stands for 1 of those hours."
     )
-    expect reports_of(road.pat) == night + [4, 5, 6, 7].map(it => "Birch 02-28 {it}:59 PM space")
+    expect reports_of(pat) == night + [4, 5, 6, 7].map(it => "Birch 02-28 {it}:59 PM space")
     tab.click("Undo")
-    expect reports_of(road.pat) == night
+    expect reports_of(pat) == night
   })
 }
 
@@ -174,10 +173,10 @@ test "a stretch leaves its sender's later report standing, and saves its other h
 test "a later report comes between the replaced and the disputed hours, and is neither"
     with test_tabs {
   play(() => {
-    road = on_monday_morning()
-    for clock in ["21:10", "22:10"] { report(road.pat, road.birch, :full, "02-28 {clock}") }
-    for clock in ["20:10", "22:30"] { report(road.ann, road.birch, :full, "02-28 {clock}") }
-    tab = earlier_at(road.ann, road.birch, "02-28 20:00")
+    (road, pat, ann) = on_monday_morning()
+    for clock in ["21:10", "22:10"] { report(pat, road.birch, :full, "02-28 {clock}") }
+    for clock in ["20:10", "22:30"] { report(ann, road.birch, :full, "02-28 {clock}") }
+    tab = earlier_at(ann, road.birch, "02-28 20:00")
     press_until(tab, "22:15", button: "Has space")
     expect tab.is_visible(
       "Thanks. Birch had space from 8:00 PM until 10:15 PM. This replaces 1 of your earlier reports. Your later report stands for 1 of those hours. Others said otherwise for 1 of those hours, and that's what counts for now."
@@ -188,42 +187,42 @@ test "a later report comes between the replaced and the disputed hours, and is n
 test "a stretch with no hour left to save is refused, and one that reaches that minute replaces it"
     with test_tabs {
   play(() => {
-    road = on_monday_morning()
-    report(road.pat, road.birch, :space, "03-01 05:10")
-    tab = earlier_at(road.pat, road.birch, "03-01 05:00")
+    (road, pat, _) = on_monday_morning()
+    report(pat, road.birch, :space, "03-01 05:10")
+    tab = earlier_at(pat, road.birch, "03-01 05:00")
     press_until(tab, "05:10")
     expect tab.texts(css(".alert"))
       == ["You have a later report for that hour, at 5:10 AM. Withdraw it first."]
-    expect reports_of(road.pat) == ["Birch 02-28 5:10 AM space"]
+    expect reports_of(pat) == ["Birch 02-28 5:10 AM space"]
 
     press_until(tab, "05:11")
     expect tab.is_visible(
       "Thanks. Birch was full from 5:00 AM until 5:11 AM. This replaces 1 of your earlier reports."
     )
-    expect reports_of(road.pat) == ["Birch 02-28 5:10 AM full"]
+    expect reports_of(pat) == ["Birch 02-28 5:10 AM full"]
   })
 }
 
 test "a stretch of over 16 hours is refused with the limit" with test_tabs {
   play(() => {
-    road = on_monday_morning()
-    tab = earlier_at(road.pat, road.birch, "02-27 14:00")
+    (road, pat, _) = on_monday_morning()
+    tab = earlier_at(pat, road.birch, "02-27 14:00")
     for until in ["06:01", "14:00"] {
       press_until(tab, until)
       expect tab.texts(css(".alert")) == ["A stretch can be at most 16 hours long."]
-      expect reports_of(road.pat).is_empty()
+      expect reports_of(pat).is_empty()
     }
 
     press_until(tab, "06:00")
-    expect reports_of(road.pat).size == 16 and tab.count(css(".alert")) == 0
+    expect reports_of(pat).size == 16 and tab.count(css(".alert")) == 0
   })
 }
 
 test "Until is blank each time that Earlier is opened, and then one report is sent as ever"
     with test_tabs {
   play(() => {
-    road = on_monday_morning()
-    tab = earlier_at(road.pat, road.ash, "02-27 20:20")
+    (road, pat, _) = on_monday_morning()
+    tab = earlier_at(pat, road.ash, "02-27 20:20")
     press_until(tab, "20:21")
     tab.click("Earlier")
     expect tab.value("Until") == "20:21"
@@ -236,20 +235,20 @@ test "Until is blank each time that Earlier is opened, and then one report is se
     type_start(tab, "02-27 20:20")
     tab.click("Lot is full")
     expect tab.is_visible("Thanks. Birch was full in the 8 PM hour.")
-    expect reports_of(road.pat) == ["Ash 02-27 8:20 PM full", "Birch 02-27 8:20 PM full"]
+    expect reports_of(pat) == ["Ash 02-27 8:20 PM full", "Birch 02-27 8:20 PM full"]
   })
 }
 
 test "an Until that was cleared, or left behind, has no part in the next report" with test_tabs {
   play(() => {
-    road = on_monday_morning()
-    tab = earlier_at(road.pat, road.ash, "02-27 20:20")
+    (road, pat, _) = on_monday_morning()
+    tab = earlier_at(pat, road.ash, "02-27 20:20")
     tab.type("Until", "23:00")
     press_until(tab, "")
     tab.type("Until", "23:00")
     tab.click("Right now")
     tab.click("Has space")
-    expect reports_of(road.pat) == ["Ash 02-27 8:20 PM full", "Ash 02-28 7:00 AM space"]
+    expect reports_of(pat) == ["Ash 02-27 8:20 PM full", "Ash 02-28 7:00 AM space"]
 
     tab.click("Earlier")
     tab.type("Until", "23:00")
@@ -261,33 +260,33 @@ test "an Until that was cleared, or left behind, has no part in the next report"
 
 test "an Until that's half typed isn't taken for a blank one" with test_tabs {
   play(() => {
-    road = on_monday_morning()
-    tab = earlier_at(road.pat, road.ash, "02-27 20:20")
+    (road, pat, _) = on_monday_morning()
+    tab = earlier_at(pat, road.ash, "02-27 20:20")
     tab.focus("Until")
     for key in ["0", "5"] { tab.press(key) }
     for _ in 0..2 {
       tab.click("Lot is full")
       expect tab.texts(css(".alert")) == ["Finish the time under Until, or clear it."]
-      expect reports_of(road.pat).is_empty()
+      expect reports_of(pat).is_empty()
     }
 
     press_until(tab, "05:00")
-    expect reports_of(road.pat).size == 9
+    expect reports_of(pat).size == 9
   })
 }
 
 test "on the night that the clocks go forward, a stretch passes over the skipped hour"
     with test_tabs {
   play(() => {
-    road = on_monday_morning()
+    (road, pat, _) = on_monday_morning()
     set_central_clock("03-14 08:00")  // That's 9 AM, by daylight time.
-    tab = earlier_at(road.pat, road.birch, "03-13 23:00")
+    tab = earlier_at(pat, road.birch, "03-13 23:00")
     press_until(tab, "02:30")
     expect tab.texts(css(".alert"))
       == ["The clocks went forward that night, and skipped that time."]
-    expect reports_of(road.pat).is_empty()
+    expect reports_of(pat).is_empty()
     press_until(tab, "04:00")
-    expect reports_of(road.pat)
+    expect reports_of(pat)
       == ["11:59 PM", "12:59 AM", "1:59 AM", "3:59 AM"].map(it => "Birch 03-13 {it} full")
   })
 }

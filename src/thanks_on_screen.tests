@@ -1,10 +1,10 @@
 // Leaving the page after a report.
 import test_tabs { BrowserTab, css }
-import server/scenarios { becomes_true, wait }
+import server/scenarios { TestClient, becomes_true, wait }
 import ./account { sign_in_by_form, signed_in }
 import ./helpers/clock { monday, set_central_clock }
 import ./helpers/reporting { reports_of }
-import ./helpers/roads { ShortRoad, three_lots }
+import ./helpers/roads { Road, three_lots }
 import ./main { play }
 import ./reports
 
@@ -20,9 +20,9 @@ table Way     | saved: Int {
 type Exit = reload | close | sign_out
 
 // Ann gets ready to report on Birch, so that only the press is left.
-fn ready_to_report(road: ShortRoad, way: Way) -> BrowserTab {
-  if way is :lots_screen { return road.ann.open_tab("/lots/{road.birch}") }
-  tab = road.ann.open_tab("/report?lot={road.birch}")
+fn ready_to_report(road: Road, ann: TestClient, way: Way) -> BrowserTab {
+  if way is :lots_screen { return ann.open_tab("/lots/{road.birch}") }
+  tab = ann.open_tab("/report?lot={road.birch}")
   if way is :right_now { return tab }
   tab.click("Earlier")
   tab.type("Time at the lot", "15:00")
@@ -35,12 +35,12 @@ fn is_thanked(tab: BrowserTab) -> Bool { tab.count(css(".toast"), showing: "Than
 fn is_warned(tab: BrowserTab) -> Bool { tab.has_text(css("body"), "may not have been saved") }
 
 // Returns the tab that Ann is then looking at.
-fn leave(road: ShortRoad, tab: BrowserTab, exit: Exit) -> BrowserTab {
+fn leave(ann: TestClient, tab: BrowserTab, exit: Exit) -> BrowserTab {
   match exit {
     :reload => tab.reload()
     :close => {
       tab.close()
-      return road.ann.open_tab("/")
+      return ann.open_tab("/")
     }
     :sign_out => {
       tab.click("Sign out")
@@ -54,14 +54,14 @@ fn leave(road: ShortRoad, tab: BrowserTab, exit: Exit) -> BrowserTab {
 
 test "someone who has been thanked can leave at once, with no warning" with test_tabs {
   play(() => {
-    road = three_lots()
+    (road, _, ann) = three_lots()
     set_central_clock(monday)
     way = Way.all[each(0..Way.all.size)]
-    tab = ready_to_report(road, way)
+    tab = ready_to_report(road, ann, way)
     tab.click("Lot is full")
     wait(2s)
     expect is_thanked(tab) and tab.is_visible("Undo")
-    next = leave(road, tab, each(Exit.reload, :close, :sign_out))
+    next = leave(ann, tab, each(Exit.reload, :close, :sign_out))
     expect next.browser_messages() == [] and not is_warned(next)
     expect reports_of(signed_in("ann")).size == way.saved
   })
@@ -69,9 +69,9 @@ test "someone who has been thanked can leave at once, with no warning" with test
 
 test "a report that's still on its way keeps its warning" with test_tabs {
   play(() => {
-    road = three_lots()
+    (road, _, ann) = three_lots()
     set_central_clock(monday)
-    tab = ready_to_report(road, Way.all[each(0..Way.all.size)])
+    tab = ready_to_report(road, ann, Way.all[each(0..Way.all.size)])
     tab.set_network(:offline)
     tab.click("Lot is full")
     wait(2s)
@@ -85,9 +85,9 @@ test "a report that's still on its way keeps its warning" with test_tabs {
 test "each Undo is offered for ten seconds on any screen, and takes back its own reports"
     with test_tabs {
   play(() => {
-    road = three_lots()
+    (road, _, ann) = three_lots()
     set_central_clock(monday)
-    tab = ready_to_report(road, :stretch)
+    tab = ready_to_report(road, ann, :stretch)
     tab.click("Lot is full")
     wait(2s)
     tab.click("Right now")
@@ -97,18 +97,18 @@ test "each Undo is offered for ten seconds on any screen, and takes back its own
     expect tab.count("Undo") == 2
     wait(2s)
     tab.click("Undo")
-    expect reports_of(road.ann) == ["Birch 03-01 3:59 PM full", "Birch 03-01 4:59 PM full"]
+    expect reports_of(ann) == ["Birch 03-01 3:59 PM full", "Birch 03-01 4:59 PM full"]
     expect not is_thanked(tab)
   })
 }
 
 test "an Undo that's refused says why, and one that's on its way keeps its warning" with test_tabs {
   play(() => {
-    road = three_lots()
+    (road, _, ann) = three_lots()
     set_central_clock(monday)
-    tab = ready_to_report(road, :right_now)
+    tab = ready_to_report(road, ann, :right_now)
     tab.click("Lot is full")
-    _ = road.ann.send(Server.reports.send(road.birch, :space, none))
+    _ = ann.send(Server.reports.send(road.birch, :space, none))
     wait(2s)
     tab.click("Undo")
     expect tab.has_text(css("body"), "That report has already been withdrawn or replaced.")
@@ -135,9 +135,9 @@ test "nobody who has been thanked is warned, whatever they do next and whenever 
 ) with test_tabs {
   set_time_limit(2m)
   play(() => {
-    road = three_lots()
+    (road, _, ann) = three_lots()
     set_central_clock(monday)
-    tab = ready_to_report(road, way)
+    tab = ready_to_report(road, ann, way)
     tab.set_network(match signal {
       :good => :ok
       :loses_request => :lost_request(1)
@@ -166,7 +166,7 @@ test "nobody who has been thanked is warned, whatever they do next and whenever 
     }
 
     wait(1s * pause)
-    next = leave(road, tab, exit)
+    next = leave(ann, tab, exit)
     for _ in 0..2 {
       expect next.browser_messages() == [] and not is_warned(next)
       wait(15s)

@@ -3,7 +3,7 @@ import test_tabs { BrowserTab, css }
 import server/scenarios { TestClient, becomes_true, move_clock, wait }
 import ./account { joined, signed_in }
 import ./helpers/clock { set_central_clock }
-import ./helpers/planning { type_break }
+import ./helpers/planning { open_plan, type_break }
 import ./helpers/reporting { report }
 import ./helpers/roads {
   Road, append_lot, attendant, central_road, close_lot, four_lots, reported_road,
@@ -235,10 +235,6 @@ test "a trip from a browser whose clock is far out is still planned" {
 }
 
 // ## Through the page
-
-fn open_plan(who: TestClient, start_id: Str, leaving: Str, minutes: Int) -> BrowserTab {
-  who.open_tab("/?from={start_id}&leaving={leaving}&minutes={minutes}")
-}
 
 // The name, the arrival, the drive, the time to spare and the odds on one sign.
 fn sign(tab: BrowserTab, kind: Str) -> Text {

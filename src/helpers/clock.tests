@@ -4,6 +4,8 @@ import server/scenarios { move_clock }
 import ../reports { When }
 import ../stretches { Stretch }
 
+pub const central = "America/Chicago"
+
 // A weeknight's evening, for `set_central_clock`.
 pub const monday = "03-01 18:00"
 

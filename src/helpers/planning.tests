@@ -1,5 +1,22 @@
 // Entering a trip on the Plan screen, and reading the plan.
 import test_tabs { BrowserTab, css }
+import server/scenarios { TestClient }
+import ./clock { set_central_clock }
+
+// Opens a link to a trip. With `entered`, it first sets the clock to that Central time, and the
+// link says that the trip was entered then.
+pub fn open_plan(
+  who: TestClient,
+  start_id: Str,
+  leaving: Str,
+  minutes: Int,
+  entered: Str? = none,
+) -> BrowserTab {
+  link = "/?from={start_id}&leaving={leaving}&minutes={minutes}"
+  now = entered else return who.open_tab(link)
+  set_central_clock(now)
+  who.open_tab("{link}&entered={Clock.now()}")
+}
 
 pub const length_field = "Break length in minutes"
 pub const after_field = "Driving minutes before the break"

@@ -12,6 +12,17 @@ pub fn report(who: TestClient, lot_id: Str, sighting: Sighting, when: Str) -> ig
   who.send(Server.reports.send(lot_id, sighting, at(when)))
 }
 
+// Reports the same on each of those days. Returns the reports' ids.
+pub fn in_february(
+  who: TestClient,
+  lot_id: Str,
+  sighting: Sighting,
+  clock: Str,
+  days: [Int],
+) -> ignorable List<Text> {
+  days.map(day => report(who, lot_id, sighting, "02-{day} {clock}").id)
+}
+
 pub fn report_stretch(
   who: TestClient,
   lot_id: Str,

@@ -1,19 +1,17 @@
 // The highways that scenes are played on, and the people there.
 import calls
-import test_tabs { BrowserTab }
 import server/scenarios { TestClient }
-import ../../share/verdicts { Sighting }
 import ../account { joined, signed_in }
 import ../attendants
 import ../highway
 import ../people { invited }
 import ../setup { Gap, LotDetails }
 import ../state { PlaceName }
-import ./clock { set_central_clock }
+import ./clock { central, set_central_clock }
 import ./reporting { report }
 
-// The admin, and the ids of the lots that `four_lots` lists.
-pub data Road { admin: TestClient, ash: Text, birch: Text, cedar: Text, dune: Text }
+// The admin, and the ids of the lots. `dune` is empty on a road that ends at Cedar.
+pub data Road { admin: TestClient, ash: Text, birch: Text, cedar: Text, dune: Text = "" }
 
 // Ash, 40 minutes, Birch, 50 minutes, Cedar, 60 minutes, Dune. They're all in one zone.
 pub fn four_lots(zone: Str = "UTC") -> Road {
@@ -26,7 +24,7 @@ pub fn four_lots(zone: Str = "UTC") -> Road {
 
 // Four lots on Central time, then Pat, who attends Cedar alone, and Ann, who is a driver.
 pub fn central_road() -> (Road, TestClient, TestClient) {
-  road = four_lots("America/Chicago")
+  road = four_lots(central)
   pat = attendant(road, "pat", road.cedar)
   (road, pat, joined("ann"))
 }
@@ -48,41 +46,22 @@ pub fn reported_road() -> (Road, TestClient) {
   (road, ann)
 }
 
-// Pat is the attendant at all three lots, and Ann is a driver.
-pub data ShortRoad { pat: TestClient, ann: TestClient, ash: Text, birch: Text, cedar: Text }
-
-// Ash, 60 minutes, Birch, 60 minutes, Cedar. Ash and Birch are on Central time.
-pub fn three_lots(cedar_zone: Str = "America/Chicago") -> ShortRoad {
+// Ash, 60 minutes, Birch, 60 minutes, Cedar. Ash and Birch are on Central time. After the road
+// come Pat, who attends all three, and Ann, who is a driver.
+pub fn three_lots(cedar_zone: Str = central) -> (Road, TestClient, TestClient) {
   (admin, (pat, pat_id)) = (signed_in("admin"), invited("pat"))
-  ash = append_lot(admin, "Ash", 1, "America/Chicago")
-  birch = append_lot(admin, "Birch", 60, "America/Chicago")
+  ash = append_lot(admin, "Ash", 1, central)
+  birch = append_lot(admin, "Birch", 60, central)
   cedar = append_lot(admin, "Cedar", 60, cedar_zone)
   for lot_id in [ash, birch, cedar] { admin.send(Server.attendants.post(lot_id, pat_id)) }
-  ShortRoad { pat, ann: joined("ann"), ash, birch, cedar }
+  (Road { admin, ash, birch, cedar }, pat, joined("ann"))
 }
 
-// It's 7 AM Central on Monday, March 1.
-pub fn on_monday_morning(cedar_zone: Str = "America/Chicago") -> ShortRoad {
-  road = three_lots(cedar_zone: cedar_zone)
+// The same, at 7 AM Central on Monday, March 1.
+pub fn on_monday_morning(cedar_zone: Str = central) -> (Road, TestClient, TestClient) {
+  cast = three_lots(cedar_zone: cedar_zone)
   set_central_clock("03-01 07:00")
-  road
-}
-
-// Pat reports the same on each of those days. Returns the reports' ids.
-pub fn ShortRoad.in_february(
-  self,
-  lot_id: Str,
-  sighting: Sighting,
-  clock: Str,
-  days: [Int],
-) -> ignorable List<Text> {
-  days.map(day => report(@pat, lot_id, sighting, "02-{day} {clock}").id)
-}
-
-// Ann plans a trip from Ash. `now` is by Central time.
-pub fn ShortRoad.plan(self, now: Str, leaving: Str = "19:00", minutes: Int = 150) -> BrowserTab {
-  set_central_clock(now)
-  @ann.open_tab("/?from={@ash}&leaving={leaving}&entered={Clock.now()}&minutes={minutes}")
+  cast
 }
 
 pub fn append_lot(operator: TestClient, name: PlaceName, minutes: Int, zone: Str = "UTC") -> Text {
