@@ -3,7 +3,7 @@ import test_tabs { BrowserTab, css }
 import server/scenarios { becomes_true }
 import ./helpers/clock { monday }
 import ./helpers/planning {
-  after_field, cedars_chances, length_field, open_plan, suggested, type_break,
+  after_field, cedars_chances, length_field, open_plan, signs, suggested, type_break,
 }
 import ./helpers/reporting { in_february }
 import ./helpers/roads { three_lots }
@@ -23,9 +23,6 @@ fn racing_to_cedar() -> BrowserTab {
   in_february(pat, road.cedar, :full, "22:10", [22, 23, 24])
   open_plan(ann, road.ash, "19:30", 120, entered: monday)
 }
-
-// Each sign's name, arrival, drive and time to spare.
-fn signs(tab: BrowserTab) -> Text { tab.texts(css(".signs h2, .signs dd")).join(", ") }
 
 test "a lot beyond the break is shown and judged at the later time" with test_tabs {
   play(() => {

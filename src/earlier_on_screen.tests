@@ -5,7 +5,7 @@ import time
 import server/scenarios { becomes_true, move_clock, wait }
 import ./attendants
 import ./helpers/clock { monday, set_central_clock }
-import ./helpers/reporting { reports_of }
+import ./helpers/reporting { earlier_fields, fill_earlier, open_earlier, reports_of }
 import ./helpers/roads { Road, four_lots, three_lots }
 import ./highway { ListedLot }
 import ./history
@@ -16,16 +16,10 @@ import ./state { PlaceName }
 
 with scenarios
 
-const fields = ["Date", "Time at the lot", "Until"]
-
 // What each field under Earlier holds. There are none under Right now.
 fn entries(tab: BrowserTab) -> List<Text> {
   if tab.attribute("Right now", "aria-pressed") == "true" { return [] }
-  fields.map(field => tab.value(field))
-}
-
-fn enter(tab: BrowserTab, values: [Str]) {
-  for i, value in values { tab.type(fields[i], value) }
+  earlier_fields.map(field => tab.value(field))
 }
 
 test "a lot's link to report an earlier time opens Earlier, and the menu opens Right now"
@@ -51,7 +45,7 @@ test "correcting the lot keeps Earlier, the date and both times" with test_tabs 
     tab = ann.open_tab("/lots/{road.birch}")
     tab.click("Report an earlier time")
     tab.click("Earlier")
-    enter(tab, ["2027-02-28", "21:00", "23:00"])
+    fill_earlier(tab, date: "2027-02-28", time: "21:00", until: "23:00")
     tab.type("Lot", "Cedar")
     expect entries(tab) == ["2027-02-28", "21:00", "23:00"]
     tab.click("Lot is full")
@@ -66,16 +60,14 @@ test "the times then go by the new lot's clock and limit" with test_tabs {
     (road, pat, _) = three_lots(cedar_zone: "America/Denver")
     road.admin.send(Server.attendants.take_off(road.ash, id_of(road.admin, "pat")))
     set_central_clock(monday)
-    tab = pat.open_tab("/report?lot={road.cedar}")
-    tab.click("Earlier")
-    enter(tab, ["2027-03-01", "17:30"])
+    tab = open_earlier(pat, road.cedar, date: "2027-03-01", time: "17:30")
     tab.click("Lot is full")
     expect tab.texts(css(".alert")) == ["That time hasn't come yet at this lot. Check the date."]
     tab.type("Lot", "Birch")
     expect tab.count(css(".alert")) == 0
     tab.click("Lot is full")
 
-    enter(tab, ["2027-02-20"])
+    fill_earlier(tab, date: "2027-02-20")
     tab.type("Lot", "Ash")
     expect tab.texts(css(".lookback")) == ["You can go back up to 24 hours at this lot."]
     tab.click("Lot is full")
@@ -88,7 +80,7 @@ test "an Until that's half typed still sends nothing once the lot is corrected" 
   play(() => {
     (road, pat, _) = three_lots()
     tab = pat.open_tab("/report?lot={road.birch}&earlier=true")
-    enter(tab, ["2027-02-28", "21:00"])
+    fill_earlier(tab, date: "2027-02-28", time: "21:00")
     tab.focus("Until")
     for key in ["1", "1"] { tab.press(key) }
     tab.type("Lot", "Cedar")
@@ -102,7 +94,7 @@ test "going Back on a later day doesn't put the old times beside that day's date
   play(() => {
     (road, pat, _) = three_lots()
     tab = pat.open_tab("/report?lot={road.birch}&earlier=true")
-    enter(tab, ["2027-03-01", "01:00", "02:00"])
+    fill_earlier(tab, date: "2027-03-01", time: "01:00", until: "02:00")
     move_clock(24h)
     visit_lots(tab)
     expect entries(tab) == ["2027-03-02", "", ""]
@@ -128,10 +120,9 @@ test "only its sender's own presses and typing change which time a report is for
   play(() => {
     road = four_lots()
     lots = road.admin.send(Server.highway.lots())
-    tab = road.admin.open_tab("/report?lot={road.ash}")
-    tab.click("Earlier")
+    tab = open_earlier(road.admin, road.ash)
     var entered: List<Text> = ["2027-02-20", "13:15", "13:45"], place = 0
-    enter(tab, entered.map(it => it[..]))
+    fill_earlier(tab, date: entered[0], time: entered[1], until: entered[2])
     for i, step in steps {
       unentered: List<Text> = ["{time.date(Clock.now())}", "", ""]
       match step {
@@ -146,7 +137,7 @@ test "only its sender's own presses and typing change which time a report is for
         :type_date | :type_time | :type_until => if not entered.is_empty() {
           field = if step is :type_date { 0 } else if step is :type_time { 1 } else { 2 }
           entered[field] = ["2027-02-1{i}", "13:2{i}", "13:5{i}"][field]
-          tab.type(fields[field], entered[field])
+          tab.type(earlier_fields[field], entered[field])
         }
         :pick_next_lot | :lose_lot_and_pick_next => {
           if step is :lose_lot_and_pick_next { close_for_a_moment(road, lots[place], tab) }

@@ -3,7 +3,7 @@ import test_tabs { BrowserTab, TabStorageArea, css }
 import server/scenarios { TestClient, becomes_true }
 import ./account { joined, sign_in_by_form, signed_in }
 import ./helpers/clock { monday, set_central_clock }
-import ./helpers/planning { type_break }
+import ./helpers/planning { trip_on, type_break }
 import ./helpers/roads { Road, three_lots }
 import ./main { play }
 import ./people { id_of }
@@ -20,19 +20,6 @@ fn westward(ann: TestClient) -> BrowserTab {
   tab.type("Driving minutes left", "150")
   type_break(tab, "30", "90")
   tab
-}
-
-const fields = [
-  "Starting lot",
-  "Leaving at",
-  "Driving minutes left",
-  "Break length in minutes",
-  "Driving minutes before the break",
-]
-
-fn trip_on(tab: BrowserTab) -> List<Text> {
-  fields.filter(it => tab.is_visible(it)).map(it => tab.value(it))
-    + tab.texts(css(".trip [aria-pressed=true]"))
 }
 
 fn westward_trip(road: Road) -> List<Text> { [road.birch, "19:00", "150", "30", "90", "Westbound"] }

@@ -8,6 +8,7 @@ import server/scenarios { Reply, anonymous, becomes_true, kill, start, wait }
 import ../share/verdicts { Sighting }
 import ./account { joined, signed_in }
 import ./helpers/clock { at, stretch_of }
+import ./helpers/planning { suggested }
 import ./helpers/reporting { report, report_stretch, reports_of }
 import ./helpers/roads { Road, attendant, close_lot, four_lots, reported_road }
 import ./highway
@@ -264,7 +265,7 @@ test "reports, ranks and plans outlast a restart" with scenarios, test_tabs {
     expect report(road.admin, road.dune, :full, "02-26 22:30").replaced_another
     report(pat, road.dune, :space, "02-26 22:50")
     tab = ann.open_tab("/?from={road.ash}&leaving=20:00&minutes=150")
-    expect tab.texts(css(".signs h2")) == ["Dune", "Cedar"]
+    expect suggested(tab) == ["Dune", "Cedar"]
   })
 }
 

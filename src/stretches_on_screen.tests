@@ -3,24 +3,11 @@ import test_tabs { BrowserTab, css }
 import server/scenarios { TestClient, becomes_true, wait }
 import ./helpers/clock { monday, set_central_clock }
 import ./helpers/planning { open_plan, suggested }
-import ./helpers/reporting { in_february, report, reports_of }
+import ./helpers/reporting { fill_earlier, in_february, open_earlier, report, reports_of }
 import ./helpers/roads { on_monday_morning }
 import ./main { play }
 
 with scenarios
-
-// Opens Earlier on the Report screen, and types a start such as "02-28 20:20", in 2027.
-fn earlier_at(who: TestClient, lot_id: Str, start: Str) -> BrowserTab {
-  tab = who.open_tab("/report?lot={lot_id}")
-  tab.click("Earlier")
-  type_start(tab, start)
-  tab
-}
-
-fn type_start(tab: BrowserTab, start: Str) {
-  tab.type("Date", "2027-{start[..5]}")
-  tab.type("Time at the lot", start[6..])
-}
 
 fn press_until(tab: BrowserTab, until: Str, button: Str = "Lot is full") {
   tab.type("Until", until)
@@ -36,7 +23,7 @@ fn chart(who: TestClient, lot_id: Str, hours: [Str]) -> List<Text> {
 test "one press reports a whole night, and Undo takes it all back" with test_tabs {
   play(() => {
     (road, pat, ann) = on_monday_morning()
-    tab = earlier_at(pat, road.birch, "02-28 20:20")
+    tab = open_earlier(pat, road.birch, date: "2027-02-28", time: "20:20")
     press_until(tab, "05:00")
     expect tab.is_visible("Thanks. Birch was full from 8:20 PM until 5:00 AM.")
     hours = ["8 PM", "9 PM", "10 PM", "11 PM", "12 AM", "1 AM", "2 AM", "3 AM", "4 AM"]
@@ -56,7 +43,7 @@ test "a stretch that's sent twice by a poor network doesn't replace itself, and 
     with test_tabs {
   play(() => {
     (road, pat, _) = on_monday_morning()
-    tab = earlier_at(pat, road.birch, "02-28 20:20")
+    tab = open_earlier(pat, road.birch, date: "2027-02-28", time: "20:20")
     tab.set_network(each(:lost_request(1), :lost_reply(1), :repeat(5s)))
     press_until(tab, "05:00")
     expect becomes_true(30s, () => tab.is_visible("Undo")) and reports_of(pat).size == 9
@@ -70,7 +57,7 @@ test "on a phone, a stretch's fields and both buttons fit without scrolling side
     with test_tabs {
   play(() => {
     (road, pat, _) = on_monday_morning()
-    tab = earlier_at(pat, road.birch, "02-28 20:20")
+    tab = open_earlier(pat, road.birch, date: "2027-02-28", time: "20:20")
     tab.resize(390, 844)
     tab.type("Until", "05:00")
     expect not tab.overflows_horizontally(css("html"))
@@ -89,7 +76,7 @@ test "a stretch that replaces reports says how many and has no Undo, and each is
     in_february(pat, road.birch, :space, "19:30", [28])
     in_february(pat, road.birch, :space, "20:05", [28])
     in_february(pat, road.birch, :space, "21:10", [28])
-    tab = earlier_at(pat, road.birch, "02-28 20:20")
+    tab = open_earlier(pat, road.birch, date: "2027-02-28", time: "20:20")
     press_until(tab, "22:15")
     expect tab.is_visible(
       "Thanks. Birch was full from 8:20 PM until 10:15 PM. This replaces 2 of your earlier reports."
@@ -113,7 +100,7 @@ test "a driver hears how many of their hours count the other way, and plans go b
   play(() => {
     (road, pat, ann) = on_monday_morning()
     report(pat, road.birch, :full, "02-28 21:10")
-    tab = earlier_at(ann, road.birch, "02-28 20:00")
+    tab = open_earlier(ann, road.birch, date: "2027-02-28", time: "20:00")
     press_until(tab, "23:00", button: "Has space")
     expect tab.is_visible(
       "Thanks. Birch had space from 8:00 PM until 11:00 PM. Others said otherwise for 1 of those hours, and that's what counts for now."
@@ -130,7 +117,7 @@ test "a reply gives the replaced reports and then the disputed hours" with test_
     (road, pat, ann) = on_monday_morning()
     for clock in ["12:10", "13:10"] { report(pat, road.birch, :full, "02-28 {clock}") }
     report(ann, road.birch, :full, "02-28 14:10")
-    tab = earlier_at(ann, road.birch, "02-28 12:00")
+    tab = open_earlier(ann, road.birch, date: "2027-02-28", time: "12:00")
     press_until(tab, "00:00", button: "Has space")
     expect tab.is_visible(
       "Thanks. Birch had space from 12:00 PM until 12:00 AM. This replaces 1 of your earlier reports. Others said otherwise for 2 of those hours, and that's what counts for now."
@@ -145,7 +132,7 @@ test "a stretch leaves its sender's later report standing, and saves its other h
     (road, pat, ann) = on_monday_morning()
     report(pat, road.birch, :full, "02-28 20:20")
     report(pat, road.birch, :space, "03-01 05:10")
-    tab = earlier_at(pat, road.birch, "02-28 20:20")
+    tab = open_earlier(pat, road.birch, date: "2027-02-28", time: "20:20")
     press_until(tab, "05:10")
     expect tab.is_visible(
       "Thanks. Birch was full from 8:20 PM until 5:10 AM. This replaces 1 of your earlier reports. Your later report stands for 1 of those hours."
@@ -158,7 +145,7 @@ test "a stretch leaves its sender's later report standing, and saves its other h
     expect ann.open_tab("/lots/{road.birch}").texts(css(".latest"))
       == ["5 AM: Had space, says an attendant"]
 
-    type_start(tab, "02-28 16:00")
+    fill_earlier(tab, date: "2027-02-28", time: "16:00")
     press_until(tab, "20:20", button: "Has space")
     expect tab.is_visible(
       "Thanks. Birch had space from 4:00 PM until 8:20 PM. Your later report stands for 1 of those hours."
@@ -176,7 +163,7 @@ test "a later report comes between the replaced and the disputed hours, and is n
     (road, pat, ann) = on_monday_morning()
     for clock in ["21:10", "22:10"] { report(pat, road.birch, :full, "02-28 {clock}") }
     for clock in ["20:10", "22:30"] { report(ann, road.birch, :full, "02-28 {clock}") }
-    tab = earlier_at(ann, road.birch, "02-28 20:00")
+    tab = open_earlier(ann, road.birch, date: "2027-02-28", time: "20:00")
     press_until(tab, "22:15", button: "Has space")
     expect tab.is_visible(
       "Thanks. Birch had space from 8:00 PM until 10:15 PM. This replaces 1 of your earlier reports. Your later report stands for 1 of those hours. Others said otherwise for 1 of those hours, and that's what counts for now."
@@ -189,7 +176,7 @@ test "a stretch with no hour left to save is refused, and one that reaches that 
   play(() => {
     (road, pat, _) = on_monday_morning()
     report(pat, road.birch, :space, "03-01 05:10")
-    tab = earlier_at(pat, road.birch, "03-01 05:00")
+    tab = open_earlier(pat, road.birch, date: "2027-03-01", time: "05:00")
     press_until(tab, "05:10")
     expect tab.texts(css(".alert"))
       == ["You have a later report for that hour, at 5:10 AM. Withdraw it first."]
@@ -206,7 +193,7 @@ test "a stretch with no hour left to save is refused, and one that reaches that 
 test "a stretch of over 16 hours is refused with the limit" with test_tabs {
   play(() => {
     (road, pat, _) = on_monday_morning()
-    tab = earlier_at(pat, road.birch, "02-27 14:00")
+    tab = open_earlier(pat, road.birch, date: "2027-02-27", time: "14:00")
     for until in ["06:01", "14:00"] {
       press_until(tab, until)
       expect tab.texts(css(".alert")) == ["A stretch can be at most 16 hours long."]
@@ -222,7 +209,7 @@ test "Until is blank each time that Earlier is opened, and then one report is se
     with test_tabs {
   play(() => {
     (road, pat, _) = on_monday_morning()
-    tab = earlier_at(pat, road.ash, "02-27 20:20")
+    tab = open_earlier(pat, road.ash, date: "2027-02-27", time: "20:20")
     press_until(tab, "20:21")
     tab.click("Earlier")
     expect tab.value("Until") == "20:21"
@@ -232,7 +219,7 @@ test "Until is blank each time that Earlier is opened, and then one report is se
 
     tab.type("Lot", "Birch")
     tab.click("Earlier")
-    type_start(tab, "02-27 20:20")
+    fill_earlier(tab, date: "2027-02-27", time: "20:20")
     tab.click("Lot is full")
     expect tab.is_visible("Thanks. Birch was full in the 8 PM hour.")
     expect reports_of(pat) == ["Ash 02-27 8:20 PM full", "Birch 02-27 8:20 PM full"]
@@ -242,7 +229,7 @@ test "Until is blank each time that Earlier is opened, and then one report is se
 test "an Until that was cleared, or left behind, has no part in the next report" with test_tabs {
   play(() => {
     (road, pat, _) = on_monday_morning()
-    tab = earlier_at(pat, road.ash, "02-27 20:20")
+    tab = open_earlier(pat, road.ash, date: "2027-02-27", time: "20:20")
     tab.type("Until", "23:00")
     press_until(tab, "")
     tab.type("Until", "23:00")
@@ -261,7 +248,7 @@ test "an Until that was cleared, or left behind, has no part in the next report"
 test "an Until that's half typed isn't taken for a blank one" with test_tabs {
   play(() => {
     (road, pat, _) = on_monday_morning()
-    tab = earlier_at(pat, road.ash, "02-27 20:20")
+    tab = open_earlier(pat, road.ash, date: "2027-02-27", time: "20:20")
     tab.focus("Until")
     for key in ["0", "5"] { tab.press(key) }
     for _ in 0..2 {
@@ -280,7 +267,7 @@ test "on the night that the clocks go forward, a stretch passes over the skipped
   play(() => {
     (road, pat, _) = on_monday_morning()
     set_central_clock("03-14 08:00")  // That's 9 AM, by daylight time.
-    tab = earlier_at(pat, road.birch, "03-13 23:00")
+    tab = open_earlier(pat, road.birch, date: "2027-03-13", time: "23:00")
     press_until(tab, "02:30")
     expect tab.texts(css(".alert"))
       == ["The clocks went forward that night, and skipped that time."]

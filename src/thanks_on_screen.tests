@@ -3,7 +3,7 @@ import test_tabs { BrowserTab, css }
 import server/scenarios { TestClient, becomes_true, wait }
 import ./account { sign_in_by_form, signed_in }
 import ./helpers/clock { monday, set_central_clock }
-import ./helpers/reporting { reports_of }
+import ./helpers/reporting { fill_earlier, open_earlier, reports_of }
 import ./helpers/roads { Road, three_lots }
 import ./main { play }
 import ./reports
@@ -22,11 +22,9 @@ type Exit = reload | close | sign_out
 // Ann gets ready to report on Birch, so that only the press is left.
 fn ready_to_report(road: Road, ann: TestClient, way: Way) -> BrowserTab {
   if way is :lots_screen { return ann.open_tab("/lots/{road.birch}") }
-  tab = ann.open_tab("/report?lot={road.birch}")
-  if way is :right_now { return tab }
-  tab.click("Earlier")
-  tab.type("Time at the lot", "15:00")
-  if way is :stretch { tab.type("Until", "17:00") }
+  if way is :right_now { return ann.open_tab("/report?lot={road.birch}") }
+  tab = open_earlier(ann, road.birch, time: "15:00")
+  if way is :stretch { fill_earlier(tab, until: "17:00") }
   tab
 }
 

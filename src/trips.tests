@@ -3,7 +3,7 @@ import test_tabs { BrowserTab, css }
 import server/scenarios { TestClient, becomes_true, move_clock, wait }
 import ./account { joined, signed_in }
 import ./helpers/clock { set_central_clock }
-import ./helpers/planning { open_plan, type_break }
+import ./helpers/planning { open_plan, signs, suggested, trip_on, type_break }
 import ./helpers/reporting { report }
 import ./helpers/roads {
   Road, append_lot, attendant, central_road, close_lot, four_lots, reported_road,
@@ -236,11 +236,6 @@ test "a trip from a browser whose clock is far out is still planned" {
 
 // ## Through the page
 
-// The name, the arrival, the drive, the time to spare and the odds on one sign.
-fn sign(tab: BrowserTab, kind: Str) -> Text {
-  tab.texts(css(".{kind} h2, .{kind} dd, .{kind} .odds")).join(" | ")
-}
-
 test "a driver enters a trip, and sees the lot to aim for and its fallback" with test_tabs {
   play(() => {
     tab = reported_road().1.open_tab("/")
@@ -248,19 +243,18 @@ test "a driver enters a trip, and sees the lot to aim for and its fallback" with
     expect tab.value("Leaving at") == "09:00" and tab.count(css(".sign")) == 0
     tab.type("Leaving at", "20:00")
     tab.type("Driving minutes left", "160")
-    expect sign(tab, "target")
-      == "Cedar | 9:30 PM | 1 h 30 min | 1 h 10 min | Space on 2 of 3 nights in the 9 PM hour"
-    expect sign(tab, "fallback")
-      == "Birch | 8:40 PM | 40 min | 2 h | Space on 1 of 1 night in the 8 PM hour"
+    expect signs(tab) == "Cedar, 9:30 PM, 1 h 30 min, 1 h 10 min, Birch, 8:40 PM, 40 min, 2 h"
+    expect tab.texts(css(".target .odds")) == ["Space on 2 of 3 nights in the 9 PM hour"]
+    expect tab.texts(css(".fallback .odds")) == ["Space on 1 of 1 night in the 8 PM hour"]
     expect tab.name_of(css(".target .arrival")) == "9 PM: Space on 1 of 1 weeknight"
 
     tab.click("Report")
     tab.click("Plan")
     tab.reload()
-    expect tab.texts(css(".signs h2")) == ["Cedar", "Birch"]
+    expect suggested(tab) == ["Cedar", "Birch"]
 
     tab.type("Driving time left", "85")
-    expect tab.texts(css(".signs h2")) == ["Birch"]
+    expect suggested(tab) == ["Birch"]
     expect tab.has_text(css(".signs"), "There's no fallback.")
   })
 }
@@ -272,7 +266,7 @@ test "starting at the far end turns a driver round, and keeps the time that they
     tab = open_plan(ann, road.ash, "18:30", 200)
     tab.type("Starting lot", "Dune")
     expect tab.attribute("Westbound", "aria-pressed") == "true"
-    expect tab.texts(css(".signs h2")) == ["Birch"]
+    expect suggested(tab) == ["Birch"]
     tab.click("Eastbound")
     expect tab.is_visible("Dune is the last lot in this direction.")
   })
@@ -392,7 +386,7 @@ test "with no signal, an old plan isn't passed off as the answer for fewer minut
     tab.type("Driving minutes left", "60")
     expect tab.texts(css(".answer[aria-busy=true] .updating")) == ["Working out this trip…"]
     tab.set_network(:ok)
-    expect becomes_true(10s, () => tab.texts(css(".signs h2")) == ["Birch"])
+    expect becomes_true(10s, () => suggested(tab) == ["Birch"])
     expect tab.count(css(".answer[aria-busy=true]")) == 0
   })
 }
@@ -475,7 +469,7 @@ test "the latest word and the night of an arrival both go by the lot's own clock
       == "Mon, Mar 1"
 
     tab = open_plan(bo, road.ash, "20:00", 200)
-    expect sign(tab, "target").starts_with("Cedar | 9:30 PM |")
+    expect signs(tab).starts_with("Cedar, 9:30 PM,")
     expect tab.texts(css(".target .warning")) == ["It was reported full tonight, in the 7 PM hour."]
 
     // A full lasts all night, so it would show by UTC's clock too. Space wouldn't.
@@ -590,10 +584,6 @@ fn take_step(tab: BrowserTab, step: PlanStep) {
   }
 }
 
-fn trip_on(tab: BrowserTab) -> List<Text> {
-  [tab.value("Starting lot"), tab.value("Leaving at")] + tab.texts(css(".trip, .answer"))
-}
-
 test "a plan goes the same way, whether or not the driver leaves its screen between steps" (
   steps: [PlanStep; 5],
   reloads: [Bool; 5],
@@ -617,6 +607,7 @@ test "a plan goes the same way, whether or not the driver leaves its screen betw
       take_step(leaving, step)
       wait(5s)
       expect trip_on(leaving) == trip_on(staying)
+      expect leaving.texts(css(".trip, .answer")) == staying.texts(css(".trip, .answer"))
     }
   })
 }

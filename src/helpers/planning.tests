@@ -27,8 +27,18 @@ pub fn type_break(tab: BrowserTab, length: Str, after: Str) {
   tab.type(after_field, after)
 }
 
+// What each field of the form holds, and then the direction.
+pub fn trip_on(tab: BrowserTab) -> List<Text> {
+  fields = ["Starting lot", "Leaving at", "Driving minutes left", length_field, after_field]
+  fields.filter(it => tab.is_visible(it)).map(it => tab.value(it))
+    + tab.texts(css(".trip [aria-pressed=true]"))
+}
+
 // The target's name and then the fallback's.
 pub fn suggested(tab: BrowserTab) -> List<Text> { tab.texts(css(".signs h2")) }
+
+// Each of their names, arrivals, drives and times to spare.
+pub fn signs(tab: BrowserTab) -> Text { tab.texts(css(".signs h2, .signs dd")).join(", ") }
 
 // What the road ahead says of Cedar.
 pub fn cedars_chances(tab: BrowserTab) -> Text {

@@ -1,4 +1,5 @@
 // Sending reports, and reading back what was saved.
+import test_tabs { BrowserTab }
 import extra/data_table { Query }
 import server/scenarios { TestClient }
 import ../../share/nights
@@ -39,4 +40,28 @@ pub fn reports_of(who: TestClient) -> List<Text> {
     night = "{row.night.month.zero_pad(2)}-{row.night.day.zero_pad(2)}"
     "{row.lot} {night} {nights.clock_label(row.hour, row.minute)} {row.sighting.name}"
   })
+}
+
+// ## On the Report screen
+
+pub const earlier_fields = ["Date", "Time at the lot", "Until"]
+
+// Presses Earlier at a lot, and types those of its fields that are given.
+pub fn open_earlier(
+  who: TestClient,
+  lot_id: Str,
+  date: Str? = none,
+  time: Str? = none,
+) -> BrowserTab {
+  tab = who.open_tab("/report?lot={lot_id}")
+  tab.click("Earlier")
+  fill_earlier(tab, date: date, time: time)
+  tab
+}
+
+// Types the fields that are given, as in `time: "20:20"`, and leaves the others as they are.
+pub fn fill_earlier(tab: BrowserTab, date: Str? = none, time: Str? = none, until: Str? = none) {
+  for i, value in [date, time, until] {
+    if value is some(text) { tab.type(earlier_fields[i], text) }
+  }
 }
