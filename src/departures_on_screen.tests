@@ -3,11 +3,13 @@ import test_tabs { BrowserTab, css }
 import time
 import server/scenarios { becomes_true, move_clock, wait }
 import ../share/nights
+import ./account { joined }
 import ./helpers/clock { set_central_clock }
 import ./helpers/planning { cedars_chances, open_plan, suggested }
-import ./helpers/reporting { in_february }
-import ./helpers/roads { three_lots }
+import ./helpers/reporting { in_february, report }
+import ./helpers/roads { append_lot, four_lots, reported_road, three_lots }
 import ./main { play }
+import ./reports
 
 with scenarios
 
@@ -24,6 +26,18 @@ fn has_passed(when: Str) -> List<Text> {
 }
 
 fn notices(tab: BrowserTab) -> List<Text> { tab.texts(css(".answer .alert")) }
+
+test "a plan says when its departure has passed, and Now goes by the lot's clock" with test_tabs {
+  play(() => {
+    (road, ann) = reported_road()
+    elm = append_lot(road.admin, "Elm", 30, "America/Chicago")
+    tab = ann.open_tab("/?from={elm}&back=true&leaving=01:00&minutes=60")
+    expect tab.texts(css(".road .time"))[..2] == ["1:00 AM", "7:30 AM UTC"]
+    expect tab.has_text(css(".alert"), "This plan is for leaving at 1:00 AM, which has passed.")
+    tab.click("Now")
+    expect tab.value("Leaving at") == "03:00" and tab.count(css(".alert")) == 0
+  })
+}
 
 test "a time that's typed over the same time is entered afresh" with test_tabs {
   play(() => {
@@ -91,6 +105,74 @@ test "tabbing through the time, changing the minutes and reloading keep the depa
     tab.type("Driving minutes left", "600")
     tab.reload()
     expect notices(tab) == has_passed("1:00 PM")
+  })
+}
+
+// Elm is ten hours from Ash.
+test "seven hours into a drive, the plan still warns that its lot is full tonight" with test_tabs {
+  play(() => {
+    (road, ann) = (four_lots(), joined("ann"))
+    elm = append_lot(road.admin, "Elm", 450)
+    for day in 23..28 { report(road.admin, elm, :space, "02-{day} 23:10") }
+    wait(4h)
+    tab = ann.open_tab("/")
+    tab.type("Starting lot", "Ash")
+    tab.type("Driving minutes left", "660")
+    move_clock(7h)
+    report(ann, elm, :full, "03-01 19:50")
+    wait(5s)
+    expect tab.texts(css(".target .warning")) == ["It was reported full tonight, in the 7 PM hour."]
+    expect tab.has_text(css(".alert"), "This plan is for leaving at 1:00 PM, which has passed.")
+  })
+}
+
+type MinuteOfDay = Int where 0 <= it < 24 * 60
+
+// The minutes are spread out, since generated numbers are mostly small.
+fn spread(drawn: MinuteOfDay) -> Duration { 1m * (drawn * 617 % (24 * 60)) }
+
+fn night_in_utc(moment: Moment) -> time.Date { time.date(moment - 12h) }
+
+test "a plan stays about the departure that was entered, however much later it's looked at" (
+  entered: MinuteOfDay,
+  leaving: MinuteOfDay,
+  drive: MinuteOfDay,
+  later: [MinuteOfDay; 3],
+) with test_tabs {
+  set_time_limit(2m)
+  play(() => {
+    (road, ann) = (four_lots(), joined("ann"))
+    minutes = spread(drive).ms() / 60_000 + 1
+    elm = append_lot(road.admin, "Elm", minutes)
+    now = (time.parse("2027-03-01T10:00:00Z") else never) + spread(entered)
+    departure = now - 6h + 1m + spread(leaving)
+    arrival = departure + 1m * minutes
+    move_clock(now - Clock.now())
+
+    // A whole week, so that one report of full can't outweigh the nights of either kind.
+    for days_ago in 3..10 {
+      seen = arrival - 24h * days_ago
+      when = reports.When { date: time.date(seen), time: time.time_of_day(seen) }
+      _ = road.admin.send(Server.reports.send(elm, :space, when))
+    }
+
+    tab = ann.open_tab("/")
+    tab.type("Starting lot", "Dune")
+    tab.type("Leaving at", "{time.time_of_day(departure)}".first_bytes(5))
+    tab.type("Driving minutes left", "{minutes}")
+    for pause in later {
+      move_clock(spread(pause))
+      news = ann.send(Server.reports.send(elm, :full, none))
+      tab.reload()
+      expect tab.texts(css(".target h2")) == ["Elm"]
+      expect (tab.count(css(".alert")) == 1) == (Clock.now() > departure + 10m)
+
+      // Only a driver who will arrive on a later night can do without that news.
+      is_wanted = night_in_utc(arrival) <= night_in_utc(Clock.now())
+      expect tab.has_text(css(".target"), "It was reported full tonight") == is_wanted
+      expect (tab.count(css(".road .latest")) == 1) == is_wanted
+      ann.send(Server.reports.withdraw(news.id))
+    }
   })
 }
 

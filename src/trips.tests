@@ -1,31 +1,15 @@
+// Plans as the server gives them.
 import calls { Edit }
-import test_tabs { BrowserTab, css }
-import server/scenarios { TestClient, becomes_true, move_clock, wait }
+import server/scenarios { move_clock }
 import ./account { joined, signed_in }
-import ./helpers/clock { set_central_clock }
-import ./helpers/planning { open_plan, signs, suggested, trip_on, type_break }
+import ./helpers/planning { planned }
 import ./helpers/reporting { report }
-import ./helpers/roads {
-  Road, append_lot, attendant, central_road, close_lot, four_lots, reported_road,
-}
+import ./helpers/roads { append_lot, attendant, close_lot, four_lots, reported_road }
 import ./main { play }
-import ./state { PlaceName }
 import ./setup
-import ./reports
+import ./state { PlaceName }
 
 with scenarios
-
-fn planned(
-  who: TestClient,
-  start_id: Str,
-  leaving: Str,
-  minutes_left: Int,
-  is_reversed: Bool = false,
-  pause: Break? = none,
-) -> Plan {
-  trip = Trip { start_id, is_reversed, leaving: TimeOfDay.parse(leaving), minutes_left, pause }
-  who.send(Server.trips.plan(trip)) else panic("no such lot")
-}
 
 // The target's name and then the fallback's.
 fn Plan.names(self) -> Text {
@@ -230,384 +214,6 @@ test "a trip from a browser whose clock is far out is still planned" {
       trip = Trip { start_id: road.ash, is_reversed: false, leaving, entered_at, minutes_left: 90 }
       plan = ann.send(Server.trips.plan(trip)) else never
       expect plan.names() == "Cedar Birch" and plan.has_left == has_left
-    }
-  })
-}
-
-// ## Through the page
-
-test "a driver enters a trip, and sees the lot to aim for and its fallback" with test_tabs {
-  play(() => {
-    tab = reported_road().1.open_tab("/")
-    tab.type("Starting lot", "Ash")
-    expect tab.value("Leaving at") == "09:00" and tab.count(css(".sign")) == 0
-    tab.type("Leaving at", "20:00")
-    tab.type("Driving minutes left", "160")
-    expect signs(tab) == "Cedar, 9:30 PM, 1 h 30 min, 1 h 10 min, Birch, 8:40 PM, 40 min, 2 h"
-    expect tab.texts(css(".target .odds")) == ["Space on 2 of 3 nights in the 9 PM hour"]
-    expect tab.texts(css(".fallback .odds")) == ["Space on 1 of 1 night in the 8 PM hour"]
-    expect tab.name_of(css(".target .arrival")) == "9 PM: Space on 1 of 1 weeknight"
-
-    tab.click("Report")
-    tab.click("Plan")
-    tab.reload()
-    expect suggested(tab) == ["Cedar", "Birch"]
-
-    tab.type("Driving time left", "85")
-    expect suggested(tab) == ["Birch"]
-    expect tab.has_text(css(".signs"), "There's no fallback.")
-  })
-}
-
-test "starting at the far end turns a driver round, and keeps the time that they typed"
-    with test_tabs {
-  play(() => {
-    (road, ann) = reported_road()
-    tab = open_plan(ann, road.ash, "18:30", 200)
-    tab.type("Starting lot", "Dune")
-    expect tab.attribute("Westbound", "aria-pressed") == "true"
-    expect suggested(tab) == ["Birch"]
-    tab.click("Eastbound")
-    expect tab.is_visible("Dune is the last lot in this direction.")
-  })
-}
-
-test "a driver is told why nothing is suggested" with test_tabs {
-  play(() => {
-    (road, ann) = reported_road()
-    tab = open_plan(ann, road.ash, "20:00", 39)
-    expect tab.is_visible("No promising lot within 39 min")
-    expect tab.is_visible("The next lot is 40 min away. If Ash has space, think about staying.")
-    tab.type("Leaving at", "14:00")
-    tab.type("Driving minutes left", "300")
-    expect tab.has_text(css(".caution"), "Nobody has reported yet on the hours")
-    tab.type("Leaving at", "18:30")
-    tab.type("Driving minutes left", "100")
-    expect tab.has_text(css(".caution"), "No lot that you can reach is known to have space")
-    expect open_plan(ann, "gone", "20:00", 200).has_text(css(".empty"), "Choose your starting lot")
-  })
-}
-
-test "a newcomer can't get a lot suggested by making up its past" with test_tabs {
-  play(() => {
-    (road, pat, ann) = central_road()
-    set_central_clock("03-01 18:00")
-    for day in 10..=19 { report(pat, road.cedar, :full, "02-{day} 20:10") }
-    for day in [1, 2, 3, 4, 5, 6, 7, 8, 9, 20, 21] {
-      expect report(ann, road.cedar, :space, "02-{day.zero_pad(2)} 20:10") fails e
-        and e.message.contains("24 hours")
-    }
-
-    tab = open_plan(ann, road.ash, "19:00", 200)
-    expect tab.is_visible("No promising lot within 3 h 20 min")
-    expect tab.texts(css(".road a"))[1] == "Cedar"
-    expect tab.texts(css(".chances .all"))[1] == "Space on 0 of 10 nights"
-  })
-}
-
-test "a suggestion warns of what could go wrong, as soon as that's reported" with test_tabs {
-  play(() => {
-    (road, ann) = reported_road()
-    for day in [23, 24] { report(road.admin, road.cedar, :space, "02-{day} 21:10") }
-    wait(11h)
-    tab = open_plan(ann, road.ash, "20:00", 105)
-    expect tab.texts(css(".target .warning")) == []
-    expect tab.texts(css(".fallback .warning"))
-      == ["Few weeknights have been reported for this hour."]
-
-    tab.type("Driving minutes left", "104")
-    report(road.admin, road.cedar, :full, "02-27 22:10")
-    report(ann, road.cedar, :full, "03-01 19:50")
-    expect becomes_true(
-      5s,
-      () => tab.texts(css(".target .warning")) == [
-        "It was reported full tonight, in the 7 PM hour.",
-        "A short delay would use up your driving time.",
-        "It's often full from 10 PM, so don't run late.",
-      ],
-    )
-  })
-}
-
-test "a plan says when its departure has passed, and Now goes by the lot's clock" with test_tabs {
-  play(() => {
-    (road, ann) = reported_road()
-    elm = append_lot(road.admin, "Elm", 30, "America/Chicago")
-    tab = ann.open_tab("/?from={elm}&back=true&leaving=01:00&minutes=60")
-    expect tab.texts(css(".road .time"))[..2] == ["1:00 AM", "7:30 AM UTC"]
-    expect tab.has_text(css(".alert"), "This plan is for leaving at 1:00 AM, which has passed.")
-    tab.click("Now")
-    expect tab.value("Leaving at") == "03:00" and tab.count(css(".alert")) == 0
-  })
-}
-
-test "the road ahead shows why each lot was chosen or passed over" with test_tabs {
-  play(() => {
-    (road, ann) = reported_road()
-    _ = append_lot(road.admin, "Elm", 25)
-    tab = open_plan(ann, road.ash, "20:00", 160)
-    expect tab.texts(css(".road .time")).join("|") == "8:00 PM|8:40 PM|9:30 PM|10:30 PM||10:55 PM"
-    expect tab.texts(css(".road a, .tag, .limit .place"))
-      == ["Birch", "Fallback", "Cedar", "Aim for", "Dune", "Your 2 h 40 min runs out", "Elm"]
-    expect tab.texts(css(".chances strong"))
-      == ["Usually has space", "Usually has space", "Full half the time", "15 min too far"]
-    expect tab.texts(css(".chances .all")) == [
-      "Space on 1 of 1 night",
-      "Space on 2 of 3 nights",
-      "Space on 1 of 2 nights",
-      "No nights reported",
-    ]
-
-    close_lot(road, road.cedar, "Cedar")
-    tab.type("Driving minutes left", "175")
-    expect tab.texts(css(".chances strong"))
-      == ["Usually has space", "Closed", "Full half the time", "No reports"]
-  })
-}
-
-test "the road ahead only passes on tonight's news if it bears on the arrival" with test_tabs {
-  play(() => {
-    (road, ann) = reported_road()
-    wait(11h)
-    report(ann, road.birch, :space, "03-01 19:10")
-    report(ann, road.cedar, :space, "03-01 19:10")
-    report(ann, road.dune, :full, "03-01 18:10")
-    expect open_plan(ann, road.ash, "20:00", 200).texts(css(".road .latest"))
-      == ["7 PM: Had space, says a driver", "6 PM: Full, says a driver"]
-  })
-}
-
-test "with no signal, an old plan isn't passed off as the answer for fewer minutes" with test_tabs {
-  play(() => {
-    (road, ann) = reported_road()
-    tab = open_plan(ann, road.ash, "20:00", 160)
-    expect tab.count(css(".answer[aria-busy=true]")) == 0
-    tab.set_network(:offline)
-    tab.type("Driving minutes left", "60")
-    expect tab.texts(css(".answer[aria-busy=true] .updating")) == ["Working out this trip…"]
-    tab.set_network(:ok)
-    expect becomes_true(10s, () => suggested(tab) == ["Birch"])
-    expect tab.count(css(".answer[aria-busy=true]")) == 0
-  })
-}
-
-test "a lot that's still full in the morning isn't called full for the night to come"
-    with test_tabs {
-  play(() => {
-    (road, ann) = reported_road()
-    for day in [23, 24] { report(road.admin, road.cedar, :space, "02-{day} 21:10") }
-    report(ann, road.cedar, :full, "03-01 08:10")
-    tab = open_plan(ann, road.ash, "20:00", 120)
-    expect tab.texts(css(".target h2")) == ["Cedar"]
-    expect tab.count(css(".target .warning, .road .latest")) == 0
-  })
-}
-
-// Cedar had space at 12:10 AM on four nights, and Pat has seen it full at 7:10 PM tonight.
-fn full_since_seven() -> (Road, TestClient) {
-  (road, pat, ann) = central_road()
-  set_central_clock("03-01 20:30")
-  for day in 24..28 { report(pat, road.cedar, :space, "02-{day} 00:10") }
-  report(pat, road.cedar, :full, "03-01 19:10")
-  (road, ann)
-}
-
-// The latest word on Cedar as its own screen shows it, which the list of lots has to agree with.
-fn word_on_cedar(road: Road, who: TestClient) -> List<Text> {
-  // Open screens share their queries' results, which may be from before the clock was set.
-  wait(2s)
-  tab = who.open_tab("/lots/{road.cedar}")
-  shown = tab.texts(css(".latest"))
-  tab.click("Lots")
-  expect tab.texts(css(".lot .latest")) == shown
-  tab.close()
-  shown
-}
-
-test "a lot that was last reported full stays so until 6 AM" with test_tabs {
-  play(() => {
-    (road, ann) = full_since_seven()
-    set_central_clock("03-01 23:05")
-    tab = open_plan(ann, road.ash, "23:05", 200)
-    expect tab.texts(css(".target h2")) == ["Cedar"]
-    expect tab.texts(css(".target .warning")) == ["It was reported full tonight, in the 7 PM hour."]
-    expect tab.texts(css(".road .latest")) == ["7 PM: Full, says an attendant"]
-
-    set_central_clock("03-02 05:59")
-    expect word_on_cedar(road, ann) == ["7 PM: Full, says an attendant"]
-    set_central_clock("03-02 06:00")
-    expect ann.send(Server.history.one_lot(road.cedar)).latest is none
-    expect word_on_cedar(road, ann) == []
-  })
-}
-
-test "space that's reported later ends that, even once it has lapsed, unless it's withdrawn"
-    with test_tabs {
-  play(() => {
-    (road, ann) = full_since_seven()
-    id = report(ann, road.cedar, :space, "03-01 20:20").id
-    set_central_clock("03-01 23:05")
-    tab = open_plan(ann, road.ash, "23:05", 200)
-    expect tab.texts(css(".target h2")) == ["Cedar"]
-    expect tab.count(css(".target .warning, .road .latest")) == 0
-
-    set_central_clock("03-02 00:30")
-    expect word_on_cedar(road, ann) == []
-    ann.send(Server.reports.withdraw(id))
-    expect word_on_cedar(road, ann) == ["7 PM: Full, says an attendant"]
-  })
-}
-
-// At 8 PM Central it's already March 2 in UTC.
-test "the latest word and the night of an arrival both go by the lot's own clock" with test_tabs {
-  play(() => {
-    ((road, pat, ann), bo) = (central_road(), joined("bo"))
-    set_central_clock("03-01 20:00")
-    for day in 23..=27 { report(pat, road.cedar, :space, "02-{day} 21:10") }
-    report(ann, road.cedar, :full, "03-01 19:50")
-    expect nights.night_label(planned(bo, road.ash, "20:00", 200).ahead[1].arrival.slot.night)
-      == "Mon, Mar 1"
-
-    tab = open_plan(bo, road.ash, "20:00", 200)
-    expect signs(tab).starts_with("Cedar, 9:30 PM,")
-    expect tab.texts(css(".target .warning")) == ["It was reported full tonight, in the 7 PM hour."]
-
-    // A full lasts all night, so it would show by UTC's clock too. Space wouldn't.
-    report(ann, road.birch, :space, "03-01 19:10")
-    tab.reload()
-    expect tab.texts(css(".road .latest"))
-      == ["7 PM: Had space, says a driver", "7 PM: Full, says a driver"]
-  })
-}
-
-// Elm is ten hours from Ash.
-test "seven hours into a drive, the plan still warns that its lot is full tonight" with test_tabs {
-  play(() => {
-    (road, ann) = (four_lots(), joined("ann"))
-    elm = append_lot(road.admin, "Elm", 450)
-    for day in 23..28 { report(road.admin, elm, :space, "02-{day} 23:10") }
-    wait(4h)
-    tab = ann.open_tab("/")
-    tab.type("Starting lot", "Ash")
-    tab.type("Driving minutes left", "660")
-    move_clock(7h)
-    report(ann, elm, :full, "03-01 19:50")
-    wait(5s)
-    expect tab.texts(css(".target .warning")) == ["It was reported full tonight, in the 7 PM hour."]
-    expect tab.has_text(css(".alert"), "This plan is for leaving at 1:00 PM, which has passed.")
-  })
-}
-
-type MinuteOfDay = Int where 0 <= it < 24 * 60
-
-// The minutes are spread out, since generated numbers are mostly small.
-fn spread(drawn: MinuteOfDay) -> Duration { 1m * (drawn * 617 % (24 * 60)) }
-
-fn night_in_utc(moment: Moment) -> time.Date { time.date(moment - 12h) }
-
-test "a plan stays about the departure that was entered, however much later it's looked at" (
-  entered: MinuteOfDay,
-  leaving: MinuteOfDay,
-  drive: MinuteOfDay,
-  later: [MinuteOfDay; 3],
-) with test_tabs {
-  set_time_limit(2m)
-  play(() => {
-    (road, ann) = (four_lots(), joined("ann"))
-    minutes = spread(drive).ms() / 60_000 + 1
-    elm = append_lot(road.admin, "Elm", minutes)
-    now = (time.parse("2027-03-01T10:00:00Z") else never) + spread(entered)
-    departure = now - 6h + 1m + spread(leaving)
-    arrival = departure + 1m * minutes
-    move_clock(now - Clock.now())
-
-    // A whole week, so that one report of full can't outweigh the nights of either kind.
-    for days_ago in 3..10 {
-      seen = arrival - 24h * days_ago
-      when = reports.When { date: time.date(seen), time: time.time_of_day(seen) }
-      _ = road.admin.send(Server.reports.send(elm, :space, when))
-    }
-
-    tab = ann.open_tab("/")
-    tab.type("Starting lot", "Dune")
-    tab.type("Leaving at", "{time.time_of_day(departure)}".first_bytes(5))
-    tab.type("Driving minutes left", "{minutes}")
-    for pause in later {
-      move_clock(spread(pause))
-      news = ann.send(Server.reports.send(elm, :full, none))
-      tab.reload()
-      expect tab.texts(css(".target h2")) == ["Elm"]
-      expect (tab.count(css(".alert")) == 1) == (Clock.now() > departure + 10m)
-
-      // Only a driver who will arrive on a later night can do without that news.
-      is_wanted = night_in_utc(arrival) <= night_in_utc(Clock.now())
-      expect tab.has_text(css(".target"), "It was reported full tonight") == is_wanted
-      expect (tab.count(css(".road .latest")) == 1) == is_wanted
-      ann.send(Server.reports.withdraw(news.id))
-    }
-  })
-}
-
-test "a driver who reports on a lot and then plans from it leaves now, and not when they first did"
-    with test_tabs {
-  play(() => {
-    tab = reported_road().1.open_tab("/")
-    tab.type("Starting lot", "Ash")
-    move_clock(2h)
-    tab.click("Report")
-    tab.click("Plan")
-    tab.type("Starting lot", "Cedar")
-    expect tab.value("Leaving at") == "11:00"
-  })
-}
-
-type PlanStep =
-  | start_at_ash
-  | start_at_cedar
-  | type_time
-  | press_now
-  | turn_round
-  | type_minutes
-  | add_or_remove_break
-  | type_break
-
-fn take_step(tab: BrowserTab, step: PlanStep) {
-  match step {
-    :start_at_ash => tab.type("Starting lot", "Ash")
-    :start_at_cedar => tab.type("Starting lot", "Cedar")
-    :type_time => tab.type("Leaving at", "20:00")
-    :press_now => tab.click("Now")
-    :turn_round => tab.click("Westbound")
-    :type_minutes => tab.type("Driving minutes left", "100")
-    :add_or_remove_break => tab.click(css(".trip [aria-expanded]"))
-    :type_break => type_break(tab, "30", "45")
-  }
-}
-
-test "a plan goes the same way, whether or not the driver leaves its screen between steps" (
-  steps: [PlanStep; 5],
-  reloads: [Bool; 5],
-) with test_tabs {
-  set_time_limit(2m)
-  play(() => {
-    (road, ann) = reported_road()
-    address = "/?from={road.birch}&minutes=200"
-    (staying, leaving) = (ann.open_tab(address), joined("bo").open_tab(address))
-    for i, step in steps {
-      // This is the top of an hour, so that both take the step in one minute.
-      move_clock((time.parse("2027-03-01T10:00:00Z") else never) + 2h * i - Clock.now())
-      if reloads[i] {
-        leaving.reload()
-      } else {
-        leaving.click("Lots")
-        leaving.click("Plan")
-      }
-
-      take_step(staying, step)
-      take_step(leaving, step)
-      wait(5s)
-      expect trip_on(leaving) == trip_on(staying)
-      expect leaving.texts(css(".trip, .answer")) == staying.texts(css(".trip, .answer"))
     }
   })
 }

@@ -1,7 +1,25 @@
-// Entering a trip on the Plan screen, and reading the plan.
+// Asking for a plan, and reading it.
 import test_tabs { BrowserTab, css }
+import time { TimeOfDay }
 import server/scenarios { TestClient }
+import ../../share/breaks { Break }
+import ../trips { Plan, Trip }
 import ./clock { set_central_clock }
+
+// The server's answer, with no page.
+pub fn planned(
+  who: TestClient,
+  start_id: Str,
+  leaving: Str,
+  minutes_left: Int,
+  is_reversed: Bool = false,
+  pause: Break? = none,
+) -> Plan {
+  trip = Trip { start_id, is_reversed, leaving: TimeOfDay.parse(leaving), minutes_left, pause }
+  who.send(Server.trips.plan(trip)) else panic("no such lot")
+}
+
+// ## On the Plan screen
 
 // Opens a link to a trip. With `entered`, it first sets the clock to that Central time, and the
 // link says that the trip was entered then.

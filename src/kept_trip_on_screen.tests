@@ -1,10 +1,11 @@
 // How long a trip lasts in a tab, and whose it is.
 import test_tabs { BrowserTab, TabStorageArea, css }
-import server/scenarios { TestClient, becomes_true }
-import ./account { joined, sign_in_by_form, signed_in }
+import time
+import server/scenarios { TestClient, becomes_true, move_clock, wait }
+import ./account { joined, sign_in_by_form }
 import ./helpers/clock { monday, set_central_clock }
 import ./helpers/planning { trip_on, type_break }
-import ./helpers/roads { Road, three_lots }
+import ./helpers/roads { Road, reported_road, three_lots }
 import ./main { play }
 import ./people { id_of }
 
@@ -54,6 +55,70 @@ test "a trip lasts through reloads on other screens, until its driver signs out"
     sign_in_by_form(tab, each("bo", "ann"), "a-password")
     tab.click("Plan")
     expect is_blank(tab)
+  })
+}
+
+test "a driver who reports on a lot and then plans from it leaves now, and not when they first did"
+    with test_tabs {
+  play(() => {
+    tab = reported_road().1.open_tab("/")
+    tab.type("Starting lot", "Ash")
+    move_clock(2h)
+    tab.click("Report")
+    tab.click("Plan")
+    tab.type("Starting lot", "Cedar")
+    expect tab.value("Leaving at") == "11:00"
+  })
+}
+
+type PlanStep =
+  | start_at_ash
+  | start_at_cedar
+  | type_time
+  | press_now
+  | turn_round
+  | type_minutes
+  | add_or_remove_break
+  | type_break
+
+fn take_step(tab: BrowserTab, step: PlanStep) {
+  match step {
+    :start_at_ash => tab.type("Starting lot", "Ash")
+    :start_at_cedar => tab.type("Starting lot", "Cedar")
+    :type_time => tab.type("Leaving at", "20:00")
+    :press_now => tab.click("Now")
+    :turn_round => tab.click("Westbound")
+    :type_minutes => tab.type("Driving minutes left", "100")
+    :add_or_remove_break => tab.click(css(".trip [aria-expanded]"))
+    :type_break => type_break(tab, "30", "45")
+  }
+}
+
+test "a plan goes the same way, whether or not the driver leaves its screen between steps" (
+  steps: [PlanStep; 5],
+  reloads: [Bool; 5],
+) with test_tabs {
+  set_time_limit(2m)
+  play(() => {
+    (road, ann) = reported_road()
+    address = "/?from={road.birch}&minutes=200"
+    (staying, leaving) = (ann.open_tab(address), joined("bo").open_tab(address))
+    for i, step in steps {
+      // This is the top of an hour, so that both take the step in one minute.
+      move_clock((time.parse("2027-03-01T10:00:00Z") else never) + 2h * i - Clock.now())
+      if reloads[i] {
+        leaving.reload()
+      } else {
+        leaving.click("Lots")
+        leaving.click("Plan")
+      }
+
+      take_step(staying, step)
+      take_step(leaving, step)
+      wait(5s)
+      expect trip_on(leaving) == trip_on(staying)
+      expect leaving.texts(css(".trip, .answer")) == staying.texts(css(".trip, .answer"))
+    }
   })
 }
 
