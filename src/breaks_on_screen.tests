@@ -2,9 +2,7 @@
 import test_tabs { BrowserTab, css }
 import server/scenarios { becomes_true }
 import ./helpers/clock { monday }
-import ./helpers/planning {
-  after_field, cedars_chances, length_field, open_plan, signs, suggested, type_break,
-}
+import ./helpers/planning { after_field, cedars_chances, length_field, open_plan, signs, suggested, type_break }
 import ./helpers/reporting { in_february }
 import ./helpers/roads { three_lots }
 import ./main { play }

@@ -15,11 +15,11 @@ import ./highway
 import ./history
 import ./people { invited }
 import ./report_log
+import ./reports
 import ./setup { Gap, LotDetails, NamedLot }
 import ./state { PlaceName }
-import ./trips { Trip }
-import ./reports
 import ./stretches
+import ./trips { Trip }
 
 // Starts the server and runs a scene. Put any settings that the server needs here, as in "LIMIT=5".
 pub fn play(scene: fn()) {

@@ -9,6 +9,8 @@ import ../share/odds { Tally }
 import ../share/verdicts { Sighting }
 import ./account { signed_in }
 import ./attendants
+import ./helpers/clock { central }
+import ./helpers/reporting { report, report_stretch }
 import ./history
 import ./main { play }
 import ./people { invited }

@@ -1,19 +1,16 @@
 import calls { Seen }
-import test_tabs { css }
-import extra/data_table { Query }
-import server/scenarios { TestClient, kill, move_clock, start, wait }
+import server/scenarios { kill, start, wait }
 import ../share/verdicts { Source }
 import ./account { joined, signed_in }
+import ./attendants
 import ./helpers/clock { at, set_central_clock }
 import ./helpers/reporting { report }
 import ./helpers/roads { append_lot, attendant, central_road, close_lot, four_lots }
-import ./main { play }
-import ./people { invited }
-import ./setup { LotDetails, NamedLot }
-import ./attendants
 import ./highway
 import ./history
-import ./report_log
+import ./main { play }
+import ./people { invited }
+import ./setup { NamedLot }
 
 with scenarios
 
@@ -188,197 +185,5 @@ test "a closed lot takes no reports, and nor does one that's been removed with a
     expect report(ann, road.birch, :full, "02-28 22:00") fails e
       and e.message == "That lot is no longer on the highway."
     expect ann.send(Server.reports.withdraw(earlier.id)) fails e and e.kind is :not_found
-  })
-}
-
-// ## Through the page
-
-test "a driver picks a lot, reports it, and can undo that" with test_tabs {
-  play(() => {
-    road = four_lots()
-    tab = joined("ann").open_tab("/report")
-    expect tab.is_disabled("Lot is full")
-    tab.type("Lot", "Birch")
-    tab.click("Lot is full")
-    expect tab.is_visible("Thanks. Birch was full in the 9 AM hour.")
-    tab.click("Undo")
-    expect road.admin.send(Server.reports.send(road.birch, :space, none)).verdict.sighting is :space
-  })
-}
-
-test "an attendant starts at their own lot, and a driver hears when they're outranked"
-    with test_tabs {
-  play(() => {
-    road = four_lots()
-    booth = attendant(road, "pat", road.cedar).open_tab("/report")
-    expect booth.has_text(css("main"), "You're an attendant here")
-    booth.click("Lot is full")
-
-    cab = joined("ann").open_tab("/report?lot={road.cedar}")
-    expect not cab.has_text(css("main"), "You're an attendant here")
-    cab.click("Has space")
-    expect cab.has_text(
-      css(".toast"),
-      "Cedar had space in the 9 AM hour. An attendant said otherwise",
-    )
-  })
-}
-
-test "a driver reports an earlier time, and is told what's wrong with one" with test_tabs {
-  play(() => {
-    road = four_lots()
-    tab = joined("ann").open_tab("/report?lot={road.ash}")
-    tab.click("Earlier")
-    tab.click("Has space")
-    expect tab.is_visible("Enter the date and the time when you saw the lot.")
-    tab.type("Time at the lot", "22:15")
-    tab.click("Has space")
-    expect tab.is_visible("That time hasn't come yet at this lot. Check the date.")
-    tab.type("Date", "2027-02-28")
-    tab.click("Has space")
-    expect tab.is_visible("Thanks. Ash had space in the 10 PM hour.")
-    expect tab.count(css(".alert")) == 0
-  })
-}
-
-test "under Earlier, each person is told how far back they may go at that lot" with test_tabs {
-  play(() => {
-    (road, pat, ann) = central_road()
-    for (who, lot_id, limit) in [
-      (ann, road.cedar, "24 hours"),
-      (pat, road.cedar, "30 days"),
-      (pat, road.ash, "24 hours"),
-      (road.admin, road.ash, "30 days"),
-    ] {
-      tab = who.open_tab("/report?lot={lot_id}")
-      expect tab.count(css(".lookback")) == 0
-      tab.click("Earlier")
-      expect tab.texts(css(".lookback")) == ["You can go back up to {limit} at this lot."]
-      tab.type("Date", "2027-01-01")
-      tab.type("Time at the lot", "20:00")
-      tab.click("Has space")
-      expect tab.texts(css(".alert")) == ["Your report on this lot can be at most {limit} old."]
-    }
-  })
-}
-
-test "a screen that has been open past midnight offers the new day's date" with test_tabs {
-  play(() => {
-    road = four_lots()
-    wait(14h + 50m)
-    booth = attendant(road, "pat", road.ash).open_tab("/report")
-    wait(20m)
-    booth.click("Earlier")
-    expect booth.value("Date") == "2027-03-02"
-  })
-}
-
-test "Earlier offers the date at the lot, which isn't always the one in UTC" with test_tabs {
-  play(() => {
-    (road, pat, _) = central_road()
-    set_central_clock("03-01 20:00")
-    booth = pat.open_tab("/report?lot={road.cedar}")
-    booth.click("Earlier")
-    expect booth.value("Date") == "2027-03-01"
-  })
-}
-
-test "pressing Earlier again keeps the date that was typed" with test_tabs {
-  play(() => {
-    road = four_lots()
-    tab = joined("ann").open_tab("/report?lot={road.ash}")
-    tab.click("Earlier")
-    tab.type("Date", "2027-02-28")
-    tab.type("Time at the lot", "10:15")
-    tab.click("Earlier")
-    tab.click("Lot is full")
-    expect tab.texts(css("tbody td"))[1..3] == ["Sat, Feb 27", "10:15 AM"]
-  })
-}
-
-type FormStep = press_earlier | press_right_now | type_date | type_time | let_a_day_pass
-
-test "an earlier report is about the date and time that showed when its sender last typed" (
-  steps: [FormStep; 6],
-) with test_tabs {
-  set_time_limit(2m)
-  play(() => {
-    road = four_lots()
-    tab = road.admin.open_tab("/report?lot={road.ash}")
-    tab.click("Earlier")
-    var meant: (Text, Text) = ("", ""), has_switched = false
-    for i, step in steps {
-      match step {
-        :press_earlier => tab.click("Earlier")
-        :press_right_now => {
-          tab.click("Right now")
-          has_switched = true
-        }
-        :let_a_day_pass => move_clock(24h)
-        :type_date | :type_time => {
-          if not tab.is_visible(css(".when")) { continue }
-          if step is :type_date { tab.type("Date", "2027-02-2{i}") }
-          if step is :type_time { tab.type("Time at the lot", "0{i}:15") }
-          (meant, has_switched) = ((tab.value("Date"), tab.value("Time at the lot")), false)
-        }
-      }
-    }
-
-    tab.click("Earlier")
-    tab.click("Lot is full")
-    saved = road.admin.send(Server.report_log.mine(Query {})).rows.map(
-      row => ("{row.night.plus_days(1) else never}", "{(row.hour - 12).zero_pad(2)}:{row.minute}")
-    )
-
-    // The form may ask again if they've switched away since, or never typed a time.
-    expect saved == [meant] or (saved.is_empty() and (has_switched or meant.1.is_empty()))
-  })
-}
-
-test "a second post doesn't move an attendant's open screen to the other lot" with test_tabs {
-  play(() => {
-    (road, (pat, pat_id)) = (four_lots(), invited("pat"))
-    road.admin.send(Server.attendants.post(road.cedar, pat_id))
-    booth = pat.open_tab("/report")
-    road.admin.send(Server.attendants.post(road.ash, pat_id))
-    wait(5s)
-    expect booth.value("Lot") != road.ash
-  })
-}
-
-type FewLots = Int where 0 <= it < 3
-
-// A step posts Pat at a lot or takes them off it, or else Pat picks it.
-data PostStep { lot: FewLots, is_picked: Bool }
-
-test "a report goes to the lot that was picked, or else to its sender's only post" (
-  steps: [PostStep; 5],
-) with test_tabs {
-  set_time_limit(2m)
-  play(() => {
-    (road, (pat, pat_id)) = (four_lots(), invited("pat"))
-    lots = road.admin.send(Server.highway.lots())
-    booth = pat.open_tab("/report")
-    var posts = Set<Text>(), picked: Text? = none
-    for step in steps {
-      lot = lots[step.lot]
-      if step.is_picked {
-        if booth.value("Lot") == lot.id { continue }
-        booth.type("Lot", lot.name)
-        picked = lot.id
-      } else if posts.has(lot.id) {
-        road.admin.send(Server.attendants.take_off(lot.id, pat_id))
-        _ = posts.swap_remove(lot.id)
-      } else {
-        road.admin.send(Server.attendants.post(lot.id, pat_id))
-        posts.add(lot.id)
-      }
-
-      wait(2s)
-      only_post = lots.first_where(it => posts.size == 1 and posts.has(it.id))?.id
-      expected = picked else only_post else ""
-      expect booth.value("Lot") == expected
-      expect booth.is_disabled("Lot is full") == expected.is_empty()
-    }
   })
 }

@@ -1,5 +1,5 @@
 import test_tabs { BrowserTab, css }
-import server/scenarios { TestClient }
+import server/scenarios
 import ./account { signed_in }
 import ./helpers/roads { Road, append_lot, four_lots }
 import ./main { play }

@@ -1,4 +1,4 @@
-import server/scenarios { TestClient }
+import server/scenarios
 import ./account { signed_in }
 import ./helpers/clock { central, set_central_clock, stretch_of }
 import ./helpers/reporting { report, report_stretch, reports_of }

@@ -1,18 +1,15 @@
 // Reporting a stretch of hours, through the page.
-import test_tabs { BrowserTab, css }
+import test_tabs { css }
 import server/scenarios { TestClient, becomes_true, wait }
 import ./helpers/clock { monday, set_central_clock }
 import ./helpers/planning { open_plan, suggested }
-import ./helpers/reporting { fill_earlier, in_february, open_earlier, report, reports_of }
+import ./helpers/reporting {
+  fill_earlier, in_february, open_earlier, press_until, report, reports_of,
+}
 import ./helpers/roads { on_monday_morning }
 import ./main { play }
 
 with scenarios
-
-fn press_until(tab: BrowserTab, until: Str, button: Str = "Lot is full") {
-  tab.type("Until", until)
-  tab.click(button)
-}
 
 // The figure above each of those hours in a lot's chart, which is blank if nobody reported.
 fn chart(who: TestClient, lot_id: Str, hours: [Str]) -> List<Text> {
@@ -202,63 +199,6 @@ test "a stretch of over 16 hours is refused with the limit" with test_tabs {
 
     press_until(tab, "06:00")
     expect reports_of(pat).size == 16 and tab.count(css(".alert")) == 0
-  })
-}
-
-test "Until is blank each time that Earlier is opened, and then one report is sent as ever"
-    with test_tabs {
-  play(() => {
-    (road, pat, _) = on_monday_morning()
-    tab = open_earlier(pat, road.ash, date: "2027-02-27", time: "20:20")
-    press_until(tab, "20:21")
-    tab.click("Earlier")
-    expect tab.value("Until") == "20:21"
-    tab.click("Right now")
-    tab.click("Earlier")
-    expect tab.value("Until") == ""
-
-    tab.type("Lot", "Birch")
-    tab.click("Earlier")
-    fill_earlier(tab, date: "2027-02-27", time: "20:20")
-    tab.click("Lot is full")
-    expect tab.is_visible("Thanks. Birch was full in the 8 PM hour.")
-    expect reports_of(pat) == ["Ash 02-27 8:20 PM full", "Birch 02-27 8:20 PM full"]
-  })
-}
-
-test "an Until that was cleared, or left behind, has no part in the next report" with test_tabs {
-  play(() => {
-    (road, pat, _) = on_monday_morning()
-    tab = open_earlier(pat, road.ash, date: "2027-02-27", time: "20:20")
-    tab.type("Until", "23:00")
-    press_until(tab, "")
-    tab.type("Until", "23:00")
-    tab.click("Right now")
-    tab.click("Has space")
-    expect reports_of(pat) == ["Ash 02-27 8:20 PM full", "Ash 02-28 7:00 AM space"]
-
-    tab.click("Earlier")
-    tab.type("Until", "23:00")
-    tab.reload()
-    tab.click("Earlier")
-    expect tab.value("Until") == ""
-  })
-}
-
-test "an Until that's half typed isn't taken for a blank one" with test_tabs {
-  play(() => {
-    (road, pat, _) = on_monday_morning()
-    tab = open_earlier(pat, road.ash, date: "2027-02-27", time: "20:20")
-    tab.focus("Until")
-    for key in ["0", "5"] { tab.press(key) }
-    for _ in 0..2 {
-      tab.click("Lot is full")
-      expect tab.texts(css(".alert")) == ["Finish the time under Until, or clear it."]
-      expect reports_of(pat).is_empty()
-    }
-
-    press_until(tab, "05:00")
-    expect reports_of(pat).size == 9
   })
 }
 

@@ -65,3 +65,8 @@ pub fn fill_earlier(tab: BrowserTab, date: Str? = none, time: Str? = none, until
     if value is some(text) { tab.type(earlier_fields[i], text) }
   }
 }
+
+pub fn press_until(tab: BrowserTab, until: Str, button: Str = "Lot is full") {
+  fill_earlier(tab, until: until)
+  tab.click(button)
+}
