@@ -2,7 +2,9 @@
 import test_tabs { BrowserTab, css }
 import server/scenarios { becomes_true }
 import ./helpers/clock { monday }
-import ./helpers/planning { after_field, cedars_chances, length_field, open_plan, signs, suggested, type_break }
+import ./helpers/planning {
+  after_field, cedars_chances, length_field, open_plan, signs, suggested, type_break,
+}
 import ./helpers/reporting { in_february }
 import ./helpers/roads { three_lots }
 import ./main { play }
@@ -125,6 +127,25 @@ test "a break lasts through a reload and another screen, until it's taken off" w
     expect suggested(tab) == ["Cedar", "Birch"] and not tab.is_visible(length_field)
     tab.click("Add a break")
     expect tab.texts(css(".trip small")) == [length_prompt, after_prompt]
+  })
+}
+
+test "an unfinished break is kept on a blank plan, whose prompts then come in order"
+    with test_tabs {
+  play(() => {
+    tab = three_lots().2.open_tab("/")
+    tab.click("Add a break")
+    tab.type(length_field, "601")
+    tab.click("Lots")
+    tab.reload()
+    tab.click("Plan")
+    expect tab.value(length_field) == "601"
+    expect tab.texts(css(".trip small")) == [length_prompt, after_prompt]
+    expect tab.texts(css(".answer h2")) == ["Choose your starting lot"]
+    tab.type("Starting lot", "Ash")
+    expect tab.texts(css(".answer h2")) == ["Finish entering your break, or remove it"]
+    tab.click("Remove the break")
+    expect tab.texts(css(".answer h2")) == ["Now enter your driving minutes"]
   })
 }
 

@@ -5,7 +5,7 @@ import server/scenarios { becomes_true, move_clock, wait }
 import ../share/nights
 import ./account { joined }
 import ./helpers/clock { set_central_clock }
-import ./helpers/planning { cedars_chances, open_plan, suggested }
+import ./helpers/planning { cedars_chances, has_passed, notices, open_plan, suggested }
 import ./helpers/reporting { in_february, report }
 import ./helpers/roads { append_lot, four_lots, reported_road, three_lots }
 import ./main { play }
@@ -19,13 +19,6 @@ fn press_keys(tab: BrowserTab, keys: Str) {
   tab.focus("Leaving at")
   for key in keys.chars { tab.press("{key}") }
 }
-
-// `when` is a time, and perhaps a day.
-fn has_passed(when: Str) -> List<Text> {
-  ["This plan is for leaving at {when}, which has passed. If you're still there, press Now."]
-}
-
-fn notices(tab: BrowserTab) -> List<Text> { tab.texts(css(".answer .alert")) }
 
 test "a plan says when its departure has passed, and Now goes by the lot's clock" with test_tabs {
   play(() => {

@@ -4,7 +4,7 @@ import time
 import server/scenarios { TestClient, becomes_true, move_clock, wait }
 import ./account { joined, sign_in_by_form }
 import ./helpers/clock { monday, set_central_clock }
-import ./helpers/planning { trip_on, type_break }
+import ./helpers/planning { has_passed, notices, trip_on, type_break }
 import ./helpers/roads { Road, reported_road, three_lots }
 import ./main { play }
 import ./people { id_of }
@@ -55,6 +55,30 @@ test "a trip lasts through reloads on other screens, until its driver signs out"
     sign_in_by_form(tab, each("bo", "ann"), "a-password")
     tab.click("Plan")
     expect is_blank(tab)
+  })
+}
+
+test "every part of a link's trip is kept, even whether the page filled in its time"
+    with test_tabs {
+  play(() => {
+    (road, _, ann) = three_lots()
+    set_central_clock("03-02 09:00")
+    auto = each(true, false)
+    tab = ann.open_tab(
+      "/?from={road.cedar}&back=true&leaving=19:00&entered=2027-03-02T01:00:00Z&auto={auto}&minutes=150&pause=true&length=30&after=90"
+    )
+
+    tab.click("Lots")
+    tab.reload()
+    tab.click("Plan")
+    passed = has_passed("7:00 PM on Mon, Mar 1")
+    expect notices(tab) == passed
+    expect tab.texts(css(".stop .time, .road a, .break strong, .break small"))
+      == ["8:00 PM", "Birch", "30 min break", "After 1 h 30 min of driving", "9:30 PM", "Ash"]
+
+    tab.type("Starting lot", "Birch")
+    expect tab.value("Leaving at") == if auto { "09:00" } else { "19:00" }
+    expect notices(tab) == if auto { [] } else { passed }
   })
 }
 

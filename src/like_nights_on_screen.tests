@@ -1,10 +1,10 @@
 // Weeknights and weekend nights, through the page. In 2027, February 22 and March 1 are Mondays.
 import test_tabs { BrowserTab, css }
 import server/scenarios { TestClient }
-import ./helpers/clock { monday }
+import ./helpers/clock { central, monday }
 import ./helpers/planning { cedars_chances, open_plan, suggested }
 import ./helpers/reporting { in_february, report }
-import ./helpers/roads { Road, three_lots }
+import ./helpers/roads { Road, close_lot, three_lots }
 import ./main { play }
 import ./people { invited }
 import ./reports
@@ -156,6 +156,27 @@ test "an arrival after midnight has the kind of the evening before" with test_ta
     expect suggested(on_thursday) == []
     expect on_thursday.has_text(css(".caution"), "on most nights, and on most weeknights too,")
     expect suggested(open_plan(ann, road.ash, "23:00", 150, entered: "03-07 23:00")) == ["Cedar"]
+  })
+}
+
+test "a closed lot's kind of night isn't the reason given, and nobody is told to stay at one"
+    with test_tabs {
+  play(() => {
+    (road, pat, ann) = three_lots()
+    in_february(pat, road.cedar, :full, "21:10", [22])
+    in_february(pat, road.cedar, :space, "21:10", [26, 27])
+    tab = open_plan(ann, road.ash, "19:00", 150, entered: monday)
+    expect tab.is_visible(
+      "No lot that you can reach is known to have space on most nights, and on most weeknights too, when you'd arrive. If Ash has space, think about staying."
+    )
+
+    reason = "No lot that you can reach is known to have space on most nights when you'd arrive."
+    close_lot(road, road.cedar, "Cedar", zone: central)
+    tab.reload()
+    expect tab.texts(css(".caution p")) == ["{reason} If Ash has space, think about staying."]
+    close_lot(road, road.ash, "Ash", zone: central)
+    tab.reload()
+    expect tab.texts(css(".caution p")) == [reason]
   })
 }
 

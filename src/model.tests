@@ -9,8 +9,6 @@ import ../share/odds { Tally }
 import ../share/verdicts { Sighting }
 import ./account { signed_in }
 import ./attendants
-import ./helpers/clock { central }
-import ./helpers/reporting { report, report_stretch }
 import ./history
 import ./main { play }
 import ./people { invited }

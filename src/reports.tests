@@ -6,7 +6,6 @@ import ./attendants
 import ./helpers/clock { at, set_central_clock }
 import ./helpers/reporting { report }
 import ./helpers/roads { append_lot, attendant, central_road, close_lot, four_lots }
-import ./highway
 import ./history
 import ./main { play }
 import ./people { invited }

@@ -1,12 +1,16 @@
 import test_tabs { css }
 import time
+import extra/data_table { Query }
 import server/saved_state
 import server/scenarios
 import ../share/odds { Tallies }
 import ./account { joined, signed_in }
+import ./helpers/clock { set_central_clock }
+import ./helpers/planning { signs }
 import ./helpers/roads { four_lots }
 import ./history
 import ./main { play }
+import ./report_log
 
 with scenarios
 
@@ -20,6 +24,29 @@ test "an operator loads the sample, whose lots fill as the evening goes on" with
     evening = first.evening
     expect evening[4].all_nights().is_promising() and evening[11].all_nights().outlook() is :poor
     expect admin.send(Server.history.last_nights(first.lot.id)).size == 14
+  })
+}
+
+test "the sample's nights send a driver from Gretna Gateway to Lodgepole Flats" with test_tabs {
+  play(() => {
+    (admin, ann) = (signed_in("admin"), joined("ann"))
+    set_central_clock("03-01 12:00")
+    admin.send(Server.sample.load())
+    expect admin.send(Server.report_log.everyones(Query {})).total == 1_050
+
+    tab = ann.open_tab("/")
+    tab.type("Starting lot", "Gretna Gateway")
+    tab.type("Leaving at", "17:30")
+    tab.type("Driving minutes left", "360")
+    expect signs(tab)
+      == "Lodgepole Flats, 10:25 PM MST, 5 h 55 min, 5 min, Sandhill Truck Haven, 8:10 PM, 2 h 40 min, 3 h 20 min"
+    expect tab.texts(css(".target .figures p, .target .warning")) == [
+      "Space on 13 of 13 nights in the 10 PM hour",
+      "Space on 7 of 7 weeknights",
+      "A short delay would use up your driving time.",
+    ]
+    expect tab.texts(css(".fallback .figures p"))
+      == ["Space on 10 of 10 nights in the 8 PM hour", "Space on 5 of 5 weeknights"]
   })
 }
 

@@ -156,6 +156,22 @@ test "a stretch starts no further back than its sender may go" {
   })
 }
 
+test "a stretch with several faults is refused for its length, then a skipped time, then its date" {
+  play(() => {
+    (road, _, ann) = on_monday_morning()
+    for (start, until, refusal) in [
+      ("02-20 12:00", "05:00", "A stretch can be at most 16 hours long."),
+      ("02-20 12:00", "04:00", "Your report on this lot can be at most 24 hours old."),
+      ("03-14 02:30", "19:00", "A stretch can be at most 16 hours long."),
+      ("03-14 02:30", "04:00", "The clocks went forward that night, and skipped that time."),
+      ("03-14 03:00", "04:00", "That time hasn't come yet at this lot. Check the date."),
+    ] {
+      expect report_stretch(ann, road.birch, :full, start, until) fails e and e.message == refusal
+      expect reports_of(ann).is_empty()
+    }
+  })
+}
+
 test "a stretch is refused at either end of the calendar, and at a lot that's closed or unknown" {
   play(() => {
     road = four_lots()

@@ -1,6 +1,7 @@
 // Reporting a stretch of hours, through the page.
 import test_tabs { css }
 import server/scenarios { TestClient, becomes_true, wait }
+import ./attendants
 import ./helpers/clock { monday, set_central_clock }
 import ./helpers/planning { open_plan, suggested }
 import ./helpers/reporting {
@@ -8,6 +9,7 @@ import ./helpers/reporting {
 }
 import ./helpers/roads { on_monday_morning }
 import ./main { play }
+import ./people { id_of }
 
 with scenarios
 
@@ -150,6 +152,28 @@ test "a stretch leaves its sender's later report standing, and saves its other h
     expect reports_of(pat) == night + [4, 5, 6, 7].map(it => "Birch 02-28 {it}:59 PM space")
     tab.click("Undo")
     expect reports_of(pat) == night
+  })
+}
+
+test "a later report keeps its rank, though its sender has since been posted there" with test_tabs {
+  play(() => {
+    (road, _, ann) = on_monday_morning()
+    for clock in ["03:30", "05:10"] { report(ann, road.birch, :space, "03-01 {clock}") }
+    road.admin.send(Server.attendants.post(road.birch, id_of(road.admin, "ann")))
+    tab = open_earlier(ann, road.birch, time: "03:00")
+    press_until(tab, "05:10")
+    expect tab.is_visible(
+      "Thanks. Birch was full from 3:00 AM until 5:10 AM. This replaces 1 of your earlier reports. Your later report stands for 1 of those hours."
+    )
+
+    tab.visit("/lots/{road.birch}")
+    expect tab.count(css(".night .full")) == 2
+    for hour in ["3 AM", "4 AM"] {
+      expect tab.count(css(".attended[aria-label='Sun, Feb 28, {hour}: Full, says an attendant']"))
+        == 1
+    }
+
+    expect tab.texts(css(".latest")) == ["5 AM: Had space, says a driver"]
   })
 }
 

@@ -1,7 +1,7 @@
-// Leaving the page after a report.
+// The thanks for a report, its Undo, and leaving the page afterward.
 import test_tabs { BrowserTab, css }
 import server/scenarios { TestClient, becomes_true, wait }
-import ./account { sign_in_by_form, signed_in }
+import ./account { joined, sign_in_by_form, signed_in }
 import ./helpers/clock { monday, set_central_clock }
 import ./helpers/reporting { fill_earlier, open_earlier, reports_of }
 import ./helpers/roads { Road, three_lots }
@@ -9,6 +9,29 @@ import ./main { play }
 import ./reports
 
 with scenarios
+
+test "a driver who is outvoted hears so, and has no Undo once they've replaced their report"
+    with test_tabs {
+  play(() => {
+    ((road, _, ann), bo) = (three_lots(), joined("bo"))
+    set_central_clock(monday)
+    _ = bo.send(Server.reports.send(road.birch, :full, none))
+    tab = ready_to_report(road, ann, :right_now)
+    tab.click("Has space")
+    expect tab.is_visible(
+      "Thanks. Birch had space in the 6 PM hour. Other drivers said otherwise, and that's what counts for now."
+    )
+    expect tab.is_visible("Undo")
+
+    wait(15s)
+    tab.click("Has space")
+    expect tab.is_visible(
+      "Thanks. Birch had space in the 6 PM hour. This replaces your earlier report. Other drivers said otherwise, and that's what counts for now."
+    )
+    expect not tab.is_visible("Undo")
+    expect tab.texts(css("tbody td:nth-child(4)")) == ["Had space outvoted"]
+  })
+}
 
 table Way     | saved: Int {
   right_now   | 1

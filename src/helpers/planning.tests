@@ -62,3 +62,10 @@ pub fn signs(tab: BrowserTab) -> Text { tab.texts(css(".signs h2, .signs dd")).j
 pub fn cedars_chances(tab: BrowserTab) -> Text {
   tab.texts(css(".stop:last-child .chances > *")).join(" | ")
 }
+
+pub fn notices(tab: BrowserTab) -> List<Text> { tab.texts(css(".answer .alert")) }
+
+// The notices for a departure that has passed. `when` is its time, and perhaps a day.
+pub fn has_passed(when: Str) -> List<Text> {
+  ["This plan is for leaving at {when}, which has passed. If you're still there, press Now."]
+}

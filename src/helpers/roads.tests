@@ -75,8 +75,8 @@ pub fn attendant(road: Road, name: Str, lot_id: Str) -> TestClient {
   client
 }
 
-pub fn close_lot(road: Road, id: Str, name: PlaceName) {
-  open = LotDetails { name, zone: "UTC" }
+pub fn close_lot(road: Road, id: Str, name: PlaceName, zone: Str = "UTC") {
+  open = LotDetails { name, zone }
   _ = road.admin.send(Server.setup.edit_lot(id, calls.Edit.of(open, LotDetails {
     ..open,
     is_closed: true,
