@@ -15,8 +15,9 @@ import ./people { invited }
 import ./report_log
 import ./reports { When }
 import ./setup { Gap, LotDetails, NamedLot }
+import ./spans { Stretch }
 import ./state { PlaceName }
-import ./stretches { Stretch }
+import ./stretches
 import ./trips { Trip }
 
 // Neither zone's clocks change in the days that a scene covers.

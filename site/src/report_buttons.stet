@@ -5,7 +5,8 @@ import widgets/toasts
 import ../../share/nights
 import ../../share/verdicts { Sighting }
 import ../../src/reports { Receipt }
-import ../../src/stretches { Stretch, StretchReceipt }
+import ../../src/spans { Stretch }
+import ../../src/stretches { StretchReceipt }
 
 pub view ReportButtons(is_disabled: Bool = false, on.choose: Sighting) {
   <div class="sightings">

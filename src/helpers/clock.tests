@@ -2,7 +2,7 @@
 import time { Date, TimeOfDay }
 import server/scenarios { move_clock }
 import ../reports { When }
-import ../stretches { Stretch }
+import ../spans { Stretch }
 
 pub const central = "America/Chicago"
 
