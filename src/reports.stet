@@ -9,6 +9,7 @@ import ../share/verdicts { Sighting, Verdict }
 import ./access
 import ./ledger
 import ./roles { Role }
+import ./says
 import ./state { Lot, Report, State }
 import ./zones
 
@@ -47,9 +48,9 @@ export mutation send(
   claim if succeeds and db.report(result.id) is some(saved) {
     every id: Text {
       if id == result.id {
-        not stands_beside(old db, id, user.id, saved)
+        not says.stands_beside(old db, id, user.id, saved)
       } else {
-        keeps_or_replaces(db, old db, id, user.id, saved)
+        says.leaves_or_replaces(db, old db, id, user.id, saved)
       }
     }
   }
@@ -75,10 +76,10 @@ export mutation send(
   claim if (old db).lots.row(lot_id) is some(open) and not open.is_closed {
     match when {
       none =>
-        fails == has_later_say(old db, user.id, lot_id, zones.slot_at(open.zone, tx.now), tx.now)
+        fails == says.keeps_later(old db, user.id, lot_id, zones.slot_at(open.zone, tx.now), tx.now)
       some(earlier) => if moment_of(earlier, open.zone) returns moment
           and earliest <= moment <= tx.now {
-        fails == has_later_say(old db, user.id, lot_id, zones.slot_at(open.zone, moment), moment)
+        fails == says.keeps_later(old db, user.id, lot_id, zones.slot_at(open.zone, moment), moment)
       }
     }
   }
@@ -88,92 +89,12 @@ export mutation send(
   check_recent(seen_at, tx.now, access.lookback_at(db, user, lot_id))
 
   report = new_report(db, user.id, lot_id, sighting, seen_at)
-  replaced_another = erase_earlier_say(edit db, user, report)
+  says.refuse_if_later(db, user, report)
+  replaced_another = says.erase_earlier(edit db, user, report)
   id = tx.new_id()
   ledger.record(edit db, id, user.id, report)
   verdict = ledger.verdict_on(db, report)
   Receipt { id, lot_name: lot.name, hour: report.slot.hour, replaced_another, verdict }
-}
-
-// Returns whether the user had a say on that lot and hour. Fails if that's from a later minute.
-pub fn erase_earlier_say(edit db: State, user: User, report: Report) -> Bool {
-  claim fails == has_later_say(old db, user.id, report.lot_id, report.slot, report.seen_at)
-  claim if succeeds {
-    result != (old db).reports.rows_with(it => it.say, report.say_key(user.id)).is_empty()
-  }
-
-  claim if succeeds { result == has_say(old db, user.id, report) }
-  claim if succeeds {
-    every id: Text { keeps_or_replaces(db, old db, id, user.id, report) }
-  }
-
-  check_no_later_say(db, user, report)
-  (id, _) = db.reports.find(it => it.say, report.say_key(user.id)) else return false
-  ledger.erase(edit db, id, access.own_report(db, user, id))
-  true
-}
-
-pub fn check_no_later_say(db: State, user: User, report: Report) {
-  said = later_say(db, user, report) else return
-  clock = nights.clock_label(said.slot.hour, said.minute)
-  fail calls.invalid("You have a later report for that hour, at {clock}. Withdraw it first.")
-}
-
-// The user's own report for the same lot and hour, if that's from a later minute.
-pub fn later_say(db: State, user: User, report: Report) -> Report? {
-  claim succeeds
-    and (result is none) != has_later_say(db, user.id, report.lot_id, report.slot, report.seen_at)
-
-  (id, _) = try db.reports.find(it => it.say, report.say_key(user.id))
-  said = access.own_report(db, user, id)
-
-  // A time that's typed has no seconds. The minutes on the clock won't do, since it may go back.
-  if said.seen_at.round_down(1m) > report.seen_at { said } else { none }
-}
-
-// Whether there's a report under `id` that's by someone else, or about another lot or hour.
-pub spec fn stands_beside(db: State, id: Text, author_id: Text, report: Report) -> Bool {
-  stored = db.reports.row(id) else return false
-  earlier = state.inside(stored) else return false
-  stored.owner != author_id or earlier.lot_id != report.lot_id or earlier.slot != report.slot
-}
-
-// Whether the row under `id` is as it was if it stands beside `report`, and is gone if it doesn't.
-spec fn keeps_or_replaces(
-  db: State,
-  before: State,
-  id: Text,
-  author_id: Text,
-  report: Report,
-) -> Bool {
-  if stands_beside(before, id, author_id, report) {
-    identical(db.reports.row(id), before.reports.row(id))
-  } else {
-    db.reports.row(id) is none
-  }
-}
-
-// Whether the author has a report for the same lot and hour as `report`.
-pub spec fn has_say(db: State, author_id: Text, report: Report) -> Bool {
-  any id: Text {
-    db.report(id) is not none and not stands_beside(db, id, author_id, report)
-  }
-}
-
-pub spec fn has_later_say(
-  db: State,
-  author_id: Text,
-  lot_id: Text,
-  slot: Slot,
-  seen_at: Moment,
-) -> Bool {
-  any id: Text {
-    db.reports.row(id)?.owner == author_id
-      and db.report(id) is some(said)
-      and said.lot_id == lot_id
-      and said.slot == slot
-      and said.seen_at.micros().floor_div(60_000_000) > seen_at.micros().floor_div(60_000_000)
-  }
 }
 
 spec fn is_about(report: Report, when: When?, now: Moment) -> Bool {

@@ -8,11 +8,11 @@ import ../../src/account
 import ../../src/attendants
 import ../../src/highway { ListedLot }
 import ../../src/reports { When }
+import ../../src/spans { Stretch }
 import ../../src/stretches
 import ./layout { Field, NoLots, Shell }
 import ./report_buttons { ReportButtons }
 import ./report_tables { MyReports }
-import ../../src/spans { Stretch }
 
 // What's been entered under Earlier. It goes by the clock of whichever lot is chosen.
 data Times {
