@@ -2,6 +2,7 @@
 // import that file here.
 import calls { CallError }
 import site
+import ./entered_trip
 import ./layout { Layout }
 import ./account_screen
 import ./lot_screen
@@ -25,7 +26,7 @@ view ErrorPage(error: CallError) at else in Layout {
   } else {
     <main class="flow narrow">
       <h1>{error.message}</h1>
-      <a href={layout.last_plan}>"Back to the start"</a>
+      <a href={entered_trip.kept_link}>"Back to the start"</a>
     </main>
   }
 }

@@ -1,12 +1,6 @@
 // Where a driver adds a break to their trip, or takes it off.
 import icons { Icon }
-import ../../share/breaks { After, Break, Length }
-
-// Returns none unless a break was asked for, and both of its fields are in range.
-pub fn entered_break(is_wanted: Bool, length: Int?, after: Int?) -> Break? {
-  if not is_wanted { return none }
-  Break { length: try Length.of(try length), after: try After.of(try after) }
-}
+import ../../share/breaks { After, Length }
 
 pub view BreakFields(edit is_wanted: Bool, edit length: Int?, edit after: Int?) {
   fn add_or_remove() {

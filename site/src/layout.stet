@@ -2,21 +2,13 @@
 import avatar { Avatar }
 import icons { Icon }
 import router
-import storage
 import widgets/dialog
 import widgets/toasts
 import widgets/tooltips
 import ../../src/account
+import ./entered_trip
 import ./report_buttons { UndoOffers }
 import ./sign_in { SignInAgain }
-
-// So that a driver who leaves their plan to report on a lot finds it again, even after a reload.
-// The area `:session` is one account's in one tab, and signing out erases it.
-live kept_plan = storage.slot<Text>("plan", "/", area: :session, shows_notice: false)
-
-pub live last_plan: Href = Href.on_this_site(@kept_plan.value) else "/"
-
-pub fn remember_plan(address: Href) { @kept_plan.set("{address}") }
 
 // Goes around every screen.
 pub view Layout(children: view()) {
@@ -43,11 +35,13 @@ pub view Shell(children: view()) in Layout {
 
   <div class="shell">
     <header>
-      <a class="brand" href={@last_plan} aria-label="When the Lot Fills">
+      <a class="brand" href={entered_trip.kept_link} aria-label="When the Lot Fills">
         <Logo/><span class.crowded={@is_operator}>"When the Lot Fills"</span>
       </a>
       <nav>
-        <NavLink href={@last_plan} section="" label="Plan"><Icon name={icons.truck}/></NavLink>
+        <NavLink href={entered_trip.kept_link} section="" label="Plan">
+          <Icon name={icons.truck}/>
+        </NavLink>
         <NavLink href="/lots" section="lots" label="Lots">
           <Icon name={icons.chart_column}/>
         </NavLink>

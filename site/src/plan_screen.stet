@@ -7,8 +7,9 @@ import time { TimeOfDay }
 import ../../share/headings { Heading }
 import ../../share/wording
 import ../../src/highway { ListedLot }
-import ../../src/trips { Trip }
-import ./break_fields { BreakFields, entered_break }
+import ../../src/trips
+import ./break_fields { BreakFields }
+import ./entered_trip { EnteredTrip }
 import ./layout { NoLots, Shell }
 import ./road_ahead { RoadAhead }
 import ./suggestions { Suggestions }
@@ -16,9 +17,7 @@ import ./suggestions { Suggestions }
 // The slider ends at the 11 hours that a US driver may drive in a shift. More can be typed.
 const slider_minutes = 11 * 60
 
-// The trip is kept in the address, so it lasts through a reload. `auto` says that the page filled
-// in the time, and the driver didn't type it. `pause` says that they asked for a break, which they
-// may not have finished entering.
+// The trip is in the address, so it lasts through a reload. `EnteredTrip` explains its parts.
 view PlanScreen(
   edit from: Text = "",
   edit back: Bool = false,
@@ -32,45 +31,27 @@ view PlanScreen(
 ) at "/" in Shell {
   live highway = await Server.highway.details()
   live lots = await Server.highway.lots()
-  live plan = await Server.trips.plan(Trip {
-    start_id: @from,
-    is_reversed: @back,
-    leaving: @leaving,
-    entered_at: @entered,
-    minutes_left: @minutes else 0,
-    pause: entered_break(@pause, @length, @after),
-  })
+  live form_trip =
+    EnteredTrip(@from, @back, @leaving, @entered, @auto, @minutes, @pause, @length, @after)
 
-  live is_break_unfinished = @pause and entered_break(@pause, @length, @after) is none
+  // An awaited query can read only the view's parameters, and so not `form_trip`.
+  live plan = await Server.trips.plan(
+    EnteredTrip(@from, @back, @leaving, @entered, @auto, @minutes, @pause, @length, @after).trip()
+  )
+  live is_break_unfinished = @form_trip.is_break_unfinished()
 
   // On a weak signal, the last plan stays after the driver has entered another trip.
-  live is_behind = not @is_break_unfinished
-    and @plan is some(plan)
-    and plan.trip != (Trip {
-      start_id: @from,
-      is_reversed: @back,
-      leaving: @leaving,
-      entered_at: @entered,
-      minutes_left: @minutes else 0,
-      pause: entered_break(@pause, @length, @after),
-    })
+  live is_behind =
+    not @is_break_unfinished and @plan is some(plan) and plan.trip != @form_trip.trip()
 
   live start = @lots.first_where(lot => lot.id == @from)
 
-  live is_blank =
-    @from.is_empty() and not @back and @leaving is none and @minutes is none and not @pause
-
   // Clearing the form ends the trip that's kept. Opening it blank, as a bookmark does, doesn't.
-  task remember_trip {
-    run while not @is_blank or router.arrival is :replaced
-    restart on @from, @back, @leaving, @entered, @auto, @minutes, @pause, @length, @after
+  task keep_trip {
+    run while not @form_trip.is_blank() or router.arrival is :replaced
+    restart on @form_trip
 
-    (clock, left) = (@leaving.map(it => "{it}") else "", @minutes.map(it => "{it}") else "")
-    moment = @entered.map(it => "{it}") else ""
-    (lasting, driven) = (@length.map(it => "{it}") else "", @after.map(it => "{it}") else "")
-    layout.remember_plan(
-      "/?from={@from}&back={@back}&leaving={clock}&entered={moment}&auto={@auto}&minutes={left}&pause={@pause}&length={lasting}&after={driven}"
-    )
+    entered_trip.keep(@form_trip)
   }
 
   // The time is filled in, and not left as "now", so that the plan stands still once they set off.
