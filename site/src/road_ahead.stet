@@ -1,11 +1,9 @@
 // Every lot ahead of a driver, so that they can see why each was suggested or passed over.
 import icons { Icon }
-import ../../share/nights
 import ../../share/wording
-import ../../src/history { Latest }
 import ../../src/trips { Plan, Stop }
 import ./fill_chart { LatestBadge }
-import ./suggestions { time_of, tonights_news }
+import ./stops { figures_of, news_for, time_of }
 
 // Enough lots to show what a little more time would bring.
 const shown_beyond_reach = 2
@@ -52,14 +50,11 @@ pub view RoadAhead(plan: Plan) {
 
 view StopRow(stop: Stop, plan: Plan) {
   live lot = stop.fill.lot
-  live tallies = stop.fill.evening[stop.arrival.slot.hour]
-  live kind = nights.kind_of(stop.arrival.slot.night)
-  live like = @tallies.of_kind(@kind)
-  live outlook = @tallies.outlook(@kind)
+  live figures = figures_of(stop)
   live minutes_over = stop.minutes - plan.trip.minutes_left
   live is_usable = @minutes_over <= 0 and not @lot.is_closed
 
-  <li class="stop {if @is_usable { @outlook.name } else { "unusable" }}">
+  <li class="stop {if @is_usable { @figures.outlook.name } else { "unusable" }}">
     <span class="time">{time_of(stop, plan)}</span>
     <span class="pin"></span>
     <div class="place">
@@ -76,22 +71,17 @@ view StopRow(stop: Stop, plan: Plan) {
             "{wording.drive_time(@minutes_over)} too far"
           } else if @lot.is_closed {
             "Closed"
-          } else if @tallies.fails_only_on(@kind) {
-            "{@outlook.label} on {@kind.noun}s"
+          } else if @figures.fails_only_on_like {
+            "{@figures.outlook.label} on {@figures.kind.noun}s"
           } else {
-            {@outlook.label}
+            {@figures.outlook.label}
           }
         </strong>
-        <small class="all">{@tallies.all_nights().summary()}</small>
-        if @like.nights > 0 { <small>{@like.summary(kind: @kind)}</small> }
+        <small class="all">{@figures.all.summary()}</small>
+        if @figures.like.nights > 0 {
+          <small>{@figures.like.summary(kind: @figures.kind)}</small>
+        }
       </div>
     </div>
   </li>
-}
-
-// A lot that's full tends to stay full, but space at five o'clock says nothing about midnight.
-fn news_for(stop: Stop) -> Latest? {
-  (latest, arrival) = (try tonights_news(stop), stop.arrival.slot)
-  still_holds = latest.verdict.sighting is :full or arrival.hour <= latest.slot.hour + 1
-  if still_holds { latest } else { none }
 }

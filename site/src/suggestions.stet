@@ -3,9 +3,9 @@ import icons { Icon }
 import ../../share/nights { NightKind }
 import ../../share/odds
 import ../../share/wording
-import ../../src/history { Latest }
 import ../../src/trips { Plan, Stop }
 import ./fill_chart { FillChart }
+import ./stops { Figures, figures_of, news_for, time_of }
 
 const few_nights = 3
 const tight_minutes = 15
@@ -49,7 +49,7 @@ fn why_none(plan: Plan) -> Text {
   reachable = plan.ahead.filter(stop => stop.minutes <= plan.trip.minutes_left)
   reason = if next.minutes > plan.trip.minutes_left {
     "The next lot is {wording.drive_time(next.minutes)} away."
-  } else if reachable.all(is_unreported) {
+  } else if reachable.all(stop => figures_of(stop).all.nights == 0) {
     "Nobody has reported yet on the hours when you'd reach these lots."
   } else if reachable.filter_map(kind_ruling_out).first() is some(kind) {
     "No lot that you can reach is known to have space on most nights, and on most {kind.noun}s too, when you'd arrive."
@@ -60,23 +60,16 @@ fn why_none(plan: Plan) -> Text {
   if start.is_closed { reason } else { "{reason} If {start.name} has space, think about staying." }
 }
 
-fn is_unreported(stop: Stop) -> Bool {
-  stop.fill.evening[stop.arrival.slot.hour].all_nights().nights == 0
-}
-
 // The kind of night, if that's all that keeps a lot from being suggested.
 fn kind_ruling_out(stop: Stop) -> NightKind? {
-  (tallies, kind) =
-    (stop.fill.evening[stop.arrival.slot.hour], nights.kind_of(stop.arrival.slot.night))
-  if tallies.fails_only_on(kind) and not stop.fill.lot.is_closed { kind } else { none }
+  figures = figures_of(stop)
+  if figures.fails_only_on_like and not stop.fill.lot.is_closed { figures.kind } else { none }
 }
 
 view Suggestion(role: Str, stop: Stop, plan: Plan, ...article) {
   live lot = stop.fill.lot
-  live hour = stop.arrival.slot.hour
-  live kind = nights.kind_of(stop.arrival.slot.night)
-  live like = stop.fill.evening[@hour].of_kind(@kind)
-  live drawn = if @like.nights > 0 { some(@kind) } else { none }
+  live figures = figures_of(stop)
+  live drawn = if @figures.like.nights > 0 { some(@figures.kind) } else { none }
 
   <article aria-label={role} ...>
     <div class="sign">
@@ -92,17 +85,17 @@ view Suggestion(role: Str, stop: Stop, plan: Plan, ...article) {
       </dl>
     </div>
     <div class="figures">
-      <p class="odds">
-        "{stop.fill.evening[@hour].all_nights().summary()} in the {nights.hour_label(@hour)} hour"
-      </p>
-      if @like.nights > 0 { <p class="like">{@like.summary(kind: @kind)}</p> }
+      <p class="odds">"{@figures.all.summary()} in the {nights.hour_label(@figures.hour)} hour"</p>
+      if @figures.like.nights > 0 {
+        <p class="like">{@figures.like.summary(kind: @figures.kind)}</p>
+      }
     </div>
     <figure>
       <FillChart
         evening={stop.fill.evening}
         kind={@drawn}
-        hours={odds.evening_with([@hour])}
-        arrival={@hour}
+        hours={odds.evening_with([@figures.hour])}
+        arrival={@figures.hour}
       />
       <figcaption>"Chart of {@drawn.map(it => "{it.noun}s") else "all nights"}"</figcaption>
     </figure>
@@ -115,8 +108,8 @@ view Suggestion(role: Str, stop: Stop, plan: Plan, ...article) {
 // What a driver should weigh before trusting a suggestion.
 fn cautions(stop: Stop, plan: Plan) -> List<Text> {
   var found = List<Text>()
-  (hour, kind) = (stop.arrival.slot.hour, nights.kind_of(stop.arrival.slot.night))
-  if tonights_news(stop) is some(latest) and latest.verdict.sighting is :full {
+  Figures { hour, kind, like, .. } = figures_of(stop)
+  if news_for(stop) is some(latest) and latest.verdict.sighting is :full {
     found.push("It was reported full tonight, in the {nights.hour_label(latest.slot.hour)} hour.")
   }
 
@@ -128,23 +121,10 @@ fn cautions(stop: Stop, plan: Plan) -> List<Text> {
     found.push("It's often full from {nights.hour_label(hour + 1)}, so don't run late.")
   }
 
-  like_nights = stop.fill.evening[hour].of_kind(kind).nights
-  if like_nights < few_nights {
-    how_many = if like_nights == 0 { "No" } else { "Few" }
+  if like.nights < few_nights {
+    how_many = if like.nights == 0 { "No" } else { "Few" }
     found.push("{how_many} {kind.noun}s have been reported for this hour.")
   }
 
   found
-}
-
-// The latest word on a lot, unless the driver won't be there until a later night.
-pub fn tonights_news(stop: Stop) -> Latest? {
-  latest = try stop.fill.latest
-  if stop.arrival.slot.night <= latest.slot.night { latest } else { none }
-}
-
-// A time names its zone only if that isn't the one where the trip starts.
-pub fn time_of(stop: Stop, plan: Plan) -> Text {
-  clock = nights.clock_label(stop.arrival.slot.hour, stop.arrival.minute)
-  if stop.arrival.zone == plan.start.arrival.zone { clock } else { "{clock} {stop.arrival.zone}" }
 }
