@@ -7,8 +7,8 @@ import widgets/toasts
 import widgets/tooltips
 import ../../src/account
 import ./entered_trip
-import ./report_buttons { UndoOffers }
 import ./sign_in { SignInAgain }
+import ./thanks { UndoOffers }
 
 // Goes around every screen.
 pub view Layout(children: view()) {

@@ -7,6 +7,7 @@ import ../../src/reports
 import ./fill_chart { FillChart, LatestBadge, Legend, NightChoice, NightGrid }
 import ./layout { Shell }
 import ./report_buttons { ReportButtons }
+import ./thanks
 
 view LotScreen(id: Text, edit kind: NightKind? = none) at "/lots/{id}" in Shell {
   live fill = await Server.history.one_lot(id)
@@ -16,7 +17,7 @@ view LotScreen(id: Text, edit kind: NightKind? = none) at "/lots/{id}" in Shell 
 
   fn send(sighting: Sighting) {
     receipt = await Server.reports.send(id, sighting, none)
-    report_buttons.thank(receipt, sighting)
+    thanks.for_report(receipt, sighting)
   }
 
   <title>{@lot.name}</title>

@@ -13,6 +13,7 @@ import ../../src/stretches
 import ./layout { Field, NoLots, Shell }
 import ./report_buttons { ReportButtons }
 import ./report_tables { MyReports }
+import ./thanks
 
 // What's been entered under Earlier. It goes by the clock of whichever lot is chosen.
 data Times {
@@ -120,10 +121,10 @@ view ReportForm(lot: ListedLot, times: Times?, is_attendant: Bool) {
     if (when, times?.until) is (some(start), some(until)) {
       stretch = Stretch { start, until }
       receipt = await Server.stretches.send(lot.id, sighting, stretch)
-      report_buttons.thank_for_stretch(receipt, sighting, stretch)
+      thanks.for_stretch(receipt, sighting, stretch)
     } else {
       receipt = await Server.reports.send(lot.id, sighting, when)
-      report_buttons.thank(receipt, sighting)
+      thanks.for_report(receipt, sighting)
     }
   }
 
