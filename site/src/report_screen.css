@@ -1,5 +1,1 @@
 .report { max-width: 34rem }
-.report .segmented { display: flex; width: 100% }
-.report .segmented > button { flex: 1 }
-.when { display: grid; grid-template-columns: 1fr 1fr; gap: 0.75rem }
-.across { grid-column: 1 / -1 }

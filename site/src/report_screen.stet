@@ -1,27 +1,17 @@
 // Where a driver or an attendant says whether a lot had space.
-import calls
 import locale
-import time { Date, TimeOfDay }
-import ../../share/lookback { Lookback }
+import ../../share/lookback
 import ../../share/verdicts { Sighting }
 import ../../src/account
 import ../../src/attendants
 import ../../src/highway { ListedLot }
-import ../../src/reports { When }
-import ../../src/spans { Stretch }
+import ../../src/reports
 import ../../src/stretches
-import ./layout { Field, NoLots, Shell }
+import ./layout { NoLots, Shell }
 import ./report_buttons { ReportButtons }
 import ./report_tables { MyReports }
 import ./thanks
-
-// What's been entered under Earlier. It goes by the clock of whichever lot is chosen.
-data Times {
-  opened_at: Moment? = none,
-  date: Date? = none,
-  clock: TimeOfDay? = none,
-  until: TimeOfDay? = none,
-}
+import ./when_fields { Times, WhenFields }
 
 view ReportScreen(edit lot: Text = "", edit earlier: Bool = false) at "/report" in Shell {
   var times = Times {}
@@ -51,6 +41,8 @@ view ReportScreen(edit lot: Text = "", edit earlier: Bool = false) at "/report" 
   if @lots.is_empty() {
     <NoLots/>
   } else {
+    // This isn't a <form>, where Enter in a field would press "Has space" for someone who meant
+    // "full".
     <div class="card stack report">
       <label>
         "Lot"
@@ -66,7 +58,7 @@ view ReportScreen(edit lot: Text = "", edit earlier: Bool = false) at "/report" 
           times={edit @times}
           limit={lookback.allowed(is_attendant, @is_operator)}
         />
-        <ReportForm
+        <ReportSender
           key={chosen.id}
           lot={chosen}
           times={if @earlier { some(@times) } else { none }}
@@ -83,26 +75,9 @@ view ReportScreen(edit lot: Text = "", edit earlier: Bool = false) at "/report" 
   }
 }
 
-view WhenFields(edit is_earlier: Bool, edit times: Times, limit: Lookback) {
-  <div class="segmented" role="group" aria-label="When">
-    <button aria-pressed={not @is_earlier} on.click={@is_earlier = false}>"Right now"</button>
-    <button aria-pressed={@is_earlier} on.click={@is_earlier = true}>"Earlier"</button>
-  </div>
-  if @is_earlier {
-    // Without the key, Back would put the old times beside a new day's date.
-    <div class="when" key={@times.opened_at}>
-      <div class="across"><Field label="Date" type="date" value={edit @times.date}/></div>
-      <Field label="Time at the lot" type="time" value={edit @times.clock}/>
-      <Field id="until" label="Until" type="time" value={edit @times.until}/>
-      <small class="across muted">"Until is optional, and covers each hour to then."</small>
-    </div>
-    <p class="muted lookback">"You can go back up to {limit.label} at this lot."</p>
-  }
-}
-
-// With no `times`, the report is about now. This isn't a <form>, where Enter in a field would press
-// "Has space" for someone who meant "full".
-view ReportForm(lot: ListedLot, times: Times?, is_attendant: Bool) {
+// Sends a report at a press of either button, and says why if it can't. With no `times`, the report
+// is about now.
+view ReportSender(lot: ListedLot, times: Times?, is_attendant: Bool) {
   var problem: Text? = none
 
   fn send(sighting: Sighting) {
@@ -111,27 +86,16 @@ view ReportForm(lot: ListedLot, times: Times?, is_attendant: Bool) {
   }
 
   fn save(sighting: Sighting) {
-    when = chosen_time()
-
-    // A time that lacks a part, such as its AM, reads as none, and mustn't pass for a blank one.
-    if not Window.find("#until:invalid", "id").is_empty() {
-      fail calls.invalid("Finish the time under Until, or clear it.")
+    match when_fields.timing_of(times) {
+      :once(when) => {
+        receipt = await Server.reports.send(lot.id, sighting, when)
+        thanks.for_report(receipt, sighting)
+      }
+      :stretch(stretch) => {
+        receipt = await Server.stretches.send(lot.id, sighting, stretch)
+        thanks.for_stretch(receipt, sighting, stretch)
+      }
     }
-
-    if (when, times?.until) is (some(start), some(until)) {
-      stretch = Stretch { start, until }
-      receipt = await Server.stretches.send(lot.id, sighting, stretch)
-      thanks.for_stretch(receipt, sighting, stretch)
-    } else {
-      receipt = await Server.reports.send(lot.id, sighting, when)
-      thanks.for_report(receipt, sighting)
-    }
-  }
-
-  fn chosen_time() -> When? {
-    entered = try times
-    if (entered.date, entered.clock) is (some(date), some(time)) { return When { date, time } }
-    fail calls.invalid("Enter the date and the time when you saw the lot.")
   }
 
   <ReportButtons on.choose={await send(value)}/>
