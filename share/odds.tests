@@ -13,7 +13,7 @@ test "exactly half isn't most" {
   expect Tally {}.outlook() is :unknown
 }
 
-test "the headline is about the longest stretch when the lot is often full" {
+test "the headline is about the longest run of hours when the lot is often full" {
   expect headline_of("....") == "No reports yet"
   expect headline_of("..yy") == "Usually has space at every hour reported"
   expect headline_of("......yyyn.n") == "Often full from 9 PM"

@@ -234,34 +234,38 @@ fn prospect_of(stop: Stop) -> Prospect {
   }
 }
 
-// When the clock next shows `clock`, counting from a few hours before `now`, when it was entered.
-fn departure_at(clock: TimeOfDay, lot_zone: Zone, now: Moment) -> Moment {
+// When the clock next shows `clock`, counting from a few hours before that was entered.
+fn departure_at(clock: TimeOfDay, lot_zone: Zone, entered_at: Moment) -> Moment {
   // It's the time that the driver entered, unless the clocks skip that.
-  spec first_day = lot_zone.to_local(now - 6h).date
+  spec first_day = lot_zone.to_local(entered_at - 6h).date
   claim if first_day.plus_days(1) is some(next_day)
       and comes_on(first_day, clock, lot_zone)
       and comes_on(next_day, clock, lot_zone) {
     shown = lot_zone.to_local(result)
     shown.time == clock
-      and (shown.date == next_day or (shown.date == first_day and result >= now - 6h))
+      and (shown.date == next_day or (shown.date == first_day and result >= entered_at - 6h))
   }
 
-  earliest = now - longest_under_way
+  earliest = entered_at - longest_under_way
   date = lot_zone.to_local(earliest).date
-  same_day = moment_on(date, clock, lot_zone, now)
+  same_day = moment_on(date, clock, lot_zone, entered_at)
   if same_day >= earliest { return same_day }
-  moment_on(date.plus_days(1) else panic("the calendar has run out"), clock, lot_zone, now)
+  moment_on(date.plus_days(1) else panic("the calendar has run out"), clock, lot_zone, entered_at)
 }
 
-// When the clocks go back, a time comes twice, and the driver means the one that's nearer to now.
-fn moment_on(date: time.Date, clock: TimeOfDay, lot_zone: Zone, now: Moment) -> Moment {
+// When the clocks go back, a time comes twice, and the driver means the one that's nearer to when
+// they entered it.
+fn moment_on(date: time.Date, clock: TimeOfDay, lot_zone: Zone, entered_at: Moment) -> Moment {
   claim if comes_on(date, clock, lot_zone) {
     lot_zone.to_local(result) == (LocalTime { date, time: clock })
   }
 
   match lot_zone.to_moment(LocalTime { date, time: clock }) {
     :unique(moment) | :skipped(_, moment) => moment
-    :ambiguous(first, second) => if now - first <= second - now { first } else { second }
+    :ambiguous(first, second) => {
+      is_first_nearer = entered_at - first <= second - entered_at
+      if is_first_nearer { first } else { second }
+    }
   }
 }
 
@@ -284,7 +288,7 @@ spec fn Route.elapsed_after(self, driven: Int) -> Int {
 }
 
 // What a lot's own clock and calendar show, that many minutes after the departure.
-spec fn clock_at(lot: Lot, departure: Moment, minutes: Int) -> LocalTime? {
+spec fn local_time_after(lot: Lot, departure: Moment, minutes: Int) -> LocalTime? {
   opaque
 
   (try tzdata.load(lot.zone)).to_local(departure + 1m * (try Int.of(minutes)))
@@ -299,13 +303,13 @@ spec fn is_arrival_at(lot: Lot, departure: Moment, minutes: Int, arrival: LotTim
   arrives = departure + 1m * drive
   LocalTime { date, time: clock } = lot_zone.to_local(arrives)
   arrival.slot.night.day_number() == date.day_number() - (if clock.hour < 12 { 1 } else { 0 })
-    and arrival.slot.hour == hour_of(clock)
+    and arrival.slot.hour == hours_since_noon(clock)
     and nights.kind_of(arrival.slot.night) == kind_at(LocalTime { date, time: clock })
     and arrival.minute == clock.minute
     and arrival.zone == lot_zone.offset_at(arrives).name
 }
 
-spec fn hour_of(clock: TimeOfDay) -> Hour { (clock.hour + 12) % 24 }
+spec fn hours_since_noon(clock: TimeOfDay) -> Hour { (clock.hour + 12) % 24 }
 
 // The weeknights run from noon on Monday until noon on Friday.
 spec fn kind_at(local: LocalTime) -> NightKind {
@@ -327,8 +331,8 @@ spec fn is_promising_at(db: State, id: Text, departure: Moment, minutes: Int) ->
   opaque
 
   lot = db.lots.row(id) else return false
-  local = clock_at(lot, departure, minutes) else return false
-  mostly_had_space(history.tallies(db, id, hour_of(local.time)), kind_at(local))
+  local = local_time_after(lot, departure, minutes) else return false
+  mostly_had_space(history.tallies(db, id, hours_since_noon(local.time)), kind_at(local))
 }
 
 spec fn mostly_had_space(tallies: Tallies, kind: NightKind) -> Bool {
@@ -361,14 +365,15 @@ spec fn Route.lists_lots_ahead(self, db: State, stops: [Stop], now: Moment) -> B
 
 spec fn Route.shows_truly(self, db: State, stop: Stop, now: Moment) -> Bool {
   lot = db.lots.row(stop.fill.lot.id) else return false
-  clock = clock_at(lot, @departure, @elapsed_after(@minutes_to(lot)))?.time else return false
+  clock =
+    local_time_after(lot, @departure, @elapsed_after(@minutes_to(lot)))?.time else return false
   stop.minutes == @minutes_to(lot)
     and stop.fill.lot.name == lot.name
     and stop.fill.lot.is_closed == lot.is_closed
     and is_arrival_at(lot, @departure, @elapsed_after(@minutes_to(lot)), stop.arrival)
     and history.has_latest_word(db, stop.fill, now)
-    and stop.fill.evening.get(hour_of(clock))
-      == history.tallies(db, stop.fill.lot.id, hour_of(clock))
+    and stop.fill.evening.get(hours_since_noon(clock))
+      == history.tallies(db, stop.fill.lot.id, hours_since_noon(clock))
 }
 
 // The same rule, going by just what the driver is shown.

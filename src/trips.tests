@@ -137,9 +137,10 @@ test "the server refuses a break that's out of range, or has a part missing" {
   })
 }
 
-fn departure(now: Str, clock: Str, pattern: Str = "%m-%d %H:%M") -> Text {
+fn departure(entered_at: Str, clock: Str, pattern: Str = "%m-%d %H:%M") -> Text {
   chicago = zones.load("America/Chicago")
-  moment = departure_at(TimeOfDay.parse(clock) else never, chicago, time.parse(now) else never)
+  moment =
+    departure_at(TimeOfDay.parse(clock) else never, chicago, time.parse(entered_at) else never)
   chicago.format(pattern, moment)
 }
 

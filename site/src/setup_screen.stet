@@ -58,7 +58,7 @@ view SetupScreen() at "/setup" in Shell {
   }
 }
 
-// The stretch of road that leads to a lot.
+// The drive that leads to a lot.
 view Leg(previous: ManagedLot?, next: ManagedLot, on.add) {
   var is_editing = false
 
