@@ -50,6 +50,24 @@ test "the sample's nights send a driver from Gretna Gateway to Lodgepole Flats" 
   })
 }
 
+// The sample depends on the day of the week, on how much of tonight has gone by, and on any change
+// of the clocks in its two weeks. They go forward on March 14, and back on November 7.
+test "the example in README.md gives the plan that it shows, whenever it's tried" with test_tabs {
+  set_time_limit(2m)
+  play(() => {
+    set_central_clock("{each("03", "11")}-{each(10..17)} {each("09:00", "22:00")}")
+    tab = signed_in("admin").open_tab("/")
+    tab.click("Set up the highway")
+    tab.click("Load a sample highway")
+    tab.click("Plan")
+    tab.type("Starting lot", "Gretna Gateway")
+    tab.type("Leaving at", "19:00")
+    tab.type("Driving minutes left", "180")
+    expect signs(tab)
+      == "Sandhill Truck Haven, 9:40 PM, 2 h 40 min, 20 min, York Water Tower, 8:15 PM, 1 h 15 min, 1 h 45 min"
+  })
+}
+
 test "each of the sample's lots that ever fills has space for more of the evening at weekends" {
   now = (time.parse("2027-03-01T18:00:00Z") else never) + 24h * each(0..7)
   var db = State {}, tx = saved_state.fake_tx("op", now, 1)
